@@ -1,0 +1,64 @@
+# Notes
+
+## Open questions about the spec
+- **What is "that order"?** We take it to be the order of who has waited longest. No answer ever
+  moves a child in it. Accepting does count as a turn, or "fewest turns" would mean nothing, and
+  declining doesn't.
+- **May one child take two places at once?** The child at the front is offered every topic that
+  opens. When their parent accepts one, each of their other offers passes on if someone who hasn't
+  been asked is now ahead of them. The offer says so.
+- **Which absence does a guest depend on?** Chairs are alike. If two members are away and one guest
+  is confirmed, either member can come back, and then the other can't.
+
+## Rules that must always hold
+Chairs
+1. No meeting has more children than chairs, counting its members, its guests and its open offers.
+2. A guest place covers every meeting of its topic. Nobody is offered one, or accepts one, once the
+   topic has begun.
+3. A member can't take back an absence that a confirmed guest depends on. They can take back any
+   other, until the meeting begins.
+4. Each meeting that's still to come has the room's chairs, and counts every member.
+5. A meeting that has begun never changes.
+
+The waiting list
+
+6. When every meeting of a topic has a spare chair, it's offered at once, if anyone is left to ask.
+7. An offer goes to the waiting child with the fewest turns, and a tie goes to the longest wait.
+8. A child joins at the back of the wait, and keeps that place for as long as they're on the list.
+9. Only a child's own parent accepts a place, and only while it's on offer.
+10. No other family can cost a confirmed guest their place, and once the topic has begun, nobody can.
+
+Who may see and do what
+
+11. A visitor sees nothing but the sign-in form. Anyone can create an account, with a code that's
+    mailed to them, and is then a parent.
+12. A parent sees their own children, the topics, and how many chairs are taken. They never learn
+    another child's name, which family is away, or anyone's address.
+13. A parent reports and takes back their own members' absences, puts their own children on the
+    waiting list or takes them off, and answers their offers.
+14. Only a leader sets up the room, lists the members and plans the topics. A leader sees every
+    child, and can record an absence for a family, but can't answer another family's offer.
+15. An admin is a leader who also gives out roles.
+
+## Other rules that a user would notice
+- A child belongs to whoever signs in with a parent's address. A leader can give a child two.
+- The circle never has more members than chairs. A chair that no member has is spare at every meeting.
+- There's at most one meeting a day, at the circle's usual time, in its time zone. A topic has 1 to
+  16 meetings, planned up to two years ahead.
+- An offer holds its chairs for three days, which a leader can change, or until the topic begins.
+  Then it passes on.
+- An offer that hasn't been accepted gives way to a member who comes back. The newest is withdrawn
+  first, and that child can be offered the topic again.
+- A child who declines, doesn't answer or gives a place back isn't offered that topic again, unless
+  their parent asks.
+- A turn is a confirmed guest place, past or future. If it's given back before the topic begins, or
+  the topic is canceled, it no longer counts.
+- A child who leaves the waiting list, or becomes a member, gives up their offers and the places that
+  haven't begun. They finish a topic that's under way as its guest.
+- A child who comes back to the list, under the same name and parent, keeps their turns and starts a
+  new wait. A parent can add up to eight children.
+- A new member is marked as away at any meeting where confirmed guests have the last chairs.
+- A leader can't take away chairs, or add a meeting, if a confirmed guest would be left without one.
+- A topic that has begun can't be canceled, but its remaining meetings can.
+- Parents get an email when a place is offered, withdrawn or canceled, and when its dates change.
+  Members' families aren't emailed.
