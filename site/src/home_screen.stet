@@ -1,0 +1,23 @@
+// The first screen, which has the user's own children.
+import ../../src/family
+import ./layout { Field, Shell }
+
+view Home() at "/" in Shell {
+  live children = await Server.family.children()
+
+  <h1>"Your family"</h1>
+  for child in @children {
+    <article class="card"><h2>{child.profile.name}</h2></article>
+  }
+  <form
+    class="card"
+    on.submit={
+      _ = await Server.family.join_waiting_list(form)
+      form.reset()
+    }
+  >
+    <Field label="Child's name" name="name" required autocomplete="off"/>
+    <Field label="Note for the leader" name="note" autocomplete="off"/>
+    <button class="primary">"Join the waiting list"</button>
+  </form>
+}
