@@ -9,6 +9,7 @@
 }
 
 .short-form { max-width: 30rem }
+.field-pair { display: grid; gap: 1rem; grid-template-columns: repeat(auto-fit, minmax(11rem, 1fr)) }
 .account-link { color: var(--muted-foreground); font-size: .875rem }
 
 /* Signing in */

@@ -65,3 +65,8 @@ test "only a child's parent or a leader changes their details" {
   expect broken_by(each("will", "leader"), db => db.details.put("wes", details)) == ""
   expect broken_by("ann", db => db.details.put("wes", details)).contains("their details")
 }
+
+test "only a leader changes the settings" {
+  expect broken_by("leader", db => db.circle.chairs = 20) == ""
+  expect broken_by("ann", db => db.circle.chairs = 20).contains("the settings")
+}

@@ -5,6 +5,7 @@ import server/private_rows { Private }
 import server/saved_state
 import server/store
 import ./child { Child, Details, address_key }
+import ./circle { Circle }
 import ./roles { Role }
 import ./rules
 
@@ -27,6 +28,7 @@ pub ChildIndexes is store.Indexes<Text, Child> {
 }
 
 pub type State {
+  pub circle: Circle = Circle {},
   pub accounts: store.Table<Text, Account> = store.Table(),  // by user id
   pub children: store.Table<Text, Child, store.InMemory, ChildIndexes> = store.Table(),
 
@@ -57,7 +59,7 @@ pub State is saved_state.Stored {
   // nothing is saved. Those with a `proved require` are also proved of every change.
   fn rules(before: State, after: State, edit tx: saved_state.Tx) {
     // A new table won't compile until it's listed here, as a reminder to give it a rule.
-    State { accounts: _, children: _, details: _, next_ticket: _ } = after
+    State { circle: _, accounts: _, children: _, details: _, next_ticket: _ } = after
     is_leader = tx.role >= Role.leader.rank()
 
     tx.guard_rule(
@@ -69,6 +71,12 @@ pub State is saved_state.Stored {
       "only a child's parent or a leader changes their details",
       is_leader or rules.only_own_details(before, after, tx.user_id),
     )
+
+    kept_circle = tx.keeps_rule(
+      "only a leader changes the settings",
+      is_leader or after.circle == before.circle,
+    )
+    proved require kept_circle
 
     kept_children = tx.keeps_rule(
       "a parent only puts their own children on the waiting list, or takes them off",

@@ -4,6 +4,7 @@ import router
 import widgets/dialog
 import widgets/toasts
 import ../../src/account
+import ../../src/room
 import ./sign_in { SignInAgain }
 
 // Goes around every screen.
@@ -26,6 +27,7 @@ pub view Plain(children: view()) in Layout { <main class="flow narrow">children(
 // Goes around the screens that need an account.
 pub view Shell(children: view()) in Layout {
   live me = await Server.account.me()
+  live settings = await Server.room.get()
   live section = router.segments().first() else ""
 
   // Shows what other families have done meanwhile.
@@ -33,15 +35,13 @@ pub view Shell(children: view()) in Layout {
 
   <div class="shell">
     <header>
-      <a class="brand" href="/"><Icon name={icons.armchair}/>"Math Circle"</a>
+      <a class="brand" href="/"><Icon name={icons.armchair}/>{@settings.name}</a>
       <nav>
-        <a href="/" aria-current={if @section == "" { "page" }}>
-          <Icon name={icons.house}/>"Home"
-        </a>
+        <NavLink href="/" is_current={@section == ""}><Icon name={icons.house}/>"Home"</NavLink>
         if @me.is_leader {
-          <a href="/people" aria-current={if @section == "people" { "page" }}>
-            <Icon name={icons.key_round}/>"People"
-          </a>
+          <NavLink href="/settings" is_current={@section is "settings" | "people"}>
+            <Icon name={icons.settings}/>"Settings"
+          </NavLink>
         }
       </nav>
       <div class="row">
@@ -51,6 +51,12 @@ pub view Shell(children: view()) in Layout {
     </header>
     <main class="flow">children()</main>
   </div>
+}
+
+view NavLink(is_current: Bool, children: view(), ...a) {
+  <a aria-current={if is_current { "page" }} ...>
+    children()
+  </a>
 }
 
 // An input and its label. If what's typed is refused, Stet puts the reason after the label, inside

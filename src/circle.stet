@@ -1,0 +1,37 @@
+// The circle's room and its weekly time, as the server saves them.
+import time { Date, TimeOfDay }
+import tzdata
+import zone { LocalTime, Zone }
+
+pub type CircleName = Text
+  where not it.is_blank() and it.char_count() <= 40, "Enter a name of up to 40 characters."
+
+pub type Place = Text where it.char_count() <= 100, "Keep the place to 100 characters."
+pub type Chairs = Int where 1 <= it <= 60, "Enter a number of chairs from 1 to 60."
+pub type DaysToAnswer = Int where 1 <= it <= 14, "Allow from 1 to 14 days."
+
+// Until a leader has set it up, these defaults only fill in their form.
+pub data Circle {
+  is_set_up: Bool = false,
+  name: CircleName = "Math Circle",
+  place: Place = "",
+  chairs: Chairs = 12,
+  time: TimeOfDay = TimeOfDay { hour: 10, minute: 0, second: 0, ms: 0 },
+  zone_name: Text = "UTC",
+  days_to_answer: DaysToAnswer = 3,
+}
+
+pub fn Circle.zone(self) -> Zone {
+  tzdata.load(@zone_name) else panic("a zone is looked up before it's saved")
+}
+
+// What the calendar and the clock show at the circle. Families travel, so pages are sent these, and
+// never use their own device's zone.
+pub fn Circle.local(self, moment: Moment) -> LocalTime { @zone().to_local(moment) }
+
+// When a meeting on that date begins.
+pub fn Circle.start_on(self, date: Date) -> Moment {
+  match @zone().to_moment(LocalTime { date, time: @time }) {
+    :unique(moment) | :ambiguous(moment, _) | :skipped(_, moment) => moment
+  }
+}

@@ -1,0 +1,46 @@
+// The circle's settings, which everyone may read and a leader changes.
+import calls { Edit }
+import time { TimeOfDay }
+import tzdata
+import server/backend { Staff, User }
+import ./circle { Chairs, Circle, CircleName, DaysToAnswer, Place }
+import ./state { State }
+
+pub data Settings {
+  name: CircleName,
+  place: Place,
+  chairs: Chairs,
+  time: TimeOfDay,
+  zone_name: Text?,
+  days_to_answer: DaysToAnswer,
+}
+
+fn Settings.new(saved: Circle) -> Settings {
+  Circle { is_set_up, name, place, chairs, time: usual_time, zone_name, days_to_answer } = saved
+  chosen_zone = if is_set_up { some(zone_name) } else { none }
+  Settings { name, place, chairs, time: usual_time, zone_name: chosen_zone, days_to_answer }
+}
+
+export query get(_user: User, db: State) -> Settings { Settings(db.circle) }
+
+export query zone_names(_staff: Staff) -> List<Text> { tzdata.names() }
+
+export mutation save(_staff: Staff, edit db: State, change: Edit<Settings>) -> Settings {
+  Settings { name, place, chairs, time: usual_time, zone_name, days_to_answer } =
+    change.over(Settings(db.circle))
+  if tzdata.load(zone_name else "") is none {
+    fail calls.invalid("Choose a time zone from the list.", field: "zone_name")
+  }
+
+  db.circle = Circle {
+    is_set_up: true,
+    name,
+    place,
+    chairs,
+    time: usual_time,
+    zone_name: zone_name else "",
+    days_to_answer,
+  }
+
+  Settings(db.circle)
+}
