@@ -3,7 +3,7 @@
 import calls
 import server/backend { User }
 import server/private_rows
-import ./child { Child, Profile }
+import ./model/child { Child, Profile }
 import ./roles { Role }
 import ./state { Account, State }
 

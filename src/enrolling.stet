@@ -4,7 +4,7 @@ import unicode
 import server/backend { Tx, User }
 import server/private_rows { Private }
 import ./access
-import ./child { Child, Details, Profile, Wait }
+import ./model/child { Child, Details, Profile, Wait }
 import ./state { State }
 
 // Returns the id of a child who isn't on either list. If one of these parents has had a child of

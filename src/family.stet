@@ -2,7 +2,7 @@
 import calls
 import server/backend { Tx, User }
 import ./access
-import ./child { Profile }
+import ./model/child { Profile }
 import ./enrolling
 import ./state { State }
 

@@ -3,7 +3,7 @@ import calls { Edit }
 import time { TimeOfDay }
 import tzdata
 import server/backend { Staff, User }
-import ./circle { Chairs, Circle, CircleName, DaysToAnswer, Place }
+import ./model/circle { Chairs, Circle, CircleName, DaysToAnswer, Place }
 import ./state { State }
 
 pub data Settings {

@@ -2,7 +2,7 @@
 // rule were weakened or removed.
 import server/private_rows { Private }
 import server/saved_state
-import ./child { Child, Details, Standing, Wait }
+import ./model/child { Child, Details, Standing, Wait }
 import ./roles { Role }
 import ./state { Account }
 

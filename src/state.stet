@@ -4,8 +4,8 @@ import server/members
 import server/private_rows { Private }
 import server/saved_state
 import server/store
-import ./child { Child, Details, address_key }
-import ./circle { Circle }
+import ./model/child { Child, Details, address_key }
+import ./model/circle { Circle }
 import ./roles { Role }
 import ./rules
 

@@ -1,0 +1,23 @@
+// One week's meeting.
+import time { Date }
+import zone
+
+// A meeting has its own count of chairs and its own lists of members, so that whether everyone fits
+// can be seen from its topic alone, and so that later changes don't rewrite the past.
+pub data Meeting {
+  date: Date,
+  starts: Moment,
+  chairs: Size,
+  coming: Set<Text>,  // by child id
+  away: Set<Text> = Set(),
+}
+
+// The chairs that no member will sit in.
+pub fn Meeting.free_chairs(self) -> Int { @chairs - @coming.size }
+
+pub fn Meeting.has_begun(self, now: Moment) -> Bool { @starts <= now }
+
+pub fn Meeting.lists(self, child_id: Str) -> Bool { @coming.has(child_id) or @away.has(child_id) }
+
+// A date as it's written in a message, such as "March 6".
+pub fn day_name(date: Date) -> Text { zone.format("%B %-d", date.start_of_day()) }

@@ -1,0 +1,55 @@
+// A run of meetings that has to be followed from the start, and the guests who'll follow it.
+must only panic explicitly
+
+part absences
+
+import calls
+import time { Date }
+import ./meeting { Meeting, day_name }
+
+pub type Title = Text
+  where not it.is_blank() and it.char_count() <= 60, "Enter a title of up to 60 characters."
+
+pub type About = Text where it.char_count() <= 500, "Keep the description to 500 characters."
+
+pub data Offer { child_id: Text, expires: Moment }
+
+// Guests and offers belong to the whole topic, so there's no way to hold a chair at only some of
+// its meetings. An open offer holds its chairs too, so that it can always be accepted.
+pub data Topic {
+  title: Title,
+  about: About,
+  meetings: List<Meeting>,    // in order of date
+  guests: Set<Text> = Set(),  // by child id
+  offers: List<Offer> = [],   // oldest first
+}
+  where meetings.size > 0
+    and meetings.all(meeting => meeting.coming.size + guests.size + offers.size <= meeting.chairs)
+
+pub fn Topic.has_begun(self, now: Moment) -> Bool { @meetings.any(it => it.has_begun(now)) }
+pub fn Topic.is_over(self, now: Moment) -> Bool { @meetings.all(it => it.has_begun(now)) }
+
+// The position of the meeting on that date, as long as it can still be changed.
+fn Topic.open_meeting(self, date: Date, now: Moment) -> Size {
+  at = @meetings.find_where(meeting => meeting.date == date) else fail no_meeting_on(date)
+  if @meetings[at].has_begun(now) {
+    fail calls.invalid("The meeting on {day_name(date)} has begun, so it can't be changed.")
+  }
+
+  at
+}
+
+pub fn no_meeting_on(date: Date) -> calls.CallError {
+  calls.invalid("There's no meeting on {day_name(date)}. It may have been canceled.")
+}
+
+// Every change that can take chairs away ends here. The caller makes sure that confirmed guests
+// still fit, and this withdraws the offers that don't, newest first.
+// allow(slow-guard): a topic has few meetings, and saved rows need the `where` to be tested.
+fn Topic.replace_meetings(edit self, take meetings: List<Meeting>) {
+  require meetings.size > 0 and meetings.all(meeting => meeting.free_chairs() >= @guests.size)
+
+  fewest_free = meetings.map(meeting => meeting.free_chairs()).min() else never
+  @offers.truncate(fewest_free - @guests.size)
+  @meetings = meetings
+}

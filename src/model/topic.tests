@@ -1,0 +1,68 @@
+// The topic in these tests meets on March 6 and 13, in a room with a chair each for Ada, Ben and
+// Cy.
+
+fn march(day: time.Day) -> Date { Date { year: 2027, month: 3, day } }
+
+const now = march(1).start_of_day()
+
+fn meeting_on(day: time.Day) -> Meeting {
+  date = march(day)
+  Meeting {
+    date,
+    starts: date.start_of_day(),
+    chairs: 3,
+    coming: Set.of<Text>(["ada", "ben", "cy"]),
+  }
+}
+
+// The topic, with these members away from both of its meetings.
+fn without(absent: [Str]) -> Topic {
+  var topic = Topic { title: "Knots", about: "", meetings: [meeting_on(6), meeting_on(13)] }
+  for child_id in absent {
+    for day in [6, 13] { topic.report_absence(march(day), child_id, now) }
+  }
+
+  topic
+}
+
+fn offered(topic: Topic) -> List<Text> { topic.offers.map(offer => copy offer.child_id) }
+
+// ## Absences
+
+test "an absence frees one chair, however often it's reported" {
+  var topic = without([])
+  for _ in 0..2 { topic.report_absence(march(13), "ada", now) }
+  expect topic.meetings.map(it => it.free_chairs()) == [0, 1]
+  for _ in 0..2 { topic.take_back_absence(march(13), "ada", now) }
+  expect topic.meetings.map(it => it.free_chairs()) == [0, 0]
+}
+
+test "an absence needs a member, and a meeting that hasn't begun" {
+  var topic = without(["ben"])
+  expect topic.report_absence(march(6), "wes", now) fails e and e.message.contains("member's chair")
+  expect topic.take_back_absence(march(6), "wes", now) fails e and e.message.contains("member's")
+  expect topic.report_absence(march(7), "ada", now) fails e and e.message.contains("no meeting")
+
+  start = march(6).start_of_day()
+  expect topic.report_absence(march(6), "ada", start) fails e and e.message.contains("has begun")
+  expect topic.take_back_absence(march(6), "ben", start) fails e and e.message.contains("has begun")
+  topic.take_back_absence(march(6), "ben", start - 1ms)
+}
+
+test "with two away and one guest, either can come back, but not both" {
+  var topic = without(["ada", "ben"])
+  topic.guests.add("wes")
+  (first, second) = each(("ada", "ben"), ("ben", "ada"))
+  topic.take_back_absence(march(6), first, now)
+  expect topic.take_back_absence(march(6), second, now) fails e
+    and e.message.contains("needs this chair on March 6")
+}
+
+test "a member who comes back displaces the newest offer, and only if they need its chair" {
+  var topic = without(["ada", "ben"])
+  topic.offers = ["wes", "xia"].map(child_id => Offer { child_id, expires: now + 1h })
+  topic.take_back_absence(march(6), "ada", now)
+  expect offered(topic) == ["wes"]
+  topic.take_back_absence(march(13), "ben", now)
+  expect offered(topic) == ["wes"]
+}
