@@ -2,9 +2,11 @@
 must only panic explicitly
 
 part absences
+part offers
 
 import calls
 import time { Date }
+import ./line { Candidate }
 import ./meeting { Meeting, day_name }
 
 pub type Title = Text
@@ -14,14 +16,21 @@ pub type About = Text where it.char_count() <= 500, "Keep the description to 500
 
 pub data Offer { child_id: Text, expires: Moment }
 
+// Why a child who was asked isn't coming.
+pub type Pass = declined | no_answer | gave_back
+
 // Guests and offers belong to the whole topic, so there's no way to hold a chair at only some of
 // its meetings. An open offer holds its chairs too, so that it can always be accepted.
+//
+// The `where` is proved of every method. It's also tested as they run, which costs little, since a
+// topic has only a few meetings.
 pub data Topic {
   title: Title,
   about: About,
-  meetings: List<Meeting>,    // in order of date
-  guests: Set<Text> = Set(),  // by child id
-  offers: List<Offer> = [],   // oldest first
+  meetings: List<Meeting>,          // in order of date
+  guests: Set<Text> = Set(),        // by child id
+  offers: List<Offer> = [],         // oldest first
+  passes: Map<Text, Pass> = Map(),  // by child id
 }
   where meetings.size > 0
     and meetings.all(meeting => meeting.coming.size + guests.size + offers.size <= meeting.chairs)
@@ -45,7 +54,7 @@ pub fn no_meeting_on(date: Date) -> calls.CallError {
 
 // Every change that can take chairs away ends here. The caller makes sure that confirmed guests
 // still fit, and this withdraws the offers that don't, newest first.
-// allow(slow-guard): a topic has few meetings, and saved rows need the `where` to be tested.
+// allow(slow-guard): see Topic.
 fn Topic.replace_meetings(edit self, take meetings: List<Meeting>) {
   require meetings.size > 0 and meetings.all(meeting => meeting.free_chairs() >= @guests.size)
 

@@ -66,3 +66,63 @@ test "a member who comes back displaces the newest offer, and only if they need 
   topic.take_back_absence(march(13), "ben", now)
   expect offered(topic) == ["wes"]
 }
+
+// ## Offers
+
+// Wes has waited longest but has had a turn, and Xia has waited longer than Yan.
+const waiting: List<Candidate> = [
+  Candidate { child_id: "wes", turns: 1, ticket: 1 },
+  Candidate { child_id: "yan", turns: 0, ticket: 3 },
+  Candidate { child_id: "xia", turns: 0, ticket: 2 },
+]
+
+fn with_offers(take topic: Topic) -> Topic {
+  topic.make_offers(waiting, now, now + 24h)
+  topic
+}
+
+test "different members' absences add up to a place, but only if they cover every meeting" {
+  var topic = without([])
+  for child_id in ["ada", "ben"] { topic.report_absence(march(6), child_id, now) }
+  expect offered(with_offers(topic)) == []
+  topic.report_absence(march(13), "cy", now)
+  expect offered(with_offers(topic)) == ["xia"]
+}
+
+test "offers go to the fewest turns, and then the longest wait" {
+  expect offered(with_offers(without(["ada", "ben", "cy"]))) == ["xia", "yan", "wes"]
+  expect line.in_order(waiting).map(it => copy it.child_id) == ["xia", "yan", "wes"]
+}
+
+test "a declined place goes to the next child, and only comes back if that's asked for" {
+  var topic = with_offers(without(["ada"]))
+  for child_id in ["xia", "yan", "wes"] {
+    expect offered(topic) == [Text(child_id)]
+    topic.decline(child_id, now)
+    topic = with_offers(topic)
+  }
+
+  expect offered(topic) == [] and topic.spare_places() == 1
+  topic.ask_again("yan", now)
+  expect offered(with_offers(topic)) == ["yan"]
+}
+
+test "an offer can't be answered after its time, or once the topic has begun" {
+  (expires, deadline) = each((now + 24h, now + 24h), (now + 240h, march(6).start_of_day()))
+  var topic = without(["ada"])
+  topic.make_offers(waiting, now, expires)
+  expect topic.accept("xia", deadline) fails e and e.message.contains("time to answer has passed")
+  topic.end_late_offers(deadline - 1ms)
+  expect offered(topic) == ["xia"]
+  topic.end_late_offers(deadline)
+  expect offered(topic) == [] and topic.passes.get("xia") == :no_answer
+}
+
+test "a guest gives a place back before the topic begins, but not after" {
+  var topic = with_offers(without(["ada"]))
+  expect topic.accept("yan", now) fails e and e.message.contains("no longer on offer")
+  topic.accept("xia", now)
+  expect topic.give_back("xia", march(7).start_of_day()) fails e and e.message.contains("has begun")
+  topic.give_back("xia", now)
+  expect offered(with_offers(topic)) == ["yan"]
+}

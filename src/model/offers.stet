@@ -1,0 +1,150 @@
+// Offering a topic's spare chairs, and what becomes of each offer.
+part of topic
+
+// How many more guests could follow the whole topic.
+pub fn Topic.spare_places(self) -> Size {
+  claim (result > 0) == every meeting in @meetings {
+    meeting.coming.size + @guests.size + @offers.size < meeting.chairs
+  }
+
+  fewest_free = @meetings.map(meeting => meeting.free_chairs()).min() else never
+  fewest_free - @guests.size - @offers.size
+}
+
+pub fn Topic.offer_to(self, child_id: Str) -> read Offer? {
+  @offers.first_where(offer => offer.child_id == child_id)
+}
+
+pub fn Topic.has_asked(self, child_id: Str) -> Bool {
+  @guests.has(child_id) or @passes.has(child_id) or @offers.any(it => it.child_id == child_id)
+}
+
+// An offer ends early if its topic begins first.
+pub fn Topic.deadline(self, offer: Offer) -> Moment {
+  claim every now: Moment {
+    (now < result) == (now < offer.expires and not @has_begun(now))
+  }
+
+  min(offer.expires, @meetings.map(meeting => meeting.starts).min() else never)
+}
+
+// The child who would be offered the next spare place.
+pub fn Topic.next_to_ask(self, line: [Candidate]) -> Candidate? {
+  claim if result is some(next) {
+    line.has(next)
+      and not @has_asked(next.child_id)
+      and every other in line { @has_asked(other.child_id) or not other.is_ahead_of(next) }
+  } else {
+    every other in line { @has_asked(other.child_id) }
+  }
+
+  copy line.filter(it => not @has_asked(it.child_id)).min_by(it => (it.turns, it.ticket))
+}
+
+// allow(slow-guard): see Topic.
+pub fn Topic.make_offers(edit self, line: [Candidate], now: Moment, expires: Moment) {
+  claim identical(self, Topic { ..old self, offers: @offers })
+  claim every offer in old @offers { @offers.has(offer) }
+
+  // Nothing is offered once the topic has begun. Until then, no spare place is left while anyone
+  // is still to be asked.
+  claim if @has_begun(now) {
+    @offers == old @offers
+  } else {
+    @spare_places() == 0 or every waiting in line { @has_asked(waiting.child_id) }
+  }
+
+  // Nobody is asked twice, or passed over for a child with more turns or a shorter wait.
+  claim every offer in @offers {
+    (old @offers).has(offer) or any chosen in line {
+      chosen.child_id == offer.child_id
+        and not (old self).has_asked(chosen.child_id)
+        and every other in line { @has_asked(other.child_id) or not other.is_ahead_of(chosen) }
+    }
+  }
+
+  if @has_begun(now) { return }
+  while @spare_places() > 0 {
+    next = @next_to_ask(line) else return
+    @offers.push(Offer { child_id: next.child_id, expires })
+  }
+}
+
+// allow(slow-guard): see Topic.
+pub fn Topic.accept(edit self, child_id: Str, now: Moment) {
+  // An open offer can always be accepted, and nothing else can.
+  claim succeeds == (old self).is_open_to(child_id, now)
+  claim if succeeds { @guests.has(child_id) } else { identical(self, old self) }
+  claim every guest in old @guests { @guests.has(guest) }
+  claim @meetings == old @meetings
+
+  @close_offer(child_id, now)
+  @guests.add(child_id)
+}
+
+spec fn Topic.is_open_to(self, child_id: Str, now: Moment) -> Bool {
+  (every meeting in @meetings { now < meeting.starts })
+    and any offer in @offers { offer.child_id == child_id and now < offer.expires }
+}
+
+pub fn Topic.decline(edit self, child_id: Str, now: Moment) {
+  claim @guests == old @guests and @meetings == old @meetings
+
+  @close_offer(child_id, now)
+  @passes[child_id] = :declined
+}
+
+// The job that ends offers can run late, so this looks at the time itself.
+fn Topic.close_offer(edit self, child_id: Str, now: Moment) {
+  at = @offers.find_where(offer => offer.child_id == child_id and now < @deadline(offer))
+    else fail @why_not_open(child_id)
+  _ = @offers.remove(at)
+}
+
+pub fn Topic.why_not_open(self, child_id: Str) -> calls.CallError {
+  if @guests.has(child_id) {
+    return calls.invalid("That place has already been accepted.")
+  }
+
+  calls.invalid(match @passes.get(child_id) {
+    some(:declined) | some(:gave_back) => "That place has already been turned down."
+    none if @offer_to(child_id) is none =>
+      "That place is no longer on offer. It hasn't cost a turn."
+    else => "The time to answer has passed. It hasn't cost a turn."
+  })
+}
+
+pub fn Topic.end_late_offers(edit self, now: Moment) {
+  claim @guests == old @guests and @meetings == old @meetings
+  claim every offer in @offers { (old @offers).has(offer) and now < @deadline(offer) }
+
+  for offer in @offers.filter(it => @deadline(it) <= now) { @passes[offer.child_id] = :no_answer }
+  @offers = @offers.filter(offer => now < @deadline(offer))
+}
+
+// The child can be offered this topic again.
+pub fn Topic.withdraw_offer(edit self, child_id: Str) {
+  @offers.retain(offer => offer.child_id != child_id)
+}
+
+// A guest who has begun a topic can't be replaced, so their place and their turn stay.
+pub fn Topic.give_back(edit self, child_id: Str, now: Moment) {
+  claim every guest in old @guests {
+    @guests.has(guest) or (guest == child_id and not @has_begun(now))
+  }
+
+  if @has_begun(now) {
+    fail calls.invalid("{@title} has begun, so the place can't be given back.")
+  }
+
+  if @guests.swap_remove(child_id) { @passes[child_id] = :gave_back }
+}
+
+// Lets a child who passed be offered the topic after all. Nobody else's offer is taken away.
+pub fn Topic.ask_again(edit self, child_id: Str, now: Moment) {
+  if @has_begun(now) {
+    fail calls.invalid("{@title} has begun, so it takes no more guests.")
+  }
+
+  _ = @passes.swap_remove(child_id)
+}
