@@ -10,6 +10,8 @@
 
 .short-form { max-width: 30rem }
 .field-pair { display: grid; gap: 1rem; grid-template-columns: repeat(auto-fit, minmax(11rem, 1fr)) }
+.two-lines { display: grid }
+.two-lines > small:not(.warning) { color: var(--muted-foreground) }
 .account-link { color: var(--muted-foreground); font-size: .875rem }
 
 /* Signing in */

@@ -1,4 +1,4 @@
-// How a child comes into the circle's lists. The exports decide who may ask for this.
+// How a child joins and leaves the circle's lists. The exports decide who may ask for this.
 import calls
 import unicode
 import server/backend { Tx, User }
@@ -54,4 +54,18 @@ pub fn start_waiting(edit db: State, id: Str, now: Moment) {
   child.standing = :waiting(Wait { ticket: db.next_ticket, since: now })
   db.children.put(id, child)
   db.next_ticket += 1
+}
+
+pub fn make_member(edit db: State, id: Str) {
+  db.circle.check_set_up()
+  if db.member_ids().size >= db.circle.chairs {
+    fail calls.invalid("Every chair has a member. Remove one, or add a chair in Settings.")
+  }
+
+  _ = db.children.update(id, child => { child.standing = :member })
+}
+
+// Takes a child off whichever list they're on.
+pub fn remove(edit db: State, id: Str) {
+  _ = db.children.update(id, child => { child.standing = :former })
 }

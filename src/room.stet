@@ -32,6 +32,11 @@ export mutation save(_staff: Staff, edit db: State, change: Edit<Settings>) -> S
     fail calls.invalid("Choose a time zone from the list.", field: "zone_name")
   }
 
+  member_count = db.member_ids().size
+  if chairs < member_count {
+    fail calls.invalid("There are {member_count} members, and each needs a chair.", field: "chairs")
+  }
+
   db.circle = Circle {
     is_set_up: true,
     name,

@@ -19,6 +19,12 @@ pub fn Account.new(name: UserName, email: Str) -> Account {
   Account { name, email: address_key(email) }
 }
 
+pub data AccountIndexes { email: store.Index<Text> }
+
+pub AccountIndexes is store.Indexes<Text, Account> {
+  fn add_keys(edit self, _id: Text, account: Account) { @email.add(account.email) }
+}
+
 pub data ChildIndexes { parent: store.Index<Text> }
 
 pub ChildIndexes is store.Indexes<Text, Child> {
@@ -29,7 +35,7 @@ pub ChildIndexes is store.Indexes<Text, Child> {
 
 pub type State {
   pub circle: Circle = Circle {},
-  pub accounts: store.Table<Text, Account> = store.Table(),  // by user id
+  pub accounts: store.Table<Text, Account, store.InMemory, AccountIndexes> = store.Table(),
   pub children: store.Table<Text, Child, store.InMemory, ChildIndexes> = store.Table(),
 
   // A child's id is both the key and the owner, and access.stet says who may read for them.
@@ -96,4 +102,8 @@ pub fn State.is_parent(self, user_id: Str, child_id: Str) -> Bool {
   @accounts.get(user_id) is some(account)
     and @children.get(child_id) is some(child)
     and child.parents.has(account.email)
+}
+
+pub fn State.member_ids(self) -> List<Text> {
+  @children.all().keys().filter(id => @children.get(id)?.standing is some(:member))
 }

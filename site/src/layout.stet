@@ -39,6 +39,9 @@ pub view Shell(children: view()) in Layout {
       <nav>
         <NavLink href="/" is_current={@section == ""}><Icon name={icons.house}/>"Home"</NavLink>
         if @me.is_leader {
+          <NavLink href="/members" is_current={@section == "members"}>
+            <Icon name={icons.users}/>"Members"
+          </NavLink>
           <NavLink href="/settings" is_current={@section is "settings" | "people"}>
             <Icon name={icons.settings}/>"Settings"
           </NavLink>

@@ -1,4 +1,5 @@
 // The circle's room and its weekly time, as the server saves them.
+import calls
 import time { Date, TimeOfDay }
 import tzdata
 import zone { LocalTime, Zone }
@@ -19,6 +20,11 @@ pub data Circle {
   time: TimeOfDay = TimeOfDay { hour: 10, minute: 0, second: 0, ms: 0 },
   zone_name: Text = "UTC",
   days_to_answer: DaysToAnswer = 3,
+}
+
+// Otherwise the default number of chairs could be offered to guests.
+pub fn Circle.check_set_up(self) {
+  if not @is_set_up { fail calls.invalid("Set up the room first, in Settings.") }
 }
 
 pub fn Circle.zone(self) -> Zone {

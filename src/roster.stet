@@ -1,0 +1,84 @@
+// The leaders' lists of children.
+import calls { Edit }
+import email { Email }
+import fields
+import server/backend { Staff, Tx, User }
+import ./access
+import ./enrolling
+import ./model/child { ChildName, ChildNote, Profile, address_key }
+import ./state { State }
+
+// What a leader writes down about a child. `other_parent` may be blank.
+pub data Listing { name: ChildName, note: ChildNote = "", parent: Text, other_parent: Text = "" }
+
+pub data Member { key id: Text, listing: Listing, has_account: Bool }
+
+pub Member is fields.Fields
+pub Listing is fields.Fields
+
+export query members(staff: Staff, db: State) -> List<Member> {
+  db.member_ids().map(id => Member {
+    id,
+    listing: listing_of(db, staff, id),
+    has_account: has_account(db, staff, id),
+  })
+}
+
+fn listing_of(db: State, staff: Staff, id: Str) -> Listing {
+  user = User.of_staff(staff)
+  Profile { name, note } = access.profile(db, user, id)
+  parents = access.child(db, user, id).parents
+  Listing { name, note, parent: parents.get(0) else "", other_parent: parents.get(1) else "" }
+}
+
+fn has_account(db: State, staff: Staff, id: Str) -> Bool {
+  parents = access.child(db, User.of_staff(staff), id).parents
+  parents.any(address => db.accounts.count_by(it => it.email, address) > 0)
+}
+
+export mutation add_member(staff: Staff, edit db: State, edit tx: Tx, listing: Listing) -> Text {
+  id = find_or_add(edit db, edit tx, staff, listing)
+  enrolling.make_member(edit db, id)
+  id
+}
+
+fn find_or_add(edit db: State, edit tx: Tx, staff: Staff, listing: Listing) -> Text {
+  parents = parents_in(db, listing)
+  profile = Profile { name: listing.name, note: listing.note }
+  id = enrolling.find_or_add(edit db, edit tx, User.of_staff(staff), parents, profile)
+  _ = db.children.update(id, child => { child.parents = parents })
+  id
+}
+
+export mutation update(staff: Staff, edit db: State, id: Text, change: Edit<Listing>) -> Listing {
+  listing = change.over(listing_of(db, staff, id))
+  parents = parents_in(db, listing)
+  _ = db.children.update(id, child => { child.parents = parents })
+  _ = enrolling.save_profile(edit db, id, Profile { name: listing.name, note: listing.note })
+  listing_of(db, staff, id)
+}
+
+export mutation remove_member(staff: Staff, edit db: State, id: Text) {
+  if access.child(db, User.of_staff(staff), id).standing is not :member {
+    fail calls.invalid("That child is no longer a member.")
+  }
+
+  enrolling.remove(edit db, id)
+}
+
+fn parents_in(db: State, listing: Listing) -> List<Text> {
+  first = checked_address(db, listing.parent, "parent")
+  if listing.other_parent.is_blank() { return [first] }
+  second = checked_address(db, listing.other_parent, "other_parent")
+  if second == first { [first] } else { [first, second] }
+}
+
+// An account's address is known to work, even if it's one that Email can't read.
+fn checked_address(db: State, typed: Str, field: Str) -> Text {
+  address = address_key(typed)
+  if Email.read(address) is none and db.accounts.count_by(it => it.email, address) == 0 {
+    fail calls.invalid("Enter an email address, such as ann@example.com.", field: field)
+  }
+
+  address
+}

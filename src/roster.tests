@@ -1,0 +1,74 @@
+import test_tabs { css }
+import server/scenarios { TestClient }
+import ./account { joined, signed_in }
+import ./family
+import ./main { play }
+import ./room { change_settings, set_up_room }
+
+with scenarios
+
+// Returns the child's id.
+pub fn add_member_for(leader: TestClient, name: Str, parent: Str) -> Text {
+  leader.send(Server.roster.add_member(Listing { name, parent: "{parent}@example.com" }))
+}
+
+fn own_names(parent: TestClient) -> List<Text> {
+  parent.send(Server.family.children()).map(child => Text(child.profile.name))
+}
+
+test "a leader adds, corrects and removes a member" with test_tabs {
+  play(() => {
+    leader = set_up_room(3)
+    _ = add_member_for(leader, "Ben", "bob")
+    tab = leader.open_tab("/members")
+    tab.click("Add a member")
+    tab.type("Child's name", "Aad")
+    tab.type("Parent's email", "ann")
+    tab.click("Add")
+    expect tab.is_visible("Enter an email address, such as ann@example.com.")
+    tab.type("Parent's email", "ann@example.com")
+    tab.click("Add")
+
+    tab.click("Actions for Aad")
+    tab.click("Edit")
+    tab.type("Child's name", "Ada")
+    tab.click("Save")
+    expect tab.texts(css("td strong")) == ["Ada", "Ben"] and tab.is_visible("2 members, 3 chairs")
+
+    tab.click("Actions for Ben")
+    tab.click("Remove from the circle")
+    tab.click("Remove")
+    expect tab.texts(css("td strong")) == ["Ada"] and tab.is_visible("1 member, 3 chairs")
+  })
+}
+
+test "a child belongs to whoever signs up with a parent's address, until that's changed" {
+  play(() => {
+    leader = set_up_room(3)
+    listing = Listing { name: "Ada", parent: " Ann@Example.com", other_parent: "al@example.com" }
+    id = leader.send(Server.roster.add_member(listing))
+    expect not leader.send(Server.roster.members())[0].has_account
+
+    (ann, al) = (joined("ann"), joined("al"))
+    expect own_names(ann) == ["Ada"] and own_names(al) == ["Ada"] and own_names(joined("bob")) == []
+    member = copy leader.send(Server.roster.members())[0]
+    expect member.has_account
+
+    only_ann = Listing { ..member.listing, other_parent: "" }
+    _ = leader.send(Server.roster.update(id, Edit.of(member.listing, only_ann)))
+    expect own_names(ann) == ["Ada"] and own_names(al) == []
+  })
+}
+
+test "there are never more members than chairs" {
+  play(() => {
+    expect add_member_for(signed_in("admin"), "Ada", "ann") fails e
+      and e.message.contains("Set up the room")
+
+    leader = set_up_room(2)
+    for name in ["Ada", "Abe"] { _ = add_member_for(leader, name, "ann") }
+    expect add_member_for(leader, "Ben", "bob") fails e and e.message.contains("Every chair")
+    expect change_settings(leader, it => it.chairs = 1) fails e
+      and e.message == "There are 2 members, and each needs a chair."
+  })
+}
