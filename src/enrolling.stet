@@ -56,16 +56,18 @@ pub fn start_waiting(edit db: State, id: Str, now: Moment) {
   db.next_ticket += 1
 }
 
-pub fn make_member(edit db: State, id: Str) {
+pub fn make_member(edit db: State, id: Str, now: Moment) {
   db.circle.check_set_up()
   if db.member_ids().size >= db.circle.chairs {
     fail calls.invalid("Every chair has a member. Remove one, or add a chair in Settings.")
   }
 
   _ = db.children.update(id, child => { child.standing = :member })
+  db.edit_current_topics(now, topic => topic.seat_member(id, now))
 }
 
 // Takes a child off whichever list they're on.
-pub fn remove(edit db: State, id: Str) {
+pub fn remove(edit db: State, id: Str, now: Moment) {
   _ = db.children.update(id, child => { child.standing = :former })
+  db.edit_current_topics(now, topic => topic.unseat_member(id, now))
 }

@@ -2,7 +2,7 @@
 import calls { Edit }
 import time { TimeOfDay }
 import tzdata
-import server/backend { Staff, User }
+import server/backend { Staff, Tx, User }
 import ./model/circle { Chairs, Circle, CircleName, DaysToAnswer, Place }
 import ./state { State }
 
@@ -25,7 +25,12 @@ export query get(_user: User, db: State) -> Settings { Settings(db.circle) }
 
 export query zone_names(_staff: Staff) -> List<Text> { tzdata.names() }
 
-export mutation save(_staff: Staff, edit db: State, change: Edit<Settings>) -> Settings {
+export mutation save(
+  _staff: Staff,
+  edit db: State,
+  edit tx: Tx,
+  change: Edit<Settings>,
+) -> Settings {
   Settings { name, place, chairs, time: usual_time, zone_name, days_to_answer } =
     change.over(Settings(db.circle))
   if tzdata.load(zone_name else "") is none {
@@ -37,7 +42,7 @@ export mutation save(_staff: Staff, edit db: State, change: Edit<Settings>) -> S
     fail calls.invalid("There are {member_count} members, and each needs a chair.", field: "chairs")
   }
 
-  db.circle = Circle {
+  updated = Circle {
     is_set_up: true,
     name,
     place,
@@ -47,5 +52,7 @@ export mutation save(_staff: Staff, edit db: State, change: Edit<Settings>) -> S
     days_to_answer,
   }
 
-  Settings(db.circle)
+  db.circle = updated
+  db.edit_current_topics(tx.now, topic => topic.follow_settings(updated, tx.now))
+  Settings(updated)
 }

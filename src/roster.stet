@@ -38,7 +38,7 @@ fn has_account(db: State, staff: Staff, id: Str) -> Bool {
 
 export mutation add_member(staff: Staff, edit db: State, edit tx: Tx, listing: Listing) -> Text {
   id = find_or_add(edit db, edit tx, staff, listing)
-  enrolling.make_member(edit db, id)
+  enrolling.make_member(edit db, id, tx.now)
   id
 }
 
@@ -58,12 +58,12 @@ export mutation update(staff: Staff, edit db: State, id: Text, change: Edit<List
   listing_of(db, staff, id)
 }
 
-export mutation remove_member(staff: Staff, edit db: State, id: Text) {
+export mutation remove_member(staff: Staff, edit db: State, edit tx: Tx, id: Text) {
   if access.child(db, User.of_staff(staff), id).standing is not :member {
     fail calls.invalid("That child is no longer a member.")
   }
 
-  enrolling.remove(edit db, id)
+  enrolling.remove(edit db, id, tx.now)
 }
 
 fn parents_in(db: State, listing: Listing) -> List<Text> {

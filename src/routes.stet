@@ -5,6 +5,7 @@ import ./account
 import ./account_mail
 import ./family
 import ./people
+import ./planning
 import ./reset
 import ./room
 import ./roster
@@ -22,6 +23,7 @@ pub fn add(edit router: backend.Router) {
   account.add_routes(edit router)
   family.add_routes(edit router)
   people.add_routes(edit router)
+  planning.add_routes(edit router)
   reset.add_routes(edit router)
   room.add_routes(edit router)
   roster.add_routes(edit router)

@@ -1,5 +1,6 @@
 // These tests break each rule on purpose. The mutations never do, so nothing else would notice if a
 // rule were weakened or removed.
+import time
 import server/private_rows { Private }
 import server/saved_state
 import ./model/child { Child, Details, Standing, Wait }
@@ -14,12 +15,30 @@ fn put_child(edit db: State, id: Str, parent: Str, standing: Standing) {
   db.children.put(id, Child { parents: ["{parent}@example.com"], standing })
 }
 
-// Ann's child Ada is a member, and Will's child Wes is waiting.
+// A topic with one meeting, which Ada is coming to.
+fn topic_at(starts: Moment) -> Topic {
+  meeting = Meeting { date: time.date(starts), starts, chairs: 1, coming: Set.of<Text>(["ada"]) }
+  Topic { title: "Knots", about: "", meetings: [meeting] }
+}
+
+fn edit_topic(edit db: State, id: Str, change: fn(edit Topic)) {
+  expect db.topics.update(id, change)
+}
+
+fn mark_ada_away(edit topic: Topic) {
+  topic.meetings[0].coming.clear()
+  topic.meetings[0].away.add("ada")
+}
+
+// The room has one chair. Ann's child Ada is a member, and Will's child Wes is waiting.
 fn sample() -> State {
   var db = State { next_ticket: 2 }
   for id in ["ann", "will"] { db.accounts.put(id, Account("Someone", "{id}@example.com")) }
   put_child(edit db, "ada", "ann", :member)
   put_child(edit db, "wes", "will", waiting(1))
+  db.circle.chairs = 1
+  db.topics.put("past", topic_at(now))
+  db.topics.put("next", topic_at(now + 168h))
   db
 }
 
@@ -67,6 +86,29 @@ test "only a child's parent or a leader changes their details" {
 }
 
 test "only a leader changes the settings" {
-  expect broken_by("leader", db => db.circle.chairs = 20) == ""
-  expect broken_by("ann", db => db.circle.chairs = 20).contains("the settings")
+  expect broken_by("leader", db => db.circle.days_to_answer = 9) == ""
+  expect broken_by("ann", db => db.circle.days_to_answer = 9).contains("the settings")
+}
+
+test "a parent changes nothing about a meeting but their own children's absences" {
+  rule = "own children's absences"
+  expect broken_by("ann", db => edit_topic(edit db, "next", mark_ada_away)) == ""
+  expect broken_by("will", db => edit_topic(edit db, "next", mark_ada_away)).contains(rule)
+  expect broken_by("ann", db => edit_topic(edit db, "next", it => it.title = "Fun")).contains(rule)
+  expect broken_by("ann", db => db.topics.put("next", topic_at(now + 48h))).contains(rule)
+  expect broken_by("ann", db => db.topics.remove("next")).contains(rule)
+}
+
+test "a meeting that has begun never changes" {
+  expect broken_by("leader", db => edit_topic(edit db, "past", mark_ada_away)).contains("has begun")
+  expect broken_by("leader", db => db.topics.remove("past")).contains("has begun")
+  expect broken_by("leader", db => db.topics.remove("next")) == ""
+}
+
+test "each meeting to come has the room's chairs, and counts every member" {
+  rule = "counts every member"
+  expect broken_by("leader", db => db.circle.chairs = 2).contains(rule)
+  expect broken_by("leader", db => put_child(edit db, "abe", "ann", :member)).contains(rule)
+  expect broken_by("leader", db => edit_topic(edit db, "next", it => it.meetings[0].coming.clear()))
+    .contains(rule)
 }

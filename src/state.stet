@@ -1,11 +1,13 @@
 // What the server saves, and the rules that it follows. Rows are held in memory, and each change is
 // synced to a log on disk before the reply is sent.
+import time { Date }
 import server/members
 import server/private_rows { Private }
 import server/saved_state
 import server/store
 import ./model/child { Child, Details, address_key }
 import ./model/circle { Circle }
+import ./model/topic { Topic }
 import ./roles { Role }
 import ./rules
 
@@ -33,6 +35,14 @@ pub ChildIndexes is store.Indexes<Text, Child> {
   }
 }
 
+pub data TopicIndexes { date: store.Index<Date> }
+
+pub TopicIndexes is store.Indexes<Text, Topic> {
+  fn add_keys(edit self, _id: Text, topic: Topic) {
+    for meeting in topic.meetings { @date.add_unique(meeting.date) }
+  }
+}
+
 pub type State {
   pub circle: Circle = Circle {},
   pub accounts: store.Table<Text, Account, store.InMemory, AccountIndexes> = store.Table(),
@@ -41,6 +51,7 @@ pub type State {
   // A child's id is both the key and the owner, and access.stet says who may read for them.
   pub details: store.Table<Text, Private<Details>> = store.Table(),
   pub next_ticket: Int = 1,
+  pub topics: store.Table<Text, Topic, store.InMemory, TopicIndexes> = store.Table(),
 }
 
 pub State is store.Tables
@@ -65,7 +76,7 @@ pub State is saved_state.Stored {
   // nothing is saved. Those with a `proved require` are also proved of every change.
   fn rules(before: State, after: State, edit tx: saved_state.Tx) {
     // A new table won't compile until it's listed here, as a reminder to give it a rule.
-    State { circle: _, accounts: _, children: _, details: _, next_ticket: _ } = after
+    State { circle: _, accounts: _, children: _, details: _, next_ticket: _, topics: _ } = after
     is_leader = tx.role >= Role.leader.rank()
 
     tx.guard_rule(
@@ -95,6 +106,21 @@ pub State is saved_state.Stored {
       rules.wait_keeps_order(before, after),
     )
     proved require kept_order
+
+    tx.guard_rule(
+      "a parent changes nothing about a meeting but their own children's absences",
+      is_leader or rules.only_own_absences(before, after, tx.user_id),
+    )
+
+    tx.guard_rule(
+      "a meeting that has begun never changes",
+      rules.past_is_fixed(before, after, tx.now),
+    )
+
+    tx.guard_rule(
+      "each meeting to come has the room's chairs, and counts every member",
+      rules.meetings_match_circle(before, after, tx.now),
+    )
   }
 }
 
@@ -106,4 +132,15 @@ pub fn State.is_parent(self, user_id: Str, child_id: Str) -> Bool {
 
 pub fn State.member_ids(self) -> List<Text> {
   @children.all().keys().filter(id => @children.get(id)?.standing is some(:member))
+}
+
+// Edits each topic that has a meeting still to come. A circle has only a dozen topics a year.
+pub fn State.edit_current_topics<E>(edit self, now: Moment, change: fn(edit Topic) fails E) {
+  for id in @topics.all().keys() {
+    saved = @topics.get(id) else continue
+    if saved.is_over(now) { continue }
+    var topic = copy saved
+    change(edit topic)
+    if topic != saved { @topics.put(id, topic) }
+  }
 }

@@ -3,9 +3,11 @@ must only panic explicitly
 
 part absences
 part offers
+part seating
 
 import calls
 import time { Date }
+import ./circle { Circle }
 import ./line { Candidate }
 import ./meeting { Meeting, day_name }
 

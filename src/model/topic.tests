@@ -126,3 +126,27 @@ test "a guest gives a place back before the topic begins, but not after" {
   topic.give_back("xia", now)
   expect offered(with_offers(topic)) == ["yan"]
 }
+
+// ## The room and its members
+
+test "a new member takes an offered chair, but is marked as away where a guest has the last one" {
+  var topic = without(["ada"])
+  topic.unseat_member("ben", now)
+  topic = with_offers(topic)
+  topic.accept("xia", now)
+  topic.seat_member("dot", now)
+  expect offered(topic) == [] and topic.meetings.all(it => it.coming.has("dot"))
+
+  topic.report_absence(march(13), "cy", now)
+  topic.seat_member("eve", now)
+  expect topic.meetings[0].away.has("eve") and topic.meetings[1].coming.has("eve")
+}
+
+test "chairs can be taken from an offer, but not from a guest or from the past" {
+  var topic = with_offers(without(["ada", "ben"]))
+  topic.accept("xia", now)
+  expect topic.follow_settings(Circle { chairs: 1 }, now) fails e
+    and e.message == "That would leave a confirmed guest without a chair on March 6."
+  topic.follow_settings(Circle { chairs: 2 }, march(7).start_of_day())
+  expect offered(topic) == [] and topic.meetings.map(it => Int(it.chairs)) == [3, 2]
+}

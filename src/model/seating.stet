@@ -1,0 +1,52 @@
+// Keeping the meetings that are still to come in step with the room and its members.
+part of topic
+
+// A new member never displaces a confirmed guest. Where guests have the last chairs, the member is
+// marked as away. One who is finishing this topic as its guest already has a chair in it.
+pub fn Topic.seat_member(edit self, child_id: Str, now: Moment) {
+  claim @guests == old @guests
+
+  if @guests.has(child_id) { return }
+  @replace_meetings(@meetings.map(meeting => {
+    var seated = copy meeting
+    if meeting.has_begun(now) { return seated }
+    if @depends_on_absences(meeting) {
+      seated.away.add(child_id)
+    } else {
+      seated.coming.add(child_id)
+    }
+
+    seated
+  }))
+}
+
+pub fn Topic.unseat_member(edit self, child_id: Str, now: Moment) {
+  claim @guests == old @guests
+
+  @replace_meetings(@meetings.map(meeting => {
+    var unseated = copy meeting
+    if meeting.has_begun(now) { return unseated }
+    unseated.coming.swap_remove(child_id)
+    unseated.away.swap_remove(child_id)
+    unseated
+  }))
+}
+
+// Gives the meetings the circle's chairs and its time of day.
+pub fn Topic.follow_settings(edit self, circle: Circle, now: Moment) {
+  claim @guests == old @guests
+
+  meetings = @meetings.map(meeting => {
+    if meeting.has_begun(now) { return copy meeting }
+    Meeting { ..meeting, chairs: circle.chairs, starts: circle.start_on(meeting.date) }
+  })
+
+  if meetings.first_where(meeting => meeting.free_chairs() < @guests.size) is some(crowded) {
+    fail calls.invalid(
+      "That would leave a confirmed guest without a chair on {day_name(crowded.date)}.",
+      field: "chairs",
+    )
+  }
+
+  @replace_meetings(meetings)
+}
