@@ -6,6 +6,10 @@
 :root {
   --font-heading: "Iowan Old Style", "Palatino Linotype", Palatino, Charter, Georgia, serif;
   --radius: 10px;
+  --member: light-dark(#4a69bd, #7f9be6);
+  --guest: #f2a81d;
+  --guest-text: light-dark(#7d4e00, #ffd584);
+  --guest-wash: light-dark(#fff4dc, #3a2b0d);
 }
 
 .short-form { max-width: 30rem }
@@ -13,6 +17,20 @@
 .two-lines { display: grid }
 .two-lines > small:not(.warning) { color: var(--muted-foreground) }
 .account-link { color: var(--muted-foreground); font-size: .875rem }
+
+.spread { justify-content: space-between }
+
+/* Topics */
+.topic { display: grid; gap: 1rem 2rem; align-items: center }
+@media (min-width: 52rem) { .topic { grid-template-columns: 18rem 1fr } }
+.topic h2 a { color: inherit; text-decoration: none }
+.topic h2 a:hover { color: var(--primary-text); text-decoration: underline }
+.topic > .stack, .badges { --gap: .5rem }
+.outlook { font-size: .9375rem }
+.about { max-width: 42rem; white-space: pre-line }
+.badge.guest { background: var(--guest); color: #3a2400 }
+.badge.offered { background: var(--guest-wash); color: var(--guest-text); border: 1px dashed }
+.weeks { display: grid; grid-template-columns: repeat(auto-fill, minmax(5.5rem, 1fr)); gap: .5rem }
 
 /* Signing in */
 .welcome { display: grid; gap: 2rem 4rem; align-content: center; align-items: center; min-height: 100dvh; max-width: 62rem; margin-inline: auto; padding: 2rem 1.25rem }

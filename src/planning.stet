@@ -13,9 +13,9 @@ export mutation add_topic(
   _staff: Staff,
   edit db: State,
   edit tx: Tx,
+  dates: List<Date>,
   title: Title,
   about: About,
-  dates: List<Date>,
 ) -> Text {
   db.circle.check_set_up()
   in_order = Set.of(dates).into_list().sorted()

@@ -10,7 +10,7 @@ pub fn march(day: time.Day) -> Date { Date { year: 2027, month: 3, day } }
 
 // Plans a topic on these days of March, and returns its id.
 pub fn plan(leader: TestClient, title: Title, days: [time.Day]) -> Text {
-  leader.send(Server.planning.add_topic(title, "", days.map(march)))
+  leader.send(Server.planning.add_topic(days.map(march), title, ""))
 }
 
 test "a topic needs dates that are free, and neither past nor far ahead" {
@@ -26,7 +26,7 @@ test "a topic needs dates that are free, and neither past nor far ahead" {
     ]
 
     for (dates, message) in refusals {
-      expect leader.send(Server.planning.add_topic("Primes", "", dates)) fails e
+      expect leader.send(Server.planning.add_topic(dates, "Primes", "")) fails e
         and e.message == message
     }
 

@@ -1,5 +1,6 @@
 // What the server saves, and the rules that it follows. Rows are held in memory, and each change is
 // synced to a log on disk before the reply is sent.
+import calls
 import time { Date }
 import server/members
 import server/private_rows { Private }
@@ -132,6 +133,15 @@ pub fn State.is_parent(self, user_id: Str, child_id: Str) -> Bool {
 
 pub fn State.member_ids(self) -> List<Text> {
   @children.all().keys().filter(id => @children.get(id)?.standing is some(:member))
+}
+
+pub fn State.topic(self, id: Str) -> Topic {
+  @topics.get(id) else fail calls.not_found("That topic isn't planned. It may have been canceled.")
+}
+
+// Every topic with its id, in order of their first meetings.
+pub fn State.topics_by_date(self) -> List<(Text, Topic)> {
+  @topics.all().to_list().sorted_by(((_, topic)) => topic.meetings[0].date)
 }
 
 // Edits each topic that has a meeting still to come. A circle has only a dozen topics a year.

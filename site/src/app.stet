@@ -7,9 +7,12 @@ import ./account_screen
 import ./home_screen
 import ./members_screen
 import ./people_screen
+import ./plan_screen
 import ./reset_screens
+import ./schedule_screen
 import ./settings_screen
 import ./sign_in { Welcome }
+import ./topic_screen
 
 // The page's settings, which an ordinary app leaves as they are.
 const config = site.Config {}

@@ -38,6 +38,9 @@ pub view Shell(children: view()) in Layout {
       <a class="brand" href="/"><Icon name={icons.armchair}/>{@settings.name}</a>
       <nav>
         <NavLink href="/" is_current={@section == ""}><Icon name={icons.house}/>"Home"</NavLink>
+        <NavLink href="/topics" is_current={@section is "topics" | "plan"}>
+          <Icon name={icons.calendar_days}/>"Topics"
+        </NavLink>
         if @me.is_leader {
           <NavLink href="/members" is_current={@section == "members"}>
             <Icon name={icons.users}/>"Members"

@@ -1,0 +1,19 @@
+// Dates, as the screens write them.
+import locale
+import time { Date }
+
+// "Mar 6"
+pub fn short(date: Date) -> Text { locale.date(date, :month_and_day) }
+
+// "Sat, Mar 6"
+pub fn with_weekday(date: Date) -> Text { "{locale.date(date, :short_weekday)}, {short(date)}" }
+
+// "Mar 6, Mar 13, and Mar 20"
+pub fn listed(dates: [Date]) -> Text { locale.list(dates.map(short)) }
+
+// "3 meetings, Mar 6 to Mar 20, 2027"
+pub fn span(dates: [Date]) -> Text {
+  (some(first), some(last)) = (dates.first(), dates.last()) else return "No meetings"
+  if dates.size == 1 { return "1 meeting, {locale.date(first)}" }
+  "{dates.size} meetings, {short(first)} to {locale.date(last)}"
+}

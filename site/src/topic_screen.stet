@@ -1,0 +1,20 @@
+// One topic.
+import ../../src/schedule
+import ./chairs { Legend, Tables }
+import ./layout { Shell }
+import ./topic_card { TopicStatus, span_of }
+
+view TopicScreen(id: Text) at "/topics/{id}" in Shell {
+  live topic = await Server.schedule.one(id)
+
+  <title>{@topic.title}</title>
+  <header>
+    <hgroup><h1>{@topic.title}</h1><p>{span_of(@topic)}</p></hgroup>
+  </header>
+  if not @topic.about.is_empty() { <p class="about">{@topic.about}</p> }
+  <div class="card stack">
+    <TopicStatus topic={@topic}/>
+    <Tables meetings={@topic.meetings}/>
+    <Legend/>
+  </div>
+}
