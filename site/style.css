@@ -32,6 +32,12 @@
 .badge.offered { background: var(--guest-wash); color: var(--guest-text); border: 1px dashed }
 .weeks { display: grid; grid-template-columns: repeat(auto-fill, minmax(5.5rem, 1fr)); gap: .5rem }
 
+/* A family's children */
+.term { display: grid; gap: .5rem }
+.term h3 a { color: inherit; text-decoration: none }
+.term h3 a:hover { text-decoration: underline }
+.tiles { display: grid; grid-template-columns: repeat(auto-fill, minmax(8.75rem, 1fr)); gap: .5rem }
+
 /* Signing in */
 .welcome { display: grid; gap: 2rem 4rem; align-content: center; align-items: center; min-height: 100dvh; max-width: 62rem; margin-inline: auto; padding: 2rem 1.25rem }
 .welcome h1 { font-size: clamp(2rem, 5vw, 3rem); line-height: 1.1 }

@@ -2,8 +2,10 @@ import server/access_test { Customer }
 import server/scenarios { anonymous }
 import server/two_worlds
 import ./account { joined, signed_in }
+import ./attendance
 import ./main { play }
 import ./people { invited }
+import ./planning { march, plan }
 import ./room { set_up_room }
 import ./roster { add_member_for }
 
@@ -14,6 +16,12 @@ test "each route keeps users apart" with scenarios {
   access_test.run(play, set_up_users, [
     :shared("/_calls/account/join"),
     :shared("/_calls/reset/*"),
+
+    // Every family has the same topics and dates. The tests below show that those name no child.
+    :shared("/_calls/schedule/*"),
+    :shared_input("/_calls/attendance/report", "dates"),
+    :shared_input("/_calls/attendance/take_back", "date"),
+    :shared_table("topics"),
   ])
 }
 
@@ -45,7 +53,11 @@ fn set_up_users(name: Str) -> Customer {
   expect signed_out.post("/_calls/sign_out", "").status() == 204
   ((clerk, _), (leaver, leaver_id)) =
     (invited("clerk-{name}", :leader), invited("left-{name}", :leader))
-  _ = add_member_for(admin, "Little {name}", name)
+  date = march(if name == access_test.names[0] { 6 } else { 13 })
+  member_id = add_member_for(admin, "Little {name}", name)
+  _ = plan(admin, "Knots", [date.day])
+  user.send(Server.attendance.report(member_id, [date]))
+  user.send(Server.attendance.take_back(member_id, date))
   Customer {
     people: [user],
     staff: [copy admin, copy clerk],  // They may see every user's data.
@@ -58,4 +70,19 @@ fn set_up_users(name: Str) -> Customer {
     refused: [(signed_out, "/_calls/account/me"), (clerk, only_for_admins)],
     leavers: [(leaver, admin.new_call(Server.people.set_disabled(leaver_id, true)))],
   }
+}
+
+test "a parent can tell that a chair is spare, but not whose family is away" with scenarios {
+  set_time_limit(5m)
+  two_worlds.run(play, worlds => {
+    (leader, cat) = (set_up_room(3), joined("cat"))
+    (ada, ben) = (add_member_for(leader, "Ada", "ann"), add_member_for(leader, "Ben", "bob"))
+    _ = (add_member_for(leader, "Cy", "cat"), plan(leader, "Knots", [6]))
+    _ = worlds.secretly_either(
+      owner: joined("ann"),
+      outsiders: [cat, anonymous()],
+      () => leader.post_call(Server.attendance.report(ada, [march(6)])),
+      () => leader.post_call(Server.attendance.report(ben, [march(6)])),
+    )
+  })
 }

@@ -1,21 +1,41 @@
 // What a parent sees of their own children, and how they put one on the waiting list.
 import calls
-import server/backend { Tx, User }
+import server/backend { Now, Tx, User }
 import ./access
 import ./model/child { Profile }
+import ./attendance { Booking, booking_at }
 import ./enrolling
 import ./state { State }
 
 // Anyone can create an account, so this keeps one of them from filling the list.
 const max_children = 8
 
-pub data OwnChild { key id: Text, profile: Profile, is_member: Bool }
+// A member's chair at each of a topic's meetings that's still to come.
+pub data Term { key topic_id: Text, title: Text, bookings: List<Booking> }
 
-export query children(user: User, db: State) -> List<OwnChild> {
+pub type OwnStanding = member(List<Term>) | waiting
+
+pub data OwnChild { key id: Text, profile: Profile, standing: OwnStanding }
+
+export query children(user: User, db: State, now: Now) -> List<OwnChild> {
   access.own_children(db, user).filter_map(id => {
-    standing = access.child(db, user, id).standing
-    if standing is :former { return none }
-    OwnChild { id, profile: access.profile(db, user, id), is_member: standing is :member }
+    standing: OwnStanding = match access.child(db, user, id).standing {
+      :member => :member(terms_of(db, id, now))
+      :waiting(_) => :waiting
+      :former => return none
+    }
+
+    OwnChild { id, profile: access.profile(db, user, id), standing }
+  })
+}
+
+fn terms_of(db: State, child_id: Str, now: Moment) -> List<Term> {
+  db.topics_by_date().filter_map(((topic_id, topic)) => {
+    bookings = topic.meetings
+      .filter_map(meeting => booking_at(topic, meeting, child_id, now))
+      .filter(booking => not booking.has_begun)
+    if bookings.is_empty() { return none }
+    Term { topic_id, title: topic.title, bookings }
   })
 }
 

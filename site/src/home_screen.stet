@@ -1,5 +1,6 @@
 // The first screen, which has the user's own children.
 import ../../src/family
+import ./child_card { ChildCard }
 import ./layout { Field, Shell }
 
 view Home() at "/" in Shell {
@@ -7,7 +8,7 @@ view Home() at "/" in Shell {
 
   <h1>"Your family"</h1>
   for child in @children {
-    <article class="card"><h2>{child.profile.name}</h2></article>
+    <ChildCard child={child}/>
   }
   <form
     class="card"

@@ -1,0 +1,48 @@
+// Reporting a member's absences, and taking them back.
+import time { Date }
+import server/backend { Tx, User }
+import ./access
+import ./model/meeting { Meeting }
+import ./model/topic { Topic, no_meeting_on }
+import ./state { State }
+
+// `lent` is an absence that a confirmed guest depends on.
+pub type Seat = coming | away | lent
+
+// A member's chair at one meeting.
+pub data Booking { key date: Date, seat: Seat, has_begun: Bool }
+
+// None if the child has no member's chair at that meeting.
+pub fn booking_at(topic: Topic, meeting: Meeting, child_id: Str, now: Moment) -> Booking? {
+  if not meeting.lists(child_id) { return none }
+  seat: Seat = if meeting.coming.has(child_id) {
+    :coming
+  } else if topic.guests.size > 0 and topic.depends_on_absences(meeting) {
+    :lent
+  } else {
+    :away
+  }
+
+  Booking { date: meeting.date, seat, has_begun: meeting.has_begun(now) }
+}
+
+// If any of the dates is refused, none is saved.
+export mutation report(user: User, edit db: State, edit tx: Tx, child_id: Text, dates: List<Date>) {
+  _ = access.child(db, user, child_id)
+  for date in Set.of(dates) {
+    var (id, topic) = topic_on(db, date)
+    topic.report_absence(date, child_id, tx.now)
+    db.topics.put(id, topic)
+  }
+}
+
+export mutation take_back(user: User, edit db: State, edit tx: Tx, child_id: Text, date: Date) {
+  _ = access.child(db, user, child_id)
+  var (id, topic) = topic_on(db, date)
+  topic.take_back_absence(date, child_id, tx.now)
+  db.topics.put(id, topic)
+}
+
+fn topic_on(db: State, date: Date) -> (Text, Topic) {
+  db.topics.find(it => it.date, date) else fail no_meeting_on(date)
+}
