@@ -24,6 +24,14 @@ pub fn child(db: State, user: User, id: Str) -> Child {
   db.children.get(id) else fail no_such_child()
 }
 
+// Even a leader can't answer for another family.
+pub fn check_parent(db: State, user: User, child_id: Str) {
+  _ = child(db, user, child_id)
+  if not db.is_parent(user.id, child_id) {
+    fail calls.forbidden("Only the child's own parent can answer for them.")
+  }
+}
+
 // This is the only way for a user to read a child's name.
 pub fn profile(db: State, user: User, id: Str) -> Profile {
   claim if succeeds and user.role < Role.leader.rank() {

@@ -1,19 +1,23 @@
 import server/access_test { Customer }
-import server/scenarios { anonymous }
+import server/scenarios { TestClient, anonymous }
 import server/two_worlds
 import ./account { joined, signed_in }
 import ./attendance
+import ./family
 import ./main { play }
+import ./model/child { Profile }
 import ./people { invited }
 import ./planning { march, plan }
 import ./room { set_up_room }
 import ./roster { add_member_for }
+import ./sample_circle { Family, full_circle }
+import ./places
 
 // This fails if a parent can see or change what's another's, or use what's only for leaders. It
 // finds each export by itself.
 test "each route keeps users apart" with scenarios {
   set_time_limit(5m)
-  access_test.run(play, set_up_users, [
+  access_test.run(play_in_a_large_room, set_up_users, [
     :shared("/_calls/account/join"),
     :shared("/_calls/reset/*"),
 
@@ -21,7 +25,11 @@ test "each route keeps users apart" with scenarios {
     :shared("/_calls/schedule/*"),
     :shared_input("/_calls/attendance/report", "dates"),
     :shared_input("/_calls/attendance/take_back", "date"),
+    :shared_input("/_calls/places/*", "topic_id"),
     :shared_table("topics"),
+
+    // This counts the whole waiting list, to give a child's place in it.
+    :shared_reply("/_calls/family/children"),
   ])
 }
 
@@ -46,18 +54,42 @@ const only_for_admins = """
   /_calls/people/set_disabled
   """
 
+// The room is large enough that every waiting child is offered every topic.
+fn play_in_a_large_room(scene: fn()) {
+  play(() => {
+    _ = set_up_room(40)
+    scene()
+  })
+}
+
+// Does each thing that a parent can, and leaves them an absence, a place and an offer to act on.
+fn use_the_app(leader: TestClient, parent: TestClient, name: Str) {
+  day = if name == access_test.names[0] { 6 } else { 13 }
+  member = Family { parent, child_id: add_member_for(leader, "Little {name}", name) }
+  (knots, primes): (Text, Text) = ("Knots {day}", "Primes {day}")
+  knots_id = plan(leader, knots, [day])
+  _ = plan(leader, primes, [day + 1])
+  member.report([day, day + 1])
+  member.take_back(day)
+
+  child_id = parent.send(Server.family.join_waiting_list(Profile { name: "Tiny {name}" }))
+  guest = Family { parent, child_id }
+  guest.decline(knots)
+  parent.send(Server.places.ask_again(knots_id, child_id))
+  guest.accept(knots)
+  parent.send(Server.places.give_back(knots_id, child_id))
+  parent.send(Server.places.ask_again(knots_id, child_id))
+  guest.accept(primes)
+}
+
 // This is called for each of two users, on one server. If the test can't make an export work, it
 // prints a line to add here, and a release waits for that.
 fn set_up_users(name: Str) -> Customer {
-  (user, signed_out, admin) = (joined(name), joined("old-{name}"), set_up_room(2))
+  (user, signed_out, admin) = (joined(name), joined("old-{name}"), signed_in("admin"))
   expect signed_out.post("/_calls/sign_out", "").status() == 204
   ((clerk, _), (leaver, leaver_id)) =
     (invited("clerk-{name}", :leader), invited("left-{name}", :leader))
-  date = march(if name == access_test.names[0] { 6 } else { 13 })
-  member_id = add_member_for(admin, "Little {name}", name)
-  _ = plan(admin, "Knots", [date.day])
-  user.send(Server.attendance.report(member_id, [date]))
-  user.send(Server.attendance.take_back(member_id, date))
+  use_the_app(admin, user, name)
   Customer {
     people: [user],
     staff: [copy admin, copy clerk],  // They may see every user's data.
@@ -83,6 +115,21 @@ test "a parent can tell that a chair is spare, but not whose family is away" wit
       outsiders: [cat, anonymous()],
       () => leader.post_call(Server.attendance.report(ada, [march(6)])),
       () => leader.post_call(Server.attendance.report(ben, [march(6)])),
+    )
+  })
+}
+
+test "no other family learns the name of a child who is offered a place, or their note"
+    with scenarios {
+  set_time_limit(5m)
+  two_worlds.run(play, worlds => {
+    (circle, will) = (full_circle(), joined("will"))
+    circle.ada.report([6, 13])
+    _ = worlds.secretly_either(
+      owner: will,
+      outsiders: [circle.ada.parent, anonymous()],
+      () => will.post_call(Server.family.join_waiting_list(Profile { name: "Wes", note: "Shy" })),
+      () => will.post_call(Server.family.join_waiting_list(Profile { name: "Win", note: "Loud" })),
     )
   })
 }

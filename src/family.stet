@@ -1,8 +1,11 @@
 // What a parent sees of their own children, and how they put one on the waiting list.
 import calls
+import time { Date }
 import server/backend { Now, Tx, User }
 import ./access
-import ./model/child { Profile }
+import ./model/child { Profile, Wait }
+import ./offering
+import ./places { GuestPlace, places_of }
 import ./attendance { Booking, booking_at }
 import ./enrolling
 import ./state { State }
@@ -13,20 +16,39 @@ const max_children = 8
 // A member's chair at each of a topic's meetings that's still to come.
 pub data Term { key topic_id: Text, title: Text, bookings: List<Booking> }
 
-pub type OwnStanding = member(List<Term>) | waiting
+// `position` counts from 1, for the child who'll be asked first.
+pub data InLine { position: Int, line_size: Int, turns: Int, since: Date }
 
-pub data OwnChild { key id: Text, profile: Profile, standing: OwnStanding }
+pub type OwnStanding = member(List<Term>) | waiting(InLine) | former
+
+pub data OwnChild {
+  key id: Text,
+  profile: Profile,
+  standing: OwnStanding,
+  places: List<GuestPlace>,
+}
 
 export query children(user: User, db: State, now: Now) -> List<OwnChild> {
   access.own_children(db, user).filter_map(id => {
     standing: OwnStanding = match access.child(db, user, id).standing {
       :member => :member(terms_of(db, id, now))
-      :waiting(_) => :waiting
-      :former => return none
+      :waiting(wait) => :waiting(in_line(db, id, wait))
+      :former => :former
     }
 
-    OwnChild { id, profile: access.profile(db, user, id), standing }
+    // A child who has left is only shown while they finish a topic as its guest.
+    guest_places =
+      places_of(db, id, now).filter(it => standing is :waiting(_) or it.status is :confirmed)
+    if standing is :former and guest_places.all(place => place.stage is :over) { return none }
+    OwnChild { id, profile: access.profile(db, user, id), standing, places: guest_places }
   })
+}
+
+fn in_line(db: State, child_id: Str, wait: Wait) -> InLine {
+  line = offering.waiting_line(db)
+  at = line.find_where(it => it.child_id == child_id) else panic("a waiting child is in the line")
+  since = db.circle.local(wait.since).date
+  InLine { position: at + 1, line_size: line.size, turns: line[at].turns, since }
 }
 
 fn terms_of(db: State, child_id: Str, now: Moment) -> List<Term> {

@@ -5,7 +5,9 @@ import ./account
 import ./account_mail
 import ./attendance
 import ./family
+import ./offering
 import ./people
+import ./places
 import ./planning
 import ./reset
 import ./room
@@ -26,12 +28,14 @@ pub fn add(edit router: backend.Router) {
   attendance.add_routes(edit router)
   family.add_routes(edit router)
   people.add_routes(edit router)
+  places.add_routes(edit router)
   planning.add_routes(edit router)
   reset.add_routes(edit router)
   room.add_routes(edit router)
   roster.add_routes(edit router)
   schedule.add_routes(edit router)
   backend.add_sign_out(edit router, database)
+  router.background(() => offering.watch_deadlines())
   router.background(() => account_mail.send_codes(database))
   router.background(() => account_mail.send_links(database))
 }

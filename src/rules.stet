@@ -83,3 +83,83 @@ fn matches_circle(db: State, topic: Topic, now: Moment) -> Bool {
       and meeting.coming.union(meeting.away) == members
   })
 }
+
+// ## Guests and offers
+// These are written from NOTES.md, and count and compare for themselves, so that a slip in the code
+// that makes offers isn't also a slip here.
+
+pub fn only_parents_answer(before: State, after: State, user_id: Str, now: Moment) -> Bool {
+  after.topics.all_changes(before.topics, (_, old_topic, new_topic) => {
+    topic = new_topic else return true
+    earlier = old_topic else return topic.guests.is_empty()
+    only_own_guests = topic.guests.all(id => {
+      earlier.guests.has(id) or (before.is_parent(user_id, id) and is_on_offer(earlier, id, now))
+    })
+
+    only_own_passes = topic.passes.all((id, pass) => {
+      earlier.passes.get(id) == pass
+        or before.is_parent(user_id, id)
+        or (pass is :no_answer and not (is_on_offer(earlier, id, now) and is_to_come(topic, now)))
+    })
+
+    only_own_guests and only_own_passes
+  })
+}
+
+fn is_on_offer(topic: Topic, child_id: Str, now: Moment) -> Bool {
+  is_to_come(topic, now) and topic.offers.any(it => it.child_id == child_id and now < it.expires)
+}
+
+pub fn guests_keep_places(
+  before: State,
+  after: State,
+  user_id: Str,
+  is_leader: Bool,
+  now: Moment,
+) -> Bool {
+  after.topics.all_changes(before.topics, (_, old_topic, new_topic) => {
+    earlier = old_topic else return true
+    earlier.guests.all(id => {
+      (new_topic is some(topic) and topic.guests.has(id))
+        or (is_to_come(earlier, now) and (is_leader or before.is_parent(user_id, id)))
+    })
+  })
+}
+
+pub fn offers_are_fair(before: State, after: State, now: Moment) -> Bool {
+  after.topics.all_changes(before.topics, (_, old_topic, new_topic) => {
+    topic = new_topic else return true
+    topic.offers.all(offer => {
+      if old_topic is some(earlier) and earlier.offers.has(offer) { return true }
+      chosen = rank(after, offer.child_id) else return false
+      is_to_come(topic, now)
+        and not_yet_asked(after, topic).all(id => rank(after, id) is some(other) and chosen < other)
+    })
+  })
+}
+
+pub fn no_place_goes_unoffered(after: State, now: Moment) -> Bool {
+  after.topics.all().values().all(topic => {
+    held = topic.guests.size + topic.offers.size
+    not is_to_come(topic, now)
+      or topic.meetings.any(meeting => meeting.coming.size + held == meeting.chairs)
+      or not_yet_asked(after, topic).is_empty()
+  })
+}
+
+fn is_to_come(topic: Topic, now: Moment) -> Bool { topic.meetings.all(it => now < it.starts) }
+
+// A waiting child's turns and ticket.
+fn rank(db: State, child_id: Str) -> (Int, Int)? {
+  wait = try db.children.get(child_id)?.wait()
+  (db.topics.count_by(it => it.guest, child_id), wait.ticket)
+}
+
+fn not_yet_asked(db: State, topic: Topic) -> List<Text> {
+  db.children.all().keys().filter(id => {
+    db.children.get(id)?.wait() is not none
+      and not topic.guests.has(id)
+      and not topic.passes.has(id)
+      and topic.offers.all(offer => offer.child_id != id)
+  })
+}

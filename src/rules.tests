@@ -4,6 +4,7 @@ import time
 import server/private_rows { Private }
 import server/saved_state
 import ./model/child { Child, Details, Standing, Wait }
+import ./model/topic { Offer }
 import ./roles { Role }
 import ./state { Account }
 
@@ -30,6 +31,25 @@ fn mark_ada_away(edit topic: Topic) {
   topic.meetings[0].away.add("ada")
 }
 
+fn offer_to(child_id: Str) -> Offer { Offer { child_id, expires: now + 1h } }
+
+fn offer_adas_chair_to_wes(edit topic: Topic) {
+  mark_ada_away(edit topic)
+  topic.offers.push(offer_to("wes"))
+}
+
+fn make_wes_a_guest(edit topic: Topic) {
+  mark_ada_away(edit topic)
+  topic.offers.clear()
+  topic.guests.add("wes")
+}
+
+fn sample_after(topic_id: Str, change: fn(edit Topic)) -> State {
+  var db = sample()
+  edit_topic(edit db, topic_id, change)
+  db
+}
+
 // The room has one chair. Ann's child Ada is a member, and Will's child Wes is waiting.
 fn sample() -> State {
   var db = State { next_ticket: 2 }
@@ -43,8 +63,7 @@ fn sample() -> State {
 }
 
 // Returns the rule that this edit breaks, or "" if it's allowed.
-fn broken_by(user_id: Str, make_edit: fn(edit State)) -> Text {
-  before = sample()
+fn broken_by(user_id: Str, before: State = sample(), make_edit: fn(edit State)) -> Text {
   role = if user_id == "leader" { Role.leader } else { Role.parent }
   var after = copy before, tx = saved_state.fake_tx(user_id, now, role.rank())
   make_edit(edit after)
@@ -92,7 +111,7 @@ test "only a leader changes the settings" {
 
 test "a parent changes nothing about a meeting but their own children's absences" {
   rule = "own children's absences"
-  expect broken_by("ann", db => edit_topic(edit db, "next", mark_ada_away)) == ""
+  expect broken_by("ann", db => edit_topic(edit db, "next", offer_adas_chair_to_wes)) == ""
   expect broken_by("will", db => edit_topic(edit db, "next", mark_ada_away)).contains(rule)
   expect broken_by("ann", db => edit_topic(edit db, "next", it => it.title = "Fun")).contains(rule)
   expect broken_by("ann", db => db.topics.put("next", topic_at(now + 48h))).contains(rule)
@@ -111,4 +130,66 @@ test "each meeting to come has the room's chairs, and counts every member" {
   expect broken_by("leader", db => put_child(edit db, "abe", "ann", :member)).contains(rule)
   expect broken_by("leader", db => edit_topic(edit db, "next", it => it.meetings[0].coming.clear()))
     .contains(rule)
+}
+
+test "only a child's parent answers for them, and only an open offer is accepted" {
+  (rule, offered) = ("answers for them", sample_after("next", offer_adas_chair_to_wes))
+  expect broken_by("will", offered, db => edit_topic(edit db, "next", make_wes_a_guest)) == ""
+  user_id = each("ann", "leader")
+  expect broken_by(user_id, offered, db => edit_topic(edit db, "next", make_wes_a_guest))
+    .contains(rule)
+
+  pass = each(topic.Pass.declined, topic.Pass.no_answer)
+  expect broken_by(user_id, db => edit_topic(edit db, "next", it => it.passes["wes"] = :declined))
+    .contains(rule)
+  expect broken_by(
+    user_id,
+    offered,
+    db => edit_topic(edit db, "next", it => it.passes["wes"] = pass),
+  ).contains(rule)
+
+  (topic_id, not_offered) = each(
+    ("next", sample_after("next", mark_ada_away)),
+    ("past", sample_after("past", offer_adas_chair_to_wes)),
+  )
+  expect broken_by("will", not_offered, db => edit_topic(edit db, topic_id, make_wes_a_guest))
+    .contains(rule)
+}
+
+test "a guest only loses a place before it begins, and never to another family" {
+  (rule, confirmed) = ("only loses a place", sample_after("next", make_wes_a_guest))
+  expect broken_by("leader", confirmed, db => db.topics.remove("next")) == ""
+  expect broken_by("ann", confirmed, db => db.topics.put("next", topic_at(now + 168h)))
+    .contains(rule)
+
+  begun = sample_after("past", make_wes_a_guest)
+  expect broken_by(
+    each("will", "leader"),
+    begun,
+    db => edit_topic(edit db, "past", it => it.guests.clear()),
+  ).contains(rule)
+}
+
+test "an offer goes to the fewest turns, and then the longest wait" {
+  has_wes_had_a_turn = each(false, true)
+  var before = sample_after("past", it => if has_wes_had_a_turn { make_wes_a_guest(edit it) })
+  put_child(edit before, "xia", "xena", waiting(2))
+  before.next_ticket = 3
+
+  child_id = each("wes", "xia", "ada")
+  broken = broken_by("ann", before, db => edit_topic(edit db, "next", it => {
+    mark_ada_away(edit it)
+    it.offers.push(offer_to(child_id))
+  }))
+
+  is_fair = child_id == if has_wes_had_a_turn { "xia" } else { "wes" }
+  expect if is_fair { broken == "" } else { broken.contains("fewest turns") }
+}
+
+// `run_rules` would make the missing offer first, as every change does, so this asks the rule
+// itself.
+test "a spare place is offered if anyone is left to ask" {
+  expect not no_place_goes_unoffered(sample_after("next", mark_ada_away), now)
+  expect no_place_goes_unoffered(sample_after("next", offer_adas_chair_to_wes), now)
+  expect no_place_goes_unoffered(sample_after("past", mark_ada_away), now)
 }

@@ -1,8 +1,12 @@
 // The small circle that most scenes begin with.
+import calls { Seen }
 import time
 import server/scenarios { TestClient }
 import ./account { joined }
 import ./attendance
+import ./family { InLine, OwnChild }
+import ./model/child { ChildName, Profile }
+import ./places { GuestPlace }
 import ./planning { march, plan }
 import ./room { set_up_room }
 import ./roster { add_member_for }
@@ -32,3 +36,36 @@ pub fn Family.take_back(self, day: time.Day) {
 
 pub fn Sample.summary(self) -> TopicSummary { @leader.send(Server.schedule.one(@knots)) }
 pub fn Sample.members_coming(self) -> List<Int> { @summary().meetings.map(it => it.members) }
+
+// Has a new parent put this child on the waiting list.
+pub fn waiting_family(name: ChildName) -> Family {
+  parent = joined("{name.lower_ascii()}-parent")
+  Family { child_id: parent.send(Server.family.join_waiting_list(Profile { name })), parent }
+}
+
+pub fn Family.child(self) -> OwnChild {
+  children = @parent.send(Server.family.children())
+  copy (children.first_where(child => child.id == @child_id) else panic("the child isn't shown"))
+}
+
+pub fn Family.in_line(self) -> InLine {
+  :waiting(in_line) = @child().standing else panic("the child isn't waiting")
+  in_line
+}
+
+// The titles of the topics that the child is being offered.
+pub fn Family.offers(self) -> List<Text> {
+  @child().places.filter(place => place.status is :offered(_)).map(place => copy place.title)
+}
+
+pub fn Family.place(self, title: Str) -> GuestPlace {
+  copy (@child().places.first_where(place => place.title == title) else panic("no such place"))
+}
+
+pub fn Family.accept(self, title: Str) {
+  @parent.send(Server.places.accept(Seen.of(@place(title).invitation)))
+}
+
+pub fn Family.decline(self, title: Str) {
+  @parent.send(Server.places.decline(@place(title).topic_id, @child_id))
+}

@@ -9,6 +9,7 @@ import server/store
 import ./model/child { Child, Details, address_key }
 import ./model/circle { Circle }
 import ./model/topic { Topic }
+import ./offering
 import ./roles { Role }
 import ./rules
 
@@ -36,11 +37,13 @@ pub ChildIndexes is store.Indexes<Text, Child> {
   }
 }
 
-pub data TopicIndexes { date: store.Index<Date> }
+pub data TopicIndexes { date: store.Index<Date>, guest: store.Index<Text>, deadline: store.Due }
 
 pub TopicIndexes is store.Indexes<Text, Topic> {
   fn add_keys(edit self, _id: Text, topic: Topic) {
     for meeting in topic.meetings { @date.add_unique(meeting.date) }
+    for child_id in topic.guests { @guest.add(child_id) }
+    @deadline.add(topic.offers.map(offer => topic.deadline(offer)).min())
   }
 }
 
@@ -72,6 +75,11 @@ pub State is saved_state.Stored {
   keeps_members = true
   keeps_jobs = true
   staff_role = Role.leader.rank()  // The lowest rank for an export that takes `Staff`.
+
+  // This runs at the end of every change, so no mutation can free a chair and forget to offer it.
+  fn add_to_change(_before: State, edit after: State, edit tx: saved_state.Tx) {
+    offering.settle(edit after, tx.now)
+  }
 
   // This runs after every change, whichever mutation, job or sign-up made it. If a rule is broken,
   // nothing is saved. Those with a `proved require` are also proved of every change.
@@ -122,6 +130,26 @@ pub State is saved_state.Stored {
       "each meeting to come has the room's chairs, and counts every member",
       rules.meetings_match_circle(before, after, tx.now),
     )
+
+    tx.guard_rule(
+      "only a child's parent answers for them, and only an open offer is accepted",
+      rules.only_parents_answer(before, after, tx.user_id, tx.now),
+    )
+
+    tx.guard_rule(
+      "a guest only loses a place before it begins, and never to another family",
+      rules.guests_keep_places(before, after, tx.user_id, is_leader, tx.now),
+    )
+
+    tx.guard_rule(
+      "an offer goes to the fewest turns, and then the longest wait",
+      rules.offers_are_fair(before, after, tx.now),
+    )
+
+    tx.guard_rule(
+      "a spare place is offered if anyone is left to ask",
+      rules.no_place_goes_unoffered(after, tx.now),
+    )
   }
 }
 
@@ -142,6 +170,12 @@ pub fn State.topic(self, id: Str) -> Topic {
 // Every topic with its id, in order of their first meetings.
 pub fn State.topics_by_date(self) -> List<(Text, Topic)> {
   @topics.all().to_list().sorted_by(((_, topic)) => topic.meetings[0].date)
+}
+
+pub fn State.edit_topic(edit self, id: Str, change: fn(edit Topic) fails calls.CallError) {
+  var topic = @topic(id)
+  change(edit topic)
+  @topics.put(id, topic)
 }
 
 // Edits each topic that has a meeting still to come. A circle has only a dozen topics a year.

@@ -137,7 +137,8 @@ pub fn Topic.give_back(edit self, child_id: Str, now: Moment) {
     fail calls.invalid("{@title} has begun, so the place can't be given back.")
   }
 
-  if @guests.swap_remove(child_id) { @passes[child_id] = :gave_back }
+  if not @guests.swap_remove(child_id) { fail calls.invalid("That place is no longer held.") }
+  @passes[child_id] = :gave_back
 }
 
 // Lets a child who passed be offered the topic after all. Nobody else's offer is taken away.
