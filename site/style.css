@@ -36,6 +36,15 @@
 .term { display: grid; gap: .5rem }
 .term h3 a { color: inherit; text-decoration: none }
 .term h3 a:hover { text-decoration: underline }
+.offer { border-color: var(--guest); background: var(--guest-wash) }
+.offer p { max-width: 46rem }
+.offer .eyebrow { display: flex; align-items: center; gap: .5rem; color: var(--guest-text); font-weight: 600 }
+.offer h2 { font-size: 1.5rem }
+.date-chips { display: flex; flex-wrap: wrap; gap: .5rem; margin: 0; padding: 0; list-style: none }
+.date-chips li { margin: 0; padding: .25rem .75rem; border: 1px solid var(--guest); border-radius: 1rem; background: var(--card); font-weight: 500 }
+.steps { display: grid; grid-template-columns: repeat(auto-fit, minmax(15rem, 1fr)); gap: 1rem; padding: 0; list-style: none; counter-reset: step }
+.steps li { display: grid; gap: .5rem; align-content: start; margin: 0; counter-increment: step }
+.steps li::before { content: counter(step); display: grid; place-items: center; width: 2rem; height: 2rem; border-radius: 50%; background: var(--primary); color: var(--primary-foreground); font-weight: 600 }
 .tiles { display: grid; grid-template-columns: repeat(auto-fill, minmax(8.75rem, 1fr)); gap: .5rem }
 
 /* Signing in */

@@ -63,11 +63,17 @@ pub fn make_member(edit db: State, id: Str, now: Moment) {
   }
 
   _ = db.children.update(id, child => { child.standing = :member })
-  db.edit_current_topics(now, topic => topic.seat_member(id, now))
+  db.edit_current_topics(now, topic => {
+    topic.release(id, now)
+    topic.seat_member(id, now)
+  })
 }
 
 // Takes a child off whichever list they're on.
 pub fn remove(edit db: State, id: Str, now: Moment) {
   _ = db.children.update(id, child => { child.standing = :former })
-  db.edit_current_topics(now, topic => topic.unseat_member(id, now))
+  db.edit_current_topics(now, topic => {
+    topic.release(id, now)
+    topic.unseat_member(id, now)
+  })
 }

@@ -1,5 +1,6 @@
-// What a parent sees of their own children, and how they put one on the waiting list.
-import calls
+// What a parent sees of their own children, and how they put one on the waiting list or take one
+// off.
+import calls { Edit }
 import time { Date }
 import server/backend { Now, Tx, User }
 import ./access
@@ -76,4 +77,21 @@ export mutation join_waiting_list(
   id = enrolling.find_or_add(edit db, edit tx, user, [address], profile)
   enrolling.start_waiting(edit db, id, tx.now)
   id
+}
+
+export mutation leave_waiting_list(user: User, edit db: State, edit tx: Tx, child_id: Text) {
+  if access.child(db, user, child_id).wait() is none {
+    fail calls.invalid("That child is no longer on the waiting list.")
+  }
+
+  enrolling.remove(edit db, child_id, tx.now)
+}
+
+export mutation update(
+  user: User,
+  edit db: State,
+  child_id: Text,
+  change: Edit<Profile>,
+) -> Profile {
+  enrolling.save_profile(edit db, child_id, change.over(access.profile(db, user, child_id)))
 }

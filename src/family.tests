@@ -1,7 +1,9 @@
 import test_tabs { css, open_tab }
-import server/scenarios { anonymous, kill, start }
+import server/scenarios { anonymous, kill, move_clock, start }
 import ./account { join_by_form, joined }
 import ./main { play }
+import ./planning { plan }
+import ./sample_circle { Family, full_circle, waiting_family }
 
 with scenarios
 
@@ -10,8 +12,9 @@ test "a new parent puts a child on the waiting list, but not twice" with test_ta
     tab = open_tab("/")
     join_by_form(tab, "will")
     for name in ["Wes", " wes "] {
+      tab.click("Add to the waiting list")
       tab.type("Child's name", name)
-      tab.click("Join the waiting list")
+      tab.click("Join the list")
     }
 
     expect tab.texts(css("article h2")) == ["Wes"]
@@ -41,5 +44,49 @@ test "one account can't fill the waiting list" {
 
     expect will.send(Server.family.join_waiting_list(Profile { name: "Child 9" })) fails e
       and e.message.contains("ask the leader")
+  })
+}
+
+test "a parent corrects a name, and takes the child off the list" with test_tabs {
+  play(() => {
+    tab = waiting_family("Wse").parent.open_tab("/")
+    tab.click("Actions for Wse")
+    tab.click("Edit name and note")
+    tab.type("Child's name", "Wes")
+    tab.click("Save")
+    tab.click("Actions for Wes")
+    tab.click("Take off the waiting list")
+    tab.click("Leave the list")
+    expect tab.count(css("article")) == 0
+  })
+}
+
+test "leaving frees what hasn't begun, and coming back keeps the turns but not the wait" {
+  play(() => {
+    (circle, wes) = (full_circle(), waiting_family("Wes"))
+    _ = (plan(circle.leader, "Primes", [20]), plan(circle.leader, "Maps", [27]))
+    circle.ada.report([6, 13, 20, 27])
+    for title in ["Knots", "Primes"] { wes.accept(title) }
+    xia = waiting_family("Xia")
+    move_clock(168h)
+
+    wes.parent.send(Server.family.leave_waiting_list(wes.child_id))
+    expect wes.child().places.map(place => copy place.title) == ["Knots"]
+    expect xia.offers() == ["Primes", "Maps"]
+
+    expect wes.parent.send(Server.family.join_waiting_list(Profile { name: "WES" })) == wes.child_id
+    expect wes.in_line() == InLine { position: 2, line_size: 2, turns: 1, since: planning.march(8) }
+  })
+}
+
+test "a parent can't edit or remove another family's child, or remove their own member" {
+  play(() => {
+    (circle, wes) = (full_circle(), waiting_family("Wes"))
+    ann = circle.ada.parent
+    renaming = Edit.of(Profile { name: "Wes" }, Profile { name: "Nobody" })
+    expect ann.send(Server.family.update(wes.child_id, renaming)) fails e and e.kind is :not_found
+    expect ann.send(Server.family.leave_waiting_list(wes.child_id)) fails e and e.kind is :not_found
+    expect ann.send(Server.family.leave_waiting_list(circle.ada.child_id)) fails e
+      and e.kind is :invalid
   })
 }

@@ -1,6 +1,11 @@
 // One of the user's own children.
 import avatar { Avatar }
+import icons { Icon }
+import widgets/dialog
+import widgets/menus
 import ../../src/family { OwnChild, Term }
+import ./guest_places { AnsweredPlaces, PlaceInLine }
+import ./profile_forms { EditProfileDialog }
 import ./seat_button { SeatButton }
 import ../../src/attendance
 
@@ -9,23 +14,56 @@ pub view ChildCard(child: OwnChild) {
     <header class="row">
       <Avatar name={child.profile.name}/>
       <h2>{child.profile.name}</h2>
-      if child.standing is :member(_) {
-        <span class="badge primary">"Member"</span>
-      } else {
-        <span class="badge">"On the waiting list"</span>
+      match child.standing {
+        :member(_) => <span class="badge primary">"Member"</span>
+        :waiting(_) => <span class="badge">"Waiting"</span>
+        :former => <span class="badge">"Off the list"</span>
       }
+      <div class="end"><ChildMenu child={child}/></div>
     </header>
-    if child.standing is :member(terms) {
-      if terms.is_empty() {
-        <p class="empty">"No meetings are planned yet."</p>
-      } else {
-        <p class="muted">
-          "Press each meeting that {child.profile.name} will miss. You can change your mind until a guest has accepted a place that needs the chair."
-        </p>
-      }
-      for term in terms { <TermRow child={child} term={term}/> }
-    }
+    if child.standing is :member(terms) { <Terms child={child} terms={terms}/> }
+    if child.standing is :waiting(in_line) { <PlaceInLine in_line={in_line}/> }
+    <AnsweredPlaces child={child}/>
   </article>
+}
+
+view ChildMenu(child: OwnChild) {
+  var is_editing = false
+
+  action leave() {
+    skip if running
+
+    is_sure = await dialog.confirm(
+      "Take {child.profile.name} off the waiting list?",
+      detail: "They give up their offers, and any place that hasn't begun. If they come back, their wait starts again.",
+      accept: "Leave the list",
+      is_destructive: true,
+    )
+
+    if is_sure { await Server.family.leave_waiting_list(child.id) }
+  }
+
+  <menus.Menu class="ghost icon" aria-label="Actions for {child.profile.name}">
+    view label() { <Icon name={icons.ellipsis}/> }
+    <menus.MenuItem on.click={@is_editing = true}>"Edit name and note"</menus.MenuItem>
+    if child.standing is :waiting(_) {
+      <menus.MenuItem on.click={leave()}>"Take off the waiting list"</menus.MenuItem>
+    }
+  </menus.Menu>
+  if @is_editing {
+    <EditProfileDialog child={child} on.close={@is_editing = false}/>
+  }
+}
+
+view Terms(child: OwnChild, terms: List<Term>) {
+  if terms.is_empty() {
+    <p class="empty">"No meetings are planned yet."</p>
+  } else {
+    <p class="muted">
+      "Press each meeting that {child.profile.name} will miss. You can change your mind until a guest has accepted a place that needs the chair."
+    </p>
+  }
+  for term in terms { <TermRow child={child} term={term}/> }
 }
 
 view TermRow(child: OwnChild, term: Term) {

@@ -1,24 +1,55 @@
-// The first screen, which has the user's own children.
+// The first screen, which has the user's offers and their own children.
+import icons { Icon }
+import ../../src/account
 import ../../src/family
 import ./child_card { ChildCard }
-import ./layout { Field, Shell }
+import ./layout { Shell }
+import ./offer_card { OfferCard }
+import ./profile_forms { JoinDialog }
 
 view Home() at "/" in Shell {
+  live me = await Server.account.me()
   live children = await Server.family.children()
+  var is_joining = false
 
-  <h1>"Your family"</h1>
+  <header>
+    <h1>"Your family"</h1>
+    <button class.primary={@children.is_empty()} on.click={@is_joining = true}>
+      <Icon name={icons.plus}/>"Add to the waiting list"
+    </button>
+  </header>
   for child in @children {
-    <ChildCard child={child}/>
-  }
-  <form
-    class="card"
-    on.submit={
-      _ = await Server.family.join_waiting_list(form)
-      form.reset()
+    for place in child.places {
+      if place.status is :offered(deadline) {
+        <OfferCard child={child} place={place} deadline={deadline}/>
+      }
     }
-  >
-    <Field label="Child's name" name="name" required autocomplete="off"/>
-    <Field label="Note for the leader" name="note" autocomplete="off"/>
-    <button class="primary">"Join the waiting list"</button>
-  </form>
+  }
+  for child in @children { <ChildCard child={child}/> }
+  if @children.is_empty() { <HowItWorks email={@me.email}/> }
+  if @is_joining { <JoinDialog on.close={@is_joining = false}/> }
+}
+
+view HowItWorks(email: Text) {
+  <ol class="steps">
+    <li class="card">
+      <h2>"Join the list"</h2>
+      <p>
+        "Add your child. The one with the fewest turns is asked first, and then the longest wait."
+      </p>
+    </li>
+    <li class="card">
+      <h2>"Members lend chairs"</h2>
+      <p>"Families tell us when they'll be away. We piece their absences together."</p>
+    </li>
+    <li class="card">
+      <h2>"Be our guest"</h2>
+      <p>
+        "When every meeting of a topic has a spare chair, you get an email. Declining costs nothing."
+      </p>
+    </li>
+  </ol>
+  <p class="muted">
+    "Is your child already a member? Ask the leader to list them under {email}, and they'll appear here."
+  </p>
 }

@@ -141,6 +141,14 @@ pub fn Topic.give_back(edit self, child_id: Str, now: Moment) {
   @passes[child_id] = :gave_back
 }
 
+// For a child who is no longer waiting. They still finish a topic that has begun.
+pub fn Topic.release(edit self, child_id: Str, now: Moment) {
+  claim every guest in old @guests { @guests.has(guest) == (guest != child_id or @has_begun(now)) }
+
+  @withdraw_offer(child_id)
+  if not @has_begun(now) { @guests.swap_remove(child_id) }
+}
+
 // Lets a child who passed be offered the topic after all. Nobody else's offer is taken away.
 pub fn Topic.ask_again(edit self, child_id: Str, now: Moment) {
   if @has_begun(now) {
