@@ -28,6 +28,7 @@
 .topic > .stack, .badges { --gap: .5rem }
 .outlook { font-size: .9375rem }
 .about { max-width: 42rem; white-space: pre-line }
+a.badge { text-decoration: none }
 .badge.guest { background: var(--guest); color: #3a2400 }
 .badge.offered { background: var(--guest-wash); color: var(--guest-text); border: 1px dashed }
 .weeks { display: grid; grid-template-columns: repeat(auto-fill, minmax(5.5rem, 1fr)); gap: .5rem }

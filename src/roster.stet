@@ -2,10 +2,14 @@
 import calls { Edit }
 import email { Email }
 import fields
-import server/backend { Staff, Tx, User }
+import time { Date }
+import server/backend { Now, Staff, Tx, User }
 import ./access
 import ./enrolling
 import ./model/child { ChildName, ChildNote, Profile, address_key }
+import ./model/line { Candidate }
+import ./offering
+import ./places { GuestPlace, places_of }
 import ./state { State }
 
 // What a leader writes down about a child. `other_parent` may be blank.
@@ -13,6 +17,18 @@ pub data Listing { name: ChildName, note: ChildNote = "", parent: Text, other_pa
 
 pub data Member { key id: Text, listing: Listing, has_account: Bool }
 
+// `places` leaves out the topics that are over.
+pub data Waiting {
+  key id: Text,
+  listing: Listing,
+  has_account: Bool,
+  position: Int,
+  turns: Int,
+  since: Date,
+  places: List<GuestPlace>,
+}
+
+pub Waiting is fields.Fields
 pub Member is fields.Fields
 pub Listing is fields.Fields
 
@@ -22,6 +38,24 @@ export query members(staff: Staff, db: State) -> List<Member> {
     listing: listing_of(db, staff, id),
     has_account: has_account(db, staff, id),
   })
+}
+
+export query waiting(staff: Staff, db: State, now: Now) -> List<Waiting> {
+  var rows = List<Waiting>()
+  for at, Candidate { child_id: id, turns, .. } in offering.waiting_line(db) {
+    wait = access.child(db, User.of_staff(staff), id).wait() else panic("the line is who's waiting")
+    rows.push(Waiting {
+      id,
+      listing: listing_of(db, staff, id),
+      has_account: has_account(db, staff, id),
+      position: at + 1,
+      turns,
+      since: db.circle.local(wait.since).date,
+      places: places_of(db, id, now).filter(place => place.stage is not :over),
+    })
+  }
+
+  rows
 }
 
 fn listing_of(db: State, staff: Staff, id: Str) -> Listing {
@@ -40,6 +74,21 @@ export mutation add_member(staff: Staff, edit db: State, edit tx: Tx, listing: L
   id = find_or_add(edit db, edit tx, staff, listing)
   enrolling.make_member(edit db, id, tx.now)
   id
+}
+
+// For a family who asked in person, or a list that was kept on paper.
+export mutation add_waiting(staff: Staff, edit db: State, edit tx: Tx, listing: Listing) -> Text {
+  id = find_or_add(edit db, edit tx, staff, listing)
+  enrolling.start_waiting(edit db, id, tx.now)
+  id
+}
+
+export mutation make_member(staff: Staff, edit db: State, edit tx: Tx, id: Text) {
+  if access.child(db, User.of_staff(staff), id).wait() is none {
+    fail calls.invalid("That child is no longer on the waiting list.")
+  }
+
+  enrolling.make_member(edit db, id, tx.now)
 }
 
 fn find_or_add(edit db: State, edit tx: Tx, staff: Staff, listing: Listing) -> Text {

@@ -1,9 +1,12 @@
 import test_tabs { css }
-import server/scenarios { TestClient }
+import server/scenarios { TestClient, move_clock }
 import ./account { joined, signed_in }
 import ./family
 import ./main { play }
+import ./planning { plan }
 import ./room { change_settings, set_up_room }
+import ./sample_circle { full_circle, waiting_family }
+import ./schedule
 
 with scenarios
 
@@ -70,5 +73,55 @@ test "there are never more members than chairs" {
     expect add_member_for(leader, "Ben", "bob") fails e and e.message.contains("Every chair")
     expect change_settings(leader, it => it.chairs = 1) fails e
       and e.message == "There are 2 members, and each needs a chair."
+  })
+}
+
+test "a leader sees the waiting list in the order that places are offered" with test_tabs {
+  play(() => {
+    (circle, wes, _) = (full_circle(), waiting_family("Wes"), waiting_family("Xia"))
+    circle.ada.report([6, 13])
+    wes.accept("Knots")
+    circle.ben.report([6, 13])
+    move_clock(24h)
+
+    tab = circle.leader.open_tab("/waiting")
+    tab.click("Add a child")
+    tab.type("Child's name", "Abe")
+    tab.type("Parent's email", "amy@example.com")
+    tab.click("Add")
+    expect tab.texts(css("td strong")) == ["Xia", "Abe", "Wes"]
+    expect tab.texts(css("tbody td:nth-child(2)")) == ["1", "2", "3"]
+    expect tab.texts(css("tbody td:nth-child(3)")) == ["0", "0", "1"]
+    expect tab.texts(css("tbody td:nth-child(4)")) == ["Mar 1, 2027", "Mar 2, 2027", "Mar 1, 2027"]
+    expect tab.texts(css("td .badge")) == ["On offer: Knots", "Guest: Knots"]
+
+    tab.click("Actions for Xia")
+    tab.click("Take off the list")
+    tab.click("Remove")
+    expect tab.texts(css("td strong")) == ["Abe", "Wes"]
+    expect tab.texts(css("td .badge")) == ["On offer: Knots", "Guest: Knots"]
+  })
+}
+
+test "a guest who becomes a member finishes their topic, and is never counted twice"
+    with test_tabs {
+  play(() => {
+    (circle, wes) = (full_circle(), waiting_family("Wes"))
+    primes = plan(circle.leader, "Primes", [20])
+    circle.ada.report([6, 13, 20])
+    for title in ["Knots", "Primes"] { wes.accept(title) }
+    move_clock(168h)
+    expect circle.leader.send(Server.roster.make_member(wes.child_id)) fails e
+      and e.message.contains("Every chair has a member")
+
+    circle.leader.send(Server.roster.remove_member(circle.ben.child_id))
+    tab = circle.leader.open_tab("/waiting")
+    tab.click("Actions for Wes")
+    tab.click("Move to the members")
+    tab.click("Make a member")
+    expect tab.count(css("td strong")) == 0
+    expect circle.members_coming() == [1, 0] and circle.summary().guests == 1
+    later = circle.leader.send(Server.schedule.one(primes))
+    expect later.guests == 0 and later.meetings[0].members == 1
   })
 }

@@ -13,6 +13,7 @@ import ./schedule_screen
 import ./settings_screen
 import ./sign_in { Welcome }
 import ./topic_screen
+import ./waiting_screen
 
 // The page's settings, which an ordinary app leaves as they are.
 const config = site.Config {}

@@ -45,6 +45,9 @@ pub view Shell(children: view()) in Layout {
           <NavLink href="/members" is_current={@section == "members"}>
             <Icon name={icons.users}/>"Members"
           </NavLink>
+          <NavLink href="/waiting" is_current={@section == "waiting"}>
+            <Icon name={icons.list_ordered}/>"Waiting"
+          </NavLink>
           <NavLink href="/settings" is_current={@section is "settings" | "people"}>
             <Icon name={icons.settings}/>"Settings"
           </NavLink>

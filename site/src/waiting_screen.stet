@@ -1,0 +1,119 @@
+// The leaders' view of the waiting list, in the order that places are offered.
+import icons { Icon }
+import locale
+import extra/data_table
+import widgets/dialog
+import widgets/menus
+import ../../src/family
+import ../../src/places { GuestPlace }
+import ../../src/roster { Waiting }
+import ./guest_places { status_of }
+import ./layout { Shell }
+import ./listing_forms { EditListingDialog, NameCell, NewListingDialog, ParentsCell }
+
+view WaitingScreen() at "/waiting" in Shell {
+  live waiting = await Server.roster.waiting()
+  live columns = [
+    data_table.column("listing.name", "Child", cell_class: "wrap"),
+    data_table.column("position", "Place in line"),
+    data_table.column("turns", "Turns"),
+    data_table.column("since", "Waiting since"),
+    data_table.column("places", "Places", cell_class: "wrap", has_data: false),
+    data_table.column("listing.parent", "Parents"),
+    data_table.actions_column("Actions"),
+  ]
+  live table = data_table.table(
+    @waiting,
+    child => child.id,
+    @columns,
+    default_sort: "position",
+    is_paged: false,
+  )
+  var is_adding = false
+  var editing_id = ""
+
+  <title>"Waiting list"</title>
+  <header>
+    <hgroup>
+      <h1>"Waiting list"</h1>
+      <p>"The fewest turns come first, and a tie goes to the longest wait."</p>
+    </hgroup>
+    <button on.click={@is_adding = true}><Icon name={icons.plus}/>"Add a child"</button>
+  </header>
+  <data_table.Table
+    table={@table}
+    label="Waiting list"
+    empty="Nobody is waiting. Send parents this site's address, and they can add their own children."
+  >
+    view cell(child, field) {
+      match field {
+        "listing.name" => <NameCell listing={child.listing}/>
+        "since" => "{locale.date(child.since)}"
+        "places" => <PlaceBadges guest_places={child.places}/>
+        "listing.parent" => <ParentsCell listing={child.listing} has_account={child.has_account}/>
+        "actions" => <WaitingMenu child={child} on.edit={@editing_id = child.id}/>
+        else => "{@table.cell_text(child, field)}"
+      }
+    }
+  </data_table.Table>
+
+  if @is_adding {
+    <NewListingDialog
+      title="Add to the waiting list"
+      on.add={_ = await Server.roster.add_waiting(value)}
+      on.close={@is_adding = false}
+    />
+  }
+  if @waiting.first_where(child => child.id == @editing_id) is some(child) {
+    <EditListingDialog id={child.id} listing={child.listing} on.close={@editing_id = ""}/>
+  }
+}
+
+view PlaceBadges(guest_places: List<GuestPlace>) {
+  <div class="row badges">
+    for place in guest_places {
+      <a
+        href="/topics/{place.topic_id}"
+        class="badge"
+        class.guest={place.status is :confirmed}
+        class.offered={place.status is :offered(_)}
+      >
+        "{status_of(place)}: {place.title}"
+      </a>
+    }
+  </div>
+}
+
+view WaitingMenu(child: Waiting, on.edit) {
+  action make_member() {
+    skip if running
+
+    is_sure = await dialog.confirm(
+      "Make {child.listing.name} a member?",
+      detail: "They leave the waiting list, and get a chair of their own. Where confirmed guests already have the last chairs, they're marked as away.",
+      accept: "Make a member",
+    )
+
+    if is_sure { await Server.roster.make_member(child.id) }
+  }
+
+  action remove() {
+    skip if running
+
+    is_sure = await dialog.confirm(
+      "Take {child.listing.name} off the waiting list?",
+      detail: "They lose their wait, their offers, and any place that hasn't begun.",
+      accept: "Remove",
+      is_destructive: true,
+    )
+
+    if is_sure { await Server.family.leave_waiting_list(child.id) }
+  }
+
+  <menus.Menu class="ghost icon" aria-label="Actions for {child.listing.name}">
+    view label() { <Icon name={icons.ellipsis}/> }
+    <menus.MenuItem on.click={on.edit()}>"Edit"</menus.MenuItem>
+    <menus.MenuItem on.click={make_member()}>"Move to the members"</menus.MenuItem>
+    <menus.MenuItem on.click={remove()}>"Take off the list"</menus.MenuItem>
+  </menus.Menu>
+}
