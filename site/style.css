@@ -31,6 +31,8 @@
 a.badge { text-decoration: none }
 .badge.guest { background: var(--guest); color: #3a2400 }
 .badge.offered { background: var(--guest-wash); color: var(--guest-text); border: 1px dashed }
+.loan { display: inline-block; padding: .25rem .625rem; border: 1px solid var(--guest); border-radius: var(--radius); background: var(--guest-wash); color: var(--guest-text); font-weight: 500 }
+.loan.offered { border-style: dashed; background: none }
 .weeks { display: grid; grid-template-columns: repeat(auto-fill, minmax(5.5rem, 1fr)); gap: .5rem }
 
 /* A family's children */

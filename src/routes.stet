@@ -13,6 +13,7 @@ import ./reset
 import ./room
 import ./roster
 import ./schedule
+import ./sheet
 import ./state { database }
 
 // To keep one user from filling the server, add `calls_per_tenant` (`stet doc OVERLOAD`).
@@ -34,6 +35,7 @@ pub fn add(edit router: backend.Router) {
   room.add_routes(edit router)
   roster.add_routes(edit router)
   schedule.add_routes(edit router)
+  sheet.add_routes(edit router)
   backend.add_sign_out(edit router, database)
   router.background(() => offering.watch_deadlines())
   router.background(() => account_mail.send_codes(database))

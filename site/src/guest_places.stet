@@ -2,7 +2,7 @@
 import locale
 import widgets/dialog
 import ../../src/family { InLine, OwnChild }
-import ../../src/places { GuestPlace }
+import ../../src/places { GuestPlace, PlaceStatus }
 import ./dates
 
 pub view PlaceInLine(in_line: InLine) {
@@ -46,7 +46,7 @@ view PlaceRow(child: OwnChild, place: GuestPlace) {
       <small>{dates.listed(place.invitation.dates)}</small>
     </div>
     <span class="badge" class.guest={place.status is :confirmed and place.stage is not :over}>
-      {status_of(place)}
+      if place.stage is :over { "Was a guest" } else { {label_of(place.status)} }
     </span>
     if place.stage is :to_come {
       if place.status is :confirmed {
@@ -66,10 +66,10 @@ view PlaceRow(child: OwnChild, place: GuestPlace) {
   </li>
 }
 
-pub fn status_of(place: GuestPlace) -> Str {
-  match place.status {
+pub fn label_of(status: PlaceStatus) -> Str {
+  match status {
     :offered(_) => "On offer"
-    :confirmed => if place.stage is :over { "Was a guest" } else { "Guest" }
+    :confirmed => "Guest"
     :passed(:declined) => "Declined"
     :passed(:no_answer) => "Not answered"
     :passed(:gave_back) => "Given back"

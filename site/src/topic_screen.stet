@@ -1,11 +1,14 @@
 // One topic.
 import ../../src/schedule
+import ../../src/sheet
 import ./chairs { Legend, Tables }
 import ./layout { Shell }
 import ./topic_card { TopicStatus, span_of }
+import ./topic_sheet { TopicSheet }
 
 view TopicScreen(id: Text) at "/topics/{id}" in Shell {
   live topic = await Server.schedule.one(id)
+  live leaders_sheet = await Server.sheet.of_topic(id)
 
   <title>{@topic.title}</title>
   <header>
@@ -17,4 +20,7 @@ view TopicScreen(id: Text) at "/topics/{id}" in Shell {
     <Tables meetings={@topic.meetings}/>
     <Legend/>
   </div>
+  if @leaders_sheet is some(names) {
+    <TopicSheet sheet={names} meeting_dates={@topic.meetings.map(it => it.date)}/>
+  }
 }

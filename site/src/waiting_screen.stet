@@ -7,7 +7,7 @@ import widgets/menus
 import ../../src/family
 import ../../src/places { GuestPlace }
 import ../../src/roster { Waiting }
-import ./guest_places { status_of }
+import ./guest_places { label_of }
 import ./layout { Shell }
 import ./listing_forms { EditListingDialog, NameCell, NewListingDialog, ParentsCell }
 
@@ -78,7 +78,7 @@ view PlaceBadges(guest_places: List<GuestPlace>) {
         class.guest={place.status is :confirmed}
         class.offered={place.status is :offered(_)}
       >
-        "{status_of(place)}: {place.title}"
+        "{label_of(place.status)}: {place.title}"
       </a>
     }
   </div>

@@ -1,0 +1,79 @@
+// A topic with its children's names, which only the leaders see.
+import fields
+import time { Date }
+import server/backend { Now, Staff, User }
+import ./access
+import ./attendance { Booking, booking_at }
+import ./model/meeting { Meeting }
+import ./model/topic { Topic }
+import ./offering
+import ./places { PlaceStatus, status_in }
+import ./state { State }
+
+pub data MemberRow { key id: Text, name: Text, bookings: List<Booking> }
+
+// `lender` is none for a chair that isn't any member's.
+pub data Loan { date: Date, lender: Text? }
+
+// `loans` is empty for a child who passed.
+pub data GuestRow { key id: Text, name: Text, status: PlaceStatus, loans: List<Loan> }
+
+pub MemberRow is fields.Fields
+pub GuestRow is fields.Fields
+
+pub data Sheet {
+  members: List<MemberRow>,
+  guests: List<GuestRow>,  // confirmed, and then on offer
+  passed: List<GuestRow>,
+  next_to_ask: Text?,
+}
+
+// The page asks for this whoever is looking, so a parent gets none, and not a refusal.
+export query of_topic(user: User, db: State, now: Now, id: Text) -> Sheet? {
+  if not access.is_leader(user) { return none }
+  sheet_of(db, user, db.topic(id), now)
+}
+
+pub fn sheet_of(db: State, user: User, topic: Topic, now: Moment) -> Sheet {
+  holders = topic.guests.keys() + topic.offers.map(offer => copy offer.child_id)
+  var guests = List<GuestRow>()
+  for nth, child_id in holders {
+    loans = topic.meetings.map(meeting => Loan {
+      date: meeting.date,
+      lender: lender_to(nth, meeting).map(id => name_of(db, user, id)),
+    })
+
+    guests.push(guest_row(db, user, topic, child_id, loans))
+  }
+
+  next = if topic.has_begun(now) { none } else { topic.next_to_ask(offering.waiting_line(db)) }
+  Sheet {
+    members: member_rows(db, user, topic, now),
+    guests,
+    passed: topic.passes.keys().map(id => guest_row(db, user, topic, id, [])),
+    next_to_ask: next.map(child => name_of(db, user, child.child_id)),
+  }
+}
+
+// Chairs are alike, so this is just one way to piece them together. The chairs that no member has
+// are used first.
+fn lender_to(nth: Int, meeting: Meeting) -> Text? {
+  unowned = meeting.free_chairs() - meeting.away.size
+  if nth < unowned { none } else { meeting.away.key_at(nth - unowned) }
+}
+
+fn guest_row(db: State, user: User, topic: Topic, id: Str, loans: List<Loan>) -> GuestRow {
+  status = status_in(db, topic, id) else panic("this child has been asked")
+  GuestRow { id, name: name_of(db, user, id), status, loans }
+}
+
+fn member_rows(db: State, user: User, topic: Topic, now: Moment) -> List<MemberRow> {
+  ids = Set.of(topic.meetings.flat_map(meeting => meeting.coming.keys() + meeting.away.keys()))
+  ids.map(id => MemberRow {
+    id,
+    name: name_of(db, user, id),
+    bookings: topic.meetings.filter_map(meeting => booking_at(topic, meeting, id, now)),
+  })
+}
+
+fn name_of(db: State, user: User, child_id: Str) -> Text { access.profile(db, user, child_id).name }
