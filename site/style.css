@@ -50,6 +50,15 @@ a.badge { text-decoration: none }
 .steps li::before { content: counter(step); display: grid; place-items: center; width: 2rem; height: 2rem; border-radius: 50%; background: var(--primary); color: var(--primary-foreground); font-weight: 600 }
 .tiles { display: grid; grid-template-columns: repeat(auto-fill, minmax(8.75rem, 1fr)); gap: .5rem }
 
+/* A leader's first screen */
+.steps li.done::before { background: var(--muted); color: var(--muted-foreground) }
+.register { display: grid; gap: 1.5rem 2.5rem; align-items: center }
+.register > svg { max-width: 13rem; margin-inline: auto }
+.register dl { display: grid; grid-template-columns: max-content 1fr; gap: .5rem 1.5rem }
+.register dt { color: var(--muted-foreground) }
+.register dd { margin: 0 }
+@media (min-width: 44rem) { .register { grid-template-columns: 13rem 1fr } }
+
 /* Signing in */
 .welcome { display: grid; gap: 2rem 4rem; align-content: center; align-items: center; min-height: 100dvh; max-width: 62rem; margin-inline: auto; padding: 2rem 1.25rem }
 .welcome h1 { font-size: clamp(2rem, 5vw, 3rem); line-height: 1.1 }

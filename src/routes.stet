@@ -6,6 +6,7 @@ import ./account_mail
 import ./attendance
 import ./family
 import ./offering
+import ./overview
 import ./people
 import ./places
 import ./planning
@@ -28,6 +29,7 @@ pub fn add(edit router: backend.Router) {
   account.add_routes(edit router)
   attendance.add_routes(edit router)
   family.add_routes(edit router)
+  overview.add_routes(edit router)
   people.add_routes(edit router)
   places.add_routes(edit router)
   planning.add_routes(edit router)

@@ -1,6 +1,7 @@
 // The topics, as everyone who is signed in may see them. These have counts, and never a child.
 import time { Date }
 import server/backend { Now, User }
+import ./model/meeting { Meeting }
 import ./model/topic { Topic }
 import ./state { State }
 
@@ -42,23 +43,24 @@ pub fn stage_of(topic: Topic, now: Moment) -> Stage {
 }
 
 fn summary_of(id: Str, topic: Topic, now: Moment) -> TopicSummary {
-  (guests, offered) = (topic.guests.size, topic.offers.size)
-  meetings = topic.meetings.map(meeting => Seating {
-    date: meeting.date,
-    has_begun: meeting.has_begun(now),
-    members: meeting.coming.size,
-    guests,
-    offered,
-    spare: meeting.free_chairs() - guests - offered,
-  })
-
   TopicSummary {
     id,
     title: topic.title,
     about: topic.about,
     stage: stage_of(topic, now),
-    meetings,
-    guests,
-    offered,
+    meetings: topic.meetings.map(meeting => seating_at(topic, meeting, now)),
+    guests: topic.guests.size,
+    offered: topic.offers.size,
+  }
+}
+
+pub fn seating_at(topic: Topic, meeting: Meeting, now: Moment) -> Seating {
+  Seating {
+    date: meeting.date,
+    has_begun: meeting.has_begun(now),
+    members: meeting.coming.size,
+    guests: topic.guests.size,
+    offered: topic.offers.size,
+    spare: meeting.free_chairs() - topic.guests.size - topic.offers.size,
   }
 }

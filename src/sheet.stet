@@ -1,7 +1,7 @@
 // A topic with its children's names, which only the leaders see.
 import fields
 import time { Date }
-import server/backend { Now, Staff, User }
+import server/backend { Now, User }
 import ./access
 import ./attendance { Booking, booking_at }
 import ./model/meeting { Meeting }
@@ -34,7 +34,7 @@ export query of_topic(user: User, db: State, now: Now, id: Text) -> Sheet? {
   sheet_of(db, user, db.topic(id), now)
 }
 
-pub fn sheet_of(db: State, user: User, topic: Topic, now: Moment) -> Sheet {
+fn sheet_of(db: State, user: User, topic: Topic, now: Moment) -> Sheet {
   holders = topic.guests.keys() + topic.offers.map(offer => copy offer.child_id)
   var guests = List<GuestRow>()
   for nth, child_id in holders {

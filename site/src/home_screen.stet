@@ -1,32 +1,42 @@
-// The first screen, which has the user's offers and their own children.
+// The first screen, which has the user's offers and their own children. A leader's begins with the
+// circle.
 import icons { Icon }
-import ../../src/account
-import ../../src/family
+import ../../src/account { Me }
+import ../../src/family { OwnChild }
+import ../../src/overview
 import ./child_card { ChildCard }
 import ./layout { Shell }
+import ./leader_home { LeaderHome }
 import ./offer_card { OfferCard }
 import ./profile_forms { JoinDialog }
 
 view Home() at "/" in Shell {
   live me = await Server.account.me()
   live children = await Server.family.children()
+  live for_leader = await Server.overview.get()
+
+  if @for_leader is some(circle) { <LeaderHome overview={circle}/> }
+  if not @me.is_leader or not @children.is_empty() { <Family own_children={@children} me={@me}/> }
+}
+
+view Family(own_children: List<OwnChild>, me: Me) {
   var is_joining = false
 
   <header>
-    <h1>"Your family"</h1>
-    <button class.primary={@children.is_empty()} on.click={@is_joining = true}>
+    if me.is_leader { <h2>"Your family"</h2> } else { <h1>"Your family"</h1> }
+    <button class.primary={own_children.is_empty()} on.click={@is_joining = true}>
       <Icon name={icons.plus}/>"Add to the waiting list"
     </button>
   </header>
-  for child in @children {
+  for child in own_children {
     for place in child.places {
       if place.status is :offered(deadline) {
         <OfferCard child={child} place={place} deadline={deadline}/>
       }
     }
   }
-  for child in @children { <ChildCard child={child}/> }
-  if @children.is_empty() { <HowItWorks email={@me.email}/> }
+  for child in own_children { <ChildCard child={child}/> }
+  if own_children.is_empty() { <HowItWorks email={me.email}/> }
   if @is_joining { <JoinDialog on.close={@is_joining = false}/> }
 }
 
