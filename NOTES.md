@@ -45,8 +45,8 @@ Who may see and do what
 - The circle never has more members than chairs. A chair that no member has is spare at every meeting.
 - There's at most one meeting a day, at the circle's usual time, in its time zone. A topic has 1 to
   16 meetings, planned up to two years ahead.
-- An offer holds its chairs for three days, which a leader can change, or until the topic begins.
-  Then it passes on.
+- An offer holds its chairs until 8 PM three days later, or until the topic begins. Then it passes
+  on. A leader can change the number of days, for the offers that are made afterward.
 - An offer that hasn't been accepted gives way to a member who comes back. The newest is withdrawn
   first, and that child can be offered the topic again.
 - A child who declines, doesn't answer or gives a place back isn't offered that topic again, unless

@@ -18,7 +18,7 @@ pub fn waiting_line(db: State) -> List<Candidate> {
 // Ends the offers whose time is up, and offers every place that's then spare.
 pub fn settle(edit db: State, now: Moment) {
   waiting = waiting_line(db)
-  expires = now + 24h * db.circle.days_to_answer
+  expires = db.circle.expiry_of_offer(now)
   for id in db.topics.all().keys() {
     saved = db.topics.get(id) else continue
     if saved.has_begun(now) and saved.offers.is_empty() { continue }

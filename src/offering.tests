@@ -111,7 +111,7 @@ test "an unanswered offer passes on by itself, even after a restart, and ends as
     (circle, wes, xia) = (full_circle(), waiting_family("Wes"), waiting_family("Xia"))
     change_settings(circle.leader, it => it.days_to_answer = 4)
     circle.ada.report([6, 13])
-    move_clock(95h)
+    move_clock(111h)  // to 19:00 on March 5, in New York
     expect scenarios.consistently(10s, () => wes.offers() == ["Knots"])
     kill()
     move_clock(2h)
@@ -120,7 +120,7 @@ test "an unanswered offer passes on by itself, even after a restart, and ends as
     expect wes.place("Knots").status is :passed(:no_answer) and wes.in_line().position == 1
 
     too_late = Seen.of(xia.place("Knots").invitation)
-    move_clock(29h)  // to 10:00 on March 6, in New York
+    move_clock(13h)  // to 10:00 on March 6, in New York
     expect xia.parent.send(Server.places.accept(too_late)) fails e
       and e.message.contains("The time to answer has passed")
     expect becomes_true(10s, () => circle.summary().offered == 0)

@@ -14,7 +14,7 @@ test "an offer appears by itself, and accepting it locks the member's absences" 
     circle.ben.report([13])
     expect becomes_true(15s, () => tab.is_visible("A guest place for Wes"))
     expect tab.texts(css(".date-chips li")) == ["Sat, Mar 6", "Sat, Mar 13"]
-    expect tab.has_text(css(".offer"), "Answer by Thu, Mar 4 at 4:00")  // 09:00 UTC, in New York
+    expect tab.has_text(css(".offer"), "Answer by Thu, Mar 4 at 8:00")
 
     tab.click("Accept Knots for Wes")
     expect tab.count(css(".offer")) == 0 and tab.texts(css(".places .badge")) == ["Guest"]

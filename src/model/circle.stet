@@ -36,8 +36,16 @@ pub fn Circle.zone(self) -> Zone {
 pub fn Circle.local(self, moment: Moment) -> LocalTime { @zone().to_local(moment) }
 
 // When a meeting on that date begins.
-pub fn Circle.start_on(self, date: Date) -> Moment {
-  match @zone().to_moment(LocalTime { date, time: @time }) {
+pub fn Circle.start_on(self, date: Date) -> Moment { @moment_at(date, @time) }
+
+// An offer runs to the evening of its last day, so that it never ends in the middle of a night.
+pub fn Circle.expiry_of_offer(self, made: Moment) -> Moment {
+  last_day = @local(made).date.plus_days(@days_to_answer) else panic("the calendar has run out")
+  @moment_at(last_day, TimeOfDay { hour: 20, minute: 0, second: 0, ms: 0 })
+}
+
+fn Circle.moment_at(self, date: Date, of_day: TimeOfDay) -> Moment {
+  match @zone().to_moment(LocalTime { date, time: of_day }) {
     :unique(moment) | :ambiguous(moment, _) | :skipped(_, moment) => moment
   }
 }
