@@ -1,4 +1,4 @@
-.tables { display: grid; grid-template-columns: repeat(auto-fill, minmax(4.25rem, 6.5rem)); gap: .75rem 1rem; margin: 0; padding: 0; list-style: none }
+.tables { display: grid; grid-template-columns: repeat(auto-fill, var(--table-size, 6.5rem)); gap: .75rem 1rem; margin: 0; padding: 0; list-style: none }
 .tables li { display: grid; gap: .25rem; justify-items: center; font-size: .875rem; font-weight: 500 }
 .tables li.past { opacity: .5 }
 @media (max-width: 40rem) { .tables { grid-template-columns: repeat(4, 1fr); gap: .5rem } }

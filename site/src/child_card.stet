@@ -19,7 +19,7 @@ pub view ChildCard(child: OwnChild) {
         :waiting(_) => <span class="badge">"Waiting"</span>
         :former => <span class="badge">"Off the list"</span>
       }
-      <div class="end"><ChildMenu child={child}/></div>
+      <ChildMenu child={child}/>
     </header>
     if child.standing is :member(terms) { <Terms child={child} terms={terms}/> }
     if child.standing is :waiting(in_line) { <PlaceInLine in_line={in_line}/> }
@@ -85,7 +85,7 @@ view TermRow(child: OwnChild, term: Term) {
     </div>
     <div class="tiles">
       for booking in term.bookings {
-        <SeatButton child_id={child.id} name={@name} booking={booking} shows_date={true}/>
+        <SeatButton child_id={child.id} name={@name} booking={booking} is_tile={true}/>
       }
     </div>
   </div>

@@ -1,6 +1,7 @@
-// Dates, as the screens write them.
+// Dates and times, as the screens write them.
 import locale
 import time { Date }
+import ../../src/room { Settings }
 
 // "Mar 6"
 pub fn short(date: Date) -> Text { locale.date(date, :month_and_day) }
@@ -16,4 +17,10 @@ pub fn span(dates: [Date]) -> Text {
   (some(first), some(last)) = (dates.first(), dates.last()) else return "No meetings"
   if dates.size == 1 { return "1 meeting, {locale.date(first)}" }
   "{dates.size} meetings, {short(first)} to {locale.date(last)}"
+}
+
+// "We meet at 10:00 AM · Elm Street Library"
+pub fn when_and_where(settings: Settings) -> Text {
+  when = "We meet at {locale.time(settings.time)}"
+  if settings.place.is_blank() { when } else { "{when} · {settings.place}" }
 }

@@ -4,7 +4,9 @@ import icons { Icon }
 import ../../src/account { Me }
 import ../../src/family { OwnChild }
 import ../../src/overview
+import ../../src/room { Settings }
 import ./child_card { ChildCard }
+import ./dates
 import ./layout { Shell }
 import ./leader_home { LeaderHome }
 import ./offer_card { OfferCard }
@@ -12,18 +14,24 @@ import ./profile_forms { JoinDialog }
 
 view Home() at "/" in Shell {
   live me = await Server.account.me()
+  live settings = await Server.room.get()
   live children = await Server.family.children()
   live for_leader = await Server.overview.get()
 
   if @for_leader is some(circle) { <LeaderHome overview={circle}/> }
-  if not @me.is_leader or not @children.is_empty() { <Family own_children={@children} me={@me}/> }
+  if not @me.is_leader or not @children.is_empty() {
+    <Family own_children={@children} me={@me} settings={@settings}/>
+  }
 }
 
-view Family(own_children: List<OwnChild>, me: Me) {
+view Family(own_children: List<OwnChild>, me: Me, settings: Settings) {
   var is_joining = false
 
   <header>
-    if me.is_leader { <h2>"Your family"</h2> } else { <h1>"Your family"</h1> }
+    <hgroup>
+      if me.is_leader { <h2>"Your family"</h2> } else { <h1>"Your family"</h1> }
+      <p>{dates.when_and_where(settings)}</p>
+    </hgroup>
     <button class.primary={own_children.is_empty()} on.click={@is_joining = true}>
       <Icon name={icons.plus}/>"Add to the waiting list"
     </button>

@@ -1,11 +1,11 @@
 // Every topic, with how full each of its meetings is.
 import icons { Icon }
-import locale
 import widgets/tabs
 import ../../src/account
 import ../../src/room
 import ../../src/schedule
 import ./chairs { Legend }
+import ./dates
 import ./layout { Shell }
 import ./topic_card { TopicCard }
 
@@ -27,10 +27,7 @@ view ScheduleScreen(edit period: Period = :current) at "/topics" in Shell {
   <header>
     <hgroup>
       <h1>"Topics"</h1>
-      <p>
-        "We meet at {locale.time(@settings.time)}"
-        if not @settings.place.is_blank() { ", {@settings.place}" }
-      </p>
+      <p>{dates.when_and_where(@settings)}</p>
     </hgroup>
     if @me.is_leader {
       <a class="button primary" href="/plan"><Icon name={icons.plus}/>"Plan a topic"</a>

@@ -1,5 +1,5 @@
-.seat { display: inline-grid; gap: .125rem; justify-items: start; padding: .25rem .5rem; border: 1px solid transparent; border-radius: var(--radius); font-size: .875rem; white-space: nowrap }
-.seat.tile { padding: .625rem .75rem; border-color: var(--border) }
+.seat { display: inline-grid; gap: .125rem; justify-content: start; justify-items: start; padding: .25rem .5rem; border: 1px solid transparent; border-radius: var(--radius); font-size: .875rem; white-space: nowrap }
+.seat.tile { padding: .5rem .625rem; border-color: var(--border) }
 .seat:enabled:hover { border-color: var(--primary) }
 .seat span { display: flex; align-items: center; gap: .375rem }
 .seat :global(svg) { width: 1em; height: 1em; flex: none }

@@ -3,16 +3,18 @@ import icons { Icon }
 import ../../src/attendance { Booking, Seat }
 import ./dates
 
-table label(seat: Seat) -> Str {
-  :coming => "Coming"
-  :away   => "Away"
-  :lent   => "Lent to a guest"
+table label(seat: Seat, is_tile: Bool) -> Str {
+  :coming | _     => "Coming"
+  :away   | _     => "Away"
+  :lent   | true  => "Lent to a guest"
+  :lent   | false => "Lent"
 }
 
-pub view SeatButton(child_id: Text, name: Text, booking: Booking, shows_date: Bool = false) {
+// A tile stands alone and shows its date. Otherwise the button is a cell in a leader's table.
+pub view SeatButton(child_id: Text, name: Text, booking: Booking, is_tile: Bool = false) {
   <button
     class="plain seat {booking.seat.name}"
-    class.tile={shows_date}
+    class.tile={is_tile}
     aria-label="{name} is away on {dates.short(booking.date)}"
     aria-pressed={booking.seat is not :coming}
     disabled={booking.has_begun or booking.seat is :lent}
@@ -24,14 +26,14 @@ pub view SeatButton(child_id: Text, name: Text, booking: Booking, shows_date: Bo
       }
     }
   >
-    if shows_date { <strong>{dates.with_weekday(booking.date)}</strong> }
+    if is_tile { <strong>{dates.with_weekday(booking.date)}</strong> }
     <span>
       match booking.seat {
         :coming => <Icon name={icons.check}/>
         :away => <Icon name={icons.luggage}/>
         :lent => <Icon name={icons.lock}/>
       }
-      {label(booking.seat)}
+      {label(booking.seat, is_tile)}
     </span>
   </button>
 }

@@ -1,8 +1,19 @@
 // Signing in and joining. Either one loads the page afresh, at the same address.
 import calls
+import time
 import ../../share/joining { anyone_may_join }
 import ../../src/account
+import ../../src/schedule { Seating }
+import ./chairs { Legend, Tables }
 import ./layout { Field }
+
+// Three weeks in which there's always a chair for one guest.
+const example: List<Seating> = [example_on(6, 0), example_on(13, 2), example_on(20, 1)]
+
+fn example_on(day: time.Day, spare: Int) -> Seating {
+  date = time.Date { year: 2027, month: 3, day }
+  Seating { date, has_begun: false, members: 9 - spare, guests: 1, offered: 0, spare }
+}
 
 pub view Welcome() {
   <main class="welcome">
@@ -11,6 +22,7 @@ pub view Welcome() {
       <p class="lead">
         "Our math circle is full, but chairs sit empty whenever families travel. When those chairs add up to a whole topic, a child on the waiting list is invited to be our guest."
       </p>
+      <figure><Tables meetings={example}/><Legend/></figure>
       <p class="muted">
         "Already a member? Create your account with the email address that the leader has for you, and your child will be there."
       </p>

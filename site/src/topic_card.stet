@@ -31,7 +31,7 @@ pub view TopicStatus(topic: TopicSummary) {
       }
     </div>
   }
-  if topic.stage is :to_come { <p class="outlook">{outlook(topic)}</p> }
+  if topic.stage is :to_come { <p>{outlook(topic)}</p> }
 }
 
 // Says what it would take to seat one more guest.
@@ -42,6 +42,10 @@ fn outlook(topic: TopicSummary) -> Text {
   guest = if topic.guests + topic.offered > 0 { "Another guest" } else { "A guest" }
   if full_dates.size == topic.meetings.size and full_dates.size > 1 {
     return "{guest} would need a spare chair at every meeting."
+  }
+
+  if full_dates.size > 3 {
+    return "{guest} would need a spare chair at {full_dates.size} more meetings."
   }
 
   "{guest} could come if a chair were spare on {dates.listed(full_dates)}."

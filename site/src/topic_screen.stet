@@ -15,7 +15,7 @@ view TopicScreen(id: Text) at "/topics/{id}" in Shell {
     <hgroup><h1>{@topic.title}</h1><p>{span_of(@topic)}</p></hgroup>
   </header>
   if not @topic.about.is_empty() { <p class="about">{@topic.about}</p> }
-  <div class="card stack">
+  <div class="card stack topic-detail">
     <TopicStatus topic={@topic}/>
     <Tables meetings={@topic.meetings}/>
     <Legend/>

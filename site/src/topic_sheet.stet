@@ -24,7 +24,9 @@ pub view TopicSheet(sheet: Sheet, meeting_dates: List<Date>) {
   <section>
     <hgroup>
       <h2>"Members"</h2>
-      <p>"Press a meeting to record an absence for a family, or to take one back."</p>
+      <p>
+        "Press a meeting to record an absence for a family, or to take one back. A lent chair is one that a confirmed guest needs."
+      </p>
     </hgroup>
     <MemberTable members={sheet.members} meeting_dates={meeting_dates}/>
   </section>
@@ -32,15 +34,16 @@ pub view TopicSheet(sheet: Sheet, meeting_dates: List<Date>) {
 
 // A column for the names, and then one for each meeting, whose field is its date.
 fn columns_for(heading: Str, meeting_dates: [Date]) -> List<Column> {
-  [data_table.column("name", heading)]
-    + meeting_dates.map(date => data_table.column("{date}", dates.short(date), has_data: false))
+  [data_table.column("name", heading)] + meeting_dates.map(
+    date => data_table.column("{date}", dates.short(date), cell_class: "wrap", has_data: false)
+  )
 }
 
 view GuestTable(guests: List<GuestRow>, meeting_dates: List<Date>) {
   live columns = columns_for("Guest", meeting_dates)
   live table = data_table.table(guests, guest => guest.id, @columns, is_paged: false)
 
-  <data_table.Table table={@table} label="Guests" cards={false} class="pin-first guest-table">
+  <data_table.Table table={@table} label="Guests" class="guest-table">
     view cell(guest, field) {
       if guest.loans.first_where(loan => "{loan.date}" == field) is some(loan) {
         <span class="loan" class.offered={guest.status is not :confirmed}>{chair_of(loan)}</span>
