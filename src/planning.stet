@@ -1,5 +1,5 @@
 // How a leader groups the meetings into topics.
-import calls
+import calls { Edit, Seen }
 import time { Date }
 import server/backend { Staff, Tx }
 import ./model/meeting { Meeting, day_name }
@@ -27,6 +27,54 @@ export mutation add_topic(
   id = tx.new_id()
   db.topics.insert(id, Topic { title: title.trim(), about: about.trim(), meetings })
   id
+}
+
+pub data Description { title: Title, about: About }
+
+export mutation describe(
+  _staff: Staff,
+  edit db: State,
+  id: Text,
+  change: Edit<Description>,
+) -> Description {
+  var topic = db.topic(id)
+  typed = change.over(Description { title: topic.title, about: topic.about })
+  (topic.title, topic.about) = (typed.title, typed.about)
+  db.topics.put(id, topic)
+  typed
+}
+
+export mutation add_meeting(_staff: Staff, edit db: State, edit tx: Tx, id: Text, date: Date) {
+  if db.topic(id).meetings.size >= max_meetings {
+    fail calls.invalid("A topic can have up to {max_meetings} meetings.")
+  }
+
+  meeting = new_meeting(db, date, tx.now)
+  db.edit_topic(id, topic => topic.add_meeting(meeting, tx.now))
+}
+
+export mutation cancel_meeting(_staff: Staff, edit db: State, edit tx: Tx, id: Text, date: Date) {
+  db.edit_topic(id, topic => topic.cancel_meeting(date, tx.now))
+}
+
+// `guests` is how many the leader knew that this would turn away.
+export mutation cancel_topic(
+  _staff: Staff,
+  edit db: State,
+  edit tx: Tx,
+  id: Text,
+  guests: Seen<Int>,
+) {
+  topic = db.topic(id)
+  if topic.has_begun(tx.now) {
+    fail calls.invalid("{topic.title} has begun. You can still remove its remaining meetings.")
+  }
+
+  guests.check_unchanged(
+    topic.guests.size,
+    message: "Its guests have just changed. Have another look.",
+  )
+  db.topics.remove(id)
 }
 
 // A meeting that every member is expected at.

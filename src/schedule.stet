@@ -2,7 +2,7 @@
 import time { Date }
 import server/backend { Now, User }
 import ./model/meeting { Meeting }
-import ./model/topic { Topic }
+import ./model/topic { About, Title, Topic }
 import ./state { State }
 
 pub type Stage = to_come | under_way | over
@@ -19,8 +19,8 @@ pub data Seating {
 
 pub data TopicSummary {
   key id: Text,
-  title: Text,
-  about: Text,
+  title: Title,
+  about: About,
   stage: Stage,
   meetings: List<Seating>,
   guests: Int,

@@ -4,6 +4,7 @@ import ../../src/sheet
 import ./chairs { Legend, Tables }
 import ./layout { Shell }
 import ./topic_card { TopicStatus, span_of }
+import ./topic_editor { TopicMenu }
 import ./topic_sheet { TopicSheet }
 
 view TopicScreen(id: Text) at "/topics/{id}" in Shell {
@@ -13,6 +14,7 @@ view TopicScreen(id: Text) at "/topics/{id}" in Shell {
   <title>{@topic.title}</title>
   <header>
     <hgroup><h1>{@topic.title}</h1><p>{span_of(@topic)}</p></hgroup>
+    if @leaders_sheet is not none { <TopicMenu topic={@topic}/> }
   </header>
   if not @topic.about.is_empty() { <p class="about">{@topic.about}</p> }
   <div class="card stack topic-detail">

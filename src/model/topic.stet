@@ -3,6 +3,7 @@ must only panic explicitly
 
 part absences
 part offers
+part rescheduling
 part seating
 
 import calls

@@ -1,0 +1,124 @@
+// How a leader changes a topic that's already planned.
+import calls
+import editing { Draft }
+import icons { Icon }
+import router
+import time { Date }
+import widgets/dialog
+import widgets/menus
+import ../../src/planning { Description }
+import ../../src/schedule { TopicSummary }
+import ./dates
+import ./layout { Field }
+
+type Editor = description | meetings
+
+pub view TopicMenu(topic: TopicSummary) {
+  live guest_count = calls.deciding_on(topic.guests)
+  var editor: Editor? = none
+
+  action cancel_topic() {
+    skip if running
+
+    guests = topic.guests.with_noun("confirmed guest", "confirmed guests")
+    is_sure = await dialog.confirm(
+      "Cancel {topic.title}?",
+      detail: "Its meetings and absences are removed. It has {guests}, and it won't count as anyone's turn.",
+      accept: "Cancel the topic",
+      decline: "Keep it",
+      is_destructive: true,
+    )
+
+    if not is_sure { return }
+    await Server.planning.cancel_topic(topic.id, @guest_count.seen)
+    router.replace("/topics")
+  }
+
+  <menus.Menu>
+    view label() { <Icon name={icons.pencil}/>"Change" }
+    <menus.MenuItem on.click={@editor = :description}>"Title and description"</menus.MenuItem>
+    if topic.stage is not :over {
+      <menus.MenuItem on.click={@editor = :meetings}>"Meeting dates"</menus.MenuItem>
+    }
+    if topic.stage is :to_come {
+      <menus.MenuItem on.click={cancel_topic()}>"Cancel this topic"</menus.MenuItem>
+    }
+  </menus.Menu>
+  if @editor is some(:description) {
+    <DescriptionDialog topic={topic} on.close={@editor = none}/>
+  }
+  if @editor is some(:meetings) {
+    <MeetingsDialog topic={topic} on.close={@editor = none}/>
+  }
+}
+
+view DescriptionDialog(topic: TopicSummary, on.close) {
+  var draft = Draft.of(Description { title: topic.title, about: topic.about })
+
+  <dialog.Dialog aria-label="Describe the topic" on.close={on.close()}>
+    <form
+      edits={edit @draft}
+      key={topic.id}
+      on.submit={
+        await Server.planning.describe(topic.id, form)
+        await on.close()
+      }
+    >
+      <h2>"Describe the topic"</h2>
+      <Field label="Title" value={edit @draft.title} required autocomplete="off"/>
+      <div>
+        <label>"What it's about (optional)" <textarea value={edit @draft.about}></textarea></label>
+      </div>
+      <footer>
+        <button type="button" on.click={on.close()}>"Cancel"</button>
+        <button class="primary">"Save"</button>
+      </footer>
+    </form>
+  </dialog.Dialog>
+}
+
+view MeetingsDialog(topic: TopicSummary, on.close) {
+  fn cancel_meeting(date: Date) {
+    is_sure = await dialog.confirm(
+      "Cancel the meeting on {dates.short(date)}?",
+      detail: "Its absences are forgotten. Guests' parents get an email, but you'll need to tell the members.",
+      accept: "Cancel the meeting",
+      decline: "Keep it",
+      is_destructive: true,
+    )
+
+    if is_sure { await Server.planning.cancel_meeting(topic.id, date) }
+  }
+
+  <dialog.Dialog aria-label="Meetings of {topic.title}" on.close={on.close()}>
+    <h2>"Meetings of {topic.title}"</h2>
+    <ul class="list">
+      for meeting in topic.meetings {
+        <li>
+          <div>{dates.with_weekday(meeting.date)}</div>
+          if not meeting.has_begun and topic.meetings.size > 1 {
+            <button
+              class="ghost small"
+              aria-label="Remove {dates.short(meeting.date)}"
+              on.click={await cancel_meeting(meeting.date)}
+            >
+              "Remove"
+            </button>
+          }
+        </li>
+      }
+    </ul>
+    <form
+      on.submit={
+        await Server.planning.add_meeting(topic.id, form)
+        form.reset()
+      }
+    >
+      <Field label="Another date" name="date" type="date" required/>
+      <footer>
+        <button type="button" on.click={on.close()}>"Done"</button>
+        <button class="primary">"Add the meeting"</button>
+      </footer>
+    </form>
+  </dialog.Dialog>
+}

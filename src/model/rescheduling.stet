@@ -1,0 +1,34 @@
+// Adding a meeting to a topic, or canceling one.
+part of topic
+
+// A guest's place has to cover the new meeting too. An offer that can't is withdrawn.
+pub fn Topic.add_meeting(edit self, take meeting: Meeting, now: Moment) {
+  claim @guests == old @guests
+
+  if @is_over(now) {
+    fail calls.invalid("{@title} is over. Plan a new topic instead.")
+  }
+
+  // A guest who has since become a member still needs only one chair.
+  meeting.coming.remove_all(@guests)
+  if meeting.free_chairs() < @guests.size {
+    fail calls.invalid(
+      "A confirmed guest would have no chair on {day_name(meeting.date)}. Plan that meeting as a topic of its own."
+    )
+  }
+
+  var meetings = copy @meetings
+  meetings.insert(meetings.count(it => it.date < meeting.date), meeting)
+  @replace_meetings(meetings)
+}
+
+pub fn Topic.cancel_meeting(edit self, date: Date, now: Moment) {
+  claim @guests == old @guests and @offers == old @offers
+
+  at = @open_meeting(date, now)
+  if @meetings.size == 1 {
+    fail calls.invalid("That's the only meeting. Cancel the topic instead.")
+  }
+
+  _ = @meetings.remove(at)
+}
