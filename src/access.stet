@@ -46,4 +46,15 @@ pub fn profile(db: State, user: User, id: Str) -> Profile {
   Profile { name: details.name, note: details.note }
 }
 
+// The name to put in an email. It's none unless that's going to one of the child's parents.
+pub fn name_for_address(db: State, address: Str, id: Str) -> Text? {
+  claim if result is not none {
+    db.children.row(id) is some(theirs) and theirs.parents.has(address)
+  }
+
+  if not (try db.children.get(id)).parents.has(address) { return none }
+  stored = try db.details.get(id)
+  Text((try stored.read(private_rows.read_as(id))).name)
+}
+
 fn no_such_child() -> calls.CallError { calls.not_found("That child isn't listed.") }

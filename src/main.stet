@@ -18,7 +18,7 @@ import ./routes
 import ./state { database }
 
 // Only access.stet can look at a child's name, or at the note about them.
-claim never uses private_rows.read_as except [access.profile]
+claim never uses private_rows.read_as except [access.profile, access.name_for_address]
 
 fn main() {
   system.private_file_modes()  // so that this machine's other users can't read what it saves

@@ -5,6 +5,7 @@ import ./account
 import ./account_mail
 import ./attendance
 import ./family
+import ./notice_mail
 import ./offering
 import ./overview
 import ./people
@@ -40,6 +41,7 @@ pub fn add(edit router: backend.Router) {
   sheet.add_routes(edit router)
   backend.add_sign_out(edit router, database)
   router.background(() => offering.watch_deadlines())
+  router.background(() => notice_mail.send_notices())
   router.background(() => account_mail.send_codes(database))
   router.background(() => account_mail.send_links(database))
 }

@@ -9,6 +9,7 @@ import server/store
 import ./model/child { Child, Details, address_key }
 import ./model/circle { Circle }
 import ./model/topic { Topic }
+import ./notices
 import ./offering
 import ./roles { Role }
 import ./rules
@@ -77,8 +78,9 @@ pub State is saved_state.Stored {
   staff_role = Role.leader.rank()  // The lowest rank for an export that takes `Staff`.
 
   // This runs at the end of every change, so no mutation can free a chair and forget to offer it.
-  fn add_to_change(_before: State, edit after: State, edit tx: saved_state.Tx) {
+  fn add_to_change(before: State, edit after: State, edit tx: saved_state.Tx) {
     offering.settle(edit after, tx.now)
+    notices.queue_for_change(before, after, edit tx)
   }
 
   // This runs after every change, whichever mutation, job or sign-up made it. If a rule is broken,

@@ -1,0 +1,83 @@
+// The emails that tell a parent about their child's guest places.
+import error
+import smtp
+import server/jobs { Queue }
+import server/mail
+import ./access
+import ./mail_settings { Mailer }
+import ./model/circle { Circle }
+import ./model/topic { Topic }
+import ./notices { Notice, Notices }
+import ./state { State, database }
+
+// Runs until the server stops. account_mail.stet logs what's wrong if mail isn't set up.
+pub fn send_notices() {
+  (mailer, site_url) = (mail_settings.mailer(), mail_settings.site_url()) catch _ { return }
+  Notices {}.run_calls(database, :one_peer, job => send(mailer, site_url, job.value))
+}
+
+fn send(mailer: Mailer, site_url: Href, notice: Notice) {
+  Letter { subject, body } = write(database.state(), notice) else return
+  address = smtp.Address.parse_international(notice.address)
+    else fail jobs.give_up(error.other("a parent's address can't be mailed"))
+  message = smtp.Mail {
+    sender: smtp.Mailbox { name: "", address: mailer.sender },
+    to: [smtp.Mailbox { name: "", address }],
+    subject,
+    text: "{body}\n\nSign in with this address at {site_url}\n",
+  }
+
+  jobs.require_sent(mail.try_send_smtp(mailer.relay, "", message))
+}
+
+data Letter { subject: Text, body: Text }
+
+// An email can be held up for hours, so this says how things are now. It's none if the news is no
+// longer true, or the address is no longer a parent's.
+fn write(db: State, notice: Notice) -> Letter? {
+  Notice { address, child_id, topic_id, title, news } = notice
+  name = one_line(try access.name_for_address(db, address, child_id))
+  topic = db.topics.get(topic_id)
+  is_held = notices.holders_of(topic).has(child_id)
+  if is_held != (news is :offered | :rescheduled) { return none }
+
+  match news {
+    :offered => try offer_letter(db.circle, try topic, child_id, name)
+    :rescheduled => Letter {
+      subject: "{one_line(title)} has new dates or times",
+      body: "{name}'s guest place in {title} is now for these meetings:\n{timetable(db.circle, try topic)}",
+    }
+    :withdrawn => Letter {
+      subject: "The place in {one_line(title)} is no longer on offer",
+      body: "We're sorry that we can no longer offer {name} a place in {title}. It hasn't cost a turn.",
+    }
+    :canceled => Letter {
+      subject: "{name}'s place in {one_line(title)} is canceled",
+      body: "We're sorry that the leader has canceled {name}'s place in {title}. It hasn't cost a turn.",
+    }
+  }
+}
+
+fn offer_letter(circle: Circle, topic: Topic, child_id: Str, name: Str) -> Letter? {
+  deadline = topic.deadline(try topic.offer_to(child_id))
+  Letter {
+    subject: "A guest place for {name} in {one_line(topic.title)}",
+    body: """
+      {circle.name} has a chair for {name} at every meeting of {topic.title}:
+      {timetable(circle, topic)}
+
+      Please accept or decline by {written(circle, deadline)}. Declining doesn't cost a turn.
+      """,
+  }
+}
+
+fn timetable(circle: Circle, topic: Topic) -> Text {
+  topic.meetings.map(meeting => "- {written(circle, meeting.starts)}").join("\n")
+}
+
+fn written(circle: Circle, moment: Moment) -> Text {
+  circle.zone().format("%A, %B %-d at %-I:%M %p", moment)
+}
+
+// A subject can't have a line break in it.
+fn one_line(text: Str) -> Text { text.words().list().join(" ") }

@@ -1,0 +1,66 @@
+// Deciding which parents to email about a change. notice_mail.stet writes and sends the emails.
+import json { Json }
+import server/jobs
+import server/saved_state { Tx }
+import ./model/topic { Topic }
+import ./state { State }
+
+pub type News = offered | withdrawn | canceled | rescheduled
+
+pub News is Json { is_saved = true }
+
+// The title is kept here, since the topic may be gone by the time that this is sent.
+pub data Notice { address: Text, child_id: Text, topic_id: Text, title: Text, news: News }
+
+pub Notice is Json { is_saved = true }
+
+pub data Notices {}
+
+pub Notices is jobs.Queue {
+  name = "notices"
+  Value = Notice
+}
+
+// This compares the topics before and after, so it doesn't matter which mutation changed them.
+pub fn queue_for_change(before: State, after: State, edit tx: Tx) {
+  for topic_id in Set.of(before.topics.all().keys() + after.topics.all().keys()) {
+    (earlier, later) = (before.topics.get(topic_id), after.topics.get(topic_id))
+    if earlier == later { continue }
+    title = later?.title else (earlier?.title else "")
+    for child_id in Set.of(holders_of(earlier) + holders_of(later)) {
+      news = news_for(child_id, earlier, later) else continue
+      child = after.children.get(child_id) else continue
+
+      // A child who has become a member, or whom their own parent has taken off the list, hasn't
+      // lost anything that they didn't expect to.
+      is_expected = child.standing is :member
+        or (child.standing is :former and after.is_parent(tx.user_id, child_id))
+      if is_expected and news is :withdrawn | :canceled { continue }
+      for address in child.parents {
+        Notices {}.add(edit tx, address, Notice { address, child_id, topic_id, title, news })
+      }
+    }
+  }
+}
+
+// The children who have a guest place or an offer.
+pub fn holders_of(maybe_topic: Topic?) -> List<Text> {
+  topic = maybe_topic else return []
+  topic.guests.keys() + topic.offers.map(offer => copy offer.child_id)
+}
+
+// For a child who has a guest place or an offer in at least one of the two.
+fn news_for(child_id: Str, old_topic: Topic?, new_topic: Topic?) -> News? {
+  earlier = old_topic else return :offered
+  lost: News = if earlier.guests.has(child_id) { :canceled } else { :withdrawn }
+  later = new_topic else return lost
+  if not earlier.has_asked(child_id) or earlier.passes.has(child_id) { return :offered }
+  if not later.has_asked(child_id) { return lost }
+  if later.passes.has(child_id) or starts_of(earlier) == starts_of(later) {
+    none
+  } else {
+    :rescheduled
+  }
+}
+
+fn starts_of(topic: Topic) -> List<Moment> { topic.meetings.map(meeting => meeting.starts) }

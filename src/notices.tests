@@ -1,0 +1,79 @@
+import calls { Edit, Seen }
+import server/scenarios { Checkpoint, checkpoint, kill, last_as_reply, set_peer, start, wait }
+import ./main { play }
+import ./planning { march }
+import ./roster { Listing }
+import ./sample_circle { full_circle, waiting_family }
+
+with scenarios
+
+// The subjects of the emails that this person has been sent.
+fn mail_to(name: Str, since: Checkpoint) -> List<Text> {
+  wait(20s)
+  since.outgoing_calls("MAIL {name}@example.com")
+    .map(call => Text(last_as_reply([call]).header("subject")))
+}
+
+test "an offer is emailed with its dates and its deadline, and only to that child's parent" {
+  play(() => {
+    (circle, _, _) = (full_circle(), waiting_family("Wes"), waiting_family("Xia"))
+    since = checkpoint()
+    circle.ada.report([6, 13])
+    expect mail_to("wes-parent", since) == ["A guest place for Wes in Knots"]
+    expect since.outgoing_calls("MAIL").size == 1
+
+    email = last_as_reply(since.outgoing_calls("MAIL"))
+    expect email.contains("- Saturday, March 6 at 10:00 AM")
+      and email.contains("- Saturday, March 13 at 10:00 AM")
+    expect email.contains("by Thursday, March 4 at 8:00 PM")
+  })
+}
+
+test "a parent hears of each change to a place that they didn't make themselves" {
+  play(() => {
+    (circle, wes) = (full_circle(), waiting_family("Wes"))
+    circle.ada.report([6, 13])
+    wait(20s)
+
+    var since = checkpoint()
+    circle.ada.take_back(6)
+    expect mail_to("wes-parent", since) == ["The place in Knots is no longer on offer"]
+
+    since = checkpoint()
+    circle.ben.report([6])
+    expect mail_to("wes-parent", since) == ["A guest place for Wes in Knots"]
+
+    since = checkpoint()
+    wes.accept("Knots")
+    circle.ben.report([13])
+    circle.leader.send(Server.planning.cancel_meeting(circle.knots, march(13)))
+    expect mail_to("wes-parent", since) == ["Knots has new dates or times"]
+
+    since = checkpoint()
+    circle.leader.send(Server.planning.cancel_topic(circle.knots, Seen.of(1)))
+    expect mail_to("wes-parent", since) == ["Wes's place in Knots is canceled"]
+  })
+}
+
+test "an email outlasts an outage and a restart, unless it's out of date or its reader has gone" {
+  play(() => {
+    (circle, wes) = (full_circle(), waiting_family("Wes"))
+    listing = Listing { name: "Xia", parent: "xena@example.com", other_parent: "typo@example.com" }
+    xia = circle.leader.send(Server.roster.add_waiting(listing))
+    set_peer("smtp", :down)
+    circle.ada.report([6, 13])
+    wes.decline("Knots")
+    _ = circle.leader.send(Server.roster.update(xia, Edit.of(listing, Listing {
+      ..listing,
+      other_parent: "",
+    })))
+
+    kill()
+    since = checkpoint()
+    set_peer("smtp", :ok)
+    start([])
+    wait(2m)
+    expect mail_to("xena", since) == ["A guest place for Xia in Knots"]
+    expect since.outgoing_calls("MAIL").size == 1
+  })
+}
