@@ -30,19 +30,18 @@ pub fn booking_at(topic: Topic, meeting: Meeting, child_id: Str, now: Moment) ->
 export mutation report(user: User, edit db: State, edit tx: Tx, child_id: Text, dates: List<Date>) {
   _ = access.child(db, user, child_id)
   for date in Set.of(dates) {
-    var (id, topic) = topic_on(db, date)
-    topic.report_absence(date, child_id, tx.now)
-    db.topics.put(id, topic)
+    invariant db.has_guests_of(old db)
+
+    db.edit_topic(topic_on(db, date), topic => topic.report_absence(date, child_id, tx.now))
   }
 }
 
 export mutation take_back(user: User, edit db: State, edit tx: Tx, child_id: Text, date: Date) {
   _ = access.child(db, user, child_id)
-  var (id, topic) = topic_on(db, date)
-  topic.take_back_absence(date, child_id, tx.now)
-  db.topics.put(id, topic)
+  db.edit_topic(topic_on(db, date), topic => topic.take_back_absence(date, child_id, tx.now))
 }
 
-fn topic_on(db: State, date: Date) -> (Text, Topic) {
-  db.topics.find(it => it.date, date) else fail no_meeting_on(date)
+fn topic_on(db: State, date: Date) -> Text {
+  (id, _) = db.topics.find(it => it.date, date) else fail no_meeting_on(date)
+  id
 }

@@ -63,17 +63,40 @@ pub fn make_member(edit db: State, id: Str, now: Moment) {
   }
 
   _ = db.children.update(id, child => { child.standing = :member })
-  db.edit_current_topics(now, topic => {
-    topic.release(id, now)
-    topic.seat_member(id, now)
-  })
+  release_places(edit db, id, now)
+  spec released = db
+  for topic_id in db.current_topic_ids(now) {
+    invariant db.has_guests_of(released)
+
+    db.edit_topic(topic_id, topic => topic.seat_member(id, now))
+  }
 }
 
 // Takes a child off whichever list they're on.
 pub fn remove(edit db: State, id: Str, now: Moment) {
   _ = db.children.update(id, child => { child.standing = :former })
-  db.edit_current_topics(now, topic => {
-    topic.release(id, now)
-    topic.unseat_member(id, now)
-  })
+  release_places(edit db, id, now)
+  spec released = db
+  for topic_id in db.current_topic_ids(now) {
+    invariant db.has_guests_of(released)
+
+    db.edit_topic(topic_id, topic => topic.unseat_member(id, now))
+  }
+}
+
+// Gives up a child's offers, and their places in the topics that haven't begun.
+fn release_places(edit db: State, child_id: Str, now: Moment) {
+  for topic_id in db.current_topic_ids(now) {
+    invariant every id: Text {
+      if (old db).topics.row(id) is some(was) {
+        db.topics.row(id) is some(topic)
+          and identical(topic.meetings, was.meetings)
+          and every guest in was.guests {
+            topic.guests.has(guest) or (guest == child_id and not was.has_begun(now))
+          }
+      }
+    }
+
+    db.edit_topic(topic_id, topic => topic.release(child_id, now))
+  }
 }

@@ -17,9 +17,14 @@ pub fn waiting_line(db: State) -> List<Candidate> {
 
 // Ends the offers whose time is up, and offers every place that's then spare.
 pub fn settle(edit db: State, now: Moment) {
+  claim identical(db, State { ..old db, topics: db.topics })
+  claim db.has_guests_of(old db)
+
   waiting = waiting_line(db)
   expires = db.circle.expiry_of_offer(now)
   for id in db.topics.all().keys() {
+    invariant db.has_guests_of(old db)
+
     saved = db.topics.get(id) else continue
     if saved.has_begun(now) and saved.offers.is_empty() { continue }
     var topic = copy saved
@@ -34,11 +39,13 @@ pub fn settle(edit db: State, now: Moment) {
 pub fn pass_on_other_offers(edit db: State, child_id: Str, now: Moment) {
   waiting = waiting_line(db)
   child = waiting.first_where(it => it.child_id == child_id) else return
-  db.edit_current_topics(now, topic => {
-    if topic.next_to_ask(waiting) is some(next) and next.is_ahead_of(child) {
-      topic.withdraw_offer(child_id)
+  for id in db.current_topic_ids(now) {
+    invariant db.has_guests_of(old db)
+
+    if db.topic(id).next_to_ask(waiting) is some(next) and next.is_ahead_of(child) {
+      db.edit_topic(id, topic => topic.withdraw_offer(child_id))
     }
-  })
+  }
 }
 
 // Runs until the server stops, so that an offer passes on in time even if nobody is using the app.

@@ -53,6 +53,11 @@ export mutation save(
   }
 
   db.circle = updated
-  db.edit_current_topics(tx.now, topic => topic.follow_settings(updated, tx.now))
+  for id in db.current_topic_ids(tx.now) {
+    invariant db.has_guests_of(old db)
+
+    db.edit_topic(id, topic => topic.follow_settings(updated, tx.now))
+  }
+
   Settings(updated)
 }

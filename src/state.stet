@@ -90,15 +90,17 @@ pub State is saved_state.Stored {
     State { circle: _, accounts: _, children: _, details: _, next_ticket: _, topics: _ } = after
     is_leader = tx.role >= Role.leader.rank()
 
-    tx.guard_rule(
+    kept_accounts = tx.keeps_rule(
       "only a leader changes someone else's account",
       is_leader or rules.only_own_account(before, after, tx.user_id),
     )
+    proved require kept_accounts
 
-    tx.guard_rule(
+    kept_details = tx.keeps_rule(
       "only a child's parent or a leader changes their details",
       is_leader or rules.only_own_details(before, after, tx.user_id),
     )
+    proved require kept_details
 
     kept_circle = tx.keeps_rule(
       "only a leader changes the settings",
@@ -138,10 +140,11 @@ pub State is saved_state.Stored {
       rules.only_parents_answer(before, after, tx.user_id, tx.now),
     )
 
-    tx.guard_rule(
+    kept_places = tx.keeps_rule(
       "a guest only loses a place before it begins, and never to another family",
       rules.guests_keep_places(before, after, tx.user_id, is_leader, tx.now),
     )
+    proved require kept_places
 
     tx.guard_rule(
       "an offer goes to the fewest turns, and then the longest wait",
@@ -180,13 +183,16 @@ pub fn State.edit_topic(edit self, id: Str, change: fn(edit Topic) fails calls.C
   @topics.put(id, topic)
 }
 
-// Edits each topic that has a meeting still to come. A circle has only a dozen topics a year.
-pub fn State.edit_current_topics<E>(edit self, now: Moment, change: fn(edit Topic) fails E) {
-  for id in @topics.all().keys() {
-    saved = @topics.get(id) else continue
-    if saved.is_over(now) { continue }
-    var topic = copy saved
-    change(edit topic)
-    if topic != saved { @topics.put(id, topic) }
+// The topics that have a meeting still to come. A circle only has a dozen topics a year.
+pub fn State.current_topic_ids(self, now: Moment) -> List<Text> {
+  @topics.all().keys().filter(id => @topics.get(id) is some(topic) and not topic.is_over(now))
+}
+
+// A loop that edits topics says this, for the proof that guests keep their places.
+pub spec fn State.has_guests_of(self, earlier: State) -> Bool {
+  every id: Text {
+    if earlier.topics.row(id) is some(was) {
+      @topics.row(id) is some(topic) and identical(topic.guests, was.guests)
+    }
   }
 }

@@ -3,7 +3,7 @@ part of topic
 
 // Reporting the same absence again changes nothing.
 pub fn Topic.report_absence(edit self, date: Date, child_id: Str, now: Moment) {
-  claim @guests == old @guests and @offers == old @offers
+  claim identical(@guests, old @guests) and @offers == old @offers
   claim if succeeds {
     any meeting in @meetings { meeting.date == date and meeting.away.has(child_id) }
   }
@@ -32,7 +32,7 @@ pub fn Topic.take_back_absence(edit self, date: Date, child_id: Str, now: Moment
   }
 
   // Whatever happens, no guest loses their place.
-  claim @guests == old @guests
+  claim identical(@guests, old @guests)
 
   at = @open_meeting(date, now)
   if not @meetings[at].lists(child_id) { fail not_a_member() }

@@ -76,7 +76,7 @@ pub fn Topic.accept(edit self, child_id: Str, now: Moment) {
   claim succeeds == (old self).is_open_to(child_id, now)
   claim if succeeds { @guests.has(child_id) } else { identical(self, old self) }
   claim every guest in old @guests { @guests.has(guest) }
-  claim @meetings == old @meetings
+  claim identical(@meetings, old @meetings)
 
   @close_offer(child_id, now)
   @guests.add(child_id)
@@ -88,7 +88,7 @@ spec fn Topic.is_open_to(self, child_id: Str, now: Moment) -> Bool {
 }
 
 pub fn Topic.decline(edit self, child_id: Str, now: Moment) {
-  claim @guests == old @guests and @meetings == old @meetings
+  claim identical(@guests, old @guests) and identical(@meetings, old @meetings)
 
   @close_offer(child_id, now)
   @passes[child_id] = :declined
@@ -115,7 +115,7 @@ pub fn Topic.why_not_open(self, child_id: Str) -> calls.CallError {
 }
 
 pub fn Topic.end_late_offers(edit self, now: Moment) {
-  claim @guests == old @guests and @meetings == old @meetings
+  claim identical(@guests, old @guests) and identical(@meetings, old @meetings)
   claim every offer in @offers { (old @offers).has(offer) and now < @deadline(offer) }
 
   for offer in @offers.filter(it => @deadline(it) <= now) { @passes[offer.child_id] = :no_answer }

@@ -3,7 +3,7 @@ part of topic
 
 // A guest's place has to cover the new meeting too. An offer that can't is withdrawn.
 pub fn Topic.add_meeting(edit self, take meeting: Meeting, now: Moment) {
-  claim @guests == old @guests
+  claim identical(@guests, old @guests)
 
   if @is_over(now) {
     fail calls.invalid("{@title} is over. Plan a new topic instead.")
@@ -23,7 +23,7 @@ pub fn Topic.add_meeting(edit self, take meeting: Meeting, now: Moment) {
 }
 
 pub fn Topic.cancel_meeting(edit self, date: Date, now: Moment) {
-  claim @guests == old @guests and @offers == old @offers
+  claim identical(@guests, old @guests) and @offers == old @offers
 
   at = @open_meeting(date, now)
   if @meetings.size == 1 {
