@@ -94,6 +94,9 @@ fn release_places(edit db: State, child_id: Str, now: Moment) {
           and every guest in was.guests {
             topic.guests.has(guest) or (guest == child_id and not was.has_begun(now))
           }
+          and every guest in topic.guests { was.guests.has(guest) }
+      } else {
+        db.topics.row(id) is none
       }
     }
 

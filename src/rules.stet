@@ -88,21 +88,25 @@ fn matches_circle(db: State, topic: Topic, now: Moment) -> Bool {
 // These are written from NOTES.md, and count and compare for themselves, so that a slip in the code
 // that makes offers isn't also a slip here.
 
-pub fn only_parents_answer(before: State, after: State, user_id: Str, now: Moment) -> Bool {
+pub fn only_parents_accept(before: State, after: State, user_id: Str, now: Moment) -> Bool {
   after.topics.all_changes(before.topics, (_, old_topic, new_topic) => {
     topic = new_topic else return true
     earlier = old_topic else return topic.guests.is_empty()
-    only_own_guests = topic.guests.all(id => {
+    topic.guests.all(id => {
       earlier.guests.has(id) or (before.is_parent(user_id, id) and is_on_offer(earlier, id, now))
     })
+  })
+}
 
-    only_own_passes = topic.passes.all((id, pass) => {
+// An offer that has run out is recorded as unanswered in the next change, whoever makes that.
+pub fn only_parents_pass(before: State, after: State, user_id: Str, now: Moment) -> Bool {
+  after.topics.all_changes(before.topics, (_, old_topic, new_topic) => {
+    (some(earlier), some(topic)) = (old_topic, new_topic) else return true
+    topic.passes.all((id, pass) => {
       earlier.passes.get(id) == pass
         or before.is_parent(user_id, id)
         or (pass is :no_answer and not (is_on_offer(earlier, id, now) and is_to_come(topic, now)))
     })
-
-    only_own_guests and only_own_passes
   })
 }
 

@@ -4,7 +4,7 @@ import time
 import server/private_rows { Private }
 import server/saved_state
 import ./model/child { Child, Details, Standing, Wait }
-import ./model/topic { Offer }
+import ./model/topic { Offer, Pass }
 import ./roles { Role }
 import ./state { Account }
 
@@ -132,28 +132,31 @@ test "each meeting to come has the room's chairs, and counts every member" {
     .contains(rule)
 }
 
-test "only a child's parent answers for them, and only an open offer is accepted" {
-  (rule, offered) = ("answers for them", sample_after("next", offer_adas_chair_to_wes))
-  expect broken_by("will", offered, db => edit_topic(edit db, "next", make_wes_a_guest)) == ""
-  user_id = each("ann", "leader")
-  expect broken_by(user_id, offered, db => edit_topic(edit db, "next", make_wes_a_guest))
+// Returns the rule that's broken if this user edits one topic.
+fn broken_in(topic_id: Str, user_id: Str, before: State, change: fn(edit Topic)) -> Text {
+  broken_by(user_id, before, db => edit_topic(edit db, topic_id, change))
+}
+
+test "only a child's parent accepts a place, and only while it's on offer" {
+  (rule, offered) = ("accepts a place", sample_after("next", offer_adas_chair_to_wes))
+  expect broken_in("next", "will", offered, make_wes_a_guest) == ""
+  expect broken_in("next", each("ann", "leader"), offered, make_wes_a_guest).contains(rule)
+  expect broken_in("next", "will", sample_after("next", mark_ada_away), make_wes_a_guest)
     .contains(rule)
 
-  pass = each(topic.Pass.declined, topic.Pass.no_answer)
-  expect broken_by(user_id, db => edit_topic(edit db, "next", it => it.passes["wes"] = :declined))
-    .contains(rule)
-  expect broken_by(
-    user_id,
-    offered,
-    db => edit_topic(edit db, "next", it => it.passes["wes"] = pass),
-  ).contains(rule)
+  begun = sample_after("past", offer_adas_chair_to_wes)
+  expect broken_in("past", "will", begun, make_wes_a_guest).contains(rule)
+}
 
-  (topic_id, not_offered) = each(
-    ("next", sample_after("next", mark_ada_away)),
-    ("past", sample_after("past", offer_adas_chair_to_wes)),
-  )
-  expect broken_by("will", not_offered, db => edit_topic(edit db, topic_id, make_wes_a_guest))
-    .contains(rule)
+test "only a child's parent turns a place down" {
+  offered = sample_after("next", offer_adas_chair_to_wes)
+  (user_id, pass) = (each("will", "ann", "leader"), each(Pass.declined, Pass.no_answer))
+  broken = broken_in("next", user_id, offered, it => {
+    it.offers.clear()
+    it.passes["wes"] = pass
+  })
+
+  expect if user_id == "will" { broken == "" } else { broken.contains("turns a place down") }
 }
 
 test "a guest only loses a place before it begins, and never to another family" {

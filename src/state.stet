@@ -135,9 +135,15 @@ pub State is saved_state.Stored {
       rules.meetings_match_circle(before, after, tx.now),
     )
 
+    kept_acceptance = tx.keeps_rule(
+      "only a child's parent accepts a place, and only while it's on offer",
+      rules.only_parents_accept(before, after, tx.user_id, tx.now),
+    )
+    proved require kept_acceptance
+
     tx.guard_rule(
-      "only a child's parent answers for them, and only an open offer is accepted",
-      rules.only_parents_answer(before, after, tx.user_id, tx.now),
+      "only a child's parent turns a place down",
+      rules.only_parents_pass(before, after, tx.user_id, tx.now),
     )
 
     kept_places = tx.keeps_rule(
@@ -188,11 +194,13 @@ pub fn State.current_topic_ids(self, now: Moment) -> List<Text> {
   @topics.all().keys().filter(id => @topics.get(id) is some(topic) and not topic.is_over(now))
 }
 
-// A loop that edits topics says this, for the proof that guests keep their places.
+// A loop that edits topics says this, for the proofs of who becomes a guest and stays one.
 pub spec fn State.has_guests_of(self, earlier: State) -> Bool {
   every id: Text {
     if earlier.topics.row(id) is some(was) {
       @topics.row(id) is some(topic) and identical(topic.guests, was.guests)
+    } else {
+      @topics.row(id) is none
     }
   }
 }

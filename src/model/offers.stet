@@ -75,6 +75,7 @@ pub fn Topic.accept(edit self, child_id: Str, now: Moment) {
   // An open offer can always be accepted, and nothing else can.
   claim succeeds == (old self).is_open_to(child_id, now)
   claim if succeeds { @guests.has(child_id) } else { identical(self, old self) }
+  claim every id: Text { id == child_id or @guests.has(id) == (old @guests).has(id) }
   claim every guest in old @guests { @guests.has(guest) }
   claim identical(@meetings, old @meetings)
 
