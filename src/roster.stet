@@ -8,6 +8,7 @@ import ./access
 import ./enrolling
 import ./model/child { ChildName, ChildNote, Profile, address_key }
 import ./model/line { Candidate }
+import ./model/meeting { Meeting }
 import ./offering
 import ./places { GuestPlace, places_of }
 import ./state { State }
@@ -15,7 +16,8 @@ import ./state { State }
 // What a leader writes down about a child. `other_parent` may be blank.
 pub data Listing { name: ChildName, note: ChildNote = "", parent: Text, other_parent: Text = "" }
 
-pub data Member { key id: Text, listing: Listing, has_account: Bool }
+// `away` has the meetings to come that they'll miss.
+pub data Member { key id: Text, listing: Listing, has_account: Bool, away: List<Date> }
 
 // `places` leaves out the topics that are over.
 pub data Waiting {
@@ -32,12 +34,23 @@ pub Waiting is fields.Fields
 pub Member is fields.Fields
 pub Listing is fields.Fields
 
-export query members(staff: Staff, db: State) -> List<Member> {
-  db.member_ids().map(id => Member {
+export query members(staff: Staff, db: State, now: Now) -> List<Member> {
+  meetings = meetings_to_come(db, now)
+  db.member_ids().map(id => member_row(db, staff, id, meetings))
+}
+
+fn meetings_to_come(db: State, now: Moment) -> List<Meeting> {
+  db.current_topic_ids(now)
+    .flat_map(id => db.topic(id).meetings.filter(it => not it.has_begun(now)))
+}
+
+fn member_row(db: State, staff: Staff, id: Str, meetings: [Meeting]) -> Member {
+  Member {
     id,
     listing: listing_of(db, staff, id),
     has_account: has_account(db, staff, id),
-  })
+    away: meetings.filter(it => it.away.has(id)).map(it => it.date).sorted(),
+  }
 }
 
 export query waiting(staff: Staff, db: State, now: Now) -> List<Waiting> {
@@ -70,10 +83,12 @@ fn has_account(db: State, staff: Staff, id: Str) -> Bool {
   parents.any(address => db.accounts.count_by(it => it.email, address) > 0)
 }
 
-export mutation add_member(staff: Staff, edit db: State, edit tx: Tx, listing: Listing) -> Text {
+// This returns the member, so that the leader can be told of any meeting that has no chair for
+// them.
+export mutation add_member(staff: Staff, edit db: State, edit tx: Tx, listing: Listing) -> Member {
   id = find_or_add(edit db, edit tx, staff, listing)
   enrolling.make_member(edit db, id, tx.now)
-  id
+  member_row(db, staff, id, meetings_to_come(db, tx.now))
 }
 
 // For a family who asked in person, or a list that was kept on paper.
@@ -83,12 +98,13 @@ export mutation add_waiting(staff: Staff, edit db: State, edit tx: Tx, listing: 
   id
 }
 
-export mutation make_member(staff: Staff, edit db: State, edit tx: Tx, id: Text) {
+export mutation make_member(staff: Staff, edit db: State, edit tx: Tx, id: Text) -> Member {
   if access.child(db, User.of_staff(staff), id).wait() is none {
     fail calls.invalid("That child is no longer on the waiting list.")
   }
 
   enrolling.make_member(edit db, id, tx.now)
+  member_row(db, staff, id, meetings_to_come(db, tx.now))
 }
 
 fn find_or_add(edit db: State, edit tx: Tx, staff: Staff, listing: Listing) -> Text {

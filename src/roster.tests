@@ -12,7 +12,7 @@ with scenarios
 
 // Returns the child's id.
 pub fn add_member_for(leader: TestClient, name: Str, parent: Str) -> Text {
-  leader.send(Server.roster.add_member(Listing { name, parent: "{parent}@example.com" }))
+  copy leader.send(Server.roster.add_member(Listing { name, parent: "{parent}@example.com" })).id
 }
 
 fn own_names(parent: TestClient) -> List<Text> {
@@ -49,7 +49,7 @@ test "a child belongs to whoever signs up with a parent's address, until that's 
   play(() => {
     leader = set_up_room(3)
     listing = Listing { name: "Ada", parent: " Ann@Example.com", other_parent: "al@example.com" }
-    id = leader.send(Server.roster.add_member(listing))
+    id = copy leader.send(Server.roster.add_member(listing)).id
     expect not leader.send(Server.roster.members())[0].has_account
 
     (ann, al) = (joined("ann"), joined("al"))
@@ -123,5 +123,22 @@ test "a guest who becomes a member finishes their topic, and is never counted tw
     expect circle.members_coming() == [1, 0] and circle.summary().guests == 1
     later = circle.leader.send(Server.schedule.one(primes))
     expect later.guests == 0 and later.meetings[0].members == 1
+  })
+}
+
+test "a leader is warned of the meetings at which a guest has a new member's chair" with test_tabs {
+  play(() => {
+    (circle, wes) = (full_circle(), waiting_family("Wes"))
+    circle.leader.send(Server.roster.remove_member(circle.ben.child_id))
+    wes.accept("Knots")
+    circle.ada.report([13])
+
+    tab = circle.leader.open_tab("/members")
+    tab.click("Add a member")
+    tab.type("Child's name", "Cy")
+    tab.type("Parent's email", "cat@example.com")
+    tab.click("Add")
+    expect tab.has_text(css(".toast"), "Cy is marked as away on Mar 6, since")
+    expect tab.texts(css("tbody td:nth-child(3)")) == ["Mar 13", "Mar 6"]
   })
 }

@@ -1,7 +1,9 @@
 // The dialogs in which a leader adds a child, or corrects what's written about one.
 import editing { Draft }
 import widgets/dialog
-import ../../src/roster { Listing }
+import widgets/toasts
+import ../../src/roster { Listing, Member }
+import ./dates
 import ./layout { Field }
 
 pub view NewListingDialog(title: Str, on.add: Listing, on.close) {
@@ -68,6 +70,20 @@ view ListingFields(edit listing: Draft<Listing>) {
   <p class="muted">
     "Whoever signs in with one of these addresses can see the child and act for them."
   </p>
+}
+
+// A warning stays until it's dismissed, since the leader has to pass it on.
+pub fn announce_member(member: Member) {
+  name = member.listing.name
+  if member.away.is_empty() {
+    return toasts.show("{name} is now a member.", kind: :success)
+  }
+
+  toasts.show(
+    "{name} is marked as away on {dates.listed(member.away)}, since confirmed guests have the last chairs. Please tell the family.",
+    kind: :warning,
+    duration: 0s,
+  )
 }
 
 // A child's name with the note under it, for the first column of a table.

@@ -5,8 +5,11 @@ import widgets/dialog
 import widgets/menus
 import ../../src/room
 import ../../src/roster { Member }
+import ./dates
 import ./layout { Shell }
-import ./listing_forms { EditListingDialog, NameCell, NewListingDialog, ParentsCell }
+import ./listing_forms {
+  EditListingDialog, NameCell, NewListingDialog, ParentsCell, announce_member,
+}
 
 view MembersScreen() at "/members" in Shell {
   live members = await Server.roster.members()
@@ -14,6 +17,7 @@ view MembersScreen() at "/members" in Shell {
   live columns = [
     data_table.column("listing.name", "Child", cell_class: "wrap"),
     data_table.column("listing.parent", "Parents"),
+    data_table.column("away", "Away on", cell_class: "wrap", has_data: false),
     data_table.actions_column("Actions"),
   ]
   live table = data_table.table(
@@ -47,6 +51,7 @@ view MembersScreen() at "/members" in Shell {
       match field {
         "listing.name" => <NameCell listing={member.listing}/>
         "listing.parent" => <ParentsCell listing={member.listing} has_account={member.has_account}/>
+        "away" => "{dates.listed(member.away)}"
         "actions" => <MemberMenu member={member} on.edit={@editing_id = member.id}/>
         else => "{@table.cell_text(member, field)}"
       }
@@ -56,7 +61,7 @@ view MembersScreen() at "/members" in Shell {
   if @is_adding {
     <NewListingDialog
       title="New member"
-      on.add={_ = await Server.roster.add_member(value)}
+      on.add={announce_member(await Server.roster.add_member(value))}
       on.close={@is_adding = false}
     />
   }

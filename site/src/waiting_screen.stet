@@ -9,7 +9,9 @@ import ../../src/places { GuestPlace }
 import ../../src/roster { Waiting }
 import ./guest_places { label_of }
 import ./layout { Shell }
-import ./listing_forms { EditListingDialog, NameCell, NewListingDialog, ParentsCell }
+import ./listing_forms {
+  EditListingDialog, NameCell, NewListingDialog, ParentsCell, announce_member,
+}
 
 view WaitingScreen() at "/waiting" in Shell {
   live waiting = await Server.roster.waiting()
@@ -94,7 +96,7 @@ view WaitingMenu(child: Waiting, on.edit) {
       accept: "Make a member",
     )
 
-    if is_sure { await Server.roster.make_member(child.id) }
+    if is_sure { announce_member(await Server.roster.make_member(child.id)) }
   }
 
   action remove() {
