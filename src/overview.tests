@@ -33,13 +33,17 @@ test "a leader sees the circle's figures, and each meeting's register until its 
     expect tab.texts(css(".figures dd"))
       == ["2", "for 3 chairs", "3", "2 with no turn yet", "3", "for parents to answer"]
 
+    expect tab.texts(css(".topic h2")) == ["Knots"]
+
     move_clock(139h)  // to 23:00 on March 6, in New York
     tab.reload()
     expect tab.is_visible("Next meeting: Saturday, March 6, 2027")
     expect tab.texts(css(".register dd")) == ["Ben", "Wes", "Ada"]
+    expect tab.texts(css(".topic h2")) == ["Primes"]
 
     move_clock(2h)
     tab.reload()
-    expect tab.is_visible("Primes") and tab.texts(css(".register dd")) == ["Ben", "Nobody", "Ada"]
+    expect tab.texts(css(".register a")) == ["Primes"]
+      and tab.texts(css(".register dd")) == ["Ben", "Nobody", "Ada"]
   })
 }

@@ -5,6 +5,7 @@ import ../../src/account { Me }
 import ../../src/family { OwnChild }
 import ../../src/overview
 import ../../src/room { Settings }
+import ../../src/schedule
 import ./child_card { ChildCard }
 import ./dates
 import ./layout { Shell }
@@ -17,8 +18,9 @@ view Home() at "/" in Shell {
   live settings = await Server.room.get()
   live children = await Server.family.children()
   live for_leader = await Server.overview.get()
+  live planned = await Server.schedule.all()
 
-  if @for_leader is some(circle) { <LeaderHome overview={circle}/> }
+  if @for_leader is some(circle) { <LeaderHome overview={circle} planned={@planned}/> }
   if not @me.is_leader or not @children.is_empty() {
     <Family own_children={@children} me={@me} settings={@settings}/>
   }

@@ -2,9 +2,11 @@
 import icons { Icon }
 import locale
 import ../../src/overview { Overview, Register }
+import ../../src/schedule { Schedule }
 import ./chairs { RoundTable }
+import ./topic_card { TopicCard }
 
-pub view LeaderHome(overview: Overview) {
+pub view LeaderHome(overview: Overview, planned: Schedule) {
   <h1>"Your circle"</h1>
   if overview.members == 0 or overview.next_meeting is none { <FirstSteps overview={overview}/> }
   if overview.is_set_up {
@@ -25,6 +27,9 @@ pub view LeaderHome(overview: Overview) {
     </dl>
   }
   if overview.next_meeting is some(register) { <NextMeeting register={register}/> }
+  if planned.topics.first_where(topic => topic.stage is :to_come) is some(topic) {
+    <section><h2>"Next topic to begin"</h2><TopicCard topic={topic}/></section>
+  }
 }
 
 view FirstSteps(overview: Overview) {

@@ -35,7 +35,13 @@ view SettingsScreen() at "/settings" in Shell {
     }
   >
     <Field label="Name of the circle" value={edit @draft.name} required/>
-    <Field label="Where it meets" value={edit @draft.place}/>
+    <div>
+      <label>
+        "Where it meets"
+        <input value={edit @draft.place}/>
+        <small>"Anyone who creates an account can read this."</small>
+      </label>
+    </div>
     <div class="field-pair">
       <Field label="Chairs in the room" type="number" value={edit @draft.chairs} required/>
       <Field label="Meetings begin at" type="time" value={edit @draft.time} required/>
