@@ -21,6 +21,7 @@ pub fn span(dates: [Date]) -> Text {
 
 // "We meet at 10:00 AM · Elm Street Library"
 pub fn when_and_where(settings: Settings) -> Text {
+  if settings.zone_name is none { return "The leader is still setting up the circle." }
   when = "We meet at {locale.time(settings.time)}"
   if settings.place.is_blank() { when } else { "{when} · {settings.place}" }
 }

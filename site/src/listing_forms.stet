@@ -68,7 +68,7 @@ view ListingFields(edit listing: Draft<Listing>) {
     autocomplete="off"
   />
   <p class="muted">
-    "Whoever signs in with one of these addresses can see the child and act for them."
+    "Whoever signs in with one of these addresses can act for the child, and read the note."
   </p>
 }
 

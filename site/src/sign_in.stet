@@ -4,7 +4,7 @@ import time
 import ../../share/joining { anyone_may_join }
 import ../../src/account
 import ../../src/schedule { Seating }
-import ./chairs { Legend, Tables }
+import ./chairs { Tables }
 import ./layout { Field }
 
 // Three weeks in which there's always a chair for one guest.
@@ -22,7 +22,12 @@ pub view Welcome() {
       <p class="lead">
         "Our math circle is full, but chairs sit empty whenever families travel. When those chairs add up to a whole topic, a child on the waiting list is invited to be our guest."
       </p>
-      <figure><Tables meetings={example}/><Legend/></figure>
+      <figure>
+        <Tables meetings={example}/>
+        <figcaption class="muted">
+          "For example, three weeks of absences seat one guest, in amber."
+        </figcaption>
+      </figure>
       <p class="muted">
         "Already a member? Create your account with the email address that the leader has for you, and your child will be there."
       </p>
