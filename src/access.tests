@@ -1,3 +1,4 @@
+import calls { Edit }
 import server/access_test { Customer }
 import server/request_search
 import server/scenarios { TestClient, anonymous }
@@ -78,7 +79,8 @@ fn use_the_app(leader: TestClient, parent: TestClient, name: Str) {
   member.report([day, day + 1])
   member.take_back(day)
 
-  child_id = parent.send(Server.family.join_waiting_list(Profile { name: "Tiny {name}" }))
+  profile = Profile { name: "Tiny {name}" }
+  child_id = parent.send(Server.family.join_waiting_list(profile))
   guest = Family { parent, child_id }
   guest.decline(knots)
   parent.send(Server.places.ask_again(knots_id, child_id))
@@ -86,6 +88,10 @@ fn use_the_app(leader: TestClient, parent: TestClient, name: Str) {
   parent.send(Server.places.give_back(knots_id, child_id))
   parent.send(Server.places.ask_again(knots_id, child_id))
   guest.accept(primes)
+  _ = parent.send(Server.family.update(child_id, Edit.of(profile, Profile {
+    ..profile,
+    note: "Ten",
+  })))
 }
 
 // This is called for each of two users, on one server. If the test can't make an export work, it

@@ -1,7 +1,10 @@
 import test_tabs { css }
-import server/scenarios { TestClient }
+import server/scenarios { TestClient, move_clock }
 import ./account { joined, signed_in }
 import ./main { play }
+import ./places { Deadline }
+import ./planning { march }
+import ./sample_circle { full_circle, waiting_family }
 
 with scenarios
 
@@ -48,5 +51,19 @@ test "settings are refused from a parent, or with a zone that doesn't exist" {
     expect change_settings(joined("ann"), it => it.chairs = 9) fails e and e.kind is :forbidden
     expect change_settings(leader, it => it.zone_name = "Mars/Olympus") fails e
       and e.message == "Choose a time zone from the list."
+  })
+}
+
+test "a new time of day moves the meetings to come, and the deadlines that depend on them" {
+  play(() => {
+    (circle, wes) = (full_circle(), waiting_family("Wes"))
+    change_settings(circle.leader, it => it.days_to_answer = 14)
+    circle.ada.report([6, 13])
+    afternoon = TimeOfDay { hour: 16, minute: 30, second: 0, ms: 0 }
+    change_settings(circle.leader, it => it.time = afternoon)
+    expect wes.place("Knots").status == :offered(Deadline { date: march(6), time: afternoon })
+
+    move_clock(130h)  // to 14:00 on March 6, in New York
+    wes.accept("Knots")
   })
 }

@@ -165,6 +165,12 @@ pub State is saved_state.Stored {
 }
 
 pub fn State.is_parent(self, user_id: Str, child_id: Str) -> Bool {
+  // The rules and the code both call this, so only this claim would notice a mistake in it.
+  claim result
+    == (@accounts.row(user_id) is some(caller)
+      and @children.row(child_id) is some(listed)
+      and any address in listed.parents { address == caller.email })
+
   @accounts.get(user_id) is some(account)
     and @children.get(child_id) is some(child)
     and child.parents.has(account.email)

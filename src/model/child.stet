@@ -24,6 +24,13 @@ pub type Standing = member | waiting(Wait) | former
 pub data Child { parents: List<Text>, standing: Standing }
 
 pub fn Child.wait(self) -> Wait? {
+  // The rule about the order of the wait would say nothing if this were always none.
+  claim if result is some(found) {
+    @standing == :waiting(found)
+  } else {
+    @standing is not :waiting(_)
+  }
+
   if @standing is :waiting(wait) { wait } else { none }
 }
 
