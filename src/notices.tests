@@ -4,6 +4,7 @@ import ./main { play }
 import ./planning { march }
 import ./roster { Listing }
 import ./sample_circle { full_circle, waiting_family }
+import ./family
 
 with scenarios
 
@@ -75,5 +76,19 @@ test "an email outlasts an outage and a restart, unless it's out of date or its 
     wait(2m)
     expect mail_to("xena", since) == ["A guest place for Xia in Knots"]
     expect since.outgoing_calls("MAIL").size == 1
+  })
+}
+
+test "a guest who is taken off the list is emailed, unless their own parent did that" {
+  play(() => {
+    (circle, wes) = (full_circle(), waiting_family("Wes"))
+    circle.ada.report([6, 13])
+    wes.accept("Knots")
+    wait(20s)
+
+    (since, is_by_leader) = (checkpoint(), each(false, true))
+    remover = if is_by_leader { circle.leader } else { wes.parent }
+    remover.send(Server.family.leave_waiting_list(wes.child_id))
+    expect mail_to("wes-parent", since).size == if is_by_leader { 1 } else { 0 }
   })
 }

@@ -1,7 +1,10 @@
 import test_tabs { css }
-import server/scenarios { becomes_true }
+import server/scenarios { becomes_true, move_clock }
 import ./main { play }
+import ./planning { plan }
 import ./sample_circle { full_circle, waiting_family }
+import ./roster
+import ./family
 
 with scenarios
 
@@ -75,5 +78,30 @@ test "a parent whose acceptance arrives just after a member comes back is told s
     circle.ada.take_back(6)
     expect becomes_true(10s, () => tab.has_text(css("body"), "That place is no longer on offer."))
     expect wes.in_line().turns == 0
+  })
+}
+
+test "a parent with two offers is warned, and each place is shown for as long as it matters"
+    with test_tabs {
+  play(() => {
+    (circle, wes) = (full_circle(), waiting_family("Wes"))
+    _ = plan(circle.leader, "Primes", [10])
+    circle.ada.report([6, 10, 13])
+    tab = wes.parent.open_tab("/")
+    expect tab.has_text(css("main"), "other offers may pass")
+    wes.accept("Knots")
+    wes.decline("Primes")
+
+    move_clock(168h)  // Knots has begun.
+    tab.reload()
+    expect tab.texts(css(".places .badge")) == ["Guest", "Declined"]
+    expect tab.texts(css(".places button")) == ["Ask us again"]
+
+    move_clock(168h)  // Both are over.
+    tab.reload()
+    expect tab.texts(css(".places .badge")) == ["Was a guest"]
+    expect circle.leader.send(Server.roster.waiting())[0].places.is_empty()
+    wes.parent.send(Server.family.leave_waiting_list(wes.child_id))
+    expect wes.parent.send(Server.family.children()).is_empty()
   })
 }

@@ -5,6 +5,7 @@ import ./main { play }
 import ./planning { plan }
 import ./room { change_settings, set_up_room }
 import ./roster { add_member_for }
+import ./sample_circle { full_circle }
 
 with scenarios
 
@@ -55,5 +56,29 @@ test "new members and chairs count at the meetings to come, and not at past ones
     expect tab.is_visible(role(:img, "Mar 2: 1 member, 0 guests, 0 on offer, 1 spare"))
     expect tab.is_visible(role(:img, "Mar 13: 2 members, 0 guests, 0 on offer, 3 spare"))
     expect chairs_drawn(tab) == [3, 0, 0, 4]
+  })
+}
+
+test "a topic says which meetings still need a spare chair" with test_tabs {
+  play(() => {
+    circle = full_circle()
+    _ = (
+      plan(circle.leader, "Primes", [14, 15, 16]),
+      plan(circle.leader, "Maps", [20, 21, 22, 23, 24]),
+    )
+    circle.ada.report([15, 20])
+    expect circle.ben.parent.open_tab("/topics").texts(css(".topic > div > p")) == [
+      "A guest would need a spare chair at every meeting.",
+      "A guest could come if a chair were spare on Mar 14 and Mar 16.",
+      "A guest would need a spare chair at 4 more meetings.",
+    ]
+  })
+}
+
+test "a week that another topic has can't be ticked" with test_tabs {
+  play(() => {
+    tab = full_circle().leader.open_tab("/plan")
+    tab.type("First meeting", "2027-03-13")
+    expect tab.is_disabled("Mar 13") and tab.is_visible("3 meetings, Mar 20 to Apr 3, 2027")
   })
 }

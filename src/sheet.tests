@@ -38,3 +38,14 @@ test "a parent's page for a topic is sent no other child's name" with test_tabs 
     expect tab.is_visible("1 on offer") and not tab.received_text().contains("Wesley")
   })
 }
+
+test "two guests never share a chair, and a lent one can't be pressed" with test_tabs {
+  play(() => {
+    (circle, wes, xia) = (full_circle(), waiting_family("Wes"), waiting_family("Xia"))
+    for member in [copy circle.ben, copy circle.ada] { member.report([6, 13]) }
+    for guest in [wes, xia] { guest.accept("Knots") }
+    tab = circle.leader.open_tab("/topics/{circle.knots}")
+    expect tab.texts(css(".loan")) == ["Ben's chair", "Ben's chair", "Ada's chair", "Ada's chair"]
+    expect tab.texts(css(".seat:disabled")) == ["Lent", "Lent", "Lent", "Lent"]
+  })
+}
