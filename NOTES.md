@@ -32,8 +32,9 @@ Who may see and do what
 
 11. A visitor sees nothing but the sign-in form. Anyone can create an account, with a code that's
     mailed to them, and is then a parent.
-12. A parent sees their own children, the topics, and how many chairs are taken. They never learn
-    another child's name, which family is away, or anyone's address.
+12. A parent sees their own children, the topics, when and where the circle meets, and how many
+    chairs are taken. They're never shown another child's name, which family is away, or anyone
+    else's address.
 13. A parent reports and takes back their own members' absences, puts their own children on the
     waiting list or takes them off, and answers their offers.
 14. Only a leader sets up the room, lists the members and plans the topics. A leader sees every
@@ -42,6 +43,7 @@ Who may see and do what
 
 ## Other rules that a user would notice
 - A child belongs to whoever signs in with a parent's address. A leader can give a child two.
+  Parents and leaders share the child's note.
 - The circle never has more members than chairs. A chair that no member has is spare at every meeting.
 - There's at most one meeting a day, at the circle's usual time, in its time zone. A topic has 1 to
   16 meetings, planned up to two years ahead.
@@ -57,8 +59,11 @@ Who may see and do what
   haven't begun. They finish a topic that's under way as its guest.
 - A child who comes back to the list, under the same name and parent, keeps their turns and starts a
   new wait. A parent can add up to eight children.
-- A new member is marked as away at any meeting where confirmed guests have the last chairs.
+- A new member is marked as away at any meeting where confirmed guests have the last chairs, and
+  the leader is warned.
 - A leader can't take away chairs, or add a meeting, if a confirmed guest would be left without one.
 - A topic that has begun can't be canceled, but its remaining meetings can.
-- Parents get an email when a place is offered, withdrawn or canceled, and when its dates change.
-  Members' families aren't emailed.
+- Parents get an email when a place is offered, withdrawn or canceled, and when its dates or times
+  change. An email that's no longer true when its turn comes isn't sent. Members' families aren't
+  emailed.
+- Disabling a parent's account doesn't take their children off either list.
