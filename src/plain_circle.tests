@@ -1,77 +1,125 @@
 // Plays generated steps on the server and on a plain model of NOTES.md, which shares no code with
 // it, and expects them to agree after each one.
 import calls { Seen }
-import time
+import sim
+import time { Day }
 import server/scenarios { TestClient, move_clock, wait }
+import ./account { joined }
 import ./attendance
 import ./family
 import ./main { play }
 import ./model/child { Profile }
-import ./places { Invitation }
+import ./places { Invitation, PlaceStatus }
 import ./planning { march, plan }
-import ./room { set_up_room }
+import ./room { change_settings, set_up_room }
 import ./roster { add_member_for }
 import ./schedule
 
-// There are three members, three waiting children and three topics, each known by its number.
-type Three = Int where 0 <= it <= 2
+// Children and topics are known by their numbers, and meetings by their day in March. The first
+// three children begin as members, and the rest on the waiting list.
+type Child = Int where 0 <= it <= 6
+type Topic = Int where 0 <= it <= 2
+type Few = Int where 1 <= it <= 5
 
-const meeting_days: List<List<time.Day>> = [[8, 15], [10, 17], [22]]
+const children: List<Child> = [0, 1, 2, 3, 4, 5, 6]
+const topics: List<Topic> = [0, 1, 2]
+
+// The days that each topic has when it's planned. A meeting can be added on any day.
+const usual_days: List<List<Day>> = [[6, 15], [10, 17], [22]]
 
 type Step =
-  | report(member: Three, topic: Three, is_last: Bool)
-  | take_back(member: Three, topic: Three, is_last: Bool)
-  | accept(child: Three, topic: Three)
-  | decline(child: Three, topic: Three)
-  | give_back(child: Three, topic: Three)
-  | leave_and_come_back(child: Three)
+  | report(Child, Day)
+  | report_whole_topic(Child, Topic)
+  | take_back(Child, Day)
+  | accept(Child, Topic)
+  | decline(Child, Topic)
+  | give_back(Child, Topic)
+  | ask_again(Child, Topic)
+  | join(Child)
+  | leave(Child)
+  | add_member(Child)
+  | promote(Child)
+  | remove_member(Child)
+  | set_chairs(Few)
+  | set_days_to_answer(Few)
+  | add_topic(Topic)
+  | cancel_topic(Topic)
+  | add_meeting(Topic, Day)
+  | cancel_meeting(Topic, Day)
   | two_days_pass
 
-fn day_of(topic: Three, is_last: Bool) -> time.Day {
-  meeting_days[topic][if is_last { meeting_days[topic].size - 1 } else { 0 }]
-}
-
 // ## The model
-// It's always early morning, before that day's meeting and its deadlines.
+// It's always early morning, before that day's meeting and its deadlines. Unlike the server, this
+// has one list of members and one count of chairs, and only notes a meeting's once it has begun.
 
-type Answer = not_asked | offered(last_day: Int, serial: Int) | guest | passed
+type Answer = not_asked | offered(last_day: Int, serial: Int) | guest | passed(why: Text)
+
+data Attendance { members: Int, chairs: Int }
 
 type Model {
   today: Int = 1,
-  away: Set<(Int, Int)> = Set(),  // member and day
-  by_wait: List<Int> = [0, 1, 2],
-  answers: List<List<Answer>> = List.filled(3, List.filled(3, Answer.not_asked)),  // by topic
+  chairs: Int = 3,
+  days_to_answer: Int = 3,
+  members: Set<Child> = Set.of<Child>([0, 1, 2]),
+  by_wait: List<Child> = [3, 4, 5, 6],
+  days: List<List<Day>> = usual_days,  // by topic, and empty for one that's canceled
+  away: Set<(Child, Day)> = Set(),
+  past: Map<Day, Attendance> = Map(),
+  answers: List<List<Answer>> = List.filled(3, List.filled(7, Answer.not_asked)),  // by topic
   offers_made: Int = 0,
 }
 
-fn Model.has_begun(self, topic: Int) -> Bool { meeting_days[topic][0] < @today }
-fn Model.away_on(self, day: Int) -> Int { @away.count(it => it.1 == day) }
-fn Model.guests(self, topic: Int) -> Int { @answers[topic].count(it => it is :guest) }
-fn Model.turns(self, child: Int) -> Int { @answers.count(it => it[child] is :guest) }
+fn Model.has_begun(self, topic: Topic) -> Bool { @days[topic].any(day => day < @today) }
+fn Model.days_left(self, topic: Topic) -> List<Day> { @days[topic].filter(day => day >= @today) }
+fn Model.topic_on(self, day: Day) -> Topic? { copy topics.first_where(it => @days[it].has(day)) }
+fn Model.guests(self, topic: Topic) -> Int { @answers[topic].count(it => it is :guest) }
+fn Model.offers(self, topic: Topic) -> Int { @answers[topic].count(it => it is :offered(_, _)) }
+fn Model.turns(self, child: Child) -> Int { @answers.count(it => it[child] is :guest) }
 
 // The sort is stable, so a tie stays in order of wait.
-fn Model.line(self) -> List<Int> { @by_wait.sorted_by(child => @turns(child)) }
+fn Model.line(self) -> List<Child> { @by_wait.sorted_by(child => @turns(child)) }
 
-fn Model.spare(self, topic: Int) -> Int {
-  fewest_away = meeting_days[topic].map(day => @away_on(day)).min() else 0
-  fewest_away - @answers[topic].count(it => it is :guest | :offered(_, _))
+// A member who is finishing a topic as its guest has a guest's chair there, and not a member's.
+fn Model.has_chair(self, child: Child, topic: Topic) -> Bool {
+  @members.has(child) and @answers[topic][child] is not :guest
 }
 
-// Returns whether the step is allowed.
+fn Model.attendance(self, topic: Topic, day: Day) -> Attendance {
+  members = children.count(child => @has_chair(child, topic) and not @away.has((child, day)))
+  @past.get(day) else Attendance { members, chairs: @chairs }
+}
+
+// The chairs that are left after the members and the confirmed guests.
+fn Model.left_on(self, topic: Topic, day: Day) -> Int {
+  Attendance { members, chairs } = @attendance(topic, day)
+  chairs - members - @guests(topic)
+}
+
+fn Model.spare(self, topic: Topic) -> Int {
+  (@days[topic].map(day => @left_on(topic, day)).min() else 0) - @offers(topic)
+}
+
+fn Model.has_room(self) -> Bool {
+  @members.size <= @chairs and topics.all(it => @days[it].all(day => @left_on(it, day) >= 0))
+}
+
+// None if the step is refused. Whatever it is, that's so if it leaves someone without a chair.
+fn Model.after(self, step: Step) -> Model? {
+  var next = copy self
+  if not (next.apply(step) and next.has_room()) { return none }
+  next.settle()
+  next
+}
+
 fn Model.apply(edit self, step: Step) -> Bool {
   match step {
-    :report(member, topic, is_last) => {
-      if day_of(topic, is_last) < @today { return false }
-      @away.add((member, day_of(topic, is_last)))
+    :report(child, day) | :take_back(child, day) => {
+      topic = @topic_on(day) else return false
+      if day < @today or not @has_chair(child, topic) { return false }
+      if step is :report(_, _) { @away.add((child, day)) } else { @away.swap_remove((child, day)) }
     }
-    :take_back(member, topic, is_last) => {
-      day = day_of(topic, is_last)
-      if day < @today or (@away.has((member, day)) and @away_on(day) == @guests(topic)) {
-        return false
-      }
-
-      @away.swap_remove((member, day))
-    }
+    :report_whole_topic(child, topic) =>
+      return usual_days[topic].all(day => @apply(:report(child, day)))
     :accept(child, topic) => {
       if @answers[topic][child] is not :offered(_, _) { return false }
       @answers[topic][child] = :guest
@@ -79,31 +127,87 @@ fn Model.apply(edit self, step: Step) -> Bool {
     }
     :decline(child, topic) => {
       if @answers[topic][child] is not :offered(_, _) { return false }
-      @answers[topic][child] = :passed
+      @answers[topic][child] = :passed("declined")
     }
     :give_back(child, topic) => {
       if @answers[topic][child] is not :guest or @has_begun(topic) { return false }
-      @answers[topic][child] = :passed
+      @answers[topic][child] = :passed("gave_back")
     }
-    :leave_and_come_back(child) => {
-      for topic in 0..3 {
-        if not @has_begun(topic) and @answers[topic][child] is not :passed {
-          @answers[topic][child] = :not_asked
+    :ask_again(child, topic) => {
+      if @days[topic].is_empty() or @has_begun(topic) { return false }
+      if @answers[topic][child] is :passed(_) { @answers[topic][child] = :not_asked }
+    }
+    :join(child) => {
+      if @members.has(child) or @by_wait.has(child) { return false }
+      @by_wait.push(child)
+    }
+    :leave(child) => return @stop_waiting(child)
+    :add_member(child) => {
+      if @members.has(child) or @by_wait.has(child) { return false }
+      @members.add(child)
+      for topic in topics {
+        for day in @days_left(topic) {
+          if @left_on(topic, day) < 0 { @away.add((child, day)) }
+        }
+      }
+    }
+    :promote(child) => return @stop_waiting(child) and @apply(:add_member(child))
+    :remove_member(child) => {
+      @away.retain(it => it.0 != child)
+      return @members.swap_remove(child)
+    }
+    :set_chairs(count) => @chairs = count
+    :set_days_to_answer(count) => @days_to_answer = count
+    :add_topic(topic) => return usual_days[topic].all(day => @add_day(topic, day))
+    :cancel_topic(topic) => {
+      if @days[topic].is_empty() or @has_begun(topic) { return false }
+      for day in copy @days[topic] { @cancel_day(topic, day) }
+      @answers[topic].fill(:not_asked)
+    }
+    :add_meeting(topic, day) =>
+      return 0 < @days_left(topic).size and @days[topic].size < 16 and @add_day(topic, day)
+    :cancel_meeting(topic, day) => {
+      if not @days_left(topic).has(day) or @days[topic].size == 1 { return false }
+      @cancel_day(topic, day)
+    }
+    :two_days_pass => {
+      for topic in topics {
+        for day in @days_left(topic) {
+          if day < @today + 2 { @past[day] = @attendance(topic, day) }
         }
       }
 
-      @by_wait.retain(other => other != child)
-      @settle()
-      @by_wait.push(child)
+      @today += 2
     }
-    :two_days_pass => @today += 2
   }
 
-  @settle()
   true
 }
 
-fn Model.pass_on_offers_to(edit self, child: Int) {
+fn Model.add_day(edit self, topic: Topic, day: Day) -> Bool {
+  if day < @today or @topic_on(day) is not none { return false }
+  @days[topic].push(day)
+  @days[topic].sort()
+  true
+}
+
+fn Model.cancel_day(edit self, topic: Topic, day: Day) {
+  @days[topic].retain(other => other != day)
+  @away.retain(it => it.1 != day)
+}
+
+fn Model.stop_waiting(edit self, child: Child) -> Bool {
+  _ = @by_wait.remove(@by_wait.find(child) else return false)
+  for topic in topics {
+    if not @has_begun(topic) and @answers[topic][child] is not :passed(_) {
+      @answers[topic][child] = :not_asked
+    }
+  }
+
+  true
+}
+
+fn Model.pass_on_offers_to(edit self, child: Child) {
   ahead = copy @line()[..@line().find(child) else never]
   for edit answers in @answers {
     if answers[child] is :offered(_, _) and ahead.any(other => answers[other] is :not_asked) {
@@ -113,17 +217,17 @@ fn Model.pass_on_offers_to(edit self, child: Int) {
 }
 
 fn Model.settle(edit self) {
-  for topic in 0..3 {
-    for child in 0..3 {
+  for topic in topics {
+    for child in children {
       if @answers[topic][child] is :offered(last_day, _)
           and (last_day < @today or @has_begun(topic)) {
-        @answers[topic][child] = :passed
+        @answers[topic][child] = :passed("no_answer")
       }
     }
 
     while @spare(topic) < 0 {
       newest =
-        [0, 1, 2].max_by(it => if @answers[topic][it] is :offered(_, serial) { serial } else { -1 })
+        children.max_by(it => if @answers[topic][it] is :offered(_, serial) { serial } else { -1 })
       @answers[topic][newest else never] = :not_asked
     }
 
@@ -132,47 +236,90 @@ fn Model.settle(edit self) {
         continue
       }
 
-      @answers[topic][child] = :offered(@today + 3, @offers_made)
+      @answers[topic][child] = :offered(@today + @days_to_answer, @offers_made)
       @offers_made += 1
     }
   }
 }
 
-// ## The server
-// The leader is every child's parent, since other tests cover who may act for whom.
+// What a leader's list says of this child and this topic, if anything.
+fn Model.status(self, child: Child, topic: Topic) -> Text? {
+  if @days_left(topic).is_empty() { return none }
+  match @answers[topic][child] {
+    :not_asked => none
+    :guest => "confirmed"
+    :offered(last_day, _) => "offered until {march(Day(min(last_day, @days[topic][0])))}"
+    :passed(why) => if @has_begun(topic) { none } else { why }
+  }
+}
 
-type Real { parent: TestClient, members: List<Text>, waiting: List<Text>, topics: List<Text> }
+// ## The server
+// The children belong to two families, and neither parent is the leader. So `State.rules` judges
+// each step as it would a real parent's.
+
+type Real { leader: TestClient, parents: List<TestClient>, ids: List<Text>, topic_ids: List<Text> }
+
+const parent_names: List<Text> = ["ann", "bob"]
 
 fn Real.new() -> Real {
-  parent = set_up_room(3)
-  members = [0, 1, 2].map(n => add_member_for(parent, "Member {n}", "admin"))
-  waiting = [0, 1, 2].map(n => parent.send(joining(n)))
-  topics = meeting_days.map(days => plan(parent, "Topic", days))
-  Real { parent, members, waiting, topics }
+  var real = Real {
+    leader: set_up_room(3),
+    parents: parent_names.map(name => joined(name)),
+    ids: [],
+    topic_ids: [],
+  }
+
+  real.ids =
+    children.map(child => if child < 3 { real.add_member(child) } else { real.join(child) })
+  real.topic_ids = usual_days.map(days => plan(real.leader, "Topic", days))
+  real
 }
 
-fn joining(child: Int) -> calls.ExportCall<Text> {
-  Server.family.join_waiting_list(Profile { name: "Child {child}" })
+fn Real.parent(self, child: Child) -> read TestClient { @parents[child % 2] }
+
+fn Real.add_member(self, child: Child) -> Text {
+  add_member_for(@leader, "Child {child}", parent_names[child % 2])
 }
 
-fn Real.apply(self, step: Step) {
+fn Real.join(self, child: Child) -> Text {
+  @parent(child).send(Server.family.join_waiting_list(Profile { name: "Child {child}" }))
+}
+
+fn Real.expect_same_child(self, child: Child, id: Str) { expect id == @ids[child] }
+
+// `shown` is how things were before the step, for the calls that say what the person saw.
+fn Real.apply(edit self, step: Step, shown: Model) {
   match step {
-    :report(member, topic, is_last) =>
-      @parent.send(Server.attendance.report(@members[member], [march(day_of(topic, is_last))]))
-    :take_back(member, topic, is_last) =>
-      @parent.send(Server.attendance.take_back(@members[member], march(day_of(topic, is_last))))
+    :report(child, day) => @parent(child).send(Server.attendance.report(@ids[child], [march(day)]))
+    :report_whole_topic(child, topic) =>
+      @parent(child).send(Server.attendance.report(@ids[child], usual_days[topic].map(march)))
+    :take_back(child, day) =>
+      @parent(child).send(Server.attendance.take_back(@ids[child], march(day)))
     :accept(child, topic) => {
-      dates = meeting_days[topic].map(march)
-      invitation = Invitation { topic_id: @topics[topic], child_id: @waiting[child], dates }
-      @parent.send(Server.places.accept(Seen.of(invitation)))
+      dates = shown.days[topic].map(march)
+      invitation = Invitation { topic_id: @topic_ids[topic], child_id: @ids[child], dates }
+      @parent(child).send(Server.places.accept(Seen.of(invitation)))
     }
-    :decline(child, topic) => @parent.send(Server.places.decline(@topics[topic], @waiting[child]))
+    :decline(child, topic) =>
+      @parent(child).send(Server.places.decline(@topic_ids[topic], @ids[child]))
     :give_back(child, topic) =>
-      @parent.send(Server.places.give_back(@topics[topic], @waiting[child]))
-    :leave_and_come_back(child) => {
-      @parent.send(Server.family.leave_waiting_list(@waiting[child]))
-      expect @parent.send(joining(child)) == @waiting[child]
-    }
+      @parent(child).send(Server.places.give_back(@topic_ids[topic], @ids[child]))
+    :ask_again(child, topic) =>
+      @parent(child).send(Server.places.ask_again(@topic_ids[topic], @ids[child]))
+    :join(child) => @expect_same_child(child, @join(child))
+    :leave(child) => @parent(child).send(Server.family.leave_waiting_list(@ids[child]))
+    :add_member(child) => @expect_same_child(child, @add_member(child))
+    :promote(child) => _ = @leader.send(Server.roster.make_member(@ids[child]))
+    :remove_member(child) => @leader.send(Server.roster.remove_member(@ids[child]))
+    :set_chairs(count) => change_settings(@leader, it => it.chairs = count)
+    :set_days_to_answer(count) => change_settings(@leader, it => it.days_to_answer = count)
+    :add_topic(topic) => @topic_ids[topic] = plan(@leader, "Topic", usual_days[topic])
+    :cancel_topic(topic) =>
+      @leader.send(Server.planning.cancel_topic(@topic_ids[topic], Seen.of(shown.guests(topic))))
+    :add_meeting(topic, day) =>
+      @leader.send(Server.planning.add_meeting(@topic_ids[topic], march(day)))
+    :cancel_meeting(topic, day) =>
+      @leader.send(Server.planning.cancel_meeting(@topic_ids[topic], march(day)))
     :two_days_pass => {
       move_clock(48h)
       wait(3s)
@@ -180,47 +327,152 @@ fn Real.apply(self, step: Step) {
   }
 }
 
+fn describe(status: PlaceStatus) -> Text {
+  match status {
+    :confirmed => "confirmed"
+    :offered(deadline) => "offered until {deadline.date}"
+    :passed(why) => why.name
+  }
+}
+
 fn expect_to_agree(real: Real, model: Model) {
-  rows = real.parent.send(Server.roster.waiting())
-  expect rows.map(row => copy row.id) == model.line().map(child => copy real.waiting[child])
+  planned = topics.filter(it => not model.days[it].is_empty()).sorted_by(it => model.days[it][0])
+  rows = real.leader.send(Server.roster.waiting())
+  expect rows.map(row => copy row.id) == model.line().map(child => copy real.ids[child])
   for at, child in model.line() {
     expect rows[at].turns == model.turns(child)
-    offered = rows[at].places.filter(it => it.status is :offered(_)).map(it => copy it.topic_id)
-    expected = [0, 1, 2].filter(topic => model.answers[topic][child] is :offered(_, _))
-    expect offered == expected.map(topic => copy real.topics[topic])
+    expect rows[at].places.map(it => (copy it.topic_id, describe(it.status)))
+      == planned.filter_map(topic => (copy real.topic_ids[topic], try model.status(child, topic)))
   }
 
-  for topic, summary in real.parent.send(Server.schedule.all()).topics {
-    for meeting in summary.meetings {
-      expect meeting.members == 3 - model.away_on(meeting.date.day)
-        and meeting.guests == model.guests(topic)
-      expect meeting.members + meeting.guests + meeting.offered <= 3
+  members = real.leader.send(Server.roster.members())
+  expect members.size == model.members.size
+  for child in model.members {
+    away = model.away.keys().filter(it => it.0 == child and it.1 >= model.today)
+    expect members.first_where(it => it.id == real.ids[child])?.away
+      == away.map(it => march(it.1)).sorted()
+  }
+
+  summaries = real.leader.send(Server.schedule.all()).topics
+  expect summaries.map(it => copy it.id) == planned.map(topic => copy real.topic_ids[topic])
+  for at, topic in planned {
+    expect summaries[at].meetings.map(it => it.date) == model.days[topic].map(march)
+    for meeting in summaries[at].meetings {
+      Attendance { members: coming, chairs } = model.attendance(topic, meeting.date.day)
+      expect (meeting.members, meeting.guests, meeting.offered)
+        == (coming, model.guests(topic), model.offers(topic))
+      expect meeting.spare >= 0
+        and meeting.members + meeting.guests + meeting.offered + meeting.spare == chairs
     }
+  }
+}
+
+// Returns whether the step was allowed.
+fn take_step(edit real: Real, edit model: Model, step: Step) -> Bool {
+  next = model.after(step)
+  if next is some(allowed) {
+    real.apply(step, model)
+    model = allowed
+  } else {
+    expect real.apply(step, model) fails e and e.kind is :invalid | :not_found
+  }
+
+  expect_to_agree(real, model)
+  next is not none
+}
+
+// ## The tests
+
+// The steps of the same kind, for each child, topic or day that it could be about.
+fn steps_like(step: Step, model: Model) -> List<Step> {
+  pairs = children.flat_map(child => topics.map(topic => (child, topic)))
+  meetings = topics.flat_map(topic => model.days[topic].map(day => (topic, day)))
+  match step {
+    :report(child, _) => meetings.map(it => Step.report(child, it.1))
+    :report_whole_topic(_, topic) => children.map(it => Step.report_whole_topic(it, topic))
+    :take_back(_, _) => model.away.keys().map(it => Step.take_back(it.0, it.1))
+    :accept(_, _) => pairs.map(it => Step.accept(it.0, it.1))
+    :decline(_, _) => pairs.map(it => Step.decline(it.0, it.1))
+    :give_back(_, _) => pairs.map(it => Step.give_back(it.0, it.1))
+    :ask_again(_, _) => pairs.map(it => Step.ask_again(it.0, it.1))
+    :join(_) => children.map(it => Step.join(it))
+    :add_member(_) => children.map(it => Step.add_member(it))
+    :cancel_meeting(_, _) => meetings.map(it => Step.cancel_meeting(it.0, it.1))
+    else => []
   }
 }
 
 // Random steps alone would seldom add up to a place, so this begins with one in every topic.
 const first_steps: List<Step> = [
-  :report(0, 0, false), :report(1, 0, true), :report(2, 1, false), :report(2, 1, true),
-  :report(0, 2, false),
+  :report(0, 6), :report(1, 15), :report(2, 10), :report(2, 17), :report(0, 22),
 ]
 
-type Steps = List<Step> where it.size <= 40
+type Steps = List<Step> where 30 <= it.size <= 60
 
 test "the server agrees with a plain model of the rules" (steps: Steps) with scenarios {
   set_time_limit(5m)
   play(() => {
-    real = Real()
-    var model = Model {}
+    var real = Real(), model = Model {}
     for step in first_steps + steps {
       if model.today > 24 { return }
-      if model.apply(step) {
-        real.apply(step)
-      } else {
-        expect real.apply(step) fails e and e.kind is :invalid
-      }
 
-      expect_to_agree(real, model)
+      // The model has no room for a fourth topic.
+      if step is :add_topic(topic) and not model.days[topic].is_empty() { continue }
+
+      // Most random steps are refused, so each is followed by one of its kind that does something.
+      if take_step(edit real, edit model, step) { continue }
+      useful = steps_like(step, model).filter(it => model.after(it) is some(next) and next != model)
+      if useful.size > 0 { _ = take_step(edit real, edit model, sim.one_of(useful)) }
+    }
+  })
+}
+
+// Each step has whether it's allowed, worked out by hand, so this checks the model too.
+const term: List<(Step, Bool)> = [
+  (:accept(3, 0), true),  // and child 3's other offers pass on
+  (:take_back(0, 6), false),
+  (:add_meeting(0, 8), false),
+  (:decline(4, 1), true),
+  (:ask_again(4, 1), true),
+  (:accept(4, 1), false),  // since child 5 has it by now
+  (:promote(6), false),
+  (:set_days_to_answer(1), true),
+  (:set_chairs(4), true),
+  (:accept(4, 0), true),
+  (:set_chairs(3), false),
+  (:promote(6), true),  // who is marked as away from the first topic
+  (:take_back(6, 6), false),
+  (:give_back(4, 0), true),
+  (:take_back(6, 6), true),
+  (:accept(5, 1), true),
+  (:cancel_topic(1), true),
+  (:add_topic(1), true),
+  (:report_whole_topic(1, 1), true),
+  (:cancel_meeting(2, 22), false),
+  (:add_meeting(2, 29), true),
+  (:cancel_meeting(2, 29), true),
+  (:leave(4), true),
+  (:join(4), true),
+  (:two_days_pass, true),
+  (:two_days_pass, true),
+  (:two_days_pass, true),  // The first topic has begun.
+  (:give_back(3, 0), false),
+  (:cancel_topic(0), false),
+  (:remove_member(2), true),
+  (:promote(3), true),  // who finishes it as its guest
+  (:report(3, 15), false),
+  (:add_meeting(0, 20), true),
+  (:add_member(2), false),
+  (:remove_member(3), true),
+  (:add_member(2), true),  // who is marked as away on the 20th
+  (:take_back(2, 20), false),
+]
+
+test "the server and the model go through a term that has every kind of step" with scenarios {
+  play(() => {
+    var real = Real(), model = Model {}
+    for (step, is_allowed) in first_steps.map(step => (step, true)) + term {
+      expect (step, take_step(edit real, edit model, step)) == (step, is_allowed)
     }
   })
 }
