@@ -9,11 +9,34 @@ pub fn only_own_account(before: State, after: State, user_id: Str) -> Bool {
 
 pub fn wait_keeps_order(before: State, after: State) -> Bool {
   before.next_ticket <= after.next_ticket
-    and after.children.all_changes(before.children, (_, old_child, new_child) => {
+    and after.children.all_changes(before.children, (id, old_child, new_child) => {
       wait = new_child?.wait() else return true
       if old_child?.wait() is some(earlier) { return wait == earlier }
       before.next_ticket <= wait.ticket < after.next_ticket
+        and after.children.all_changes(before.children, (other_id, _, other) => {
+          other_id == id or other?.wait()?.ticket != wait.ticket
+        })
     })
+}
+
+// `wait_keeps_order` lets a child leave the list, so it wouldn't notice an answer that did that.
+pub fn answers_leave_wait_alone(before: State, after: State) -> Bool {
+  after.children.all_changes(before.children, (_, was, child) => was?.wait() == child?.wait())
+    or after.topics.all_changes(before.topics, (_, old_topic, new_topic) => {
+      (some(earlier), some(topic)) = (old_topic, new_topic) else return true
+      topic.guests.all(id => earlier.guests.has(id))
+        and topic.passes.all((id, pass) => pass is :no_answer or earlier.passes.get(id) == pass)
+    })
+}
+
+pub fn leavers_hold_nothing(before: State, after: State, now: Moment) -> Bool {
+  after.children.all_changes(before.children, (id, old_child, new_child) => {
+    if old_child?.wait() is none or new_child?.wait() is not none { return true }
+    after.topics.all().values().all(topic => {
+      topic.offers.all(offer => offer.child_id != id)
+        and not (topic.guests.has(id) and is_to_come(topic, now))
+    })
+  })
 }
 
 // Such a change can't make a member, or remove one, or give a child to someone else.

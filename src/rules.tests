@@ -44,6 +44,14 @@ fn make_wes_a_guest(edit topic: Topic) {
   topic.guests.add("wes")
 }
 
+fn decline_for_wes(edit topic: Topic) {
+  mark_ada_away(edit topic)
+  topic.offers.clear()
+  topic.passes["wes"] = :declined
+}
+
+fn take_wes_off(edit db: State) { put_child(edit db, "wes", "will", :former) }
+
 fn sample_after(topic_id: Str, change: fn(edit Topic)) -> State {
   var db = sample()
   edit_topic(edit db, topic_id, change)
@@ -86,6 +94,53 @@ test "a child joins the wait at the back, and never moves" {
 
   expect (broken == "") == (ticket == 2)
   expect broken_by("leader", db => put_child(edit db, "wes", "will", waiting(0))).contains("moves")
+}
+
+test "two children who join in one change get different tickets" {
+  second_ticket = each(2, 3)
+  broken = broken_by("will", db => {
+    put_child(edit db, "win", "will", waiting(2))
+    put_child(edit db, "wyn", "will", waiting(second_ticket))
+    db.next_ticket += 2
+  })
+
+  expect if second_ticket == 3 { broken == "" } else { broken.contains("ticket of their own") }
+}
+
+test "answering an offer never changes who is waiting" {
+  var offered = sample_after("next", offer_adas_chair_to_wes)
+  put_child(edit offered, "win", "will", waiting(2))
+  offered.next_ticket = 3
+
+  (is_accepted, leaver) = (each(true, false), each("wes", "win"))
+  broken = broken_by("will", offered, db => {
+    edit_topic(edit db, "next", it => {
+      if is_accepted { make_wes_a_guest(edit it) } else { decline_for_wes(edit it) }
+    })
+
+    put_child(edit db, leaver, "will", :former)
+  })
+
+  expect broken.contains("never changes who is waiting")
+}
+
+test "a child who stops waiting gives up their offers, and the places that haven't begun" {
+  (rule, user_id) = ("stops waiting", each("will", "leader"))
+  for before in [
+    sample_after("next", offer_adas_chair_to_wes),
+    sample_after("next", make_wes_a_guest),
+  ] {
+    expect broken_by(user_id, before, take_wes_off).contains(rule)
+    expect broken_by(user_id, before, db => {
+      take_wes_off(edit db)
+      edit_topic(edit db, "next", it => {
+        it.offers.clear()
+        it.guests.clear()
+      })
+    }) == ""
+  }
+
+  expect broken_by(user_id, sample_after("past", make_wes_a_guest), take_wes_off) == ""
 }
 
 test "a parent only puts their own children on the waiting list, or takes them off" {

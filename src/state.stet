@@ -115,10 +115,20 @@ pub State is saved_state.Stored {
     proved require kept_children
 
     kept_order = tx.keeps_rule(
-      "a child joins the wait at the back, and never moves",
+      "a child joins the wait at the back, with a ticket of their own, and never moves",
       rules.wait_keeps_order(before, after),
     )
     proved require kept_order
+
+    tx.guard_rule(
+      "answering an offer never changes who is waiting",
+      rules.answers_leave_wait_alone(before, after),
+    )
+
+    tx.guard_rule(
+      "a child who stops waiting gives up their offers, and the places that haven't begun",
+      rules.leavers_hold_nothing(before, after, tx.now),
+    )
 
     tx.guard_rule(
       "a parent changes nothing about a meeting but their own children's absences",
