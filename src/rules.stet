@@ -1,6 +1,6 @@
 // The tests behind `State.rules`. Each compares the State before a change with the State after it.
 import ./model/meeting { Meeting }
-import ./model/topic { Topic }
+import ./model/topic { Offer, Topic }
 import ./state { State }
 
 pub fn only_own_account(before: State, after: State, user_id: Str) -> Bool {
@@ -128,8 +128,31 @@ pub fn only_parents_pass(before: State, after: State, user_id: Str, now: Moment)
     topic.passes.all((id, pass) => {
       earlier.passes.get(id) == pass
         or before.is_parent(user_id, id)
-        or (pass is :no_answer and not (is_on_offer(earlier, id, now) and is_to_come(topic, now)))
+        or (pass is :no_answer
+          and earlier.offers.any(it => it.child_id == id and has_run_out(it, topic, now)))
     })
+  })
+}
+
+fn has_run_out(offer: Offer, topic: Topic, now: Moment) -> Bool {
+  offer.expires <= now or not is_to_come(topic, now)
+}
+
+pub fn only_parents_ask_again(before: State, after: State, user_id: Str) -> Bool {
+  after.topics.all_changes(before.topics, (_, old_topic, new_topic) => {
+    (some(earlier), some(topic)) = (old_topic, new_topic) else return true
+    earlier.passes.all((id, _) => topic.passes.has(id) or before.is_parent(user_id, id))
+  })
+}
+
+pub fn nobody_is_asked_twice(before: State, after: State) -> Bool {
+  after.topics.all_changes(before.topics, (_, _, new_topic) => {
+    topic = new_topic else return true
+    topic.offers.all(offer => {
+      id = offer.child_id
+      topic.offers.count(it => it.child_id == id) == 1
+        and not (topic.guests.has(id) or topic.passes.has(id))
+    }) and topic.guests.all(id => not topic.passes.has(id))
   })
 }
 
@@ -152,6 +175,19 @@ pub fn guests_keep_places(
     })
   })
 }
+
+// `guests_keep_places` trusts a leader, and a guest's own parent. But either can also take back a
+// member's absence, and that mustn't cost the guest their place.
+pub fn places_end_for_a_reason(before: State, after: State) -> Bool {
+  after.topics.all_changes(before.topics, (_, old_topic, new_topic) => {
+    (some(earlier), some(topic)) = (old_topic, new_topic) else return true
+    earlier.guests.all(id => {
+      topic.guests.has(id) or topic.passes.get(id) == :gave_back or not is_waiting(after, id)
+    })
+  })
+}
+
+fn is_waiting(db: State, child_id: Str) -> Bool { db.children.get(child_id)?.wait() is not none }
 
 pub fn offers_are_fair(before: State, after: State, now: Moment) -> Bool {
   after.topics.all_changes(before.topics, (_, old_topic, new_topic) => {
@@ -184,7 +220,7 @@ fn rank(db: State, child_id: Str) -> (Int, Int)? {
 
 fn not_yet_asked(db: State, topic: Topic) -> List<Text> {
   db.children.all().keys().filter(id => {
-    db.children.get(id)?.wait() is not none
+    is_waiting(db, id)
       and not topic.guests.has(id)
       and not topic.passes.has(id)
       and topic.offers.all(offer => offer.child_id != id)

@@ -214,6 +214,45 @@ test "only a child's parent turns a place down" {
   expect if user_id == "will" { broken == "" } else { broken.contains("turns a place down") }
 }
 
+test "nobody else turns a place down for a child, even if they haven't been offered it" {
+  broken = broken_in("next", each("ann", "leader"), sample(), it => it.passes["wes"] = :no_answer)
+  expect broken.contains("turns a place down")
+}
+
+test "only a child's parent asks again for a place that they passed on" {
+  user_id = each("will", "ann", "leader")
+  broken =
+    broken_in("next", user_id, sample_after("next", decline_for_wes), it => it.passes.clear())
+  expect if user_id == "will" { broken == "" } else { broken.contains("asks again") }
+}
+
+test "a child has at most one offer, place or refusal in a topic" {
+  var db = sample_after("next", it => it.meetings[0].chairs = 2)
+  db.circle.chairs = 2
+  held = each(0..3)
+  edit_topic(edit db, "next", it => match held {
+    0 => decline_for_wes(edit it)
+    1 => make_wes_a_guest(edit it)
+    else => offer_adas_chair_to_wes(edit it)
+  })
+
+  expect broken_in("next", "ann", db, it => it.offers.push(offer_to("wes"))).contains("at most one")
+  if held > 0 {
+    expect broken_in("next", "will", db, it => it.passes["wes"] = :declined).contains("at most one")
+  }
+}
+
+test "a place only ends if it's given back, the child stops waiting or the topic is canceled" {
+  confirmed = sample_after("next", make_wes_a_guest)
+  expect broken_by("leader", confirmed, db => db.topics.put("next", topic_at(now + 168h)))
+    .contains("a place only ends")
+  expect broken_in("next", "will", confirmed, it => it.guests.clear()).contains("a place only ends")
+  expect broken_in("next", "will", confirmed, it => {
+    it.guests.clear()
+    it.passes["wes"] = :gave_back
+  }) == ""
+}
+
 test "a guest only loses a place before it begins, and never to another family" {
   (rule, confirmed) = ("only loses a place", sample_after("next", make_wes_a_guest))
   expect broken_by("leader", confirmed, db => db.topics.remove("next")) == ""

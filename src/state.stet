@@ -156,11 +156,26 @@ pub State is saved_state.Stored {
       rules.only_parents_pass(before, after, tx.user_id, tx.now),
     )
 
+    tx.guard_rule(
+      "only a child's parent asks again for a place that they passed on",
+      rules.only_parents_ask_again(before, after, tx.user_id),
+    )
+
+    tx.guard_rule(
+      "a child has at most one offer, place or refusal in a topic",
+      rules.nobody_is_asked_twice(before, after),
+    )
+
     kept_places = tx.keeps_rule(
       "a guest only loses a place before it begins, and never to another family",
       rules.guests_keep_places(before, after, tx.user_id, is_leader, tx.now),
     )
     proved require kept_places
+
+    tx.guard_rule(
+      "a place only ends if it's given back, the child stops waiting or the topic is canceled",
+      rules.places_end_for_a_reason(before, after),
+    )
 
     tx.guard_rule(
       "an offer goes to the fewest turns, and then the longest wait",
