@@ -46,7 +46,7 @@ pub fn Topic.take_back_absence(edit self, date: Date, child_id: Str, now: Moment
   var meetings = copy @meetings
   meetings[at].away.swap_remove(child_id)
   meetings[at].coming.add(child_id)
-  @replace_meetings(meetings)
+  @replace_meetings(meetings, now)
 }
 
 fn not_a_member() -> calls.CallError {

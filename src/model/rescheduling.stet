@@ -19,7 +19,7 @@ pub fn Topic.add_meeting(edit self, take meeting: Meeting, now: Moment) {
 
   var meetings = copy @meetings
   meetings.insert(meetings.count(it => it.date < meeting.date), meeting)
-  @replace_meetings(meetings)
+  @replace_meetings(meetings, now)
 }
 
 pub fn Topic.cancel_meeting(edit self, date: Date, now: Moment) {

@@ -7,7 +7,7 @@ pub fn Topic.seat_member(edit self, child_id: Str, now: Moment) {
   claim identical(@guests, old @guests)
 
   if @guests.has(child_id) { return }
-  @replace_meetings(@meetings.map(meeting => {
+  meetings = @meetings.map(meeting => {
     var seated = copy meeting
     if meeting.has_begun(now) { return seated }
     if @depends_on_absences(meeting) {
@@ -17,19 +17,23 @@ pub fn Topic.seat_member(edit self, child_id: Str, now: Moment) {
     }
 
     seated
-  }))
+  })
+
+  @replace_meetings(meetings, now)
 }
 
 pub fn Topic.unseat_member(edit self, child_id: Str, now: Moment) {
   claim identical(@guests, old @guests)
 
-  @replace_meetings(@meetings.map(meeting => {
+  meetings = @meetings.map(meeting => {
     var unseated = copy meeting
     if meeting.has_begun(now) { return unseated }
     unseated.coming.swap_remove(child_id)
     unseated.away.swap_remove(child_id)
     unseated
-  }))
+  })
+
+  @replace_meetings(meetings, now)
 }
 
 // Gives the meetings the circle's chairs and its time of day.
@@ -48,5 +52,5 @@ pub fn Topic.follow_settings(edit self, circle: Circle, now: Moment) {
     )
   }
 
-  @replace_meetings(meetings)
+  @replace_meetings(meetings, now)
 }

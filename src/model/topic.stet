@@ -58,9 +58,11 @@ pub fn no_meeting_on(date: Date) -> calls.CallError {
 // Every change that can take chairs away ends here. The caller makes sure that confirmed guests
 // still fit, and this withdraws the offers that don't, newest first.
 // allow(slow-guard): see Topic.
-fn Topic.replace_meetings(edit self, take meetings: List<Meeting>) {
+fn Topic.replace_meetings(edit self, take meetings: List<Meeting>, now: Moment) {
   require meetings.size > 0 and meetings.all(meeting => meeting.free_chairs() >= @guests.size)
 
+  // The job that ends offers can run late, and one that has run out mustn't displace an open one.
+  @end_late_offers(now)
   fewest_free = meetings.map(meeting => meeting.free_chairs()).min() else never
   @offers.truncate(fewest_free - @guests.size)
   @meetings = meetings

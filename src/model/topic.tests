@@ -67,6 +67,14 @@ test "a member who comes back displaces the newest offer, and only if they need 
   expect offered(topic) == ["wes"]
 }
 
+test "an offer that has run out gives way before an open one, even if the job hasn't ended it yet" {
+  var topic = without(["ada", "ben"])
+  open = Offer { child_id: "xia", expires: now + 48h }
+  topic.offers = [Offer { child_id: "wes", expires: now + 1h }, open]
+  topic.take_back_absence(march(6), "ada", now + 1h)
+  expect topic.offers == [open] and topic.passes.get("wes") == :no_answer
+}
+
 // ## Offers
 
 // Wes has waited longest but has had a turn, and Xia has waited longer than Yan.
