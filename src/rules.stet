@@ -192,30 +192,69 @@ fn is_waiting(db: State, child_id: Str) -> Bool { db.children.get(child_id)?.wai
 pub fn offers_are_fair(before: State, after: State, now: Moment) -> Bool {
   after.topics.all_changes(before.topics, (_, old_topic, new_topic) => {
     topic = new_topic else return true
-    topic.offers.all(offer => {
-      if old_topic is some(earlier) and earlier.offers.has(offer) { return true }
-      chosen = rank(after, offer.child_id) else return false
-      is_to_come(topic, now)
-        and not_yet_asked(after, topic).all(id => rank(after, id) is some(other) and chosen < other)
+    made = topic.offers.filter(it => not (old_topic is some(earlier) and earlier.offers.has(it)))
+    if made.is_empty() { return true }
+    topics = after.topics.all().values()
+    others = not_yet_asked(after, topic).map(id => rank(after, topics, id))
+    is_to_come(topic, now) and made.all(offer => {
+      chosen = rank(after, topics, offer.child_id) else return false
+      others.all(it => it is some(other) and chosen < other)
     })
   })
 }
 
+// An offer whose deadline has changed counts as withdrawn. The rules above say who may answer one,
+// and when it counts as unanswered.
+pub fn offers_end_for_a_reason(before: State, after: State, now: Moment) -> Bool {
+  after.topics.all_changes(before.topics, (_, old_topic, new_topic) => {
+    (some(earlier), some(topic)) = (old_topic, new_topic) else return true
+    earlier.offers.all(offer => {
+      id = offer.child_id
+      topic.offers.has(offer)
+        or topic.guests.has(id)
+        or topic.passes.has(id)
+        or not is_waiting(after, id)
+        or not is_to_come(topic, now)
+        or (is_full(topic) and topic.offers.all(kept => is_older(earlier, kept, offer)))
+        or (has_just_accepted(before, after, id) and is_overtaken(after, earlier, id))
+    })
+  })
+}
+
+fn is_older(topic: Topic, offer: Offer, other: Offer) -> Bool {
+  topic.offers.find(offer) is some(at) and topic.offers[at + 1..].has(other)
+}
+
+fn has_just_accepted(before: State, after: State, child_id: Str) -> Bool {
+  not after.topics.all_changes(before.topics, (_, was, topic) => {
+    was?.guests.has(child_id) == true or topic?.guests.has(child_id) != true
+  })
+}
+
+// Whether someone who hasn't been asked is ahead of this child.
+fn is_overtaken(db: State, topic: Topic, child_id: Str) -> Bool {
+  topics = db.topics.all().values()
+  own = rank(db, topics, child_id) else return false
+  not_yet_asked(db, topic).any(id => rank(db, topics, id) is some(other) and other < own)
+}
+
 pub fn no_place_goes_unoffered(after: State, now: Moment) -> Bool {
   after.topics.all().values().all(topic => {
-    held = topic.guests.size + topic.offers.size
-    not is_to_come(topic, now)
-      or topic.meetings.any(meeting => meeting.coming.size + held == meeting.chairs)
-      or not_yet_asked(after, topic).is_empty()
+    not is_to_come(topic, now) or is_full(topic) or not_yet_asked(after, topic).is_empty()
   })
+}
+
+fn is_full(topic: Topic) -> Bool {
+  topic.meetings.any(it => it.coming.size + topic.guests.size + topic.offers.size == it.chairs)
 }
 
 fn is_to_come(topic: Topic, now: Moment) -> Bool { topic.meetings.all(it => now < it.starts) }
 
-// A waiting child's turns and ticket.
-fn rank(db: State, child_id: Str) -> (Int, Int)? {
+// A waiting child's turns and ticket. The code gets turns from an index, so this counts them in the
+// topics themselves.
+fn rank(db: State, topics: [Topic], child_id: Str) -> (Int, Int)? {
   wait = try db.children.get(child_id)?.wait()
-  (db.topics.count_by(it => it.guest, child_id), wait.ticket)
+  (topics.count(topic => topic.guests.has(child_id)), wait.ticket)
 }
 
 fn not_yet_asked(db: State, topic: Topic) -> List<Text> {

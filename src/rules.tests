@@ -4,7 +4,8 @@ import time
 import server/private_rows { Private }
 import server/saved_state
 import ./model/child { Child, Details, Standing, Wait }
-import ./model/topic { Offer, Pass }
+import ./model/circle { Chairs }
+import ./model/topic { Pass }
 import ./roles { Role }
 import ./state { Account }
 
@@ -281,6 +282,60 @@ test "an offer goes to the fewest turns, and then the longest wait" {
 
   is_fair = child_id == if has_wes_had_a_turn { "xia" } else { "wes" }
   expect if is_fair { broken == "" } else { broken.contains("fewest turns") }
+}
+
+const withdrawn: Str = "only withdrawn for a reason"
+
+// Xia has joined the list behind Wes, and the next topic offers these children a chair each.
+fn sample_with_offers(child_ids: [Str]) -> State {
+  var db = sample_after("next", it => {
+    mark_ada_away(edit it)
+    it.meetings[0].chairs = child_ids.size
+    it.offers = child_ids.map(offer_to)
+  })
+
+  db.circle.chairs = Chairs(child_ids.size)
+  put_child(edit db, "xia", "xena", waiting(2))
+  db.next_ticket = 3
+  db
+}
+
+test "nobody shortens an open offer, or withdraws it while its chair is still spare" {
+  (user_id, before) = (each("ann", "will", "leader"), sample_with_offers(["wes"]))
+  expect broken_in("next", user_id, before, it => it.offers[0].expires = now + 1m)
+    .contains(withdrawn)
+  expect broken_in("next", user_id, before, it => it.offers.clear()).contains(withdrawn)
+}
+
+test "the newest offer gives way to a member who comes back, and no other does" {
+  kept = each(0, 1)
+  broken = broken_in("next", "ann", sample_with_offers(["xia", "wes"]), it => {
+    it.offers = [copy it.offers[kept]]
+    it.meetings[0].away.clear()
+    it.meetings[0].coming.add("ada")
+  })
+
+  expect if kept == 0 { broken == "" } else { broken.contains(withdrawn) }
+}
+
+test "an offer only passes on if its child has just accepted another, and is then behind someone" {
+  (is_accepted, xias_turns) = (each(true, false), each(0, 1))
+  var before = sample_with_offers(["wes"])
+  var later = topic_at(now + 336h)
+  offer_adas_chair_to_wes(edit later)
+  before.topics.put("later", later)
+  edit_topic(edit before, "past", it => {
+    mark_ada_away(edit it)
+    if xias_turns == 1 { it.guests.add("xia") }
+    if xias_turns == 0 and not is_accepted { it.guests.add("wes") }
+  })
+
+  broken = broken_by("will", before, db => {
+    if is_accepted { edit_topic(edit db, "later", make_wes_a_guest) }
+    edit_topic(edit db, "next", it => it.offers.clear())
+  })
+
+  expect if is_accepted and xias_turns == 0 { broken == "" } else { broken.contains(withdrawn) }
 }
 
 // `run_rules` would make the missing offer first, as every change does, so this asks the rule

@@ -183,6 +183,11 @@ pub State is saved_state.Stored {
     )
 
     tx.guard_rule(
+      "an open offer is only withdrawn for a reason, and the newest gives way first",
+      rules.offers_end_for_a_reason(before, after, tx.now),
+    )
+
+    tx.guard_rule(
       "a spare place is offered if anyone is left to ask",
       rules.no_place_goes_unoffered(after, tx.now),
     )
