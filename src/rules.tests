@@ -188,6 +188,14 @@ test "each meeting to come has the room's chairs, and counts every member" {
     .contains(rule)
 }
 
+test "the circle never has more members than chairs" {
+  var before = sample()
+  before.topics.remove("next")
+  before.circle.chairs = each(1, 2)
+  broken = broken_by("leader", before, db => put_child(edit db, "abe", "ann", :member))
+  expect if before.circle.chairs == 2 { broken == "" } else { broken.contains("more members") }
+}
+
 // Returns the rule that's broken if this user edits one topic.
 fn broken_in(topic_id: Str, user_id: Str, before: State, change: fn(edit Topic)) -> Text {
   broken_by(user_id, before, db => edit_topic(edit db, topic_id, change))

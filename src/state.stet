@@ -145,6 +145,11 @@ pub State is saved_state.Stored {
       rules.meetings_match_circle(before, after, tx.now),
     )
 
+    tx.guard_rule(
+      "the circle never has more members than chairs",
+      after.member_ids().size <= after.circle.chairs,
+    )
+
     kept_acceptance = tx.keeps_rule(
       "only a child's parent accepts a place, and only while it's on offer",
       rules.only_parents_accept(before, after, tx.user_id, tx.now),
