@@ -31,6 +31,7 @@ export mutation report(user: User, edit db: State, edit tx: Tx, child_id: Text, 
   _ = access.child(db, user, child_id)
   for date in Set.of(dates) {
     invariant db.has_guests_of(old db)
+    invariant if (old db).is_valid(tx.now) { db.is_valid(tx.now) }
 
     db.edit_topic(topic_on(db, date), topic => topic.report_absence(date, child_id, tx.now))
   }

@@ -4,8 +4,8 @@ import unicode
 import server/backend { Tx, User }
 import server/private_rows { Private }
 import ./access
-import ./model/child { Child, Details, Profile, Wait }
-import ./state { State }
+import ./model/child { Child, Details, Profile, Standing, Wait }
+import ./state { State, is_valid_topic }
 
 // Returns the id of a child who isn't on either list. If one of these parents has had a child of
 // that name before, it's that child, so that leaving and coming back doesn't wipe out their turns.
@@ -62,35 +62,28 @@ pub fn make_member(edit db: State, id: Str, now: Moment) {
     fail calls.invalid("Every chair has a member. Remove one, or add a chair in Settings.")
   }
 
-  _ = db.children.update(id, child => { child.standing = :member })
-  release_places(edit db, id, now)
-  spec released = db
-  for topic_id in db.current_topic_ids(now) {
-    invariant db.has_guests_of(released)
-
-    db.edit_topic(topic_id, topic => topic.seat_member(id, now))
-  }
+  set_standing(edit db, id, :member, now)
 }
 
 // Takes a child off whichever list they're on.
-pub fn remove(edit db: State, id: Str, now: Moment) {
-  _ = db.children.update(id, child => { child.standing = :former })
-  release_places(edit db, id, now)
-  spec released = db
-  for topic_id in db.current_topic_ids(now) {
-    invariant db.has_guests_of(released)
+pub fn remove(edit db: State, id: Str, now: Moment) { set_standing(edit db, id, :former, now) }
 
-    db.edit_topic(topic_id, topic => topic.unseat_member(id, now))
-  }
-}
+// The child gives up their offers, and their places in the topics that haven't begun. Then they're
+// given a member's chair, or lose the one that they had.
+fn set_standing(edit db: State, child_id: Str, standing: Standing, now: Moment) {
+  require standing is not :waiting(_)
+    and db.children.get(child_id) is some(listed)
+    and listed.standing != standing
+  claim if succeeds and (old db).is_valid(now) { db.is_valid(now) }
 
-// Gives up a child's offers, and their places in the topics that haven't begun.
-fn release_places(edit db: State, child_id: Str, now: Moment) {
-  for topic_id in db.current_topic_ids(now) {
+  _ = db.children.update(child_id, child => { child.standing = standing })
+  spec children = db.children
+  spec chairs = db.circle.chairs
+  topic_ids = db.current_topic_ids(now)
+  for at, topic_id in topic_ids {
     invariant every id: Text {
       if (old db).topics.row(id) is some(was) {
         db.topics.row(id) is some(topic)
-          and identical(topic.meetings, was.meetings)
           and every guest in was.guests {
             topic.guests.has(guest) or (guest == child_id and not was.has_begun(now))
           }
@@ -100,6 +93,21 @@ fn release_places(edit db: State, child_id: Str, now: Moment) {
       }
     }
 
-    db.edit_topic(topic_id, topic => topic.release(child_id, now))
+    invariant db.has_yet_to_edit(topic_ids[at..], old db)
+    invariant if (old db).is_valid(now) { db.is_valid_except(topic_ids[at..], now) }
+
+    db.edit_topic(topic_id, topic => {
+      spec was = topic
+      topic.release(child_id, now)
+      if standing is :member {
+        topic.seat_member(child_id, now)
+      } else {
+        topic.unseat_member(child_id, now)
+      }
+
+      prove if is_valid_topic(was, (old db).children, chairs, now) {
+        is_valid_topic(topic, children, chairs, now)
+      }
+    })
   }
 }

@@ -3,13 +3,15 @@
 import server/jobs
 import server/saved_state { Tx }
 import ./model/line { Candidate }
-import ./state { State, database }
+import ./state { State, database, is_waiting }
 
 // A turn is a confirmed place, so the count can't drift from the places themselves.
 pub fn turns_of(db: State, child_id: Str) -> Int { db.topics.count_by(it => it.guest, child_id) }
 
 // The waiting children, with the next to be asked first.
 pub fn waiting_line(db: State) -> List<Candidate> {
+  claim every candidate in result { is_waiting(db.children, candidate.child_id) }
+
   line.in_order(db.children.all().to_list().filter_map(((child_id, child)) => {
     Candidate { child_id, turns: turns_of(db, child_id), ticket: (try child.wait()).ticket }
   }))
@@ -19,11 +21,13 @@ pub fn waiting_line(db: State) -> List<Candidate> {
 pub fn settle(edit db: State, now: Moment) {
   claim identical(db, State { ..old db, topics: db.topics })
   claim db.has_guests_of(old db)
+  claim if (old db).is_valid(now) { db.is_valid(now) }
 
   waiting = waiting_line(db)
   expires = db.circle.expiry_of_offer(now)
   for id in db.topics.all().keys() {
     invariant db.has_guests_of(old db)
+    invariant if (old db).is_valid(now) { db.is_valid(now) }
 
     saved = db.topics.get(id) else continue
     if saved.has_begun(now) and saved.offers.is_empty() { continue }
@@ -41,6 +45,7 @@ pub fn pass_on_other_offers(edit db: State, child_id: Str, now: Moment) {
   child = waiting.first_where(it => it.child_id == child_id) else return
   for id in db.current_topic_ids(now) {
     invariant db.has_guests_of(old db)
+    invariant if (old db).is_valid(now) { db.is_valid(now) }
 
     if db.topic(id).next_to_ask(waiting) is some(next) and next.is_ahead_of(child) {
       db.edit_topic(id, topic => topic.withdraw_offer(child_id))

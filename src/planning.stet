@@ -4,7 +4,7 @@ import time { Date }
 import server/backend { Staff, Tx }
 import ./model/meeting { Meeting, day_name }
 import ./model/topic { About, Title, Topic }
-import ./state { State }
+import ./state { State, is_member }
 
 const max_meetings = 16
 const max_days_ahead = 730
@@ -79,6 +79,13 @@ export mutation cancel_topic(
 
 // A meeting that every member is expected at.
 fn new_meeting(db: State, date: Date, now: Moment) -> Meeting {
+  claim if succeeds {
+    now < result.starts
+      and result.chairs == db.circle.chairs
+      and result.away.is_empty()
+      and every id: Text { result.coming.has(id) == is_member(db.children, id) }
+  }
+
   if time.days_between(time.date(now), date) > max_days_ahead {
     fail calls.invalid("Meetings can be planned up to two years ahead.")
   }

@@ -53,8 +53,10 @@ export mutation save(
   }
 
   db.circle = updated
-  for id in db.current_topic_ids(tx.now) {
-    invariant db.has_guests_of(old db)
+  topic_ids = db.current_topic_ids(tx.now)
+  for at, id in topic_ids {
+    invariant db.has_guests_of(old db) and db.has_yet_to_edit(topic_ids[at..], old db)
+    invariant if (old db).is_valid(tx.now) { db.is_valid_except(topic_ids[at..], tx.now) }
 
     db.edit_topic(id, topic => topic.follow_settings(updated, tx.now))
   }

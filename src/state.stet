@@ -1,5 +1,7 @@
 // What the server saves, and the rules that it follows. Rows are held in memory, and each change is
 // synced to a log on disk before the reply is sent.
+part valid_state
+
 import calls
 import time { Date }
 import server/members
@@ -196,6 +198,11 @@ pub State is saved_state.Stored {
       "a spare place is offered if anyone is left to ask",
       rules.no_place_goes_unoffered(after, tx.now),
     )
+
+    // Only the tests that break a rule on purpose skip this, since package.stet lets nothing else.
+    if not tx.skips_proof {
+      proved require if before.is_valid(tx.now) { after.is_valid(tx.now) }
+    }
   }
 }
 
@@ -212,6 +219,9 @@ pub fn State.is_parent(self, user_id: Str, child_id: Str) -> Bool {
 }
 
 pub fn State.member_ids(self) -> List<Text> {
+  claim every id: Text { result.has(id) == is_member(@children, id) }
+  claim result.all_distinct(id => id)
+
   @children.all().keys().filter(id => @children.get(id)?.standing is some(:member))
 }
 
@@ -232,6 +242,12 @@ pub fn State.edit_topic(edit self, id: Str, change: fn(edit Topic) fails calls.C
 
 // The topics that have a meeting still to come. A circle only has a dozen topics a year.
 pub fn State.current_topic_ids(self, now: Moment) -> List<Text> {
+  claim every id: Text {
+    result.has(id) == (@topics.row(id) is some(topic) and not topic.is_over(now))
+  }
+
+  claim result.all_distinct(id => id)
+
   @topics.all().keys().filter(id => @topics.get(id) is some(topic) and not topic.is_over(now))
 }
 

@@ -19,5 +19,12 @@ pub fn Meeting.has_begun(self, now: Moment) -> Bool { @starts <= now }
 
 pub fn Meeting.lists(self, child_id: Str) -> Bool { @coming.has(child_id) or @away.has(child_id) }
 
+// Whether nothing has changed since `was`, apart from this child's own chair.
+pub spec fn Meeting.differs_only_for(self, was: Meeting, child_id: Str) -> Bool {
+  (@date, @starts, @chairs) == (was.date, was.starts, was.chairs) and every id: Text {
+    id == child_id or (@coming.has(id) == was.coming.has(id) and @away.has(id) == was.away.has(id))
+  }
+}
+
 // A date as it's written in a message, such as "March 6".
 pub fn day_name(date: Date) -> Text { zone.format("%B %-d", date.start_of_day()) }

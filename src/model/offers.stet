@@ -19,6 +19,15 @@ pub fn Topic.has_asked(self, child_id: Str) -> Bool {
   @guests.has(child_id) or @passes.has(child_id) or @offers.any(it => it.child_id == child_id)
 }
 
+// Whether each child has at most one offer, place or refusal.
+pub spec fn Topic.asks_once(self) -> Bool {
+  @offers.all_distinct(offer => offer.child_id)
+    and (every offer in @offers {
+      not @guests.has(offer.child_id) and not @passes.has(offer.child_id)
+    })
+    and every guest in @guests { not @passes.has(guest) }
+}
+
 // An offer ends early if its topic begins first.
 pub fn Topic.deadline(self, offer: Offer) -> Moment {
   claim every now: Moment {
@@ -45,6 +54,7 @@ pub fn Topic.next_to_ask(self, line: [Candidate]) -> Candidate? {
 pub fn Topic.make_offers(edit self, line: [Candidate], now: Moment, expires: Moment) {
   claim identical(self, Topic { ..old self, offers: @offers })
   claim every offer in old @offers { @offers.has(offer) }
+  claim if (old self).asks_once() { @asks_once() }
 
   // Nothing is offered once the topic has begun. Until then, no spare place is left while anyone
   // is still to be asked.
@@ -78,6 +88,7 @@ pub fn Topic.accept(edit self, child_id: Str, now: Moment) {
   claim every id: Text { id == child_id or @guests.has(id) == (old @guests).has(id) }
   claim every guest in old @guests { @guests.has(guest) }
   claim identical(@meetings, old @meetings)
+  claim if (old self).asks_once() { @asks_once() }
 
   @close_offer(child_id, now)
   @guests.add(child_id)
@@ -90,6 +101,7 @@ spec fn Topic.is_open_to(self, child_id: Str, now: Moment) -> Bool {
 
 pub fn Topic.decline(edit self, child_id: Str, now: Moment) {
   claim identical(@guests, old @guests) and identical(@meetings, old @meetings)
+  claim if (old self).asks_once() { @asks_once() }
 
   @close_offer(child_id, now)
   @passes[child_id] = :declined
@@ -117,7 +129,18 @@ pub fn Topic.why_not_open(self, child_id: Str) -> calls.CallError {
 
 pub fn Topic.end_late_offers(edit self, now: Moment) {
   claim identical(@guests, old @guests) and identical(@meetings, old @meetings)
+  claim identical(self, Topic { ..old self, offers: @offers, passes: @passes })
   claim every offer in @offers { (old @offers).has(offer) and now < @deadline(offer) }
+  claim every offer in old @offers { @offers.has(offer) == (now < @deadline(offer)) }
+  claim every id: Text {
+    if any offer in old @offers { offer.child_id == id and @deadline(offer) <= now } {
+      @passes.get(id) == :no_answer
+    } else {
+      @passes.get(id) == (old @passes).get(id)
+    }
+  }
+
+  claim if (old self).asks_once() { @asks_once() }
 
   for offer in @offers.filter(it => @deadline(it) <= now) { @passes[offer.child_id] = :no_answer }
   @offers = @offers.filter(offer => now < @deadline(offer))
@@ -125,6 +148,11 @@ pub fn Topic.end_late_offers(edit self, now: Moment) {
 
 // The child can be offered this topic again.
 pub fn Topic.withdraw_offer(edit self, child_id: Str) {
+  claim identical(self, Topic { ..old self, offers: @offers })
+  claim every offer in @offers { (old @offers).has(offer) and offer.child_id != child_id }
+  claim every offer in old @offers { @offers.has(offer) or offer.child_id == child_id }
+  claim if (old self).asks_once() { @asks_once() }
+
   @offers.retain(offer => offer.child_id != child_id)
 }
 
@@ -145,6 +173,10 @@ pub fn Topic.give_back(edit self, child_id: Str, now: Moment) {
 // For a child who is no longer waiting. They still finish a topic that has begun.
 pub fn Topic.release(edit self, child_id: Str, now: Moment) {
   claim every guest in old @guests { @guests.has(guest) == (guest != child_id or @has_begun(now)) }
+  claim every guest in @guests { (old @guests).has(guest) }
+  claim identical(self, Topic { ..old self, guests: @guests, offers: @offers })
+  claim every offer in @offers { (old @offers).has(offer) and offer.child_id != child_id }
+  claim if (old self).asks_once() { @asks_once() }
 
   @withdraw_offer(child_id)
   if not @has_begun(now) { @guests.swap_remove(child_id) }

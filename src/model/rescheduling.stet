@@ -4,6 +4,19 @@ part of topic
 // A guest's place has to cover the new meeting too. An offer that can't is withdrawn.
 pub fn Topic.add_meeting(edit self, take meeting: Meeting, now: Moment) {
   claim identical(@guests, old @guests)
+  claim every kept in old @meetings {
+    any it in @meetings { identical(it, kept) }
+  }
+
+  claim every it in @meetings {
+    (any kept in old @meetings { identical(it, kept) })
+      or (it.starts == (old meeting).starts
+        and it.chairs == (old meeting).chairs
+        and identical(it.away, (old meeting).away)
+        and every id: Text {
+          it.coming.has(id) == ((old meeting).coming.has(id) and not @guests.has(id))
+        })
+  }
 
   if @is_over(now) {
     fail calls.invalid("{@title} is over. Plan a new topic instead.")

@@ -5,6 +5,19 @@ part of topic
 // marked as away. One who is finishing this topic as its guest already has a chair in it.
 pub fn Topic.seat_member(edit self, child_id: Str, now: Moment) {
   claim identical(@guests, old @guests)
+  claim @meetings.size == (old @meetings).size
+  claim every at, was in old @meetings {
+    meeting = @meetings[at]
+    meeting.differs_only_for(was, child_id)
+      and if was.has_begun(now) or @guests.has(child_id) {
+        identical(meeting, was)
+      } else if not was.lists(child_id) {
+        meeting.coming.has(child_id) != meeting.away.has(child_id)
+      }
+  }
+
+  claim every offer in @offers { (old @offers).has(offer) }
+  claim if (old self).asks_once() { @asks_once() }
 
   if @guests.has(child_id) { return }
   meetings = @meetings.map(meeting => {
@@ -24,6 +37,15 @@ pub fn Topic.seat_member(edit self, child_id: Str, now: Moment) {
 
 pub fn Topic.unseat_member(edit self, child_id: Str, now: Moment) {
   claim identical(@guests, old @guests)
+  claim @meetings.size == (old @meetings).size
+  claim every at, was in old @meetings {
+    meeting = @meetings[at]
+    meeting.differs_only_for(was, child_id)
+      and if was.has_begun(now) { identical(meeting, was) } else { not meeting.lists(child_id) }
+  }
+
+  claim every offer in @offers { (old @offers).has(offer) }
+  claim if (old self).asks_once() { @asks_once() }
 
   meetings = @meetings.map(meeting => {
     var unseated = copy meeting

@@ -39,7 +39,13 @@ pub data Topic {
     and meetings.all(meeting => meeting.coming.size + guests.size + offers.size <= meeting.chairs)
 
 pub fn Topic.has_begun(self, now: Moment) -> Bool { @meetings.any(it => it.has_begun(now)) }
-pub fn Topic.is_over(self, now: Moment) -> Bool { @meetings.all(it => it.has_begun(now)) }
+
+pub fn Topic.is_over(self, now: Moment) -> Bool {
+  claim result == every meeting in @meetings { meeting.starts <= now }
+  claim if result { @has_begun(now) }
+
+  @meetings.all(it => it.has_begun(now))
+}
 
 // The position of the meeting on that date, as long as it can still be changed.
 fn Topic.open_meeting(self, date: Date, now: Moment) -> Size {
@@ -60,6 +66,15 @@ pub fn no_meeting_on(date: Date) -> calls.CallError {
 // allow(slow-guard): see Topic.
 fn Topic.replace_meetings(edit self, take meetings: List<Meeting>, now: Moment) {
   require meetings.size > 0 and meetings.all(meeting => meeting.free_chairs() >= @guests.size)
+  claim identical(self, Topic {
+    ..old self,
+    meetings: old meetings,
+    offers: @offers,
+    passes: @passes,
+  })
+
+  claim every offer in @offers { (old @offers).has(offer) }
+  claim if (old self).asks_once() { @asks_once() }
 
   // The job that ends offers can run late, and one that has run out mustn't displace an open one.
   @end_late_offers(now)

@@ -1,0 +1,71 @@
+// What's true of the saved data between changes. `State.rules` proves that every change keeps it
+// true, so the other proofs can rest on it.
+part of state
+
+pub type Children = store.Table<Text, Child, store.InMemory, ChildIndexes>
+
+pub spec fn is_member(children: Children, id: Str) -> Bool {
+  children.row(id) is some(child) and child.standing is :member
+}
+
+pub spec fn is_waiting(children: Children, id: Str) -> Bool {
+  children.row(id) is some(child) and child.standing is :waiting(_)
+}
+
+pub spec fn State.is_valid(self, now: Moment) -> Bool {
+  has_distinct_tickets(@children, @next_ticket) and every id: Text {
+    if @topics.row(id) is some(topic) { is_valid_topic(topic, @children, @circle.chairs, now) }
+  }
+}
+
+pub spec fn has_distinct_tickets(children: Children, next_ticket: Int) -> Bool {
+  every id: Text {
+    if children.row(id)?.standing is some(:waiting(wait)) {
+      wait.ticket < next_ticket and every other_id: Text {
+        if children.row(other_id)?.standing is some(:waiting(other)) {
+          other_id == id or other.ticket != wait.ticket
+        }
+      }
+    }
+  }
+}
+
+// Each meeting to come has the room's chairs, and lists just the members, as coming or as away.
+// Until the topic begins, its guests and its offers are all for children who are waiting.
+pub spec fn is_valid_topic(topic: Topic, children: Children, chairs: Int, now: Moment) -> Bool {
+  topic.asks_once()
+    and (every meeting in topic.meetings {
+      if now < meeting.starts {
+        meeting.chairs == chairs and every id: Text {
+          meeting.lists(id) == (is_member(children, id) and not topic.guests.has(id))
+            and not (meeting.coming.has(id) and meeting.away.has(id))
+        }
+      }
+    })
+    and if not topic.has_begun(now) {
+      (every id in topic.guests { is_waiting(children, id) })
+        and every offer in topic.offers { is_waiting(children, offer.child_id) }
+    }
+}
+
+// A loop that edits each topic once says these two, of the topics that are `left`.
+pub spec fn State.has_yet_to_edit(self, left: [Text], start: State) -> Bool {
+  every id in left { identical(@topics.row(id), start.topics.row(id)) }
+}
+
+pub spec fn State.is_valid_except(self, left: [Text], now: Moment) -> Bool {
+  every id: Text {
+    if @topics.row(id) is some(topic) and not left.has(id) {
+      is_valid_topic(topic, @children, @circle.chairs, now)
+    }
+  }
+}
+
+pub proof fn new_state_is_valid(now: Moment) { claim State {}.is_valid(now) }
+
+// So a change can assume it, as long as the clock hasn't been set back since the one before.
+pub proof fn stays_valid_as_time_passes(db: State, earlier: Moment, later: Moment) {
+  require db.is_valid(earlier) and earlier <= later
+
+  claim db.is_valid(later)
+}
