@@ -2,6 +2,7 @@
 import time { Date }
 import server/backend { Tx, User }
 import ./access
+import ./chair_proofs { members_coming }
 import ./model/meeting { Meeting }
 import ./model/topic { Topic, no_meeting_on }
 import ./state { State }
@@ -38,11 +39,42 @@ export mutation report(user: User, edit db: State, edit tx: Tx, child_id: Text, 
 }
 
 export mutation take_back(user: User, edit db: State, edit tx: Tx, child_id: Text, date: Date) {
+  // It's refused exactly when the meeting has begun, or when the confirmed guests and the other
+  // members need all of the room's chairs.
+  claim if (old db).is_valid(tx.now)
+      and (old db).is_parent(user.id, child_id)
+      and topic_on(old db, date) returns id
+      and (old db).topics.row(id) is some(topic)
+      and topic.meetings.first_where(it => it.date == date) is some(meeting)
+      and meeting.away.has(child_id) {
+    succeeds
+      == (tx.now < meeting.starts
+        and members_coming(old db, topic, meeting) + topic.guests.size < (old db).circle.chairs)
+  }
+
+  claim db.has_guests_of(old db)
+
   _ = access.child(db, user, child_id)
+  proof if db.is_valid(tx.now)
+      and topic_on(db, date) returns id
+      and db.topics.row(id) is some(topic) {
+    chair_proofs.meetings_count_the_members(db, topic, tx.now)
+  }
+
   db.edit_topic(topic_on(db, date), topic => topic.take_back_absence(date, child_id, tx.now))
 }
 
 fn topic_on(db: State, date: Date) -> Text {
+  claim if succeeds {
+    db.topics.row(result) is some(topic) and any it in topic.meetings { it.date == date }
+  } else {
+    every id: Text {
+      if db.topics.row(id) is some(topic) {
+        every it in topic.meetings { it.date != date }
+      }
+    }
+  }
+
   (id, _) = db.topics.find(it => it.date, date) else fail no_meeting_on(date)
   id
 }

@@ -44,6 +44,14 @@ pub data TopicIndexes { date: store.Index<Date>, guest: store.Index<Text>, deadl
 
 pub TopicIndexes is store.Indexes<Text, Topic> {
   fn add_keys(edit self, _id: Text, topic: Topic) {
+    claim every date: Date {
+      @date.has(date) == ((old @date).has(date) or any it in topic.meetings { it.date == date })
+    }
+
+    claim every id: Text {
+      @guest.has(id) == ((old @guest).has(id) or topic.guests.has(id))
+    }
+
     for meeting in topic.meetings { @date.add_unique(meeting.date) }
     for child_id in topic.guests { @guest.add(child_id) }
     @deadline.add(topic.offers.map(offer => topic.deadline(offer)).min())

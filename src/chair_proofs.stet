@@ -1,0 +1,63 @@
+// The brief's promise about the room, in terms of the circle's own chairs and members, and not a
+// meeting's copy of them. Nothing runs this, but `stet prove` proves it.
+import ./model/meeting { Meeting }
+import ./model/topic { Topic }
+import ./state { State, is_member, is_valid_topic }
+
+// Whether this child may turn up and ask for a chair.
+spec fn may_come(db: State, topic: Topic, meeting: Meeting, id: Str) -> Bool {
+  (is_member(db.children, id) and not meeting.away.has(id))
+    or topic.guests.has(id)
+    or any offer in topic.offers { offer.child_id == id }
+}
+
+// Whoever turns up to a meeting has a chair, even if every open offer is accepted.
+pub proof fn everyone_has_a_chair(
+  db: State,
+  topic_id: Text,
+  meeting: Meeting,
+  now: Moment,
+  crowd: [Text],
+) {
+  require db.is_valid(now) and now < meeting.starts and crowd.all_distinct(id => id)
+  require db.topics.row(topic_id) is some(topic)
+    and (any it in topic.meetings { identical(it, meeting) })
+    and every id in crowd { may_come(db, topic, meeting, id) }
+
+  claim crowd.size <= db.circle.chairs
+
+  topic = db.topics.row(topic_id) else never
+  pigeonhole(
+    crowd,
+    id => id,
+    meeting.coming.keys() + topic.guests.keys() + topic.offers.map(it => it.child_id),
+  )
+}
+
+// How many of the circle's members need a member's chair at this meeting.
+pub spec fn members_coming(db: State, topic: Topic, meeting: Meeting) -> Int {
+  db.member_ids().count(id => not meeting.away.has(id) and not topic.guests.has(id))
+}
+
+pub proof fn meetings_count_the_members(db: State, topic: Topic, now: Moment) {
+  require is_valid_topic(topic, db.children, db.circle.chairs, now)
+
+  claim every meeting in topic.meetings {
+    if now < meeting.starts { meeting.coming.size == members_coming(db, topic, meeting) }
+  } by {
+    ids = db.member_ids()
+    coming = ids.filter(id => not meeting.away.has(id) and not topic.guests.has(id))
+    prove coming.all_distinct(id => id)
+    prove every id: Text { coming.has(id) == meeting.coming.has(id) }
+    lists_a_set(coming, meeting.coming)
+  }
+}
+
+pub proof fn lists_a_set(ids: [Text], set: Set<Text>) {
+  require ids.all_distinct(id => id) and every id: Text { ids.has(id) == set.has(id) }
+
+  claim ids.size == set.size
+
+  pigeonhole(ids, id => id, set.keys())
+  pigeonhole(set.keys(), id => id, ids)
+}
