@@ -31,7 +31,7 @@ pub fn booking_at(topic: Topic, meeting: Meeting, child_id: Str, now: Moment) ->
 export mutation report(user: User, edit db: State, edit tx: Tx, child_id: Text, dates: List<Date>) {
   _ = access.child(db, user, child_id)
   for date in Set.of(dates) {
-    invariant db.has_guests_of(old db)
+    invariant db.has_guests_of(old db) and db.has_no_new_offers(old db)
     invariant if (old db).is_valid(tx.now) { db.is_valid(tx.now) }
 
     db.edit_topic(topic_on(db, date), topic => topic.report_absence(date, child_id, tx.now))

@@ -49,15 +49,16 @@ pub proof fn meetings_count_the_members(db: State, topic: Topic, now: Moment) {
     coming = ids.filter(id => not meeting.away.has(id) and not topic.guests.has(id))
     prove coming.all_distinct(id => id)
     prove every id: Text { coming.has(id) == meeting.coming.has(id) }
-    lists_a_set(coming, meeting.coming)
+    same_size(coming, meeting.coming.keys())
   }
 }
 
-pub proof fn lists_a_set(ids: [Text], set: Set<Text>) {
-  require ids.all_distinct(id => id) and every id: Text { ids.has(id) == set.has(id) }
+pub proof fn same_size<T: Exact>(ids: [T], others: [T]) {
+  require ids.all_distinct(id => id) and others.all_distinct(id => id)
+  require (every id in ids { others.has(id) }) and every id in others { ids.has(id) }
 
-  claim ids.size == set.size
+  claim ids.size == others.size
 
-  pigeonhole(ids, id => id, set.keys())
-  pigeonhole(set.keys(), id => id, ids)
+  pigeonhole(ids, id => id, others)
+  pigeonhole(others, id => id, ids)
 }

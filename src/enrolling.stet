@@ -74,6 +74,11 @@ fn set_standing(edit db: State, child_id: Str, standing: Standing, now: Moment) 
   require standing is not :waiting(_)
     and db.children.get(child_id) is some(listed)
     and listed.standing != standing
+  claim identical(db, State { ..old db, children: db.children, topics: db.topics })
+  claim db.children.differs_only_at((old db).children, child_id)
+  claim (old db).children.row(child_id) is some(was)
+    and db.children.row(child_id) == Child { ..was, standing }
+  claim db.has_released(child_id, old db, now) and db.has_no_new_offers(old db)
   claim if succeeds and (old db).is_valid(now) { db.is_valid(now) }
 
   _ = db.children.update(child_id, child => { child.standing = standing })
@@ -81,18 +86,7 @@ fn set_standing(edit db: State, child_id: Str, standing: Standing, now: Moment) 
   spec chairs = db.circle.chairs
   topic_ids = db.current_topic_ids(now)
   for at, topic_id in topic_ids {
-    invariant every id: Text {
-      if (old db).topics.row(id) is some(was) {
-        db.topics.row(id) is some(topic)
-          and every guest in was.guests {
-            topic.guests.has(guest) or (guest == child_id and not was.has_begun(now))
-          }
-          and every guest in topic.guests { was.guests.has(guest) }
-      } else {
-        db.topics.row(id) is none
-      }
-    }
-
+    invariant db.has_released(child_id, old db, now) and db.has_no_new_offers(old db)
     invariant db.has_yet_to_edit(topic_ids[at..], old db)
     invariant if (old db).is_valid(now) { db.is_valid_except(topic_ids[at..], now) }
 

@@ -2,15 +2,40 @@
 // change.
 import server/jobs
 import server/saved_state { Tx }
+import ./chair_proofs
+import ./fairness
 import ./model/line { Candidate }
 import ./state { State, database, is_waiting }
 
 // A turn is a confirmed place, so the count can't drift from the places themselves.
-pub fn turns_of(db: State, child_id: Str) -> Int { db.topics.count_by(it => it.guest, child_id) }
+pub fn turns_of(db: State, child_id: Str) -> Int {
+  claim result == fairness.turns(db, child_id)
+
+  count = db.topics.count_by(it => it.guest, child_id)
+  proof chair_proofs.same_size(
+    db.topics.rows_with(it => it.guest, child_id).keys(),
+    fairness.topics_with_guest(db, child_id),
+  )
+  count
+}
 
 // The waiting children, with the next to be asked first.
 pub fn waiting_line(db: State) -> List<Candidate> {
-  claim every candidate in result { is_waiting(db.children, candidate.child_id) }
+  // It has every waiting child once, with their true turns and ticket, and nobody else.
+  claim every id: Text {
+    is_waiting(db.children, id) == any it in result { it.child_id == id }
+  }
+
+  claim result.all_distinct(it => it.child_id)
+  claim every it in result {
+    it.turns == fairness.turns(db, it.child_id) and it.ticket == fairness.ticket(db, it.child_id)
+  }
+
+  claim every i in 0..result.size {
+    every later in result[i..] {
+      not fairness.is_ahead(db, later.child_id, result[i].child_id)
+    }
+  }
 
   line.in_order(db.children.all().to_list().filter_map(((child_id, child)) => {
     Candidate { child_id, turns: turns_of(db, child_id), ticket: (try child.wait()).ticket }
@@ -22,20 +47,31 @@ pub fn settle(edit db: State, now: Moment) {
   claim identical(db, State { ..old db, topics: db.topics })
   claim db.has_guests_of(old db)
   claim if (old db).is_valid(now) { db.is_valid(now) }
+  claim fairness.has_offered_fairly(db, old db, now)
 
   waiting = waiting_line(db)
   expires = db.circle.expiry_of_offer(now)
-  for id in db.topics.all().keys() {
-    invariant db.has_guests_of(old db)
+  topic_ids = db.topics.all().keys()
+  for at, id in topic_ids {
+    invariant db.has_guests_of(old db) and db.has_yet_to_edit(topic_ids[at..], old db)
     invariant if (old db).is_valid(now) { db.is_valid(now) }
+    invariant every done in topic_ids[..at] {
+      db.topics.row(done) is some(topic)
+        and fairness.is_fair(old db, topic, (old db).topics.row(done), now)
+        and fairness.is_settled(old db, topic, now)
+    }
 
     saved = db.topics.get(id) else continue
     if saved.has_begun(now) and saved.offers.is_empty() { continue }
     var topic = copy saved
     topic.end_late_offers(now)
     topic.make_offers(waiting, now, expires)
+    prove fairness.is_fair(old db, topic, saved, now)
+    prove fairness.is_settled(old db, topic, now)
     if topic != saved { db.topics.put(id, topic) }
   }
+
+  proof fairness.turns_follow_guests(db, old db)
 }
 
 // A child who has just taken a turn may no longer be at the front for the other topics that they've
@@ -44,7 +80,7 @@ pub fn pass_on_other_offers(edit db: State, child_id: Str, now: Moment) {
   waiting = waiting_line(db)
   child = waiting.first_where(it => it.child_id == child_id) else return
   for id in db.current_topic_ids(now) {
-    invariant db.has_guests_of(old db)
+    invariant db.has_guests_of(old db) and db.has_no_new_offers(old db)
     invariant if (old db).is_valid(now) { db.is_valid(now) }
 
     if db.topic(id).next_to_ask(waiting) is some(next) and next.is_ahead_of(child) {
@@ -58,4 +94,7 @@ pub fn watch_deadlines() {
   jobs.when_due(database, db => db.topics.times(it => it.deadline), on_deadline)
 }
 
-fn on_deadline(edit db: State, edit tx: Tx, _topic_id: Str) { settle(edit db, tx.now) }
+// `settle` then offers the place to the next child, as it does after any change.
+fn on_deadline(edit db: State, edit tx: Tx, topic_id: Str) {
+  _ = db.topics.update(topic_id, topic => topic.end_late_offers(tx.now))
+}

@@ -8,6 +8,7 @@ import server/members
 import server/private_rows { Private }
 import server/saved_state
 import server/store
+import ./fairness
 import ./model/child { Child, Details, address_key }
 import ./model/circle { Circle }
 import ./model/topic { Topic }
@@ -210,6 +211,7 @@ pub State is saved_state.Stored {
     // Only the tests that break a rule on purpose skip this, since package.stet lets nothing else.
     if not tx.skips_proof {
       proved require if before.is_valid(tx.now) { after.is_valid(tx.now) }
+      proved require fairness.has_offered_fairly(after, before, tx.now)
     }
   }
 }
@@ -266,6 +268,31 @@ pub spec fn State.has_guests_of(self, earlier: State) -> Bool {
       @topics.row(id) is some(topic) and identical(topic.guests, was.guests)
     } else {
       @topics.row(id) is none
+    }
+  }
+}
+
+// The same, except that this child may have lost their places in the topics that haven't begun.
+pub spec fn State.has_released(self, child_id: Str, earlier: State, now: Moment) -> Bool {
+  every id: Text {
+    if earlier.topics.row(id) is some(was) {
+      @topics.row(id) is some(topic)
+        and (every guest in was.guests {
+          topic.guests.has(guest) or (guest == child_id and not was.has_begun(now))
+        })
+        and every guest in topic.guests { was.guests.has(guest) }
+    } else {
+      @topics.row(id) is none
+    }
+  }
+}
+
+pub spec fn State.has_no_new_offers(self, earlier: State) -> Bool {
+  every id: Text {
+    if @topics.row(id) is some(topic) {
+      every offer in topic.offers {
+        earlier.topics.row(id) is some(was) and was.offers.has(offer)
+      }
     }
   }
 }

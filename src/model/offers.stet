@@ -11,6 +11,13 @@ pub fn Topic.spare_places(self) -> Size {
   fewest_free - @guests.size - @offers.size
 }
 
+// Whether some meeting has no spare chair.
+pub spec fn Topic.is_full(self) -> Bool {
+  any meeting in @meetings {
+    meeting.coming.size + @guests.size + @offers.size == meeting.chairs
+  }
+}
+
 pub fn Topic.offer_to(self, child_id: Str) -> read Offer? {
   @offers.first_where(offer => offer.child_id == child_id)
 }
@@ -53,7 +60,9 @@ pub fn Topic.next_to_ask(self, line: [Candidate]) -> Candidate? {
 // allow(slow-guard): see Topic.
 pub fn Topic.make_offers(edit self, line: [Candidate], now: Moment, expires: Moment) {
   claim identical(self, Topic { ..old self, offers: @offers })
+  claim @offers.starts_with(old @offers)
   claim every offer in old @offers { @offers.has(offer) }
+  claim every offer in @offers { (old @offers).has(offer) or offer.expires == expires }
   claim if (old self).asks_once() { @asks_once() }
 
   // Nothing is offered once the topic has begun. Until then, no spare place is left while anyone
@@ -131,6 +140,7 @@ pub fn Topic.end_late_offers(edit self, now: Moment) {
   claim identical(@guests, old @guests) and identical(@meetings, old @meetings)
   claim identical(self, Topic { ..old self, offers: @offers, passes: @passes })
   claim every offer in @offers { (old @offers).has(offer) and now < @deadline(offer) }
+  claim if @has_begun(now) { @offers.is_empty() }
   claim every offer in old @offers { @offers.has(offer) == (now < @deadline(offer)) }
   claim every id: Text {
     if any offer in old @offers { offer.child_id == id and @deadline(offer) <= now } {

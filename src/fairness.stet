@@ -1,0 +1,76 @@
+// The brief's order of offers, in terms of the saved rows, and with no index or sorted list. Only
+// the proofs use this, so keep it apart from offering.stet, which it checks.
+import ./chair_proofs
+import ./model/topic { Topic }
+import ./state { State, is_waiting }
+
+// A turn is a confirmed guest place, past or future. The store counts no further than this.
+pub spec fn turns(db: State, child_id: Str) -> Int {
+  opaque
+
+  min(topics_with_guest(db, child_id).size, 1 << 50)
+}
+
+pub spec fn topics_with_guest(db: State, child_id: Str) -> [Text] {
+  opaque
+
+  claim result.all_distinct(id => id)
+  claim every id: Text {
+    result.has(id) == (db.topics.row(id) is some(topic) and topic.guests.has(child_id))
+  }
+
+  db.topics.entries().filter(row => row.1.guests.has(child_id)).map(row => row.0)
+}
+
+pub spec fn ticket(db: State, child_id: Str) -> Int? {
+  if db.children.row(child_id)?.standing is some(:waiting(wait)) { wait.ticket } else { none }
+}
+
+// The fewest turns come first, and a tie goes to the longest wait.
+pub spec fn is_ahead(db: State, child_id: Str, other_id: Str) -> Bool {
+  (some(own), some(others)) = (ticket(db, child_id), ticket(db, other_id)) else return false
+  turns(db, child_id) < turns(db, other_id)
+    or (turns(db, child_id) == turns(db, other_id) and own < others)
+}
+
+pub spec fn is_left_to_ask(db: State, topic: Topic, id: Str) -> Bool {
+  is_waiting(db.children, id)
+    and not topic.guests.has(id)
+    and not topic.passes.has(id)
+    and every offer in topic.offers { offer.child_id != id }
+}
+
+// Each offer that `was` didn't have is for a waiting child, in a topic that hasn't begun, and
+// nobody who is left to ask is ahead of them.
+pub spec fn is_fair(db: State, topic: Topic, was: Topic?, now: Moment) -> Bool {
+  every offer in topic.offers {
+    (was is some(earlier) and earlier.offers.has(offer) and now < offer.expires)
+      or (is_waiting(db.children, offer.child_id)
+        and (every meeting in topic.meetings { now < meeting.starts })
+        and every id: Text {
+          not (is_left_to_ask(db, topic, id) and is_ahead(db, id, offer.child_id))
+        })
+  }
+}
+
+// No place is spare while anyone is left to ask, and no offer outlasts the start of its topic.
+pub spec fn is_settled(db: State, topic: Topic, now: Moment) -> Bool {
+  if topic.has_begun(now) { return topic.offers.is_empty() }
+  topic.is_full() or every id: Text { not is_left_to_ask(db, topic, id) }
+}
+
+pub spec fn has_offered_fairly(db: State, earlier: State, now: Moment) -> Bool {
+  every id: Text {
+    if db.topics.row(id) is some(topic) {
+      is_fair(db, topic, earlier.topics.row(id), now) and is_settled(db, topic, now)
+    }
+  }
+}
+
+pub proof fn turns_follow_guests(db: State, earlier: State) {
+  require db.has_guests_of(earlier)
+
+  claim every id: Text { turns(db, id) == turns(earlier, id) } by {
+    chair_proofs.same_size(topics_with_guest(db, id), topics_with_guest(earlier, id))
+  }
+}
