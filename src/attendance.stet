@@ -32,6 +32,7 @@ export mutation report(user: User, edit db: State, edit tx: Tx, child_id: Text, 
   _ = access.child(db, user, child_id)
   for date in Set.of(dates) {
     invariant db.has_guests_of(old db) and db.has_no_new_offers(old db)
+    invariant db.has_kept_record(old db, tx.now)
     invariant if (old db).is_valid(tx.now) { db.is_valid(tx.now) }
 
     db.edit_topic(topic_on(db, date), topic => topic.report_absence(date, child_id, tx.now))
@@ -52,7 +53,11 @@ export mutation take_back(user: User, edit db: State, edit tx: Tx, child_id: Tex
         and members_coming(old db, topic, meeting) + topic.guests.size < (old db).circle.chairs)
   }
 
+  claim identical(db, State { ..old db, topics: db.topics })
   claim db.has_guests_of(old db)
+    and db.has_no_new_offers(old db)
+    and db.has_kept_record(old db, tx.now)
+  claim if (old db).is_valid(tx.now) { db.is_valid(tx.now) }
 
   _ = access.child(db, user, child_id)
   proof if db.is_valid(tx.now)

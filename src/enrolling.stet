@@ -79,6 +79,7 @@ fn set_standing(edit db: State, child_id: Str, standing: Standing, now: Moment) 
   claim (old db).children.row(child_id) is some(was)
     and db.children.row(child_id) == Child { ..was, standing }
   claim db.has_released(child_id, old db, now) and db.has_no_new_offers(old db)
+  claim db.has_kept_record(old db, now)
   claim if succeeds and (old db).is_valid(now) { db.is_valid(now) }
 
   _ = db.children.update(child_id, child => { child.standing = standing })
@@ -87,7 +88,7 @@ fn set_standing(edit db: State, child_id: Str, standing: Standing, now: Moment) 
   topic_ids = db.current_topic_ids(now)
   for at, topic_id in topic_ids {
     invariant db.has_released(child_id, old db, now) and db.has_no_new_offers(old db)
-    invariant db.has_yet_to_edit(topic_ids[at..], old db)
+    invariant db.has_yet_to_edit(topic_ids[at..], old db) and db.has_kept_record(old db, now)
     invariant if (old db).is_valid(now) { db.is_valid_except(topic_ids[at..], now) }
 
     db.edit_topic(topic_id, topic => {

@@ -5,6 +5,7 @@ import server/saved_state { Tx }
 import ./chair_proofs
 import ./fairness
 import ./model/line { Candidate }
+import ./model/topic { Topic }
 import ./state { State, database, is_waiting }
 
 // A turn is a confirmed place, so the count can't drift from the places themselves.
@@ -45,7 +46,7 @@ pub fn waiting_line(db: State) -> List<Candidate> {
 // Ends the offers whose time is up, and offers every place that's then spare.
 pub fn settle(edit db: State, now: Moment) {
   claim identical(db, State { ..old db, topics: db.topics })
-  claim db.has_guests_of(old db)
+  claim db.has_guests_of(old db) and db.has_kept_record(old db, now)
   claim if (old db).is_valid(now) { db.is_valid(now) }
   claim fairness.has_offered_fairly(db, old db, now)
 
@@ -54,6 +55,7 @@ pub fn settle(edit db: State, now: Moment) {
   topic_ids = db.topics.all().keys()
   for at, id in topic_ids {
     invariant db.has_guests_of(old db) and db.has_yet_to_edit(topic_ids[at..], old db)
+    invariant db.has_kept_record(old db, now)
     invariant if (old db).is_valid(now) { db.is_valid(now) }
     invariant every done in topic_ids[..at] {
       db.topics.row(done) is some(topic)
@@ -80,7 +82,16 @@ pub fn pass_on_other_offers(edit db: State, child_id: Str, now: Moment) {
   waiting = waiting_line(db)
   child = waiting.first_where(it => it.child_id == child_id) else return
   for id in db.current_topic_ids(now) {
-    invariant db.has_guests_of(old db) and db.has_no_new_offers(old db)
+    invariant every other_id: Text {
+      if (old db).topics.row(other_id) is some(was) {
+        db.topics.row(other_id) is some(topic)
+          and identical(topic, Topic { ..was, offers: topic.offers })
+      } else {
+        db.topics.row(other_id) is none
+      }
+    }
+
+    invariant db.has_no_new_offers(old db)
     invariant if (old db).is_valid(now) { db.is_valid(now) }
 
     if db.topic(id).next_to_ask(waiting) is some(next) and next.is_ahead_of(child) {

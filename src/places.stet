@@ -65,6 +65,7 @@ export mutation accept(user: User, edit db: State, edit tx: Tx, seen: Seen<Invit
 
   db.topics.put(topic_id, topic)
   offering.pass_on_other_offers(edit db, child_id, tx.now)
+  prove db.has_no_new_offers(old db) and db.has_kept_record(old db, tx.now)
 }
 
 export mutation decline(user: User, edit db: State, edit tx: Tx, topic_id: Text, child_id: Text) {

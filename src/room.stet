@@ -56,7 +56,7 @@ export mutation save(
   topic_ids = db.current_topic_ids(tx.now)
   for at, id in topic_ids {
     invariant db.has_guests_of(old db) and db.has_yet_to_edit(topic_ids[at..], old db)
-    invariant db.has_no_new_offers(old db)
+    invariant db.has_no_new_offers(old db) and db.has_kept_record(old db, tx.now)
     invariant if (old db).is_valid(tx.now) { db.is_valid_except(topic_ids[at..], tx.now) }
 
     db.edit_topic(id, topic => topic.follow_settings(updated, tx.now))

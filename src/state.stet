@@ -15,6 +15,7 @@ import ./model/topic { Topic }
 import ./notices
 import ./offering
 import ./roles { Role }
+import ./rule_proofs
 import ./rules
 
 pub type UserName = Text
@@ -90,7 +91,9 @@ pub State is saved_state.Stored {
 
   // This runs at the end of every change, so no mutation can free a chair and forget to offer it.
   fn add_to_change(before: State, edit after: State, edit tx: saved_state.Tx) {
+    spec edited = after
     offering.settle(edit after, tx.now)
+    proof rule_proofs.settling_keeps_rules(before, edited, after, tx.user_id, tx.now)
     notices.queue_for_change(before, after, edit tx)
   }
 
@@ -131,14 +134,16 @@ pub State is saved_state.Stored {
     )
     proved require kept_order
 
-    tx.guard_rule(
+    kept_wait = tx.keeps_rule(
       "answering an offer never changes who is waiting",
       rules.answers_leave_wait_alone(before, after),
     )
+    proved require kept_wait
 
+    leavers_hold_nothing = rules.leavers_hold_nothing(before, after, tx.now)
     tx.guard_rule(
       "a child who stops waiting gives up their offers, and the places that haven't begun",
-      rules.leavers_hold_nothing(before, after, tx.now),
+      leavers_hold_nothing,
     )
 
     tx.guard_rule(
@@ -146,10 +151,11 @@ pub State is saved_state.Stored {
       is_leader or rules.only_own_absences(before, after, tx.user_id),
     )
 
-    tx.guard_rule(
+    kept_past = tx.keeps_rule(
       "a meeting that has begun never changes",
       rules.past_is_fixed(before, after, tx.now),
     )
+    proved require kept_past
 
     tx.guard_rule(
       "each meeting to come has the room's chairs, and counts every member",
@@ -167,20 +173,20 @@ pub State is saved_state.Stored {
     )
     proved require kept_acceptance
 
-    tx.guard_rule(
+    kept_passes = tx.keeps_rule(
       "only a child's parent turns a place down",
       rules.only_parents_pass(before, after, tx.user_id, tx.now),
     )
+    proved require kept_passes
 
-    tx.guard_rule(
+    kept_refusals = tx.keeps_rule(
       "only a child's parent asks again for a place that they passed on",
       rules.only_parents_ask_again(before, after, tx.user_id),
     )
+    proved require kept_refusals
 
-    tx.guard_rule(
-      "a child has at most one offer, place or refusal in a topic",
-      rules.nobody_is_asked_twice(before, after),
-    )
+    asked_once = rules.nobody_is_asked_twice(before, after)
+    tx.guard_rule("a child has at most one offer, place or refusal in a topic", asked_once)
 
     kept_places = tx.keeps_rule(
       "a guest only loses a place before it begins, and never to another family",
@@ -188,9 +194,10 @@ pub State is saved_state.Stored {
     )
     proved require kept_places
 
+    places_end_for_a_reason = rules.places_end_for_a_reason(before, after)
     tx.guard_rule(
       "a place only ends if it's given back, the child stops waiting or the topic is canceled",
-      rules.places_end_for_a_reason(before, after),
+      places_end_for_a_reason,
     )
 
     tx.guard_rule(
@@ -211,7 +218,10 @@ pub State is saved_state.Stored {
     // Only the tests that break a rule on purpose skip this, since package.stet lets nothing else.
     if not tx.skips_proof {
       proved require if before.is_valid(tx.now) { after.is_valid(tx.now) }
+      proved require if before.is_valid(tx.now) { places_end_for_a_reason }
       proved require fairness.has_offered_fairly(after, before, tx.now)
+      proved require if before.is_valid(tx.now) { leavers_hold_nothing }
+      proved require if before.is_valid(tx.now) { asked_once }
     }
   }
 }
@@ -293,6 +303,14 @@ pub spec fn State.has_no_new_offers(self, earlier: State) -> Bool {
       every offer in topic.offers {
         earlier.topics.row(id) is some(was) and was.offers.has(offer)
       }
+    }
+  }
+}
+
+pub spec fn State.has_kept_record(self, earlier: State, now: Moment) -> Bool {
+  every id: Text {
+    if earlier.topics.row(id) is some(was) {
+      @topics.row(id) is some(topic) and topic.has_kept_record(was, now)
     }
   }
 }

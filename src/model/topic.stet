@@ -47,6 +47,21 @@ pub fn Topic.is_over(self, now: Moment) -> Bool {
   @meetings.all(it => it.has_begun(now))
 }
 
+// What holds of any edit that isn't a parent's answer: no meeting that has begun is changed, and
+// nor is any refusal, apart from noting an offer that has run out.
+pub spec fn Topic.has_kept_record(self, was: Topic, now: Moment) -> Bool {
+  (every meeting in was.meetings {
+    now < meeting.starts or any it in @meetings { identical(it, meeting) }
+  })
+    and (@has_begun(now) or not was.has_begun(now))
+    and every id: Text {
+      @passes.get(id) == was.passes.get(id)
+        or (@passes.get(id) == :no_answer and any offer in was.offers {
+          offer.child_id == id and (offer.expires <= now or @has_begun(now))
+        })
+    }
+}
+
 // The position of the meeting on that date, as long as it can still be changed.
 fn Topic.open_meeting(self, date: Date, now: Moment) -> Size {
   at = @meetings.find_where(meeting => meeting.date == date) else fail no_meeting_on(date)
@@ -74,6 +89,12 @@ fn Topic.replace_meetings(edit self, take meetings: List<Meeting>, now: Moment) 
   })
 
   claim every offer in @offers { (old @offers).has(offer) }
+  claim if every meeting in old @meetings {
+    now < meeting.starts or any it in old meetings { identical(it, meeting) }
+  } {
+    @has_kept_record(old self, now)
+  }
+
   claim if (old self).asks_once() { @asks_once() }
 
   // The job that ends offers can run late, and one that has run out mustn't displace an open one.
