@@ -3,6 +3,7 @@ import time { Date }
 import server/backend { Tx, User }
 import ./access
 import ./chair_proofs { members_coming }
+import ./fairness
 import ./model/meeting { Meeting }
 import ./model/topic { Topic, no_meeting_on }
 import ./state { State }
@@ -33,6 +34,7 @@ export mutation report(user: User, edit db: State, edit tx: Tx, child_id: Text, 
   for date in Set.of(dates) {
     invariant db.has_guests_of(old db) and db.has_no_new_offers(old db)
     invariant db.has_kept_record(old db, tx.now)
+    invariant (old db).has_no_new_offers(db)
     invariant if (old db).is_valid(tx.now) { db.is_valid(tx.now) }
 
     db.edit_topic(topic_on(db, date), topic => topic.report_absence(date, child_id, tx.now))
@@ -57,6 +59,7 @@ export mutation take_back(user: User, edit db: State, edit tx: Tx, child_id: Tex
   claim db.has_guests_of(old db)
     and db.has_no_new_offers(old db)
     and db.has_kept_record(old db, tx.now)
+  claim fairness.has_withdrawn_fairly(db, old db, tx.now)
   claim if (old db).is_valid(tx.now) { db.is_valid(tx.now) }
 
   _ = access.child(db, user, child_id)

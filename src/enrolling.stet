@@ -4,6 +4,7 @@ import unicode
 import server/backend { Tx, User }
 import server/private_rows { Private }
 import ./access
+import ./fairness
 import ./model/child { Child, Details, Profile, Standing, Wait }
 import ./state { State, is_valid_topic }
 
@@ -79,7 +80,7 @@ fn set_standing(edit db: State, child_id: Str, standing: Standing, now: Moment) 
   claim (old db).children.row(child_id) is some(was)
     and db.children.row(child_id) == Child { ..was, standing }
   claim db.has_released(child_id, old db, now) and db.has_no_new_offers(old db)
-  claim db.has_kept_record(old db, now)
+  claim db.has_kept_record(old db, now) and fairness.has_withdrawn_fairly(db, old db, now)
   claim if succeeds and (old db).is_valid(now) { db.is_valid(now) }
 
   _ = db.children.update(child_id, child => { child.standing = standing })
@@ -89,6 +90,7 @@ fn set_standing(edit db: State, child_id: Str, standing: Standing, now: Moment) 
   for at, topic_id in topic_ids {
     invariant db.has_released(child_id, old db, now) and db.has_no_new_offers(old db)
     invariant db.has_yet_to_edit(topic_ids[at..], old db) and db.has_kept_record(old db, now)
+    invariant fairness.has_withdrawn_fairly(db, old db, now)
     invariant if (old db).is_valid(now) { db.is_valid_except(topic_ids[at..], now) }
 
     db.edit_topic(topic_id, topic => {
@@ -98,6 +100,13 @@ fn set_standing(edit db: State, child_id: Str, standing: Standing, now: Moment) 
         topic.seat_member(child_id, now)
       } else {
         topic.unseat_member(child_id, now)
+      }
+
+      prove every offer in was.offers {
+        offer.child_id == child_id
+          or topic.offers.has(offer)
+          or topic.passes.has(offer.child_id)
+          or topic.has_crowded_out(offer, was, now)
       }
 
       prove if is_valid_topic(was, (old db).children, chairs, now) {

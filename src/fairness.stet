@@ -67,6 +67,39 @@ pub spec fn has_offered_fairly(db: State, earlier: State, now: Moment) -> Bool {
   }
 }
 
+// Each offer that `earlier` had is still open, with the same deadline, unless its topic has been
+// canceled or has begun, or for one of the reasons in NOTES.md.
+pub spec fn has_withdrawn_fairly(db: State, earlier: State, now: Moment) -> Bool {
+  every topic_id: Text {
+    if earlier.topics.row(topic_id) is some(was)
+        and db.topics.row(topic_id) is some(topic)
+        and not topic.has_begun(now) {
+      every offer in was.offers {
+        id = offer.child_id
+        topic.offers.has(offer)
+          or topic.guests.has(id)
+          or topic.passes.has(id)
+          or not is_waiting(db.children, id)
+          or topic.has_crowded_out(offer, was, now)
+          or (has_accepted_since(db, earlier, id) and is_overtaken(db, was, id))
+      }
+    }
+  }
+}
+
+pub spec fn has_accepted_since(db: State, earlier: State, child_id: Str) -> Bool {
+  any id: Text {
+    db.topics.row(id) is some(topic)
+      and topic.guests.has(child_id)
+      and earlier.topics.row(id) is some(was)
+      and not was.guests.has(child_id)
+  }
+}
+
+pub spec fn is_overtaken(db: State, topic: Topic, child_id: Str) -> Bool {
+  any id: Text { is_left_to_ask(db, topic, id) and is_ahead(db, id, child_id) }
+}
+
 pub proof fn turns_follow_guests(db: State, earlier: State) {
   require db.has_guests_of(earlier)
 

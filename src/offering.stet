@@ -48,14 +48,14 @@ pub fn settle(edit db: State, now: Moment) {
   claim identical(db, State { ..old db, topics: db.topics })
   claim db.has_guests_of(old db) and db.has_kept_record(old db, now)
   claim if (old db).is_valid(now) { db.is_valid(now) }
-  claim fairness.has_offered_fairly(db, old db, now)
+  claim fairness.has_offered_fairly(db, old db, now) and db.has_kept_open_offers(old db, now)
 
   waiting = waiting_line(db)
   expires = db.circle.expiry_of_offer(now)
   topic_ids = db.topics.all().keys()
   for at, id in topic_ids {
     invariant db.has_guests_of(old db) and db.has_yet_to_edit(topic_ids[at..], old db)
-    invariant db.has_kept_record(old db, now)
+    invariant db.has_kept_record(old db, now) and db.has_kept_open_offers(old db, now)
     invariant if (old db).is_valid(now) { db.is_valid(now) }
     invariant every done in topic_ids[..at] {
       db.topics.row(done) is some(topic)
@@ -79,23 +79,40 @@ pub fn settle(edit db: State, now: Moment) {
 // A child who has just taken a turn may no longer be at the front for the other topics that they've
 // been offered. Without this, they could take several turns while others had none.
 pub fn pass_on_other_offers(edit db: State, child_id: Str, now: Moment) {
+  claim identical(db, State { ..old db, topics: db.topics })
+  claim has_passed_on(db, old db, child_id)
+  claim if (old db).is_valid(now) { db.is_valid(now) }
+
   waiting = waiting_line(db)
   child = waiting.first_where(it => it.child_id == child_id) else return
-  for id in db.current_topic_ids(now) {
-    invariant every other_id: Text {
-      if (old db).topics.row(other_id) is some(was) {
-        db.topics.row(other_id) is some(topic)
-          and identical(topic, Topic { ..was, offers: topic.offers })
-      } else {
-        db.topics.row(other_id) is none
-      }
-    }
-
-    invariant db.has_no_new_offers(old db)
+  topic_ids = db.current_topic_ids(now)
+  for at, id in topic_ids {
+    invariant has_passed_on(db, old db, child_id) and db.has_yet_to_edit(topic_ids[at..], old db)
     invariant if (old db).is_valid(now) { db.is_valid(now) }
 
     if db.topic(id).next_to_ask(waiting) is some(next) and next.is_ahead_of(child) {
+      prove (old db).topics.row(id) is some(was)
+        and fairness.is_left_to_ask(old db, was, next.child_id)
+        and fairness.is_ahead(old db, next.child_id, child_id)
       db.edit_topic(id, topic => topic.withdraw_offer(child_id))
+    }
+  }
+}
+
+// Whether nothing has changed in the topics, except that this child has lost offers to someone who
+// is ahead of them.
+pub spec fn has_passed_on(db: State, earlier: State, child_id: Str) -> Bool {
+  every id: Text {
+    if earlier.topics.row(id) is some(was) {
+      db.topics.row(id) is some(topic)
+        and identical(topic, Topic { ..was, offers: topic.offers })
+        and (every offer in topic.offers { was.offers.has(offer) })
+        and every offer in was.offers {
+          topic.offers.has(offer)
+            or (offer.child_id == child_id and fairness.is_overtaken(earlier, was, child_id))
+        }
+    } else {
+      db.topics.row(id) is none
     }
   }
 }

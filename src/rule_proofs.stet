@@ -1,6 +1,7 @@
 // Lemmas for `State.rules`. A change goes from `before` to `edited` in its mutation, and from there
 // to `after` as its offers are settled. These join the two halves once, for every mutation.
 import ./fairness
+import ./model/topic { Topic }
 import ./rules
 import ./state { State, is_waiting }
 
@@ -11,6 +12,7 @@ pub proof fn settling_keeps_rules(
   user_id: Str,
   now: Moment,
 ) {
+  require after.has_kept_open_offers(edited, now) and identical(after.children, edited.children)
   require after.has_guests_of(edited)
     and after.has_kept_record(edited, now)
     and fairness.has_offered_fairly(after, edited, now)
@@ -32,4 +34,20 @@ pub proof fn settling_keeps_rules(
   }
 
   claim if after.is_valid(now) { rules.nobody_is_asked_twice(before, after) }
+  claim if fairness.has_withdrawn_fairly(edited, before, now) {
+    fairness.has_withdrawn_fairly(after, before, now)
+  } by {
+    fairness.turns_follow_guests(after, edited)
+    prove every id: Text {
+      if fairness.has_accepted_since(edited, before, id) {
+        fairness.has_accepted_since(after, before, id)
+      }
+    }
+
+    prove every was: Topic {
+      every id: Text {
+        if fairness.is_overtaken(edited, was, id) { fairness.is_overtaken(after, was, id) }
+      }
+    }
+  }
 }

@@ -220,6 +220,10 @@ pub State is saved_state.Stored {
       proved require if before.is_valid(tx.now) { after.is_valid(tx.now) }
       proved require if before.is_valid(tx.now) { places_end_for_a_reason }
       proved require fairness.has_offered_fairly(after, before, tx.now)
+      proved require if before.is_valid(tx.now) {
+        fairness.has_withdrawn_fairly(after, before, tx.now)
+      }
+
       proved require if before.is_valid(tx.now) { leavers_hold_nothing }
       proved require if before.is_valid(tx.now) { asked_once }
     }
@@ -311,6 +315,25 @@ pub spec fn State.has_kept_record(self, earlier: State, now: Moment) -> Bool {
   every id: Text {
     if earlier.topics.row(id) is some(was) {
       @topics.row(id) is some(topic) and topic.has_kept_record(was, now)
+    }
+  }
+}
+
+// What `settle` does to the offers that there were: it only ends those that have run out, and adds
+// none to a topic that's full.
+pub spec fn State.has_kept_open_offers(self, earlier: State, now: Moment) -> Bool {
+  every id: Text {
+    if earlier.topics.row(id) is some(was) {
+      @topics.row(id) is some(topic)
+        and identical(topic.meetings, was.meetings)
+        and (every offer in was.offers {
+          topic.offers.has(offer) or topic.passes.has(offer.child_id)
+        })
+        and if was.is_full()
+            and not was.has_begun(now)
+            and every offer in was.offers { now < offer.expires } {
+              topic.offers == was.offers
+            }
     }
   }
 }

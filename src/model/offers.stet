@@ -18,6 +18,31 @@ pub spec fn Topic.is_full(self) -> Bool {
   }
 }
 
+pub spec fn Topic.is_older(self, offer: Offer, other: Offer) -> Bool {
+  any at in 0..@offers.size {
+    any older in 0..at { @offers[older] == offer and @offers[at] == other }
+  }
+}
+
+// Whether an offer that `was` had can't be kept, since open offers that are older than it now have
+// the last chairs.
+pub spec fn Topic.has_crowded_out(self, offer: Offer, was: Topic, now: Moment) -> Bool {
+  @is_full() and every kept in @offers { was.is_older(kept, offer) and now < kept.expires }
+}
+
+// Whether each offer that `was` had is still open, or has been noted as unanswered or crowded out.
+pub spec fn Topic.has_only_made_room(self, was: Topic, now: Moment) -> Bool {
+  every offer in was.offers {
+    @offers.has(offer) or @passes.has(offer.child_id) or @has_crowded_out(offer, was, now)
+  }
+}
+
+pub spec fn Topic.has_offers_in_order_of(self, was: Topic) -> Bool {
+  every at in 0..@offers.size {
+    every older in 0..at { was.is_older(@offers[older], @offers[at]) }
+  }
+}
+
 pub fn Topic.offer_to(self, child_id: Str) -> read Offer? {
   @offers.first_where(offer => offer.child_id == child_id)
 }
@@ -61,6 +86,7 @@ pub fn Topic.next_to_ask(self, line: [Candidate]) -> Candidate? {
 pub fn Topic.make_offers(edit self, line: [Candidate], now: Moment, expires: Moment) {
   claim identical(self, Topic { ..old self, offers: @offers })
   claim @offers.starts_with(old @offers)
+  claim if (old self).is_full() { @offers == old @offers }
   claim every offer in old @offers { @offers.has(offer) }
   claim every offer in @offers { (old @offers).has(offer) or offer.expires == expires }
   claim if (old self).asks_once() { @asks_once() }
@@ -93,6 +119,7 @@ pub fn Topic.make_offers(edit self, line: [Candidate], now: Moment, expires: Mom
 pub fn Topic.accept(edit self, child_id: Str, now: Moment) {
   // An open offer can always be accepted, and nothing else can.
   claim succeeds == (old self).is_open_to(child_id, now)
+  claim every offer in old @offers { @offers.has(offer) or offer.child_id == child_id }
   claim if succeeds { @guests.has(child_id) } else { identical(self, old self) }
   claim every id: Text { id == child_id or @guests.has(id) == (old @guests).has(id) }
   claim every guest in old @guests { @guests.has(guest) }
@@ -141,6 +168,8 @@ pub fn Topic.end_late_offers(edit self, now: Moment) {
   claim identical(self, Topic { ..old self, offers: @offers, passes: @passes })
   claim every offer in @offers { (old @offers).has(offer) and now < @deadline(offer) }
   claim if @has_begun(now) { @offers.is_empty() }
+  claim @has_offers_in_order_of(old self)
+  claim if every offer in old @offers { now < @deadline(offer) } { @offers == old @offers }
   claim every offer in old @offers { @offers.has(offer) == (now < @deadline(offer)) }
   claim every id: Text {
     if any offer in old @offers { offer.child_id == id and @deadline(offer) <= now } {
@@ -161,6 +190,7 @@ pub fn Topic.withdraw_offer(edit self, child_id: Str) {
   claim identical(self, Topic { ..old self, offers: @offers })
   claim every offer in @offers { (old @offers).has(offer) and offer.child_id != child_id }
   claim every offer in old @offers { @offers.has(offer) or offer.child_id == child_id }
+  claim @has_offers_in_order_of(old self)
   claim if (old self).asks_once() { @asks_once() }
 
   @offers.retain(offer => offer.child_id != child_id)
@@ -185,6 +215,8 @@ pub fn Topic.release(edit self, child_id: Str, now: Moment) {
   claim every guest in old @guests { @guests.has(guest) == (guest != child_id or @has_begun(now)) }
   claim every guest in @guests { (old @guests).has(guest) }
   claim identical(self, Topic { ..old self, guests: @guests, offers: @offers })
+  claim every offer in old @offers { @offers.has(offer) or offer.child_id == child_id }
+  claim @has_offers_in_order_of(old self)
   claim every offer in @offers { (old @offers).has(offer) and offer.child_id != child_id }
   claim if (old self).asks_once() { @asks_once() }
 

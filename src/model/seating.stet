@@ -5,6 +5,7 @@ part of topic
 // marked as away. One who is finishing this topic as its guest already has a chair in it.
 pub fn Topic.seat_member(edit self, child_id: Str, now: Moment) {
   claim identical(@guests, old @guests) and @has_kept_record(old self, now)
+  claim @has_only_made_room(old self, now)
   claim @meetings.size == (old @meetings).size
   claim every at, was in old @meetings {
     meeting = @meetings[at]
@@ -37,6 +38,7 @@ pub fn Topic.seat_member(edit self, child_id: Str, now: Moment) {
 
 pub fn Topic.unseat_member(edit self, child_id: Str, now: Moment) {
   claim identical(@guests, old @guests) and @has_kept_record(old self, now)
+  claim @has_only_made_room(old self, now)
   claim @meetings.size == (old @meetings).size
   claim every at, was in old @meetings {
     meeting = @meetings[at]
@@ -61,6 +63,7 @@ pub fn Topic.unseat_member(edit self, child_id: Str, now: Moment) {
 // Gives the meetings the circle's chairs and its time of day.
 pub fn Topic.follow_settings(edit self, circle: Circle, now: Moment) {
   claim identical(@guests, old @guests) and @has_kept_record(old self, now)
+  claim @has_only_made_room(old self, now)
 
   meetings = @meetings.map(meeting => {
     if meeting.has_begun(now) { return copy meeting }

@@ -96,6 +96,7 @@ fn Topic.replace_meetings(edit self, take meetings: List<Meeting>, now: Moment) 
   }
 
   claim if (old self).asks_once() { @asks_once() }
+  claim @has_only_made_room(old self, now)
 
   // The job that ends offers can run late, and one that has run out mustn't displace an open one.
   @end_late_offers(now)
