@@ -35,6 +35,7 @@ export mutation report(user: User, edit db: State, edit tx: Tx, child_id: Text, 
     invariant db.has_guests_of(old db) and db.has_no_new_offers(old db)
     invariant db.has_kept_record(old db, tx.now)
     invariant (old db).has_no_new_offers(db)
+    invariant db.has_only_reseated(child_id, old db)
     invariant if (old db).is_valid(tx.now) { db.is_valid(tx.now) }
 
     db.edit_topic(topic_on(db, date), topic => topic.report_absence(date, child_id, tx.now))
@@ -60,6 +61,8 @@ export mutation take_back(user: User, edit db: State, edit tx: Tx, child_id: Tex
     and db.has_no_new_offers(old db)
     and db.has_kept_record(old db, tx.now)
   claim fairness.has_withdrawn_fairly(db, old db, tx.now)
+  claim db.has_only_reseated(child_id, old db)
+  claim if succeeds { access.is_leader(user) or db.is_parent(user.id, child_id) }
   claim if (old db).is_valid(tx.now) { db.is_valid(tx.now) }
 
   _ = access.child(db, user, child_id)

@@ -81,6 +81,7 @@ fn set_standing(edit db: State, child_id: Str, standing: Standing, now: Moment) 
     and db.children.row(child_id) == Child { ..was, standing }
   claim db.has_released(child_id, old db, now) and db.has_no_new_offers(old db)
   claim db.has_kept_record(old db, now) and fairness.has_withdrawn_fairly(db, old db, now)
+  claim db.has_only_reseated(child_id, old db)
   claim if succeeds and (old db).is_valid(now) { db.is_valid(now) }
 
   _ = db.children.update(child_id, child => { child.standing = standing })
@@ -91,6 +92,7 @@ fn set_standing(edit db: State, child_id: Str, standing: Standing, now: Moment) 
     invariant db.has_released(child_id, old db, now) and db.has_no_new_offers(old db)
     invariant db.has_yet_to_edit(topic_ids[at..], old db) and db.has_kept_record(old db, now)
     invariant fairness.has_withdrawn_fairly(db, old db, now)
+    invariant db.has_only_reseated(child_id, old db)
     invariant if (old db).is_valid(now) { db.is_valid_except(topic_ids[at..], now) }
 
     db.edit_topic(topic_id, topic => {

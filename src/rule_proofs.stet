@@ -5,35 +5,31 @@ import ./model/topic { Topic }
 import ./rules
 import ./state { State, is_waiting }
 
-pub proof fn settling_keeps_rules(
-  before: State,
-  edited: State,
-  after: State,
-  user_id: Str,
-  now: Moment,
-) {
-  require after.has_kept_open_offers(edited, now) and identical(after.children, edited.children)
-  require after.has_guests_of(edited)
-    and after.has_kept_record(edited, now)
-    and fairness.has_offered_fairly(after, edited, now)
+pub proof fn keeps_refusals(before: State, edited: State, after: State, user_id: Str, now: Moment) {
+  require after.has_guests_of(edited) and after.has_kept_record(edited, now)
 
   claim if edited.has_no_new_offers(before) and edited.has_kept_record(before, now) {
     rules.only_parents_pass(before, after, user_id, now)
+      and rules.only_parents_ask_again(before, after, user_id)
   }
+}
 
-  claim if after.is_valid(now) {
-    every id: Text {
-      if after.topics.row(id) is some(topic) {
-        every offer in topic.offers { is_waiting(after.children, offer.child_id) }
-      }
+pub proof fn keeps_absences(before: State, edited: State, after: State, user_id: Str, now: Moment) {
+  require after.has_guests_of(edited) and after.has_kept_open_offers(edited, now)
+
+  claim every id: Text {
+    if edited.has_only_reseated(id, before) and before.is_parent(user_id, id) {
+      rules.only_own_absences(before, after, user_id)
     }
+  } by {
+    prove after.has_only_reseated(id, before)
   }
+}
 
-  claim if after.is_valid(now) and rules.leavers_hold_nothing(before, after, now) returns holds {
-    holds
-  }
+pub proof fn keeps_offers(before: State, edited: State, after: State, now: Moment) {
+  require after.has_guests_of(edited) and after.has_kept_record(edited, now)
+  require after.has_kept_open_offers(edited, now) and identical(after.children, edited.children)
 
-  claim if after.is_valid(now) { rules.nobody_is_asked_twice(before, after) }
   claim if fairness.has_withdrawn_fairly(edited, before, now) {
     fairness.has_withdrawn_fairly(after, before, now)
   } by {
@@ -47,6 +43,23 @@ pub proof fn settling_keeps_rules(
     prove every was: Topic {
       every id: Text {
         if fairness.is_overtaken(edited, was, id) { fairness.is_overtaken(after, was, id) }
+      }
+    }
+  }
+}
+
+pub proof fn follow_from_validity(before: State, edited: State, after: State, now: Moment) {
+  require fairness.has_offered_fairly(after, edited, now)
+
+  claim if after.is_valid(now) { rules.nobody_is_asked_twice(before, after) }
+  claim if after.is_valid(now) and rules.leavers_hold_nothing(before, after, now) returns holds {
+    holds
+  }
+
+  if after.is_valid(now) {
+    prove every id: Text {
+      if after.topics.row(id) is some(topic) {
+        every offer in topic.offers { is_waiting(after.children, offer.child_id) }
       }
     }
   }

@@ -1,5 +1,4 @@
 // The tests behind `State.rules`. Each compares the State before a change with the State after it.
-import ./model/meeting { Meeting }
 import ./model/topic { Offer, Topic }
 import ./state { State }
 
@@ -61,21 +60,35 @@ pub fn only_own_details(before: State, after: State, user_id: Str) -> Bool {
 pub fn only_own_absences(before: State, after: State, user_id: Str) -> Bool {
   after.topics.all_changes(before.topics, (_, old_topic, new_topic) => {
     (some(earlier), some(topic)) = (old_topic, new_topic) else return false
-    (topic.title, topic.about, topic.meetings.size)
-        == (earlier.title, earlier.about, earlier.meetings.size)
-      and topic.meetings.all(meeting => {
-        theirs = without_children_of(before, user_id, meeting)
-        earlier.meetings.any(it => without_children_of(before, user_id, it) == theirs)
-      })
+    is_same_for_other_families(before, user_id, earlier, topic)
   })
 }
 
-fn without_children_of(db: State, user_id: Str, meeting: Meeting) -> Meeting {
-  Meeting {
-    ..meeting,
-    coming: meeting.coming.filter(id => not db.is_parent(user_id, id)),
-    away: meeting.away.filter(id => not db.is_parent(user_id, id)),
+fn is_same_for_other_families(db: State, user_id: Str, earlier: Topic, topic: Topic) -> Bool {
+  claim every id: Text {
+    if topic.has_only_reseated(id, earlier) and db.is_parent(user_id, id) { result }
   }
+
+  if (topic.title, topic.about, topic.meetings.size)
+      != (earlier.title, earlier.about, earlier.meetings.size) {
+    return false
+  }
+
+  for at, meeting in topic.meetings {
+    was = earlier.meetings[at]
+    if (meeting.date, meeting.starts, meeting.chairs) != (was.date, was.starts, was.chairs)
+        or not has_same_other_children(db, user_id, was.coming, meeting.coming)
+        or not has_same_other_children(db, user_id, was.away, meeting.away) {
+      return false
+    }
+  }
+
+  true
+}
+
+fn has_same_other_children(db: State, user_id: Str, was: Set<Text>, ids: Set<Text>) -> Bool {
+  was.all(id => ids.has(id) or db.is_parent(user_id, id))
+    and ids.all(id => was.has(id) or db.is_parent(user_id, id))
 }
 
 pub fn past_is_fixed(before: State, after: State, now: Moment) -> Bool {

@@ -5,6 +5,7 @@ import server/private_rows { Private }
 import server/saved_state
 import ./model/child { Child, Details, Standing, Wait }
 import ./model/circle { Chairs }
+import ./model/meeting { Meeting }
 import ./model/topic { Pass }
 import ./roles { Role }
 import ./state { Account }

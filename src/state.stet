@@ -93,7 +93,13 @@ pub State is saved_state.Stored {
   fn add_to_change(before: State, edit after: State, edit tx: saved_state.Tx) {
     spec edited = after
     offering.settle(edit after, tx.now)
-    proof rule_proofs.settling_keeps_rules(before, edited, after, tx.user_id, tx.now)
+    proof {
+      rule_proofs.keeps_refusals(before, edited, after, tx.user_id, tx.now)
+      rule_proofs.keeps_absences(before, edited, after, tx.user_id, tx.now)
+      rule_proofs.keeps_offers(before, edited, after, tx.now)
+      rule_proofs.follow_from_validity(before, edited, after, tx.now)
+    }
+
     notices.queue_for_change(before, after, edit tx)
   }
 
@@ -146,10 +152,11 @@ pub State is saved_state.Stored {
       leavers_hold_nothing,
     )
 
-    tx.guard_rule(
+    kept_absences = tx.keeps_rule(
       "a parent changes nothing about a meeting but their own children's absences",
       is_leader or rules.only_own_absences(before, after, tx.user_id),
     )
+    proved require kept_absences
 
     kept_past = tx.keeps_rule(
       "a meeting that has begun never changes",
@@ -325,7 +332,7 @@ pub spec fn State.has_kept_open_offers(self, earlier: State, now: Moment) -> Boo
   every id: Text {
     if earlier.topics.row(id) is some(was) {
       @topics.row(id) is some(topic)
-        and identical(topic.meetings, was.meetings)
+        and identical(topic, Topic { ..was, offers: topic.offers, passes: topic.passes })
         and (every offer in was.offers {
           topic.offers.has(offer) or topic.passes.has(offer.child_id)
         })
@@ -334,6 +341,16 @@ pub spec fn State.has_kept_open_offers(self, earlier: State, now: Moment) -> Boo
             and every offer in was.offers { now < offer.expires } {
               topic.offers == was.offers
             }
+    }
+  }
+}
+
+pub spec fn State.has_only_reseated(self, child_id: Str, earlier: State) -> Bool {
+  every id: Text {
+    if earlier.topics.row(id) is some(was) {
+      @topics.row(id) is some(topic) and topic.has_only_reseated(child_id, was)
+    } else {
+      @topics.row(id) is none
     }
   }
 }

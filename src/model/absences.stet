@@ -3,7 +3,18 @@ part of topic
 
 // Reporting the same absence again changes nothing.
 pub fn Topic.report_absence(edit self, date: Date, child_id: Str, now: Moment) {
-  claim identical(@guests, old @guests) and @offers == old @offers
+  claim identical(self, Topic { ..old self, meetings: @meetings })
+  claim @has_only_reseated(child_id, old self) and @has_kept_record(old self, now)
+  claim every at, was in old @meetings {
+    meeting = @meetings[at]
+    identical(meeting, was)
+      or (succeeds
+        and was.date == date
+        and was.lists(child_id)
+        and meeting.away.has(child_id)
+        and not meeting.coming.has(child_id))
+  }
+
   claim if succeeds {
     any meeting in @meetings { meeting.date == date and meeting.away.has(child_id) }
   }

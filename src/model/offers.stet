@@ -202,6 +202,8 @@ pub fn Topic.give_back(edit self, child_id: Str, now: Moment) {
     @guests.has(guest) or (guest == child_id and not @has_begun(now))
   }
 
+  claim if (old self).asks_once() { @asks_once() }
+
   if @has_begun(now) {
     fail calls.invalid("{@title} has begun, so the place can't be given back.")
   }

@@ -6,15 +6,14 @@ part of topic
 pub fn Topic.seat_member(edit self, child_id: Str, now: Moment) {
   claim identical(@guests, old @guests) and @has_kept_record(old self, now)
   claim @has_only_made_room(old self, now)
-  claim @meetings.size == (old @meetings).size
+  claim @has_only_reseated(child_id, old self)
   claim every at, was in old @meetings {
     meeting = @meetings[at]
-    meeting.differs_only_for(was, child_id)
-      and if was.has_begun(now) or @guests.has(child_id) {
-        identical(meeting, was)
-      } else if not was.lists(child_id) {
-        meeting.coming.has(child_id) != meeting.away.has(child_id)
-      }
+    if was.has_begun(now) or @guests.has(child_id) {
+      identical(meeting, was)
+    } else if not was.lists(child_id) {
+      meeting.coming.has(child_id) != meeting.away.has(child_id)
+    }
   }
 
   claim every offer in @offers { (old @offers).has(offer) }
@@ -39,11 +38,10 @@ pub fn Topic.seat_member(edit self, child_id: Str, now: Moment) {
 pub fn Topic.unseat_member(edit self, child_id: Str, now: Moment) {
   claim identical(@guests, old @guests) and @has_kept_record(old self, now)
   claim @has_only_made_room(old self, now)
-  claim @meetings.size == (old @meetings).size
+  claim @has_only_reseated(child_id, old self)
   claim every at, was in old @meetings {
     meeting = @meetings[at]
-    meeting.differs_only_for(was, child_id)
-      and if was.has_begun(now) { identical(meeting, was) } else { not meeting.lists(child_id) }
+    if was.has_begun(now) { identical(meeting, was) } else { not meeting.lists(child_id) }
   }
 
   claim every offer in @offers { (old @offers).has(offer) }

@@ -62,6 +62,12 @@ pub spec fn Topic.has_kept_record(self, was: Topic, now: Moment) -> Bool {
     }
 }
 
+// Whether the topic's description and its meetings are as they were, apart from this child's chair.
+pub spec fn Topic.has_only_reseated(self, child_id: Str, was: Topic) -> Bool {
+  (@title, @about, @meetings.size) == (was.title, was.about, was.meetings.size)
+    and every at, meeting in @meetings { meeting.differs_only_for(was.meetings[at], child_id) }
+}
+
 // The position of the meeting on that date, as long as it can still be changed.
 fn Topic.open_meeting(self, date: Date, now: Moment) -> Size {
   at = @meetings.find_where(meeting => meeting.date == date) else fail no_meeting_on(date)
