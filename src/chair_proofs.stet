@@ -2,7 +2,7 @@
 // meeting's copy of them. Nothing runs this, but `stet prove` proves it.
 import ./model/meeting { Meeting }
 import ./model/topic { Topic }
-import ./state { State, is_member, is_valid_topic }
+import ./state { Children, State, all_members, is_member, is_valid_topic }
 
 // Whether this child may turn up and ask for a chair.
 spec fn may_come(db: State, topic: Topic, meeting: Meeting, id: Str) -> Bool {
@@ -36,7 +36,7 @@ pub proof fn everyone_has_a_chair(
 
 // How many of the circle's members need a member's chair at this meeting.
 pub spec fn members_coming(db: State, topic: Topic, meeting: Meeting) -> Int {
-  db.member_ids().count(id => not meeting.away.has(id) and not topic.guests.has(id))
+  all_members(db.children).count(id => not meeting.away.has(id) and not topic.guests.has(id))
 }
 
 pub proof fn meetings_count_the_members(db: State, topic: Topic, now: Moment) {
@@ -45,12 +45,37 @@ pub proof fn meetings_count_the_members(db: State, topic: Topic, now: Moment) {
   claim every meeting in topic.meetings {
     if now < meeting.starts { meeting.coming.size == members_coming(db, topic, meeting) }
   } by {
-    ids = db.member_ids()
+    ids = all_members(db.children)
     coming = ids.filter(id => not meeting.away.has(id) and not topic.guests.has(id))
     prove coming.all_distinct(id => id)
     prove every id: Text { coming.has(id) == meeting.coming.has(id) }
     same_size(coming, meeting.coming.keys())
   }
+}
+
+// So if a topic has no guests, any absence from it can be taken back.
+pub proof fn members_alone_leave_room(db: State, topic: Topic, meeting: Meeting, child_id: Text) {
+  require db.seats_every_member()
+    and is_member(db.children, child_id)
+    and meeting.away.has(child_id)
+
+  claim members_coming(db, topic, meeting) < db.circle.chairs
+}
+
+pub proof fn no_new_members(earlier: Children, children: Children) {
+  claim if every id: Text { is_member(earlier, id) or not is_member(children, id) } {
+    all_members(children).size <= all_members(earlier).size
+  } by {
+    pigeonhole(all_members(children), id => id, all_members(earlier))
+  }
+}
+
+pub proof fn one_new_member(earlier: Children, children: Children, child_id: Text) {
+  require children.differs_only_at(earlier, child_id)
+
+  claim all_members(children).size <= all_members(earlier).size + 1
+
+  pigeonhole(all_members(children), id => id, all_members(earlier) + [child_id])
 }
 
 pub proof fn same_size<T: Exact>(ids: [T], others: [T]) {

@@ -4,6 +4,7 @@ import unicode
 import server/backend { Tx, User }
 import server/private_rows { Private }
 import ./access
+import ./chair_proofs
 import ./fairness
 import ./model/child { Child, Details, Profile, Standing, Wait }
 import ./state { State, is_valid_topic }
@@ -64,6 +65,7 @@ pub fn make_member(edit db: State, id: Str, now: Moment) {
   }
 
   set_standing(edit db, id, :member, now)
+  proof chair_proofs.one_new_member((old db).children, db.children, id)
 }
 
 // Takes a child off whichever list they're on.

@@ -8,6 +8,7 @@ import server/members
 import server/private_rows { Private }
 import server/saved_state
 import server/store
+import ./chair_proofs
 import ./fairness
 import ./model/child { Child, Details, address_key }
 import ./model/circle { Circle }
@@ -97,6 +98,7 @@ pub State is saved_state.Stored {
       rule_proofs.keeps_refusals(before, edited, after, tx.user_id, tx.now)
       rule_proofs.keeps_absences(before, edited, after, tx.user_id, tx.now)
       rule_proofs.keeps_offers(before, edited, after, tx.now)
+      chair_proofs.no_new_members(before.children, after.children)
       rule_proofs.follow_from_validity(before, edited, after, tx.now)
     }
 
@@ -169,10 +171,8 @@ pub State is saved_state.Stored {
       rules.meetings_match_circle(before, after, tx.now),
     )
 
-    tx.guard_rule(
-      "the circle never has more members than chairs",
-      after.member_ids().size <= after.circle.chairs,
-    )
+    members_fit = after.member_ids().size <= after.circle.chairs
+    tx.guard_rule("the circle never has more members than chairs", members_fit)
 
     kept_acceptance = tx.keeps_rule(
       "only a child's parent accepts a place, and only while it's on offer",
@@ -233,6 +233,7 @@ pub State is saved_state.Stored {
 
       proved require if before.is_valid(tx.now) { leavers_hold_nothing }
       proved require if before.is_valid(tx.now) { asked_once }
+      proved require if before.seats_every_member() { members_fit and after.seats_every_member() }
     }
   }
 }
@@ -251,9 +252,11 @@ pub fn State.is_parent(self, user_id: Str, child_id: Str) -> Bool {
 
 pub fn State.member_ids(self) -> List<Text> {
   claim every id: Text { result.has(id) == is_member(@children, id) }
-  claim result.all_distinct(id => id)
+  claim result.size == all_members(@children).size
 
-  @children.all().keys().filter(id => @children.get(id)?.standing is some(:member))
+  ids = @children.all().keys().filter(id => @children.get(id)?.standing is some(:member))
+  proof chair_proofs.same_size(ids, all_members(@children))
+  ids
 }
 
 pub fn State.topic(self, id: Str) -> Topic {

@@ -8,6 +8,15 @@ pub spec fn is_member(children: Children, id: Str) -> Bool {
   children.row(id) is some(child) and child.standing is :member
 }
 
+pub spec fn all_members(children: Children) -> [Text] {
+  opaque
+
+  claim result.all_distinct(id => id)
+  claim every id: Text { result.has(id) == is_member(children, id) }
+
+  children.entries().filter(row => row.1.standing is :member).map(row => row.0)
+}
+
 pub spec fn is_waiting(children: Children, id: Str) -> Bool {
   children.row(id) is some(child) and child.standing is :waiting(_)
 }
@@ -17,6 +26,8 @@ pub spec fn State.is_valid(self, now: Moment) -> Bool {
     if @topics.row(id) is some(topic) { is_valid_topic(topic, @children, @circle.chairs, now) }
   }
 }
+
+pub spec fn State.seats_every_member(self) -> Bool { all_members(@children).size <= @circle.chairs }
 
 pub spec fn has_distinct_tickets(children: Children, next_ticket: Int) -> Bool {
   every id: Text {
@@ -61,7 +72,9 @@ pub spec fn State.is_valid_except(self, left: [Text], now: Moment) -> Bool {
   }
 }
 
-pub proof fn new_state_is_valid(now: Moment) { claim State {}.is_valid(now) }
+pub proof fn new_state_is_valid(now: Moment) {
+  claim State {}.is_valid(now) and State {}.seats_every_member()
+}
 
 // So a change can assume it, as long as the clock hasn't been set back since the one before.
 pub proof fn stays_valid_as_time_passes(db: State, earlier: Moment, later: Moment) {
