@@ -5,7 +5,6 @@ import server/backend { Tx, User }
 import server/private_rows { Private }
 import ./access
 import ./chair_proofs
-import ./fairness
 import ./model/child { Child, Details, Profile, Standing, Wait }
 import ./state { State, is_valid_topic }
 
@@ -81,8 +80,7 @@ fn set_standing(edit db: State, child_id: Str, standing: Standing, now: Moment) 
   claim db.children.differs_only_at((old db).children, child_id)
   claim (old db).children.row(child_id) is some(was)
     and db.children.row(child_id) == Child { ..was, standing }
-  claim db.has_released(child_id, old db, now) and db.has_no_new_offers(old db)
-  claim db.has_kept_record(old db, now) and fairness.has_withdrawn_fairly(db, old db, now)
+  claim db.has_released(child_id, old db, now) and db.has_only_made_room(old db, now)
   claim db.has_only_reseated(child_id, old db)
   claim if succeeds and (old db).is_valid(now) { db.is_valid(now) }
 
@@ -91,10 +89,8 @@ fn set_standing(edit db: State, child_id: Str, standing: Standing, now: Moment) 
   spec chairs = db.circle.chairs
   topic_ids = db.current_topic_ids(now)
   for at, topic_id in topic_ids {
-    invariant db.has_released(child_id, old db, now) and db.has_no_new_offers(old db)
-    invariant db.has_yet_to_edit(topic_ids[at..], old db) and db.has_kept_record(old db, now)
-    invariant fairness.has_withdrawn_fairly(db, old db, now)
-    invariant db.has_only_reseated(child_id, old db)
+    invariant db.has_released(child_id, old db, now) and db.has_only_made_room(old db, now)
+    invariant db.has_only_reseated(child_id, old db) and db.has_yet_to_edit(topic_ids[at..], old db)
     invariant if (old db).is_valid(now) { db.is_valid_except(topic_ids[at..], now) }
 
     db.edit_topic(topic_id, topic => {

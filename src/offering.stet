@@ -5,7 +5,6 @@ import server/saved_state { Tx }
 import ./chair_proofs
 import ./fairness
 import ./model/line { Candidate }
-import ./model/topic { Topic }
 import ./state { State, database, is_waiting }
 
 // A turn is a confirmed place, so the count can't drift from the places themselves.
@@ -80,14 +79,14 @@ pub fn settle(edit db: State, now: Moment) {
 // been offered. Without this, they could take several turns while others had none.
 pub fn pass_on_other_offers(edit db: State, child_id: Str, now: Moment) {
   claim identical(db, State { ..old db, topics: db.topics })
-  claim has_passed_on(db, old db, child_id)
+  claim db.has_passed_on(child_id, old db)
   claim if (old db).is_valid(now) { db.is_valid(now) }
 
   waiting = waiting_line(db)
   child = waiting.first_where(it => it.child_id == child_id) else return
   topic_ids = db.current_topic_ids(now)
   for at, id in topic_ids {
-    invariant has_passed_on(db, old db, child_id) and db.has_yet_to_edit(topic_ids[at..], old db)
+    invariant db.has_passed_on(child_id, old db) and db.has_yet_to_edit(topic_ids[at..], old db)
     invariant if (old db).is_valid(now) { db.is_valid(now) }
 
     if db.topic(id).next_to_ask(waiting) is some(next) and next.is_ahead_of(child) {
@@ -95,24 +94,6 @@ pub fn pass_on_other_offers(edit db: State, child_id: Str, now: Moment) {
         and fairness.is_left_to_ask(old db, was, next.child_id)
         and fairness.is_ahead(old db, next.child_id, child_id)
       db.edit_topic(id, topic => topic.withdraw_offer(child_id))
-    }
-  }
-}
-
-// Whether nothing has changed in the topics, except that this child has lost offers to someone who
-// is ahead of them.
-pub spec fn has_passed_on(db: State, earlier: State, child_id: Str) -> Bool {
-  every id: Text {
-    if earlier.topics.row(id) is some(was) {
-      db.topics.row(id) is some(topic)
-        and identical(topic, Topic { ..was, offers: topic.offers })
-        and (every offer in topic.offers { was.offers.has(offer) })
-        and every offer in was.offers {
-          topic.offers.has(offer)
-            or (offer.child_id == child_id and fairness.is_overtaken(earlier, was, child_id))
-        }
-    } else {
-      db.topics.row(id) is none
     }
   }
 }

@@ -4,9 +4,9 @@ import time { Date }
 import zone { LocalTime }
 import server/backend { Tx, User }
 import ./access
-import ./fairness
 import ./model/topic { Pass, Topic }
 import ./offering
+import ./rule_proofs
 import ./schedule { Stage, stage_of }
 import ./state { State }
 
@@ -67,17 +67,7 @@ export mutation accept(user: User, edit db: State, edit tx: Tx, seen: Seen<Invit
   db.topics.put(topic_id, topic)
   spec accepted = db
   offering.pass_on_other_offers(edit db, child_id, tx.now)
-  proof fairness.turns_follow_guests(db, accepted)
-  prove if (old db).is_valid(tx.now) { fairness.has_accepted_since(db, old db, child_id) } by {
-    prove db.topics.row(topic_id) is some(it) and it.guests.has(child_id)
-  }
-
-  prove every was: Topic {
-    if fairness.is_overtaken(accepted, was, child_id) { fairness.is_overtaken(db, was, child_id) }
-  }
-
-  prove if (old db).is_valid(tx.now) { fairness.has_withdrawn_fairly(db, old db, tx.now) }
-  prove db.has_no_new_offers(old db) and db.has_kept_record(old db, tx.now)
+  proof rule_proofs.accepting_keeps_offers(old db, accepted, db, topic_id, child_id, tx.now)
 }
 
 export mutation decline(user: User, edit db: State, edit tx: Tx, topic_id: Text, child_id: Text) {

@@ -3,7 +3,6 @@ import calls { Edit }
 import time { TimeOfDay }
 import tzdata
 import server/backend { Staff, Tx, User }
-import ./fairness
 import ./model/circle { Chairs, Circle, CircleName, DaysToAnswer, Place }
 import ./state { State }
 
@@ -57,8 +56,7 @@ export mutation save(
   topic_ids = db.current_topic_ids(tx.now)
   for at, id in topic_ids {
     invariant db.has_guests_of(old db) and db.has_yet_to_edit(topic_ids[at..], old db)
-    invariant db.has_no_new_offers(old db) and db.has_kept_record(old db, tx.now)
-    invariant fairness.has_withdrawn_fairly(db, old db, tx.now)
+    invariant db.has_only_made_room(old db, tx.now)
     invariant if (old db).is_valid(tx.now) { db.is_valid_except(topic_ids[at..], tx.now) }
 
     db.edit_topic(id, topic => topic.follow_settings(updated, tx.now))

@@ -64,3 +64,35 @@ pub proof fn follow_from_validity(before: State, edited: State, after: State, no
     }
   }
 }
+
+// Accepting has two halves of its own: the child becomes a guest, and their other offers pass on.
+pub proof fn accepting_keeps_offers(
+  before: State,
+  accepted: State,
+  after: State,
+  topic_id: Text,
+  child_id: Text,
+  now: Moment,
+) {
+  require after.has_passed_on(child_id, accepted) and identical(after.children, accepted.children)
+  require accepted.topics.differs_only_at(before.topics, topic_id)
+  require before.topics.row(topic_id) is some(was)
+    and accepted.topics.row(topic_id) is some(topic)
+    and identical(topic, Topic { ..was, guests: topic.guests, offers: topic.offers })
+    and topic.guests.has(child_id)
+    and (any offer in was.offers { offer.child_id == child_id })
+    and (every offer in was.offers { topic.offers.has(offer) or offer.child_id == child_id })
+    and every offer in topic.offers { was.offers.has(offer) }
+
+  claim after.has_no_new_offers(before) and after.has_kept_record(before, now)
+  claim if before.is_valid(now) { fairness.has_withdrawn_fairly(after, before, now) } by {
+    fairness.turns_follow_guests(after, accepted)
+    prove after.topics.row(topic_id) is some(it) and it.guests.has(child_id)
+    prove fairness.has_accepted_since(after, before, child_id)
+    prove every topic: Topic {
+      if fairness.is_overtaken(accepted, topic, child_id) {
+        fairness.is_overtaken(after, topic, child_id)
+      }
+    }
+  }
+}

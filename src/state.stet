@@ -1,5 +1,6 @@
 // What the server saves, and the rules that it follows. Rows are held in memory, and each change is
 // synced to a log on disk before the reply is sent.
+part state_edits
 part valid_state
 
 import calls
@@ -283,77 +284,4 @@ pub fn State.current_topic_ids(self, now: Moment) -> List<Text> {
   claim result.all_distinct(id => id)
 
   @topics.all().keys().filter(id => @topics.get(id) is some(topic) and not topic.is_over(now))
-}
-
-// A loop that edits topics says this, for the proofs of who becomes a guest and stays one.
-pub spec fn State.has_guests_of(self, earlier: State) -> Bool {
-  every id: Text {
-    if earlier.topics.row(id) is some(was) {
-      @topics.row(id) is some(topic) and identical(topic.guests, was.guests)
-    } else {
-      @topics.row(id) is none
-    }
-  }
-}
-
-// The same, except that this child may have lost their places in the topics that haven't begun.
-pub spec fn State.has_released(self, child_id: Str, earlier: State, now: Moment) -> Bool {
-  every id: Text {
-    if earlier.topics.row(id) is some(was) {
-      @topics.row(id) is some(topic)
-        and (every guest in was.guests {
-          topic.guests.has(guest) or (guest == child_id and not was.has_begun(now))
-        })
-        and every guest in topic.guests { was.guests.has(guest) }
-    } else {
-      @topics.row(id) is none
-    }
-  }
-}
-
-pub spec fn State.has_no_new_offers(self, earlier: State) -> Bool {
-  every id: Text {
-    if @topics.row(id) is some(topic) {
-      every offer in topic.offers {
-        earlier.topics.row(id) is some(was) and was.offers.has(offer)
-      }
-    }
-  }
-}
-
-pub spec fn State.has_kept_record(self, earlier: State, now: Moment) -> Bool {
-  every id: Text {
-    if earlier.topics.row(id) is some(was) {
-      @topics.row(id) is some(topic) and topic.has_kept_record(was, now)
-    }
-  }
-}
-
-// What `settle` does to the offers that there were: it only ends those that have run out, and adds
-// none to a topic that's full.
-pub spec fn State.has_kept_open_offers(self, earlier: State, now: Moment) -> Bool {
-  every id: Text {
-    if earlier.topics.row(id) is some(was) {
-      @topics.row(id) is some(topic)
-        and identical(topic, Topic { ..was, offers: topic.offers, passes: topic.passes })
-        and (every offer in was.offers {
-          topic.offers.has(offer) or topic.passes.has(offer.child_id)
-        })
-        and if was.is_full()
-            and not was.has_begun(now)
-            and every offer in was.offers { now < offer.expires } {
-              topic.offers == was.offers
-            }
-    }
-  }
-}
-
-pub spec fn State.has_only_reseated(self, child_id: Str, earlier: State) -> Bool {
-  every id: Text {
-    if earlier.topics.row(id) is some(was) {
-      @topics.row(id) is some(topic) and topic.has_only_reseated(child_id, was)
-    } else {
-      @topics.row(id) is none
-    }
-  }
 }

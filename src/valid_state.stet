@@ -59,19 +59,6 @@ pub spec fn is_valid_topic(topic: Topic, children: Children, chairs: Int, now: M
     }
 }
 
-// A loop that edits each topic once says these two, of the topics that are `left`.
-pub spec fn State.has_yet_to_edit(self, left: [Text], start: State) -> Bool {
-  every id in left { identical(@topics.row(id), start.topics.row(id)) }
-}
-
-pub spec fn State.is_valid_except(self, left: [Text], now: Moment) -> Bool {
-  every id: Text {
-    if @topics.row(id) is some(topic) and not left.has(id) {
-      is_valid_topic(topic, @children, @circle.chairs, now)
-    }
-  }
-}
-
 pub proof fn new_state_is_valid(now: Moment) {
   claim State {}.is_valid(now) and State {}.seats_every_member()
 }

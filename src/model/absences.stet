@@ -44,6 +44,19 @@ pub fn Topic.take_back_absence(edit self, date: Date, child_id: Str, now: Moment
 
   // Whatever happens, no guest loses their place.
   claim identical(@guests, old @guests)
+  claim @has_only_reseated(child_id, old self)
+  claim @has_kept_record(old self, now) and @has_only_made_room(old self, now)
+  claim every at, was in old @meetings {
+    meeting = @meetings[at]
+    identical(meeting, was)
+      or (was.date == date
+        and was.away.has(child_id)
+        and meeting.coming.has(child_id)
+        and not meeting.away.has(child_id))
+  }
+
+  claim every offer in @offers { (old @offers).has(offer) }
+  claim if (old self).asks_once() { @asks_once() }
 
   at = @open_meeting(date, now)
   if not @meetings[at].lists(child_id) { fail not_a_member() }

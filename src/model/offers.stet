@@ -11,53 +11,12 @@ pub fn Topic.spare_places(self) -> Size {
   fewest_free - @guests.size - @offers.size
 }
 
-// Whether some meeting has no spare chair.
-pub spec fn Topic.is_full(self) -> Bool {
-  any meeting in @meetings {
-    meeting.coming.size + @guests.size + @offers.size == meeting.chairs
-  }
-}
-
-pub spec fn Topic.is_older(self, offer: Offer, other: Offer) -> Bool {
-  any at in 0..@offers.size {
-    any older in 0..at { @offers[older] == offer and @offers[at] == other }
-  }
-}
-
-// Whether an offer that `was` had can't be kept, since open offers that are older than it now have
-// the last chairs.
-pub spec fn Topic.has_crowded_out(self, offer: Offer, was: Topic, now: Moment) -> Bool {
-  @is_full() and every kept in @offers { was.is_older(kept, offer) and now < kept.expires }
-}
-
-// Whether each offer that `was` had is still open, or has been noted as unanswered or crowded out.
-pub spec fn Topic.has_only_made_room(self, was: Topic, now: Moment) -> Bool {
-  every offer in was.offers {
-    @offers.has(offer) or @passes.has(offer.child_id) or @has_crowded_out(offer, was, now)
-  }
-}
-
-pub spec fn Topic.has_offers_in_order_of(self, was: Topic) -> Bool {
-  every at in 0..@offers.size {
-    every older in 0..at { was.is_older(@offers[older], @offers[at]) }
-  }
-}
-
 pub fn Topic.offer_to(self, child_id: Str) -> read Offer? {
   @offers.first_where(offer => offer.child_id == child_id)
 }
 
 pub fn Topic.has_asked(self, child_id: Str) -> Bool {
   @guests.has(child_id) or @passes.has(child_id) or @offers.any(it => it.child_id == child_id)
-}
-
-// Whether each child has at most one offer, place or refusal.
-pub spec fn Topic.asks_once(self) -> Bool {
-  @offers.all_distinct(offer => offer.child_id)
-    and (every offer in @offers {
-      not @guests.has(offer.child_id) and not @passes.has(offer.child_id)
-    })
-    and every guest in @guests { not @passes.has(guest) }
 }
 
 // An offer ends early if its topic begins first.
@@ -123,7 +82,7 @@ pub fn Topic.accept(edit self, child_id: Str, now: Moment) {
   claim if succeeds { @guests.has(child_id) } else { identical(self, old self) }
   claim every id: Text { id == child_id or @guests.has(id) == (old @guests).has(id) }
   claim every guest in old @guests { @guests.has(guest) }
-  claim identical(@meetings, old @meetings)
+  claim identical(@meetings, old @meetings) and @has_offers_in_order_of(old self)
   claim if (old self).asks_once() { @asks_once() }
 
   @close_offer(child_id, now)
@@ -137,6 +96,7 @@ spec fn Topic.is_open_to(self, child_id: Str, now: Moment) -> Bool {
 
 pub fn Topic.decline(edit self, child_id: Str, now: Moment) {
   claim identical(@guests, old @guests) and identical(@meetings, old @meetings)
+  claim @has_offers_in_order_of(old self)
   claim if (old self).asks_once() { @asks_once() }
 
   @close_offer(child_id, now)
@@ -164,7 +124,6 @@ pub fn Topic.why_not_open(self, child_id: Str) -> calls.CallError {
 }
 
 pub fn Topic.end_late_offers(edit self, now: Moment) {
-  claim identical(@guests, old @guests) and identical(@meetings, old @meetings)
   claim identical(self, Topic { ..old self, offers: @offers, passes: @passes })
   claim every offer in @offers { (old @offers).has(offer) and now < @deadline(offer) }
   claim if @has_begun(now) { @offers.is_empty() }

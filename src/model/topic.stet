@@ -5,6 +5,7 @@ part absences
 part offers
 part rescheduling
 part seating
+part topic_facts
 
 import calls
 import time { Date }
@@ -38,34 +39,18 @@ pub data Topic {
   where meetings.size > 0
     and meetings.all(meeting => meeting.coming.size + guests.size + offers.size <= meeting.chairs)
 
-pub fn Topic.has_begun(self, now: Moment) -> Bool { @meetings.any(it => it.has_begun(now)) }
+pub fn Topic.has_begun(self, now: Moment) -> Bool {
+  // The claims and the code both call this, so only this claim would notice a mistake in it.
+  claim result == any meeting in @meetings { meeting.starts <= now }
+
+  @meetings.any(it => it.has_begun(now))
+}
 
 pub fn Topic.is_over(self, now: Moment) -> Bool {
   claim result == every meeting in @meetings { meeting.starts <= now }
   claim if result { @has_begun(now) }
 
   @meetings.all(it => it.has_begun(now))
-}
-
-// What holds of any edit that isn't a parent's answer: no meeting that has begun is changed, and
-// nor is any refusal, apart from noting an offer that has run out.
-pub spec fn Topic.has_kept_record(self, was: Topic, now: Moment) -> Bool {
-  (every meeting in was.meetings {
-    now < meeting.starts or any it in @meetings { identical(it, meeting) }
-  })
-    and (@has_begun(now) or not was.has_begun(now))
-    and every id: Text {
-      @passes.get(id) == was.passes.get(id)
-        or (@passes.get(id) == :no_answer and any offer in was.offers {
-          offer.child_id == id and (offer.expires <= now or @has_begun(now))
-        })
-    }
-}
-
-// Whether the topic's description and its meetings are as they were, apart from this child's chair.
-pub spec fn Topic.has_only_reseated(self, child_id: Str, was: Topic) -> Bool {
-  (@title, @about, @meetings.size) == (was.title, was.about, was.meetings.size)
-    and every at, meeting in @meetings { meeting.differs_only_for(was.meetings[at], child_id) }
 }
 
 // The position of the meeting on that date, as long as it can still be changed.
@@ -102,7 +87,7 @@ fn Topic.replace_meetings(edit self, take meetings: List<Meeting>, now: Moment) 
   }
 
   claim if (old self).asks_once() { @asks_once() }
-  claim @has_only_made_room(old self, now)
+  claim @has_only_made_room(old self, now) and @has_offers_in_order_of(old self)
 
   // The job that ends offers can run late, and one that has run out mustn't displace an open one.
   @end_late_offers(now)

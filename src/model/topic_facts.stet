@@ -1,0 +1,64 @@
+// The words that claims use about a topic, and about how it has changed. None of it runs.
+part of topic
+
+// Whether each child has at most one offer, place or refusal.
+pub spec fn Topic.asks_once(self) -> Bool {
+  @offers.all_distinct(offer => offer.child_id)
+    and (every offer in @offers {
+      not @guests.has(offer.child_id) and not @passes.has(offer.child_id)
+    })
+    and every guest in @guests { not @passes.has(guest) }
+}
+
+// Whether some meeting has no spare chair.
+pub spec fn Topic.is_full(self) -> Bool {
+  any meeting in @meetings {
+    meeting.coming.size + @guests.size + @offers.size == meeting.chairs
+  }
+}
+
+pub spec fn Topic.is_older(self, offer: Offer, other: Offer) -> Bool {
+  any at in 0..@offers.size {
+    any older in 0..at { @offers[older] == offer and @offers[at] == other }
+  }
+}
+
+// Whether an offer that `was` had can't be kept, since open offers that are older than it now have
+// the last chairs.
+pub spec fn Topic.has_crowded_out(self, offer: Offer, was: Topic, now: Moment) -> Bool {
+  @is_full() and every kept in @offers { was.is_older(kept, offer) and now < kept.expires }
+}
+
+// Whether each offer that `was` had is still open, or has been noted as unanswered or crowded out.
+pub spec fn Topic.has_only_made_room(self, was: Topic, now: Moment) -> Bool {
+  every offer in was.offers {
+    @offers.has(offer) or @passes.has(offer.child_id) or @has_crowded_out(offer, was, now)
+  }
+}
+
+pub spec fn Topic.has_offers_in_order_of(self, was: Topic) -> Bool {
+  every at in 0..@offers.size {
+    every older in 0..at { was.is_older(@offers[older], @offers[at]) }
+  }
+}
+
+// What holds of any edit that isn't a parent's answer: no meeting that has begun is changed, and
+// nor is any refusal, apart from noting an offer that has run out.
+pub spec fn Topic.has_kept_record(self, was: Topic, now: Moment) -> Bool {
+  (every meeting in was.meetings {
+    now < meeting.starts or any it in @meetings { identical(it, meeting) }
+  })
+    and (@has_begun(now) or not was.has_begun(now))
+    and every id: Text {
+      @passes.get(id) == was.passes.get(id)
+        or (@passes.get(id) == :no_answer and any offer in was.offers {
+          offer.child_id == id and (offer.expires <= now or @has_begun(now))
+        })
+    }
+}
+
+// Whether the topic's description and its meetings are as they were, apart from this child's chair.
+pub spec fn Topic.has_only_reseated(self, child_id: Str, was: Topic) -> Bool {
+  (@title, @about, @meetings.size) == (was.title, was.about, was.meetings.size)
+    and every at, meeting in @meetings { meeting.differs_only_for(was.meetings[at], child_id) }
+}

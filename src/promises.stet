@@ -1,0 +1,68 @@
+// What the brief promises of the calls that a parent makes. Nothing runs these, but each calls the
+// real mutation, and `stet prove` proves its claims.
+import calls { Seen }
+import time { Date }
+import server/backend { Tx, User }
+import ./attendance
+import ./chair_proofs { members_coming }
+import ./places { Invitation }
+import ./state { State }
+
+// A parent is refused exactly when the meeting has begun, or the confirmed guests and the other
+// members need all of the room's chairs. Whoever asks, no guest loses their place.
+pub fn taking_back(
+  user: User,
+  edit db: State,
+  edit tx: Tx,
+  child_id: Text,
+  topic_id: Text,
+  date: Date,
+) {
+  claim if (old db).is_valid(tx.now)
+      and (old db).is_parent(user.id, child_id)
+      and is_only_topic_on(old db, topic_id, date)
+      and (old db).topics.row(topic_id) is some(topic)
+      and topic.meetings.first_where(it => it.date == date) is some(meeting)
+      and meeting.away.has(child_id) {
+    succeeds
+      == (tx.now < meeting.starts
+        and members_coming(old db, topic, meeting) + topic.guests.size < (old db).circle.chairs)
+  }
+
+  claim db.has_guests_of(old db)
+
+  proof if db.is_valid(tx.now) and db.topics.row(topic_id) is some(topic) {
+    chair_proofs.meetings_count_the_members(db, topic, tx.now)
+  }
+
+  attendance.take_back(user, edit db, edit tx, child_id, date)
+}
+
+// The store's index sees to this.
+spec fn is_only_topic_on(db: State, topic_id: Str, date: Date) -> Bool {
+  every id: Text {
+    if db.topics.row(id) is some(topic) and any it in topic.meetings { it.date == date } {
+      id == topic_id
+    }
+  }
+}
+
+// Accepting makes the child a guest, and moves nobody on or off the waiting list or within it.
+pub fn accepting(user: User, edit db: State, edit tx: Tx, seen: Seen<Invitation>) {
+  claim identical(db.children, (old db).children)
+  claim if succeeds {
+    db.topics.row(seen.value.topic_id) is some(topic) and topic.guests.has(seen.value.child_id)
+  }
+
+  places.accept(user, edit db, edit tx, seen)
+}
+
+// Declining changes nobody's wait, and nobody's turns.
+pub fn declining(user: User, edit db: State, edit tx: Tx, topic_id: Text, child_id: Text) {
+  claim identical(db.children, (old db).children) and db.has_guests_of(old db)
+  claim if succeeds {
+    db.topics.row(topic_id) is some(topic) and topic.passes.get(child_id) == :declined
+  }
+
+  places.decline(user, edit db, edit tx, topic_id, child_id)
+}

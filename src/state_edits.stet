@@ -1,0 +1,115 @@
+// What an edit to the topics has left alone. Loops say these as invariants, for the proofs in
+// `State.rules`. None of it runs.
+part of state
+
+// Every topic has the same guests.
+pub spec fn State.has_guests_of(self, earlier: State) -> Bool {
+  every id: Text {
+    if earlier.topics.row(id) is some(was) {
+      @topics.row(id) is some(topic) and identical(topic.guests, was.guests)
+    } else {
+      @topics.row(id) is none
+    }
+  }
+}
+
+// The same, except that this child may have lost their places in the topics that haven't begun.
+pub spec fn State.has_released(self, child_id: Str, earlier: State, now: Moment) -> Bool {
+  every id: Text {
+    if earlier.topics.row(id) is some(was) {
+      @topics.row(id) is some(topic)
+        and (every guest in was.guests {
+          topic.guests.has(guest) or (guest == child_id and not was.has_begun(now))
+        })
+        and every guest in topic.guests { was.guests.has(guest) }
+    } else {
+      @topics.row(id) is none
+    }
+  }
+}
+
+// No meeting that has begun has changed, nobody has answered or been made an offer, and any offer
+// that has gone had a reason to.
+pub spec fn State.has_only_made_room(self, earlier: State, now: Moment) -> Bool {
+  @has_no_new_offers(earlier)
+    and @has_kept_record(earlier, now)
+    and fairness.has_withdrawn_fairly(self, earlier, now)
+}
+
+pub spec fn State.has_no_new_offers(self, earlier: State) -> Bool {
+  every id: Text {
+    if @topics.row(id) is some(topic) {
+      every offer in topic.offers {
+        earlier.topics.row(id) is some(was) and was.offers.has(offer)
+      }
+    }
+  }
+}
+
+pub spec fn State.has_kept_record(self, earlier: State, now: Moment) -> Bool {
+  every id: Text {
+    if earlier.topics.row(id) is some(was) {
+      @topics.row(id) is some(topic) and topic.has_kept_record(was, now)
+    }
+  }
+}
+
+// What `settle` does to the offers that there were: it only ends those that have run out, and adds
+// none to a topic that's full.
+pub spec fn State.has_kept_open_offers(self, earlier: State, now: Moment) -> Bool {
+  every id: Text {
+    if earlier.topics.row(id) is some(was) {
+      @topics.row(id) is some(topic)
+        and identical(topic, Topic { ..was, offers: topic.offers, passes: topic.passes })
+        and (every offer in was.offers {
+          topic.offers.has(offer) or topic.passes.has(offer.child_id)
+        })
+        and if was.is_full()
+            and not was.has_begun(now)
+            and every offer in was.offers { now < offer.expires } {
+              topic.offers == was.offers
+            }
+    }
+  }
+}
+
+pub spec fn State.has_only_reseated(self, child_id: Str, earlier: State) -> Bool {
+  every id: Text {
+    if earlier.topics.row(id) is some(was) {
+      @topics.row(id) is some(topic) and topic.has_only_reseated(child_id, was)
+    } else {
+      @topics.row(id) is none
+    }
+  }
+}
+
+// Whether nothing has changed in the topics, except that this child has lost offers to someone who
+// is ahead of them.
+pub spec fn State.has_passed_on(self, child_id: Str, earlier: State) -> Bool {
+  every id: Text {
+    if earlier.topics.row(id) is some(was) {
+      @topics.row(id) is some(topic)
+        and identical(topic, Topic { ..was, offers: topic.offers })
+        and (every offer in topic.offers { was.offers.has(offer) })
+        and every offer in was.offers {
+          topic.offers.has(offer)
+            or (offer.child_id == child_id and fairness.is_overtaken(earlier, was, child_id))
+        }
+    } else {
+      @topics.row(id) is none
+    }
+  }
+}
+
+// A loop that edits each topic once says these two, of the topics that are `left`.
+pub spec fn State.has_yet_to_edit(self, left: [Text], start: State) -> Bool {
+  every id in left { identical(@topics.row(id), start.topics.row(id)) }
+}
+
+pub spec fn State.is_valid_except(self, left: [Text], now: Moment) -> Bool {
+  every id: Text {
+    if @topics.row(id) is some(topic) and not left.has(id) {
+      is_valid_topic(topic, @children, @circle.chairs, now)
+    }
+  }
+}
