@@ -11,8 +11,8 @@ import ./model/child { Profile }
 import ./people { invited }
 import ./planning { march, plan }
 import ./room { set_up_room }
-import ./roster { add_member_for }
-import ./sample_circle { Family, full_circle }
+import ./roster { Listing, add_member_for }
+import ./sample_circle { Family, full_circle, waiting_family }
 import ./places
 
 // This fails if a parent can see or change what's another's, or use what's only for leaders. It
@@ -121,12 +121,58 @@ test "a parent can tell that a chair is spare, but not whose family is away" wit
   two_worlds.run(play, worlds => {
     (leader, cat) = (set_up_room(3), joined("cat"))
     (ada, ben) = (add_member_for(leader, "Ada", "ann"), add_member_for(leader, "Ben", "bob"))
-    _ = (add_member_for(leader, "Cy", "cat"), plan(leader, "Knots", [6]))
+    (wes, xia) = (waiting_family("Wes"), waiting_family("Xia"))
+    (cy, _) = (add_member_for(leader, "Cy", "cat"), plan(leader, "Knots", [6]))
+    cat.send(Server.attendance.report(cy, [march(6)]))
     _ = worlds.secretly_either(
       owner: joined("ann"),
-      outsiders: [cat, anonymous()],
+      outsiders: [cat, wes.parent, anonymous()],
       () => leader.post_call(Server.attendance.report(ada, [march(6)])),
       () => leader.post_call(Server.attendance.report(ben, [march(6)])),
+    )
+
+    // The test can't make up a date by itself, and these are the calls most likely to tell. Guests
+    // have both chairs, so Cy's absence can't be taken back either.
+    for guest in [wes, xia] { guest.accept("Knots") }
+    for child_id in [ada, ben, cy] {
+      _ = cat.post_call(Server.attendance.report(child_id, [march(6)]))
+      _ = cat.post_call(Server.attendance.take_back(child_id, march(6)))
+    }
+  })
+}
+
+test "a parent can't tell which family turned a place down" with scenarios {
+  set_time_limit(5m)
+  two_worlds.run(play, worlds => {
+    (circle, wes, xia) = (full_circle(), waiting_family("Wes"), waiting_family("Xia"))
+    yan = waiting_family("Yan")
+    circle.ada.report([6, 13])
+    circle.ben.report([6, 13])
+    _ = worlds.secretly_either(
+      owner: wes.parent,
+      outsiders: [yan.parent, circle.ada.parent],
+      () => wes.parent.post_call(Server.places.decline(circle.knots, wes.child_id)),
+      () => xia.parent.post_call(Server.places.decline(circle.knots, xia.child_id)),
+    )
+  })
+}
+
+test "a parent can't tell what address a leader has listed another child under" with scenarios {
+  set_time_limit(5m)
+  two_worlds.run(play, worlds => {
+    (circle, xia) = (full_circle(), waiting_family("Xia"))
+    circle.ada.report([6, 13])
+    _ = worlds.secretly_either(
+      owner: circle.leader,
+      outsiders: [xia.parent, circle.ada.parent, anonymous()],
+      () => circle.leader.post_call(Server.roster.add_waiting(Listing {
+        name: "Wes",
+        parent: "will@example.com",
+      })),
+      () => circle.leader.post_call(Server.roster.add_waiting(Listing {
+        name: "Wes",
+        parent: "wanda@example.com",
+      })),
     )
   })
 }

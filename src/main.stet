@@ -14,7 +14,8 @@ import server/private_rows
 import server/saved_state
 import ./access
 import ./people
-import ./promises  // so that they are proved
+import ./privacy  // Nothing calls these two, but importing them has them proved.
+import ./promises
 import ./routes
 import ./state { database }
 
