@@ -8,8 +8,8 @@ import ./attendance
 import ./family
 import ./main { play }
 import ./model/child { Profile }
-import ./people { invited }
-import ./planning { march, plan }
+import ./people { id_of, invited }
+import ./planning { Description, march, plan }
 import ./room { set_up_room }
 import ./roster { Listing, add_member_for }
 import ./sample_circle { Family, full_circle, waiting_family }
@@ -76,6 +76,12 @@ fn use_the_app(leader: TestClient, parent: TestClient, name: Str) {
   (knots, primes): (Text, Text) = ("Knots {day}", "Primes {day}")
   knots_id = plan(leader, knots, [day])
   _ = plan(leader, primes, [day + 1])
+  described = Description { title: knots, about: "" }
+  _ = leader.send(Server.planning.describe(knots_id, Edit.of(described, Description {
+    ..described,
+    about: "Bring string",
+  })))
+
   member.report([day, day + 1])
   member.take_back(day)
 
@@ -101,6 +107,10 @@ fn set_up_users(name: Str) -> Customer {
   expect signed_out.post("/_calls/sign_out", "").status() == 204
   ((clerk, _), (leaver, leaver_id)) =
     (invited("clerk-{name}", :leader), invited("left-{name}", :leader))
+  admin.send(Server.people.invite("Late", "late-{name}@example.com", :parent))
+  late_id = id_of(admin, "late-{name}")
+  admin.send(Server.people.set_role(late_id, :leader))
+  admin.send(Server.people.withdraw(late_id))
   use_the_app(admin, user, name)
   Customer {
     people: [user],

@@ -94,6 +94,27 @@ test "when a guest accepts just as a member comes back, exactly one of them gets
   })
 }
 
+test "when two members come back at once and a guest needs one chair, exactly one of them does" {
+  play(() => {
+    (circle, wes) = (full_circle(), waiting_family("Wes"))
+    circle.ada.report([6, 13])
+    circle.ben.report([6])
+    wes.accept("Knots")
+    simulate(only: [], () => {
+      (ada, ben) = tasks.all(
+        () => circle.ada.parent.post_call(
+          Server.attendance.take_back(circle.ada.child_id, march(6))
+        ),
+        () => circle.ben.parent.post_call(
+          Server.attendance.take_back(circle.ben.child_id, march(6))
+        ),
+      )
+      expect [ada.status(), ben.status()].sorted() == [200, 400]
+      expect circle.members_coming() == [1, 1] and circle.summary().guests == 1
+    })
+  })
+}
+
 test "an accepted place is saved once, even if the server crashes or its disk fails" {
   play(() => {
     (circle, wes) = (full_circle(), waiting_family("Wes"))

@@ -14,7 +14,7 @@ pub fn invited(name: Str, role: Role = :parent) -> (TestClient, Text) {
   (signed_in(name), id_of(admin, name))
 }
 
-fn id_of(staff: TestClient, name: Str) -> Text {
+pub fn id_of(staff: TestClient, name: Str) -> Text {
   everyone = staff.send(Server.people.list())
   copy (everyone.first_where(it => it.email == "{name}@example.com") else panic("not listed")).id
 }
@@ -38,6 +38,21 @@ test "an admin invites someone as a leader, demotes them, and disables them"
     office.click("Actions for ann@example.com")
     office.click("Disable")
     expect ann.send(Server.people.list()) fails e and e.kind is :signed_out
+  })
+}
+
+test "a withdrawn invitation can't be used, and a parent can't withdraw one" with scenarios {
+  play(() => {
+    ((bo, _), admin) = (invited("bo"), signed_in("admin"))
+    since = checkpoint()
+    admin.send(Server.people.invite("ann", "ann@example.com", :parent))
+    (code, withdrawing) = (mailed_code("ann", since), Server.people.withdraw(id_of(admin, "ann")))
+    expect bo.send(withdrawing) fails e and e.kind is :forbidden
+
+    admin.send(withdrawing)
+    expect admin.send(Server.people.list()).all(it => it.email != "ann@example.com")
+    expect anonymous().send(Server.reset.set_password(code, "a-password")) fails e
+      and e.kind is :invalid
   })
 }
 
