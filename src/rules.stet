@@ -207,10 +207,10 @@ pub fn offers_are_fair(before: State, after: State, now: Moment) -> Bool {
     topic = new_topic else return true
     made = topic.offers.filter(it => not (old_topic is some(earlier) and earlier.offers.has(it)))
     if made.is_empty() { return true }
-    topics = after.topics.all().values()
-    others = not_yet_asked(after, topic).map(id => rank(after, topics, id))
+    guests = guest_lists(after)
+    others = not_yet_asked(after, topic).map(id => rank(after, guests, id))
     is_to_come(topic, now) and made.all(offer => {
-      chosen = rank(after, topics, offer.child_id) else return false
+      chosen = rank(after, guests, offer.child_id) else return false
       others.all(it => it is some(other) and chosen < other)
     })
   })
@@ -246,9 +246,9 @@ fn has_just_accepted(before: State, after: State, child_id: Str) -> Bool {
 
 // Whether someone who hasn't been asked is ahead of this child.
 fn is_overtaken(db: State, topic: Topic, child_id: Str) -> Bool {
-  topics = db.topics.all().values()
-  own = rank(db, topics, child_id) else return false
-  not_yet_asked(db, topic).any(id => rank(db, topics, id) is some(other) and other < own)
+  guests = guest_lists(db)
+  own = rank(db, guests, child_id) else return false
+  not_yet_asked(db, topic).any(id => rank(db, guests, id) is some(other) and other < own)
 }
 
 pub fn no_place_goes_unoffered(after: State, now: Moment) -> Bool {
@@ -265,9 +265,13 @@ fn is_to_come(topic: Topic, now: Moment) -> Bool { topic.meetings.all(it => now 
 
 // A waiting child's turns and ticket. The code gets turns from an index, so this counts them in the
 // topics themselves.
-fn rank(db: State, topics: [Topic], child_id: Str) -> (Int, Int)? {
+fn rank(db: State, guests: [Set<Text>], child_id: Str) -> (Int, Int)? {
   wait = try db.children.get(child_id)?.wait()
-  (topics.count(topic => topic.guests.has(child_id)), wait.ticket)
+  (guests.count(ids => ids.has(child_id)), wait.ticket)
+}
+
+fn guest_lists(db: State) -> List<Set<Text>> {
+  db.topics.all().map(row => row.read(topic => copy topic.guests))
 }
 
 fn not_yet_asked(db: State, topic: Topic) -> List<Text> {
