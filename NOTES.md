@@ -17,7 +17,8 @@ Chairs
    topic has begun.
 3. A member can't take back an absence that a confirmed guest depends on. They can take back any
    other, until the meeting begins.
-4. Each meeting that's still to come has the room's chairs, and counts every member.
+4. Each meeting that's still to come has the room's chairs, and counts every member. The circle
+   never has more members than chairs.
 5. A meeting that has begun never changes.
 
 The waiting list
@@ -25,34 +26,41 @@ The waiting list
 6. When every meeting of a topic has a spare chair, it's offered at once, if anyone is left to ask.
 7. An offer goes to the waiting child with the fewest turns, and a tie goes to the longest wait.
 8. A child joins at the back of the wait, and keeps that place for as long as they're on the list.
+   No two share a place, and answering an offer never changes who is waiting.
 9. Only a child's own parent accepts a place, and only while it's on offer.
-10. No other family can cost a confirmed guest their place, and once the topic has begun, nobody can.
+10. An offer stays open, with the same deadline, until one of these happens:
+    - It's answered or runs out, or its topic begins or is canceled.
+    - The child stops waiting.
+    - A meeting has no chair left for it, because a member has come back or joined, or a leader has
+      taken chairs away or added a meeting. The newest offer gives way first.
+    - The child accepts another place, and someone who hasn't been asked is then ahead of them.
+11. A child who declines, doesn't answer or gives a place back isn't offered that topic again, unless
+    their parent asks.
+12. A confirmed guest keeps their place unless it's given back, they stop waiting or the topic is
+    canceled. No other family can cost them it, and once the topic has begun, nobody can.
 
 Who may see and do what
 
-11. A visitor sees nothing but the sign-in form. Anyone can create an account, with a code that's
+13. A visitor sees nothing but the sign-in form. Anyone can create an account, with a code that's
     mailed to them, and is then a parent.
-12. A parent sees their own children, the topics, when and where the circle meets, and how many
+14. A parent sees their own children, the topics, when and where the circle meets, and how many
     chairs are taken. They're never shown another child's name, which family is away, or anyone
     else's address.
-13. A parent reports and takes back their own members' absences, puts their own children on the
+15. A parent reports and takes back their own members' absences, puts their own children on the
     waiting list or takes them off, and answers their offers.
-14. Only a leader sets up the room, lists the members and plans the topics. A leader sees every
+16. Only a leader sets up the room, lists the members and plans the topics. A leader sees every
     child, and can record an absence for a family, but can't answer another family's offer.
-15. An admin is a leader who also gives out roles.
+17. An admin is a leader who also gives out roles.
 
 ## Other rules that a user would notice
 - A child belongs to whoever signs in with a parent's address. A leader can give a child two.
   Parents and leaders share the child's note.
-- The circle never has more members than chairs. A chair that no member has is spare at every meeting.
+- A chair that no member has is spare at every meeting.
 - There's at most one meeting a day, at the circle's usual time, in its time zone. A topic has 1 to
   16 meetings, planned up to two years ahead.
 - An offer holds its chairs until 8 PM three days later, or until the topic begins. Then it passes
   on. A leader can change the number of days, for the offers that are made afterward.
-- An offer that hasn't been accepted gives way to a member who comes back. The newest is withdrawn
-  first, and that child can be offered the topic again.
-- A child who declines, doesn't answer or gives a place back isn't offered that topic again, unless
-  their parent asks.
+- A child whose offer was withdrawn can be offered the topic again.
 - A turn is a confirmed guest place, past or future. If it's given back before the topic begins, or
   the topic is canceled, it no longer counts.
 - A child who leaves the waiting list, or becomes a member, gives up their offers and the places that

@@ -15,28 +15,32 @@ Sign in with that address. The first screen takes you through setting up the roo
 
 ## How sure each rule is
 **Proved for every change that the server can make** (`State.rules` in src/state.stet):
-- No change moves a waiting child in the order of who has waited longest, and a child joins at the back.
+- At each meeting to come, the circle's members who aren't away, the guests and the children with open offers never outnumber the room's chairs (src/valid_state.stet and src/chair_proofs.stet). Nor do the members alone. A meeting that has begun never changes.
 - A child only becomes a guest when their own parent accepts an open offer, before the topic begins.
-- A confirmed guest only loses their place before it begins, and only by their own parent's act or a leader's.
-- Only a leader changes the settings, or makes or removes a member. A parent can't change another family's child on either list.
+- A confirmed guest only loses their place before it begins, and only if their parent gives it back, their parent or a leader takes them off the list, or a leader cancels the topic. So nobody's absence is taken back at a guest's expense.
+- A child joins the wait at the back, never ties with another, and never moves. A change that answers an offer doesn't change who is waiting.
+- Each new offer goes to a waiting child, in a topic that hasn't begun, and nobody left to ask has fewer turns, or as many and a longer wait. No place is left spare while anyone is left to ask. Turns are counted in the topics themselves (src/fairness.stet).
+- An open offer keeps its deadline, and only ends for a reason in rule 10 of NOTES.md. If it gives way for want of a chair, every offer that's kept is older. A child who stops waiting keeps no offer, and no place that hasn't begun.
+- Only a child's parent turns a place down, unless the offer has run out. After that, only a change by that parent lets the child be offered the topic again.
+- Only a leader changes the settings, plans topics, or makes or removes a member. A parent can't change another family's child or absences.
 
-**Proved of the functions that decide** (src/model/). That the server calls them with the right topic, child and waiting list is only tested.
-- Every method of a topic leaves a chair at each of its meetings for each member who is coming, each guest and each open offer. That's also checked whenever a topic is made.
-- An absence can be taken back exactly when its meeting hasn't begun, and has a chair left after the members and the confirmed guests.
-- An open offer can always be accepted.
-- Offers go to the fewest turns and then the longest wait, among those not yet asked, until the spare places or those children run out.
+**Proved of single calls and functions:**
+- A parent can take back an absence exactly when its meeting hasn't begun, and the room has a chair left after the other members and the confirmed guests. Accepting makes the child a guest, declining changes nobody's turns, and neither touches the waiting list (src/promises.stet).
+- A topic never refuses the acceptance of an open offer. That the server lets every other good request through, or gets an acceptance that far, is only tested.
+- The waiting line has every waiting child once, with their true turns and ticket, in the brief's order.
+- The two functions that can read a child's saved name refuse anyone but a leader or that child's parent.
+- A parent's call about another family's child always gets the same refusal. The counts that they're shown for a meeting, and their own child's chair there, don't depend on which other members are away (src/privacy.stet). That covers the eight calls listed there, and not whole replies to queries.
 
-It's also proved that the two functions which can read a child's saved name refuse anyone but a leader or that child's parent.
+**Where the proofs stop.** They trust Stet's store and its sign-in. Several assume that the saved data was valid before the change. It's proved that a new server's is, and that each change and the passing of time keep it so. That doesn't cover data that an earlier release saved, which isn't examined at a start, or a clock that's set back to before a meeting that had begun. So the rules in the first list are also checked on every save, and a change that breaks one is refused. Three of those checks (a meeting's chairs and members, the making of offers, and their withdrawal) are written apart from what's proved, and it's only tested that they let every good change through.
 
-**Checked on every save, and not proved:** that each meeting to come counts every member and has the room's chairs, that a meeting which has begun never changes, that a parent only changes their own children's absences and answers, and that each new offer is the fair one and none is missing.
-
-**Only tested:** counting turns, deadlines and time zones, passing on a child's other offers, the emails, that no reply tells a parent who is away, and everything that the screens show. The tests include races, lost replies, crashes, and a plain model of the rules that the server has to agree with.
+**Only tested:** when a meeting starts and an offer runs out, in each time zone, and that the job which ends offers runs; that a child's other offers do pass on when they accept one; which meetings a new member is marked as away from; recognizing a child who comes back; accounts and roles; the emails; that no whole reply tells a parent who is away, who declined, or another family's address; and everything that the screens show. The tests include races, lost replies and crashes. The server also has to agree with a plain model of NOTES.md, through random steps that report, answer, join, leave, change the members or the room, and plan or cancel meetings and topics.
 
 The app can't tell that two entries are the same child if their names or parents differ, so a leader should look over the waiting list now and then. A child who leaves is hidden, but not erased.
 
 ## Finding your way
 - src/model/ has the rules as plain functions. Start at topic.stet.
 - src/state.stet has what's saved and the rules for every change, and src/access.stet says who may do what.
+- src/promises.stet, privacy.stet, fairness.stet, valid_state.stet, state_edits.stet and the two that end in _proofs.stet are only for proofs.
 - src/offering.stet makes the offers. Most other files in src/ export what one screen calls.
 - site/src/ is the page. It uses Stet's data table, dialogs, menus, tabs, toasts and combobox. It leaves out extra/sortable, since nobody may reorder the waiting list, and a parent's meetings are tiles and not a table, so that they're easy to press on a phone.
 

@@ -41,6 +41,8 @@ export mutation report(user: User, edit db: State, edit tx: Tx, child_id: Text, 
 export mutation take_back(user: User, edit db: State, edit tx: Tx, child_id: Text, date: Date) {
   _ = access.child(db, user, child_id)
   db.edit_topic(topic_on(db, date), topic => topic.take_back_absence(date, child_id, tx.now))
+
+  // Without this step, the proof in `State.rules` is too long a search.
   prove if (old db).is_valid(tx.now) { db.is_valid(tx.now) }
 }
 

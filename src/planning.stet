@@ -51,6 +51,8 @@ export mutation add_meeting(_staff: Staff, edit db: State, edit tx: Tx, id: Text
 
   meeting = new_meeting(db, date, tx.now)
   db.edit_topic(id, topic => topic.add_meeting(meeting, tx.now))
+
+  // Without this step, the proof in `State.rules` is too long a search.
   prove if (old db).is_valid(tx.now) { db.is_valid(tx.now) }
 }
 

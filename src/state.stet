@@ -107,7 +107,7 @@ pub State is saved_state.Stored {
   }
 
   // This runs after every change, whichever mutation, job or sign-up made it. If a rule is broken,
-  // nothing is saved. Those with a `proved require` are also proved of every change.
+  // nothing is saved. Each `proved require` is also proved of every change.
   fn rules(before: State, after: State, edit tx: saved_state.Tx) {
     // A new table won't compile until it's listed here, as a reminder to give it a rule.
     State { circle: _, accounts: _, children: _, details: _, next_ticket: _, topics: _ } = after
@@ -223,7 +223,8 @@ pub State is saved_state.Stored {
       rules.no_place_goes_unoffered(after, tx.now),
     )
 
-    // Only the tests that break a rule on purpose skip this, since package.stet lets nothing else.
+    // These prove the rules above that have no `proved require`, some in fairness.stet's words.
+    // Only the tests that break a rule on purpose skip them, since package.stet lets nothing else.
     if not tx.skips_proof {
       proved require if before.is_valid(tx.now) { after.is_valid(tx.now) }
       proved require if before.is_valid(tx.now) { places_end_for_a_reason }
