@@ -67,3 +67,24 @@ test "a new time of day moves the meetings to come, and the deadlines that depen
     wes.accept("Knots")
   })
 }
+
+test "a slip in the time or the zone can't make today's meeting begin" {
+  play(() => {
+    (circle, wes) = (full_circle(), waiting_family("Wes"))
+    move_clock(124h)  // to 08:00 on March 6, in New York
+    circle.ada.report([6, 13])
+
+    is_zone = each(false, true)
+    expect change_settings(circle.leader, it => {
+      if is_zone { it.zone_name = "Europe/London" } else { it.time.hour = 2 }
+    }) fails e and e.message.contains("the meeting on March 6 into the past")
+
+    expect circle.summary().stage is :to_come and wes.offers() == ["Knots"]
+
+    // It can still be brought forward, and once it has begun, it holds up no change.
+    change_settings(circle.leader, it => it.time.hour = 9)
+    wes.accept("Knots")
+    move_clock(1h)
+    change_settings(circle.leader, it => it.time.hour = 2)
+  })
+}
