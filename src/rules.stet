@@ -100,6 +100,16 @@ pub fn past_is_fixed(before: State, after: State, now: Moment) -> Bool {
   })
 }
 
+// The other rules let an offer end, and an absence stand, once a meeting has begun.
+pub fn nothing_is_backdated(before: State, after: State, now: Moment) -> Bool {
+  after.topics.all_changes(before.topics, (_, old_topic, new_topic) => {
+    topic = new_topic else return true
+    topic.meetings.all(meeting => {
+      now < meeting.starts or (old_topic is some(earlier) and earlier.meetings.has(meeting))
+    })
+  })
+}
+
 // A new member or a new chair affects every topic, so then this looks at them all.
 pub fn meetings_match_circle(before: State, after: State, now: Moment) -> Bool {
   if after.circle != before.circle or after.member_ids() != before.member_ids() {

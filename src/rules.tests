@@ -181,6 +181,13 @@ test "a meeting that has begun never changes" {
   expect broken_by("leader", db => db.topics.remove("next")) == ""
 }
 
+test "only the passing of time makes a meeting begin" {
+  (rule, delay) = ("passing of time", each(0s, 1s))
+  moved = broken_in("next", "leader", sample(), it => it.meetings[0].starts = now + delay)
+  expect if delay > 0s { moved == "" } else { moved.contains(rule) }
+  expect broken_by("leader", db => db.topics.put("old", topic_at(now - 168h))).contains(rule)
+}
+
 test "each meeting to come has the room's chairs, and counts every member" {
   rule = "counts every member"
   expect broken_by("leader", db => db.circle.chairs = 2).contains(rule)

@@ -167,6 +167,12 @@ pub State is saved_state.Stored {
     )
     proved require kept_past
 
+    kept_future = tx.keeps_rule(
+      "only the passing of time makes a meeting begin",
+      rules.nothing_is_backdated(before, after, tx.now),
+    )
+    proved require kept_future
+
     tx.guard_rule(
       "each meeting to come has the room's chairs, and counts every member",
       rules.meetings_match_circle(before, after, tx.now),

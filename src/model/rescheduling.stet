@@ -3,8 +3,8 @@ part of topic
 
 // A guest's place has to cover the new meeting too. An offer that can't is withdrawn.
 pub fn Topic.add_meeting(edit self, take meeting: Meeting, now: Moment) {
-  claim identical(@guests, old @guests)
-  claim @has_kept_record(old self, now) and @has_only_made_room(old self, now)
+  claim identical(@guests, old @guests) and @has_only_made_room(old self, now)
+  claim if now < (old meeting).starts { @has_kept_record(old self, now) }
   claim every offer in @offers { (old @offers).has(offer) }
   claim if (old self).asks_once() { @asks_once() }
 

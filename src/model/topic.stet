@@ -80,9 +80,12 @@ fn Topic.replace_meetings(edit self, take meetings: List<Meeting>, now: Moment) 
   })
 
   claim every offer in @offers { (old @offers).has(offer) }
-  claim if every meeting in old @meetings {
+  claim if (every meeting in old @meetings {
     now < meeting.starts or any it in old meetings { identical(it, meeting) }
-  } {
+  })
+      and every meeting in old meetings {
+        now < meeting.starts or any it in old @meetings { identical(it, meeting) }
+      } {
     @has_kept_record(old self, now)
   }
 

@@ -42,13 +42,16 @@ pub spec fn Topic.has_offers_in_order_of(self, was: Topic) -> Bool {
   }
 }
 
-// What holds of any edit that isn't a parent's answer: no meeting that has begun is changed, and
-// nor is any refusal, apart from noting an offer that has run out.
+// What holds of any edit that isn't a parent's answer: the meetings that have begun are the same,
+// and so are the refusals, apart from noting an offer that has run out.
 pub spec fn Topic.has_kept_record(self, was: Topic, now: Moment) -> Bool {
   (every meeting in was.meetings {
     now < meeting.starts or any it in @meetings { identical(it, meeting) }
   })
-    and (@has_begun(now) or not was.has_begun(now))
+    and (every meeting in @meetings {
+      now < meeting.starts or any it in was.meetings { identical(it, meeting) }
+    })
+    and @has_begun(now) == was.has_begun(now)
     and every id: Text {
       @passes.get(id) == was.passes.get(id)
         or (@passes.get(id) == :no_answer and any offer in was.offers {
