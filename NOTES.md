@@ -19,7 +19,7 @@ Chairs
    other, until the meeting begins.
 4. Each meeting that's still to come has the room's chairs, and counts every member. The circle
    never has more members than chairs.
-5. A meeting that has begun never changes.
+5. A meeting that has begun never changes, and only the passing of time makes one begin.
 
 The waiting list
 
@@ -70,6 +70,7 @@ Who may see and do what
 - A new member is marked as away at any meeting where confirmed guests have the last chairs, and
   the leader is warned.
 - A leader can't take away chairs, or add a meeting, if a confirmed guest would be left without one.
+- A leader can't choose a time or a zone that would move a meeting into the past.
 - A topic that has begun can't be canceled, but its remaining meetings can.
 - Parents get an email when a place is offered, withdrawn or canceled, and when its dates or times
   change. An email that's no longer true when its turn comes isn't sent. Members' families aren't

@@ -15,7 +15,7 @@ Sign in with that address. The first screen takes you through setting up the roo
 
 ## How sure each rule is
 **Proved for every change that the server can make** (`State.rules` in src/state.stet):
-- At each meeting to come, the circle's members who aren't away, the guests and the children with open offers never outnumber the room's chairs (src/valid_state.stet and src/chair_proofs.stet). Nor do the members alone. A meeting that has begun never changes.
+- At each meeting to come, the circle's members who aren't away, the guests and the children with open offers never outnumber the room's chairs (src/valid_state.stet and src/chair_proofs.stet). Nor do the members alone. A meeting that has begun never changes, and no change makes one begin.
 - A child only becomes a guest when their own parent accepts an open offer, before the topic begins.
 - A confirmed guest only loses their place before it begins, and only if their parent gives it back, their parent or a leader takes them off the list, or a leader cancels the topic. So nobody's absence is taken back at a guest's expense.
 - A child joins the wait at the back, never ties with another, and never moves. A change that answers an offer doesn't change who is waiting.

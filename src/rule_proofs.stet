@@ -12,6 +12,12 @@ pub proof fn keeps_refusals(before: State, edited: State, after: State, user_id:
     rules.only_parents_pass(before, after, user_id, now)
       and rules.only_parents_ask_again(before, after, user_id)
   }
+
+  claim every id: Text {
+    if edited.has_released(id, before, now) and edited.has_kept_record(before, now) {
+      rules.answers_leave_wait_alone(before, after)
+    }
+  }
 }
 
 pub proof fn keeps_absences(before: State, edited: State, after: State, user_id: Str, now: Moment) {

@@ -65,7 +65,14 @@ pub fn Topic.follow_settings(edit self, circle: Circle, now: Moment) {
 
   meetings = @meetings.map(meeting => {
     if meeting.has_begun(now) { return copy meeting }
-    Meeting { ..meeting, chairs: circle.chairs, starts: circle.start_on(meeting.date) }
+    starts = circle.start_on(meeting.date)
+    if starts <= now {
+      fail calls.invalid(
+        "That time and zone would move the meeting on {day_name(meeting.date)} into the past. If they're right, save them once it has begun."
+      )
+    }
+
+    Meeting { ..meeting, chairs: circle.chairs, starts }
   })
 
   if meetings.first_where(meeting => meeting.free_chairs() < @guests.size) is some(crowded) {
