@@ -1,7 +1,8 @@
 import calls { Edit, Seen }
 import server/scenarios { Checkpoint, checkpoint, kill, last_as_reply, set_peer, start, wait }
 import ./main { play }
-import ./planning { march }
+import ./planning { march, plan }
+import ./room { set_up_room }
 import ./roster { Listing }
 import ./sample_circle { full_circle, waiting_family }
 import ./family
@@ -53,6 +54,35 @@ test "a parent hears of each change to a place that they didn't make themselves"
     since = checkpoint()
     circle.leader.send(Server.planning.cancel_topic(circle.knots, Seen.of(1)))
     expect mail_to("wes-parent", since) == ["Wes's place in Knots is canceled"]
+  })
+}
+
+test "a parent who has yet to answer is told when an earlier meeting brings the deadline forward" {
+  play(() => {
+    (leader, _) = (set_up_room(2), waiting_family("Wes"))
+    knots = plan(leader, "Knots", [6, 13])
+    wait(20s)
+
+    since = checkpoint()
+    leader.send(Server.planning.add_meeting(knots, march(2)))
+    expect mail_to("wes-parent", since) == ["Knots has new dates or times"]
+    expect last_as_reply(since.outgoing_calls("MAIL"))
+      .contains("accept or decline by Tuesday, March 2 at 10:00 AM")
+  })
+}
+
+test "an open offer is emailed to an address that the leader corrects, and not again to the other" {
+  play(() => {
+    circle = full_circle()
+    listing = Listing { name: "Xia", parent: "xena@example.com", other_parent: "typo@example.com" }
+    xia = circle.leader.send(Server.roster.add_waiting(listing))
+    circle.ada.report([6, 13])
+    wait(20s)
+
+    (since, corrected) = (checkpoint(), Listing { ..listing, other_parent: "xavi@example.com" })
+    _ = circle.leader.send(Server.roster.update(xia, Edit.of(listing, corrected)))
+    expect mail_to("xavi", since) == ["A guest place for Xia in Knots"]
+    expect since.outgoing_calls("MAIL").size == 1
   })
 }
 
