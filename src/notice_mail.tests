@@ -1,0 +1,109 @@
+// Plays generated steps around one child's offer, and compares their parents' emails with the app.
+import calls { Edit, Seen }
+import time { Day }
+import zone
+import server/scenarios {
+  Checkpoint, Reply, TestClient, checkpoint, last_as_reply, move_clock, wait,
+}
+import ./account { joined }
+import ./main { play }
+import ./model/circle { DaysToAnswer }
+import ./places { Deadline, GuestPlace }
+import ./planning { march, plan }
+import ./room { change_settings, set_up_room }
+import ./roster { Listing, Waiting, add_member_for }
+
+type Hour = Int where 0 <= it <= 23
+type OtherParent = nobody | wanda | walt
+
+type Step =
+  | add_meeting(Day)
+  | cancel_first_meeting
+  | set_hour(Hour)
+  | set_zone(is_london: Bool)
+  | set_days_to_answer(DaysToAnswer)
+  | set_other_parent(OtherParent)
+  | lose_and_regain_the_chair
+  | accept_and_give_back
+  | decline
+  | ask_again
+  | hours_pass(Hour)
+
+type Steps = List<Step> where 5 <= it.size <= 15
+
+// The room's one chair has no member, and Will's child Wes is the only one waiting.
+data Scene { leader: TestClient, will: TestClient, knots: Text }
+
+fn Scene.new() -> Scene {
+  (leader, will) = (set_up_room(1), joined("will"))
+  _ = leader.send(Server.roster.add_waiting(Listing { name: "Wes", parent: "will@example.com" }))
+  Scene { knots: plan(leader, "Knots", [6, 13]), leader, will }
+}
+
+fn Scene.wes(self) -> Waiting { copy @leader.send(Server.roster.waiting())[0] }
+
+fn Scene.apply(self, step: Step) {
+  Waiting { id, listing, places: held, .. } = @wes()
+  invitation = held.first()?.invitation else return
+  match step {
+    :add_meeting(day) => @leader.send(Server.planning.add_meeting(@knots, march(day)))
+    :cancel_first_meeting =>
+      @leader.send(Server.planning.cancel_meeting(@knots, invitation.dates[0]))
+    :set_hour(hour) => change_settings(@leader, it => it.time.hour = hour)
+    :set_zone(is_london) => change_settings(@leader, it => {
+      it.zone_name = if is_london { "Europe/London" } else { "America/New_York" }
+    })
+    :set_days_to_answer(days) => change_settings(@leader, it => it.days_to_answer = days)
+    :set_other_parent(who) => {
+      other_parent: Text = if who is :nobody { "" } else { "{who.name}@example.com" }
+      _ = @leader.send(Server.roster.update(id, Edit.of(listing, Listing {
+        ..listing,
+        other_parent,
+      })))
+    }
+    :lose_and_regain_the_chair =>
+      @leader.send(Server.roster.remove_member(add_member_for(@leader, "Ada", "ann")))
+    :accept_and_give_back => {
+      @will.send(Server.places.accept(Seen.of(invitation)))
+      @will.send(Server.places.give_back(@knots, id))
+    }
+    :decline => @will.send(Server.places.decline(@knots, id))
+    :ask_again => @will.send(Server.places.ask_again(@knots, id))
+    :hours_pass(hours) => move_clock(1h * hours)
+  }
+}
+
+fn expect_to_give(email: Reply, place: GuestPlace, deadline: Deadline) {
+  wall_clock = deadline.date.start_of_day() + 1h * deadline.time.hour
+  expect email.contains(zone.format("accept or decline by %A, %B %-d at %-I:%M %p", wall_clock))
+  expect email.body.lines()
+      .filter(line => line.starts_with("- "))
+      .map(it => Text(it.cut_text(" at ").0))
+    == place.invitation.dates.map(date => zone.format("- %A, %B %-d", date.start_of_day()))
+}
+
+fn Scene.expect_parents_to_know(self, since: Checkpoint) {
+  Waiting { listing, places: held, .. } = @wes()
+  place = held.first() else return
+  :offered(deadline) = place.status else return
+  for address in [listing.parent, listing.other_parent].filter(it => not it.is_empty()) {
+    emails = since.outgoing_calls("MAIL {address}")
+    expect not emails.is_empty()
+    expect_to_give(last_as_reply(emails), place, deadline)
+  }
+}
+
+test "while an offer is open, each parent's newest email has its dates and its deadline" (
+  steps: Steps,
+) with scenarios {
+  set_time_limit(5m)
+  play(() => {
+    (since, scene) = (checkpoint(), Scene())
+    for step in steps {
+      wait(20s)
+      scene.apply(step) catch e { expect e.kind is :invalid }
+      wait(20s)
+      scene.expect_parents_to_know(since)
+    }
+  })
+}
