@@ -28,7 +28,7 @@ The waiting list
 8. A child joins at the back of the wait, and keeps that place for as long as they're on the list.
    No two share a place, and answering an offer never changes who is waiting.
 9. Only a child's own parent accepts a place, and only while it's on offer.
-10. An offer stays open, with the same deadline, until one of these happens:
+10. An offer stays open, and runs out no sooner, until one of these happens:
     - It's answered or runs out, or its topic begins or is canceled.
     - The child stops waiting.
     - A meeting has no chair left for it, because a member has come back or joined, or a leader has
@@ -59,7 +59,8 @@ Who may see and do what
 - There's at most one meeting a day, at the circle's usual time, in its time zone. A topic has 1 to
   16 meetings, planned up to two years ahead.
 - An offer holds its chairs until 8 PM three days later, or until the topic begins. Then it passes
-  on. A leader can change the number of days, for the offers that are made afterward.
+  on. A leader can change the number of days, for the offers that are made afterward. If a leader
+  has the topic begin sooner, its open offers may end sooner too.
 - A child whose offer was withdrawn can be offered the topic again.
 - A turn is a confirmed guest place, past or future. If it's given back before the topic begins, or
   the topic is canceled, it no longer counts.
@@ -73,6 +74,7 @@ Who may see and do what
 - A leader can't choose a time or a zone that would move a meeting into the past.
 - A topic that has begun can't be canceled, but its remaining meetings can.
 - Parents get an email when a place is offered, withdrawn or canceled, and when its dates or times
-  change. An email that's no longer true when its turn comes isn't sent. Members' families aren't
-  emailed.
+  change. Each email about an open offer gives its deadline, and an address that's added meanwhile
+  gets one too. An email that's no longer true when its turn comes isn't sent. Members' families
+  aren't emailed.
 - Disabling a parent's account doesn't take their children off either list.

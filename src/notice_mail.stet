@@ -42,10 +42,14 @@ fn write(db: State, notice: Notice) -> Letter? {
   if is_held != (news is :offered | :rescheduled) { return none }
 
   match news {
-    :offered => try offer_letter(db.circle, try topic, child_id, name)
+    :offered => Letter {
+      subject: "A guest place for {name} in {one_line((try topic).title)}",
+      body: try terms_of_offer(db.circle, try topic, child_id, name),
+    }
     :rescheduled => Letter {
       subject: "{one_line(title)} has new dates or times",
-      body: "{name}'s guest place in {title} is now for these meetings:\n{timetable(db.circle, try topic)}",
+      body: terms_of_offer(db.circle, try topic, child_id, name)
+        else "{name}'s guest place in {title} is now for these meetings:\n{timetable(db.circle, try topic)}",
     }
     :withdrawn => Letter {
       subject: "The place in {one_line(title)} is no longer on offer",
@@ -58,17 +62,15 @@ fn write(db: State, notice: Notice) -> Letter? {
   }
 }
 
-fn offer_letter(circle: Circle, topic: Topic, child_id: Str, name: Str) -> Letter? {
+// None unless the child has an offer. New dates can move its deadline, so the two go together.
+fn terms_of_offer(circle: Circle, topic: Topic, child_id: Str, name: Str) -> Text? {
   deadline = topic.deadline(try topic.offer_to(child_id))
-  Letter {
-    subject: "A guest place for {name} in {one_line(topic.title)}",
-    body: """
-      {circle.name} has a chair for {name} at every meeting of {topic.title}:
-      {timetable(circle, topic)}
+  """
+    {circle.name} has a chair for {name} at every meeting of {topic.title}:
+    {timetable(circle, topic)}
 
-      Please accept or decline by {written(circle, deadline)}. Declining doesn't cost a turn.
-      """,
-  }
+    Please accept or decline by {written(circle, deadline)}. Declining doesn't cost a turn.
+    """
 }
 
 fn timetable(circle: Circle, topic: Topic) -> Text {

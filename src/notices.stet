@@ -21,22 +21,26 @@ pub Notices is jobs.Queue {
   Value = Notice
 }
 
-// This compares the topics before and after, so it doesn't matter which mutation changed them.
+// This compares the State before and after, so it doesn't matter which mutation changed it.
 pub fn queue_for_change(before: State, after: State, edit tx: Tx) {
   for topic_id in Set.of(before.topics.all().keys() + after.topics.all().keys()) {
     (earlier, later) = (before.topics.get(topic_id), after.topics.get(topic_id))
-    if earlier == later { continue }
+    if earlier == later and later?.offers.is_empty() == true { continue }
     title = later?.title else (earlier?.title else "")
     for child_id in Set.of(holders_of(earlier) + holders_of(later)) {
-      news = news_for(child_id, earlier, later) else continue
       child = after.children.get(child_id) else continue
+      shared_news = news_for(child_id, earlier, later)
 
       // A child who has become a member, or whom their own parent has taken off the list, hasn't
       // lost anything that they didn't expect to.
       is_expected = child.standing is :member
         or (child.standing is :former and after.is_parent(tx.user_id, child_id))
-      if is_expected and news is :withdrawn | :canceled { continue }
+      if is_expected and shared_news is some(:withdrawn | :canceled) { continue }
       for address in child.parents {
+        // An address that a leader has just given the child hasn't heard of their open offers.
+        has_yet_to_hear = later?.offer_to(child_id) is not none
+          and before.children.get(child_id)?.parents.has(address) != true
+        news: News = if has_yet_to_hear { :offered } else { shared_news else continue }
         Notices {}.add(edit tx, address, Notice { address, child_id, topic_id, title, news })
       }
     }
