@@ -1,5 +1,7 @@
 import calls { Edit, Seen }
-import server/scenarios { Checkpoint, checkpoint, kill, last_as_reply, set_peer, start, wait }
+import server/scenarios {
+  Checkpoint, checkpoint, kill, last_as_reply, move_clock, set_peer, start, wait,
+}
 import ./main { play }
 import ./planning { march, plan }
 import ./room { set_up_room }
@@ -106,6 +108,23 @@ test "an email outlasts an outage and a restart, unless it's out of date or its 
     wait(2m)
     expect mail_to("xena", since) == ["A guest place for Xia in Knots"]
     expect since.outgoing_calls("MAIL").size == 1
+  })
+}
+
+test "an offer that ran out while the server was down isn't emailed" {
+  play(() => {
+    (circle, _, _) = (full_circle(), waiting_family("Wes"), waiting_family("Xia"))
+    set_peer("smtp", :down)
+    circle.ada.report([6, 13])
+    wait(5s)
+    kill()
+    move_clock(100h)  // to 08:00 on March 5, in New York
+
+    since = checkpoint()
+    set_peer("smtp", :ok)
+    start([])
+    expect mail_to("wes-parent", since) == []
+    expect mail_to("xia-parent", since) == ["A guest place for Xia in Knots"]
   })
 }
 
