@@ -3,7 +3,7 @@ import calls { Edit, Seen }
 import time { Day }
 import zone
 import server/scenarios {
-  Checkpoint, Reply, TestClient, checkpoint, last_as_reply, move_clock, wait,
+  Checkpoint, Reply, TestClient, checkpoint, kill, last_as_reply, move_clock, set_peer, start, wait,
 }
 import ./account { joined }
 import ./main { play }
@@ -29,7 +29,10 @@ type Step =
   | ask_again
   | hours_pass(Hour)
 
-type Steps = List<Step> where 5 <= it.size <= 15
+type HoursDown = Int where 1 <= it <= 100
+
+// Each step may be followed by an outage, which begins before its emails have gone.
+type Steps = List<(Step, HoursDown?)> where 5 <= it.size <= 15
 
 // The room's one chair has no member, and Will's child Wes is the only one waiting.
 data Scene { leader: TestClient, will: TestClient, knots: Text }
@@ -44,7 +47,7 @@ fn Scene.wes(self) -> Waiting { copy @leader.send(Server.roster.waiting())[0] }
 
 fn Scene.apply(self, step: Step) {
   Waiting { id, listing, places: held, .. } = @wes()
-  invitation = held.first()?.invitation else return
+  invitation = held[0].invitation
   match step {
     :add_meeting(day) => @leader.send(Server.planning.add_meeting(@knots, march(day)))
     :cancel_first_meeting =>
@@ -76,34 +79,48 @@ fn Scene.apply(self, step: Step) {
 fn expect_to_give(email: Reply, place: GuestPlace, deadline: Deadline) {
   wall_clock = deadline.date.start_of_day() + 1h * deadline.time.hour
   expect email.contains(zone.format("accept or decline by %A, %B %-d at %-I:%M %p", wall_clock))
-  expect email.body.lines()
-      .filter(line => line.starts_with("- "))
-      .map(it => Text(it.cut_text(" at ").0))
+  expect dates_in(email.body)
     == place.invitation.dates.map(date => zone.format("- %A, %B %-d", date.start_of_day()))
 }
 
-fn Scene.expect_parents_to_know(self, since: Checkpoint) {
+fn dates_in(body: Str) -> List<Text> {
+  body.lines().filter(line => line.starts_with("- ")).map(line => Text(line.cut_text(" at ").0))
+}
+
+fn Scene.expect_parents_to_know(self, since_start: Checkpoint, since_step: Checkpoint) {
   Waiting { listing, places: held, .. } = @wes()
-  place = held.first() else return
-  :offered(deadline) = place.status else return
-  for address in [listing.parent, listing.other_parent].filter(it => not it.is_empty()) {
-    emails = since.outgoing_calls("MAIL {address}")
-    expect not emails.is_empty()
-    expect_to_give(last_as_reply(emails), place, deadline)
+  if held.first() is some(place) and place.status is :offered(deadline) {
+    for address in [listing.parent, listing.other_parent].filter(it => not it.is_empty()) {
+      emails = since_start.outgoing_calls("MAIL {address}")
+      expect not emails.is_empty()
+      expect_to_give(last_as_reply(emails), place, deadline)
+    }
+  } else {
+    for email in since_step.outgoing_calls("MAIL") { expect dates_in(email.body) == [] }
   }
 }
 
-test "while an offer is open, each parent's newest email has its dates and its deadline" (
+test "each parent's newest email has an open offer's terms, and none invites them to one that has ended" (
   steps: Steps,
 ) with scenarios {
   set_time_limit(5m)
   play(() => {
-    (since, scene) = (checkpoint(), Scene())
-    for step in steps {
-      wait(20s)
+    (since_start, scene) = (checkpoint(), Scene())
+    wait(20s)
+    for (step, hours_down) in steps {
+      since_step = checkpoint()
+      if hours_down is not none { set_peer("smtp", :down, optional: true) }
       scene.apply(step) catch e { expect e.kind is :invalid }
+      if hours_down is some(hours) {
+        kill()
+        move_clock(1h * hours)
+        set_peer("smtp", :ok)
+        start([])
+      }
+
       wait(20s)
-      scene.expect_parents_to_know(since)
+      scene.expect_parents_to_know(since_start, since_step)
+      if scene.wes().places.is_empty() { return }  // The topic has begun.
     }
   })
 }
