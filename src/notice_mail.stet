@@ -17,7 +17,7 @@ pub fn send_notices() {
 }
 
 fn send(mailer: Mailer, site_url: Href, notice: Notice) {
-  Letter { subject, body } = write(database.state(), notice) else return
+  Letter { subject, body } = write(database.state(), notice, Clock.now()) else return
   address = smtp.Address.parse_international(notice.address)
     else fail jobs.give_up(error.other("a parent's address can't be mailed"))
   message = smtp.Mail {
@@ -34,10 +34,13 @@ data Letter { subject: Text, body: Text }
 
 // An email can be held up for hours, so this says how things are now. It's none if the news is no
 // longer true, or the address is no longer a parent's.
-fn write(db: State, notice: Notice) -> Letter? {
+fn write(db: State, notice: Notice, now: Moment) -> Letter? {
   Notice { address, child_id, topic_id, title, news } = notice
   name = one_line(try access.name_for_address(db, address, child_id))
-  topic = db.topics.get(topic_id)
+
+  // After a restart, this can run before the job that ends offers.
+  var topic = db.topics.get(topic_id)
+  if edit topic is some(planned) { planned.end_late_offers(now) }
   is_held = notices.holders_of(topic).has(child_id)
   if is_held != (news is :offered | :rescheduled) { return none }
 
