@@ -1,7 +1,8 @@
 import test_tabs { css, open_tab }
-import server/scenarios { anonymous, kill, move_clock, start }
+import server/scenarios { TestClient, anonymous, kill, move_clock, start }
 import ./account { join_by_form, joined }
 import ./main { play }
+import ./model/child { ChildName }
 import ./planning { plan }
 import ./sample_circle { Family, full_circle, waiting_family }
 
@@ -76,6 +77,26 @@ test "leaving frees what hasn't begun, and coming back keeps the turns but not t
 
     expect wes.parent.send(Server.family.join_waiting_list(Profile { name: "WES" })) == wes.child_id
     expect wes.in_line() == InLine { position: 2, line_size: 2, turns: 1, since: planning.march(8) }
+  })
+}
+
+fn rename(parent: TestClient, id: Str, was: ChildName, name: ChildName) {
+  _ = parent.send(Server.family.update(id, Edit.of(Profile { name: was }, Profile { name })))
+}
+
+test "correcting a name can't put a child in line twice, or wipe out their turns" {
+  play(() => {
+    (circle, wes) = (full_circle(), waiting_family("Wes"))
+    circle.ada.report([6, 13])
+    wes.accept("Knots")
+    move_clock(168h)
+
+    second = wes.parent.send(Server.family.join_waiting_list(Profile { name: "Wse" }))
+    expect rename(wes.parent, second, "Wse", "wes") fails e
+      and e.message == "wes is already listed."
+
+    wes.parent.send(Server.family.leave_waiting_list(wes.child_id))
+    expect rename(wes.parent, second, "Wse", "Wes") fails e and e.message.contains("had a turn")
   })
 }
 

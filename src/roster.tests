@@ -63,6 +63,29 @@ test "a child belongs to whoever signs up with a parent's address, until that's 
   })
 }
 
+test "a leader can't list a child twice, by correcting an address or by giving two" {
+  play(() => {
+    (leader, wes) = (set_up_room(3), waiting_family("Wes"))
+    mistyped = Listing { name: "Wes", parent: "typo@example.com" }
+    id = copy leader.send(Server.roster.add_member(mistyped)).id
+    correction = Edit.of(mistyped, Listing { ..mistyped, parent: "wes-parent@example.com" })
+    expect leader.send(Server.roster.update(id, correction)) fails e
+      and e.message == "Wes is already listed."
+
+    leader.send(Server.roster.remove_member(id))
+    with_both = Listing { ..mistyped, other_parent: "wes-parent@example.com" }
+    expect leader.send(Server.roster.add_member(with_both)) fails e
+      and e.message == "Wes is already listed."
+
+    // An entry that has left, and never had a turn, isn't in the way.
+    wes.parent.send(Server.family.leave_waiting_list(wes.child_id))
+    expect leader.send(Server.roster.add_member(mistyped)).id == id
+    _ = leader.send(Server.roster.update(id, correction))
+    expect wes.parent.send(Server.family.join_waiting_list(Profile { name: "Wes" })) fails e
+      and e.message == "Wes is already listed."
+  })
+}
+
 test "there are never more members than chairs" {
   play(() => {
     expect add_member_for(signed_in("admin"), "Ada", "ann") fails e
