@@ -18,9 +18,13 @@ pub fn own_children(db: State, user: User) -> List<Text> {
   db.children.all_with_key(it => it.parent, own_account(db, user).email).keys()
 }
 
+pub fn may_act_for(db: State, user: User, child_id: Str) -> Bool {
+  is_leader(user) or db.is_parent(user.id, child_id)
+}
+
 // A child whom the user may act for. Another family's is treated as if they didn't exist.
 pub fn child(db: State, user: User, id: Str) -> Child {
-  if not (is_leader(user) or db.is_parent(user.id, id)) { fail no_such_child() }
+  if not may_act_for(db, user, id) { fail no_such_child() }
   db.children.get(id) else fail no_such_child()
 }
 

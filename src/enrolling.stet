@@ -6,6 +6,7 @@ import server/private_rows { Private }
 import ./access
 import ./chair_proofs
 import ./model/child { Child, Details, Profile, Standing, Wait }
+import ./offering
 import ./state { State, is_valid_topic }
 
 // Returns the id of a child who isn't on either list. If one of these parents has had a child of
@@ -18,10 +19,7 @@ pub fn find_or_add(
   profile: Profile,
 ) -> Text {
   if find(db, user, parents, profile.name) is some(known_id) {
-    if access.child(db, user, known_id).standing is not :former {
-      fail calls.invalid("{profile.name.trim()} is already listed.", field: "name")
-    }
-
+    if is_listed(db, user, known_id) { fail already_listed(profile.name) }
     _ = save_profile(edit db, known_id, profile)
     return known_id
   }
@@ -32,18 +30,59 @@ pub fn find_or_add(
   id
 }
 
+// If several entries match, this is one that's on a list, or else the one with the most turns.
 pub fn find(db: State, user: User, parents: [Text], name: Str) -> Text? {
-  for address in parents {
-    for id in db.children.all_with_key(it => it.parent, address).keys() {
-      if unicode.name_key(access.profile(db, user, id).name) == unicode.name_key(name) { return id }
+  copy namesakes(db, user, parents, name)
+    .max_by(id => (is_listed(db, user, id), offering.turns_of(db, id)))
+}
+
+// This leaves out a child who is only the other parent's, or a refusal would give their name away.
+fn namesakes(db: State, user: User, parents: [Text], name: Str) -> List<Text> {
+  parents
+    .flat_map(address => db.children.all_with_key(it => it.parent, address).keys())
+    .filter(id => {
+      access.may_act_for(db, user, id)
+        and unicode.name_key(access.profile(db, user, id).name) == unicode.name_key(name)
+    })
+}
+
+fn is_listed(db: State, user: User, id: Str) -> Bool {
+  access.child(db, user, id).standing is not :former
+}
+
+fn already_listed(name: Str) -> calls.CallError {
+  calls.invalid("{name.trim()} is already listed.", field: "name")
+}
+
+// Changes what's written about a child, unless that would list another one twice, or have them wait
+// without their turns. Returns the profile as it was saved.
+pub fn correct(
+  edit db: State,
+  user: User,
+  id: Str,
+  parents: List<Text>,
+  typed: Profile,
+) -> Profile {
+  child = access.child(db, user, id)
+  is_same_name = unicode.name_key(access.profile(db, user, id).name) == unicode.name_key(typed.name)
+
+  // Only a new match is refused, so that two entries which already match can still be edited.
+  addresses = parents.filter(address => not (is_same_name and child.parents.has(address)))
+  for other_id in namesakes(db, user, addresses, typed.name) {
+    if is_listed(db, user, other_id) { fail already_listed(typed.name) }
+    if child.standing is :waiting(_) and offering.turns_of(db, other_id) > 0 {
+      fail calls.invalid(
+        "{typed.name.trim()} has had a turn before. Take this entry off the list, and add them again.",
+        field: "name",
+      )
     }
   }
 
-  none
+  if parents != child.parents { db.children.put(id, Child { ..child, parents }) }
+  save_profile(edit db, id, typed)
 }
 
-// Returns the profile as it was saved.
-pub fn save_profile(edit db: State, id: Str, typed: Profile) -> Profile {
+fn save_profile(edit db: State, id: Str, typed: Profile) -> Profile {
   (name, note) = (typed.name.trim(), typed.note.trim())
   db.details.put(id, Private(id, Details { name, note }))
   Profile { name, note }

@@ -93,5 +93,6 @@ export mutation update(
   child_id: Text,
   change: Edit<Profile>,
 ) -> Profile {
-  enrolling.save_profile(edit db, child_id, change.over(access.profile(db, user, child_id)))
+  profile = change.over(access.profile(db, user, child_id))
+  enrolling.correct(edit db, user, child_id, access.child(db, user, child_id).parents, profile)
 }

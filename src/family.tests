@@ -1,9 +1,10 @@
 import test_tabs { css, open_tab }
 import server/scenarios { TestClient, anonymous, kill, move_clock, start }
-import ./account { join_by_form, joined }
+import ./account { join_by_form, joined, signed_in }
 import ./main { play }
 import ./model/child { ChildName }
 import ./planning { plan }
+import ./roster { Listing }
 import ./sample_circle { Family, full_circle, waiting_family }
 
 with scenarios
@@ -97,6 +98,28 @@ test "correcting a name can't put a child in line twice, or wipe out their turns
 
     wes.parent.send(Server.family.leave_waiting_list(wes.child_id))
     expect rename(wes.parent, second, "Wse", "Wes") fails e and e.message.contains("had a turn")
+  })
+}
+
+test "a parent who corrects a name isn't told what the other parent's own children are called" {
+  play(() => {
+    (leader, wes, ann) = (signed_in("admin"), waiting_family("Wes"), joined("ann"))
+    shared = Listing {
+      name: "Ada",
+      parent: "ann@example.com",
+      other_parent: "wes-parent@example.com",
+    }
+
+    id = leader.send(Server.roster.add_waiting(shared))
+    expect rename(wes.parent, id, "Ada", "Wes") fails e and e.message == "Wes is already listed."
+    rename(ann, id, "Ada", "Wes")
+
+    // Two entries that already match can still be edited, but not given another parent in common.
+    rename(wes.parent, id, "Wes", "WES")
+    listing = Listing { name: "Wes", parent: "wes-parent@example.com" }
+    sharing = Edit.of(listing, Listing { ..listing, other_parent: "ann@example.com" })
+    expect leader.send(Server.roster.update(wes.child_id, sharing)) fails e
+      and e.message == "Wes is already listed."
   })
 }
 

@@ -117,9 +117,8 @@ fn find_or_add(edit db: State, edit tx: Tx, staff: Staff, listing: Listing) -> T
 
 export mutation update(staff: Staff, edit db: State, id: Text, change: Edit<Listing>) -> Listing {
   listing = change.over(listing_of(db, staff, id))
-  parents = parents_in(db, listing)
-  _ = db.children.update(id, child => { child.parents = parents })
-  _ = enrolling.save_profile(edit db, id, Profile { name: listing.name, note: listing.note })
+  profile = Profile { name: listing.name, note: listing.note }
+  _ = enrolling.correct(edit db, User.of_staff(staff), id, parents_in(db, listing), profile)
   listing_of(db, staff, id)
 }
 
