@@ -1,9 +1,11 @@
 import test_tabs { css }
-import server/scenarios { TestClient, move_clock }
-import ./account { joined, signed_in }
+import server/scenarios { TestClient, anonymous, checkpoint, move_clock }
+import ./account { joined, mailed_code, signed_in }
 import ./family
 import ./main { play }
+import ./people
 import ./planning { plan }
+import ./reset
 import ./room { change_settings, set_up_room }
 import ./sample_circle { full_circle, waiting_family }
 import ./schedule
@@ -60,6 +62,21 @@ test "a child belongs to whoever signs up with a parent's address, until that's 
     only_ann = Listing { ..member.listing, other_parent: "" }
     _ = leader.send(Server.roster.update(id, Edit.of(member.listing, only_ann)))
     expect own_names(ann) == ["Ada"] and own_names(al) == []
+  })
+}
+
+test "a parent who is invited hasn't signed up until they've chosen a password" {
+  play(() => {
+    (leader, since) = (set_up_room(3), checkpoint())
+    leader.send(Server.people.invite("Ann", "ann@example.com", :parent))
+    _ = leader.send(Server.roster.add_waiting(Listing { name: "Abe", parent: "ann@example.com" }))
+    ada = leader.send(Server.roster.add_member(Listing { name: "Ada", parent: "ann@example.com" }))
+    expect not ada.has_account and not leader.send(Server.roster.members())[0].has_account
+    expect not leader.send(Server.roster.waiting())[0].has_account
+
+    anonymous().send(Server.reset.set_password(mailed_code("ann", since), "a-password"))
+    expect leader.send(Server.roster.members())[0].has_account
+    expect leader.send(Server.roster.waiting())[0].has_account
   })
 }
 
