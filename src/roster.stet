@@ -4,6 +4,8 @@ import email { Email }
 import fields
 import time { Date }
 import server/backend { Now, Staff, Tx, User }
+import server/http
+import server/members { Members }
 import ./access
 import ./enrolling
 import ./model/child { ChildName, ChildNote, Profile, address_key }
@@ -11,7 +13,7 @@ import ./model/line { Candidate }
 import ./model/meeting { Meeting }
 import ./offering
 import ./places { GuestPlace, places_of }
-import ./state { State }
+import ./state { State, database }
 
 // What a leader writes down about a child. `other_parent` may be blank.
 pub data Listing { name: ChildName, note: ChildNote = "", parent: Text, other_parent: Text = "" }
@@ -34,9 +36,13 @@ pub Waiting is fields.Fields
 pub Member is fields.Fields
 pub Listing is fields.Fields
 
-export query members(staff: Staff, db: State, now: Now) -> List<Member> {
-  meetings = meetings_to_come(db, now)
-  db.member_ids().map(id => member_row(db, staff, id, meetings))
+// A query that takes `db` can't look at the users too.
+export query members(request: http.Request, staff: Staff, now: Now) -> List<Member> {
+  users = database.members()
+  database.read(request, db => {
+    meetings = meetings_to_come(db, now)
+    db.member_ids().map(id => member_row(db, users, staff, id, meetings))
+  })
 }
 
 fn meetings_to_come(db: State, now: Moment) -> List<Meeting> {
@@ -44,23 +50,28 @@ fn meetings_to_come(db: State, now: Moment) -> List<Meeting> {
     .flat_map(id => db.topic(id).meetings.filter(it => not it.has_begun(now)))
 }
 
-fn member_row(db: State, staff: Staff, id: Str, meetings: [Meeting]) -> Member {
+fn member_row(db: State, users: Members, staff: Staff, id: Str, meetings: [Meeting]) -> Member {
   Member {
     id,
     listing: listing_of(db, staff, id),
-    has_account: has_account(db, staff, id),
+    has_account: has_account(db, users, staff, id),
     away: meetings.filter(it => it.away.has(id)).map(it => it.date).sorted(),
   }
 }
 
-export query waiting(staff: Staff, db: State, now: Now) -> List<Waiting> {
+export query waiting(request: http.Request, staff: Staff, now: Now) -> List<Waiting> {
+  users = database.members()
+  database.read(request, db => waiting_rows(db, users, staff, now))
+}
+
+fn waiting_rows(db: State, users: Members, staff: Staff, now: Moment) -> List<Waiting> {
   var rows = List<Waiting>()
   for at, Candidate { child_id: id, turns, .. } in offering.waiting_line(db) {
     wait = access.child(db, User.of_staff(staff), id).wait() else panic("the line is who's waiting")
     rows.push(Waiting {
       id,
       listing: listing_of(db, staff, id),
-      has_account: has_account(db, staff, id),
+      has_account: has_account(db, users, staff, id),
       position: at + 1,
       turns,
       since: db.circle.local(wait.since).date,
@@ -78,9 +89,10 @@ fn listing_of(db: State, staff: Staff, id: Str) -> Listing {
   Listing { name, note, parent: parents.get(0) else "", other_parent: parents.get(1) else "" }
 }
 
-fn has_account(db: State, staff: Staff, id: Str) -> Bool {
+// An invitation saves an Account before anyone can sign in to it.
+fn has_account(db: State, users: Members, staff: Staff, id: Str) -> Bool {
   parents = access.child(db, User.of_staff(staff), id).parents
-  parents.any(address => db.accounts.count_by(it => it.email, address) > 0)
+  parents.any(address => users.by_name(address) is some(user) and not user.invited)
 }
 
 // This returns the member, so that the leader can be told of any meeting that has no chair for
@@ -88,7 +100,7 @@ fn has_account(db: State, staff: Staff, id: Str) -> Bool {
 export mutation add_member(staff: Staff, edit db: State, edit tx: Tx, listing: Listing) -> Member {
   id = find_or_add(edit db, edit tx, staff, listing)
   enrolling.make_member(edit db, id, tx.now)
-  member_row(db, staff, id, meetings_to_come(db, tx.now))
+  member_row(db, tx.members, staff, id, meetings_to_come(db, tx.now))
 }
 
 // For a family who asked in person, or a list that was kept on paper.
@@ -104,7 +116,7 @@ export mutation make_member(staff: Staff, edit db: State, edit tx: Tx, id: Text)
   }
 
   enrolling.make_member(edit db, id, tx.now)
-  member_row(db, staff, id, meetings_to_come(db, tx.now))
+  member_row(db, tx.members, staff, id, meetings_to_come(db, tx.now))
 }
 
 fn find_or_add(edit db: State, edit tx: Tx, staff: Staff, listing: Listing) -> Text {

@@ -1,5 +1,5 @@
 import test_tabs { css }
-import server/scenarios { TestClient, anonymous, checkpoint, move_clock }
+import server/scenarios { TestClient, anonymous, becomes_true, checkpoint, move_clock }
 import ./account { joined, mailed_code, signed_in }
 import ./family
 import ./main { play }
@@ -65,7 +65,7 @@ test "a child belongs to whoever signs up with a parent's address, until that's 
   })
 }
 
-test "a parent who is invited hasn't signed up until they've chosen a password" {
+test "a parent who is invited hasn't signed up until they've chosen a password" with test_tabs {
   play(() => {
     (leader, since) = (set_up_room(3), checkpoint())
     leader.send(Server.people.invite("Ann", "ann@example.com", :parent))
@@ -74,7 +74,10 @@ test "a parent who is invited hasn't signed up until they've chosen a password" 
     expect not ada.has_account and not leader.send(Server.roster.members())[0].has_account
     expect not leader.send(Server.roster.waiting())[0].has_account
 
+    tab = leader.open_tab("/members")
+    expect tab.is_visible("Hasn't signed up yet")
     anonymous().send(Server.reset.set_password(mailed_code("ann", since), "a-password"))
+    expect becomes_true(15s, () => not tab.is_visible("Hasn't signed up yet"))
     expect leader.send(Server.roster.members())[0].has_account
     expect leader.send(Server.roster.waiting())[0].has_account
   })
