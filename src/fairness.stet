@@ -100,6 +100,11 @@ pub spec fn is_overtaken(db: State, topic: Topic, child_id: Str) -> Bool {
   any id: Text { is_left_to_ask(db, topic, id) and is_ahead(db, id, child_id) }
 }
 
+// Whether this child has an offer in the topic, though someone who is left to ask is ahead of them.
+pub spec fn holds_out_of_turn(db: State, topic: Topic, child_id: Str) -> Bool {
+  (any offer in topic.offers { offer.child_id == child_id }) and is_overtaken(db, topic, child_id)
+}
+
 pub proof fn turns_follow_guests(db: State, earlier: State) {
   require db.has_guests_of(earlier)
 

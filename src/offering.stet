@@ -81,6 +81,11 @@ pub fn pass_on_other_offers(edit db: State, child_id: Str, now: Moment) {
   claim identical(db, State { ..old db, topics: db.topics })
   claim db.has_passed_on(child_id, old db)
   claim if (old db).is_valid(now) { db.is_valid(now) }
+  claim every id: Text {
+    if db.topics.row(id) is some(topic) and not topic.has_begun(now) {
+      not fairness.holds_out_of_turn(db, topic, child_id)
+    }
+  }
 
   waiting = waiting_line(db)
   child = waiting.first_where(it => it.child_id == child_id) else return
@@ -88,6 +93,9 @@ pub fn pass_on_other_offers(edit db: State, child_id: Str, now: Moment) {
   for at, id in topic_ids {
     invariant db.has_passed_on(child_id, old db) and db.has_yet_to_edit(topic_ids[at..], old db)
     invariant if (old db).is_valid(now) { db.is_valid(now) }
+    invariant every done in topic_ids[..at] {
+      db.topics.row(done) is some(topic) and not fairness.holds_out_of_turn(old db, topic, child_id)
+    }
 
     if db.topic(id).next_to_ask(waiting) is some(next) and next.is_ahead_of(child) {
       prove (old db).topics.row(id) is some(was)
@@ -96,6 +104,8 @@ pub fn pass_on_other_offers(edit db: State, child_id: Str, now: Moment) {
       db.edit_topic(id, topic => topic.withdraw_offer(child_id))
     }
   }
+
+  proof fairness.turns_follow_guests(db, old db)
 }
 
 // Runs until the server stops, so that an offer passes on in time even if nobody is using the app.

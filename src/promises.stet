@@ -5,6 +5,7 @@ import time { Date }
 import server/backend { Tx, User }
 import ./attendance
 import ./chair_proofs { members_coming }
+import ./fairness
 import ./places { Invitation }
 import ./state { State }
 
@@ -47,11 +48,20 @@ spec fn is_only_topic_on(db: State, topic_id: Str, date: Date) -> Bool {
   }
 }
 
-// Accepting makes the child a guest, and moves nobody on or off the waiting list or within it.
+// Accepting makes the child a guest, and moves nobody on or off the waiting list or within it. The
+// child keeps no other offer that someone is now ahead of them for.
 pub fn accepting(user: User, edit db: State, edit tx: Tx, seen: Seen<Invitation>) {
   claim identical(db.children, (old db).children)
   claim if succeeds {
     db.topics.row(seen.value.topic_id) is some(topic) and topic.guests.has(seen.value.child_id)
+  }
+
+  claim if succeeds {
+    every id: Text {
+      if db.topics.row(id) is some(topic) and not topic.has_begun(tx.now) {
+        not fairness.holds_out_of_turn(db, topic, seen.value.child_id)
+      }
+    }
   }
 
   places.accept(user, edit db, edit tx, seen)

@@ -13,6 +13,7 @@ pub fn Topic.seat_member(edit self, child_id: Str, now: Moment) {
       identical(meeting, was)
     } else if not was.lists(child_id) {
       meeting.coming.has(child_id) != meeting.away.has(child_id)
+        and meeting.away.has(child_id) == (was.coming.size + @guests.size == was.chairs)
     }
   }
 
