@@ -9,6 +9,10 @@
   been asked is now ahead of them. The offer says so.
 - **Which absence does a guest depend on?** Chairs are alike. If two members are away and one guest
   is confirmed, either member can come back, and then the other can't.
+- **What if the server's clock is set back past a meeting's start?** If the members or the chairs
+  changed in between, that meeting's counts are out of date, and the app can refuse every family's
+  changes until the clock catches up. It could instead never let its time go back, but a clock that
+  was once a year fast would then end every topic for good.
 
 ## Rules that must always hold
 Chairs

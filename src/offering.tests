@@ -168,3 +168,23 @@ test "nobody but the child's own parent answers an offer, not even a leader" {
     expect wes.offers() == ["Knots"]
   })
 }
+
+test "a clock that's set back past a meeting's start saves nothing wrong, and is outlasted" {
+  play(() => {
+    circle = full_circle()
+    _ = plan(circle.leader, "Primes", [20])
+    circle.ada.report([6, 13])
+    move_clock(127h)  // to 11:00 on March 6, in New York
+    change_settings(circle.leader, it => it.chairs = 3)
+    wes = waiting_family("Wes")
+
+    // Knots is to come again, and every change would offer it on an old count of the chairs.
+    move_clock(-2h)
+    reporting = Server.attendance.report(circle.ada.child_id, [march(20)])
+    expect circle.ada.parent.post_call(reporting).status() == 500
+    expect wes.offers() == ["Primes"]
+
+    move_clock(1h)
+    circle.ada.parent.send(reporting)
+  })
+}
