@@ -9,6 +9,19 @@
   been asked is now ahead of them. The offer says so.
 - **Which absence does a guest depend on?** Chairs are alike. If two members are away and one guest
   is confirmed, either member can come back, and then the other can't.
+- **Whose offer gives way when a member comes back?** The newest, even if an older one is for a
+  child with more turns. It could instead be that of the child who is furthest back in line.
+- **Should a new member get their chair as soon as it's free?** One who joins while guests have the
+  last chairs is marked as away. If a guest then gives their place back, it's offered to the next
+  child, though the member's family never reported an absence. It could instead go to the member.
+- **Should a leader approve the waiting list?** Anyone can create an account and add eight children.
+  A parent can also rename an entry, and so pass its wait to another child, or free the name and add
+  the child again with no turns. A leader can only notice, and take them off.
+- **May a leader make themselves a child's parent?** They can add their own address to any child,
+  and then answer that child's offers. The family isn't told. It could instead take a second leader.
+- **Should emails be limited?** Each offer and withdrawal is sent at once, so a member's parent who
+  keeps changing one absence sends a waiting family an email each time. They could instead wait a few
+  minutes and be merged, which would delay every offer.
 - **What if the server's clock is set back past a meeting's start?** If the members or the chairs
   changed in between, that meeting's counts are out of date, and the app can refuse every family's
   changes until the clock catches up. It could instead never let its time go back, but a clock that
