@@ -73,11 +73,17 @@ export mutation accept(user: User, edit db: State, edit tx: Tx, seen: Seen<Invit
 export mutation decline(user: User, edit db: State, edit tx: Tx, topic_id: Text, child_id: Text) {
   access.check_parent(db, user, child_id)
   db.edit_topic(topic_id, topic => topic.decline(child_id, tx.now))
+
+  // Without this step, the proof in `State.rules` is too long a search.
+  prove db.has_no_new_offers(old db)
 }
 
 export mutation give_back(user: User, edit db: State, edit tx: Tx, topic_id: Text, child_id: Text) {
   access.check_parent(db, user, child_id)
   db.edit_topic(topic_id, topic => topic.give_back(child_id, tx.now))
+
+  // Without this step, the proof in `State.rules` is too long a search.
+  prove if (old db).is_valid(tx.now) { db.is_valid(tx.now) }
 }
 
 export mutation ask_again(user: User, edit db: State, edit tx: Tx, topic_id: Text, child_id: Text) {

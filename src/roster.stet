@@ -100,6 +100,9 @@ fn has_account(db: State, users: Members, staff: Staff, id: Str) -> Bool {
 export mutation add_member(staff: Staff, edit db: State, edit tx: Tx, listing: Listing) -> Member {
   id = find_or_add(edit db, edit tx, staff, listing)
   enrolling.make_member(edit db, id, tx.now)
+
+  // Without this step, the proofs in `State.rules` are too long a search.
+  prove db.has_released(id, old db, tx.now) and db.has_no_new_offers(old db)
   member_row(db, tx.members, staff, id, meetings_to_come(db, tx.now))
 }
 

@@ -96,6 +96,7 @@ spec fn Topic.is_open_to(self, child_id: Str, now: Moment) -> Bool {
 
 pub fn Topic.decline(edit self, child_id: Str, now: Moment) {
   claim identical(@guests, old @guests) and identical(@meetings, old @meetings)
+  claim every id: Text { id == child_id or @passes.get(id) == (old @passes).get(id) }
   claim @has_offers_in_order_of(old self)
   claim if (old self).asks_once() { @asks_once() }
 
