@@ -86,7 +86,8 @@ Who may see and do what
 - A child who comes back to the list, under the same name and parent, keeps their turns and starts a
   new wait. A parent can add up to eight children.
 - A name or an address can't be corrected so that it matches another of the family's children who
-  is on a list. Nor can a waiting child's match one who has left after having a turn.
+  is on a list. Nor can a waiting child's match one who has left after having a turn. A parent's
+  correction is only compared with their own children, and not with the other parent's.
 - A new member is marked as away at any meeting where confirmed guests have the last chairs, and
   the leader is warned.
 - A leader can't take away chairs, or add a meeting, if a confirmed guest would be left without one.

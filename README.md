@@ -25,7 +25,7 @@ Sign in with that address. The first screen takes you through setting up the roo
 - Only a leader changes the settings, plans topics, or makes or removes a member. A parent can't change another family's child or absences.
 
 **Proved of single calls and functions:**
-- A parent can take back an absence exactly when its meeting hasn't begun, and the room has a chair left after the other members and the confirmed guests. Accepting makes the child a guest, and takes away each of their other offers that someone left to ask is then ahead of them for. Declining changes nobody's turns, and neither touches the waiting list (src/promises.stet).
+- A parent can take back an absence exactly when its meeting hasn't begun, and the room has a chair left after the other members and the confirmed guests. Accepting makes the child a guest, and they keep no other open offer if someone who is left to ask is then ahead of them. Declining changes nobody's turns, and neither touches the waiting list (src/promises.stet).
 - A topic marks a new member as away just where the other members and the confirmed guests have every chair.
 - A topic never refuses the acceptance of an open offer. That the server lets every other good request through, or gets an acceptance that far, is only tested.
 - The waiting line has every waiting child once, with their true turns and ticket, in the brief's order.
@@ -34,7 +34,7 @@ Sign in with that address. The first screen takes you through setting up the roo
 
 **Where the proofs stop.** They trust Stet's store and its sign-in. Several assume that the saved data was valid before the change. It's proved that a new server's is, and that each change and the passing of time keep it so. That doesn't cover data that an earlier release saved, which isn't examined at a start, or a clock that's set back to before a meeting that had begun. So the rules in the first list are also checked on every save, and a change that breaks one is refused. After such a step of the clock, that can be every family's changes until it catches up (see NOTES.md). Three of those checks (a meeting's chairs and members, the making of offers, and their withdrawal) are written apart from what's proved, and it's only tested that they let every good change through.
 
-**Only tested:** when a meeting starts and an offer runs out, in each time zone, and that the job which ends offers runs; recognizing a child who comes back, or who would be listed twice; accounts and roles; the emails; that no whole reply tells a parent who is away, who declined, or another family's address; and everything that the screens show. The tests include races, lost replies and crashes. The server also has to agree with a plain model of NOTES.md, through random steps that report, answer, join, leave, change the members or the room, and plan or cancel meetings and topics. Other random steps check that a parent's newest email has an open offer's dates and deadline, and that no correction lists a child twice.
+**Only tested:** when a meeting starts and an offer runs out, in each time zone, and that the job which ends offers runs; recognizing a child who comes back, or who would be listed twice; accounts and roles; the emails; that no whole reply tells a parent who is away, who declined, or another family's address; and everything that the screens show. The tests include races, lost replies and crashes. The server also has to agree with a plain model of NOTES.md, through random steps that report, answer, join, leave, change the members or the room, and plan or cancel meetings and topics. Other random steps check that a parent's newest email has an open offer's dates and deadline, and that a parent's or a leader's correction doesn't give that parent the same child twice.
 
 The app can't tell that two entries are the same child if their names or parents differ, so a leader should look over the waiting list now and then. A child who leaves is hidden, but not erased.
 
