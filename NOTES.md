@@ -1,31 +1,14 @@
 # Notes
 
 ## Open questions about the spec
-- **What is "that order"?** We take it to be the order of who has waited longest. No answer ever
-  moves a child in it. Accepting does count as a turn, or "fewest turns" would mean nothing, and
-  declining doesn't.
-- **May one child take two places at once?** The child at the front is offered every topic that
-  opens. When their parent accepts one, each of their other offers passes on if someone who hasn't
-  been asked is now ahead of them. The offer says so.
-- **Which absence does a guest depend on?** Chairs are alike. If two members are away and one guest
-  is confirmed, either member can come back, and then the other can't.
-- **Whose offer gives way when a member comes back?** The newest, even if an older one is for a
-  child with more turns. It could instead be that of the child who is furthest back in line.
 - **Should a new member get their chair as soon as it's free?** One who joins while guests have the
   last chairs is marked as away. If a guest then gives their place back, it's offered to the next
   child, though the member's family never reported an absence. It could instead go to the member.
-- **Should a leader approve the waiting list?** Anyone can create an account and add eight children.
-  A parent can also rename an entry, and so pass its wait to another child, or free the name and add
-  the child again with no turns. A leader can only notice, and take them off.
-- **May a leader make themselves a child's parent?** They can add their own address to any child,
-  and then answer that child's offers. The family isn't told. It could instead take a second leader.
+- **Should a parent be able to rename a child who has a turn?** That frees the name, so they can add
+  the child again with no turns.
 - **Should emails be limited?** Each offer and withdrawal is sent at once, so a member's parent who
   keeps changing one absence sends a waiting family an email each time. They could instead wait a few
   minutes and be merged, which would delay every offer.
-- **What if the server's clock is set back past a meeting's start?** If the members or the chairs
-  changed in between, that meeting's counts are out of date, and the app can refuse every family's
-  changes until the clock catches up. It could instead never let its time go back, but a clock that
-  was once a year fast would then end every topic for good.
 
 ## Rules that must always hold
 Chairs
@@ -72,7 +55,17 @@ Who may see and do what
 ## Other rules that a user would notice
 - A child belongs to whoever signs in with a parent's address. A leader can give a child two.
   Parents and leaders share the child's note.
+- Leaders are trusted, so one may add their own address to a child, and is then that child's parent.
+  The family isn't told.
 - A chair that no member has is spare at every meeting.
+- Chairs are alike, so no absence belongs to one guest. If two members are away and one guest is
+  confirmed, either member can come back, and then the other can't.
+- Joining the waiting list needs no approval.
+- "That order" in the brief is the order of the wait, in which no answer ever moves a child.
+  Accepting is a turn, and declining isn't.
+- A child may hold several offers. When their parent accepts one, each of the others passes on if
+  someone who hasn't been asked is then ahead of them. The offer says so.
+- The newest offer gives way first, even if an older one is for a child with more turns.
 - There's at most one meeting a day, at the circle's usual time, in its time zone. A topic has 1 to
   16 meetings, planned up to two years ahead.
 - An offer holds its chairs until 8 PM three days later, or until the topic begins. Then it passes
@@ -98,3 +91,5 @@ Who may see and do what
   gets one too. An email that's no longer true when its turn comes isn't sent. Members' families
   aren't emailed.
 - Disabling a parent's account doesn't take their children off either list.
+- A clock that's set back past a meeting's start may hold up every family's changes until it catches
+  up, if the members or the chairs changed in between.

@@ -32,7 +32,7 @@ Sign in with that address. The first screen takes you through setting up the roo
 - The two functions that can read a child's saved name refuse anyone but a leader or that child's parent.
 - A parent's call about another family's child always gets the same refusal. The counts that they're shown for a meeting, and their own child's chair there, don't depend on which other members are away (src/privacy.stet). That covers the eight calls listed there, and not whole replies to queries.
 
-**Where the proofs stop.** They trust Stet's store and its sign-in. Several assume that the saved data was valid before the change. It's proved that a new server's is, and that each change and the passing of time keep it so. That doesn't cover data that an earlier release saved, which isn't examined at a start, or a clock that's set back to before a meeting that had begun. So the rules in the first list are also checked on every save, and a change that breaks one is refused. After such a step of the clock, that can be every family's changes until it catches up (see NOTES.md). Three of those checks (a meeting's chairs and members, the making of offers, and their withdrawal) are written apart from what's proved, and it's only tested that they let every good change through.
+**Where the proofs stop.** They trust Stet's store and its sign-in. Several assume that the saved data was valid before the change. It's proved that a new server's is, and that each change and the passing of time keep it so. That doesn't cover data that an earlier release saved, which isn't examined at a start, or a clock that's set back to before a meeting that had begun. So the rules in the first list are also checked on every save, and a change that breaks one is refused. After such a step of the clock, that can be every family's changes until it catches up. Three of those checks (a meeting's chairs and members, the making of offers, and their withdrawal) are written apart from what's proved, and it's only tested that they let every good change through.
 
 **Only tested:** when a meeting starts and an offer runs out, in each time zone, and that the job which ends offers runs; recognizing a child who comes back, or who would be listed twice; accounts and roles; the emails; that no whole reply tells a parent who is away, who declined, or another family's address; and everything that the screens show. The tests include races, lost replies and crashes. The server also has to agree with a plain model of NOTES.md, through random steps that report, answer, join, leave, change the members or the room, and plan or cancel meetings and topics. Other random steps check that a parent's newest email has an open offer's dates and deadline, and that a parent's or a leader's correction doesn't give that parent the same child twice.
 
