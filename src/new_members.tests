@@ -1,0 +1,116 @@
+// A member who joins while confirmed guests have the last chairs.
+import test_tabs { css }
+import server/scenarios { Checkpoint, checkpoint, last_as_reply, move_clock, wait }
+import ./account { joined }
+import ./main { play }
+import ./room { change_settings }
+import ./roster { add_member_for }
+import ./sample_circle { Family, Sample, full_circle, waiting_family }
+import ./places
+
+with scenarios
+
+fn new_member(circle: Sample, name: Str, parent: Str) -> Family {
+  Family { parent: joined(parent), child_id: add_member_for(circle.leader, name, parent) }
+}
+
+// Wes has accepted Ada's chair in Knots, and Cy has since taken her place in the circle.
+data Scene { circle: Sample, wes: Family, xia: Family, cy: Family }
+
+fn Scene.new() -> Scene {
+  (circle, wes, xia) = (full_circle(), waiting_family("Wes"), waiting_family("Xia"))
+  circle.ada.report([6, 13])
+  wes.accept("Knots")
+  circle.leader.send(Server.roster.remove_member(circle.ada.child_id))
+  Scene { cy: new_member(circle, "Cy", "cat"), circle, wes, xia }
+}
+
+// What the family's first screen says of each meeting to come.
+fn tiles_of(member: Family) -> List<Text> {
+  tab = member.parent.open_tab("/")
+  tiles = tab.texts(css(".seat span"))
+  tab.close()
+  tiles
+}
+
+fn give_back_knots(guest: Family) {
+  guest.parent.send(Server.places.give_back(guest.place("Knots").topic_id, guest.child_id))
+}
+
+// The meetings that are named in each email to this person.
+fn meetings_mailed(name: Str, since: Checkpoint) -> List<List<Text>> {
+  wait(20s)
+  since.outgoing_calls("MAIL {name}@example.com").map(call => {
+    last_as_reply([call]).body.lines().filter(it => it.starts_with("- ")).map(it => Text(it))
+  })
+}
+
+const march_6: Text = "- Saturday, March 6 at 10:00 AM"
+const march_13: Text = "- Saturday, March 13 at 10:00 AM"
+
+test "a chair that a guest gives back goes to the new member, whose parent is told" with test_tabs {
+  play(() => {
+    (Scene { wes, xia, cy, .. }, since) = (Scene(), checkpoint())
+    give_back_knots(wes)
+    expect xia.offers() == [] and tiles_of(cy) == ["Coming", "Coming"]
+    expect meetings_mailed("cat", since) == [[march_6, march_13]]
+  })
+}
+
+test "another member's absence goes to the new member, one meeting at a time" with test_tabs {
+  play(() => {
+    (Scene { circle, xia, cy, .. }, since) = (Scene(), checkpoint())
+    expect tiles_of(cy) == ["No chair yet", "No chair yet"]
+    circle.ben.report([6])
+    expect tiles_of(cy) == ["Coming", "No chair yet"]
+    expect circle.ben.take_back(6) fails e and e.message.contains("can't be taken back")
+
+    circle.ben.report([13])
+    expect xia.offers() == [] and tiles_of(cy) == ["Coming", "Coming"]
+    expect meetings_mailed("cat", since) == [[march_6], [march_13]]
+  })
+}
+
+test "a new member whose family reports an absence stays away" with test_tabs {
+  play(() => {
+    (Scene { wes, xia, cy, .. }, since) = (Scene(), checkpoint())
+    tab = cy.parent.open_tab("/")
+    if each(true, false) {
+      tab.click("Cy is away for all of Knots")
+    } else {
+      for day in [6, 13] { tab.click("Cy is away on Mar {day}") }
+    }
+
+    give_back_knots(wes)
+    expect xia.offers() == ["Knots"] and tiles_of(cy) == ["Away", "Away"]
+    expect meetings_mailed("cat", since) == []
+  })
+}
+
+test "a free chair goes to whoever became a member first" with test_tabs {
+  play(() => {
+    (circle, wes, xia) = (full_circle(), waiting_family("Wes"), waiting_family("Xia"))
+    for member in [copy circle.ada, copy circle.ben] { member.report([6, 13]) }
+    for guest in [copy wes, copy xia] { guest.accept("Knots") }
+    for member in [copy circle.ada, copy circle.ben] {
+      circle.leader.send(Server.roster.remove_member(member.child_id))
+    }
+
+    (cy, dee) = (new_member(circle, "Cy", "cat"), new_member(circle, "Dee", "dan"))
+    change_settings(circle.leader, it => it.chairs = 3)
+    expect tiles_of(cy) == ["Coming", "Coming"]
+    expect tiles_of(dee) == ["No chair yet", "No chair yet"]
+
+    give_back_knots(xia)
+    expect tiles_of(dee) == ["Coming", "Coming"] and circle.summary().offered == 0
+  })
+}
+
+test "a new member is seated in a topic that's under way, but not at a meeting that has begun" {
+  play(() => {
+    (Scene { circle, .. }, since) = (Scene(), checkpoint())
+    move_clock(168h)
+    change_settings(circle.leader, it => it.chairs = 3)
+    expect circle.members_coming() == [1, 2] and meetings_mailed("cat", since) == [[march_13]]
+  })
+}
