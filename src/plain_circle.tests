@@ -60,10 +60,11 @@ type Model {
   today: Int = 1,
   chairs: Int = 3,
   days_to_answer: Int = 3,
-  members: Set<Child> = Set.of<Child>([0, 1, 2]),
+  members: List<Child> = [0, 1, 2],  // in the order that they became members
   by_wait: List<Child> = [3, 4, 5, 6],
   days: List<List<Day>> = usual_days,  // by topic, and empty for one that's canceled
   away: Set<(Child, Day)> = Set(),
+  no_chair_yet: Set<(Child, Day)> = Set(),
   past: Map<Day, Attendance> = Map(),
   answers: List<List<Answer>> = List.filled(3, List.filled(7, Answer.not_asked)),  // by topic
   offers_made: Int = 0,
@@ -84,8 +85,13 @@ fn Model.has_chair(self, child: Child, topic: Topic) -> Bool {
   @members.has(child) and @answers[topic][child] is not :guest
 }
 
+// The members who have reported no absence.
+fn Model.expected(self, topic: Topic, day: Day) -> List<Child> {
+  @members.filter(child => @has_chair(child, topic) and not @away.has((child, day)))
+}
+
 fn Model.attendance(self, topic: Topic, day: Day) -> Attendance {
-  members = children.count(child => @has_chair(child, topic) and not @away.has((child, day)))
+  members = @expected(topic, day).count(child => not @no_chair_yet.has((child, day)))
   @past.get(day) else Attendance { members, chairs: @chairs }
 }
 
@@ -116,7 +122,12 @@ fn Model.apply(edit self, step: Step) -> Bool {
     :report(child, day) | :take_back(child, day) => {
       topic = @topic_on(day) else return false
       if day < @today or not @has_chair(child, topic) { return false }
-      if step is :report(_, _) { @away.add((child, day)) } else { @away.swap_remove((child, day)) }
+      if step is :report(_, _) {
+        @away.add((child, day))
+        @no_chair_yet.swap_remove((child, day))
+      } else {
+        @away.swap_remove((child, day))
+      }
     }
     :report_whole_topic(child, topic) =>
       return usual_days[topic].all(day => @apply(:report(child, day)))
@@ -144,17 +155,18 @@ fn Model.apply(edit self, step: Step) -> Bool {
     :leave(child) => return @stop_waiting(child)
     :add_member(child) => {
       if @members.has(child) or @by_wait.has(child) { return false }
-      @members.add(child)
+      @members.push(child)
       for topic in topics {
         for day in @days_left(topic) {
-          if @left_on(topic, day) < 0 { @away.add((child, day)) }
+          if @has_chair(child, topic) { @no_chair_yet.add((child, day)) }
         }
       }
     }
     :promote(child) => return @stop_waiting(child) and @apply(:add_member(child))
     :remove_member(child) => {
       @away.retain(it => it.0 != child)
-      return @members.swap_remove(child)
+      @no_chair_yet.retain(it => it.0 != child)
+      _ = @members.remove(@members.find(child) else return false)
     }
     :set_chairs(count) => @chairs = count
     :set_days_to_answer(count) => @days_to_answer = count
@@ -194,6 +206,7 @@ fn Model.add_day(edit self, topic: Topic, day: Day) -> Bool {
 fn Model.cancel_day(edit self, topic: Topic, day: Day) {
   @days[topic].retain(other => other != day)
   @away.retain(it => it.1 != day)
+  @no_chair_yet.retain(it => it.1 != day)
 }
 
 fn Model.stop_waiting(edit self, child: Child) -> Bool {
@@ -218,6 +231,12 @@ fn Model.pass_on_offers_to(edit self, child: Child) {
 
 fn Model.settle(edit self) {
   for topic in topics {
+    for day in @days_left(topic) {
+      for child in copy @members {
+        if @left_on(topic, day) > 0 { @no_chair_yet.swap_remove((child, day)) }
+      }
+    }
+
     for child in children {
       if @answers[topic][child] is :offered(last_day, _)
           and (last_day < @today or @has_begun(topic)) {
@@ -335,6 +354,18 @@ fn describe(status: PlaceStatus) -> Text {
   }
 }
 
+// This takes from the model only who the members are and what they've reported, so it holds however
+// the model gives out chairs.
+fn expect_members_to_come_first(real: Real, model: Model) {
+  for summary in real.leader.send(Server.schedule.all()).topics {
+    for meeting in summary.meetings {
+      if meeting.has_begun or meeting.offered + meeting.spare == 0 { continue }
+      day = meeting.date.day
+      expect meeting.members == model.expected(model.topic_on(day) else never, day).size
+    }
+  }
+}
+
 fn expect_to_agree(real: Real, model: Model) {
   planned = topics.filter(it => not model.days[it].is_empty()).sorted_by(it => model.days[it][0])
   rows = real.leader.send(Server.roster.waiting())
@@ -377,6 +408,7 @@ fn take_step(edit real: Real, edit model: Model, step: Step) -> Bool {
     expect real.apply(step, model) fails e and e.kind is :invalid | :not_found
   }
 
+  expect_members_to_come_first(real, model)
   expect_to_agree(real, model)
   next is not none
 }
@@ -409,11 +441,10 @@ const first_steps: List<Step> = [
 
 type Steps = List<Step> where 30 <= it.size <= 60
 
-test "the server agrees with a plain model of the rules" (steps: Steps) with scenarios {
-  set_time_limit(5m)
+fn play_steps(steps: [Step]) {
   play(() => {
     var real = Real(), model = Model {}
-    for step in first_steps + steps {
+    for step in steps {
       if model.today > 24 { return }
 
       // The model has no room for a fourth topic.
@@ -425,6 +456,23 @@ test "the server agrees with a plain model of the rules" (steps: Steps) with sce
       if useful.size > 0 { _ = take_step(edit real, edit model, sim.one_of(useful)) }
     }
   })
+}
+
+test "the server agrees with a plain model of the rules" (steps: Steps) with scenarios {
+  set_time_limit(5m)
+  play_steps(first_steps + steps)
+}
+
+// Guests take two members' chairs in the first two topics. Those members then leave and come back
+// in the other order, so that who became a member first isn't who was listed first.
+const crowding_steps: List<Step> = [
+  :remove_member(0), :remove_member(1), :accept(3, 0), :accept(4, 0), :accept(5, 1), :accept(6, 1),
+  :add_member(1), :add_member(0),
+]
+
+test "they agree when two members begin without a chair" (steps: Steps) with scenarios {
+  set_time_limit(5m)
+  play_steps(crowding_steps + steps)
 }
 
 // Each step has whether it's allowed, worked out by hand, so this checks the model too.
@@ -440,9 +488,10 @@ const term: List<(Step, Bool)> = [
   (:set_chairs(4), true),
   (:accept(4, 0), true),
   (:set_chairs(3), false),
-  (:promote(6), true),  // who is marked as away from the first topic
+  (:promote(6), true),  // who has no chair yet in the first topic
+  (:report(6, 6), true),
   (:take_back(6, 6), false),
-  (:give_back(4, 0), true),
+  (:give_back(4, 0), true),  // and child 6 is seated on the 15th
   (:take_back(6, 6), true),
   (:accept(5, 1), true),
   (:cancel_topic(1), true),
@@ -464,7 +513,9 @@ const term: List<(Step, Bool)> = [
   (:add_meeting(0, 20), true),
   (:add_member(2), false),
   (:remove_member(3), true),
-  (:add_member(2), true),  // who is marked as away on the 20th
+  (:add_member(2), true),     // who has no chair yet on the 20th
+  (:take_back(2, 20), true),  // which changes nothing, since they aren't away
+  (:report(2, 20), true),
   (:take_back(2, 20), false),
 ]
 
