@@ -1,9 +1,6 @@
 # Notes
 
 ## Open questions about the spec
-- **Should a new member get their chair as soon as it's free?** One who joins while guests have the
-  last chairs is marked as away. If a guest then gives their place back, it's offered to the next
-  child, though the member's family never reported an absence. It could instead go to the member.
 - **Should a parent be able to rename a child who has a turn?** That frees the name, so they can add
   the child again with no turns.
 - **Should emails be limited?** Each offer and withdrawal is sent at once, so a member's parent who
@@ -20,37 +17,40 @@ Chairs
 4. Each meeting that's still to come has the room's chairs, and counts every member. The circle
    never has more members than chairs.
 5. A meeting that has begun never changes, and only the passing of time makes one begin.
+6. No place in a topic is on offer while a member who has reported no absence lacks a chair at one of
+   its meetings. They're seated as soon as a meeting that hasn't begun has a chair free, and that
+   never costs a confirmed guest their place.
 
 The waiting list
 
-6. When every meeting of a topic has a spare chair, it's offered at once, if anyone is left to ask.
-7. An offer goes to the waiting child with the fewest turns, and a tie goes to the longest wait.
-8. A child joins at the back of the wait, and keeps that place for as long as they're on the list.
+7. When every meeting of a topic has a spare chair, it's offered at once, if anyone is left to ask.
+8. An offer goes to the waiting child with the fewest turns, and a tie goes to the longest wait.
+9. A child joins at the back of the wait, and keeps that place for as long as they're on the list.
    No two share a place, and answering an offer never changes who is waiting.
-9. Only a child's own parent accepts a place, and only while it's on offer.
-10. An offer stays open, and runs out no sooner, until one of these happens:
+10. Only a child's own parent accepts a place, and only while it's on offer.
+11. An offer stays open, and runs out no sooner, until one of these happens:
     - It's answered or runs out, or its topic begins or is canceled.
     - The child stops waiting.
     - A meeting has no chair left for it, because a member has come back or joined, or a leader has
       taken chairs away or added a meeting. The newest offer gives way first.
     - The child accepts another place, and someone who hasn't been asked is then ahead of them.
-11. A child who declines, doesn't answer or gives a place back isn't offered that topic again, unless
+12. A child who declines, doesn't answer or gives a place back isn't offered that topic again, unless
     their parent asks.
-12. A confirmed guest keeps their place unless it's given back, they stop waiting or the topic is
+13. A confirmed guest keeps their place unless it's given back, they stop waiting or the topic is
     canceled. No other family can cost them it, and once the topic has begun, nobody can.
 
 Who may see and do what
 
-13. A visitor sees nothing but the sign-in form. Anyone can create an account, with a code that's
+14. A visitor sees nothing but the sign-in form. Anyone can create an account, with a code that's
     mailed to them, and is then a parent.
-14. A parent sees their own children, the topics, when and where the circle meets, and how many
+15. A parent sees their own children, the topics, when and where the circle meets, and how many
     chairs are taken. They're never shown another child's name, which family is away, or anyone
     else's address.
-15. A parent reports and takes back their own members' absences, puts their own children on the
+16. A parent reports and takes back their own members' absences, puts their own children on the
     waiting list or takes them off, and answers their offers.
-16. Only a leader sets up the room, lists the members and plans the topics. A leader sees every
+17. Only a leader sets up the room, lists the members and plans the topics. A leader sees every
     child, and can record an absence for a family, but can't answer another family's offer.
-17. An admin is a leader who also gives out roles.
+18. An admin is a leader who also gives out roles.
 
 ## Other rules that a user would notice
 - A child belongs to whoever signs in with a parent's address. A leader can give a child two.
@@ -81,15 +81,17 @@ Who may see and do what
 - A name or an address can't be corrected so that it matches another of the family's children who
   is on a list. Nor can a waiting child's match one who has left after having a turn. A parent's
   correction is only compared with their own children, and not with the other parent's.
-- A new member is marked as away at any meeting where confirmed guests have the last chairs, and
-  the leader is warned.
+- A new member has "No chair yet" at any meeting where confirmed guests have the last chairs, and
+  the leader is warned. That isn't an absence. A chair that comes free there, for any reason, goes to
+  whichever of them became a member first. Reporting an absence for such a meeting makes it an
+  ordinary absence, and one that an earlier release saved for a new member stays ordinary.
 - A leader can't take away chairs, or add a meeting, if a confirmed guest would be left without one.
 - A leader can't choose a time or a zone that would move a meeting into the past.
 - A topic that has begun can't be canceled, but its remaining meetings can.
 - Parents get an email when a place is offered, withdrawn or canceled, and when its dates or times
   change. Each email about an open offer gives its deadline, and an address that's added meanwhile
-  gets one too. An email that's no longer true when its turn comes isn't sent. Members' families
-  aren't emailed.
+  gets one too. An email that's no longer true when its turn comes isn't sent. A member's parents
+  are only emailed when the child gets a chair that they lacked, at once and with the dates gained.
 - Disabling a parent's account doesn't take their children off either list.
 - A clock that's set back past a meeting's start may hold up every family's changes until it catches
   up, if the members or the chairs changed in between.

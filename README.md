@@ -20,7 +20,7 @@ Sign in with that address. The first screen takes you through setting up the roo
 - A confirmed guest only loses their place before it begins, and only if their parent gives it back, their parent or a leader takes them off the list, or a leader cancels the topic. So nobody's absence is taken back at a guest's expense.
 - A child joins the wait at the back, never ties with another, and never moves. A change that answers an offer doesn't change who is waiting.
 - Each new offer goes to a waiting child, in a topic that hasn't begun, and nobody left to ask has fewer turns, or as many and a longer wait. No place is left spare while anyone is left to ask. Turns are counted in the topics themselves (src/fairness.stet).
-- An open offer keeps the evening on which it runs out, and only ends for a reason in rule 10 of NOTES.md. One of those is that its topic begins, which a leader can bring forward. If it gives way for want of a chair, every offer that's kept is older. A child who stops waiting keeps no offer, and no place that hasn't begun.
+- An open offer keeps the evening on which it runs out, and only ends for a reason in rule 11 of NOTES.md. One of those is that its topic begins, which a leader can bring forward. If it gives way for want of a chair, every offer that's kept is older. A child who stops waiting keeps no offer, and no place that hasn't begun.
 - Only a child's parent turns a place down, unless the offer has run out. After that, only a change by that parent lets the child be offered the topic again.
 - Only a leader changes the settings, plans topics, or makes or removes a member. A parent can't change another family's child or absences.
 

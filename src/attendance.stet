@@ -7,7 +7,7 @@ import ./model/topic { Topic, no_meeting_on }
 import ./state { State }
 
 // `lent` is an absence that a confirmed guest depends on.
-pub type Seat = coming | away | lent
+pub type Seat = coming | away | lent | no_chair
 
 // A member's chair at one meeting.
 pub data Booking { key date: Date, seat: Seat, has_begun: Bool }
@@ -17,6 +17,8 @@ pub fn booking_at(topic: Topic, meeting: Meeting, child_id: Str, now: Moment) ->
   if not meeting.lists(child_id) { return none }
   seat: Seat = if meeting.coming.has(child_id) {
     :coming
+  } else if meeting.chairless.has(child_id) {
+    :no_chair
   } else if topic.guests.size > 0 and topic.depends_on_absences(meeting) {
     :lent
   } else {

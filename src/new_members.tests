@@ -1,11 +1,15 @@
 // A member who joins while confirmed guests have the last chairs.
+import tasks
 import test_tabs { css }
-import server/scenarios { Checkpoint, checkpoint, last_as_reply, move_clock, wait }
+import server/scenarios { Checkpoint, checkpoint, last_as_reply, move_clock, set_peer, wait }
 import ./account { joined }
 import ./main { play }
+import ./planning { march, plan }
 import ./room { change_settings }
 import ./roster { add_member_for }
 import ./sample_circle { Family, Sample, full_circle, waiting_family }
+import ./attendance
+import ./family
 import ./places
 
 with scenarios
@@ -112,5 +116,51 @@ test "a new member is seated in a topic that's under way, but not at a meeting t
     move_clock(168h)
     change_settings(circle.leader, it => it.chairs = 3)
     expect circle.members_coming() == [1, 2] and meetings_mailed("cat", since) == [[march_13]]
+  })
+}
+
+test "a guest who is made a member doesn't keep their chair ahead of an earlier member" {
+  play(() => {
+    (circle, wes, xia) = (full_circle(), waiting_family("Wes"), waiting_family("Xia"))
+    change_settings(circle.leader, it => it.chairs = 3)
+    circle.leader.send(Server.roster.remove_member(circle.ada.child_id))
+    for guest in [copy wes, xia] { guest.accept("Knots") }
+    _ = new_member(circle, "Cy", "cat")
+
+    both_dates = [march(6), march(13)]
+    expect circle.leader.send(Server.roster.make_member(wes.child_id)).no_chair == both_dates
+    expect circle.leader.send(Server.roster.members()).map(it => copy it.no_chair)
+      == [[], both_dates, []]  // Ben, Wes and Cy
+  })
+}
+
+test "one email has the dates gained in every topic, apart from any that's reported before it goes" {
+  play(() => {
+    (circle, wes) = (full_circle(), waiting_family("Wes"))
+    _ = plan(circle.leader, "Primes", [10, 20])
+    circle.leader.send(Server.roster.remove_member(circle.ada.child_id))
+    for title in ["Knots", "Primes"] { wes.accept(title) }
+    (cy, since) = (new_member(circle, "Cy", "cat"), checkpoint())
+
+    set_peer("smtp", :down)
+    wes.parent.send(Server.family.leave_waiting_list(wes.child_id))
+    cy.report([20])
+    wait(2s)
+    set_peer("smtp", :ok)
+    expect meetings_mailed("cat", since)
+      == [[march_6, "- Wednesday, March 10 at 10:00 AM", march_13]]
+  })
+}
+
+test "when a guest gives a place back just as the new member reports, nobody is offered their chair" {
+  play(() => {
+    Scene { circle, wes, xia, cy } = Scene()
+    simulate(only: [], () => {
+      _ = tasks.all(
+        () => wes.parent.post_call(Server.places.give_back(circle.knots, wes.child_id)),
+        () => cy.parent.post_call(Server.attendance.report(cy.child_id, [march(6)])),
+      )
+      expect circle.members_coming() == [1, 2] and xia.offers() == []
+    })
   })
 }

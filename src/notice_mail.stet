@@ -1,4 +1,4 @@
-// The emails that tell a parent about their child's guest places.
+// The emails that tell a parent about their child's guest places, or of a new member's chair.
 import error
 import smtp
 import server/jobs { Queue }
@@ -6,19 +6,31 @@ import server/mail
 import ./access
 import ./mail_settings { Mailer }
 import ./model/circle { Circle }
+import ./model/meeting { Meeting }
 import ./model/topic { Topic }
-import ./notices { Notice, Notices }
+import ./notices { ChairNotice, ChairNotices, Notice, Notices }
 import ./state { State, database }
 
 // Runs until the server stops. account_mail.stet logs what's wrong if mail isn't set up.
 pub fn send_notices() {
   (mailer, site_url) = (mail_settings.mailer(), mail_settings.site_url()) catch _ { return }
-  Notices {}.run_calls(database, :one_peer, job => send(mailer, site_url, job.value))
+  Notices {}.run_calls(database, :one_peer, job => {
+    letter = write(database.state(), job.value, Clock.now()) else return
+    send(mailer, site_url, job.value.address, letter)
+  })
 }
 
-fn send(mailer: Mailer, site_url: Href, notice: Notice) {
-  Letter { subject, body } = write(database.state(), notice, Clock.now()) else return
-  address = smtp.Address.parse_international(notice.address)
+pub fn send_chair_notices() {
+  (mailer, site_url) = (mail_settings.mailer(), mail_settings.site_url()) catch _ { return }
+  ChairNotices {}.run_calls(database, :one_peer, job => {
+    letter = write_of_chairs(database.state(), job.value, Clock.now()) else return
+    send(mailer, site_url, job.value.address, letter)
+  })
+}
+
+fn send(mailer: Mailer, site_url: Href, to: Str, letter: Letter) {
+  Letter { subject, body } = letter
+  address = smtp.Address.parse_international(to)
     else fail jobs.give_up(error.other("a parent's address can't be mailed"))
   message = smtp.Mail {
     sender: smtp.Mailbox { name: "", address: mailer.sender },
@@ -52,7 +64,7 @@ fn write(db: State, notice: Notice, now: Moment) -> Letter? {
     :rescheduled => Letter {
       subject: "{one_line(title)} has new dates or times",
       body: terms_of_offer(db.circle, try topic, child_id, name)
-        else "{name}'s guest place in {title} is now for these meetings:\n{timetable(db.circle, try topic)}",
+        else "{name}'s guest place in {title} is now for these meetings:\n{timetable(db.circle, (try topic).meetings)}",
     }
     :withdrawn => Letter {
       subject: "The place in {one_line(title)} is no longer on offer",
@@ -65,19 +77,33 @@ fn write(db: State, notice: Notice, now: Moment) -> Letter? {
   }
 }
 
+// This too leaves out what's no longer true.
+fn write_of_chairs(db: State, notice: ChairNotice, now: Moment) -> Letter? {
+  ChairNotice { address, child_id, dates } = notice
+  name = one_line(try access.name_for_address(db, address, child_id))
+  meetings = dates.sorted()
+    .filter_map(date => db.meeting_on(date))
+    .filter(meeting => meeting.coming.has(child_id) and not meeting.has_begun(now))
+  if meetings.is_empty() { return none }
+  Letter {
+    subject: "{name} now has a chair",
+    body: "{db.circle.name} now has a chair for {name} at:\n{timetable(db.circle, meetings)}\n\nIf {name} can't come, please report the absence.",
+  }
+}
+
 // None unless the child has an offer. New dates can move its deadline, so the two go together.
 fn terms_of_offer(circle: Circle, topic: Topic, child_id: Str, name: Str) -> Text? {
   deadline = topic.deadline(try topic.offer_to(child_id))
   """
     {circle.name} has a chair for {name} at every meeting of {topic.title}:
-    {timetable(circle, topic)}
+    {timetable(circle, topic.meetings)}
 
     Please accept or decline by {written(circle, deadline)}. Declining doesn't cost a turn.
     """
 }
 
-fn timetable(circle: Circle, topic: Topic) -> Text {
-  topic.meetings.map(meeting => "- {written(circle, meeting.starts)}").join("\n")
+fn timetable(circle: Circle, meetings: [Meeting]) -> Text {
+  meetings.map(meeting => "- {written(circle, meeting.starts)}").join("\n")
 }
 
 fn written(circle: Circle, moment: Moment) -> Text {

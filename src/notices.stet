@@ -1,5 +1,6 @@
 // Deciding which parents to email about a change. notice_mail.stet writes and sends the emails.
 import json { Json }
+import time { Date }
 import server/jobs
 import server/saved_state { Tx }
 import ./model/topic { Topic }
@@ -21,8 +22,26 @@ pub Notices is jobs.Queue {
   Value = Notice
 }
 
+// A member has gained a chair on these dates, which may be in several topics.
+pub data ChairNotice { address: Text, child_id: Text, dates: List<Date> }
+
+pub ChairNotice is Json { is_saved = true }
+
+pub data ChairNotices {}
+
+pub ChairNotices is jobs.Queue {
+  name = "chair_notices"
+  Value = ChairNotice
+}
+
 // This compares the State before and after, so it doesn't matter which mutation changed it.
 pub fn queue_for_change(before: State, after: State, edit tx: Tx) {
+  for child_id, dates in chairs_gained(before, after) {
+    for address in after.children.get(child_id)?.parents else [] {
+      ChairNotices {}.add(edit tx, address, ChairNotice { address, child_id, dates })
+    }
+  }
+
   for topic_id in Set.of(before.topics.all().keys() + after.topics.all().keys()) {
     (earlier, later) = (before.topics.get(topic_id), after.topics.get(topic_id))
     if earlier == later and later?.offers.is_empty() == true { continue }
@@ -45,6 +64,22 @@ pub fn queue_for_change(before: State, after: State, edit tx: Tx) {
       }
     }
   }
+}
+
+// By child id, the dates on which they had no chair and are now coming.
+fn chairs_gained(before: State, after: State) -> Map<Text, List<Date>> {
+  var gained = Map<Text, List<Date>>()
+  for topic in before.topics.all().values() {
+    for was in topic.meetings {
+      for child_id in was.chairless {
+        if after.meeting_on(was.date)?.coming.has(child_id) == true {
+          gained.get_or_insert(child_id, []).push(was.date)
+        }
+      }
+    }
+  }
+
+  gained
 }
 
 // The children who have a guest place or an offer.

@@ -42,7 +42,8 @@ pub fn waiting_line(db: State) -> List<Candidate> {
   }))
 }
 
-// Ends the offers whose time is up, and offers every place that's then spare.
+// Ends the offers whose time is up, seats the members who have no chair yet, and offers every place
+// that's then spare.
 pub fn settle(edit db: State, now: Moment) {
   claim identical(db, State { ..old db, topics: db.topics })
   claim db.has_guests_of(old db) and db.has_kept_record(old db, now)
@@ -63,9 +64,10 @@ pub fn settle(edit db: State, now: Moment) {
     }
 
     saved = db.topics.get(id) else continue
-    if saved.has_begun(now) and saved.offers.is_empty() { continue }
+    if saved.is_over(now) and saved.offers.is_empty() { continue }
     var topic = copy saved
     topic.end_late_offers(now)
+    topic.seat_chairless(now)
     topic.make_offers(waiting, now, expires)
     prove fairness.is_fair(old db, topic, saved, now)
     prove fairness.is_settled(old db, topic, now)

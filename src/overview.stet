@@ -12,6 +12,7 @@ pub data Register {
   members: List<Text>,
   guests: List<Text>,
   away: List<Text>,
+  no_chair: List<Text>,
 }
 
 pub data Overview {
@@ -51,6 +52,7 @@ fn next_meeting(db: State, user: User, now: Moment) -> Register? {
     members: names_of(db, user, meeting.coming),
     guests: names_of(db, user, topic.guests),
     away: names_of(db, user, meeting.away),
+    no_chair: names_of(db, user, Set.of(meeting.chairless)),
   }
 }
 

@@ -2,7 +2,7 @@
 // it, and expects them to agree after each one.
 import calls { Seen }
 import sim
-import time { Day }
+import time { Date, Day }
 import server/scenarios { TestClient, move_clock, wait }
 import ./account { joined }
 import ./attendance
@@ -261,6 +261,10 @@ fn Model.settle(edit self) {
   }
 }
 
+fn Model.dates_to_come(self, marks: Set<(Child, Day)>, child: Child) -> List<Date> {
+  marks.keys().filter(it => it.0 == child and it.1 >= @today).map(it => march(it.1)).sorted()
+}
+
 // What a leader's list says of this child and this topic, if anything.
 fn Model.status(self, child: Child, topic: Topic) -> Text? {
   if @days_left(topic).is_empty() { return none }
@@ -379,9 +383,9 @@ fn expect_to_agree(real: Real, model: Model) {
   members = real.leader.send(Server.roster.members())
   expect members.size == model.members.size
   for child in model.members {
-    away = model.away.keys().filter(it => it.0 == child and it.1 >= model.today)
-    expect members.first_where(it => it.id == real.ids[child])?.away
-      == away.map(it => march(it.1)).sorted()
+    row = members.first_where(it => it.id == real.ids[child]) else panic("a member isn't listed")
+    expect row.away == model.dates_to_come(model.away, child)
+    expect row.no_chair == model.dates_to_come(model.no_chair_yet, child)
   }
 
   summaries = real.leader.send(Server.schedule.all()).topics

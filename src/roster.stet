@@ -18,8 +18,14 @@ import ./state { State, database }
 // What a leader writes down about a child. `other_parent` may be blank.
 pub data Listing { name: ChildName, note: ChildNote = "", parent: Text, other_parent: Text = "" }
 
-// `away` has the meetings to come that they'll miss.
-pub data Member { key id: Text, listing: Listing, has_account: Bool, away: List<Date> }
+// The dates are those of meetings to come.
+pub data Member {
+  key id: Text,
+  listing: Listing,
+  has_account: Bool,
+  away: List<Date>,
+  no_chair: List<Date>,
+}
 
 // `places` leaves out the topics that are over.
 pub data Waiting {
@@ -56,6 +62,7 @@ fn member_row(db: State, users: Members, staff: Staff, id: Str, meetings: [Meeti
     listing: listing_of(db, staff, id),
     has_account: has_account(db, users, staff, id),
     away: meetings.filter(it => it.away.has(id)).map(it => it.date).sorted(),
+    no_chair: meetings.filter(it => it.chairless.has(id)).map(it => it.date).sorted(),
   }
 }
 

@@ -181,7 +181,14 @@ test "a leader is warned of the meetings at which a guest has a new member's cha
     tab.type("Child's name", "Cy")
     tab.type("Parent's email", "cat@example.com")
     tab.click("Add")
-    expect tab.has_text(css(".toast"), "Cy is marked as away on Mar 6, since")
-    expect tab.texts(css("tbody td:nth-child(3)")) == ["Mar 13", "Mar 6"]
+    expect tab.has_text(css(".toast"), "Cy has no chair yet on Mar 6, since")
+    expect tab.texts(css("tbody td:nth-child(3)")) == ["Mar 13", "No chair yet: Mar 6"]
+
+    tab.click("Home")
+    expect tab.texts(css(".register dt")).last() == "No chair yet (1)"
+      and tab.texts(css(".register dd")) == ["Ada", "Wes", "Nobody", "Cy"]
+    tab.visit("/topics/{circle.knots}")
+    expect tab.texts(css(".member-table .seat")) == ["Coming", "Lent", "No chair yet", "Coming"]
+      and tab.texts(css(".loan")) == ["Cy's chair", "Ada's chair"]
   })
 }

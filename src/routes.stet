@@ -42,6 +42,7 @@ pub fn add(edit router: backend.Router) {
   backend.add_sign_out(edit router, database)
   router.background(() => offering.watch_deadlines())
   router.background(() => notice_mail.send_notices())
+  router.background(() => notice_mail.send_chair_notices())
   router.background(() => account_mail.send_codes(database))
   router.background(() => account_mail.send_links(database))
 }

@@ -1,4 +1,5 @@
 // The tests behind `State.rules`. Each compares the State before a change with the State after it.
+import ./model/meeting { Meeting }
 import ./model/topic { Offer, Topic }
 import ./state { State }
 
@@ -77,13 +78,21 @@ fn is_same_for_other_families(db: State, user_id: Str, earlier: Topic, topic: To
   for at, meeting in topic.meetings {
     was = earlier.meetings[at]
     if (meeting.date, meeting.starts, meeting.chairs) != (was.date, was.starts, was.chairs)
-        or not has_same_other_children(db, user_id, was.coming, meeting.coming)
+        or not has_kept_other_chairs(db, user_id, was, meeting)
         or not has_same_other_children(db, user_id, was.away, meeting.away) {
       return false
     }
   }
 
   true
+}
+
+// Another family's member can be given the chair that they lacked, but can't lose one.
+fn has_kept_other_chairs(db: State, user_id: Str, was: Meeting, meeting: Meeting) -> Bool {
+  was.coming.all(id => meeting.coming.has(id) or db.is_parent(user_id, id))
+    and meeting.coming.all(id => {
+      was.coming.has(id) or was.chairless.has(id) or db.is_parent(user_id, id)
+    })
 }
 
 fn has_same_other_children(db: State, user_id: Str, was: Set<Text>, ids: Set<Text>) -> Bool {
@@ -124,9 +133,18 @@ pub fn meetings_match_circle(before: State, after: State, now: Moment) -> Bool {
 fn matches_circle(db: State, topic: Topic, now: Moment) -> Bool {
   members = Set.of(db.member_ids()).difference(topic.guests)
   topic.meetings.filter(meeting => now < meeting.starts).all(meeting => {
-    meeting.chairs == db.circle.chairs
-      and not meeting.coming.has_any(meeting.away)
-      and meeting.coming.union(meeting.away) == members
+    listed = meeting.coming.keys() + meeting.away.keys() + meeting.chairless
+    meeting.chairs == db.circle.chairs and listed.size == members.size and Set.of(listed) == members
+  })
+}
+
+pub fn members_come_first(after: State, now: Moment) -> Bool {
+  after.topics.all().values().all(topic => {
+    topic.meetings.all(it => {
+      it.starts <= now
+        or it.chairless.is_empty()
+        or (topic.offers.is_empty() and it.coming.size + topic.guests.size == it.chairs)
+    })
   })
 }
 

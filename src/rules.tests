@@ -46,6 +46,12 @@ fn make_wes_a_guest(edit topic: Topic) {
   topic.guests.add("wes")
 }
 
+fn give_wes_adas_chair(edit topic: Topic) {
+  topic.meetings[0].coming.clear()
+  topic.meetings[0].chairless.push("ada")
+  topic.guests.add("wes")
+}
+
 fn decline_for_wes(edit topic: Topic) {
   mark_ada_away(edit topic)
   topic.offers.clear()
@@ -194,6 +200,30 @@ test "each meeting to come has the room's chairs, and counts every member" {
   expect broken_by("leader", db => put_child(edit db, "abe", "ann", :member)).contains(rule)
   expect broken_by("leader", db => edit_topic(edit db, "next", it => it.meetings[0].coming.clear()))
     .contains(rule)
+}
+
+// As with a spare place, `run_rules` would seat the member first, so this asks the rule itself.
+test "a member only lacks a chair where other members and confirmed guests have them all" {
+  holder = each("guest", "offer", "nobody")
+  db = sample_after("next", it => {
+    it.meetings[0].coming.clear()
+    it.meetings[0].chairless.push("ada")
+    if holder == "guest" { it.guests.add("wes") }
+    if holder == "offer" { it.offers.push(offer_to("wes")) }
+  })
+
+  expect members_come_first(db, now) == (holder == "guest")
+}
+
+test "a parent can't take another family's member's chair, or mark one who has none as away" {
+  rule = "own children's absences"
+  expect broken_in("next", "will", sample(), give_wes_adas_chair).contains(rule)
+
+  crowded = sample_after("next", give_wes_adas_chair)
+  expect broken_in("next", "will", crowded, it => {
+    it.meetings[0].chairless.clear()
+    it.meetings[0].away.add("ada")
+  }).contains(rule)
 }
 
 test "the circle never has more members than chairs" {

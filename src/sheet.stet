@@ -58,8 +58,9 @@ fn sheet_of(db: State, user: User, topic: Topic, now: Moment) -> Sheet {
 // Chairs are alike, so this is just one way to piece them together. The chairs that no member has
 // are used first.
 fn lender_to(nth: Int, meeting: Meeting) -> Text? {
-  unowned = meeting.free_chairs() - meeting.away.size
-  if nth < unowned { none } else { meeting.away.key_at(nth - unowned) }
+  owners = meeting.away.keys() + meeting.chairless
+  unowned = meeting.free_chairs() - owners.size
+  if nth < unowned { none } else { copy owners[nth - unowned] }
 }
 
 fn guest_row(db: State, user: User, topic: Topic, id: Str, loans: List<Loan>) -> GuestRow {
@@ -68,7 +69,7 @@ fn guest_row(db: State, user: User, topic: Topic, id: Str, loans: List<Loan>) ->
 }
 
 fn member_rows(db: State, user: User, topic: Topic, now: Moment) -> List<MemberRow> {
-  ids = Set.of(topic.meetings.flat_map(meeting => meeting.coming.keys() + meeting.away.keys()))
+  ids = Set.of(topic.meetings.flat_map(it => it.coming.keys() + it.away.keys() + it.chairless))
   ids.map(id => MemberRow {
     id,
     name: name_of(db, user, id),

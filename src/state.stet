@@ -13,6 +13,7 @@ import ./chair_proofs
 import ./fairness
 import ./model/child { Child, Details, address_key }
 import ./model/circle { Circle }
+import ./model/meeting { Meeting }
 import ./model/topic { Topic }
 import ./notices
 import ./offering
@@ -178,6 +179,12 @@ pub State is saved_state.Stored {
       rules.meetings_match_circle(before, after, tx.now),
     )
 
+    members_come_first = rules.members_come_first(after, tx.now)
+    tx.guard_rule(
+      "a member only lacks a chair where other members and confirmed guests have them all",
+      members_come_first,
+    )
+
     members_fit = after.member_ids().size <= after.circle.chairs
     tx.guard_rule("the circle never has more members than chairs", members_fit)
 
@@ -269,6 +276,11 @@ pub fn State.member_ids(self) -> List<Text> {
 
 pub fn State.topic(self, id: Str) -> Topic {
   @topics.get(id) else fail calls.not_found("That topic isn't planned. It may have been canceled.")
+}
+
+pub fn State.meeting_on(self, date: Date) -> Meeting? {
+  (_, topic) = try @topics.find(it => it.date, date)
+  copy topic.meetings.first_where(meeting => meeting.date == date)
 }
 
 // Every topic with its id, in order of their first meetings.

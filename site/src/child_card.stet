@@ -63,21 +63,26 @@ view Terms(child: OwnChild, terms: List<Term>) {
       "Press each meeting that {child.profile.name} will miss. You can change your mind until a guest has accepted a place that needs the chair."
     </p>
   }
+  if terms.any(term => term.bookings.any(it => it.seat is :no_chair)) {
+    <p class="muted">
+      "Guests had the last chairs at some meetings when {child.profile.name} joined. We'll email you as soon as one is free. If you report an absence there, {child.profile.name} stops waiting for that chair."
+    </p>
+  }
   for term in terms { <TermRow child={child} term={term}/> }
 }
 
 view TermRow(child: OwnChild, term: Term) {
   live name = child.profile.name
-  live coming = term.bookings.filter(it => it.seat is :coming).map(it => it.date)
+  live expected = term.bookings.filter(it => it.seat is :coming | :no_chair).map(it => it.date)
 
   <div class="term">
     <div class="row spread">
       <h3><a href="/topics/{term.topic_id}">{term.title}</a></h3>
-      if @coming.size > 1 {
+      if @expected.size > 1 {
         <button
           class="link small"
           aria-label="{@name} is away for all of {term.title}"
-          on.click={await Server.attendance.report(child.id, @coming)}
+          on.click={await Server.attendance.report(child.id, @expected)}
         >
           "Away for all of it"
         </button>

@@ -68,6 +68,9 @@ view NextMeeting(register: Register) {
         <Names label="Members" names={register.members}/>
         <Names label="Guests" names={register.guests}/>
         <Names label="Away" names={register.away}/>
+        if not register.no_chair.is_empty() {
+          <Names label="No chair yet" names={register.no_chair}/>
+        }
       </dl>
     </div>
   </article>

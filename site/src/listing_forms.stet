@@ -75,12 +75,12 @@ view ListingFields(edit listing: Draft<Listing>) {
 // A warning stays until it's dismissed, since the leader has to pass it on.
 pub fn announce_member(member: Member) {
   name = member.listing.name
-  if member.away.is_empty() {
+  if member.no_chair.is_empty() {
     return toasts.show("{name} is now a member.", kind: :success)
   }
 
   toasts.show(
-    "{name} is marked as away on {dates.listed(member.away)}, since confirmed guests have the last chairs. Please tell the family.",
+    "{name} has no chair yet on {dates.listed(member.no_chair)}, since confirmed guests have the last chairs. Please tell the family.",
     kind: :warning,
     duration: 0s,
   )

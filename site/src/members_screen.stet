@@ -51,7 +51,7 @@ view MembersScreen() at "/members" in Shell {
       match field {
         "listing.name" => <NameCell listing={member.listing}/>
         "listing.parent" => <ParentsCell listing={member.listing} has_account={member.has_account}/>
-        "away" => "{dates.listed(member.away)}"
+        "away" => <AwayCell member={member}/>
         "actions" => <MemberMenu member={member} on.edit={@editing_id = member.id}/>
         else => "{@table.cell_text(member, field)}"
       }
@@ -68,6 +68,15 @@ view MembersScreen() at "/members" in Shell {
   if @members.first_where(member => member.id == @editing_id) is some(member) {
     <EditListingDialog id={member.id} listing={member.listing} on.close={@editing_id = ""}/>
   }
+}
+
+view AwayCell(member: Member) {
+  <div class="two-lines">
+    if not member.away.is_empty() { <span>{dates.listed(member.away)}</span> }
+    if not member.no_chair.is_empty() {
+      <span class="warning">"No chair yet: {dates.listed(member.no_chair)}"</span>
+    }
+  </div>
 }
 
 view MemberMenu(member: Member, on.edit) {

@@ -6,3 +6,4 @@
 .seat.coming span { color: var(--muted-foreground) }
 .seat.away { background: var(--muted); border: 1px dashed var(--muted-foreground); font-weight: 500 }
 .seat.lent { background: var(--guest-wash); border-color: var(--guest); color: var(--guest-text); font-weight: 500; opacity: 1 }
+.seat.no_chair { border: 1px dashed var(--primary); color: var(--primary-text); font-weight: 500 }

@@ -92,7 +92,7 @@ view WaitingMenu(child: Waiting, on.edit) {
 
     is_sure = await dialog.confirm(
       "Make {child.listing.name} a member?",
-      detail: "They leave the waiting list, and get a chair of their own. Where confirmed guests already have the last chairs, they're marked as away.",
+      detail: "They leave the waiting list, and get a chair of their own. Where confirmed guests already have the last chairs, they wait for one to come free.",
       accept: "Make a member",
     )
 

@@ -12,7 +12,8 @@ pub fn Topic.report_absence(edit self, date: Date, child_id: Str, now: Moment) {
         and was.date == date
         and was.lists(child_id)
         and meeting.away.has(child_id)
-        and not meeting.coming.has(child_id))
+        and not meeting.coming.has(child_id)
+        and not meeting.chairless.has(child_id))
   }
 
   claim if succeeds {
@@ -22,6 +23,7 @@ pub fn Topic.report_absence(edit self, date: Date, child_id: Str, now: Moment) {
   at = @open_meeting(date, now)
   if not @meetings[at].lists(child_id) { fail not_a_member() }
   @meetings[at].coming.swap_remove(child_id)
+  @meetings[at].chairless.retain(id => id != child_id)
   @meetings[at].away.add(child_id)
 }
 

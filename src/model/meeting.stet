@@ -10,6 +10,9 @@ pub data Meeting {
   chairs: Size,
   coming: Set<Text>,  // by child id
   away: Set<Text> = Set(),
+
+  // The members who joined while guests had the last chairs, in the order that they joined.
+  chairless: List<Text> = [],
 }
 
 // The chairs that no member will sit in.
@@ -17,12 +20,26 @@ pub fn Meeting.free_chairs(self) -> Int { @chairs - @coming.size }
 
 pub fn Meeting.has_begun(self, now: Moment) -> Bool { @starts <= now }
 
-pub fn Meeting.lists(self, child_id: Str) -> Bool { @coming.has(child_id) or @away.has(child_id) }
+pub fn Meeting.lists(self, child_id: Str) -> Bool {
+  @coming.has(child_id) or @away.has(child_id) or @chairless.has(child_id)
+}
+
+// Seats the members who have no chair yet, while more than `taken` chairs are free.
+pub fn Meeting.seat_chairless(edit self, taken: Int) {
+  while @free_chairs() > taken {
+    first = copy (@chairless.first() else return)
+    @chairless.retain(id => id != first)
+    @coming.add(first)
+  }
+}
 
 // Whether nothing has changed since `was`, apart from this child's own chair.
 pub spec fn Meeting.differs_only_for(self, was: Meeting, child_id: Str) -> Bool {
   (@date, @starts, @chairs) == (was.date, was.starts, was.chairs) and every id: Text {
-    id == child_id or (@coming.has(id) == was.coming.has(id) and @away.has(id) == was.away.has(id))
+    id == child_id
+      or (@coming.has(id) == was.coming.has(id)
+        and @away.has(id) == was.away.has(id)
+        and @chairless.has(id) == was.chairless.has(id))
   }
 }
 

@@ -1,8 +1,8 @@
 // Keeping the meetings that are still to come in step with the room and its members.
 part of topic
 
-// A new member never displaces a confirmed guest. Where guests have the last chairs, the member is
-// marked as away. One who is finishing this topic as its guest already has a chair in it.
+// A new member never displaces a confirmed guest, or goes ahead of a member who has no chair yet.
+// One who is finishing this topic as its guest already has a chair in it.
 pub fn Topic.seat_member(edit self, child_id: Str, now: Moment) {
   claim identical(@guests, old @guests) and @has_kept_record(old self, now)
   claim @has_only_made_room(old self, now)
@@ -12,8 +12,10 @@ pub fn Topic.seat_member(edit self, child_id: Str, now: Moment) {
     if was.has_begun(now) or @guests.has(child_id) {
       identical(meeting, was)
     } else if not was.lists(child_id) {
-      meeting.coming.has(child_id) != meeting.away.has(child_id)
-        and meeting.away.has(child_id) == (was.coming.size + @guests.size == was.chairs)
+      not meeting.away.has(child_id)
+        and meeting.coming.has(child_id) != meeting.chairless.has(child_id)
+        and meeting.coming.has(child_id)
+          == (was.coming.size + @guests.size < was.chairs and was.chairless.is_empty())
     }
   }
 
@@ -24,8 +26,8 @@ pub fn Topic.seat_member(edit self, child_id: Str, now: Moment) {
   meetings = @meetings.map(meeting => {
     var seated = copy meeting
     if meeting.has_begun(now) { return seated }
-    if @depends_on_absences(meeting) {
-      seated.away.add(child_id)
+    if @depends_on_absences(meeting) or not meeting.chairless.is_empty() {
+      seated.chairless.push(child_id)
     } else {
       seated.coming.add(child_id)
     }
@@ -34,6 +36,16 @@ pub fn Topic.seat_member(edit self, child_id: Str, now: Moment) {
   })
 
   @replace_meetings(meetings, now)
+}
+
+// Gives the spare chairs at each meeting to come to its members who have none yet.
+// allow(slow-guard): see Topic.
+pub fn Topic.seat_chairless(edit self, now: Moment) {
+  @meetings = @meetings.map(meeting => {
+    var seated = copy meeting
+    if not meeting.has_begun(now) { seated.seat_chairless(@guests.size + @offers.size) }
+    seated
+  })
 }
 
 pub fn Topic.unseat_member(edit self, child_id: Str, now: Moment) {
@@ -53,6 +65,7 @@ pub fn Topic.unseat_member(edit self, child_id: Str, now: Moment) {
     if meeting.has_begun(now) { return unseated }
     unseated.coming.swap_remove(child_id)
     unseated.away.swap_remove(child_id)
+    unseated.chairless.retain(id => id != child_id)
     unseated
   })
 

@@ -137,7 +137,7 @@ test "a guest gives a place back before the topic begins, but not after" {
 
 // ## The room and its members
 
-test "a new member takes an offered chair, but is marked as away where a guest has the last one" {
+test "a new member takes an offered chair, but has none yet where a guest has the last one" {
   var topic = without(["ada"])
   topic.unseat_member("ben", now)
   topic = with_offers(topic)
@@ -147,7 +147,8 @@ test "a new member takes an offered chair, but is marked as away where a guest h
 
   topic.report_absence(march(13), "cy", now)
   topic.seat_member("eve", now)
-  expect topic.meetings[0].away.has("eve") and topic.meetings[1].coming.has("eve")
+  expect topic.meetings[0].chairless == ["eve"] and topic.meetings[1].coming.has("eve")
+  expect not topic.meetings[0].away.has("eve")
 }
 
 test "chairs can be taken from an offer, but not from a guest or from the past" {
