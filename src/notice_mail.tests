@@ -8,10 +8,13 @@ import server/scenarios {
 import ./account { joined }
 import ./main { play }
 import ./model/circle { DaysToAnswer }
-import ./places { Deadline, GuestPlace }
+import ./places { Deadline, GuestPlace, Invitation }
 import ./planning { march, plan }
-import ./room { change_settings, set_up_room }
+import ./room { Settings, change_settings, set_up_room }
 import ./roster { Listing, Waiting, add_member_for }
+import ./schedule { TopicSummary }
+
+const email_wait = 5m
 
 type Hour = Int where 0 <= it <= 23
 type OtherParent = nobody | wanda | walt
@@ -24,6 +27,7 @@ type Step =
   | set_days_to_answer(DaysToAnswer)
   | set_other_parent(OtherParent)
   | lose_and_regain_the_chair
+  | lose_or_regain_the_chair
   | accept_and_give_back
   | decline
   | ask_again
@@ -45,9 +49,12 @@ fn Scene.new() -> Scene {
 
 fn Scene.wes(self) -> Waiting { copy @leader.send(Server.roster.waiting())[0] }
 
+fn Scene.topic(self) -> TopicSummary { @leader.send(Server.schedule.one(@knots)) }
+
 fn Scene.apply(self, step: Step) {
-  Waiting { id, listing, places: held, .. } = @wes()
-  invitation = held[0].invitation
+  Waiting { id, listing, .. } = @wes()
+  dates = @topic().meetings.map(meeting => meeting.date)
+  invitation = Invitation { topic_id: @knots, child_id: id, dates }
   match step {
     :add_meeting(day) => @leader.send(Server.planning.add_meeting(@knots, march(day)))
     :cancel_first_meeting =>
@@ -66,6 +73,10 @@ fn Scene.apply(self, step: Step) {
     }
     :lose_and_regain_the_chair =>
       @leader.send(Server.roster.remove_member(add_member_for(@leader, "Ada", "ann")))
+    :lose_or_regain_the_chair => match @leader.send(Server.roster.members()).first() {
+      some(ada) => @leader.send(Server.roster.remove_member(ada.id))
+      none => _ = add_member_for(@leader, "Ada", "ann")
+    }
     :accept_and_give_back => {
       @will.send(Server.places.accept(Seen.of(invitation)))
       @will.send(Server.places.give_back(@knots, id))
@@ -106,8 +117,12 @@ test "each parent's newest email has an open offer's terms, and none invites the
   set_time_limit(5m)
   play(() => {
     (since_start, scene) = (checkpoint(), Scene())
-    wait(20s)
+    wait(email_wait + 20s)
     for (step, hours_down) in steps {
+      // Each step begins just after an hour, so that no offer runs out while its email waits.
+      move_clock(1h - email_wait - 20s)
+      if scene.topic().stage is not :to_come { return }
+
       since_step = checkpoint()
       if hours_down is not none { set_peer("smtp", :down, optional: true) }
       scene.apply(step) catch e { expect e.kind is :invalid }
@@ -118,9 +133,71 @@ test "each parent's newest email has an open offer's terms, and none invites the
         start([])
       }
 
-      wait(20s)
+      wait(email_wait + 20s)
       scene.expect_parents_to_know(since_start, since_step)
-      if scene.wes().places.is_empty() { return }  // The topic has begun.
+    }
+  })
+}
+
+// ## Steps that come faster than the emails
+
+// The lines that give an offer's dates, times and deadline. An email that ends one has none.
+fn terms_in(email: Reply) -> List<Text> {
+  email.body.lines()
+    .filter(it => it.starts_with("- ") or it.contains("decline by"))
+    .map(it => Text(it))
+}
+
+// `first_step` is the time of the first step since the address's last email, in ms.
+data Inbox { address: Text, terms: List<Text> = [], first_step: Int? = none }
+
+fn Inbox.receive(edit self, since: Checkpoint) {
+  for call in since.outgoing_calls("MAIL {@address}") {
+    email = last_as_reply([call])
+    if not email.contains("Wes's guest place") {  // which is confirmed, and so doesn't wait
+      expect terms_in(email) != @terms
+      sent = checkpoint().at - (scenarios.now() - call.at)  // by the server's clock
+      expect @first_step is some(at) and sent - at >= email_wait.ms()
+      @first_step = none
+    }
+
+    @terms = terms_in(email)
+  }
+}
+
+fn Scene.shown(self) -> (Waiting, Settings) { (@wes(), @leader.send(Server.room.get())) }
+
+// Each step is followed by this many ticks of 70 s, and perhaps a restart.
+type Ticks = Int where 1 <= it <= 6
+type QuickSteps = List<(Step, Ticks, Bool)> where 10 <= it.size <= 25
+
+test "an email about an offer waits five minutes and no longer, and always says something new" (
+  steps: QuickSteps,
+) with scenarios {
+  set_time_limit(5m)
+  play(() => {
+    var inboxes = ["will", "wanda", "walt"].map(name => Inbox { address: "{name}@example.com" })
+    inboxes[0].first_step = checkpoint().at
+    (since_start, scene) = (checkpoint(), Scene())
+
+    var quiet_time = 0s
+    for (step, ticks, restarts) in steps {
+      if scene.topic().stage is not :to_come { return }
+      (since_step, shown) = (checkpoint(), scene.shown())
+      for edit inbox in inboxes { inbox.first_step = inbox.first_step else since_step.at }
+      scene.apply(step) catch e { expect e.kind is :invalid }
+      if restarts {
+        wait(1s)
+        kill()
+        start([])
+      }
+
+      wait(70s * ticks)
+      for edit inbox in inboxes { inbox.receive(since_step) }
+
+      is_quiet = scene.shown() == shown
+      quiet_time = (if is_quiet { quiet_time } else { 0s }) + 70s * ticks
+      if quiet_time > email_wait { scene.expect_parents_to_know(since_start, checkpoint()) }
     }
   })
 }
