@@ -3,9 +3,6 @@
 ## Open questions about the spec
 - **Should a parent be able to rename a child who has a turn?** That frees the name, so they can add
   the child again with no turns.
-- **Should emails be limited?** Each offer and withdrawal is sent at once, so a member's parent who
-  keeps changing one absence sends a waiting family an email each time. They could instead wait a few
-  minutes and be merged, which would delay every offer.
 
 ## Rules that must always hold
 Chairs
@@ -38,19 +35,21 @@ The waiting list
     their parent asks.
 13. A confirmed guest keeps their place unless it's given back, they stop waiting or the topic is
     canceled. No other family can cost them it, and once the topic has begun, nobody can.
+14. While mail works, a family whose offer has stood unchanged for five minutes has been emailed its
+    dates and its deadline.
 
 Who may see and do what
 
-14. A visitor sees nothing but the sign-in form. Anyone can create an account, with a code that's
+15. A visitor sees nothing but the sign-in form. Anyone can create an account, with a code that's
     mailed to them, and is then a parent.
-15. A parent sees their own children, the topics, when and where the circle meets, and how many
+16. A parent sees their own children, the topics, when and where the circle meets, and how many
     chairs are taken. They're never shown another child's name, which family is away, or anyone
     else's address.
-16. A parent reports and takes back their own members' absences, puts their own children on the
+17. A parent reports and takes back their own members' absences, puts their own children on the
     waiting list or takes them off, and answers their offers.
-17. Only a leader sets up the room, lists the members and plans the topics. A leader sees every
+18. Only a leader sets up the room, lists the members and plans the topics. A leader sees every
     child, and can record an absence for a family, but can't answer another family's offer.
-18. An admin is a leader who also gives out roles.
+19. An admin is a leader who also gives out roles.
 
 ## Other rules that a user would notice
 - A child belongs to whoever signs in with a parent's address. A leader can give a child two.
@@ -92,6 +91,14 @@ Who may see and do what
   change. Each email about an open offer gives its deadline, and an address that's added meanwhile
   gets one too. An email that's no longer true when its turn comes isn't sent. A member's parents
   are only emailed when the child gets a chair that they lacked, at once and with the dates gained.
+- Offers are made, shown and withdrawn at once, but an email about one waits five minutes from the
+  first change, even across a restart. Each address then gets one email for that child and topic,
+  which says how things stand. None is sent if the offer is open with the dates, times and deadline
+  that the address was last emailed, or if it's gone and the address was never emailed of it. Emails
+  about a confirmed place or an account go at once.
+- No email says that an offer has gone if the family answered it or took the child off the list, the
+  child became a member, or it ran out at the deadline that was emailed. If it's accepted while new
+  dates or times are waiting to be emailed, those go at once.
 - Disabling a parent's account doesn't take their children off either list.
 - A clock that's set back past a meeting's start may hold up every family's changes until it catches
   up, if the members or the chairs changed in between.

@@ -3,21 +3,32 @@ import error
 import smtp
 import server/jobs { Queue }
 import server/mail
+import server/saved_state { Tx }
 import ./access
 import ./mail_settings { Mailer }
 import ./model/circle { Circle }
 import ./model/meeting { Meeting }
 import ./model/topic { Topic }
 import ./notices { ChairNotice, ChairNotices, Notice, Notices }
+import ./offer_mail { Terms }
 import ./state { State, database }
 
 // Runs until the server stops. account_mail.stet logs what's wrong if mail isn't set up.
 pub fn send_notices() {
   (mailer, site_url) = (mail_settings.mailer(), mail_settings.site_url()) catch _ { return }
-  Notices {}.run_calls(database, :one_peer, job => {
-    letter = write(database.state(), job.value, Clock.now()) else return
+  Notices {}.run(database, :one_peer, job => {
+    letter = try write(database.state(), job.value, Clock.now())
     send(mailer, site_url, job.value.address, letter)
-  })
+    some(letter)
+  }, save_sent, options: notice_options)
+}
+
+// An address's emails go one at a time, so that each is written knowing what the last one said.
+// They outlast any outage that an offer can.
+const notice_options = jobs.Options { max_concurrent_per_owner: 1, give_up: :after(360h) }
+
+fn save_sent(edit db: State, edit _tx: Tx, notice: Notice, sent: Letter?) {
+  if sent is some(letter) { offer_mail.note_sent(edit db, notice, letter.terms) }
 }
 
 pub fn send_chair_notices() {
@@ -29,7 +40,7 @@ pub fn send_chair_notices() {
 }
 
 fn send(mailer: Mailer, site_url: Href, to: Str, letter: Letter) {
-  Letter { subject, body } = letter
+  Letter { subject, body, .. } = letter
   address = smtp.Address.parse_international(to)
     else fail jobs.give_up(error.other("a parent's address can't be mailed"))
   message = smtp.Mail {
@@ -42,7 +53,8 @@ fn send(mailer: Mailer, site_url: Href, to: Str, letter: Letter) {
   jobs.require_sent(mail.try_send_smtp(mailer.relay, "", message))
 }
 
-data Letter { subject: Text, body: Text }
+// `terms` is the offer that it gives, if any.
+data Letter { subject: Text, body: Text, terms: Terms? = none }
 
 // An email can be held up for hours, so this says how things are now. It's none if the news is no
 // longer true, or the address is no longer a parent's.
@@ -53,18 +65,25 @@ fn write(db: State, notice: Notice, now: Moment) -> Letter? {
   // After a restart, this can run before the job that ends offers.
   var topic = db.topics.get(topic_id)
   if edit topic is some(planned) { planned.end_late_offers(now) }
+  terms = offer_mail.terms_of(db.circle, topic, child_id)
   is_held = notices.holders_of(topic).has(child_id)
-  if is_held != (news is :offered | :rescheduled) { return none }
 
   match news {
+    :offer_changed => {
+      latest = try db.offer_mail.get((topic_id, child_id, address))?.news(terms)
+      write(db, Notice { ..notice, news: latest }, now)
+    }
+    _ if is_held != (news is :offered | :rescheduled) => none
     :offered => Letter {
       subject: "A guest place for {name} in {one_line((try topic).title)}",
       body: try terms_of_offer(db.circle, try topic, child_id, name),
+      terms,
     }
     :rescheduled => Letter {
       subject: "{one_line(title)} has new dates or times",
       body: terms_of_offer(db.circle, try topic, child_id, name)
         else "{name}'s guest place in {title} is now for these meetings:\n{timetable(db.circle, (try topic).meetings)}",
+      terms,
     }
     :withdrawn => Letter {
       subject: "The place in {one_line(title)} is no longer on offer",

@@ -3,10 +3,13 @@ import json { Json }
 import time { Date }
 import server/jobs
 import server/saved_state { Tx }
+import ./model/circle { Circle }
 import ./model/topic { Topic }
+import ./offer_mail { MailKey, OfferMail, Outcome, terms_of }
 import ./state { State }
 
-pub type News = offered | withdrawn | canceled | rescheduled
+// `offer_changed` stands for whichever of the others is news when the email is written, if any is.
+pub type News = offered | withdrawn | canceled | rescheduled | offer_changed
 
 pub News is Json { is_saved = true }
 
@@ -35,7 +38,7 @@ pub ChairNotices is jobs.Queue {
 }
 
 // This compares the State before and after, so it doesn't matter which mutation changed it.
-pub fn queue_for_change(before: State, after: State, edit tx: Tx) {
+pub fn queue_for_change(before: State, edit after: State, edit tx: Tx) {
   for child_id, dates in chairs_gained(before, after) {
     for address in after.children.get(child_id)?.parents else [] {
       ChairNotices {}.add(edit tx, address, ChairNotice { address, child_id, dates })
@@ -46,21 +49,38 @@ pub fn queue_for_change(before: State, after: State, edit tx: Tx) {
     (earlier, later) = (before.topics.get(topic_id), after.topics.get(topic_id))
     if earlier == later and later?.offers.is_empty() == true { continue }
     title = later?.title else (earlier?.title else "")
+    is_same_topic = earlier == later and before.circle == after.circle
     for child_id in Set.of(holders_of(earlier) + holders_of(later)) {
       child = after.children.get(child_id) else continue
-      shared_news = news_for(child_id, earlier, later)
+      old_parents = before.children.get(child_id)?.parents else []
+      if is_same_topic and old_parents == child.parents { continue }
 
       // A child who has become a member, or whom their own parent has taken off the list, hasn't
       // lost anything that they didn't expect to.
       is_expected = child.standing is :member
         or (child.standing is :former and after.is_parent(tx.user_id, child_id))
-      if is_expected and shared_news is some(:withdrawn | :canceled) { continue }
+      old_terms = terms_of(before.circle, earlier, child_id)
+      outcome = outcome_for(child_id, after.circle, later, is_expected)
       for address in child.parents {
-        // An address that a leader has just given the child hasn't heard of their open offers.
-        has_yet_to_hear = later?.offer_to(child_id) is not none
-          and before.children.get(child_id)?.parents.has(address) != true
-        news: News = if has_yet_to_hear { :offered } else { shared_news else continue }
-        Notices {}.add(edit tx, address, Notice { address, child_id, topic_id, title, news })
+        var news = news_of_place(child_id, earlier, later, is_expected)
+
+        // To an address that a leader has just given the child, an open offer is new.
+        was = if old_parents.has(address) { copy old_terms } else { none }
+        if was != outcome.terms() {
+          // An open offer only lacks a row if it's from a release that emailed it at once.
+          key: MailKey = (topic_id, child_id, address)
+          var mail = after.offer_mail.get(key) else OfferMail { title, emailed: was }
+
+          // Accepting doesn't tell the other parent of the dates that were waiting to be emailed.
+          if outcome is :accepted and mail.has_other_meetings(was) { news = :rescheduled }
+          mail.note_change(was, outcome, tx.now)
+          after.offer_mail.put(key, OfferMail { ..mail, title })
+        }
+
+        if news is some(at_once) {
+          notice = Notice { address, child_id, topic_id, title, news: at_once }
+          Notices {}.add(edit tx, address, notice)
+        }
       }
     }
   }
@@ -88,17 +108,24 @@ pub fn holders_of(maybe_topic: Topic?) -> List<Text> {
   topic.guests.keys() + topic.offers.map(offer => copy offer.child_id)
 }
 
-// For a child who has a guest place or an offer in at least one of the two.
-fn news_for(child_id: Str, old_topic: Topic?, new_topic: Topic?) -> News? {
-  earlier = old_topic else return :offered
-  lost: News = if earlier.guests.has(child_id) { :canceled } else { :withdrawn }
-  later = new_topic else return lost
-  if not earlier.has_asked(child_id) or earlier.passes.has(child_id) { return :offered }
-  if not later.has_asked(child_id) { return lost }
-  if later.passes.has(child_id) or starts_of(earlier) == starts_of(later) {
-    none
-  } else {
-    :rescheduled
+// None unless the child had a confirmed place.
+fn news_of_place(child_id: Str, old_topic: Topic?, new_topic: Topic?, is_expected: Bool) -> News? {
+  earlier = try old_topic
+  if not earlier.guests.has(child_id) { return none }
+  if new_topic is some(later) and later.has_asked(child_id) {
+    return if starts_of(earlier) == starts_of(later) { none } else { :rescheduled }
+  }
+
+  if is_expected { none } else { :canceled }
+}
+
+fn outcome_for(child_id: Str, circle: Circle, topic: Topic?, is_expected: Bool) -> Outcome {
+  if terms_of(circle, topic, child_id) is some(terms) { return :open(terms) }
+  if topic?.guests.has(child_id) == true { return :accepted }
+  match topic?.passes.get(child_id) {
+    some(:no_answer) => :ran_out
+    none if not is_expected => :withdrawn
+    else => :given_up
   }
 }
 

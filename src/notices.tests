@@ -18,12 +18,18 @@ fn mail_to(name: Str, since: Checkpoint) -> List<Text> {
     .map(call => Text(last_as_reply([call]).header("subject")))
 }
 
+// The same, once an offer's five minutes have passed.
+fn later_mail_to(name: Str, since: Checkpoint) -> List<Text> {
+  wait(5m)
+  mail_to(name, since)
+}
+
 test "an offer is emailed with its dates and its deadline, and only to that child's parent" {
   play(() => {
     (circle, _, _) = (full_circle(), waiting_family("Wes"), waiting_family("Xia"))
     since = checkpoint()
     circle.ada.report([6, 13])
-    expect mail_to("wes-parent", since) == ["A guest place for Wes in Knots"]
+    expect later_mail_to("wes-parent", since) == ["A guest place for Wes in Knots"]
     expect since.outgoing_calls("MAIL").size == 1
 
     email = last_as_reply(since.outgoing_calls("MAIL"))
@@ -37,15 +43,15 @@ test "a parent hears of each change to a place that they didn't make themselves"
   play(() => {
     (circle, wes) = (full_circle(), waiting_family("Wes"))
     circle.ada.report([6, 13])
-    wait(20s)
+    wait(6m)
 
     var since = checkpoint()
     circle.ada.take_back(6)
-    expect mail_to("wes-parent", since) == ["The place in Knots is no longer on offer"]
+    expect later_mail_to("wes-parent", since) == ["The place in Knots is no longer on offer"]
 
     since = checkpoint()
     circle.ben.report([6])
-    expect mail_to("wes-parent", since) == ["A guest place for Wes in Knots"]
+    expect later_mail_to("wes-parent", since) == ["A guest place for Wes in Knots"]
 
     since = checkpoint()
     wes.accept("Knots")
@@ -63,11 +69,11 @@ test "a parent who has yet to answer is told when an earlier meeting brings the 
   play(() => {
     (leader, _) = (set_up_room(2), waiting_family("Wes"))
     knots = plan(leader, "Knots", [6, 13])
-    wait(20s)
+    wait(6m)
 
     since = checkpoint()
     leader.send(Server.planning.add_meeting(knots, march(2)))
-    expect mail_to("wes-parent", since) == ["Knots has new dates or times"]
+    expect later_mail_to("wes-parent", since) == ["Knots has new dates or times"]
     expect last_as_reply(since.outgoing_calls("MAIL"))
       .contains("accept or decline by Tuesday, March 2 at 10:00 AM")
   })
@@ -79,11 +85,11 @@ test "an open offer is emailed to an address that the leader corrects, and not a
     listing = Listing { name: "Xia", parent: "xena@example.com", other_parent: "typo@example.com" }
     xia = circle.leader.send(Server.roster.add_waiting(listing))
     circle.ada.report([6, 13])
-    wait(20s)
+    wait(6m)
 
     (since, corrected) = (checkpoint(), Listing { ..listing, other_parent: "xavi@example.com" })
     _ = circle.leader.send(Server.roster.update(xia, Edit.of(listing, corrected)))
-    expect mail_to("xavi", since) == ["A guest place for Xia in Knots"]
+    expect later_mail_to("xavi", since) == ["A guest place for Xia in Knots"]
     expect since.outgoing_calls("MAIL").size == 1
   })
 }
@@ -95,7 +101,9 @@ test "an email outlasts an outage and a restart, unless it's out of date or its 
     xia = circle.leader.send(Server.roster.add_waiting(listing))
     set_peer("smtp", :down)
     circle.ada.report([6, 13])
+    wait(301s)
     wes.decline("Knots")
+    wait(301s)
     _ = circle.leader.send(Server.roster.update(xia, Edit.of(listing, Listing {
       ..listing,
       other_parent: "",
@@ -105,7 +113,7 @@ test "an email outlasts an outage and a restart, unless it's out of date or its 
     since = checkpoint()
     set_peer("smtp", :ok)
     start([])
-    wait(2m)
+    wait(10m)
     expect mail_to("xena", since) == ["A guest place for Xia in Knots"]
     expect since.outgoing_calls("MAIL").size == 1
   })
@@ -114,16 +122,17 @@ test "an email outlasts an outage and a restart, unless it's out of date or its 
 test "an offer that ran out while the server was down isn't emailed" {
   play(() => {
     (circle, _, _) = (full_circle(), waiting_family("Wes"), waiting_family("Xia"))
-    set_peer("smtp", :down)
+    is_still_waiting = each(true, false)
+    set_peer("smtp", :down, optional: is_still_waiting)
     circle.ada.report([6, 13])
-    wait(5s)
+    wait(if is_still_waiting { 5s } else { 305s })
     kill()
     move_clock(100h)  // to 08:00 on March 5, in New York
 
     since = checkpoint()
     set_peer("smtp", :ok)
     start([])
-    expect mail_to("wes-parent", since) == []
+    expect later_mail_to("wes-parent", since) == []
     expect mail_to("xia-parent", since) == ["A guest place for Xia in Knots"]
   })
 }

@@ -1,13 +1,24 @@
 // The five minutes that an email about an offer waits. The scenes begin at 9 AM on March 1.
-import server/scenarios { Checkpoint, checkpoint, kill, last_as_reply, move_clock, start, wait }
+import calls { Seen }
+import server/scenarios {
+  Checkpoint, checkpoint, kill, last_as_reply, move_clock, set_peer, start, wait,
+}
+import server/saved_state
 import ./main { play }
+import ./family
+import ./model/meeting { Meeting }
+import ./model/topic { Offer }
+import ./places
+import ./planning
+import ./room { change_settings }
 import ./sample_circle { Family, Sample, full_circle, waiting_family }
+import ./model/child { Child, Profile, Wait }
 
 with scenarios
 
 // Ada is away on March 6, so her absence on the 13th is all that Wes's offer needs.
 fn nearly_offered() -> (Sample, Family) {
-  (circle, wes, _) = (full_circle(), waiting_family("Wes"), waiting_family("Xia"))
+  (circle, wes) = (full_circle(), waiting_family("Wes"))
   circle.ada.report([6])
   move_clock(5h)
   (circle, wes)
@@ -87,4 +98,139 @@ test "an offer that comes back is only emailed again if its deadline is new" {
     wait(10s)
     expect subjects(since) == [offered, withdrawn]
   })
+}
+
+// Wes's parent has just had the email of his offer.
+fn emailed_offer() -> (Sample, Family) {
+  (circle, wes) = nearly_offered()
+  circle.ada.report([13])
+  wait(6m)
+  (circle, wes)
+}
+
+test "a family isn't told of an ending that they know of, even after a slip" {
+  play(() => {
+    ((circle, wes), since) = (emailed_offer(), checkpoint())
+    slip_ten_times(circle.ada)
+    circle.ada.report([13])
+    match each("accept", "decline", "leave", "run out") {
+      "accept" => wes.accept("Knots")
+      "decline" => wes.decline("Knots")
+      "leave" => wes.parent.send(Server.family.leave_waiting_list(wes.child_id))
+      else => move_clock(96h)
+    }
+
+    wait(1h)
+    expect subjects(since) == []
+  })
+}
+
+test "after declining, a family only hears of the end of a later offer that they were emailed" {
+  play(() => {
+    ((circle, wes), since) = (emailed_offer(), checkpoint())
+    wes.decline("Knots")
+    has_same_deadline = each(true, false)
+    if not has_same_deadline { move_clock(24h) }
+    wes.parent.send(Server.places.ask_again(circle.knots, wes.child_id))
+    if has_same_deadline { wait(6m) }
+    circle.ada.take_back(13)
+    wait(6m)
+    expect subjects(since) == if has_same_deadline { [withdrawn] } else { [] }
+  })
+}
+
+test "a new time that was waiting to be emailed goes at once when the place is accepted" {
+  play(() => {
+    ((circle, wes), since) = (emailed_offer(), checkpoint())
+    change_settings(circle.leader, it => it.time.hour = 11)
+    wes.accept("Knots")
+    wait(5s)
+    expect last_email_has(since, "- Saturday, March 6 at 11:00 AM")
+    wait(1h)
+    expect subjects(since) == ["Knots has new dates or times"]
+  })
+}
+
+test "an offer is emailed again if the last email canceled the place" {
+  play(() => {
+    ((circle, wes), since) = (emailed_offer(), checkpoint())
+    wes.accept("Knots")
+    circle.leader.send(Server.family.leave_waiting_list(wes.child_id))
+    wait(5s)
+    _ = wes.parent.send(Server.family.join_waiting_list(Profile { name: "Wes" }))
+    wait(6m)
+    expect subjects(since) == ["Wes's place in Knots is canceled", offered]
+  })
+}
+
+test "an emailed offer whose topic is canceled is withdrawn by name" {
+  play(() => {
+    ((circle, _), since) = (emailed_offer(), checkpoint())
+    circle.leader.send(Server.planning.cancel_topic(circle.knots, Seen.of(0)))
+    wait(6m)
+    expect subjects(since) == [withdrawn]
+  })
+}
+
+test "waits that end while mail is down send one email, even days later" {
+  play(() => {
+    (circle, _) = nearly_offered()
+    change_settings(circle.leader, it => it.days_to_answer = 14)
+    set_peer("smtp", :down)
+    circle.ada.report([13])
+    for hour in [11, 12] {
+      wait(6m)
+      change_settings(circle.leader, it => it.time.hour = hour)
+    }
+
+    wait(each(6m, 96h))
+    since = checkpoint()
+    set_peer("smtp", :slow(5s))
+    wait(1h)
+    expect subjects(since) == [offered] and last_email_has(since, "March 6 at 12:00 PM")
+  })
+}
+
+test "an offer that's withdrawn while its email is on the way is followed by another" {
+  play(() => {
+    ((circle, _), since) = (nearly_offered(), checkpoint())
+    set_peer("smtp", :slow(20s))
+    circle.ada.report([13])
+    wait(305s)
+    circle.ada.take_back(13)
+    wait(10m)
+    expect subjects(since) == [offered, withdrawn]
+  })
+}
+
+test "an offer is emailed even if the server crashes or its disk fails as the wait ends" {
+  play(() => {
+    ((circle, _), since) = (nearly_offered(), checkpoint())
+    circle.ada.report([13])
+    wait(298s)
+    simulate(() => wait(5s))
+    wait(15m)
+    expect last_email_has(since, "by Thursday, March 4 at 8:00 PM")
+  })
+}
+
+test "an offer that an earlier release made counts as emailed, so its withdrawal is too" {
+  (date, now) = (planning.march(6), planning.march(1).start_of_day())
+  meeting = Meeting { date, starts: date.start_of_day(), chairs: 1, coming: Set() }
+  offer = Offer { child_id: "wes", expires: now + 24h }
+  standing = child.Standing.waiting(Wait { ticket: 1, since: now })
+  var before = State {}
+  before.children.put("wes", Child { parents: ["will@example.com"], standing })
+  before.topics.put("knots", Topic {
+    title: "Knots",
+    about: "",
+    meetings: [meeting],
+    offers: [offer],
+  })
+
+  var after = copy before, tx = saved_state.fake_tx("leader", now)
+  after.topics.remove("knots")
+  notices.queue_for_change(before, edit after, edit tx)
+  mail = after.offer_mail.get(("knots", "wes", "will@example.com")) else panic("it has a row")
+  expect mail.due == now + 5m and OfferMail { ..mail, due: none }.news(none) is some(:withdrawn)
 }

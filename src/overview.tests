@@ -1,5 +1,5 @@
 import test_tabs { css }
-import server/scenarios { move_clock }
+import server/scenarios { move_clock, wait }
 import ./account { signed_in }
 import ./main { play }
 import ./planning { plan }
@@ -36,6 +36,7 @@ test "a leader sees the circle's figures, and each meeting's register until its 
     expect tab.texts(css(".topic h2")) == ["Knots"]
 
     move_clock(139h)  // to 23:00 on March 6, in New York
+    wait(2s)          // Pages share the schedule, whose time may be a second old.
     tab.reload()
     expect tab.is_visible("Next meeting: Saturday, March 6, 2027")
     expect tab.texts(css(".register dd")) == ["Ben", "Wes", "Ada"]

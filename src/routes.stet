@@ -6,6 +6,7 @@ import ./account_mail
 import ./attendance
 import ./family
 import ./notice_mail
+import ./offer_mail
 import ./offering
 import ./overview
 import ./people
@@ -41,6 +42,7 @@ pub fn add(edit router: backend.Router) {
   sheet.add_routes(edit router)
   backend.add_sign_out(edit router, database)
   router.background(() => offering.watch_deadlines())
+  router.background(() => offer_mail.watch_waits())
   router.background(() => notice_mail.send_notices())
   router.background(() => notice_mail.send_chair_notices())
   router.background(() => account_mail.send_codes(database))

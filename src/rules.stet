@@ -285,6 +285,14 @@ pub fn no_place_goes_unoffered(after: State, now: Moment) -> Bool {
   })
 }
 
+pub fn emails_keep_their_time(before: State, after: State, now: Moment) -> Bool {
+  after.offer_mail.all_changes(before.offer_mail, (_, old_mail, new_mail) => {
+    mail = new_mail else return false
+    due = old_mail?.due else return true
+    due <= now or mail.due == due
+  })
+}
+
 fn is_full(topic: Topic) -> Bool {
   topic.meetings.any(it => it.coming.size + topic.guests.size + topic.offers.size == it.chairs)
 }

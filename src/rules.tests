@@ -7,6 +7,7 @@ import ./model/child { Child, Details, Standing, Wait }
 import ./model/circle { Chairs }
 import ./model/meeting { Meeting }
 import ./model/topic { Pass }
+import ./offer_mail { MailKey, OfferMail }
 import ./roles { Role }
 import ./state { Account }
 
@@ -390,4 +391,14 @@ test "a spare place is offered if anyone is left to ask" {
   expect not no_place_goes_unoffered(sample_after("next", mark_ada_away), now)
   expect no_place_goes_unoffered(sample_after("next", offer_adas_chair_to_wes), now)
   expect no_place_goes_unoffered(sample_after("past", mark_ada_away), now)
+}
+
+test "an email about an offer is never put off or forgotten" {
+  key: MailKey = ("next", "wes", "will@example.com")
+  (wait_left, due) = (each(0s, 1s), each(none, some(now + 5m)))
+  var before = sample()
+  before.offer_mail.put(key, OfferMail { title: "Knots", due: now + wait_left })
+  broken = broken_by("ann", before, db => db.offer_mail.put(key, OfferMail { title: "Knots", due }))
+  expect if wait_left == 0s { broken == "" } else { broken.contains("put off") }
+  expect broken_by("ann", before, db => db.offer_mail.remove(key)).contains("forgotten")
 }

@@ -16,6 +16,7 @@ import ./model/circle { Circle }
 import ./model/meeting { Meeting }
 import ./model/topic { Topic }
 import ./notices
+import ./offer_mail { MailKey, OfferMail, OfferMailIndexes }
 import ./offering
 import ./roles { Role }
 import ./rule_proofs
@@ -72,6 +73,7 @@ pub type State {
   pub details: store.Table<Text, Private<Details>> = store.Table(),
   pub next_ticket: Int = 1,
   pub topics: store.Table<Text, Topic, store.InMemory, TopicIndexes> = store.Table(),
+  pub offer_mail: store.Table<MailKey, OfferMail, store.InMemory, OfferMailIndexes> = store.Table(),
 }
 
 pub State is store.Tables
@@ -104,14 +106,23 @@ pub State is saved_state.Stored {
       rule_proofs.follow_from_validity(before, edited, after, tx.now)
     }
 
-    notices.queue_for_change(before, after, edit tx)
+    notices.queue_for_change(before, edit after, edit tx)
   }
 
   // This runs after every change, whichever mutation, job or sign-up made it. If a rule is broken,
   // nothing is saved. Each `proved require` is also proved of every change.
   fn rules(before: State, after: State, edit tx: saved_state.Tx) {
     // A new table won't compile until it's listed here, as a reminder to give it a rule.
-    State { circle: _, accounts: _, children: _, details: _, next_ticket: _, topics: _ } = after
+    State {
+      circle: _,
+      accounts: _,
+      children: _,
+      details: _,
+      next_ticket: _,
+      topics: _,
+      offer_mail: _,
+    } = after
+
     is_leader = tx.role >= Role.leader.rank()
 
     kept_accounts = tx.keeps_rule(
@@ -234,6 +245,11 @@ pub State is saved_state.Stored {
     tx.guard_rule(
       "a spare place is offered if anyone is left to ask",
       rules.no_place_goes_unoffered(after, tx.now),
+    )
+
+    tx.guard_rule(
+      "an email about an offer is never put off or forgotten",
+      rules.emails_keep_their_time(before, after, tx.now),
     )
 
     // These prove the rules above that have no `proved require`, some in fairness.stet's words.

@@ -1,0 +1,98 @@
+// Holding back the emails about an offer, so that a run of changes sends at most one.
+import zone { LocalTime }
+import server/jobs { Queue }
+import server/saved_state { Tx }
+import server/store
+import ./model/circle { Circle }
+import ./model/topic { Topic }
+import ./notices { News, Notice, Notices }
+import ./state { State, database }
+
+const email_wait = 5m
+
+// An offer's meetings and its deadline, by the circle's clock, which is how an email gives them.
+pub data Terms { meetings: List<LocalTime>, deadline: LocalTime }
+
+// None unless the child has an offer.
+pub fn terms_of(circle: Circle, maybe_topic: Topic?, child_id: Str) -> Terms? {
+  topic = try maybe_topic
+  deadline = topic.deadline(try topic.offer_to(child_id))
+  local = circle.zone()
+  Terms {
+    meetings: topic.meetings.map(meeting => local.to_local(meeting.starts)),
+    deadline: local.to_local(deadline),
+  }
+}
+
+// How a change has left an offer.
+pub type Outcome = open(Terms) | accepted | given_up | ran_out | withdrawn
+
+pub fn Outcome.terms(self) -> Terms? {
+  if self is :open(terms) { terms } else { none }
+}
+
+// A topic's id, a child's id and a parent's address.
+pub type MailKey = (Text, Text, Text)
+
+// What one address knows of a child's offers in one topic. These rows are never removed.
+pub data OfferMail {
+  title: Text,                   // for when the topic is gone
+  due: Moment? = none,           // when the wait ends, if there is one
+  emailed: Terms? = none,        // the offer in the newest email, if that had one
+  knows_it_ended: Bool = false,  // as when the family has answered it
+}
+
+pub data OfferMailIndexes { due: store.Due }
+
+pub OfferMailIndexes is store.Indexes<MailKey, OfferMail> {
+  fn add_keys(edit self, _key: MailKey, mail: OfferMail) { @due.add(mail.due) }
+}
+
+// Begins a wait, unless the offer that `was` open has ended in a way that the family knows of.
+pub fn OfferMail.note_change(edit self, was: Terms?, outcome: Outcome, now: Moment) {
+  if outcome is :accepted | :given_up or (outcome is :ran_out and was == @emailed) {
+    @knows_it_ended = true
+    return
+  }
+
+  if outcome is :open(terms) and @emailed == terms { @knows_it_ended = false }
+
+  // A later change doesn't put the email off, or a run of changes could hold it up for ever.
+  if @due is none { @due = now + email_wait }
+}
+
+// What the address has yet to be told, given the offer as it is now.
+pub fn OfferMail.news(self, terms: Terms?) -> News? {
+  // If mail was held up until after another change, the end of that change's wait covers both.
+  if @due is not none or terms == @emailed { return none }
+  if terms is none {
+    return if @knows_it_ended { none } else { :withdrawn }
+  }
+
+  if @has_other_meetings(terms) { :rescheduled } else { :offered }
+}
+
+// Whether the address takes the offer to be open, with other dates or times than these.
+pub fn OfferMail.has_other_meetings(self, terms: Terms?) -> Bool {
+  not @knows_it_ended and @emailed is some(told) and told.meetings != terms?.meetings
+}
+
+// Runs until the server stops.
+pub fn watch_waits() {
+  jobs.when_due(database, db => db.offer_mail.times(it => it.due), end_wait)
+}
+
+fn end_wait(edit db: State, edit tx: Tx, key: MailKey) {
+  (topic_id, child_id, address) = key
+  mail = db.offer_mail.get(key) else panic("a row that's due is there")
+  notice = Notice { address, child_id, topic_id, title: mail.title, news: :offer_changed }
+  Notices {}.add(edit tx, address, notice)
+  db.offer_mail.put(key, OfferMail { ..mail, due: none })
+}
+
+// Call this once any email about the child and the topic has gone, with the offer that it gave.
+pub fn note_sent(edit db: State, notice: Notice, terms: Terms?) {
+  _ = db.offer_mail.update((notice.topic_id, notice.child_id, notice.address), mail => {
+    (mail.emailed, mail.knows_it_ended) = (terms, false)
+  })
+}
