@@ -59,21 +59,24 @@ data Letter { subject: Text, body: Text, terms: Terms? = none }
 // An email can be held up for hours, so this says how things are now. It's none if the news is no
 // longer true, or the address is no longer a parent's.
 fn write(db: State, notice: Notice, now: Moment) -> Letter? {
-  Notice { address, child_id, topic_id, title, news } = notice
+  Notice { address, child_id, topic_id, title, .. } = notice
   name = one_line(try access.name_for_address(db, address, child_id))
 
   // After a restart, this can run before the job that ends offers.
   var topic = db.topics.get(topic_id)
   if edit topic is some(planned) { planned.end_late_offers(now) }
   terms = offer_mail.terms_of(db.circle, topic, child_id)
+  news = if notice.news is :offer_changed {
+    try db.offer_mail.get((topic_id, child_id, address))?.news(terms)
+  } else {
+    notice.news
+  }
+
   is_held = notices.holders_of(topic).has(child_id)
+  if is_held != (news is :offered | :rescheduled) { return none }
 
   match news {
-    :offer_changed => {
-      latest = try db.offer_mail.get((topic_id, child_id, address))?.news(terms)
-      write(db, Notice { ..notice, news: latest }, now)
-    }
-    _ if is_held != (news is :offered | :rescheduled) => none
+    :offer_changed => panic("an offer's news is one of the others")
     :offered => Letter {
       subject: "A guest place for {name} in {one_line((try topic).title)}",
       body: try terms_of_offer(db.circle, try topic, child_id, name),
