@@ -4,9 +4,14 @@ import ./model/meeting { Meeting }
 import ./model/topic { Topic }
 import ./state { Children, State, all_members, is_member, is_valid_topic }
 
+// Whether a member's family is shown that they're coming.
+spec fn is_expected(meeting: Meeting, id: Str) -> Bool {
+  not meeting.away.has(id) and not meeting.chairless.has(id)
+}
+
 // Whether this child may turn up and ask for a chair.
 spec fn may_come(db: State, topic: Topic, meeting: Meeting, id: Str) -> Bool {
-  (is_member(db.children, id) and not meeting.away.has(id))
+  (is_member(db.children, id) and is_expected(meeting, id))
     or topic.guests.has(id)
     or any offer in topic.offers { offer.child_id == id }
 }
@@ -34,9 +39,20 @@ pub proof fn everyone_has_a_chair(
   )
 }
 
-// How many of the circle's members need a member's chair at this meeting.
+// While a place is on offer, every member who has reported no absence is coming to every meeting.
+pub proof fn offers_shut_no_member_out(db: State, topic_id: Text, id: Text, now: Moment) {
+  require db.is_valid(now) and is_member(db.children, id)
+
+  claim if db.topics.row(topic_id) is some(topic)
+      and not topic.has_begun(now)
+      and not topic.offers.is_empty() {
+    every meeting in topic.meetings { meeting.away.has(id) or meeting.coming.has(id) }
+  }
+}
+
+// How many of the circle's members have a member's chair at this meeting.
 pub spec fn members_coming(db: State, topic: Topic, meeting: Meeting) -> Int {
-  all_members(db.children).count(id => not meeting.away.has(id) and not topic.guests.has(id))
+  all_members(db.children).count(id => is_expected(meeting, id) and not topic.guests.has(id))
 }
 
 pub proof fn meetings_count_the_members(db: State, topic: Topic, now: Moment) {
@@ -46,7 +62,7 @@ pub proof fn meetings_count_the_members(db: State, topic: Topic, now: Moment) {
     if now < meeting.starts { meeting.coming.size == members_coming(db, topic, meeting) }
   } by {
     ids = all_members(db.children)
-    coming = ids.filter(id => not meeting.away.has(id) and not topic.guests.has(id))
+    coming = ids.filter(id => is_expected(meeting, id) and not topic.guests.has(id))
     prove coming.all_distinct(id => id)
     prove every id: Text { coming.has(id) == meeting.coming.has(id) }
     same_size(coming, meeting.coming.keys())

@@ -53,8 +53,10 @@ pub spec fn is_fair(db: State, topic: Topic, was: Topic?, now: Moment) -> Bool {
   }
 }
 
-// No place is spare while anyone is left to ask, and no offer outlasts the start of its topic.
+// No chair is spare while a member has none, no place is spare while anyone is left to ask, and no
+// offer outlasts the start of its topic.
 pub spec fn is_settled(db: State, topic: Topic, now: Moment) -> Bool {
+  if not topic.wastes_no_chair(now) { return false }
   if topic.has_begun(now) { return topic.offers.is_empty() }
   topic.is_full() or every id: Text { not is_left_to_ask(db, topic, id) }
 }

@@ -39,6 +39,8 @@ pub ChairNotices is jobs.Queue {
 
 // This compares the State before and after, so it doesn't matter which mutation changed it.
 pub fn queue_for_change(before: State, edit after: State, edit tx: Tx) {
+  claim identical(after, State { ..old after, offer_mail: after.offer_mail })
+
   for child_id, dates in chairs_gained(before, after) {
     for address in after.children.get(child_id)?.parents else [] {
       ChairNotices {}.add(edit tx, address, ChairNotice { address, child_id, dates })

@@ -52,7 +52,8 @@ export mutation add_meeting(_staff: Staff, edit db: State, edit tx: Tx, id: Text
   meeting = new_meeting(db, date, tx.now)
   db.edit_topic(id, topic => topic.add_meeting(meeting, tx.now))
 
-  // Without this step, the proof in `State.rules` is too long a search.
+  // Without these steps, the proofs in `State.rules` are too long a search.
+  prove db.has_guests_of(old db) and db.has_kept_record(old db, tx.now)
   prove if (old db).is_valid(tx.now) { db.is_valid(tx.now) }
 }
 
@@ -86,6 +87,7 @@ fn new_meeting(db: State, date: Date, now: Moment) -> Meeting {
     now < result.starts
       and result.chairs == db.circle.chairs
       and result.away.is_empty()
+      and result.chairless.is_empty()
       and every id: Text { result.coming.has(id) == is_member(db.children, id) }
   }
 

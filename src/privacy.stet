@@ -67,10 +67,17 @@ pub proof fn hides_who_is_away(
   own_id: Text,
   now: Moment,
 ) {
-  require identical(other, Meeting { ..meeting, coming: other.coming, away: other.away })
+  require identical(other, Meeting {
+    ..meeting,
+    coming: other.coming,
+    away: other.away,
+    chairless: other.chairless,
+  })
+
   require other.coming.size == meeting.coming.size
   require other.coming.has(own_id) == meeting.coming.has(own_id)
     and other.away.has(own_id) == meeting.away.has(own_id)
+    and other.chairless.has(own_id) == meeting.chairless.has(own_id)
 
   claim seating_at(topic, meeting, now) == seating_at(topic, other, now)
   claim booking_at(topic, meeting, own_id, now) == booking_at(topic, other, own_id, now)

@@ -13,7 +13,7 @@ import ./model/line { Candidate }
 import ./model/meeting { Meeting }
 import ./offering
 import ./places { GuestPlace, places_of }
-import ./state { State, database }
+import ./state { State, database, is_waiting }
 
 // What a leader writes down about a child. `other_parent` may be blank.
 pub data Listing { name: ChildName, note: ChildNote = "", parent: Text, other_parent: Text = "" }
@@ -108,8 +108,9 @@ export mutation add_member(staff: Staff, edit db: State, edit tx: Tx, listing: L
   id = find_or_add(edit db, edit tx, staff, listing)
   enrolling.make_member(edit db, id, tx.now)
 
-  // Without this step, the proofs in `State.rules` are too long a search.
+  // Without these steps, the proofs in `State.rules` are too long a search.
   prove db.has_released(id, old db, tx.now) and db.has_no_new_offers(old db)
+  prove db.has_kept_record(old db, tx.now) and not is_waiting(db.children, id)
   member_row(db, tx.members, staff, id, meetings_to_come(db, tx.now))
 }
 

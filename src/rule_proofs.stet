@@ -5,6 +5,16 @@ import ./model/topic { Topic }
 import ./rules
 import ./state { State, is_waiting }
 
+// Turns are counted from the whole State, so this says that noting the emails doesn't alter them.
+pub proof fn stays_fair(edited: State, settled: State, after: State, now: Moment) {
+  require identical(after, State { ..settled, offer_mail: after.offer_mail })
+  require fairness.has_offered_fairly(settled, edited, now)
+
+  claim fairness.has_offered_fairly(after, edited, now)
+
+  fairness.turns_follow_guests(after, settled)
+}
+
 pub proof fn keeps_refusals(before: State, edited: State, after: State, user_id: Str, now: Moment) {
   require after.has_guests_of(edited) and after.has_kept_record(edited, now)
 
@@ -20,15 +30,38 @@ pub proof fn keeps_refusals(before: State, edited: State, after: State, user_id:
   }
 }
 
+// What follows for a change that only takes one child's places, or nobody's.
+pub proof fn keeps_places(before: State, edited: State, after: State, user_id: Str, now: Moment) {
+  require after.has_guests_of(edited) and after.has_kept_record(edited, now)
+  require identical(after.children, edited.children)
+
+  claim if edited.has_guests_of(before) and edited.has_kept_record(before, now) {
+    rules.nothing_is_backdated(before, after, now)
+  } by {
+    prove after.has_guests_of(before)
+  }
+
+  claim every id: Text {
+    if edited.has_released(id, before, now) and edited.has_kept_record(before, now) {
+      rules.past_is_fixed(before, after, now)
+        and rules.nothing_is_backdated(before, after, now)
+        and rules.only_parents_accept(before, after, user_id, now)
+        and rules.guests_keep_places(before, after, user_id, true, now)
+        and (is_waiting(edited.children, id) or rules.places_end_for_a_reason(before, after))
+    }
+  } by {
+    prove after.has_released(id, before, now)
+  }
+}
+
 pub proof fn keeps_absences(before: State, edited: State, after: State, user_id: Str, now: Moment) {
   require after.has_guests_of(edited) and after.has_kept_open_offers(edited, now)
 
+  claim if edited.has_meetings_of(before) { rules.only_own_absences(before, after, user_id) }
   claim every id: Text {
     if edited.has_only_reseated(id, before) and before.is_parent(user_id, id) {
       rules.only_own_absences(before, after, user_id)
     }
-  } by {
-    prove after.has_only_reseated(id, before)
   }
 }
 
@@ -58,6 +91,7 @@ pub proof fn follow_from_validity(before: State, edited: State, after: State, no
   require fairness.has_offered_fairly(after, edited, now)
 
   claim if after.is_valid(now) { rules.nobody_is_asked_twice(before, after) }
+  claim if after.is_valid(now) { rules.members_come_first(after, now) }
   claim if after.is_valid(now) and rules.leavers_hold_nothing(before, after, now) returns holds {
     holds
   }

@@ -66,8 +66,15 @@ pub fn only_own_absences(before: State, after: State, user_id: Str) -> Bool {
 }
 
 fn is_same_for_other_families(db: State, user_id: Str, earlier: Topic, topic: Topic) -> Bool {
+  claim if topic.has_only_seated(earlier) { result }
   claim every id: Text {
-    if topic.has_only_reseated(id, earlier) and db.is_parent(user_id, id) { result }
+    every edited: Topic {
+      if edited.has_only_reseated(id, earlier)
+          and topic.has_only_seated(edited)
+          and db.is_parent(user_id, id) {
+        result
+      }
+    }
   }
 
   if (topic.title, topic.about, topic.meetings.size)

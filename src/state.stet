@@ -98,15 +98,17 @@ pub State is saved_state.Stored {
   fn add_to_change(before: State, edit after: State, edit tx: saved_state.Tx) {
     spec edited = after
     offering.settle(edit after, tx.now)
+    spec settled = after
+    notices.queue_for_change(before, edit after, edit tx)
     proof {
+      rule_proofs.stays_fair(edited, settled, after, tx.now)
       rule_proofs.keeps_refusals(before, edited, after, tx.user_id, tx.now)
+      rule_proofs.keeps_places(before, edited, after, tx.user_id, tx.now)
       rule_proofs.keeps_absences(before, edited, after, tx.user_id, tx.now)
       rule_proofs.keeps_offers(before, edited, after, tx.now)
       chair_proofs.no_new_members(before.children, after.children)
       rule_proofs.follow_from_validity(before, edited, after, tx.now)
     }
-
-    notices.queue_for_change(before, edit after, edit tx)
   }
 
   // This runs after every change, whichever mutation, job or sign-up made it. If a rule is broken,
@@ -264,6 +266,7 @@ pub State is saved_state.Stored {
 
       proved require if before.is_valid(tx.now) { leavers_hold_nothing }
       proved require if before.is_valid(tx.now) { asked_once }
+      proved require if before.is_valid(tx.now) { members_come_first }
       proved require if before.seats_every_member() { members_fit and after.seats_every_member() }
     }
   }

@@ -55,12 +55,12 @@ pub spec fn State.has_kept_record(self, earlier: State, now: Moment) -> Bool {
 }
 
 // What `settle` does to the offers that there were: it only ends those that have run out, and adds
-// none to a topic that's full.
+// none to a topic that's full. It changes a meeting only to seat its members.
 pub spec fn State.has_kept_open_offers(self, earlier: State, now: Moment) -> Bool {
   every id: Text {
     if earlier.topics.row(id) is some(was) {
       @topics.row(id) is some(topic)
-        and identical(topic, Topic { ..was, offers: topic.offers, passes: topic.passes })
+        and topic.has_only_seated(was)
         and (every offer in was.offers {
           topic.offers.has(offer) or topic.passes.has(offer.child_id)
         })
@@ -69,6 +69,18 @@ pub spec fn State.has_kept_open_offers(self, earlier: State, now: Moment) -> Boo
             and every offer in was.offers { now < offer.expires } {
               topic.offers == was.offers
             }
+    }
+  }
+}
+
+pub spec fn State.has_meetings_of(self, earlier: State) -> Bool {
+  every id: Text {
+    if earlier.topics.row(id) is some(was) {
+      @topics.row(id) is some(topic)
+        and (topic.title, topic.about) == (was.title, was.about)
+        and identical(topic.meetings, was.meetings)
+    } else {
+      @topics.row(id) is none
     }
   }
 }

@@ -41,16 +41,21 @@ pub spec fn has_distinct_tickets(children: Children, next_ticket: Int) -> Bool {
   }
 }
 
-// Each meeting to come has the room's chairs, and lists just the members, as coming or as away.
+// Each meeting to come has the room's chairs, and lists just the members, each in one way. While
+// one of them has no chair yet, nothing is on offer.
 // Until the topic begins, its guests and its offers are all for children who are waiting.
 pub spec fn is_valid_topic(topic: Topic, children: Children, chairs: Int, now: Moment) -> Bool {
   topic.asks_once()
     and (every meeting in topic.meetings {
       if now < meeting.starts {
-        meeting.chairs == chairs and every id: Text {
-          meeting.lists(id) == (is_member(children, id) and not topic.guests.has(id))
-            and not (meeting.coming.has(id) and meeting.away.has(id))
-        }
+        meeting.chairs == chairs
+          and (meeting.chairless.is_empty() or topic.offers.is_empty())
+          and every id: Text {
+            meeting.lists(id) == (is_member(children, id) and not topic.guests.has(id))
+              and not (meeting.coming.has(id) and meeting.away.has(id))
+              and not (meeting.chairless.has(id)
+                and (meeting.coming.has(id) or meeting.away.has(id)))
+          }
       }
     })
     and if not topic.has_begun(now) {

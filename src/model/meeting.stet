@@ -26,11 +26,31 @@ pub fn Meeting.lists(self, child_id: Str) -> Bool {
 
 // Seats the members who have no chair yet, while more than `taken` chairs are free.
 pub fn Meeting.seat_chairless(edit self, taken: Int) {
+  claim @has_only_seated(old self)
+  claim @chairless.is_empty() or @free_chairs() <= taken
+  claim @free_chairs() >= taken or identical(self, old self)
+
   while @free_chairs() > taken {
+    invariant @has_only_seated(old self) and (@free_chairs() >= taken or identical(self, old self))
+
     first = copy (@chairless.first() else return)
     @chairless.retain(id => id != first)
     @coming.add(first)
   }
+}
+
+// Whether nothing has changed since `was`, except that members who had no chair may be coming.
+pub spec fn Meeting.has_only_seated(self, was: Meeting) -> Bool {
+  identical(self, Meeting { ..was, coming: @coming, chairless: @chairless })
+    and @coming.size >= was.coming.size
+    and (@chairless.is_empty() or not was.chairless.is_empty())
+    and every id: Text {
+      if was.chairless.has(id) and not @chairless.has(id) {
+        @coming.has(id)
+      } else {
+        @coming.has(id) == was.coming.has(id) and @chairless.has(id) == was.chairless.has(id)
+      }
+    }
 }
 
 // Whether nothing has changed since `was`, apart from this child's own chair.

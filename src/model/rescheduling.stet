@@ -13,6 +13,7 @@ pub fn Topic.add_meeting(edit self, take meeting: Meeting, now: Moment) {
       or (it.starts == (old meeting).starts
         and it.chairs == (old meeting).chairs
         and identical(it.away, (old meeting).away)
+        and it.chairless == (old meeting).chairless
         and every id: Text {
           it.coming.has(id) == ((old meeting).coming.has(id) and not @guests.has(id))
         })

@@ -41,6 +41,10 @@ pub fn Topic.seat_member(edit self, child_id: Str, now: Moment) {
 // Gives the spare chairs at each meeting to come to its members who have none yet.
 // allow(slow-guard): see Topic.
 pub fn Topic.seat_chairless(edit self, now: Moment) {
+  claim identical(self, Topic { ..old self, meetings: @meetings })
+  claim @has_only_seated(old self) and @has_kept_record(old self, now)
+  claim @wastes_no_chair(now)
+
   @meetings = @meetings.map(meeting => {
     var seated = copy meeting
     if not meeting.has_begun(now) { seated.seat_chairless(@guests.size + @offers.size) }

@@ -17,6 +17,15 @@ pub spec fn Topic.is_full(self) -> Bool {
   }
 }
 
+// Whether each meeting to come is full, if one of its members has no chair yet.
+pub spec fn Topic.wastes_no_chair(self, now: Moment) -> Bool {
+  every meeting in @meetings {
+    if now < meeting.starts and not meeting.chairless.is_empty() {
+      meeting.coming.size + @guests.size + @offers.size == meeting.chairs
+    }
+  }
+}
+
 pub spec fn Topic.is_older(self, offer: Offer, other: Offer) -> Bool {
   any at in 0..@offers.size {
     any older in 0..at { @offers[older] == offer and @offers[at] == other }
@@ -64,4 +73,10 @@ pub spec fn Topic.has_kept_record(self, was: Topic, now: Moment) -> Bool {
 pub spec fn Topic.has_only_reseated(self, child_id: Str, was: Topic) -> Bool {
   (@title, @about, @meetings.size) == (was.title, was.about, was.meetings.size)
     and every at, meeting in @meetings { meeting.differs_only_for(was.meetings[at], child_id) }
+}
+
+// Whether they're as they were, except that members who had no chair may be coming.
+pub spec fn Topic.has_only_seated(self, was: Topic) -> Bool {
+  (@title, @about, @meetings.size) == (was.title, was.about, was.meetings.size)
+    and every at, meeting in @meetings { meeting.has_only_seated(was.meetings[at]) }
 }
