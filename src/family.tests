@@ -101,6 +101,49 @@ test "correcting a name can't put a child in line twice, or wipe out their turns
   })
 }
 
+test "only a leader renames a child who has a turn, though their parent can change the note"
+    with test_tabs {
+  play(() => {
+    (circle, wes, xia) = (full_circle(), waiting_family("Wes"), waiting_family("Xia"))
+    circle.ada.report([6, 13])
+    wes.accept("Knots")
+
+    tab = wes.parent.open_tab("/")
+    tab.click("Actions for Wes")
+    tab.click("Edit name and note")
+    tab.type("Child's name", "Old")
+    tab.click("Save")
+    expect tab.is_visible("Wes has had a turn, so ask the leader to change their name.")
+    tab.type("Child's name", "Wes ")
+    tab.type("Note (optional)", "Likes knots")
+    tab.click("Save")
+    expect wes.child().profile == Profile { name: "Wes", note: "Likes knots" }
+
+    listing = Listing { name: "Wes", note: "Likes knots", parent: "wes-parent@example.com" }
+    renaming = Edit.of(listing, Listing { ..listing, name: "Wesley" })
+    _ = circle.leader.send(Server.roster.update(wes.child_id, renaming))
+    expect wes.child().profile.name == "Wesley" and wes.in_line().turns == 1
+
+    rename(xia.parent, xia.child_id, "Xia", "Xiana")
+    expect xia.child().profile.name == "Xiana"
+  })
+}
+
+test "a parent can't rename a child who has had a turn by taking them off the list first" {
+  play(() => {
+    (circle, wes) = (full_circle(), waiting_family("Wes"))
+    circle.ada.report([6, 13])
+    wes.accept("Knots")
+    move_clock(168h)
+    wes.parent.send(Server.family.leave_waiting_list(wes.child_id))
+    expect rename(wes.parent, wes.child_id, "Wes", "Old") fails e
+      and e.message.contains("ask the leader")
+
+    _ = wes.parent.send(Server.family.join_waiting_list(Profile { name: "WES", note: "Back" }))
+    expect wes.child().profile == Profile { name: "Wes", note: "Back" }
+  })
+}
+
 test "a parent who corrects a name isn't told what the other parent's own children are called" {
   play(() => {
     (leader, wes, ann) = (signed_in("admin"), waiting_family("Wes"), joined("ann"))
