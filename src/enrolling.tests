@@ -99,12 +99,13 @@ test "a parent never has two children of one name, and a child who comes back ha
       circle.leader.send(Server.roster.remove_member(member.child_id))
     }
 
-    // How the child who has had a turn was last listed.
+    // How the child who has had a turn was last listed. Their parent's steps never change the name.
     var was_guest = listing_for(:wes, :only_own)
     for step in steps {
       apply(circle.leader, wes.parent, step) catch e { expect e.kind is :invalid | :not_found }
       listed = entries(circle.leader)
       if listed.first_where(it => it.id == wes.child_id) is some(entry) {
+        if step is :join(_) | :rename(_, _) { expect entry.listing.name == was_guest.name }
         was_guest = entry.listing
       }
 

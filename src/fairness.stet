@@ -1,5 +1,6 @@
 // The brief's order of offers, in terms of the saved rows, and with no index or sorted list. Only
 // the proofs use this, so keep it apart from offering.stet, which it checks.
+import server/private_rows
 import ./chair_proofs
 import ./model/topic { Topic }
 import ./state { State, is_waiting }
@@ -105,6 +106,19 @@ pub spec fn is_overtaken(db: State, topic: Topic, child_id: Str) -> Bool {
 // Whether this child has an offer in the topic, though someone who is left to ask is ahead of them.
 pub spec fn holds_out_of_turn(db: State, topic: Topic, child_id: Str) -> Bool {
   (any offer in topic.offers { offer.child_id == child_id }) and is_overtaken(db, topic, child_id)
+}
+
+// A child who comes back is known by their name, so their turns are only safe while that is.
+pub spec fn has_kept_names(db: State, earlier: State) -> Bool {
+  every id: Text {
+    if turns(earlier, id) > 0 and saved_name(earlier, id) is some(name) {
+      saved_name(db, id) == name
+    }
+  }
+}
+
+spec fn saved_name(db: State, child_id: Str) -> Str? {
+  (try (try db.details.row(child_id)).read(private_rows.read_as(child_id))).name
 }
 
 pub proof fn turns_follow_guests(db: State, earlier: State) {

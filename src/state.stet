@@ -268,6 +268,9 @@ pub State is saved_state.Stored {
       proved require if before.is_valid(tx.now) { asked_once }
       proved require if before.is_valid(tx.now) { members_come_first }
       proved require if before.seats_every_member() { members_fit and after.seats_every_member() }
+
+      // This one has no guard, since only access.stet may read a name as the server runs.
+      proved require is_leader or fairness.has_kept_names(after, before)
     }
   }
 }
