@@ -1,8 +1,7 @@
 # Notes
 
 ## Open questions about the spec
-- **Should a parent be able to rename a child who has a turn?** That frees the name, so they can add
-  the child again with no turns.
+None.
 
 ## Rules that must always hold
 Chairs
@@ -77,6 +76,9 @@ Who may see and do what
   haven't begun. They finish a topic that's under way as its guest.
 - A child who comes back to the list, under the same name and parent, keeps their turns and starts a
   new wait. A parent can add up to eight children.
+- Only a leader may change the name of a child who has a turn, even by a capital letter. A parent who
+  tries is told to ask the leader, and can still change the note. If a parent puts such a child back
+  on the list, the name keeps its saved spelling.
 - A name or an address can't be corrected so that it matches another of the family's children who
   is on a list. Nor can a waiting child's match one who has left after having a turn. A parent's
   correction is only compared with their own children, and not with the other parent's.

@@ -2,7 +2,7 @@
 
 A waiting list for a full math circle. Members' parents say which meetings their children will miss, and the app pieces those absences together. When every meeting of a topic has a spare chair, it emails a guest place to the waiting child with the fewest turns, whose parent accepts or declines.
 
-[NOTES.md](NOTES.md) has the rules, and the open questions about [the brief](SPEC.md).
+[NOTES.md](NOTES.md) has the rules, which fill out [the brief](SPEC.md).
 
 ## Starting it
 It's written in Stet, and its tests and `stet run` need Node 22.15 or later. Some tests need Chromium.
@@ -24,6 +24,7 @@ Sign in with that address. The first screen takes you through setting up the roo
 - An open offer keeps the evening on which it runs out, and only ends for a reason in rule 11 of NOTES.md. One of those is that its topic begins, which a leader can bring forward. If it gives way for want of a chair, every offer that's kept is older. A child who stops waiting keeps no offer, and no place that hasn't begun.
 - Only a child's parent turns a place down, unless the offer has run out. After that, only a change by that parent lets the child be offered the topic again.
 - Only a leader changes the settings, plans topics, or makes or removes a member. A parent can't change another family's child or absences, or take their member's chair.
+- Only a leader changes the name of a child who has a turn.
 
 **Proved of single calls and functions:**
 - A parent can take back an absence exactly when its meeting hasn't begun, and the room has a chair left after the members who are coming and the confirmed guests. Accepting makes the child a guest, and they keep no other open offer if someone who is left to ask is then ahead of them. Declining changes nobody's turns, and neither touches the waiting list (src/promises.stet).
@@ -33,13 +34,13 @@ Sign in with that address. The first screen takes you through setting up the roo
 - The two functions that can read a child's saved name refuse anyone but a leader or that child's parent.
 - A parent's call about another family's child always gets the same refusal. The counts that they're shown for a meeting, and their own child's chair there, don't depend on which other members are away (src/privacy.stet). That covers the eight calls listed there, and not whole replies to queries.
 
-**Where the proofs stop.** They trust Stet's store and its sign-in. Several assume that the saved data was valid before the change. It's proved that a new server's is, and that each change and the passing of time keep it so. That doesn't cover data that an earlier release saved, which isn't examined at a start, or a clock that's set back to before a meeting that had begun. So the rules in the first list are also checked on every save, and a change that breaks one is refused. After such a step of the clock, that can be every family's changes until it catches up. Three of those checks (a meeting's chairs and members, the making of offers, and their withdrawal) are written apart from what's proved, and it's only tested that they let every good change through.
+**Where the proofs stop.** They trust Stet's store and its sign-in. Several assume that the saved data was valid before the change. It's proved that a new server's is, and that each change and the passing of time keep it so. That doesn't cover data that an earlier release saved, which isn't examined at a start, or a clock that's set back to before a meeting that had begun. So the rules in the first list, apart from the one about names, are also checked on every save, and a change that breaks one is refused. After such a step of the clock, that can be every family's changes until it catches up. Three of those checks (a meeting's chairs and members, the making of offers, and their withdrawal) are written apart from what's proved, and it's only tested that they let every good change through.
 
 **Only tested:** when a meeting starts and an offer runs out, in each time zone, and that the job which ends offers runs; recognizing a child who comes back, or who would be listed twice; accounts and roles; the emails and their five minutes' wait, though every save checks that no wait is put off; that no whole reply tells a parent who is away, who declined, or another family's address; and everything that the screens show. The tests include races, lost replies and crashes. The server also has to agree with a plain model of NOTES.md, through random steps that report, answer, join, leave, change the members or the room, and plan or cancel meetings and topics. Other random steps check that a parent's newest email has an open offer's dates and deadline, that an email about an offer is never early and never repeats the last, and that a parent's or a leader's correction doesn't give that parent the same child twice.
 
 If the server stops just as the mail relay takes an email, the app doesn't know that it went. It may then be sent twice, or if the offer changes before the next try, its follow-up may be missed.
 
-The app can't tell that two entries are the same child if their names or parents differ, so a leader should look over the waiting list now and then. A child who leaves is hidden, but not erased.
+The app can't tell that two entries are the same child if their names or parents differ. So although a parent can't rename a child who has a turn, they can still add that child again with no turns, under another spelling or from another account, and a leader should look over the waiting list now and then. A child who leaves is hidden, but not erased.
 
 ## Finding your way
 - src/model/ has the rules as plain functions. Start at topic.stet.

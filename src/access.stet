@@ -4,6 +4,7 @@ import calls
 import server/backend { User }
 import server/private_rows
 import ./model/child { Child, Profile }
+import ./offering
 import ./roles { Role }
 import ./state { Account, State }
 
@@ -34,6 +35,11 @@ pub fn check_parent(db: State, user: User, child_id: Str) {
   if not db.is_parent(user.id, child_id) {
     fail calls.forbidden("Only the child's own parent can answer for them.")
   }
+}
+
+// A parent who could rename a child with a turn could then add them again without it.
+pub fn may_rename(db: State, user: User, child_id: Str) -> Bool {
+  is_leader(user) or offering.turns_of(db, child_id) == 0
 }
 
 // This is the only way for a user to read a child's name.

@@ -5,7 +5,7 @@ import server/backend { Tx, User }
 import server/private_rows { Private }
 import ./access
 import ./chair_proofs
-import ./model/child { Child, Details, Profile, Standing, Wait }
+import ./model/child { Child, ChildName, Details, Profile, Standing, Wait }
 import ./offering
 import ./state { State, is_valid_topic }
 
@@ -20,13 +20,13 @@ pub fn find_or_add(
 ) -> Text {
   if find(db, user, parents, profile.name) is some(known_id) {
     if is_listed(db, user, known_id) { fail already_listed(profile.name) }
-    _ = save_profile(edit db, known_id, profile)
+    _ = save_profile(edit db, user, known_id, profile)
     return known_id
   }
 
   id = tx.new_id()
+  _ = save_profile(edit db, user, id, profile)
   db.children.insert(id, Child { parents, standing: :former })
-  _ = save_profile(edit db, id, profile)
   id
 }
 
@@ -64,7 +64,15 @@ pub fn correct(
   typed: Profile,
 ) -> Profile {
   child = access.child(db, user, id)
-  is_same_name = unicode.name_key(access.profile(db, user, id).name) == unicode.name_key(typed.name)
+  name = access.profile(db, user, id).name
+  if typed.name.trim() != name and not access.may_rename(db, user, id) {
+    fail calls.invalid(
+      "{name} has had a turn, so ask the leader to change their name.",
+      field: "name",
+    )
+  }
+
+  is_same_name = unicode.name_key(name) == unicode.name_key(typed.name)
 
   // Only a new match is refused, so that two entries which already match can still be edited.
   addresses = parents.filter(address => not (is_same_name and child.parents.has(address)))
@@ -78,12 +86,20 @@ pub fn correct(
     }
   }
 
+  saved = save_profile(edit db, user, id, typed)
   if parents != child.parents { db.children.put(id, Child { ..child, parents }) }
-  save_profile(edit db, id, typed)
+  saved
 }
 
-fn save_profile(edit db: State, id: Str, typed: Profile) -> Profile {
-  (name, note) = (typed.name.trim(), typed.note.trim())
+// A name that the user may not change keeps its spelling, as when the child comes back to the list.
+fn save_profile(edit db: State, user: User, id: Str, typed: Profile) -> Profile {
+  name: ChildName = if access.may_rename(db, user, id) {
+    typed.name.trim()
+  } else {
+    access.profile(db, user, id).name
+  }
+
+  note = typed.note.trim()
   db.details.put(id, Private(id, Details { name, note }))
   Profile { name, note }
 }
