@@ -1,4 +1,4 @@
-import test_tabs { css }
+import test_tabs { BrowserTab, css }
 import server/scenarios { TestClient, anonymous, becomes_true, checkpoint, move_clock }
 import ./account { joined, mailed_code, signed_in }
 import ./family
@@ -190,5 +190,24 @@ test "a leader is warned of the meetings at which a guest has a new member's cha
     tab.visit("/topics/{circle.knots}")
     expect tab.texts(css(".member-table .seat")) == ["Coming", "Lent", "No chair yet", "Coming"]
       and tab.texts(css(".loan")) == ["Cy's chair", "Ada's chair"]
+  })
+}
+
+// Whether any text is cut off by its cell, or can only be reached by scrolling sideways.
+fn cuts_off_a_cell(tab: BrowserTab) -> Bool {
+  tab.overflows_horizontally(css("td, td *, :has(> table), html"))
+}
+
+test "at 1280 wide, a leader can read both parents' addresses in full" with test_tabs {
+  play(() => {
+    leader = set_up_room(2)
+    (parent, other_parent): (Text, Text) =
+      ("zoe-parent@example.com", "alexandra.konstantinopoulos@mathematics.example.com")
+    _ = leader.send(Server.roster.add_member(Listing { name: "Ben", parent, other_parent }))
+    _ = leader.send(Server.roster.add_waiting(Listing { name: "Xia", parent, other_parent }))
+    _ = plan(leader, "Knots", [6, 13])
+
+    tab = leader.open_tab(each("/waiting", "/members"))
+    expect tab.is_visible(parent) and tab.is_visible(other_parent) and not cuts_off_a_cell(tab)
   })
 }
