@@ -211,3 +211,29 @@ test "at 1280 wide, a leader can read both parents' addresses in full" with test
     expect tab.is_visible(parent) and tab.is_visible(other_parent) and not cuts_off_a_cell(tab)
   })
 }
+
+test "neither list cuts anything off, however long it is and however wide the window"
+    with test_tabs {
+  play(() => {
+    leader = set_up_room(2)
+    label = "w".repeat(61)
+    longest = Listing {
+      name: "W".repeat(60),
+      note: "w".repeat(300),
+      parent: "{"w".repeat(64)}@{label}.{label}.{label}.com",
+      other_parent: "a@b.co",
+    }
+
+    _ = leader.send(Server.roster.add_member(longest))
+    _ = leader.send(Server.roster.add_waiting(Listing { ..longest, name: "M".repeat(60) }))
+    _ = plan(leader, "Knots", [6, 13])
+    for page in ["/waiting", "/members"] {
+      tab = leader.open_tab(page)
+      for width in [1920, 1280, 1024, 390] {
+        tab.resize(width, 800)
+        expect (page, width, cuts_off_a_cell(tab)) == (page, width, false)
+        expect tab.is_visible(longest.parent)
+      }
+    }
+  })
+}
