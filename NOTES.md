@@ -53,6 +53,7 @@ Who may see and do what
 ## Other rules that a user would notice
 - A child belongs to whoever signs in with a parent's address. A leader can give a child two.
   Parents and leaders share the child's note.
+- The waiting list and the list of members show every address in full.
 - Leaders are trusted, so one may add their own address to a child, and is then that child's parent.
   The family isn't told.
 - A chair that no member has is spare at every meeting.

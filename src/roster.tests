@@ -193,9 +193,10 @@ test "a leader is warned of the meetings at which a guest has a new member's cha
   })
 }
 
-// Whether any text is cut off by its cell, or can only be reached by scrolling sideways.
+// Whether any text is cut off by its cell, or can only be reached by scrolling sideways. On a
+// phone, a row's menu button is meant to reach past its cell.
 fn cuts_off_a_cell(tab: BrowserTab) -> Bool {
-  tab.overflows_horizontally(css("td, td *, :has(> table), html"))
+  tab.overflows_horizontally(css("td:not(:has(button)), td :not(wbr), :has(> table), html"))
 }
 
 test "at 1280 wide, a leader can read both parents' addresses in full" with test_tabs {

@@ -96,8 +96,14 @@ pub view NameCell(listing: Listing) {
 
 pub view ParentsCell(listing: Listing, has_account: Bool) {
   <div class="two-lines">
-    <span>{listing.parent}</span>
-    if not listing.other_parent.is_empty() { <span>{listing.other_parent}</span> }
+    <Address address={listing.parent}/>
+    if not listing.other_parent.is_empty() { <Address address={listing.other_parent}/> }
     if not has_account { <small class="warning">"Hasn't signed up yet"</small> }
   </div>
+}
+
+// An address that's too long for its column goes on under itself, from the @ if that's enough.
+view Address(address: Str) {
+  (name, domain) = address.cut('@')
+  <span class="address">{name}if domain is some(rest) { <wbr/>"@{rest}" }</span>
 }

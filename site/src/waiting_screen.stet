@@ -17,11 +17,11 @@ view WaitingScreen() at "/waiting" in Shell {
   live waiting = await Server.roster.waiting()
   live columns = [
     data_table.column("listing.name", "Child", cell_class: "wrap"),
-    data_table.column("position", "Place in line"),
-    data_table.column("turns", "Turns"),
-    data_table.column("since", "Waiting since"),
+    data_table.column("position", "Place in line", width: 132),
+    data_table.column("turns", "Turns", width: 84),
+    data_table.column("since", "Waiting since", width: 180),
     data_table.column("places", "Places", cell_class: "wrap", has_data: false),
-    data_table.column("listing.parent", "Parents"),
+    data_table.column("listing.parent", "Parents", cell_class: "wrap"),
     data_table.actions_column("Actions"),
   ]
   live table = data_table.table(
