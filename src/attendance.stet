@@ -44,7 +44,8 @@ export mutation take_back(user: User, edit db: State, edit tx: Tx, child_id: Tex
   _ = access.child(db, user, child_id)
   db.edit_topic(topic_on(db, date), topic => topic.take_back_absence(date, child_id, tx.now))
 
-  // Without this step, the proof in `State.rules` is too long a search.
+  // Without these steps, the proofs in `State.rules` are too long a search.
+  prove db.has_kept_record(old db, tx.now)
   prove if (old db).is_valid(tx.now) { db.is_valid(tx.now) }
 }
 

@@ -5,7 +5,7 @@ import server/saved_state { Tx }
 import ./chair_proofs
 import ./fairness
 import ./model/line { Candidate }
-import ./state { State, database, is_waiting }
+import ./state { State, database, is_valid_topic, is_waiting }
 
 // A turn is a confirmed place, so the count can't drift from the places themselves.
 pub fn turns_of(db: State, child_id: Str) -> Int {
@@ -67,7 +67,12 @@ pub fn settle(edit db: State, now: Moment) {
     if saved.is_over(now) and saved.offers.is_empty() { continue }
     var topic = copy saved
     topic.end_late_offers(now)
+    spec unseated = topic
     topic.seat_chairless(now)
+    prove if is_valid_topic(unseated, db.children, db.circle.chairs, now) {
+      is_valid_topic(topic, db.children, db.circle.chairs, now)
+    }
+
     topic.make_offers(waiting, now, expires)
     prove fairness.is_fair(old db, topic, saved, now)
     prove fairness.is_settled(old db, topic, now)

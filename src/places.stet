@@ -75,14 +75,15 @@ export mutation decline(user: User, edit db: State, edit tx: Tx, topic_id: Text,
   db.edit_topic(topic_id, topic => topic.decline(child_id, tx.now))
 
   // Without this step, the proof in `State.rules` is too long a search.
-  prove db.has_no_new_offers(old db)
+  prove db.has_no_new_offers(old db) and db.has_only_heard_from(child_id, old db)
 }
 
 export mutation give_back(user: User, edit db: State, edit tx: Tx, topic_id: Text, child_id: Text) {
   access.check_parent(db, user, child_id)
   db.edit_topic(topic_id, topic => topic.give_back(child_id, tx.now))
 
-  // Without this step, the proof in `State.rules` is too long a search.
+  // Without these steps, the proofs in `State.rules` are too long a search.
+  prove db.has_no_new_offers(old db) and db.has_only_heard_from(child_id, old db)
   prove if (old db).is_valid(tx.now) { db.is_valid(tx.now) }
 }
 

@@ -53,7 +53,7 @@ export mutation add_meeting(_staff: Staff, edit db: State, edit tx: Tx, id: Text
   db.edit_topic(id, topic => topic.add_meeting(meeting, tx.now))
 
   // Without these steps, the proofs in `State.rules` are too long a search.
-  prove db.has_guests_of(old db) and db.has_kept_record(old db, tx.now)
+  prove db.has_backdated_nothing(old db, tx.now)
   prove if (old db).is_valid(tx.now) { db.is_valid(tx.now) }
 }
 

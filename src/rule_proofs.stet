@@ -30,21 +30,35 @@ pub proof fn keeps_refusals(before: State, edited: State, after: State, user_id:
   }
 }
 
-// What follows for a change that only takes one child's places, or nobody's.
+// What follows for a parent who declines a place, or gives one back.
+pub proof fn keeps_answers(before: State, edited: State, after: State, user_id: Str, now: Moment) {
+  require after.has_guests_of(edited) and after.has_kept_record(edited, now)
+
+  claim every id: Text {
+    if edited.has_only_heard_from(id, before)
+        and edited.has_no_new_offers(before)
+        and before.is_parent(user_id, id) {
+      rules.only_parents_pass(before, after, user_id, now)
+        and if edited.is_valid(now) { rules.places_end_for_a_reason(before, after) }
+    }
+  }
+}
+
+// What follows for a change that leaves the past alone, and takes at most one child's places.
 pub proof fn keeps_places(before: State, edited: State, after: State, user_id: Str, now: Moment) {
   require after.has_guests_of(edited) and after.has_kept_record(edited, now)
   require identical(after.children, edited.children)
 
-  claim if edited.has_guests_of(before) and edited.has_kept_record(before, now) {
+  claim if edited.has_kept_record(before, now) { rules.past_is_fixed(before, after, now) }
+  claim if edited.has_backdated_nothing(before, now) {
     rules.nothing_is_backdated(before, after, now)
   } by {
-    prove after.has_guests_of(before)
+    prove after.has_backdated_nothing(before, now)
   }
 
   claim every id: Text {
     if edited.has_released(id, before, now) and edited.has_kept_record(before, now) {
-      rules.past_is_fixed(before, after, now)
-        and rules.nothing_is_backdated(before, after, now)
+      rules.nothing_is_backdated(before, after, now)
         and rules.only_parents_accept(before, after, user_id, now)
         and rules.guests_keep_places(before, after, user_id, true, now)
         and (is_waiting(edited.children, id) or rules.places_end_for_a_reason(before, after))

@@ -103,6 +103,7 @@ pub State is saved_state.Stored {
     proof {
       rule_proofs.stays_fair(edited, settled, after, tx.now)
       rule_proofs.keeps_refusals(before, edited, after, tx.user_id, tx.now)
+      rule_proofs.keeps_answers(before, edited, after, tx.user_id, tx.now)
       rule_proofs.keeps_places(before, edited, after, tx.user_id, tx.now)
       rule_proofs.keeps_absences(before, edited, after, tx.user_id, tx.now)
       rule_proofs.keeps_offers(before, edited, after, tx.now)

@@ -113,6 +113,34 @@ pub spec fn State.has_passed_on(self, child_id: Str, earlier: State) -> Bool {
   }
 }
 
+pub spec fn State.has_backdated_nothing(self, earlier: State, now: Moment) -> Bool {
+  every id: Text {
+    if @topics.row(id) is some(topic) {
+      every meeting in topic.meetings {
+        now < meeting.starts
+          or (earlier.topics.row(id) is some(was)
+            and any it in was.meetings { identical(it, meeting) })
+      }
+    }
+  }
+}
+
+// Whether nobody but this child has a new refusal, and each guest who has gone gave their place
+// back.
+pub spec fn State.has_only_heard_from(self, child_id: Str, earlier: State) -> Bool {
+  every id: Text {
+    if earlier.topics.row(id) is some(was) {
+      @topics.row(id) is some(topic)
+        and (every other: Text {
+          other == child_id or topic.passes.get(other) == was.passes.get(other)
+        })
+        and every guest in was.guests {
+          topic.guests.has(guest) or topic.passes.get(guest) == :gave_back
+        }
+    }
+  }
+}
+
 // A loop that edits each topic once says these two, of the topics that are `left`.
 pub spec fn State.has_yet_to_edit(self, left: [Text], start: State) -> Bool {
   every id in left { identical(@topics.row(id), start.topics.row(id)) }

@@ -105,5 +105,9 @@ pub view ParentsCell(listing: Listing, has_account: Bool) {
 // An address that's too long for its column goes on under itself, from the @ if that's enough.
 view Address(address: Str) {
   (name, domain) = address.cut('@')
-  <span class="address">{name}if domain is some(rest) { <wbr/>"@{rest}" }</span>
+
+  <span class="address">
+    {name}
+    if domain is some(rest) { <wbr/>"@{rest}" }
+  </span>
 }

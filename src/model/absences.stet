@@ -13,7 +13,8 @@ pub fn Topic.report_absence(edit self, date: Date, child_id: Str, now: Moment) {
         and was.lists(child_id)
         and meeting.away.has(child_id)
         and not meeting.coming.has(child_id)
-        and not meeting.chairless.has(child_id))
+        and not meeting.chairless.has(child_id)
+        and meeting.chairless.size <= was.chairless.size)
   }
 
   claim if succeeds {
@@ -54,7 +55,8 @@ pub fn Topic.take_back_absence(edit self, date: Date, child_id: Str, now: Moment
       or (was.date == date
         and was.away.has(child_id)
         and meeting.coming.has(child_id)
-        and not meeting.away.has(child_id))
+        and not meeting.away.has(child_id)
+        and meeting.chairless == was.chairless)
   }
 
   claim every offer in @offers { (old @offers).has(offer) }

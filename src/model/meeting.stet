@@ -41,6 +41,8 @@ pub fn Meeting.seat_chairless(edit self, taken: Int) {
 
 // Whether nothing has changed since `was`, except that members who had no chair may be coming.
 pub spec fn Meeting.has_only_seated(self, was: Meeting) -> Bool {
+  opaque
+
   identical(self, Meeting { ..was, coming: @coming, chairless: @chairless })
     and @coming.size >= was.coming.size
     and (@chairless.is_empty() or not was.chairless.is_empty())
