@@ -91,12 +91,13 @@ pub fn queue_for_change(before: State, edit after: State, edit tx: Tx) {
 // By child id, the dates on which they had no chair and are now coming.
 fn chairs_gained(before: State, after: State) -> Map<Text, List<Date>> {
   var gained = Map<Text, List<Date>>()
-  for topic in before.topics.all().values() {
-    for was in topic.meetings {
+  for (topic_id, earlier) in before.topics.all().to_list() {
+    if earlier.meetings.all(it => it.chairless.is_empty()) { continue }
+    later = after.topics.get(topic_id) else continue
+    for was in earlier.meetings {
+      meeting = later.meetings.first_where(it => it.date == was.date) else continue
       for child_id in was.chairless {
-        if after.meeting_on(was.date)?.coming.has(child_id) == true {
-          gained.get_or_insert(child_id, []).push(was.date)
-        }
+        if meeting.coming.has(child_id) { gained.get_or_insert(child_id, []).push(was.date) }
       }
     }
   }
