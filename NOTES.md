@@ -20,7 +20,9 @@ Chairs
 The waiting list
 
 7. When every meeting of a topic has a spare chair, it's offered at once, if anyone is left to ask.
-8. An offer goes to the waiting child with the fewest turns, and a tie goes to the longest wait.
+   A child who is away on one of its dates is passed over, and isn't left to ask.
+8. Of the children who are left to ask, an offer goes to the one with the fewest turns, and a tie
+   goes to the longest wait.
 9. A child joins at the back of the wait, and keeps that place for as long as they're on the list.
    No two share a place, and answering an offer never changes who is waiting.
 10. Only a child's own parent accepts a place, and only while it's on offer.
@@ -29,7 +31,8 @@ The waiting list
     - The child stops waiting.
     - A meeting has no chair left for it, because a member has come back or joined, or a leader has
       taken chairs away or added a meeting. The newest offer gives way first.
-    - The child accepts another place, and someone who hasn't been asked is then ahead of them.
+    - The child accepts another place, and someone who is left to ask is then ahead of them.
+    - The topic comes to meet on one of the child's days away, through new days or a new meeting.
 12. A child who declines, doesn't answer or gives a place back isn't offered that topic again, unless
     their parent asks.
 13. A confirmed guest keeps their place unless it's given back, they stop waiting or the topic is
@@ -42,13 +45,24 @@ Who may see and do what
 15. A visitor sees nothing but the sign-in form. Anyone can create an account, with a code that's
     mailed to them, and is then a parent.
 16. A parent sees their own children, the topics, when and where the circle meets, and how many
-    chairs are taken. They're never shown another child's name, which family is away, or anyone
-    else's address.
-17. A parent reports and takes back their own members' absences, puts their own children on the
+    chairs are taken. They're never shown another child's name or days away, which family is away,
+    or anyone else's address.
+17. A parent enters and takes back their own children's days away, puts their own children on the
     waiting list or takes them off, and answers their offers.
 18. Only a leader sets up the room, lists the members and plans the topics. A leader sees every
-    child, and can record an absence for a family, but can't answer another family's offer.
+    child, and can enter or take back days away for a family, but can't answer another family's
+    offer.
 19. An admin is a leader who also gives out roles.
+
+Days away
+
+20. A member is away at a meeting still to come exactly when it's on one of their days away, unless
+    they're that topic's guest.
+21. No child has an open offer for a topic that meets on one of their days away, and being passed
+    over never changes their turns or their wait.
+22. No change to days away overfills a meeting, or costs a confirmed guest their place.
+23. A topic's reminders go once, even if its dates change or the server restarts, and never once it
+    has begun or is canceled.
 
 ## Other rules that a user would notice
 - A child belongs to whoever signs in with a parent's address. A leader can give a child two.
@@ -63,7 +77,7 @@ Who may see and do what
 - "That order" in the brief is the order of the wait, in which no answer ever moves a child.
   Accepting is a turn, and declining isn't.
 - A child may hold several offers. When their parent accepts one, each of the others passes on if
-  someone who hasn't been asked is then ahead of them. The offer says so.
+  someone who is left to ask is then ahead of them. The offer says so.
 - The newest offer gives way first, even if an older one is for a child with more turns.
 - There's at most one meeting a day, at the circle's usual time, in its time zone. A topic has 1 to
   16 meetings, planned up to two years ahead.
@@ -71,6 +85,21 @@ Who may see and do what
   on. A leader can change the number of days, for the offers that are made afterward. If a leader
   has the topic begin sooner, its open offers may end sooner too.
 - A child whose offer was withdrawn can be offered the topic again.
+- Days away are for a member or a waiting child. They're entered, and taken back, by a first and a
+  last day, both included, from today at the circle to as far ahead as a meeting can be planned.
+  Taking back a day that wasn't entered changes nothing, and neither changes a meeting that has begun.
+- Days that touch or overlap show as one stretch, and past days aren't shown. They stay with a waiting
+  child who becomes a member, and are dropped when a child otherwise leaves either list.
+- Pressing a meeting enters or takes back that one day, which stays if the meeting is canceled. An
+  absence that an earlier release saved, for a meeting still to come, becomes a day away.
+- If a confirmed guest depends on any of the days being taken back, none is, and the refusal names
+  each such date.
+- Being passed over isn't declining. Once the clash is gone the child can be offered the topic, but
+  nobody's open offer gives way to them. Their family and the leader see each topic that they're
+  passed over for, with the dates, whether or not it has a spare chair yet.
+- An offer that clashes with a new meeting gives way before any that the meeting has no chair for.
+- A confirmed guest keeps their place, their turn and their chair at every meeting, whatever their
+  days away. Their family and the leader see which meetings they'll miss.
 - A turn is a confirmed guest place, past or future. If it's given back before the topic begins, or
   the topic is canceled, it no longer counts.
 - A child who leaves the waiting list, or becomes a member, gives up their offers and the places that
@@ -93,15 +122,20 @@ Who may see and do what
 - Parents get an email when a place is offered, withdrawn or canceled, and when its dates or times
   change. Each email about an open offer gives its deadline, and an address that's added meanwhile
   gets one too. An email that's no longer true when its turn comes isn't sent. A member's parents
-  are only emailed when the child gets a chair that they lacked, at once and with the dates gained.
+  are emailed when the child gets a chair that they lacked, at once and with the dates gained.
+- At 9 AM on the tenth day before a topic's first meeting, or at the next 9 AM if that has passed,
+  each address of a member's parent gets one reminder. It gives the topic's dates, says on which of
+  them that parent's members are away, and asks for any other days away. Until it's due, its time
+  follows the first meeting. If the server was down it goes late. A child who becomes a member
+  afterward brings no new one.
 - Offers are made, shown and withdrawn at once, but an email about one waits five minutes from the
   first change, even across a restart. Each address then gets one email for that child and topic,
   which says how things stand. None is sent if the offer is open with the dates, times and deadline
   that the address was last emailed, or if it's gone and the address was never emailed of it. Emails
   about a confirmed place or an account go at once.
-- No email says that an offer has gone if the family answered it or took the child off the list, the
-  child became a member, or it ran out at the deadline that was emailed. If it's accepted while new
-  dates or times are waiting to be emailed, those go at once.
+- No email says that an offer has gone if the family answered it, took the child off the list or
+  ended it by entering days away, the child became a member, or it ran out at the deadline that was
+  emailed. If it's accepted while new dates or times are waiting to be emailed, those go at once.
 - Disabling a parent's account doesn't take their children off either list.
 - A clock that's set back past a meeting's start may hold up every family's changes until it catches
   up, if the members or the chairs changed in between.
