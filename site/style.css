@@ -22,6 +22,7 @@ main.flow h2, .welcome h2, dialog h2 { font-family: var(--font-heading); font-si
 .field-pair { display: grid; gap: 1rem; grid-template-columns: repeat(auto-fit, minmax(11rem, 1fr)) }
 .two-lines { display: grid; overflow-wrap: anywhere }
 .two-lines > .address { padding-inline-start: 1em; text-indent: -1em }
+.address > span { display: inline-block; text-indent: 0 }
 .two-lines > small:not(.warning) { color: var(--muted-foreground) }
 .account-link { color: var(--muted-foreground); font-size: .875rem }
 

@@ -196,7 +196,7 @@ test "a leader is warned of the meetings at which a guest has a new member's cha
 // Whether any text is cut off by its cell, or can only be reached by scrolling sideways. On a
 // phone, a row's menu button is meant to reach past its cell.
 fn cuts_off_a_cell(tab: BrowserTab) -> Bool {
-  tab.overflows_horizontally(css("td:not(:has(button)), td :not(wbr), :has(> table), html"))
+  tab.overflows_horizontally(css("td:not(:has(button)), td *, :has(> table), html"))
 }
 
 test "at 1280 wide, a leader can read both parents' addresses in full" with test_tabs {
@@ -210,6 +210,25 @@ test "at 1280 wide, a leader can read both parents' addresses in full" with test
 
     tab = leader.open_tab(each("/waiting", "/members"))
     expect tab.is_visible(parent) and tab.is_visible(other_parent) and not cuts_off_a_cell(tab)
+  })
+}
+
+test "an address that has to wrap does so at its @ or a dot" with test_tabs {
+  play(() => {
+    leader = set_up_room(2)
+    parent: Text = "anna-maria.konstantinopoulos@mathematics.uni-example.com"
+    _ = leader.send(Server.roster.add_waiting(Listing { name: "Xia", parent }))
+    _ = plan(leader, "Knots", [6, 13])
+
+    tab = leader.open_tab("/waiting")
+    expect tab.texts(css(".address > span"))
+      == ["anna-maria", ".konstantinopoulos", "@mathematics", ".uni-example", ".com"]
+    for width in [1280, 390] {
+      tab.resize(width, 800)
+      boxes = tab.bounding_boxes(css(".address > span"))
+      (first, last) = (boxes[0], boxes[4])
+      expect last.y > first.y and boxes.all(box => box.height == last.height)
+    }
   })
 }
 

@@ -102,12 +102,20 @@ pub view ParentsCell(listing: Listing, has_account: Bool) {
   </div>
 }
 
-// An address that's too long for its column goes on under itself, from the @ if that's enough.
+// An address that's too long for its column goes on under itself, from its @ or a dot. Each piece
+// is only split if it's too long for a line of its own.
 view Address(address: Str) {
-  (name, domain) = address.cut('@')
-
   <span class="address">
-    {name}
-    if domain is some(rest) { <wbr/>"@{rest}" }
+    for at, piece in pieces_of(address) key at { <span>{piece}</span> }
   </span>
+}
+
+fn pieces_of(address: Str) -> List<Text> {
+  var pieces: List<Text> = [""]
+  for char in address.chars {
+    if char is '@' | '.' { pieces.push("") }
+    pieces[pieces.size - 1].push_char(char)
+  }
+
+  pieces
 }
