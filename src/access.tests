@@ -27,6 +27,8 @@ test "each route keeps users apart" with scenarios {
     :shared("/_calls/schedule/*"),
     :shared_input("/_calls/attendance/report", "dates"),
     :shared_input("/_calls/attendance/take_back", "date"),
+    :shared_input("/_calls/days_away/*", "first"),
+    :shared_input("/_calls/days_away/*", "last"),
     :shared_input("/_calls/places/*", "topic_id"),
     :shared_table("topics"),
 
@@ -84,6 +86,8 @@ fn use_the_app(leader: TestClient, parent: TestClient, name: Str) {
 
   member.report([day, day + 1])
   member.take_back(day)
+  member.enter_days(day + 14, day + 16)
+  member.take_back_days(day + 16, day + 16)
 
   profile = Profile { name: "Tiny {name}" }
   child_id = parent.send(Server.family.join_waiting_list(profile))

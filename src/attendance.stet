@@ -1,7 +1,8 @@
-// Reporting a member's absences, and taking them back.
+// Reporting a member's absences a meeting at a time, and taking them back.
 import time { Date }
 import server/backend { Tx, User }
 import ./access
+import ./days_away
 import ./model/meeting { Meeting }
 import ./model/topic { Topic, no_meeting_on }
 import ./state { State }
@@ -28,25 +29,21 @@ pub fn booking_at(topic: Topic, meeting: Meeting, child_id: Str, now: Moment) ->
   Booking { date: meeting.date, seat, has_begun: meeting.has_begun(now) }
 }
 
-// If any of the dates is refused, none is saved.
+// Pressing a meeting enters that day. If any of the dates is refused, none is saved.
 export mutation report(user: User, edit db: State, edit tx: Tx, child_id: Text, dates: List<Date>) {
-  _ = access.child(db, user, child_id)
-  for date in Set.of(dates) {
-    invariant db.has_guests_of(old db) and db.has_only_made_room(old db, tx.now)
-    invariant db.has_only_reseated(child_id, old db) and (old db).has_no_new_offers(db)
-    invariant if (old db).is_valid(tx.now) { db.is_valid(tx.now) }
-
-    db.edit_topic(topic_on(db, date), topic => topic.report_absence(date, child_id, tx.now))
+  child = access.child(db, user, child_id)
+  days = Set.of(dates)
+  for date in days {
+    db.topic(topic_on(db, date)).check_booking(date, child_id, tx.now)
   }
+
+  days_away.replace(edit db, child_id, child.days_away.union(days), tx.now)
 }
 
 export mutation take_back(user: User, edit db: State, edit tx: Tx, child_id: Text, date: Date) {
-  _ = access.child(db, user, child_id)
-  db.edit_topic(topic_on(db, date), topic => topic.take_back_absence(date, child_id, tx.now))
-
-  // Without these steps, the proofs in `State.rules` are too long a search.
-  prove db.has_kept_record(old db, tx.now)
-  prove if (old db).is_valid(tx.now) { db.is_valid(tx.now) }
+  child = access.child(db, user, child_id)
+  db.topic(topic_on(db, date)).check_booking(date, child_id, tx.now)
+  days_away.replace(edit db, child_id, child.days_away.filter(day => day != date), tx.now)
 }
 
 fn topic_on(db: State, date: Date) -> Text {

@@ -1,5 +1,6 @@
 // How a child joins and leaves the circle's lists. The exports decide who may ask for this.
 import calls
+import time { Date }
 import unicode
 import server/backend { Tx, User }
 import server/private_rows { Private }
@@ -126,7 +127,7 @@ pub fn make_member(edit db: State, id: Str, now: Moment) {
 pub fn remove(edit db: State, id: Str, now: Moment) { set_standing(edit db, id, :former, now) }
 
 // The child gives up their offers, and their places in the topics that haven't begun. Then they're
-// given a member's chair, or lose the one that they had.
+// given a member's chair, or lose the one that they had and their days away.
 fn set_standing(edit db: State, child_id: Str, standing: Standing, now: Moment) {
   require standing is not :waiting(_)
     and db.children.get(child_id) is some(listed)
@@ -134,12 +135,23 @@ fn set_standing(edit db: State, child_id: Str, standing: Standing, now: Moment) 
   claim identical(db, State { ..old db, children: db.children, topics: db.topics })
   claim db.children.differs_only_at((old db).children, child_id)
   claim (old db).children.row(child_id) is some(was)
-    and db.children.row(child_id) == Child { ..was, standing }
+    and db.children.row(child_id) is some(child)
+    and (child.parents, child.standing) == (was.parents, standing)
+    and if standing is :member {
+      child.days_away == was.days_away
+    } else {
+      child.days_away.is_empty()
+    }
+
   claim db.has_released(child_id, old db, now) and db.has_only_made_room(old db, now)
   claim db.has_only_reseated(child_id, old db)
   claim if succeeds and (old db).is_valid(now) { db.is_valid(now) }
 
-  _ = db.children.update(child_id, child => { child.standing = standing })
+  days_away = if standing is :member { db.days_away(child_id) } else { Set<Date>() }
+  _ = db.children.update(child_id, child => {
+    (child.standing, child.days_away) = (standing, days_away)
+  })
+
   spec children = db.children
   spec chairs = db.circle.chairs
   topic_ids = db.current_topic_ids(now)
@@ -152,7 +164,7 @@ fn set_standing(edit db: State, child_id: Str, standing: Standing, now: Moment) 
       spec was = topic
       topic.release(child_id, now)
       if standing is :member {
-        topic.seat_member(child_id, now)
+        topic.seat_member(child_id, days_away, now)
       } else {
         topic.unseat_member(child_id, now)
       }

@@ -4,7 +4,9 @@ import calls { Edit }
 import time { Date }
 import server/backend { Now, Tx, User }
 import ./access
+import ./days_away
 import ./model/child { Profile, Wait }
+import ./model/stretch { Stretch }
 import ./offering
 import ./places { GuestPlace, places_of }
 import ./attendance { Booking, booking_at }
@@ -27,6 +29,7 @@ pub data OwnChild {
   profile: Profile,
   standing: OwnStanding,
   places: List<GuestPlace>,
+  days_away: List<Stretch>,
 }
 
 export query children(user: User, db: State, now: Now) -> List<OwnChild> {
@@ -41,7 +44,13 @@ export query children(user: User, db: State, now: Now) -> List<OwnChild> {
     guest_places =
       places_of(db, id, now).filter(it => standing is :waiting(_) or it.status is :confirmed)
     if standing is :former and guest_places.all(place => place.stage is :over) { return none }
-    OwnChild { id, profile: access.profile(db, user, id), standing, places: guest_places }
+    OwnChild {
+      id,
+      profile: access.profile(db, user, id),
+      standing,
+      places: guest_places,
+      days_away: days_away.shown(db, id, now),
+    }
   })
 }
 

@@ -6,6 +6,7 @@ import time { Date, Day }
 import server/scenarios { TestClient, move_clock, wait }
 import ./account { joined }
 import ./attendance
+import ./days_away
 import ./family
 import ./main { play }
 import ./model/child { Profile }
@@ -31,6 +32,8 @@ type Step =
   | report(Child, Day)
   | report_whole_topic(Child, Topic)
   | take_back(Child, Day)
+  | enter_days(Child, first: Day, last: Day)
+  | take_back_days(Child, first: Day, last: Day)
   | accept(Child, Topic)
   | decline(Child, Topic)
   | give_back(Child, Topic)
@@ -63,7 +66,7 @@ type Model {
   members: List<Child> = [0, 1, 2],  // in the order that they became members
   by_wait: List<Child> = [3, 4, 5, 6],
   days: List<List<Day>> = usual_days,  // by topic, and empty for one that's canceled
-  away: Set<(Child, Day)> = Set(),
+  away: Set<(Child, Day)> = Set(),     // whether or not there's a meeting
   no_chair_yet: Set<(Child, Day)> = Set(),
   past: Map<Day, Attendance> = Map(),
   answers: List<List<Answer>> = List.filled(3, List.filled(7, Answer.not_asked)),  // by topic
@@ -122,12 +125,11 @@ fn Model.apply(edit self, step: Step) -> Bool {
     :report(child, day) | :take_back(child, day) => {
       topic = @topic_on(day) else return false
       if day < @today or not @has_chair(child, topic) { return false }
-      if step is :report(_, _) {
-        @away.add((child, day))
-        @no_chair_yet.swap_remove((child, day))
-      } else {
-        @away.swap_remove((child, day))
-      }
+      @set_away(child, day, step is :report(_, _))
+    }
+    :enter_days(child, first, last) | :take_back_days(child, first, last) => {
+      if not (@today <= first <= last and (@members + @by_wait).has(child)) { return false }
+      for day in first..=last { @set_away(child, Day(day), step is :enter_days(_, _, _)) }
     }
     :report_whole_topic(child, topic) =>
       return usual_days[topic].all(day => @apply(:report(child, day)))
@@ -152,13 +154,16 @@ fn Model.apply(edit self, step: Step) -> Bool {
       if @members.has(child) or @by_wait.has(child) { return false }
       @by_wait.push(child)
     }
-    :leave(child) => return @stop_waiting(child)
+    :leave(child) => {
+      @away.retain(it => it.0 != child)
+      return @stop_waiting(child)
+    }
     :add_member(child) => {
       if @members.has(child) or @by_wait.has(child) { return false }
       @members.push(child)
       for topic in topics {
         for day in @days_left(topic) {
-          if @has_chair(child, topic) { @no_chair_yet.add((child, day)) }
+          if @expected(topic, day).has(child) { @no_chair_yet.add((child, day)) }
         }
       }
     }
@@ -196,6 +201,15 @@ fn Model.apply(edit self, step: Step) -> Bool {
   true
 }
 
+fn Model.set_away(edit self, child: Child, day: Day, is_away: Bool) {
+  if is_away {
+    @away.add((child, day))
+    @no_chair_yet.swap_remove((child, day))
+  } else {
+    @away.swap_remove((child, day))
+  }
+}
+
 fn Model.add_day(edit self, topic: Topic, day: Day) -> Bool {
   if day < @today or @topic_on(day) is not none { return false }
   @days[topic].push(day)
@@ -205,7 +219,6 @@ fn Model.add_day(edit self, topic: Topic, day: Day) -> Bool {
 
 fn Model.cancel_day(edit self, topic: Topic, day: Day) {
   @days[topic].retain(other => other != day)
-  @away.retain(it => it.1 != day)
   @no_chair_yet.retain(it => it.1 != day)
 }
 
@@ -318,6 +331,10 @@ fn Real.apply(edit self, step: Step, shown: Model) {
       @parent(child).send(Server.attendance.report(@ids[child], usual_days[topic].map(march)))
     :take_back(child, day) =>
       @parent(child).send(Server.attendance.take_back(@ids[child], march(day)))
+    :enter_days(child, first, last) =>
+      @parent(child).send(Server.days_away.enter(@ids[child], march(first), march(last)))
+    :take_back_days(child, first, last) =>
+      @parent(child).send(Server.days_away.take_back(@ids[child], march(first), march(last)))
     :accept(child, topic) => {
       dates = shown.days[topic].map(march)
       invitation = Invitation { topic_id: @topic_ids[topic], child_id: @ids[child], dates }
@@ -384,8 +401,17 @@ fn expect_to_agree(real: Real, model: Model) {
   expect members.size == model.members.size
   for child in model.members {
     row = members.first_where(it => it.id == real.ids[child]) else panic("a member isn't listed")
-    expect row.away == model.dates_to_come(model.away, child)
+    expect row.away == model.dates_to_come(model.away, child).filter(date => {
+      model.topic_on(date.day) is some(topic) and model.has_chair(child, topic)
+    })
+
     expect row.no_chair == model.dates_to_come(model.no_chair_yet, child)
+  }
+
+  for child in real.parents.flat_map(parent => parent.send(Server.family.children())) {
+    number = children[real.ids.find(child.id) else never]
+    expect child.days_away.flat_map(it => it.first.through(it.last))
+      == model.dates_to_come(model.away, number)
   }
 
   summaries = real.leader.send(Server.schedule.all()).topics
@@ -427,6 +453,9 @@ fn steps_like(step: Step, model: Model) -> List<Step> {
     :report(child, _) => meetings.map(it => Step.report(child, it.1))
     :report_whole_topic(_, topic) => children.map(it => Step.report_whole_topic(it, topic))
     :take_back(_, _) => model.away.keys().map(it => Step.take_back(it.0, it.1))
+    :enter_days(child, _, _) => meetings.map(it => Step.enter_days(child, it.1, it.1))
+    :take_back_days(_, _, last) =>
+      model.away.keys().map(it => Step.take_back_days(it.0, it.1, max(it.1, last)))
     :accept(_, _) => pairs.map(it => Step.accept(it.0, it.1))
     :decline(_, _) => pairs.map(it => Step.decline(it.0, it.1))
     :give_back(_, _) => pairs.map(it => Step.give_back(it.0, it.1))
@@ -484,6 +513,10 @@ const term: List<(Step, Bool)> = [
   (:accept(3, 0), true),  // and child 3's other offers pass on
   (:take_back(0, 6), false),
   (:add_meeting(0, 8), false),
+  (:enter_days(0, 9, 7), false),
+  (:enter_days(0, 7, 9), true),
+  (:take_back_days(0, 5, 9), false),
+  (:take_back_days(0, 7, 9), true),
   (:decline(4, 1), true),
   (:ask_again(4, 1), true),
   (:accept(4, 1), false),  // since child 5 has it by now

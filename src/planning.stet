@@ -4,7 +4,7 @@ import time { Date }
 import server/backend { Staff, Tx }
 import ./model/meeting { Meeting, day_name }
 import ./model/topic { About, Title, Topic }
-import ./state { State, is_member }
+import ./state { State, is_away_on, is_member }
 
 const max_meetings = 16
 const max_days_ahead = 730
@@ -81,17 +81,25 @@ export mutation cancel_topic(
   db.topics.remove(id)
 }
 
-// A meeting that every member is expected at.
+pub fn is_too_far_ahead(date: Date, now: Moment) -> Bool {
+  time.days_between(time.date(now), date) > max_days_ahead
+}
+
+// A meeting that every member is expected at, unless it's on one of their days away.
 fn new_meeting(db: State, date: Date, now: Moment) -> Meeting {
   claim if succeeds {
     now < result.starts
       and result.chairs == db.circle.chairs
-      and result.away.is_empty()
+      and result.date == date
       and result.chairless.is_empty()
-      and every id: Text { result.coming.has(id) == is_member(db.children, id) }
+      and every id: Text {
+        is_away = is_away_on(db.children, id, date)
+        result.coming.has(id) == (is_member(db.children, id) and not is_away)
+          and result.away.has(id) == (is_member(db.children, id) and is_away)
+      }
   }
 
-  if time.days_between(time.date(now), date) > max_days_ahead {
+  if is_too_far_ahead(date, now) {
     fail calls.invalid("Meetings can be planned up to two years ahead.")
   }
 
@@ -104,5 +112,7 @@ fn new_meeting(db: State, date: Date, now: Moment) -> Meeting {
     fail calls.invalid("{other.title} already meets on {day_name(date)}.")
   }
 
-  Meeting { date, starts, chairs: db.circle.chairs, coming: Set.of(db.member_ids()) }
+  members = Set.of(db.member_ids())
+  away = members.filter(id => db.days_away(id).has(date))
+  Meeting { date, starts, chairs: db.circle.chairs, coming: members.difference(away), away }
 }

@@ -3,6 +3,7 @@ import calls { CallError, Seen }
 import time { Date }
 import server/backend { Tx, User }
 import ./attendance { booking_at }
+import ./days_away
 import ./family
 import ./model/child { Profile }
 import ./model/meeting { Meeting }
@@ -16,6 +17,8 @@ import ./state { State }
 pub type Call =
   | report(List<Date>)
   | take_back(Date)
+  | enter_days(first: Date, last: Date)
+  | take_back_days(first: Date, last: Date)
   | accept(Seen<Invitation>)
   | decline(topic_id: Text)
   | give_back(topic_id: Text)
@@ -27,6 +30,9 @@ fn make_call(user: User, edit db: State, edit tx: Tx, child_id: Text, call: Call
   match call {
     :report(dates) => attendance.report(user, edit db, edit tx, child_id, dates)
     :take_back(date) => attendance.take_back(user, edit db, edit tx, child_id, date)
+    :enter_days(first, last) => days_away.enter(user, edit db, edit tx, child_id, first, last)
+    :take_back_days(first, last) =>
+      days_away.take_back(user, edit db, edit tx, child_id, first, last)
     :accept(seen) => places.accept(user, edit db, edit tx, seen)
     :decline(topic_id) => places.decline(user, edit db, edit tx, topic_id, child_id)
     :give_back(topic_id) => places.give_back(user, edit db, edit tx, topic_id, child_id)

@@ -4,6 +4,7 @@ import server/http
 import ./account
 import ./account_mail
 import ./attendance
+import ./days_away
 import ./family
 import ./notice_mail
 import ./offer_mail
@@ -30,6 +31,7 @@ pub fn config() -> http.Config {
 pub fn add(edit router: backend.Router) {
   account.add_routes(edit router)
   attendance.add_routes(edit router)
+  days_away.add_routes(edit router)
   family.add_routes(edit router)
   overview.add_routes(edit router)
   people.add_routes(edit router)

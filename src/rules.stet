@@ -44,11 +44,11 @@ pub fn only_own_waiting_children(before: State, after: State, user_id: Str) -> B
   after.children.all_changes(before.children, (_, old_child, new_child) => {
     account = before.accounts.get(user_id) else return false
     child = new_child else return false
-    if child.standing is :member { return false }
-    earlier = old_child else return child.parents == [account.email]
+    earlier =
+      old_child else return child.parents == [account.email] and child.standing is not :member
     earlier.parents.has(account.email)
       and earlier.parents == child.parents
-      and earlier.standing is not :member
+      and (earlier.standing is :member) == (child.standing is :member)
   })
 }
 

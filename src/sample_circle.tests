@@ -1,9 +1,10 @@
 // The small circle that most scenes begin with.
 import calls { Seen }
 import time
-import server/scenarios { TestClient }
+import server/scenarios { TestClient, move_clock }
 import ./account { joined }
 import ./attendance
+import ./days_away
 import ./family { InLine, OwnChild }
 import ./model/child { ChildName, Profile }
 import ./places { GuestPlace }
@@ -34,8 +35,23 @@ pub fn Family.take_back(self, day: time.Day) {
   @parent.send(Server.attendance.take_back(@child_id, march(day)))
 }
 
+// These two take days of March.
+pub fn Family.enter_days(self, first: time.Day, last: time.Day) {
+  @parent.send(Server.days_away.enter(@child_id, march(first), march(last)))
+}
+
+pub fn Family.take_back_days(self, first: time.Day, last: time.Day) {
+  @parent.send(Server.days_away.take_back(@child_id, march(first), march(last)))
+}
+
 pub fn Sample.summary(self) -> TopicSummary { @leader.send(Server.schedule.one(@knots)) }
 pub fn Sample.members_coming(self) -> List<Int> { @summary().meetings.map(it => it.members) }
+
+// The same at noon on March 1, with Wes waiting and then Xia.
+pub fn circle_at_noon() -> (Sample, Family, Family) {
+  move_clock(8h)
+  (full_circle(), waiting_family("Wes"), waiting_family("Xia"))
+}
 
 // Has a new parent put this child on the waiting list.
 pub fn waiting_family(name: ChildName) -> Family {

@@ -147,7 +147,7 @@ pub State is saved_state.Stored {
     proved require kept_circle
 
     kept_children = tx.keeps_rule(
-      "a parent only puts their own children on the waiting list, or takes them off",
+      "a parent only puts their own children on or off the waiting list, or changes their days away",
       is_leader or rules.only_own_waiting_children(before, after, tx.user_id),
     )
     proved require kept_children
@@ -295,6 +295,10 @@ pub fn State.member_ids(self) -> List<Text> {
   ids = @children.all().keys().filter(id => @children.get(id)?.standing is some(:member))
   proof chair_proofs.same_size(ids, all_members(@children))
   ids
+}
+
+pub fn State.days_away(self, child_id: Str) -> Set<Date> {
+  (@children.get(child_id) else panic("the child has been added")).days_away
 }
 
 pub fn State.topic(self, id: Str) -> Topic {

@@ -21,6 +21,10 @@ pub spec fn is_waiting(children: Children, id: Str) -> Bool {
   children.row(id) is some(child) and child.standing is :waiting(_)
 }
 
+pub spec fn is_away_on(children: Children, id: Str, date: Date) -> Bool {
+  children.row(id) is some(child) and child.days_away.has(date)
+}
+
 pub spec fn State.is_valid(self, now: Moment) -> Bool {
   has_distinct_tickets(@children, @next_ticket) and every id: Text {
     if @topics.row(id) is some(topic) { is_valid_topic(topic, @children, @circle.chairs, now) }

@@ -23,7 +23,7 @@ pub view TopicMenu(topic: TopicSummary) {
     guests = topic.guests.with_noun("confirmed guest", "confirmed guests")
     is_sure = await dialog.confirm(
       "Cancel {topic.title}?",
-      detail: "Its meetings and absences are removed. It has {guests}, and it won't count as anyone's turn.",
+      detail: "Its meetings are removed, and families keep their days away. It has {guests}, and it won't count as anyone's turn.",
       accept: "Cancel the topic",
       decline: "Keep it",
       is_destructive: true,
@@ -81,7 +81,7 @@ view MeetingsDialog(topic: TopicSummary, on.close) {
   fn cancel_meeting(date: Date) {
     is_sure = await dialog.confirm(
       "Cancel the meeting on {dates.short(date)}?",
-      detail: "Its absences are forgotten. Guests' parents get an email, but you'll need to tell the members.",
+      detail: "Families keep their days away. Guests' parents get an email, but you'll need to tell the members.",
       accept: "Cancel the meeting",
       decline: "Keep it",
       is_destructive: true,

@@ -1,31 +1,11 @@
 // Lending a member's chair, and taking it back.
 part of topic
 
-// Reporting the same absence again changes nothing.
-pub fn Topic.report_absence(edit self, date: Date, child_id: Str, now: Moment) {
-  claim identical(self, Topic { ..old self, meetings: @meetings })
-  claim @has_only_reseated(child_id, old self) and @has_kept_record(old self, now)
-  claim every at, was in old @meetings {
-    meeting = @meetings[at]
-    identical(meeting, was)
-      or (succeeds
-        and was.date == date
-        and was.lists(child_id)
-        and meeting.away.has(child_id)
-        and not meeting.coming.has(child_id)
-        and not meeting.chairless.has(child_id)
-        and meeting.chairless.size <= was.chairless.size)
+// Fails unless the child has a member's chair on that date, at a meeting that's still to come.
+pub fn Topic.check_booking(self, date: Date, child_id: Str, now: Moment) {
+  if not @meetings[@open_meeting(date, now)].lists(child_id) {
+    fail calls.invalid("That child doesn't have a member's chair at this meeting.")
   }
-
-  claim if succeeds {
-    any meeting in @meetings { meeting.date == date and meeting.away.has(child_id) }
-  }
-
-  at = @open_meeting(date, now)
-  if not @meetings[at].lists(child_id) { fail not_a_member() }
-  @meetings[at].coming.swap_remove(child_id)
-  @meetings[at].chairless.retain(id => id != child_id)
-  @meetings[at].away.add(child_id)
 }
 
 // Whether the confirmed guests would be short of a chair if one more member came to this meeting.
@@ -33,17 +13,30 @@ pub fn Topic.depends_on_absences(self, meeting: Meeting) -> Bool {
   meeting.free_chairs() <= @guests.size
 }
 
-pub fn Topic.take_back_absence(edit self, date: Date, child_id: Str, now: Moment) {
-  // An absence can be taken back exactly when the meeting is still to come, and has a chair left
-  // after its members and its confirmed guests.
-  claim if (old @meetings).find_where(it => it.date == date) is some(at)
-      and (old @meetings)[at].away.has(child_id) {
-    meeting = (old @meetings)[at]
-    succeeds == (now < meeting.starts and meeting.coming.size + @guests.size < meeting.chairs)
-      and if succeeds {
-        @meetings[at].coming.has(child_id) and not @meetings[at].away.has(child_id)
-      }
+// The dates of this member's absences that a confirmed guest depends on, and that `days_away`
+// lacks.
+pub fn Topic.lent_dates(self, child_id: Str, days_away: Set<Date>, now: Moment) -> List<Date> {
+  claim result.is_empty() == @can_follow(child_id, days_away, now)
+
+  @meetings
+    .filter(it => not it.has_begun(now) and it.away.has(child_id) and not days_away.has(it.date))
+    .filter(it => @depends_on_absences(it))
+    .map(it => it.date)
+}
+
+// An absence can be taken back exactly when its meeting has a chair left after its members and its
+// confirmed guests.
+pub spec fn Topic.can_follow(self, child_id: Str, days_away: Set<Date>, now: Moment) -> Bool {
+  every meeting in @meetings {
+    if now < meeting.starts and meeting.away.has(child_id) and not days_away.has(meeting.date) {
+      meeting.coming.size + @guests.size < meeting.chairs
+    }
   }
+}
+
+// Has a member be away at just those meetings to come that are on their days away.
+pub fn Topic.follow_days_away(edit self, child_id: Str, days_away: Set<Date>, now: Moment) {
+  proved require @can_follow(child_id, days_away, now)
 
   // Whatever happens, no guest loses their place.
   claim identical(@guests, old @guests)
@@ -51,32 +44,33 @@ pub fn Topic.take_back_absence(edit self, date: Date, child_id: Str, now: Moment
   claim @has_kept_record(old self, now) and @has_only_made_room(old self, now)
   claim every at, was in old @meetings {
     meeting = @meetings[at]
-    identical(meeting, was)
-      or (was.date == date
-        and was.away.has(child_id)
-        and meeting.coming.has(child_id)
+    if was.has_begun(now) or not was.lists(child_id) {
+      identical(meeting, was)
+    } else if days_away.has(was.date) {
+      meeting.away.has(child_id)
+        and not meeting.coming.has(child_id)
+        and not meeting.chairless.has(child_id)
+        and meeting.chairless.size <= was.chairless.size
+    } else if was.away.has(child_id) {
+      meeting.coming.has(child_id)
         and not meeting.away.has(child_id)
-        and meeting.chairless == was.chairless)
+        and meeting.chairless == was.chairless
+    } else {
+      identical(meeting, was)
+    }
   }
 
   claim every offer in @offers { (old @offers).has(offer) }
   claim if (old self).asks_once() { @asks_once() }
 
-  at = @open_meeting(date, now)
-  if not @meetings[at].lists(child_id) { fail not_a_member() }
-  if not @meetings[at].away.has(child_id) { return }
-  if @depends_on_absences(@meetings[at]) {
-    fail calls.invalid(
-      "A guest has accepted a place that needs this chair on {day_name(date)}, so the absence can't be taken back."
-    )
-  }
+  meetings = @meetings.map(meeting => {
+    var marked = copy meeting
+    if not meeting.has_begun(now) and meeting.lists(child_id) {
+      marked.set_away(child_id, days_away.has(meeting.date))
+    }
 
-  var meetings = copy @meetings
-  meetings[at].away.swap_remove(child_id)
-  meetings[at].coming.add(child_id)
+    marked
+  })
+
   @replace_meetings(meetings, now)
-}
-
-fn not_a_member() -> calls.CallError {
-  calls.invalid("That child doesn't have a member's chair at this meeting.")
 }

@@ -1,4 +1,5 @@
 // A child, as the server saves them.
+import time { Date }
 
 // A form shows the message that follows each `where`.
 pub type ChildName = Text
@@ -20,8 +21,8 @@ pub data Wait { ticket: Int, since: Moment }
 pub type Standing = member | waiting(Wait) | former
 
 // `parents` has addresses and not accounts, since a leader can list a child before their family has
-// signed up.
-pub data Child { parents: List<Text>, standing: Standing }
+// signed up. `days_away` keeps the days that have passed, until the child leaves.
+pub data Child { parents: List<Text>, standing: Standing, days_away: Set<Date> = Set() }
 
 pub fn Child.wait(self) -> Wait? {
   // The rule about the order of the wait would say nothing if this were always none.

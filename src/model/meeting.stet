@@ -24,6 +24,17 @@ pub fn Meeting.lists(self, child_id: Str) -> Bool {
   @coming.has(child_id) or @away.has(child_id) or @chairless.has(child_id)
 }
 
+// Marks one of its members as away, or as coming if they were away.
+pub fn Meeting.set_away(edit self, child_id: Str, is_away: Bool) {
+  if is_away {
+    @coming.swap_remove(child_id)
+    @chairless.retain(id => id != child_id)
+    @away.add(child_id)
+  } else if @away.swap_remove(child_id) {
+    @coming.add(child_id)
+  }
+}
+
 // Seats the members who have no chair yet, while more than `taken` chairs are free.
 pub fn Meeting.seat_chairless(edit self, taken: Int) {
   claim @has_only_seated(old self)
@@ -67,3 +78,10 @@ pub spec fn Meeting.differs_only_for(self, was: Meeting, child_id: Str) -> Bool 
 
 // A date as it's written in a message, such as "March 6".
 pub fn day_name(date: Date) -> Text { zone.format("%B %-d", date.start_of_day()) }
+
+// "March 6, March 13 and March 20"
+pub fn day_names(dates: [Date]) -> Text {
+  names = dates.sorted().map(day_name)
+  if names.size < 2 { return names.join("") }
+  "{names[..names.size - 1].join(", ")} and {names[names.size - 1]}"
+}

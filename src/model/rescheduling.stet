@@ -12,10 +12,11 @@ pub fn Topic.add_meeting(edit self, take meeting: Meeting, now: Moment) {
     (any kept in old @meetings { identical(it, kept) })
       or (it.starts == (old meeting).starts
         and it.chairs == (old meeting).chairs
-        and identical(it.away, (old meeting).away)
+        and it.date == (old meeting).date
         and it.chairless == (old meeting).chairless
         and every id: Text {
           it.coming.has(id) == ((old meeting).coming.has(id) and not @guests.has(id))
+            and it.away.has(id) == ((old meeting).away.has(id) and not @guests.has(id))
         })
   }
 
@@ -23,8 +24,9 @@ pub fn Topic.add_meeting(edit self, take meeting: Meeting, now: Moment) {
     fail calls.invalid("{@title} is over. Plan a new topic instead.")
   }
 
-  // A guest who has since become a member still needs only one chair.
+  // A guest who has since become a member still needs only one chair, and doesn't lend it.
   meeting.coming.remove_all(@guests)
+  meeting.away.remove_all(@guests)
   if meeting.free_chairs() < @guests.size {
     fail calls.invalid(
       "A confirmed guest would have no chair on {day_name(meeting.date)}. Plan that meeting as a topic of its own."

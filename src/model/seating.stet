@@ -3,7 +3,7 @@ part of topic
 
 // A new member never displaces a confirmed guest, or goes ahead of a member who has no chair yet.
 // One who is finishing this topic as its guest already has a chair in it.
-pub fn Topic.seat_member(edit self, child_id: Str, now: Moment) {
+pub fn Topic.seat_member(edit self, child_id: Str, days_away: Set<Date>, now: Moment) {
   claim identical(@guests, old @guests) and @has_kept_record(old self, now)
   claim @has_only_made_room(old self, now)
   claim @has_only_reseated(child_id, old self)
@@ -11,6 +11,10 @@ pub fn Topic.seat_member(edit self, child_id: Str, now: Moment) {
     meeting = @meetings[at]
     if was.has_begun(now) or @guests.has(child_id) {
       identical(meeting, was)
+    } else if not was.lists(child_id) and days_away.has(was.date) {
+      meeting.away.has(child_id)
+        and not meeting.coming.has(child_id)
+        and not meeting.chairless.has(child_id)
     } else if not was.lists(child_id) {
       not meeting.away.has(child_id)
         and meeting.coming.has(child_id) != meeting.chairless.has(child_id)
@@ -26,7 +30,9 @@ pub fn Topic.seat_member(edit self, child_id: Str, now: Moment) {
   meetings = @meetings.map(meeting => {
     var seated = copy meeting
     if meeting.has_begun(now) { return seated }
-    if @depends_on_absences(meeting) or not meeting.chairless.is_empty() {
+    if days_away.has(meeting.date) {
+      seated.away.add(child_id)
+    } else if @depends_on_absences(meeting) or not meeting.chairless.is_empty() {
       seated.chairless.push(child_id)
     } else {
       seated.coming.add(child_id)

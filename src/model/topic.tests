@@ -18,11 +18,18 @@ fn meeting_on(day: time.Day) -> Meeting {
 // The topic, with these members away from both of its meetings.
 fn without(absent: [Str]) -> Topic {
   var topic = Topic { title: "Knots", about: "", meetings: [meeting_on(6), meeting_on(13)] }
-  for child_id in absent {
-    for day in [6, 13] { topic.report_absence(march(day), child_id, now) }
+  for child_id in absent { set_days_away(edit topic, child_id, [6, 13]) }
+  topic
+}
+
+fn days_of(days: [time.Day]) -> Set<Date> { Set.of(days.map(march)) }
+
+fn set_days_away(edit topic: Topic, child_id: Str, days: [time.Day], at: Moment = now) {
+  if not topic.lent_dates(child_id, days_of(days), at).is_empty() {
+    panic("a guest needs the chair")
   }
 
-  topic
+  topic.follow_days_away(child_id, days_of(days), at)
 }
 
 fn offered(topic: Topic) -> List<Text> { topic.offers.map(offer => copy offer.child_id) }
@@ -31,39 +38,45 @@ fn offered(topic: Topic) -> List<Text> { topic.offers.map(offer => copy offer.ch
 
 test "an absence frees one chair, however often it's reported" {
   var topic = without([])
-  for _ in 0..2 { topic.report_absence(march(13), "ada", now) }
+  for _ in 0..2 { set_days_away(edit topic, "ada", [13]) }
   expect topic.meetings.map(it => it.free_chairs()) == [0, 1]
-  for _ in 0..2 { topic.take_back_absence(march(13), "ada", now) }
+  for _ in 0..2 { set_days_away(edit topic, "ada", []) }
   expect topic.meetings.map(it => it.free_chairs()) == [0, 0]
 }
 
 test "an absence needs a member, and a meeting that hasn't begun" {
   var topic = without(["ben"])
-  expect topic.report_absence(march(6), "wes", now) fails e and e.message.contains("member's chair")
-  expect topic.take_back_absence(march(6), "wes", now) fails e and e.message.contains("member's")
-  expect topic.report_absence(march(7), "ada", now) fails e and e.message.contains("no meeting")
+  expect topic.check_booking(march(6), "wes", now) fails e and e.message.contains("member's chair")
+  expect topic.check_booking(march(7), "ada", now) fails e and e.message.contains("no meeting")
 
   start = march(6).start_of_day()
-  expect topic.report_absence(march(6), "ada", start) fails e and e.message.contains("has begun")
-  expect topic.take_back_absence(march(6), "ben", start) fails e and e.message.contains("has begun")
-  topic.take_back_absence(march(6), "ben", start - 1ms)
+  expect topic.check_booking(march(6), each("ada", "ben"), start) fails e
+    and e.message.contains("has begun")
+  topic.check_booking(march(6), "ben", start - 1ms)
+}
+
+test "days away change no meeting that has begun, and none that the child isn't a member at" {
+  var topic = without(["ben"])
+  set_days_away(edit topic, "wes", [6, 13])
+  set_days_away(edit topic, "ada", [6, 13], at: march(6).start_of_day())
+  set_days_away(edit topic, "ben", [], at: march(6).start_of_day())
+  expect topic.meetings.map(it => it.away.keys()) == [["ben"], ["ada"]]
 }
 
 test "with two away and one guest, either can come back, but not both" {
   var topic = without(["ada", "ben"])
   topic.guests.add("wes")
   (first, second) = each(("ada", "ben"), ("ben", "ada"))
-  topic.take_back_absence(march(6), first, now)
-  expect topic.take_back_absence(march(6), second, now) fails e
-    and e.message.contains("needs this chair on March 6")
+  set_days_away(edit topic, first, [13])
+  expect topic.lent_dates(second, Set(), now) == [march(6)]
 }
 
 test "a member who comes back displaces the newest offer, and only if they need its chair" {
   var topic = without(["ada", "ben"])
   topic.offers = ["wes", "xia"].map(child_id => Offer { child_id, expires: now + 1h })
-  topic.take_back_absence(march(6), "ada", now)
+  set_days_away(edit topic, "ada", [13])
   expect offered(topic) == ["wes"]
-  topic.take_back_absence(march(13), "ben", now)
+  set_days_away(edit topic, "ben", [6])
   expect offered(topic) == ["wes"]
 }
 
@@ -71,7 +84,7 @@ test "an offer that has run out gives way before an open one, even if the job ha
   var topic = without(["ada", "ben"])
   open = Offer { child_id: "xia", expires: now + 48h }
   topic.offers = [Offer { child_id: "wes", expires: now + 1h }, open]
-  topic.take_back_absence(march(6), "ada", now + 1h)
+  set_days_away(edit topic, "ada", [13], at: now + 1h)
   expect topic.offers == [open] and topic.passes.get("wes") == :no_answer
 }
 
@@ -91,9 +104,9 @@ fn with_offers(take topic: Topic) -> Topic {
 
 test "different members' absences add up to a place, but only if they cover every meeting" {
   var topic = without([])
-  for child_id in ["ada", "ben"] { topic.report_absence(march(6), child_id, now) }
+  for child_id in ["ada", "ben"] { set_days_away(edit topic, child_id, [6]) }
   expect offered(with_offers(topic)) == []
-  topic.report_absence(march(13), "cy", now)
+  set_days_away(edit topic, "cy", [13])
   expect offered(with_offers(topic)) == ["xia"]
 }
 
@@ -142,11 +155,11 @@ test "a new member takes an offered chair, but has none yet where a guest has th
   topic.unseat_member("ben", now)
   topic = with_offers(topic)
   topic.accept("xia", now)
-  topic.seat_member("dot", now)
+  topic.seat_member("dot", Set(), now)
   expect offered(topic) == [] and topic.meetings.all(it => it.coming.has("dot"))
 
-  topic.report_absence(march(13), "cy", now)
-  topic.seat_member("eve", now)
+  set_days_away(edit topic, "cy", [13])
+  topic.seat_member("eve", Set(), now)
   expect topic.meetings[0].chairless == ["eve"] and topic.meetings[1].coming.has("eve")
   expect not topic.meetings[0].away.has("eve")
 }
