@@ -71,7 +71,10 @@ pub fn replace(edit db: State, child_id: Str, days: Set<Date>, now: Moment) {
   child.days_away = days
   db.children.put(child_id, child)
   for id in topic_ids {
-    db.edit_topic(id, topic => topic.follow_days_away(child_id, days, now))
+    db.edit_topic(id, topic => {
+      if topic.meets_on(days) { topic.pass_over(Set.of<Text>([child_id]), now) }
+      topic.follow_days_away(child_id, days, now)
+    })
   }
 }
 

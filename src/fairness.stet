@@ -3,7 +3,7 @@
 import server/private_rows
 import ./chair_proofs
 import ./model/topic { Topic }
-import ./state { State, is_waiting }
+import ./state { State, is_away_on, is_waiting }
 
 // A turn is a confirmed guest place, past or future. The store counts no further than this.
 pub spec fn turns(db: State, child_id: Str) -> Int {
@@ -34,8 +34,14 @@ pub spec fn is_ahead(db: State, child_id: Str, other_id: Str) -> Bool {
     or (turns(db, child_id) == turns(db, other_id) and own < others)
 }
 
+// Whether the topic meets on one of the child's days away.
+pub spec fn clashes(db: State, topic: Topic, id: Str) -> Bool {
+  any meeting in topic.meetings { is_away_on(db.children, id, meeting.date) }
+}
+
 pub spec fn is_left_to_ask(db: State, topic: Topic, id: Str) -> Bool {
   is_waiting(db.children, id)
+    and not clashes(db, topic, id)
     and not topic.guests.has(id)
     and not topic.passes.has(id)
     and every offer in topic.offers { offer.child_id != id }
@@ -83,6 +89,7 @@ pub spec fn has_withdrawn_fairly(db: State, earlier: State, now: Moment) -> Bool
           or topic.guests.has(id)
           or topic.passes.has(id)
           or not is_waiting(db.children, id)
+          or clashes(db, topic, id)
           or topic.has_crowded_out(offer, was, now)
           or (has_accepted_since(db, earlier, id) and is_overtaken(db, was, id))
       }

@@ -6,6 +6,7 @@ import server/scenarios {
   Checkpoint, Reply, TestClient, checkpoint, kill, last_as_reply, move_clock, set_peer, start, wait,
 }
 import ./account { joined }
+import ./days_away
 import ./main { play }
 import ./model/circle { DaysToAnswer }
 import ./places { Deadline, GuestPlace, Invitation }
@@ -28,6 +29,8 @@ type Step =
   | set_other_parent(OtherParent)
   | lose_and_regain_the_chair
   | lose_or_regain_the_chair
+  | away_for_last_meeting(is_by_leader: Bool)
+  | take_back_days_away
   | accept_and_give_back
   | decline
   | ask_again
@@ -77,6 +80,12 @@ fn Scene.apply(self, step: Step) {
       some(ada) => @leader.send(Server.roster.remove_member(ada.id))
       none => _ = add_member_for(@leader, "Ada", "ann")
     }
+    :away_for_last_meeting(is_by_leader) => {
+      sender = if is_by_leader { @leader } else { @will }
+      last = dates[dates.size - 1]
+      sender.send(Server.days_away.enter(id, last, last))
+    }
+    :take_back_days_away => @will.send(Server.days_away.take_back(id, dates[0], march(31)))
     :accept_and_give_back => {
       @will.send(Server.places.accept(Seen.of(invitation)))
       @will.send(Server.places.give_back(@knots, id))

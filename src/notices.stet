@@ -57,10 +57,11 @@ pub fn queue_for_change(before: State, edit after: State, edit tx: Tx) {
       old_parents = before.children.get(child_id)?.parents else []
       if is_same_topic and old_parents == child.parents { continue }
 
-      // A child who has become a member, or whom their own parent has taken off the list, hasn't
-      // lost anything that they didn't expect to.
+      // A child who has become a member, or whose own parent has taken them off the list or entered
+      // days away, hasn't lost anything that they didn't expect to.
+      has_new_days = before.children.get(child_id)?.days_away != child.days_away
       is_expected = child.standing is :member
-        or (child.standing is :former and after.is_parent(tx.user_id, child_id))
+        or ((child.standing is :former or has_new_days) and after.is_parent(tx.user_id, child_id))
       old_terms = terms_of(before.circle, earlier, child_id)
       outcome = outcome_for(child_id, after.circle, later, is_expected)
       for address in child.parents {

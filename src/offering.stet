@@ -1,11 +1,12 @@
 // Offering spare places to the waiting list. Nobody has to ask for this, since it's part of every
 // change.
+import time { Date }
 import server/jobs
 import server/saved_state { Tx }
 import ./chair_proofs
 import ./fairness
 import ./model/line { Candidate }
-import ./state { State, database, is_valid_topic, is_waiting }
+import ./state { State, database, is_away_on, is_valid_topic, is_waiting }
 
 // A turn is a confirmed place, so the count can't drift from the places themselves.
 pub fn turns_of(db: State, child_id: Str) -> Int {
@@ -21,14 +22,18 @@ pub fn turns_of(db: State, child_id: Str) -> Int {
 
 // The waiting children, with the next to be asked first.
 pub fn waiting_line(db: State) -> List<Candidate> {
-  // It has every waiting child once, with their true turns and ticket, and nobody else.
+  // It has every waiting child once, with their true turns, ticket and days away, and nobody else.
   claim every id: Text {
     is_waiting(db.children, id) == any it in result { it.child_id == id }
   }
 
   claim result.all_distinct(it => it.child_id)
   claim every it in result {
-    it.turns == fairness.turns(db, it.child_id) and it.ticket == fairness.ticket(db, it.child_id)
+    it.turns == fairness.turns(db, it.child_id)
+      and it.ticket == fairness.ticket(db, it.child_id)
+      and every date: Date {
+        it.days_away.has(date) == is_away_on(db.children, it.child_id, date)
+      }
   }
 
   claim every i in 0..result.size {
@@ -38,7 +43,8 @@ pub fn waiting_line(db: State) -> List<Candidate> {
   }
 
   line.in_order(db.children.all().to_list().filter_map(((child_id, child)) => {
-    Candidate { child_id, turns: turns_of(db, child_id), ticket: (try child.wait()).ticket }
+    ticket = (try child.wait()).ticket
+    Candidate { child_id, turns: turns_of(db, child_id), ticket, days_away: child.days_away }
   }))
 }
 

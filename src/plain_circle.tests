@@ -88,6 +88,14 @@ fn Model.has_chair(self, child: Child, topic: Topic) -> Bool {
   @members.has(child) and @answers[topic][child] is not :guest
 }
 
+fn Model.clashes(self, child: Child, topic: Topic) -> Bool {
+  @days[topic].any(day => @away.has((child, day)))
+}
+
+fn Model.may_ask(self, child: Child, topic: Topic) -> Bool {
+  @answers[topic][child] is :not_asked and not @clashes(child, topic)
+}
+
 // The members who have reported no absence.
 fn Model.expected(self, topic: Topic, day: Day) -> List<Child> {
   @members.filter(child => @has_chair(child, topic) and not @away.has((child, day)))
@@ -235,9 +243,9 @@ fn Model.stop_waiting(edit self, child: Child) -> Bool {
 
 fn Model.pass_on_offers_to(edit self, child: Child) {
   ahead = copy @line()[..@line().find(child) else never]
-  for edit answers in @answers {
-    if answers[child] is :offered(_, _) and ahead.any(other => answers[other] is :not_asked) {
-      answers[child] = :not_asked
+  for topic in topics {
+    if @answers[topic][child] is :offered(_, _) and ahead.any(other => @may_ask(other, topic)) {
+      @answers[topic][child] = :not_asked
     }
   }
 }
@@ -255,6 +263,10 @@ fn Model.settle(edit self) {
           and (last_day < @today or @has_begun(topic)) {
         @answers[topic][child] = :passed("no_answer")
       }
+
+      if @answers[topic][child] is :offered(_, _) and @clashes(child, topic) {
+        @answers[topic][child] = :not_asked
+      }
     }
 
     while @spare(topic) < 0 {
@@ -264,9 +276,7 @@ fn Model.settle(edit self) {
     }
 
     for child in @line() {
-      if @has_begun(topic) or @spare(topic) == 0 or @answers[topic][child] is not :not_asked {
-        continue
-      }
+      if @has_begun(topic) or @spare(topic) == 0 or not @may_ask(child, topic) { continue }
 
       @answers[topic][child] = :offered(@today + @days_to_answer, @offers_made)
       @offers_made += 1
@@ -506,6 +516,18 @@ const crowding_steps: List<Step> = [
 test "they agree when two members begin without a chair" (steps: Steps) with scenarios {
   set_time_limit(5m)
   play_steps(crowding_steps + steps)
+}
+
+// Every topic has two places, and three of the waiting children are away on days that a meeting
+// has or may be added on.
+const traveling_steps: List<Step> = [
+  :enter_days(0, 1, 31), :enter_days(1, 1, 31), :enter_days(3, 1, 5), :enter_days(4, 15, 21),
+  :enter_days(5, 23, 31),
+]
+
+test "they agree when several families begin with long trips" (steps: Steps) with scenarios {
+  set_time_limit(5m)
+  play_steps(traveling_steps + steps)
 }
 
 // Each step has whether it's allowed, worked out by hand, so this checks the model too.

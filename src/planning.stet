@@ -50,7 +50,12 @@ export mutation add_meeting(_staff: Staff, edit db: State, edit tx: Tx, id: Text
   }
 
   meeting = new_meeting(db, date, tx.now)
-  db.edit_topic(id, topic => topic.add_meeting(meeting, tx.now))
+  away_ids = db.away_on(date)
+  db.edit_topic(id, topic => {
+    // This comes first, so that an offer which clashes can't crowd out one that doesn't.
+    topic.pass_over(away_ids, tx.now)
+    topic.add_meeting(meeting, tx.now)
+  })
 
   // Without these steps, the proofs in `State.rules` are too long a search.
   prove db.has_backdated_nothing(old db, tx.now)

@@ -243,7 +243,7 @@ pub fn offers_are_fair(before: State, after: State, now: Moment) -> Bool {
     made = topic.offers.filter(it => not (old_topic is some(earlier) and earlier.offers.has(it)))
     if made.is_empty() { return true }
     guests = guest_lists(after)
-    others = not_yet_asked(after, topic).map(id => rank(after, guests, id))
+    others = left_to_ask(after, topic).map(id => rank(after, guests, id))
     is_to_come(topic, now) and made.all(offer => {
       chosen = rank(after, guests, offer.child_id) else return false
       others.all(it => it is some(other) and chosen < other)
@@ -263,6 +263,7 @@ pub fn offers_end_for_a_reason(before: State, after: State, now: Moment) -> Bool
         or topic.passes.has(id)
         or not is_waiting(after, id)
         or not is_to_come(topic, now)
+        or clashes(after, topic, id)
         or (is_full(topic) and topic.offers.all(kept => is_older(earlier, kept, offer)))
         or (has_just_accepted(before, after, id) and is_overtaken(after, earlier, id))
     })
@@ -279,16 +280,16 @@ fn has_just_accepted(before: State, after: State, child_id: Str) -> Bool {
   })
 }
 
-// Whether someone who hasn't been asked is ahead of this child.
+// Whether someone who is left to ask is ahead of this child.
 fn is_overtaken(db: State, topic: Topic, child_id: Str) -> Bool {
   guests = guest_lists(db)
   own = rank(db, guests, child_id) else return false
-  not_yet_asked(db, topic).any(id => rank(db, guests, id) is some(other) and other < own)
+  left_to_ask(db, topic).any(id => rank(db, guests, id) is some(other) and other < own)
 }
 
 pub fn no_place_goes_unoffered(after: State, now: Moment) -> Bool {
   after.topics.all().values().all(topic => {
-    not is_to_come(topic, now) or is_full(topic) or not_yet_asked(after, topic).is_empty()
+    not is_to_come(topic, now) or is_full(topic) or left_to_ask(after, topic).is_empty()
   })
 }
 
@@ -317,11 +318,17 @@ fn guest_lists(db: State) -> List<Set<Text>> {
   db.topics.all().map(row => row.read(topic => copy topic.guests))
 }
 
-fn not_yet_asked(db: State, topic: Topic) -> List<Text> {
+fn clashes(db: State, topic: Topic, child_id: Str) -> Bool {
+  db.children.get(child_id) is some(child)
+    and topic.meetings.any(it => child.days_away.has(it.date))
+}
+
+fn left_to_ask(db: State, topic: Topic) -> List<Text> {
   db.children.all().keys().filter(id => {
     is_waiting(db, id)
       and not topic.guests.has(id)
       and not topic.passes.has(id)
       and topic.offers.all(offer => offer.child_id != id)
+      and not clashes(db, topic, id)
   })
 }

@@ -301,6 +301,13 @@ pub fn State.days_away(self, child_id: Str) -> Set<Date> {
   (@children.get(child_id) else panic("the child has been added")).days_away
 }
 
+// The children, on either list, who are away on that date.
+pub fn State.away_on(self, date: Date) -> Set<Text> {
+  claim every id: Text { result.has(id) == is_away_on(@children, id, date) }
+
+  Set.of(@children.all().keys().filter(id => @days_away(id).has(date)))
+}
+
 pub fn State.topic(self, id: Str) -> Topic {
   @topics.get(id) else fail calls.not_found("That topic isn't planned. It may have been canceled.")
 }

@@ -1,7 +1,8 @@
 // The order in which waiting children are offered places.
+import time { Date }
 
 // A waiting child. A lower ticket has waited longer.
-pub data Candidate { child_id: Text, turns: Int, ticket: Int }
+pub data Candidate { child_id: Text, turns: Int, ticket: Int, days_away: Set<Date> = Set() }
 
 // The brief's rule: the fewest turns come first, and a tie goes to the longest wait.
 pub fn Candidate.is_ahead_of(self, other: Candidate) -> Bool {

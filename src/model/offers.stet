@@ -19,6 +19,11 @@ pub fn Topic.has_asked(self, child_id: Str) -> Bool {
   @guests.has(child_id) or @passes.has(child_id) or @offers.any(it => it.child_id == child_id)
 }
 
+// A child who is away on one of the topic's dates is passed over.
+pub fn Topic.is_left_to_ask(self, child: Candidate) -> Bool {
+  not @has_asked(child.child_id) and not @meets_on(child.days_away)
+}
+
 // An offer ends early if its topic begins first.
 pub fn Topic.deadline(self, offer: Offer) -> Moment {
   claim every now: Moment {
@@ -32,13 +37,13 @@ pub fn Topic.deadline(self, offer: Offer) -> Moment {
 pub fn Topic.next_to_ask(self, line: [Candidate]) -> Candidate? {
   claim if result is some(next) {
     line.has(next)
-      and not @has_asked(next.child_id)
-      and every other in line { @has_asked(other.child_id) or not other.is_ahead_of(next) }
+      and @is_left_to_ask(next)
+      and every other in line { not (@is_left_to_ask(other) and other.is_ahead_of(next)) }
   } else {
-    every other in line { @has_asked(other.child_id) }
+    every other in line { not @is_left_to_ask(other) }
   }
 
-  copy line.filter(it => not @has_asked(it.child_id)).min_by(it => (it.turns, it.ticket))
+  copy line.filter(it => @is_left_to_ask(it)).min_by(it => (it.turns, it.ticket))
 }
 
 // allow(slow-guard): see Topic.
@@ -55,15 +60,16 @@ pub fn Topic.make_offers(edit self, line: [Candidate], now: Moment, expires: Mom
   claim if @has_begun(now) {
     @offers == old @offers
   } else {
-    @spare_places() == 0 or every waiting in line { @has_asked(waiting.child_id) }
+    @spare_places() == 0 or every waiting in line { not @is_left_to_ask(waiting) }
   }
 
-  // Nobody is asked twice, or passed over for a child with more turns or a shorter wait.
+  // Nobody is asked twice, or while they're away, or ahead of a child who is left to ask and has
+  // fewer turns, or as many and a longer wait.
   claim every offer in @offers {
     (old @offers).has(offer) or any chosen in line {
       chosen.child_id == offer.child_id
-        and not (old self).has_asked(chosen.child_id)
-        and every other in line { @has_asked(other.child_id) or not other.is_ahead_of(chosen) }
+        and (old self).is_left_to_ask(chosen)
+        and every other in line { not (@is_left_to_ask(other) and other.is_ahead_of(chosen)) }
     }
   }
 
@@ -154,6 +160,25 @@ pub fn Topic.withdraw_offer(edit self, child_id: Str) {
   claim if (old self).asks_once() { @asks_once() }
 
   @offers.retain(offer => offer.child_id != child_id)
+}
+
+// Withdraws the offers of children who are away on one of the topic's dates. One that has already
+// run out still counts as unanswered.
+pub fn Topic.pass_over(edit self, away_ids: Set<Text>, now: Moment) {
+  claim identical(self, Topic { ..old self, offers: @offers, passes: @passes })
+  claim every offer in @offers {
+    (old @offers).has(offer) and not away_ids.has(offer.child_id)
+  }
+
+  claim every offer in old @offers {
+    @offers.has(offer) or @passes.has(offer.child_id) or away_ids.has(offer.child_id)
+  }
+
+  claim @has_offers_in_order_of(old self) and @has_kept_record(old self, now)
+  claim if (old self).asks_once() { @asks_once() }
+
+  @end_late_offers(now)
+  @offers.retain(offer => not away_ids.has(offer.child_id))
 }
 
 // A guest who has begun a topic can't be replaced, so their place and their turn stay.

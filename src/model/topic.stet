@@ -53,6 +53,12 @@ pub fn Topic.is_over(self, now: Moment) -> Bool {
   @meetings.all(it => it.has_begun(now))
 }
 
+pub fn Topic.meets_on(self, days: Set<Date>) -> Bool {
+  claim result == any meeting in @meetings { days.has(meeting.date) }
+
+  @meetings.any(it => days.has(it.date))
+}
+
 // The position of the meeting on that date, as long as it can still be changed.
 fn Topic.open_meeting(self, date: Date, now: Moment) -> Size {
   at = @meetings.find_where(meeting => meeting.date == date) else fail no_meeting_on(date)
