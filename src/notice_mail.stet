@@ -1,4 +1,5 @@
-// The emails that tell a parent about their child's guest places, or of a new member's chair.
+// The emails that tell a parent about their child's guest places or a new member's chair, or ask
+// for their days away.
 import error
 import smtp
 import server/jobs { Queue }
@@ -7,10 +8,11 @@ import server/saved_state { Tx }
 import ./access
 import ./mail_settings { Mailer }
 import ./model/circle { Circle }
-import ./model/meeting { Meeting }
+import ./model/meeting { Meeting, day_names }
 import ./model/topic { Topic }
 import ./notices { ChairNotice, ChairNotices, Notice, Notices }
 import ./offer_mail { Terms }
+import ./reminders { ReminderNotice, ReminderNotices }
 import ./state { State, database }
 
 // Runs until the server stops. account_mail.stet logs what's wrong if mail isn't set up.
@@ -37,6 +39,14 @@ pub fn send_chair_notices() {
     letter = write_of_chairs(database.state(), job.value, Clock.now()) else return
     send(mailer, site_url, job.value.address, letter)
   })
+}
+
+pub fn send_reminders() {
+  (mailer, site_url) = (mail_settings.mailer(), mail_settings.site_url()) catch _ { return }
+  ReminderNotices {}.run_calls(database, :one_peer, job => {
+    letter = write_reminder(database.state(), job.value, Clock.now()) else return
+    send(mailer, site_url, job.value.address, letter)
+  }, options: notice_options)
 }
 
 fn send(mailer: Mailer, site_url: Href, to: Str, letter: Letter) {
@@ -110,6 +120,31 @@ fn write_of_chairs(db: State, notice: ChairNotice, now: Moment) -> Letter? {
   Letter {
     subject: "{name} now has a chair",
     body: "{db.circle.name} now has a chair for {name} at:\n{timetable(db.circle, meetings)}\n\nIf {name} can't come, please report the absence.",
+  }
+}
+
+// None once the topic has begun or is canceled, or if the address no longer has a member.
+fn write_reminder(db: State, notice: ReminderNotice, now: Moment) -> Letter? {
+  topic = try db.topics.get(notice.topic_id)
+  if topic.has_begun(now) { return none }
+  absences = db.member_ids().filter_map(id => {
+    name = one_line(try access.name_for_address(db, notice.address, id))
+    dates = topic.meetings.filter(it => it.away.has(id)).map(it => it.date)
+    if dates.is_empty() { return Text("{name} isn't away on any of these dates.") }
+    Text("{name} is away on {day_names(dates)}.")
+  })
+
+  if absences.is_empty() { return none }
+  Letter {
+    subject: "Any days away during {one_line(topic.title)}?",
+    body: """
+      {topic.title} meets on:
+      {timetable(db.circle, topic.meetings)}
+
+      {absences.join("\n")}
+
+      Please enter any other days away now, so that {db.circle.name} can offer the chair to a guest.
+      """,
   }
 }
 

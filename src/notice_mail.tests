@@ -11,6 +11,7 @@ import ./main { play }
 import ./model/circle { DaysToAnswer }
 import ./places { Deadline, GuestPlace, Invitation }
 import ./planning { march, plan }
+import ./reminders
 import ./room { Settings, change_settings, set_up_room }
 import ./roster { Listing, Waiting, add_member_for }
 import ./schedule { TopicSummary }
@@ -116,7 +117,9 @@ fn Scene.expect_parents_to_know(self, since_start: Checkpoint, since_step: Check
       expect_to_give(last_as_reply(emails), place, deadline)
     }
   } else {
-    for email in since_step.outgoing_calls("MAIL") { expect dates_in(email.body) == [] }
+    // Only a reminder to Ada's parent gives any dates.
+    with_dates = since_step.outgoing_calls("MAIL").count(email => dates_in(email.body) != [])
+    expect with_dates == reminders.reminded("ann", since_step).size
   }
 }
 

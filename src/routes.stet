@@ -13,6 +13,7 @@ import ./overview
 import ./people
 import ./places
 import ./planning
+import ./reminders
 import ./reset
 import ./room
 import ./roster
@@ -45,8 +46,10 @@ pub fn add(edit router: backend.Router) {
   backend.add_sign_out(edit router, database)
   router.background(() => offering.watch_deadlines())
   router.background(() => offer_mail.watch_waits())
+  router.background(() => reminders.watch_times())
   router.background(() => notice_mail.send_notices())
   router.background(() => notice_mail.send_chair_notices())
+  router.background(() => notice_mail.send_reminders())
   router.background(() => account_mail.send_codes(database))
   router.background(() => account_mail.send_links(database))
 }

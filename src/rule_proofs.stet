@@ -7,7 +7,12 @@ import ./state { State, is_waiting }
 
 // Turns are counted from the whole State, so this says that noting the emails doesn't alter them.
 pub proof fn stays_fair(edited: State, settled: State, after: State, now: Moment) {
-  require identical(after, State { ..settled, offer_mail: after.offer_mail })
+  require identical(after, State {
+    ..settled,
+    offer_mail: after.offer_mail,
+    reminders: after.reminders,
+  })
+
   require fairness.has_offered_fairly(settled, edited, now)
 
   claim fairness.has_offered_fairly(after, edited, now)

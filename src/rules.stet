@@ -301,6 +301,14 @@ pub fn emails_keep_their_time(before: State, after: State, now: Moment) -> Bool 
   })
 }
 
+pub fn reminders_go_once(before: State, after: State, now: Moment) -> Bool {
+  after.reminders.all_changes(before.reminders, (_, old_reminder, new_reminder) => {
+    reminder = new_reminder else return false
+    earlier = old_reminder else return true
+    earlier.due is some(due) and (now < due or reminder.due is none)
+  })
+}
+
 fn is_full(topic: Topic) -> Bool {
   topic.meetings.any(it => it.coming.size + topic.guests.size + topic.offers.size == it.chairs)
 }

@@ -8,6 +8,7 @@ import ./model/circle { Chairs }
 import ./model/meeting { Meeting }
 import ./model/topic { Pass }
 import ./offer_mail { MailKey, OfferMail }
+import ./reminders { Reminder }
 import ./roles { Role }
 import ./state { Account }
 
@@ -401,4 +402,13 @@ test "an email about an offer is never put off or forgotten" {
   broken = broken_by("ann", before, db => db.offer_mail.put(key, OfferMail { title: "Knots", due }))
   expect if wait_left == 0s { broken == "" } else { broken.contains("put off") }
   expect broken_by("ann", before, db => db.offer_mail.remove(key)).contains("forgotten")
+}
+
+test "a topic's reminder is only due once, and isn't put off when it is" {
+  (was_due, due) = (each(none, some(now), some(now + 1s)), each(none, some(now + 24h)))
+  var before = sample()
+  before.reminders.put("gone", Reminder { due: was_due })
+  broken = broken_by("leader", before, db => db.reminders.put("gone", Reminder { due }))
+  expect if due is none or was_due == now + 1s { broken == "" } else { broken.contains("due once") }
+  expect broken_by("leader", before, db => db.reminders.remove("gone")).contains("due once")
 }

@@ -18,6 +18,7 @@ import ./model/topic { Topic }
 import ./notices
 import ./offer_mail { MailKey, OfferMail, OfferMailIndexes }
 import ./offering
+import ./reminders { Reminder, ReminderIndexes }
 import ./roles { Role }
 import ./rule_proofs
 import ./rules
@@ -74,6 +75,9 @@ pub type State {
   pub next_ticket: Int = 1,
   pub topics: store.Table<Text, Topic, store.InMemory, TopicIndexes> = store.Table(),
   pub offer_mail: store.Table<MailKey, OfferMail, store.InMemory, OfferMailIndexes> = store.Table(),
+
+  // The key is a topic's id.
+  pub reminders: store.Table<Text, Reminder, store.InMemory, ReminderIndexes> = store.Table(),
 }
 
 pub State is store.Tables
@@ -100,6 +104,7 @@ pub State is saved_state.Stored {
     offering.settle(edit after, tx.now)
     spec settled = after
     notices.queue_for_change(before, edit after, edit tx)
+    reminders.schedule(edit after, tx.now)
     proof {
       rule_proofs.stays_fair(edited, settled, after, tx.now)
       rule_proofs.keeps_refusals(before, edited, after, tx.user_id, tx.now)
@@ -124,6 +129,7 @@ pub State is saved_state.Stored {
       next_ticket: _,
       topics: _,
       offer_mail: _,
+      reminders: _,
     } = after
 
     is_leader = tx.role >= Role.leader.rank()
@@ -253,6 +259,11 @@ pub State is saved_state.Stored {
     tx.guard_rule(
       "an email about an offer is never put off or forgotten",
       rules.emails_keep_their_time(before, after, tx.now),
+    )
+
+    tx.guard_rule(
+      "a topic's reminder is only due once, and isn't put off when it is",
+      rules.reminders_go_once(before, after, tx.now),
     )
 
     // These prove the rules above that have no `proved require`, some in fairness.stet's words.

@@ -44,6 +44,14 @@ pub fn Circle.expiry_of_offer(self, made: Moment) -> Moment {
   @moment_at(last_day, TimeOfDay { hour: 20, minute: 0, second: 0, ms: 0 })
 }
 
+// 9 AM on the tenth day before a topic's first meeting, or the next 9 AM if that has passed.
+pub fn Circle.time_to_remind(self, first_meeting: Date, now: Moment) -> Moment {
+  nine = TimeOfDay { hour: 9, minute: 0, second: 0, ms: 0 }
+  day = max(first_meeting.plus_days(-10) else panic("the calendar has run out"), @local(now).date)
+  if now <= @moment_at(day, nine) { return @moment_at(day, nine) }
+  @moment_at(day.plus_days(1) else panic("the calendar has run out"), nine)
+}
+
 fn Circle.moment_at(self, date: Date, of_day: TimeOfDay) -> Moment {
   match @zone().to_moment(LocalTime { date, time: of_day }) {
     :unique(moment) | :ambiguous(moment, _) | :skipped(_, moment) => moment
