@@ -18,6 +18,7 @@ import ./privacy  // Nothing calls these two, but importing them has them proved
 import ./promises
 import ./routes
 import ./state { database }
+import ./upgrading
 
 // Only access.stet can look at a child's name, or at the note about them.
 claim never uses private_rows.read_as except [access.profile, access.name_for_address]
@@ -31,6 +32,7 @@ fn main() {
   with saved_state.Store = database.open(state.store_options) {
     // After a deploy, a returning visitor then downloads only what has changed in the scripts.
     earlier_pages.remember(edit page, database.upload_folder().path)
+    upgrading.catch_up()
     people.add_first_admin()
 
     // Up to four cores serve requests. They share what's provided above, and each has its own

@@ -1,4 +1,6 @@
 // The tests behind `State.rules`. Each compares the State before a change with the State after it.
+import time { Date }
+import ./model/child { Child }
 import ./model/meeting { Meeting }
 import ./model/topic { Offer, Topic }
 import ./state { State }
@@ -41,14 +43,39 @@ pub fn leavers_hold_nothing(before: State, after: State, now: Moment) -> Bool {
 
 // Such a change can't make a member, or remove one, or give a child to someone else.
 pub fn only_own_waiting_children(before: State, after: State, user_id: Str) -> Bool {
-  after.children.all_changes(before.children, (_, old_child, new_child) => {
-    account = before.accounts.get(user_id) else return false
+  after.children.all_changes(before.children, (id, old_child, new_child) => {
     child = new_child else return false
+    if old_child is some(was) and has_only_adopted(before, id, was, child) { return true }
+    account = before.accounts.get(user_id) else return false
     earlier =
       old_child else return child.parents == [account.email] and child.standing is not :member
     earlier.parents.has(account.email)
       and earlier.parents == child.parents
       and (earlier.standing is :member) == (child.standing is :member)
+  })
+}
+
+// The server itself makes days away of the absences that an earlier release saved.
+fn has_only_adopted(db: State, id: Str, was: Child, child: Child) -> Bool {
+  (child.parents, child.standing) == (was.parents, was.standing)
+    and was.days_away.all(date => child.days_away.has(date))
+    and child.days_away.all(date => {
+      was.days_away.has(date)
+        or db.topics.all()
+          .values()
+          .any(topic => topic.meetings.any(it => it.date == date and it.away.has(id)))
+    })
+}
+
+pub fn days_away_go_with_the_lists(before: State, after: State) -> Bool {
+  after.children.all_changes(before.children, (_, old_child, new_child) => {
+    (some(earlier), some(child)) = (old_child, new_child) else return true
+    if child.standing == earlier.standing { return true }
+    if child.standing is :former {
+      child.days_away.is_empty()
+    } else {
+      child.days_away == earlier.days_away
+    }
   })
 }
 
@@ -155,6 +182,21 @@ pub fn members_come_first(after: State, now: Moment) -> Bool {
   })
 }
 
+pub fn absences_follow_days_away(after: State, now: Moment) -> Bool {
+  after.topics.all().values().all(topic => {
+    topic.meetings.all(it => {
+      it.starts <= now
+        or (it.away.all(id => is_away(after, id, it.date))
+          and it.coming.all(id => not is_away(after, id, it.date))
+          and it.chairless.all(id => not is_away(after, id, it.date)))
+    })
+  })
+}
+
+fn is_away(db: State, child_id: Str, date: Date) -> Bool {
+  db.children.read(child_id, child => child.days_away.has(date)) == true
+}
+
 // ## Guests and offers
 // These are written from NOTES.md, and count and compare for themselves, so that a slip in the code
 // that makes offers isn't also a slip here.
@@ -236,6 +278,13 @@ pub fn places_end_for_a_reason(before: State, after: State) -> Bool {
 }
 
 fn is_waiting(db: State, child_id: Str) -> Bool { db.children.get(child_id)?.wait() is not none }
+
+pub fn no_offer_clashes(after: State, now: Moment) -> Bool {
+  after.topics.all().values().all(topic => {
+    not is_to_come(topic, now)
+      or topic.offers.all(offer => not clashes(after, topic, offer.child_id))
+  })
+}
 
 pub fn offers_are_fair(before: State, after: State, now: Moment) -> Bool {
   after.topics.all_changes(before.topics, (_, old_topic, new_topic) => {
@@ -327,8 +376,8 @@ fn guest_lists(db: State) -> List<Set<Text>> {
 }
 
 fn clashes(db: State, topic: Topic, child_id: Str) -> Bool {
-  db.children.get(child_id) is some(child)
-    and topic.meetings.any(it => child.days_away.has(it.date))
+  db.children.read(child_id, child => topic.meetings.any(it => child.days_away.has(it.date)))
+    == true
 }
 
 fn left_to_ask(db: State, topic: Topic) -> List<Text> {

@@ -30,6 +30,16 @@ fn edit_topic(edit db: State, id: Str, change: fn(edit Topic)) {
   expect db.topics.update(id, change)
 }
 
+fn set_days_away(edit db: State, child_id: Str, days: [time.Date]) {
+  expect db.children.update(child_id, child => { child.days_away = Set.of(days) })
+}
+
+// Makes Ada's days away match her absences, as her parent's change or a leader's would.
+fn note_adas_days(edit db: State) {
+  meetings = db.topics.all().values().flat_map(topic => copy topic.meetings)
+  set_days_away(edit db, "ada", meetings.filter(it => it.away.has("ada")).map(it => it.date))
+}
+
 fn mark_ada_away(edit topic: Topic) {
   topic.meetings[0].coming.clear()
   topic.meetings[0].away.add("ada")
@@ -65,6 +75,7 @@ fn take_wes_off(edit db: State) { put_child(edit db, "wes", "will", :former) }
 fn sample_after(topic_id: Str, change: fn(edit Topic)) -> State {
   var db = sample()
   edit_topic(edit db, topic_id, change)
+  note_adas_days(edit db)
   db
 }
 
@@ -176,7 +187,7 @@ test "only a leader changes the settings" {
 
 test "a parent changes nothing about a meeting but their own children's absences" {
   rule = "own children's absences"
-  expect broken_by("ann", db => edit_topic(edit db, "next", offer_adas_chair_to_wes)) == ""
+  expect broken_in("next", "ann", sample(), offer_adas_chair_to_wes) == ""
   expect broken_by("will", db => edit_topic(edit db, "next", mark_ada_away)).contains(rule)
   expect broken_by("ann", db => edit_topic(edit db, "next", it => it.title = "Fun")).contains(rule)
   expect broken_by("ann", db => db.topics.put("next", topic_at(now + 48h))).contains(rule)
@@ -238,7 +249,10 @@ test "the circle never has more members than chairs" {
 
 // Returns the rule that's broken if this user edits one topic.
 fn broken_in(topic_id: Str, user_id: Str, before: State, change: fn(edit Topic)) -> Text {
-  broken_by(user_id, before, db => edit_topic(edit db, topic_id, change))
+  broken_by(user_id, before, db => {
+    edit_topic(edit db, topic_id, change)
+    if user_id == "ann" { note_adas_days(edit db) }
+  })
 }
 
 test "only a child's parent accepts a place, and only while it's on offer" {
@@ -323,10 +337,10 @@ test "an offer goes to the fewest turns, and then the longest wait" {
   before.next_ticket = 3
 
   child_id = each("wes", "xia", "ada")
-  broken = broken_by("ann", before, db => edit_topic(edit db, "next", it => {
+  broken = broken_in("next", "ann", before, it => {
     mark_ada_away(edit it)
     it.offers.push(offer_to(child_id))
-  }))
+  })
 
   is_fair = child_id == if has_wes_had_a_turn { "xia" } else { "wes" }
   expect if is_fair { broken == "" } else { broken.contains("fewest turns") }
@@ -378,6 +392,7 @@ test "an offer only passes on if its child has just accepted another, and is the
     if xias_turns == 0 and not is_accepted { it.guests.add("wes") }
   })
 
+  note_adas_days(edit before)
   broken = broken_by("will", before, db => {
     if is_accepted { edit_topic(edit db, "later", make_wes_a_guest) }
     edit_topic(edit db, "next", it => it.offers.clear())
@@ -411,4 +426,69 @@ test "a topic's reminder is only due once, and isn't put off when it is" {
   broken = broken_by("leader", before, db => db.reminders.put("gone", Reminder { due }))
   expect if due is none or was_due == now + 1s { broken == "" } else { broken.contains("due once") }
   expect broken_by("leader", before, db => db.reminders.remove("gone")).contains("due once")
+}
+
+// ## Days away
+
+const next_date = time.date(now + 168h)
+const free_date = time.date(now + 48h)
+
+test "only a child's parent or a leader changes their days away" {
+  (user_id, child_id) = (each("ann", "will", "leader", ""), each("ada", "wes"))
+  is_allowed = user_id == "leader" or user_id == if child_id == "ada" { "ann" } else { "will" }
+  var away = sample()
+  set_days_away(edit away, child_id, [free_date])
+  for broken in [
+    broken_by(user_id, db => set_days_away(edit db, child_id, [free_date])),
+    broken_by(user_id, away, db => set_days_away(edit db, child_id, [])),
+  ] {
+    expect if is_allowed { broken == "" } else { broken.contains("changes their days away") }
+  }
+}
+
+test "days away stay with a child who becomes a member, and are dropped when one leaves" {
+  var before = sample()
+  before.topics.remove("next")
+  before.circle.chairs = 2
+  set_days_away(edit before, "wes", [free_date])
+  (standing, is_kept) = (each(Standing.member, Standing.former), each(true, false))
+  broken = broken_by("leader", before, db => {
+    put_child(edit db, "wes", "will", standing)
+    if is_kept { set_days_away(edit db, "wes", [free_date]) }
+  })
+
+  expect if is_kept == (standing is :member) {
+    broken == ""
+  } else {
+    broken.contains("are dropped")
+  }
+}
+
+test "a member is away at a meeting to come exactly when it's on one of their days away" {
+  (is_absent, has_day) = (each(true, false), each(true, false))
+  broken = broken_by("ann", db => {
+    if is_absent { edit_topic(edit db, "next", mark_ada_away) }
+    if has_day { set_days_away(edit db, "ada", [next_date]) }
+  })
+
+  expect if is_absent == has_day { broken == "" } else { broken.contains("exactly when") }
+  expect broken_by(
+    "ann",
+    sample_after("next", give_wes_adas_chair),
+    db => set_days_away(edit db, "ada", [next_date]),
+  ).contains("exactly when")
+}
+
+test "an offer is withdrawn if it clashes with the child's days away, and not for other days" {
+  (date, is_withdrawn) = (each(next_date, free_date), each(true, false))
+  broken = broken_by("will", sample_with_offers(["wes"]), db => {
+    set_days_away(edit db, "wes", [date])
+    if is_withdrawn { edit_topic(edit db, "next", it => it.offers.clear()) }
+  })
+
+  expect if is_withdrawn == (date == next_date) {
+    broken == ""
+  } else {
+    broken.contains(if is_withdrawn { withdrawn } else { "while they're away" })
+  }
 }

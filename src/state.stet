@@ -256,6 +256,21 @@ pub State is saved_state.Stored {
       rules.no_place_goes_unoffered(after, tx.now),
     )
 
+    kept_days = tx.keeps_rule(
+      "days away stay with a child who becomes a member, and are dropped when one leaves",
+      rules.days_away_go_with_the_lists(before, after),
+    )
+    proved require kept_days
+
+    absences_follow_days_away = rules.absences_follow_days_away(after, tx.now)
+    tx.guard_rule(
+      "a member is away at a meeting to come exactly when it's on one of their days away",
+      absences_follow_days_away,
+    )
+
+    no_offer_clashes = rules.no_offer_clashes(after, tx.now)
+    tx.guard_rule("no child has an offer for a topic that meets while they're away", no_offer_clashes)
+
     tx.guard_rule(
       "an email about an offer is never put off or forgotten",
       rules.emails_keep_their_time(before, after, tx.now),
@@ -279,6 +294,7 @@ pub State is saved_state.Stored {
       proved require if before.is_valid(tx.now) { leavers_hold_nothing }
       proved require if before.is_valid(tx.now) { asked_once }
       proved require if before.is_valid(tx.now) { members_come_first }
+      proved require if before.is_valid(tx.now) { absences_follow_days_away and no_offer_clashes }
       proved require if before.seats_every_member() { members_fit and after.seats_every_member() }
 
       // This one has no guard, since only access.stet may read a name as the server runs.

@@ -48,6 +48,7 @@ pub spec fn has_distinct_tickets(children: Children, next_ticket: Int) -> Bool {
 // Each meeting to come has the room's chairs, and lists just the members, each in one way. While
 // one of them has no chair yet, nothing is on offer.
 // Until the topic begins, its guests and its offers are all for children who are waiting.
+// Its absences are just its members' days away, and no offer clashes with the child's.
 pub spec fn is_valid_topic(topic: Topic, children: Children, chairs: Int, now: Moment) -> Bool {
   topic.asks_once()
     and (every meeting in topic.meetings {
@@ -59,12 +60,16 @@ pub spec fn is_valid_topic(topic: Topic, children: Children, chairs: Int, now: M
               and not (meeting.coming.has(id) and meeting.away.has(id))
               and not (meeting.chairless.has(id)
                 and (meeting.coming.has(id) or meeting.away.has(id)))
+              and meeting.away.has(id) == (meeting.lists(id) and is_away_on(children, id, meeting.date))
           }
       }
     })
     and if not topic.has_begun(now) {
       (every id in topic.guests { is_waiting(children, id) })
-        and every offer in topic.offers { is_waiting(children, offer.child_id) }
+        and every offer in topic.offers {
+          is_waiting(children, offer.child_id)
+            and every meeting in topic.meetings { not is_away_on(children, offer.child_id, meeting.date) }
+        }
     }
 }
 

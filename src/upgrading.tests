@@ -1,0 +1,39 @@
+import time
+import server/saved_state
+import ./model/child { Child }
+import ./model/meeting { Meeting }
+import ./model/topic { Topic }
+import ./planning { march }
+import ./reminders
+
+test "saved absences from the meetings to come become days away, and their topic gets a reminder" {
+  now = march(7).start_of_day()
+  var before = State {}
+  before.circle.chairs = 2
+  for id in ["ada", "ben"] {
+    before.children.put(id, Child { parents: [], standing: :member })
+  }
+
+  meetings = [6, 13, 20, 27].map(day => {
+    (coming, away): (Text, Text) = if day == 20 { ("ada", "ben") } else { ("ben", "ada") }
+    date = march(time.Day(day))
+    Meeting {
+      date,
+      starts: date.start_of_day(),
+      chairs: 2,
+      coming: Set.of([coming]),
+      away: Set.of([away]),
+    }
+  })
+
+  before.topics.put("knots", Topic { title: "Knots", about: "", meetings })
+  var after = copy before, tx = saved_state.fake_tx("", now)
+  adopt_absences(edit after, now)
+  saved_state.run_rules(before, after, edit tx)
+  expect tx.broken_rule is none
+  expect after.days_away("ada").keys() == [march(13), march(27)]
+    and after.days_away("ben").keys() == [march(20)]
+
+  reminders.schedule(edit after, now)
+  expect is_behind(before) and not is_behind(after)
+}
