@@ -33,7 +33,7 @@ main.flow h2, .welcome h2, dialog h2 { font-family: var(--font-heading); font-si
 @media (min-width: 52rem) { .topic { grid-template-columns: 20rem 1fr } }
 .topic h2 a { color: inherit; text-decoration: none }
 .topic h2 a:hover { color: var(--primary-text); text-decoration: underline }
-.topic > .stack, .badges { --gap: .5rem }
+.topic > .stack, .badges, .places-cell { --gap: .5rem }
 .topic-detail { --table-size: 9rem }
 .about { max-width: 42rem; white-space: pre-line }
 a.badge { text-decoration: none }
@@ -55,6 +55,9 @@ a.badge { text-decoration: none }
 }
 .term h3 a { color: inherit; text-decoration: none }
 .term h3 a:hover { text-decoration: underline }
+.days-away > p { margin: 0 }
+.stretches { display: flex; flex-wrap: wrap; gap: .5rem; margin: 0; padding: 0; list-style: none }
+.stretches li { margin: 0; padding: .25rem .75rem; border: 1px dashed var(--muted-foreground); border-radius: 1rem; background: var(--muted); font-weight: 500 }
 .offer { border-color: var(--guest); background: var(--guest-wash) }
 .offer p { max-width: 46rem }
 .offer .eyebrow { display: flex; align-items: center; gap: .5rem; color: var(--guest-text); font-weight: 600 }

@@ -1,6 +1,7 @@
 // A member's days away. Each scene begins at noon on March 1.
 import calls { Seen }
 import tasks
+import test_tabs { BrowserTab, css }
 import server/scenarios { move_clock }
 import ./main { play }
 import ./family
@@ -168,5 +169,62 @@ test "when two members take their days back just as a guest accepts, no meeting 
       expect circle.summary().guests
         == [ada, ben].count(it => days_of(it) == [(march(6), march(13))])
     })
+  })
+}
+
+// ## The screens
+
+fn send_days(tab: BrowserTab, first: Str, last: Str, button: Str = "Enter these days") {
+  tab.type("First day", first)
+  tab.type("Last day", last)
+  tab.click(button)
+}
+
+test "a parent enters days away on a phone, takes some back, and is told why others are refused"
+    with test_tabs {
+  play(() => {
+    (circle, wes, _) = circle_at_noon()
+    tab = circle.ada.parent.open_tab("/")
+    tab.resize(390, 800)
+    for (first, last) in [
+      ("2027-03-05", "2027-03-31"), ("2027-04-01", "2027-04-04"), ("2027-12-20", "2028-01-03"),
+    ] {
+      tab.click("Enter days away for Ada")
+      send_days(tab, first, last)
+    }
+
+    expect tab.texts(css(".stretches li"))
+      == ["Mar 5 to Apr 4, 2027", "Dec 20, 2027 to Jan 3, 2028"]
+    expect tab.texts(css(".seat span")) == ["Away", "Away"]
+      and not tab.overflows_horizontally(css("html"))
+
+    wes.accept("Knots")
+    tab.click("Enter days away for Ada")
+    expect not tab.overflows_horizontally(css("dialog, dialog footer"))
+    send_days(tab, "2027-03-13", "2027-03-06")
+    expect tab.is_visible("The last day can't be before the first.")
+    send_days(tab, "2027-03-01", "2027-03-31", "Take them back")
+    expect tab.has_text(css("dialog form"), "needs this chair on March 6 and March 13")
+
+    tab.click("Take back Dec 20, 2027 to Jan 3, 2028")
+    send_days(tab, "2027-03-14", "2027-04-03", "Take them back")
+    expect tab.texts(css(".stretches li")) == ["Mar 5 to Mar 13, 2027", "Apr 4, 2027"]
+  })
+}
+
+test "a leader sees and changes days away on both lists" with test_tabs {
+  play(() => {
+    (circle, wes, _) = circle_at_noon()
+    (page, name, family) = each(("/members", "Ada", copy circle.ada), ("/waiting", "Wes", copy wes))
+    family.enter_days(15, 16)
+    tab = circle.leader.open_tab(page)
+    tab.click("Actions for {name}")
+    tab.click("Change days away")
+    tab.type("First day", "2027-03-20")
+    tab.type("Last day", "2027-03-20")
+    tab.press_in("Last day", "enter")
+    expect tab.texts(css(".stretch")) == ["Mar 15 to Mar 16, 2027", "Mar 20, 2027"]
+    expect tab.has_text(css("tr:has(.stretch)"), name)
+    expect family.parent.open_tab("/").texts(css(".stretches li")) == tab.texts(css(".stretch"))
   })
 }

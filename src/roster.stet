@@ -7,10 +7,12 @@ import server/backend { Now, Staff, Tx, User }
 import server/http
 import server/members { Members }
 import ./access
+import ./days_away
 import ./enrolling
 import ./model/child { ChildName, ChildNote, Profile, address_key }
 import ./model/line { Candidate }
 import ./model/meeting { Meeting }
+import ./model/stretch { Stretch }
 import ./offering
 import ./places { GuestPlace, places_of }
 import ./state { State, database, is_waiting }
@@ -25,6 +27,7 @@ pub data Member {
   has_account: Bool,
   away: List<Date>,
   no_chair: List<Date>,
+  days_away: List<Stretch>,
 }
 
 // `places` leaves out the topics that are over.
@@ -36,6 +39,7 @@ pub data Waiting {
   turns: Int,
   since: Date,
   places: List<GuestPlace>,
+  days_away: List<Stretch>,
 }
 
 pub Waiting is fields.Fields
@@ -47,7 +51,7 @@ export query members(request: http.Request, staff: Staff, now: Now) -> List<Memb
   users = database.members()
   database.read(request, db => {
     meetings = meetings_to_come(db, now)
-    db.member_ids().map(id => member_row(db, users, staff, id, meetings))
+    db.member_ids().map(id => member_row(db, users, staff, id, meetings, now))
   })
 }
 
@@ -56,13 +60,21 @@ fn meetings_to_come(db: State, now: Moment) -> List<Meeting> {
     .flat_map(id => db.topic(id).meetings.filter(it => not it.has_begun(now)))
 }
 
-fn member_row(db: State, users: Members, staff: Staff, id: Str, meetings: [Meeting]) -> Member {
+fn member_row(
+  db: State,
+  users: Members,
+  staff: Staff,
+  id: Str,
+  meetings: [Meeting],
+  now: Moment,
+) -> Member {
   Member {
     id,
     listing: listing_of(db, staff, id),
     has_account: has_account(db, users, staff, id),
     away: meetings.filter(it => it.away.has(id)).map(it => it.date).sorted(),
     no_chair: meetings.filter(it => it.chairless.has(id)).map(it => it.date).sorted(),
+    days_away: days_away.shown(db, id, now),
   }
 }
 
@@ -83,6 +95,7 @@ fn waiting_rows(db: State, users: Members, staff: Staff, now: Moment) -> List<Wa
       turns,
       since: db.circle.local(wait.since).date,
       places: places_of(db, id, now).filter(place => place.stage is not :over),
+      days_away: days_away.shown(db, id, now),
     })
   }
 
@@ -111,7 +124,7 @@ export mutation add_member(staff: Staff, edit db: State, edit tx: Tx, listing: L
   // Without these steps, the proofs in `State.rules` are too long a search.
   prove db.has_released(id, old db, tx.now) and db.has_no_new_offers(old db)
   prove db.has_kept_record(old db, tx.now) and not is_waiting(db.children, id)
-  member_row(db, tx.members, staff, id, meetings_to_come(db, tx.now))
+  member_row(db, tx.members, staff, id, meetings_to_come(db, tx.now), tx.now)
 }
 
 // For a family who asked in person, or a list that was kept on paper.
@@ -127,7 +140,7 @@ export mutation make_member(staff: Staff, edit db: State, edit tx: Tx, id: Text)
   }
 
   enrolling.make_member(edit db, id, tx.now)
-  member_row(db, tx.members, staff, id, meetings_to_come(db, tx.now))
+  member_row(db, tx.members, staff, id, meetings_to_come(db, tx.now), tx.now)
 }
 
 fn find_or_add(edit db: State, edit tx: Tx, staff: Staff, listing: Listing) -> Text {

@@ -4,7 +4,7 @@ import ./account { joined, mailed_code, signed_in }
 import ./family
 import ./main { play }
 import ./people
-import ./planning { plan }
+import ./planning { march, plan }
 import ./reset
 import ./room { change_settings, set_up_room }
 import ./sample_circle { full_circle, waiting_family }
@@ -244,8 +244,13 @@ test "neither list cuts anything off, however long it is and however wide the wi
       other_parent: "a@b.co",
     }
 
-    _ = leader.send(Server.roster.add_member(longest))
-    _ = leader.send(Server.roster.add_waiting(Listing { ..longest, name: "M".repeat(60) }))
+    for id in [
+      copy leader.send(Server.roster.add_member(longest)).id,
+      leader.send(Server.roster.add_waiting(Listing { ..longest, name: "M".repeat(60) })),
+    ] {
+      leader.send(Server.days_away.enter(id, march(28), Date { year: 2028, month: 11, day: 28 }))
+    }
+
     _ = plan(leader, "Knots", [6, 13])
     for page in ["/waiting", "/members"] {
       tab = leader.open_tab(page)

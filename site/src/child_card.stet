@@ -4,6 +4,7 @@ import icons { Icon }
 import widgets/dialog
 import widgets/menus
 import ../../src/family { OwnChild, Term }
+import ./days_away { DaysAway }
 import ./guest_places { AnsweredPlaces, PlaceInLine }
 import ./profile_forms { EditProfileDialog }
 import ./seat_button { SeatButton }
@@ -24,6 +25,9 @@ pub view ChildCard(child: OwnChild) {
     if child.standing is :member(terms) { <Terms child={child} terms={terms}/> }
     if child.standing is :waiting(in_line) { <PlaceInLine in_line={in_line}/> }
     <AnsweredPlaces child={child}/>
+    if child.standing is not :former {
+      <DaysAway child_id={child.id} name={child.profile.name} stretches={child.days_away}/>
+    }
   </article>
 }
 

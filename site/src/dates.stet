@@ -1,6 +1,7 @@
 // Dates and times, as the screens write them.
 import locale
 import time { Date }
+import ../../src/model/stretch { Stretch }
 import ../../src/room { Settings }
 
 // "Mar 6"
@@ -11,6 +12,13 @@ pub fn with_weekday(date: Date) -> Text { "{locale.date(date, :short_weekday)}, 
 
 // "Mar 6, Mar 13, and Mar 20"
 pub fn listed(dates: [Date]) -> Text { locale.list(dates.map(short)) }
+
+// "Mar 15 to Apr 4, 2027"
+pub fn stretch(days: Stretch) -> Text {
+  Stretch { first, last } = days
+  if first == last { return locale.date(last) }
+  "{if first.year == last.year { short(first) } else { locale.date(first) }} to {locale.date(last)}"
+}
 
 // "3 meetings, Mar 6 to Mar 20, 2027"
 pub fn span(dates: [Date]) -> Text {

@@ -6,6 +6,7 @@ import widgets/menus
 import ../../src/room
 import ../../src/roster { Member }
 import ./dates
+import ./days_away { DaysAwayCell, DaysAwayDialog }
 import ./layout { Shell }
 import ./listing_forms {
   EditListingDialog, NameCell, NewListingDialog, ParentsCell, announce_member,
@@ -18,6 +19,7 @@ view MembersScreen() at "/members" in Shell {
     data_table.column("listing.name", "Child", cell_class: "wrap"),
     data_table.column("listing.parent", "Parents", cell_class: "wrap"),
     data_table.column("away", "Away on", cell_class: "wrap", has_data: false),
+    data_table.column("days_away", "Days away", cell_class: "wrap", has_data: false),
     data_table.actions_column("Actions"),
   ]
   live table = data_table.table(
@@ -29,6 +31,7 @@ view MembersScreen() at "/members" in Shell {
   )
   var is_adding = false
   var editing_id = ""
+  var away_id = ""
 
   <title>"Members"</title>
   <header>
@@ -52,7 +55,8 @@ view MembersScreen() at "/members" in Shell {
         "listing.name" => <NameCell listing={member.listing}/>
         "listing.parent" => <ParentsCell listing={member.listing} has_account={member.has_account}/>
         "away" => <AwayCell member={member}/>
-        "actions" => <MemberMenu member={member} on.edit={@editing_id = member.id}/>
+        "days_away" => <DaysAwayCell stretches={member.days_away}/>
+        "actions" => <MemberMenu member={member} on.edit={@editing_id = member.id} on.days_away={@away_id = member.id}/>
         else => "{@table.cell_text(member, field)}"
       }
     }
@@ -68,6 +72,9 @@ view MembersScreen() at "/members" in Shell {
   if @members.first_where(member => member.id == @editing_id) is some(member) {
     <EditListingDialog id={member.id} listing={member.listing} on.close={@editing_id = ""}/>
   }
+  if @members.first_where(member => member.id == @away_id) is some(member) {
+    <DaysAwayDialog child_id={member.id} name={member.listing.name} stretches={member.days_away} on.close={@away_id = ""}/>
+  }
 }
 
 view AwayCell(member: Member) {
@@ -79,7 +86,7 @@ view AwayCell(member: Member) {
   </div>
 }
 
-view MemberMenu(member: Member, on.edit) {
+view MemberMenu(member: Member, on.edit, on.days_away) {
   action remove() {
     skip if running
 
@@ -96,6 +103,7 @@ view MemberMenu(member: Member, on.edit) {
   <menus.Menu class="ghost icon" aria-label="Actions for {member.listing.name}">
     view label() { <Icon name={icons.ellipsis}/> }
     <menus.MenuItem on.click={on.edit()}>"Edit"</menus.MenuItem>
+    <menus.MenuItem on.click={on.days_away()}>"Change days away"</menus.MenuItem>
     <menus.MenuItem on.click={remove()}>"Remove from the circle"</menus.MenuItem>
   </menus.Menu>
 }

@@ -7,6 +7,7 @@ import widgets/menus
 import ../../src/family
 import ../../src/places { GuestPlace }
 import ../../src/roster { Waiting }
+import ./days_away { DaysAwayCell, DaysAwayDialog }
 import ./guest_places { label_of }
 import ./layout { Shell }
 import ./listing_forms {
@@ -20,7 +21,7 @@ view WaitingScreen() at "/waiting" in Shell {
     data_table.column("position", "Place in line", width: 132),
     data_table.column("turns", "Turns", width: 84),
     data_table.column("since", "Waiting since", width: 180),
-    data_table.column("places", "Places", cell_class: "wrap", has_data: false),
+    data_table.column("places", "Places and days away", cell_class: "wrap", has_data: false),
     data_table.column("listing.parent", "Parents", cell_class: "wrap"),
     data_table.actions_column("Actions"),
   ]
@@ -33,6 +34,7 @@ view WaitingScreen() at "/waiting" in Shell {
   )
   var is_adding = false
   var editing_id = ""
+  var away_id = ""
 
   <title>"Waiting list"</title>
   <header>
@@ -51,9 +53,9 @@ view WaitingScreen() at "/waiting" in Shell {
       match field {
         "listing.name" => <NameCell listing={child.listing}/>
         "since" => "{locale.date(child.since)}"
-        "places" => <PlaceBadges guest_places={child.places}/>
+        "places" => <PlacesCell child={child}/>
         "listing.parent" => <ParentsCell listing={child.listing} has_account={child.has_account}/>
-        "actions" => <WaitingMenu child={child} on.edit={@editing_id = child.id}/>
+        "actions" => <WaitingMenu child={child} on.edit={@editing_id = child.id} on.days_away={@away_id = child.id}/>
         else => "{@table.cell_text(child, field)}"
       }
     }
@@ -69,6 +71,16 @@ view WaitingScreen() at "/waiting" in Shell {
   if @waiting.first_where(child => child.id == @editing_id) is some(child) {
     <EditListingDialog id={child.id} listing={child.listing} on.close={@editing_id = ""}/>
   }
+  if @waiting.first_where(child => child.id == @away_id) is some(child) {
+    <DaysAwayDialog child_id={child.id} name={child.listing.name} stretches={child.days_away} on.close={@away_id = ""}/>
+  }
+}
+
+view PlacesCell(child: Waiting) {
+  <div class="stack places-cell">
+    if not child.places.is_empty() { <PlaceBadges guest_places={child.places}/> }
+    if not child.days_away.is_empty() { <DaysAwayCell stretches={child.days_away} label="Away "/> }
+  </div>
 }
 
 view PlaceBadges(guest_places: List<GuestPlace>) {
@@ -86,7 +98,7 @@ view PlaceBadges(guest_places: List<GuestPlace>) {
   </div>
 }
 
-view WaitingMenu(child: Waiting, on.edit) {
+view WaitingMenu(child: Waiting, on.edit, on.days_away) {
   action make_member() {
     skip if running
 
@@ -115,6 +127,7 @@ view WaitingMenu(child: Waiting, on.edit) {
   <menus.Menu class="ghost icon" aria-label="Actions for {child.listing.name}">
     view label() { <Icon name={icons.ellipsis}/> }
     <menus.MenuItem on.click={on.edit()}>"Edit"</menus.MenuItem>
+    <menus.MenuItem on.click={on.days_away()}>"Change days away"</menus.MenuItem>
     <menus.MenuItem on.click={make_member()}>"Move to the members"</menus.MenuItem>
     <menus.MenuItem on.click={remove()}>"Take off the list"</menus.MenuItem>
   </menus.Menu>
