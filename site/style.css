@@ -41,6 +41,10 @@ a.badge { text-decoration: none }
 .badge.offered { background: var(--guest-wash); color: var(--guest-text); border: 1px dashed }
 .loan { display: inline-block; padding: .25rem .625rem; border: 1px solid var(--guest); border-radius: var(--radius); background: var(--guest-wash); color: var(--guest-text); font-weight: 500 }
 .loan.offered { border-style: dashed; background: none }
+.missed, .list small.missed { display: block; color: var(--guest-text); font-weight: 500 }
+.list small.missed, .passed-over small { white-space: normal }
+.places-cell { overflow-wrap: anywhere }
+@media (min-width: 52rem) { .places-cell { padding-block: .375rem } }
 .weeks { display: grid; grid-template-columns: repeat(auto-fill, minmax(5.5rem, 1fr)); gap: .5rem }
 
 /* A family's children */

@@ -5,6 +5,7 @@ import server/scenarios { TestClient, anonymous }
 import server/two_worlds
 import ./account { joined, signed_in }
 import ./attendance
+import ./days_away
 import ./family
 import ./main { play }
 import ./model/child { Profile }
@@ -204,5 +205,30 @@ test "no other family learns the name of a child who is offered a place, or thei
       () => will.post_call(Server.family.join_waiting_list(Profile { name: "Wes", note: "Shy" })),
       () => will.post_call(Server.family.join_waiting_list(Profile { name: "Win", note: "Loud" })),
     )
+  })
+}
+
+test "no other family can tell which days a child is away" with scenarios {
+  set_time_limit(5m)
+  is_member = each(false, true)
+  two_worlds.run(play, worlds => {
+    (circle, wes, xia) = (full_circle(), waiting_family("Wes"), waiting_family("Xia"))
+    circle.ada.report([6, 13])
+
+    // Xia's days have her passed over in just one of the worlds. Everyone sees how many chairs are
+    // on offer, so Yan is there to be asked in her place.
+    _ = waiting_family("Yan")
+    Family { parent, child_id } = if is_member { circle.ada } else { xia }
+    _ = worlds.secretly_either(
+      owner: parent,
+      outsiders: [circle.ben.parent, wes.parent, anonymous()],
+      () => parent.post_call(Server.days_away.enter(child_id, march(13), march(15))),
+      () => parent.post_call(Server.days_away.enter(child_id, march(20), march(31))),
+    )
+
+    for other in [copy circle.ben, wes] {
+      _ = other.parent.post_call(Server.days_away.enter(child_id, march(1), march(2)))
+      _ = other.parent.post_call(Server.days_away.take_back(child_id, march(13), march(15)))
+    }
   })
 }

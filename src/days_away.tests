@@ -189,7 +189,7 @@ test "a parent enters days away on a phone, takes some back, and is told why oth
     for (first, last) in [
       ("2027-03-05", "2027-03-31"), ("2027-04-01", "2027-04-04"), ("2027-12-20", "2028-01-03"),
     ] {
-      tab.click("Enter days away for Ada")
+      tab.click("Enter or take back days away for Ada")
       send_days(tab, first, last)
     }
 
@@ -199,7 +199,7 @@ test "a parent enters days away on a phone, takes some back, and is told why oth
       and not tab.overflows_horizontally(css("html"))
 
     wes.accept("Knots")
-    tab.click("Enter days away for Ada")
+    tab.click("Enter or take back days away for Ada")
     expect not tab.overflows_horizontally(css("dialog, dialog footer"))
     send_days(tab, "2027-03-13", "2027-03-06")
     expect tab.is_visible("The last day can't be before the first.")

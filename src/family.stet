@@ -8,7 +8,7 @@ import ./days_away
 import ./model/child { Profile, Wait }
 import ./model/stretch { Stretch }
 import ./offering
-import ./places { GuestPlace, places_of }
+import ./places { Clash, GuestPlace, clashes_of, places_of }
 import ./attendance { Booking, booking_at }
 import ./enrolling
 import ./state { State }
@@ -20,7 +20,7 @@ const max_children = 8
 pub data Term { key topic_id: Text, title: Text, bookings: List<Booking> }
 
 // `position` counts from 1, for the child who'll be asked first.
-pub data InLine { position: Int, line_size: Int, turns: Int, since: Date }
+pub data InLine { position: Int, line_size: Int, turns: Int, since: Date, passed_over: List<Clash> }
 
 pub type OwnStanding = member(List<Term>) | waiting(InLine) | former
 
@@ -36,7 +36,7 @@ export query children(user: User, db: State, now: Now) -> List<OwnChild> {
   access.own_children(db, user).filter_map(id => {
     standing: OwnStanding = match access.child(db, user, id).standing {
       :member => :member(terms_of(db, id, now))
-      :waiting(wait) => :waiting(in_line(db, id, wait))
+      :waiting(wait) => :waiting(in_line(db, id, wait, now))
       :former => :former
     }
 
@@ -54,11 +54,17 @@ export query children(user: User, db: State, now: Now) -> List<OwnChild> {
   })
 }
 
-fn in_line(db: State, child_id: Str, wait: Wait) -> InLine {
+fn in_line(db: State, child_id: Str, wait: Wait, now: Moment) -> InLine {
   line = offering.waiting_line(db)
   at = line.find_where(it => it.child_id == child_id) else panic("a waiting child is in the line")
   since = db.circle.local(wait.since).date
-  InLine { position: at + 1, line_size: line.size, turns: line[at].turns, since }
+  InLine {
+    position: at + 1,
+    line_size: line.size,
+    turns: line[at].turns,
+    since,
+    passed_over: clashes_of(db, child_id, now),
+  }
 }
 
 fn terms_of(db: State, child_id: Str, now: Moment) -> List<Term> {

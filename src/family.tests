@@ -77,7 +77,8 @@ test "leaving frees what hasn't begun, and coming back keeps the turns but not t
     expect xia.offers() == ["Primes", "Maps"]
 
     expect wes.parent.send(Server.family.join_waiting_list(Profile { name: "WES" })) == wes.child_id
-    expect wes.in_line() == InLine { position: 2, line_size: 2, turns: 1, since: planning.march(8) }
+    expect wes.in_line()
+      == InLine { position: 2, line_size: 2, turns: 1, since: planning.march(8), passed_over: [] }
   })
 }
 

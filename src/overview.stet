@@ -11,6 +11,7 @@ pub data Register {
   seating: Seating,
   members: List<Text>,
   guests: List<Text>,
+  guests_away: List<Text>,  // who are among `guests`, since they keep their chairs
   away: List<Text>,
   no_chair: List<Text>,
 }
@@ -51,6 +52,7 @@ fn next_meeting(db: State, user: User, now: Moment) -> Register? {
     seating: seating_at(topic, meeting, now),
     members: names_of(db, user, meeting.coming),
     guests: names_of(db, user, topic.guests),
+    guests_away: names_of(db, user, topic.guests.filter(id => db.days_away(id).has(meeting.date))),
     away: names_of(db, user, meeting.away),
     no_chair: names_of(db, user, Set.of(meeting.chairless)),
   }

@@ -24,6 +24,18 @@ pub data GuestPlace {
   stage: Stage,
   invitation: Invitation,
   status: PlaceStatus,
+  missed: List<Date>,  // the meetings to come at which a confirmed guest is away
+}
+
+// A topic that a waiting child is passed over for, since they're away on these of its dates.
+pub data Clash { key topic_id: Text, title: Text, dates: List<Date> }
+
+pub fn clashes_of(db: State, child_id: Str, now: Moment) -> List<Clash> {
+  days_away = db.days_away(child_id)
+  if days_away.is_empty() { return [] }
+  db.topics_by_date().filter_map(((topic_id, topic)) => {
+    Clash { topic_id, title: topic.title, dates: try topic.passes_over(child_id, days_away, now) }
+  })
 }
 
 // A place that the child passed on is left out once its topic has begun.
@@ -38,6 +50,11 @@ pub fn places_of(db: State, child_id: Str, now: Moment) -> List<GuestPlace> {
       stage: stage_of(topic, now),
       invitation: invitation_to(topic_id, topic, child_id),
       status,
+      missed: if status is :confirmed {
+        topic.dates_among(db.days_away(child_id), now)
+      } else {
+        []
+      },
     }
   })
 }

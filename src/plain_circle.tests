@@ -405,6 +405,19 @@ fn expect_to_agree(real: Real, model: Model) {
     expect rows[at].turns == model.turns(child)
     expect rows[at].places.map(it => (copy it.topic_id, describe(it.status)))
       == planned.filter_map(topic => (copy real.topic_ids[topic], try model.status(child, topic)))
+    expect rows[at].passed_over.map(it => (copy it.topic_id, copy it.dates))
+      == planned
+        .filter(
+          it => not model.has_begun(it)
+            and model.answers[it][child] is :not_asked
+            and model.clashes(child, it)
+        )
+        .map(
+          it => (
+            copy real.topic_ids[it],
+            model.days[it].filter(day => model.away.has((child, day))).map(march),
+          )
+        )
   }
 
   members = real.leader.send(Server.roster.members())

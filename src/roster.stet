@@ -14,7 +14,7 @@ import ./model/line { Candidate }
 import ./model/meeting { Meeting }
 import ./model/stretch { Stretch }
 import ./offering
-import ./places { GuestPlace, places_of }
+import ./places { Clash, GuestPlace, clashes_of, places_of }
 import ./state { State, database, is_waiting }
 
 // What a leader writes down about a child. `other_parent` may be blank.
@@ -39,6 +39,7 @@ pub data Waiting {
   turns: Int,
   since: Date,
   places: List<GuestPlace>,
+  passed_over: List<Clash>,
   days_away: List<Stretch>,
 }
 
@@ -95,6 +96,7 @@ fn waiting_rows(db: State, users: Members, staff: Staff, now: Moment) -> List<Wa
       turns,
       since: db.circle.local(wait.since).date,
       places: places_of(db, id, now).filter(place => place.stage is not :over),
+      passed_over: clashes_of(db, id, now),
       days_away: days_away.shown(db, id, now),
     })
   }

@@ -12,11 +12,14 @@ import ./state { State }
 
 pub data MemberRow { key id: Text, name: Text, bookings: List<Booking> }
 
-// `lender` is none for a chair that isn't any member's.
-pub data Loan { date: Date, lender: Text? }
+// `lender` is none for a chair that isn't any member's. A guest keeps a chair that they'll miss.
+pub data Loan { date: Date, lender: Text?, is_missed: Bool }
 
 // `loans` is empty for a child who passed.
 pub data GuestRow { key id: Text, name: Text, status: PlaceStatus, loans: List<Loan> }
+
+// A waiting child who is away on these of the topic's dates.
+pub data PassedOver { key id: Text, name: Text, dates: List<Date> }
 
 pub MemberRow is fields.Fields
 pub GuestRow is fields.Fields
@@ -25,6 +28,7 @@ pub data Sheet {
   members: List<MemberRow>,
   guests: List<GuestRow>,  // confirmed, and then on offer
   passed: List<GuestRow>,
+  passed_over: List<PassedOver>,
   next_to_ask: Text?,
 }
 
@@ -38,20 +42,28 @@ fn sheet_of(db: State, user: User, topic: Topic, now: Moment) -> Sheet {
   holders = topic.guests.keys() + topic.offers.map(offer => copy offer.child_id)
   var guests = List<GuestRow>()
   for nth, child_id in holders {
+    missed = topic.dates_among(db.days_away(child_id), now)
     loans = topic.meetings.map(meeting => Loan {
       date: meeting.date,
       lender: lender_to(nth, meeting).map(id => name_of(db, user, id)),
+      is_missed: missed.has(meeting.date),
     })
 
     guests.push(guest_row(db, user, topic, child_id, loans))
   }
 
-  next = if topic.has_begun(now) { none } else { topic.next_to_ask(offering.waiting_line(db)) }
+  line = if topic.has_begun(now) { [] } else { offering.waiting_line(db) }
+  passed_over = line.filter_map(child => {
+    dates = try topic.passes_over(child.child_id, child.days_away, now)
+    PassedOver { id: child.child_id, name: name_of(db, user, child.child_id), dates }
+  })
+
   Sheet {
     members: member_rows(db, user, topic, now),
     guests,
     passed: topic.passes.keys().map(id => guest_row(db, user, topic, id, [])),
-    next_to_ask: next.map(child => name_of(db, user, child.child_id)),
+    passed_over,
+    next_to_ask: topic.next_to_ask(line).map(child => name_of(db, user, child.child_id)),
   }
 }
 

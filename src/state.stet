@@ -269,7 +269,10 @@ pub State is saved_state.Stored {
     )
 
     no_offer_clashes = rules.no_offer_clashes(after, tx.now)
-    tx.guard_rule("no child has an offer for a topic that meets while they're away", no_offer_clashes)
+    tx.guard_rule(
+      "no child has an offer for a topic that meets while they're away",
+      no_offer_clashes,
+    )
 
     tx.guard_rule(
       "an email about an offer is never put off or forgotten",

@@ -60,16 +60,17 @@ pub spec fn is_valid_topic(topic: Topic, children: Children, chairs: Int, now: M
               and not (meeting.coming.has(id) and meeting.away.has(id))
               and not (meeting.chairless.has(id)
                 and (meeting.coming.has(id) or meeting.away.has(id)))
-              and meeting.away.has(id) == (meeting.lists(id) and is_away_on(children, id, meeting.date))
+              and meeting.away.has(id)
+                == (meeting.lists(id) and is_away_on(children, id, meeting.date))
           }
       }
     })
     and if not topic.has_begun(now) {
-      (every id in topic.guests { is_waiting(children, id) })
-        and every offer in topic.offers {
-          is_waiting(children, offer.child_id)
-            and every meeting in topic.meetings { not is_away_on(children, offer.child_id, meeting.date) }
+      (every id in topic.guests { is_waiting(children, id) }) and every offer in topic.offers {
+        is_waiting(children, offer.child_id) and every meeting in topic.meetings {
+          not is_away_on(children, offer.child_id, meeting.date)
         }
+      }
     }
 }
 

@@ -13,12 +13,18 @@ pub view DaysAway(child_id: Text, name: Text, stretches: List<Stretch>) {
   <div class="term days-away">
     <div class="row spread">
       <h3>"Days away"</h3>
-      <button class="small" aria-label="Enter days away for {name}" on.click={@is_changing = true}>
+      <button
+        class="small"
+        aria-label="Enter or take back days away for {name}"
+        on.click={@is_changing = true}
+      >
         "Enter or take back"
       </button>
     </div>
     if stretches.is_empty() {
-      <p class="muted">"None yet. Enter a trip as soon as you know of it, even if no meetings are planned for then."</p>
+      <p class="muted">
+        "None yet. Enter a trip as soon as you know of it, even if no meetings are planned for then."
+      </p>
     } else {
       <ul class="stretches">
         for stretch in stretches { <li>{dates.stretch(stretch)}</li> }
@@ -26,14 +32,21 @@ pub view DaysAway(child_id: Text, name: Text, stretches: List<Stretch>) {
     }
   </div>
   if @is_changing {
-    <DaysAwayDialog child_id={child_id} name={name} stretches={stretches} on.close={@is_changing = false}/>
+    <DaysAwayDialog
+      child_id={child_id}
+      name={name}
+      stretches={stretches}
+      on.close={@is_changing = false}
+    />
   }
 }
 
 // For a column of a leader's list.
 pub view DaysAwayCell(stretches: List<Stretch>, label: Str = "") {
   <div class="two-lines">
-    for stretch in stretches { <span>{label}<span class="stretch">{dates.stretch(stretch)}</span></span> }
+    for stretch in stretches {
+      <span>{label}<span class="stretch">{dates.stretch(stretch)}</span></span>
+    }
   </div>
 }
 
@@ -74,7 +87,7 @@ pub view DaysAwayDialog(child_id: Text, name: Text, stretches: List<Stretch>, on
       }
     >
       <div class="field-pair">
-        <Field label="First day" name="first" type="date" required/>
+        <Field label="First day" name="first" type="date" required autofocus/>
         <Field label="Last day" name="last" type="date" required/>
       </div>
       <p class="muted">"Both days are included. For a single day, give it twice."</p>

@@ -14,6 +14,21 @@ pub view PlaceInLine(in_line: InLine) {
   <p class="muted">
     "The child with the fewest turns is asked first, and a tie goes to the longest wait. We'll email you when there's a place."
   </p>
+  if not in_line.passed_over.is_empty() {
+    <ul class="list passed-over">
+      for clash in in_line.passed_over {
+        <li>
+          <div>
+            <a href="/topics/{clash.topic_id}">{clash.title}</a>
+            <small>
+              "Away on {dates.listed(clash.dates)}. This doesn't cost a turn, or a place in line."
+            </small>
+          </div>
+          <span class="badge">"Passed over"</span>
+        </li>
+      }
+    </ul>
+  }
 }
 
 // Open offers are left out, since they're at the top of the screen.
@@ -44,6 +59,9 @@ view PlaceRow(child: OwnChild, place: GuestPlace) {
     <div>
       <a href="/topics/{place.topic_id}">{place.title}</a>
       <small>{dates.listed(place.invitation.dates)}</small>
+      if not place.missed.is_empty() {
+        <small class="missed">"Will miss {dates.listed(place.missed)}, and keeps the place."</small>
+      }
     </div>
     <span class="badge" class.guest={place.status is :confirmed and place.stage is not :over}>
       if place.stage is :over { "Was a guest" } else { {label_of(place.status)} }

@@ -67,6 +67,9 @@ view NextMeeting(register: Register) {
       <dl>
         <Names label="Members" names={register.members}/>
         <Names label="Guests" names={register.guests}/>
+        if not register.guests_away.is_empty() {
+          <Names label="Guests who'll miss it" names={register.guests_away}/>
+        }
         <Names label="Away" names={register.away}/>
         if not register.no_chair.is_empty() {
           <Names label="No chair yet" names={register.no_chair}/>

@@ -56,7 +56,11 @@ view MembersScreen() at "/members" in Shell {
         "listing.parent" => <ParentsCell listing={member.listing} has_account={member.has_account}/>
         "away" => <AwayCell member={member}/>
         "days_away" => <DaysAwayCell stretches={member.days_away}/>
-        "actions" => <MemberMenu member={member} on.edit={@editing_id = member.id} on.days_away={@away_id = member.id}/>
+        "actions" => <MemberMenu
+          member={member}
+          on.edit={@editing_id = member.id}
+          on.days_away={@away_id = member.id}
+        />
         else => "{@table.cell_text(member, field)}"
       }
     }
@@ -73,7 +77,12 @@ view MembersScreen() at "/members" in Shell {
     <EditListingDialog id={member.id} listing={member.listing} on.close={@editing_id = ""}/>
   }
   if @members.first_where(member => member.id == @away_id) is some(member) {
-    <DaysAwayDialog child_id={member.id} name={member.listing.name} stretches={member.days_away} on.close={@away_id = ""}/>
+    <DaysAwayDialog
+      child_id={member.id}
+      name={member.listing.name}
+      stretches={member.days_away}
+      on.close={@away_id = ""}
+    />
   }
 }
 

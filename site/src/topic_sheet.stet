@@ -19,6 +19,10 @@ pub view TopicSheet(sheet: Sheet, meeting_dates: List<Date>) {
       passed = sheet.passed.map(child => "{child.name} ({label_of(child.status).lower_ascii()})")
       <p class="muted">"Already asked: {locale.list(passed)}."</p>
     }
+    if not sheet.passed_over.is_empty() {
+      away = sheet.passed_over.map(child => "{child.name} (away on {dates.listed(child.dates)})")
+      <p class="muted">"Passed over: {locale.list(away)}."</p>
+    }
     if sheet.next_to_ask is some(name) { <p class="muted">"Next to be asked: {name}."</p> }
   </section>
   <section>
@@ -47,6 +51,7 @@ view GuestTable(guests: List<GuestRow>, meeting_dates: List<Date>) {
     view cell(guest, field) {
       if guest.loans.first_where(loan => "{loan.date}" == field) is some(loan) {
         <span class="loan" class.offered={guest.status is not :confirmed}>{chair_of(loan)}</span>
+        if loan.is_missed { <small class="missed">"Will miss it"</small> }
       } else {
         <div class="two-lines">
           <strong>{guest.name}</strong>

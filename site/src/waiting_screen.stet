@@ -7,6 +7,7 @@ import widgets/menus
 import ../../src/family
 import ../../src/places { GuestPlace }
 import ../../src/roster { Waiting }
+import ./dates
 import ./days_away { DaysAwayCell, DaysAwayDialog }
 import ./guest_places { label_of }
 import ./layout { Shell }
@@ -55,7 +56,11 @@ view WaitingScreen() at "/waiting" in Shell {
         "since" => "{locale.date(child.since)}"
         "places" => <PlacesCell child={child}/>
         "listing.parent" => <ParentsCell listing={child.listing} has_account={child.has_account}/>
-        "actions" => <WaitingMenu child={child} on.edit={@editing_id = child.id} on.days_away={@away_id = child.id}/>
+        "actions" => <WaitingMenu
+          child={child}
+          on.edit={@editing_id = child.id}
+          on.days_away={@away_id = child.id}
+        />
         else => "{@table.cell_text(child, field)}"
       }
     }
@@ -72,13 +77,28 @@ view WaitingScreen() at "/waiting" in Shell {
     <EditListingDialog id={child.id} listing={child.listing} on.close={@editing_id = ""}/>
   }
   if @waiting.first_where(child => child.id == @away_id) is some(child) {
-    <DaysAwayDialog child_id={child.id} name={child.listing.name} stretches={child.days_away} on.close={@away_id = ""}/>
+    <DaysAwayDialog
+      child_id={child.id}
+      name={child.listing.name}
+      stretches={child.days_away}
+      on.close={@away_id = ""}
+    />
   }
 }
 
 view PlacesCell(child: Waiting) {
   <div class="stack places-cell">
     if not child.places.is_empty() { <PlaceBadges guest_places={child.places}/> }
+    for place in child.places if not place.missed.is_empty() {
+      <span class="missed">"Will miss {dates.listed(place.missed)} of {place.title}"</span>
+    }
+    for clash in child.passed_over {
+      <span class="passed-over">
+        "Passed over for "
+        <a href="/topics/{clash.topic_id}">{clash.title}</a>
+        ": away on {dates.listed(clash.dates)}"
+      </span>
+    }
     if not child.days_away.is_empty() { <DaysAwayCell stretches={child.days_away} label="Away "/> }
   </div>
 }

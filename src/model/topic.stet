@@ -59,6 +59,17 @@ pub fn Topic.meets_on(self, days: Set<Date>) -> Bool {
   @meetings.any(it => days.has(it.date))
 }
 
+// The dates of the meetings to come that are on those days.
+pub fn Topic.dates_among(self, days: Set<Date>, now: Moment) -> List<Date> {
+  @meetings.filter(it => not it.has_begun(now) and days.has(it.date)).map(it => it.date)
+}
+
+// The dates for which a waiting child is passed over, if they'd otherwise be left to ask.
+pub fn Topic.passes_over(self, child_id: Str, days_away: Set<Date>, now: Moment) -> List<Date>? {
+  if @has_begun(now) or @has_asked(child_id) or not @meets_on(days_away) { return none }
+  @dates_among(days_away, now)
+}
+
 // The position of the meeting on that date, as long as it can still be changed.
 fn Topic.open_meeting(self, date: Date, now: Moment) -> Size {
   at = @meetings.find_where(meeting => meeting.date == date) else fail no_meeting_on(date)
