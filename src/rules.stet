@@ -182,8 +182,10 @@ pub fn members_come_first(after: State, now: Moment) -> Bool {
   })
 }
 
-pub fn absences_follow_days_away(after: State, now: Moment) -> Bool {
-  after.topics.all().values().all(topic => {
+// A change can break this in a topic's row or in a child's, so this looks at those that changed.
+pub fn absences_follow_days_away(before: State, after: State, now: Moment) -> Bool {
+  after.topics.all_changes(before.topics, (_, _, new_topic) => {
+    topic = new_topic else return true
     topic.meetings.all(it => {
       it.starts <= now
         or (it.away.all(id => is_away(after, id, it.date))
@@ -191,6 +193,14 @@ pub fn absences_follow_days_away(after: State, now: Moment) -> Bool {
           and it.chairless.all(id => not is_away(after, id, it.date)))
     })
   })
+    and after.children.all_changes(before.children, (id, _, new_child) => {
+      child = new_child else return true
+      child.standing is not :member or after.topics.all().values().all(topic => {
+        topic.meetings.all(it => {
+          it.starts <= now or not it.lists(id) or it.away.has(id) == child.days_away.has(it.date)
+        })
+      })
+    })
 }
 
 fn is_away(db: State, child_id: Str, date: Date) -> Bool {

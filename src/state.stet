@@ -262,7 +262,7 @@ pub State is saved_state.Stored {
     )
     proved require kept_days
 
-    absences_follow_days_away = rules.absences_follow_days_away(after, tx.now)
+    absences_follow_days_away = rules.absences_follow_days_away(before, after, tx.now)
     tx.guard_rule(
       "a member is away at a meeting to come exactly when it's on one of their days away",
       absences_follow_days_away,
