@@ -31,19 +31,20 @@ pub fn booking_at(topic: Topic, meeting: Meeting, child_id: Str, now: Moment) ->
 
 // Pressing a meeting enters that day. If any of the dates is refused, none is saved.
 export mutation report(user: User, edit db: State, edit tx: Tx, child_id: Text, dates: List<Date>) {
-  child = access.child(db, user, child_id)
+  _ = access.child(db, user, child_id)
   days = Set.of(dates)
-  for date in days {
-    db.topic(topic_on(db, date)).check_booking(date, child_id, tx.now)
-  }
-
-  days_away.replace(edit db, child_id, child.days_away.union(days), tx.now)
+  for date in days { check_booking(db, child_id, date, tx.now) }
+  days_away.add(edit db, child_id, days, tx.now)
 }
 
 export mutation take_back(user: User, edit db: State, edit tx: Tx, child_id: Text, date: Date) {
-  child = access.child(db, user, child_id)
-  db.topic(topic_on(db, date)).check_booking(date, child_id, tx.now)
-  days_away.replace(edit db, child_id, child.days_away.filter(day => day != date), tx.now)
+  _ = access.child(db, user, child_id)
+  check_booking(db, child_id, date, tx.now)
+  days_away.remove(edit db, child_id, Set.of([date]), tx.now)
+}
+
+fn check_booking(db: State, child_id: Str, date: Date, now: Moment) {
+  db.topic(topic_on(db, date)).check_booking(date, child_id, now)
 }
 
 fn topic_on(db: State, date: Date) -> Text {

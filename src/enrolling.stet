@@ -8,7 +8,7 @@ import ./access
 import ./chair_proofs
 import ./model/child { Child, ChildName, Details, Profile, Standing, Wait }
 import ./offering
-import ./state { State, is_valid_topic }
+import ./state { State, is_valid_topic, respects_days_away }
 
 // Returns the id of a child who isn't on either list. If one of these parents has had a child of
 // that name before, it's that child, so that leaving and coming back doesn't wipe out their turns.
@@ -146,6 +146,9 @@ fn set_standing(edit db: State, child_id: Str, standing: Standing, now: Moment) 
   claim db.has_released(child_id, old db, now) and db.has_only_made_room(old db, now)
   claim db.has_only_reseated(child_id, old db)
   claim if succeeds and (old db).is_valid(now) { db.is_valid(now) }
+  claim if succeeds and (old db).is_valid(now) and (old db).respects_days_away(now) {
+    db.respects_days_away(now)
+  }
 
   days_away = if standing is :member { db.days_away(child_id) } else { Set<Date>() }
   _ = db.children.update(child_id, child => {
@@ -159,10 +162,14 @@ fn set_standing(edit db: State, child_id: Str, standing: Standing, now: Moment) 
     invariant db.has_released(child_id, old db, now) and db.has_only_made_room(old db, now)
     invariant db.has_only_reseated(child_id, old db) and db.has_yet_to_edit(topic_ids[at..], old db)
     invariant if (old db).is_valid(now) { db.is_valid_except(topic_ids[at..], now) }
+    invariant if (old db).is_valid(now) and (old db).respects_days_away(now) {
+      db.respects_days_away_except(topic_ids[at..], now)
+    }
 
     db.edit_topic(topic_id, topic => {
       spec was = topic
       topic.release(child_id, now)
+      spec released = topic
       if standing is :member {
         topic.seat_member(child_id, days_away, now)
       } else {
@@ -177,7 +184,30 @@ fn set_standing(edit db: State, child_id: Str, standing: Standing, now: Moment) 
       }
 
       prove if is_valid_topic(was, (old db).children, chairs, now) {
+        topic.offers_no_members_chair(now)
+      } by {
+        prove released.offers_no_members_chair(now)
+      }
+
+      prove if is_valid_topic(was, (old db).children, chairs, now) {
+        every meeting in topic.meetings {
+          if now < meeting.starts {
+            if standing is :member and not topic.guests.has(child_id) {
+              meeting.lists_once(child_id)
+            } else {
+              not meeting.lists(child_id)
+            }
+          }
+        }
+      }
+
+      prove if is_valid_topic(was, (old db).children, chairs, now) {
         is_valid_topic(topic, children, chairs, now)
+      }
+
+      prove if is_valid_topic(was, (old db).children, chairs, now)
+          and respects_days_away(was, (old db).children, now) {
+        respects_days_away(topic, children, now)
       }
     })
   }

@@ -1,9 +1,11 @@
 // The brief's order of offers, in terms of the saved rows, and with no index or sorted list. Only
 // the proofs use this, so keep it apart from offering.stet, which it checks.
+import time { Date }
 import server/private_rows
 import ./chair_proofs
+import ./model/line { Candidate }
 import ./model/topic { Topic }
-import ./state { State, is_away_on, is_waiting }
+import ./state { Children, State, is_away_on, is_waiting }
 
 // A turn is a confirmed guest place, past or future. The store counts no further than this.
 pub spec fn turns(db: State, child_id: Str) -> Int {
@@ -35,13 +37,15 @@ pub spec fn is_ahead(db: State, child_id: Str, other_id: Str) -> Bool {
 }
 
 // Whether the topic meets on one of the child's days away.
-pub spec fn clashes(db: State, topic: Topic, id: Str) -> Bool {
-  any meeting in topic.meetings { is_away_on(db.children, id, meeting.date) }
+pub spec fn clashes(children: Children, topic: Topic, id: Str) -> Bool {
+  opaque
+
+  any meeting in topic.meetings { is_away_on(children, id, meeting.date) }
 }
 
 pub spec fn is_left_to_ask(db: State, topic: Topic, id: Str) -> Bool {
   is_waiting(db.children, id)
-    and not clashes(db, topic, id)
+    and not clashes(db.children, topic, id)
     and not topic.guests.has(id)
     and not topic.passes.has(id)
     and every offer in topic.offers { offer.child_id != id }
@@ -89,7 +93,7 @@ pub spec fn has_withdrawn_fairly(db: State, earlier: State, now: Moment) -> Bool
           or topic.guests.has(id)
           or topic.passes.has(id)
           or not is_waiting(db.children, id)
-          or clashes(db, topic, id)
+          or clashes(db.children, topic, id)
           or topic.has_crowded_out(offer, was, now)
           or (has_accepted_since(db, earlier, id) and is_overtaken(db, was, id))
       }
@@ -133,5 +137,27 @@ pub proof fn turns_follow_guests(db: State, earlier: State) {
 
   claim every id: Text { turns(db, id) == turns(earlier, id) } by {
     chair_proofs.same_size(topics_with_guest(db, id), topics_with_guest(earlier, id))
+  }
+}
+
+// Whether it has just the waiting children, with their true turns, ticket and days away.
+pub spec fn is_true_line(db: State, line: [Candidate]) -> Bool {
+  (every id: Text {
+    is_waiting(db.children, id) == any it in line { it.child_id == id }
+  })
+    and every it in line {
+      it.turns == turns(db, it.child_id)
+        and it.ticket == ticket(db, it.child_id)
+        and every date: Date {
+          it.days_away.has(date) == is_away_on(db.children, it.child_id, date)
+        }
+    }
+}
+
+pub proof fn line_knows_who_is_left(db: State, line: [Candidate], topic: Topic) {
+  require is_true_line(db, line)
+
+  claim every it in line {
+    topic.is_left_to_ask(it) == is_left_to_ask(db, topic, it.child_id)
   }
 }

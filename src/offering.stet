@@ -1,12 +1,12 @@
 // Offering spare places to the waiting list. Nobody has to ask for this, since it's part of every
 // change.
-import time { Date }
 import server/jobs
 import server/saved_state { Tx }
 import ./chair_proofs
 import ./fairness
 import ./model/line { Candidate }
-import ./state { State, database, is_away_on, is_valid_topic, is_waiting }
+import ./topic_proofs
+import ./state { State, database, is_away_on, is_valid_topic, is_waiting, respects_days_away }
 
 // A turn is a confirmed place, so the count can't drift from the places themselves.
 pub fn turns_of(db: State, child_id: Str) -> Int {
@@ -23,19 +23,7 @@ pub fn turns_of(db: State, child_id: Str) -> Int {
 // The waiting children, with the next to be asked first.
 pub fn waiting_line(db: State) -> List<Candidate> {
   // It has every waiting child once, with their true turns, ticket and days away, and nobody else.
-  claim every id: Text {
-    is_waiting(db.children, id) == any it in result { it.child_id == id }
-  }
-
-  claim result.all_distinct(it => it.child_id)
-  claim every it in result {
-    it.turns == fairness.turns(db, it.child_id)
-      and it.ticket == fairness.ticket(db, it.child_id)
-      and every date: Date {
-        it.days_away.has(date) == is_away_on(db.children, it.child_id, date)
-      }
-  }
-
+  claim fairness.is_true_line(db, result) and result.all_distinct(it => it.child_id)
   claim every i in 0..result.size {
     every later in result[i..] {
       not fairness.is_ahead(db, later.child_id, result[i].child_id)
@@ -54,6 +42,7 @@ pub fn settle(edit db: State, now: Moment) {
   claim identical(db, State { ..old db, topics: db.topics })
   claim db.has_guests_of(old db) and db.has_kept_record(old db, now)
   claim if (old db).is_valid(now) { db.is_valid(now) }
+  claim if (old db).respects_days_away(now) { db.respects_days_away(now) }
   claim fairness.has_offered_fairly(db, old db, now) and db.has_kept_open_offers(old db, now)
 
   waiting = waiting_line(db)
@@ -63,6 +52,7 @@ pub fn settle(edit db: State, now: Moment) {
     invariant db.has_guests_of(old db) and db.has_yet_to_edit(topic_ids[at..], old db)
     invariant db.has_kept_record(old db, now) and db.has_kept_open_offers(old db, now)
     invariant if (old db).is_valid(now) { db.is_valid(now) }
+    invariant if (old db).respects_days_away(now) { db.respects_days_away(now) }
     invariant every done in topic_ids[..at] {
       db.topics.row(done) is some(topic)
         and fairness.is_fair(old db, topic, (old db).topics.row(done), now)
@@ -75,13 +65,17 @@ pub fn settle(edit db: State, now: Moment) {
     topic.end_late_offers(now)
     spec unseated = topic
     topic.seat_chairless(now)
-    prove if is_valid_topic(unseated, db.children, db.circle.chairs, now) {
-      is_valid_topic(topic, db.children, db.circle.chairs, now)
+    spec seated = topic
+    topic.make_offers(waiting, now, expires)
+    proof {
+      topic_proofs.seating_keeps_validity(
+        saved, unseated, seated, db.children, db.circle.chairs, now,
+      )
+      topic_proofs.offers_follow_the_line(old db, waiting, saved, seated, topic, now)
     }
 
-    topic.make_offers(waiting, now, expires)
-    prove fairness.is_fair(old db, topic, saved, now)
     prove fairness.is_settled(old db, topic, now)
+    prove if topic == saved { fairness.is_settled(old db, saved, now) }
     if topic != saved { db.topics.put(id, topic) }
   }
 
@@ -94,6 +88,7 @@ pub fn pass_on_other_offers(edit db: State, child_id: Str, now: Moment) {
   claim identical(db, State { ..old db, topics: db.topics })
   claim db.has_passed_on(child_id, old db)
   claim if (old db).is_valid(now) { db.is_valid(now) }
+  claim if (old db).respects_days_away(now) { db.respects_days_away(now) }
   claim every id: Text {
     if db.topics.row(id) is some(topic) and not topic.has_begun(now) {
       not fairness.holds_out_of_turn(db, topic, child_id)
@@ -110,6 +105,7 @@ pub fn pass_on_other_offers(edit db: State, child_id: Str, now: Moment) {
       db.topics.row(done) is some(topic) and not fairness.holds_out_of_turn(old db, topic, child_id)
     }
 
+    proof if db.topics.row(id) is some(it) { fairness.line_knows_who_is_left(old db, waiting, it) }
     if db.topic(id).next_to_ask(waiting) is some(next) and next.is_ahead_of(child) {
       prove (old db).topics.row(id) is some(was)
         and fairness.is_left_to_ask(old db, was, next.child_id)

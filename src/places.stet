@@ -107,4 +107,7 @@ export mutation give_back(user: User, edit db: State, edit tx: Tx, topic_id: Tex
 export mutation ask_again(user: User, edit db: State, edit tx: Tx, topic_id: Text, child_id: Text) {
   access.check_parent(db, user, child_id)
   db.edit_topic(topic_id, topic => topic.ask_again(child_id, tx.now))
+
+  // Without this step, the proof in `State.rules` is too long a search.
+  prove db.has_no_new_offers(old db) and db.has_only_heard_from(child_id, old db)
 }

@@ -4,7 +4,8 @@ import time { Date }
 import server/backend { Staff, Tx }
 import ./model/meeting { Meeting, day_name }
 import ./model/topic { About, Title, Topic }
-import ./state { State, is_away_on, is_member }
+import ./state { State }
+import ./topic_proofs
 
 const max_meetings = 16
 const max_days_ahead = 730
@@ -51,15 +52,18 @@ export mutation add_meeting(_staff: Staff, edit db: State, edit tx: Tx, id: Text
 
   meeting = new_meeting(db, date, tx.now)
   away_ids = db.away_on(date)
-  db.edit_topic(id, topic => {
-    // This comes first, so that an offer which clashes can't crowd out one that doesn't.
-    topic.pass_over(away_ids, tx.now)
-    topic.add_meeting(meeting, tx.now)
-  })
+  var topic = db.topic(id)
+  spec was = topic
+  spec added = meeting
+  topic.add_meeting(meeting, away_ids, tx.now)
+  proof topic_proofs.adding_keeps_validity(db, was, topic, added, away_ids, tx.now)
+  db.topics.put(id, topic)
 
   // Without these steps, the proofs in `State.rules` are too long a search.
   prove db.has_backdated_nothing(old db, tx.now)
+  prove db.has_only_made_room(old db, tx.now)
   prove if (old db).is_valid(tx.now) { db.is_valid(tx.now) }
+  prove if (old db).respects_days_away(tx.now) { db.respects_days_away(tx.now) }
 }
 
 export mutation cancel_meeting(_staff: Staff, edit db: State, edit tx: Tx, id: Text, date: Date) {
@@ -92,17 +96,7 @@ pub fn is_too_far_ahead(date: Date, now: Moment) -> Bool {
 
 // A meeting that every member is expected at, unless it's on one of their days away.
 fn new_meeting(db: State, date: Date, now: Moment) -> Meeting {
-  claim if succeeds {
-    now < result.starts
-      and result.chairs == db.circle.chairs
-      and result.date == date
-      and result.chairless.is_empty()
-      and every id: Text {
-        is_away = is_away_on(db.children, id, date)
-        result.coming.has(id) == (is_member(db.children, id) and not is_away)
-          and result.away.has(id) == (is_member(db.children, id) and is_away)
-      }
-  }
+  claim if succeeds { result.date == date and db.is_new_meeting(result, now) }
 
   if is_too_far_ahead(date, now) {
     fail calls.invalid("Meetings can be planned up to two years ahead.")

@@ -5,9 +5,10 @@ import time { Date }
 import server/backend { Tx, User }
 import ./attendance
 import ./chair_proofs { members_coming }
+import ./days_away
 import ./fairness
 import ./places { Invitation }
-import ./state { State }
+import ./state { State, is_away_on }
 
 // A parent is refused exactly when the meeting has begun, or the confirmed guests and the other
 // members need all of the room's chairs. Whoever asks, no guest loses their place.
@@ -20,9 +21,11 @@ pub fn taking_back(
   date: Date,
 ) {
   claim if (old db).is_valid(tx.now)
+      and (old db).respects_days_away(tx.now)
       and (old db).is_parent(user.id, child_id)
       and is_only_topic_on(old db, topic_id, date)
       and (old db).topics.row(topic_id) is some(topic)
+      and topic.meetings.all_distinct(it => it.date)
       and topic.meetings.first_where(it => it.date == date) is some(meeting)
       and meeting.away.has(child_id) {
     succeeds
@@ -45,6 +48,40 @@ spec fn is_only_topic_on(db: State, topic_id: Str, date: Date) -> Bool {
     if db.topics.row(id) is some(topic) and any it in topic.meetings { it.date == date } {
       id == topic_id
     }
+  }
+}
+
+// Just the days that were given change, and none does if it's refused. Nobody gains or loses a
+// place, a turn or their place in the wait, and nobody is taken to have declined.
+pub fn changing_days_away(
+  user: User,
+  edit db: State,
+  edit tx: Tx,
+  child_id: Text,
+  first: Date,
+  last: Date,
+  is_entering: Bool,
+) {
+  claim db.has_guests_of(old db) and db.has_kept_record(old db, tx.now)
+  claim every id: Text {
+    db.children.row(id)?.standing == (old db).children.row(id)?.standing
+  }
+
+  claim every id: Text {
+    every date: Date {
+      is_away_on(db.children, id, date)
+        == if succeeds and id == child_id and first <= date <= last {
+          is_entering
+        } else {
+          is_away_on((old db).children, id, date)
+        }
+    }
+  }
+
+  if is_entering {
+    days_away.enter(user, edit db, edit tx, child_id, first, last)
+  } else {
+    days_away.take_back(user, edit db, edit tx, child_id, first, last)
   }
 }
 

@@ -28,13 +28,26 @@ pub ReminderNotices is jobs.Queue {
 // A reminder follows its topic's first meeting, and the circle's zone, until it's due.
 pub fn schedule(edit db: State, now: Moment) {
   claim identical(db, State { ..old db, reminders: db.reminders })
+  claim has_only_moved_early(db, old db, now)
 
   for topic_id in db.topics.all().keys() {
+    invariant has_only_moved_early(db, old db, now)
+
     saved = db.reminders.get(topic_id)
     if saved is some(it) and not (it.due is some(due) and now < due) { continue }
     first = db.topics.read(topic_id, topic => topic.meetings[0].date) else continue
     reminder = Reminder { due: db.circle.time_to_remind(first, now) }
     if saved != reminder { db.reminders.put(topic_id, reminder) }
+  }
+}
+
+// Whether the only reminders that have changed are those that weren't yet due.
+pub spec fn has_only_moved_early(db: State, earlier: State, now: Moment) -> Bool {
+  every id: Text {
+    if earlier.reminders.row(id) is some(was) {
+      db.reminders.row(id) is some(reminder)
+        and (reminder == was or (was.due is some(due) and now < due))
+    }
   }
 }
 

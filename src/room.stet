@@ -58,6 +58,7 @@ export mutation save(
     invariant db.has_guests_of(old db) and db.has_yet_to_edit(topic_ids[at..], old db)
     invariant db.has_only_made_room(old db, tx.now)
     invariant if (old db).is_valid(tx.now) { db.is_valid_except(topic_ids[at..], tx.now) }
+    invariant if (old db).respects_days_away(tx.now) { db.respects_days_away(tx.now) }
 
     db.edit_topic(id, topic => topic.follow_settings(updated, tx.now))
   }

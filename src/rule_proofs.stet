@@ -35,7 +35,7 @@ pub proof fn keeps_refusals(before: State, edited: State, after: State, user_id:
   }
 }
 
-// What follows for a parent who declines a place, or gives one back.
+// What follows for a parent who declines a place, gives one back or asks again.
 pub proof fn keeps_answers(before: State, edited: State, after: State, user_id: Str, now: Moment) {
   require after.has_guests_of(edited) and after.has_kept_record(edited, now)
 
@@ -44,6 +44,7 @@ pub proof fn keeps_answers(before: State, edited: State, after: State, user_id: 
         and edited.has_no_new_offers(before)
         and before.is_parent(user_id, id) {
       rules.only_parents_pass(before, after, user_id, now)
+        and rules.only_parents_ask_again(before, after, user_id)
         and if edited.is_valid(now) { rules.places_end_for_a_reason(before, after) }
     }
   }
@@ -121,6 +122,18 @@ pub proof fn follow_from_validity(before: State, edited: State, after: State, no
         every offer in topic.offers { is_waiting(after.children, offer.child_id) }
       }
     }
+  }
+}
+
+pub proof fn follow_from_days_away(before: State, after: State, now: Moment) {
+  claim if after.is_valid(now)
+      and after.respects_days_away(now)
+      and rules.absences_follow_days_away(before, after, now) returns holds {
+    holds
+  }
+
+  claim if after.respects_days_away(now) and rules.no_offer_clashes(after, now) returns holds {
+    holds
   }
 }
 

@@ -114,6 +114,7 @@ pub State is saved_state.Stored {
       rule_proofs.keeps_offers(before, edited, after, tx.now)
       chair_proofs.no_new_members(before.children, after.children)
       rule_proofs.follow_from_validity(before, edited, after, tx.now)
+      rule_proofs.follow_from_days_away(before, after, tx.now)
     }
   }
 
@@ -279,10 +280,11 @@ pub State is saved_state.Stored {
       rules.emails_keep_their_time(before, after, tx.now),
     )
 
-    tx.guard_rule(
+    kept_reminders = tx.keeps_rule(
       "a topic's reminder is only due once, and isn't put off when it is",
       rules.reminders_go_once(before, after, tx.now),
     )
+    proved require kept_reminders
 
     // These prove the rules above that have no `proved require`, some in fairness.stet's words.
     // Only the tests that break a rule on purpose skip them, since package.stet lets nothing else.
@@ -297,7 +299,10 @@ pub State is saved_state.Stored {
       proved require if before.is_valid(tx.now) { leavers_hold_nothing }
       proved require if before.is_valid(tx.now) { asked_once }
       proved require if before.is_valid(tx.now) { members_come_first }
-      proved require if before.is_valid(tx.now) { absences_follow_days_away and no_offer_clashes }
+      proved require if before.is_valid(tx.now) and before.respects_days_away(tx.now) {
+        after.respects_days_away(tx.now) and absences_follow_days_away and no_offer_clashes
+      }
+
       proved require if before.seats_every_member() { members_fit and after.seats_every_member() }
 
       // This one has no guard, since only access.stet may read a name as the server runs.

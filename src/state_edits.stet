@@ -141,6 +141,19 @@ pub spec fn State.has_only_heard_from(self, child_id: Str, earlier: State) -> Bo
   }
 }
 
+// Whether it's still to come, has the room's chairs, and expects each member who isn't away that
+// day.
+pub spec fn State.is_new_meeting(self, meeting: Meeting, now: Moment) -> Bool {
+  now < meeting.starts
+    and meeting.chairs == @circle.chairs
+    and meeting.chairless.is_empty()
+    and every id: Text {
+      is_away = is_away_on(@children, id, meeting.date)
+      meeting.coming.has(id) == (is_member(@children, id) and not is_away)
+        and meeting.away.has(id) == (is_member(@children, id) and is_away)
+    }
+}
+
 // A loop that edits each topic once says these two, of the topics that are `left`.
 pub spec fn State.has_yet_to_edit(self, left: [Text], start: State) -> Bool {
   every id in left { identical(@topics.row(id), start.topics.row(id)) }
@@ -150,6 +163,14 @@ pub spec fn State.is_valid_except(self, left: [Text], now: Moment) -> Bool {
   every id: Text {
     if @topics.row(id) is some(topic) and not left.has(id) {
       is_valid_topic(topic, @children, @circle.chairs, now)
+    }
+  }
+}
+
+pub spec fn State.respects_days_away_except(self, left: [Text], now: Moment) -> Bool {
+  every id: Text {
+    if @topics.row(id) is some(topic) and not left.has(id) {
+      respects_days_away(topic, @children, now)
     }
   }
 }

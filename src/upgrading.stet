@@ -1,6 +1,7 @@
 // Bringing up to date what a release from before days away has saved.
+import time { Date }
 import server/rules { no_caller }
-import ./state { State, database }
+import ./state { State, database, is_away_on }
 
 // Call this before any other change.
 pub fn catch_up() {
@@ -15,10 +16,52 @@ fn is_behind(db: State) -> Bool { db.topics.all().keys().any(id => not db.remind
 
 // A member's absences from the meetings to come become days away.
 fn adopt_absences(edit db: State, now: Moment) {
-  meetings =
-    db.topics.all().values().flat_map(topic => topic.meetings.filter(it => not it.has_begun(now)))
+  claim identical(db, State { ..old db, children: db.children })
+  claim has_adopted(db, old db, now)
+  claim if (old db).respects_days_away(now) { db.respects_days_away(now) } by {
+    prove every id: Text {
+      every date: Date {
+        is_away_on(db.children, id, date) == is_away_on((old db).children, id, date)
+      }
+    }
+  }
+
   for child_id in db.member_ids() {
-    dates = meetings.filter(it => it.away.has(child_id)).map(it => it.date)
+    invariant has_adopted(db, old db, now)
+
+    dates = absences_of(db, child_id, now)
     _ = db.children.update(child_id, child => child.days_away.extend(dates))
+  }
+}
+
+fn absences_of(db: State, child_id: Str, now: Moment) -> List<Date> {
+  claim every date in result { is_absent(db, child_id, date, now) }
+
+  db.topics.all().values().flat_map(topic => {
+    topic.meetings.filter(it => not it.has_begun(now) and it.away.has(child_id)).map(it => it.date)
+  })
+}
+
+spec fn is_absent(db: State, child_id: Str, date: Date, now: Moment) -> Bool {
+  any id: Text {
+    db.topics.row(id) is some(topic) and any it in topic.meetings {
+      now < it.starts and it.date == date and it.away.has(child_id)
+    }
+  }
+}
+
+// Whether the children are as they were, except that some absences have become days away.
+spec fn has_adopted(db: State, earlier: State, now: Moment) -> Bool {
+  every id: Text {
+    if earlier.children.row(id) is some(was) {
+      db.children.row(id) is some(child)
+        and (child.parents, child.standing) == (was.parents, was.standing)
+        and every date: Date {
+          child.days_away.has(date) == was.days_away.has(date)
+            or (child.days_away.has(date) and is_absent(earlier, id, date, now))
+        }
+    } else {
+      db.children.row(id) is none
+    }
   }
 }

@@ -48,7 +48,6 @@ pub spec fn has_distinct_tickets(children: Children, next_ticket: Int) -> Bool {
 // Each meeting to come has the room's chairs, and lists just the members, each in one way. While
 // one of them has no chair yet, nothing is on offer.
 // Until the topic begins, its guests and its offers are all for children who are waiting.
-// Its absences are just its members' days away, and no offer clashes with the child's.
 pub spec fn is_valid_topic(topic: Topic, children: Children, chairs: Int, now: Moment) -> Bool {
   topic.asks_once()
     and (every meeting in topic.meetings {
@@ -60,22 +59,44 @@ pub spec fn is_valid_topic(topic: Topic, children: Children, chairs: Int, now: M
               and not (meeting.coming.has(id) and meeting.away.has(id))
               and not (meeting.chairless.has(id)
                 and (meeting.coming.has(id) or meeting.away.has(id)))
-              and meeting.away.has(id)
-                == (meeting.lists(id) and is_away_on(children, id, meeting.date))
           }
       }
     })
     and if not topic.has_begun(now) {
-      (every id in topic.guests { is_waiting(children, id) }) and every offer in topic.offers {
-        is_waiting(children, offer.child_id) and every meeting in topic.meetings {
-          not is_away_on(children, offer.child_id, meeting.date)
+      (every id in topic.guests { is_waiting(children, id) })
+        and every offer in topic.offers { is_waiting(children, offer.child_id) }
+    }
+}
+
+// This is apart from `is_valid` only so that each proof is smaller.
+pub spec fn State.respects_days_away(self, now: Moment) -> Bool {
+  every id: Text {
+    if @topics.row(id) is some(topic) { respects_days_away(topic, @children, now) }
+  }
+}
+
+// At each meeting to come, the members who are away are just those whose day away it is. Until the
+// topic begins, none of its offers is for a child who is away on one of its dates.
+pub spec fn respects_days_away(topic: Topic, children: Children, now: Moment) -> Bool {
+  (every meeting in topic.meetings {
+    if now < meeting.starts {
+      every id: Text {
+        if meeting.lists(id) {
+          meeting.away.has(id) == is_away_on(children, id, meeting.date)
         }
+      }
+    }
+  })
+    and if not topic.has_begun(now) {
+      every offer in topic.offers {
+        every meeting in topic.meetings { not is_away_on(children, offer.child_id, meeting.date) }
       }
     }
 }
 
 pub proof fn new_state_is_valid(now: Moment) {
   claim State {}.is_valid(now) and State {}.seats_every_member()
+  claim State {}.respects_days_away(now)
 }
 
 // So a change can assume it, as long as the clock hasn't been set back since the one before.
@@ -83,4 +104,5 @@ pub proof fn stays_valid_as_time_passes(db: State, earlier: Moment, later: Momen
   require db.is_valid(earlier) and earlier <= later
 
   claim db.is_valid(later)
+  claim if db.respects_days_away(earlier) { db.respects_days_away(later) }
 }

@@ -34,14 +34,22 @@ pub spec fn Topic.can_follow(self, child_id: Str, days_away: Set<Date>, now: Mom
   }
 }
 
-// Has a member be away at just those meetings to come that are on their days away.
+// Has a member be away at just those meetings to come that are on their days away, and withdraws a
+// waiting child's offer if it clashes with theirs.
 pub fn Topic.follow_days_away(edit self, child_id: Str, days_away: Set<Date>, now: Moment) {
   proved require @can_follow(child_id, days_away, now)
 
   // Whatever happens, no guest loses their place.
   claim identical(@guests, old @guests)
   claim @has_only_reseated(child_id, old self)
-  claim @has_kept_record(old self, now) and @has_only_made_room(old self, now)
+  claim @has_kept_record(old self, now)
+  claim every offer in old @offers {
+    @offers.has(offer)
+      or @passes.has(offer.child_id)
+      or @has_crowded_out(offer, old self, now)
+      or (offer.child_id == child_id and @meets_on(days_away))
+  }
+
   claim every at, was in old @meetings {
     meeting = @meetings[at]
     if was.has_begun(now) or not was.lists(child_id) {
@@ -60,9 +68,13 @@ pub fn Topic.follow_days_away(edit self, child_id: Str, days_away: Set<Date>, no
     }
   }
 
-  claim every offer in @offers { (old @offers).has(offer) }
+  claim every offer in @offers {
+    (old @offers).has(offer) and not (offer.child_id == child_id and @meets_on(days_away))
+  }
+
   claim if (old self).asks_once() { @asks_once() }
 
+  if @meets_on(days_away) { @pass_over(Set.of<Text>([child_id]), now) }
   meetings = @meetings.map(meeting => {
     var marked = copy meeting
     if not meeting.has_begun(now) and meeting.lists(child_id) {

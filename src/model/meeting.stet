@@ -50,6 +50,15 @@ pub fn Meeting.seat_chairless(edit self, taken: Int) {
   }
 }
 
+// Whether the child is coming, away or without a chair, and only one of those.
+pub spec fn Meeting.lists_once(self, child_id: Str) -> Bool {
+  if @away.has(child_id) {
+    not @coming.has(child_id) and not @chairless.has(child_id)
+  } else {
+    @coming.has(child_id) != @chairless.has(child_id)
+  }
+}
+
 // Whether nothing has changed since `was`, except that members who had no chair may be coming.
 pub spec fn Meeting.has_only_seated(self, was: Meeting) -> Bool {
   opaque

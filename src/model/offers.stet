@@ -63,15 +63,7 @@ pub fn Topic.make_offers(edit self, line: [Candidate], now: Moment, expires: Mom
     @spare_places() == 0 or every waiting in line { not @is_left_to_ask(waiting) }
   }
 
-  // Nobody is asked twice, or while they're away, or ahead of a child who is left to ask and has
-  // fewer turns, or as many and a longer wait.
-  claim every offer in @offers {
-    (old @offers).has(offer) or any chosen in line {
-      chosen.child_id == offer.child_id
-        and (old self).is_left_to_ask(chosen)
-        and every other in line { not (@is_left_to_ask(other) and other.is_ahead_of(chosen)) }
-    }
-  }
+  claim @has_offered_in_order(line, old self)
 
   if @has_begun(now) { return }
   while @spare_places() > 0 {
@@ -164,7 +156,7 @@ pub fn Topic.withdraw_offer(edit self, child_id: Str) {
 
 // Withdraws the offers of children who are away on one of the topic's dates. One that has already
 // run out still counts as unanswered.
-pub fn Topic.pass_over(edit self, away_ids: Set<Text>, now: Moment) {
+fn Topic.pass_over(edit self, away_ids: Set<Text>, now: Moment) {
   claim identical(self, Topic { ..old self, offers: @offers, passes: @passes })
   claim every offer in @offers {
     (old @offers).has(offer) and not away_ids.has(offer.child_id)

@@ -1,24 +1,31 @@
 // Adding a meeting to a topic, or canceling one.
 part of topic
 
-// A guest's place has to cover the new meeting too. An offer that can't is withdrawn.
-pub fn Topic.add_meeting(edit self, take meeting: Meeting, now: Moment) {
-  claim identical(@guests, old @guests) and @has_only_made_room(old self, now)
+// A guest's place has to cover the new meeting too. An offer that can't is withdrawn, as is one
+// to a child who is away that day.
+pub fn Topic.add_meeting(edit self, take meeting: Meeting, away_ids: Set<Text>, now: Moment) {
+  claim identical(@guests, old @guests)
+  claim if succeeds {
+    any it in @meetings { it.date == (old meeting).date }
+  } else {
+    identical(self, old self)
+  }
+
+  claim every offer in old @offers {
+    @offers.has(offer)
+      or @passes.has(offer.child_id)
+      or @has_crowded_out(offer, old self, now)
+      or away_ids.has(offer.child_id)
+  }
+
   claim if now < (old meeting).starts { @has_kept_record(old self, now) }
-  claim every offer in @offers { (old @offers).has(offer) }
+  claim every offer in @offers {
+    (old @offers).has(offer) and (fails or not away_ids.has(offer.child_id))
+  }
+
   claim if (old self).asks_once() { @asks_once() }
 
-  claim every it in @meetings {
-    (any kept in old @meetings { identical(it, kept) })
-      or (it.starts == (old meeting).starts
-        and it.chairs == (old meeting).chairs
-        and it.date == (old meeting).date
-        and it.chairless == (old meeting).chairless
-        and every id: Text {
-          it.coming.has(id) == ((old meeting).coming.has(id) and not @guests.has(id))
-            and it.away.has(id) == ((old meeting).away.has(id) and not @guests.has(id))
-        })
-  }
+  claim @has_only_added(old meeting, old self)
 
   if @is_over(now) {
     fail calls.invalid("{@title} is over. Plan a new topic instead.")
@@ -33,6 +40,8 @@ pub fn Topic.add_meeting(edit self, take meeting: Meeting, now: Moment) {
     )
   }
 
+  // This comes first, so that an offer which clashes can't crowd out one that doesn't.
+  @pass_over(away_ids, now)
   var meetings = copy @meetings
   meetings.insert(meetings.count(it => it.date < meeting.date), meeting)
   @replace_meetings(meetings, now)

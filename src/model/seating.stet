@@ -11,18 +11,16 @@ pub fn Topic.seat_member(edit self, child_id: Str, days_away: Set<Date>, now: Mo
     meeting = @meetings[at]
     if was.has_begun(now) or @guests.has(child_id) {
       identical(meeting, was)
-    } else if not was.lists(child_id) and days_away.has(was.date) {
-      meeting.away.has(child_id)
-        and not meeting.coming.has(child_id)
-        and not meeting.chairless.has(child_id)
     } else if not was.lists(child_id) {
-      not meeting.away.has(child_id)
-        and meeting.coming.has(child_id) != meeting.chairless.has(child_id)
-        and meeting.coming.has(child_id)
-          == (was.coming.size + @guests.size < was.chairs and was.chairless.is_empty())
+      meeting.lists_once(child_id)
+        and meeting.away.has(child_id) == days_away.has(was.date)
+        and meeting.chairless.has(child_id)
+          != (days_away.has(was.date)
+            or (was.coming.size + @guests.size < was.chairs and was.chairless.is_empty()))
     }
   }
 
+  claim if (old self).offers_no_members_chair(now) { @offers_no_members_chair(now) }
   claim every offer in @offers { (old @offers).has(offer) }
   claim if (old self).asks_once() { @asks_once() }
 
@@ -67,6 +65,7 @@ pub fn Topic.unseat_member(edit self, child_id: Str, now: Moment) {
     if was.has_begun(now) { identical(meeting, was) } else { not meeting.lists(child_id) }
   }
 
+  claim if (old self).offers_no_members_chair(now) { @offers_no_members_chair(now) }
   claim every offer in @offers { (old @offers).has(offer) }
   claim if (old self).asks_once() { @asks_once() }
 

@@ -26,6 +26,12 @@ pub spec fn Topic.wastes_no_chair(self, now: Moment) -> Bool {
   }
 }
 
+// Whether nothing is on offer, if a member has no chair yet at a meeting to come.
+pub spec fn Topic.offers_no_members_chair(self, now: Moment) -> Bool {
+  @offers.is_empty()
+    or every meeting in @meetings { meeting.starts <= now or meeting.chairless.is_empty() }
+}
+
 pub spec fn Topic.is_older(self, offer: Offer, other: Offer) -> Bool {
   any at in 0..@offers.size {
     any older in 0..at { @offers[older] == offer and @offers[at] == other }
@@ -42,6 +48,18 @@ pub spec fn Topic.has_crowded_out(self, offer: Offer, was: Topic, now: Moment) -
 pub spec fn Topic.has_only_made_room(self, was: Topic, now: Moment) -> Bool {
   every offer in was.offers {
     @offers.has(offer) or @passes.has(offer.child_id) or @has_crowded_out(offer, was, now)
+  }
+}
+
+// Whether each offer that `was` didn't have is for a child who was left to ask, and nobody who
+// still is has fewer turns, or as many and a longer wait.
+pub spec fn Topic.has_offered_in_order(self, line: [Candidate], was: Topic) -> Bool {
+  every offer in @offers {
+    was.offers.has(offer) or any chosen in line {
+      chosen.child_id == offer.child_id
+        and was.is_left_to_ask(chosen)
+        and every other in line { not (@is_left_to_ask(other) and other.is_ahead_of(chosen)) }
+    }
   }
 }
 
@@ -79,4 +97,17 @@ pub spec fn Topic.has_only_reseated(self, child_id: Str, was: Topic) -> Bool {
 pub spec fn Topic.has_only_seated(self, was: Topic) -> Bool {
   (@title, @about, @meetings.size) == (was.title, was.about, was.meetings.size)
     and every at, meeting in @meetings { meeting.has_only_seated(was.meetings[at]) }
+}
+
+// Whether each meeting is one that `was` had, or else this one without the topic's guests.
+pub spec fn Topic.has_only_added(self, meeting: Meeting, was: Topic) -> Bool {
+  every it in @meetings {
+    (any kept in was.meetings { identical(it, kept) })
+      or ((it.date, it.starts, it.chairs) == (meeting.date, meeting.starts, meeting.chairs)
+        and it.chairless == meeting.chairless
+        and every id: Text {
+          it.coming.has(id) == (meeting.coming.has(id) and not @guests.has(id))
+            and it.away.has(id) == (meeting.away.has(id) and not @guests.has(id))
+        })
+  }
 }
