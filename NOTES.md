@@ -138,4 +138,4 @@ Days away
   emailed. If it's accepted while new dates or times are waiting to be emailed, those go at once.
 - Disabling a parent's account doesn't take their children off either list.
 - A clock that's set back past a meeting's start may hold up every family's changes until it catches
-  up, if the members or the chairs changed in between.
+  up, if the members, their days away or the chairs changed in between.

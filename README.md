@@ -1,6 +1,6 @@
 # Lending a Child's Place
 
-A waiting list for a full math circle. Members' parents say which meetings their children will miss, and the app pieces those absences together. When every meeting of a topic has a spare chair, it emails a guest place to the waiting child with the fewest turns, whose parent accepts or declines.
+A waiting list for a full math circle. Parents enter their children's days away, even before any meeting is planned, and the app pieces the members' absences together. When every meeting of a topic has a spare chair, it emails a guest place to the waiting child with the fewest turns who isn't away for it, whose parent accepts or declines. Members' parents get a reminder ten days before each topic.
 
 [NOTES.md](NOTES.md) has the rules, which fill out [the brief](SPEC.md).
 
@@ -17,36 +17,42 @@ Sign in with that address. The first screen takes you through setting up the roo
 **Proved for every change that the server can make** (`State.rules` in src/state.stet):
 - At each meeting to come, the circle's members who are shown as coming, the guests and the children with open offers never outnumber the room's chairs (src/valid_state.stet and src/chair_proofs.stet). Nor do the members alone. A meeting that has begun never changes, and no change makes one begin.
 - A member who has reported no absence only lacks a chair at a meeting to come if other members and confirmed guests have every one. Nothing in that topic is then on offer.
+- A member is away at a meeting to come exactly when it's on one of their days away, unless they're that topic's guest. No child has an open offer for a topic that meets on one of theirs (src/valid_state.stet). Days away stay with a child who becomes a member, and are dropped when one leaves.
 - A child only becomes a guest when their own parent accepts an open offer, before the topic begins.
 - A confirmed guest only loses their place before it begins, and only if their parent gives it back, their parent or a leader takes them off the list, or a leader cancels the topic. So nobody's absence is taken back at a guest's expense.
 - A child joins the wait at the back, never ties with another, and never moves. A change that answers an offer doesn't change who is waiting.
-- Each new offer goes to a waiting child, in a topic that hasn't begun, and nobody left to ask has fewer turns, or as many and a longer wait. No place is left spare while anyone is left to ask. Turns are counted in the topics themselves (src/fairness.stet).
+- Each new offer goes to a waiting child, in a topic that hasn't begun, and nobody left to ask has fewer turns, or as many and a longer wait. A child who is away on one of its dates isn't left to ask. No place is left spare while anyone is. Turns are counted in the topics themselves (src/fairness.stet).
 - An open offer keeps the evening on which it runs out, and only ends for a reason in rule 11 of NOTES.md. One of those is that its topic begins, which a leader can bring forward. If it gives way for want of a chair, every offer that's kept is older. A child who stops waiting keeps no offer, and no place that hasn't begun.
 - Only a child's parent turns a place down, unless the offer has run out. After that, only a change by that parent lets the child be offered the topic again.
-- Only a leader changes the settings, plans topics, or makes or removes a member. A parent can't change another family's child or absences, or take their member's chair.
+- Only a leader changes the settings, plans topics, or makes or removes a member. A parent can't change another family's child or absences, or take their member's chair. The rule does let any change make a day away of an absence that's already saved, which only the upgrade does.
 - Only a leader changes the name of a child who has a turn.
+- Once a topic's reminder has fallen due, it's never put off, and once it's marked as queued, it's never due again. Its time and its emails are only tested.
 
 **Proved of single calls and functions:**
 - A parent can take back an absence exactly when its meeting hasn't begun, and the room has a chair left after the members who are coming and the confirmed guests. Accepting makes the child a guest, and they keep no other open offer if someone who is left to ask is then ahead of them. Declining changes nobody's turns, and neither touches the waiting list (src/promises.stet).
-- A topic never marks a new member as away. They have no chair yet just where the other members and the confirmed guests have every one, or an earlier member is waiting for one. That the earliest member is seated first is only tested.
+- Entering or taking back days away changes just those days of that child, or none if it's refused. Nobody gains or loses a place, a turn or their place in the wait, and nobody is taken to have declined. For a child on either list, entering is never refused for want of a chair, and taking back is refused exactly when a meeting to come on one of those days has no chair left for them after its members and confirmed guests (src/days_away.stet). Which days may be given, and which dates a refusal names, are only tested.
+- A topic marks a new member as away just on their days away. Elsewhere they have no chair yet just where the other members and the confirmed guests have every one, or an earlier member is waiting for one. That the earliest member is seated first is only tested.
 - A topic never refuses the acceptance of an open offer. That the server lets every other good request through, or gets an acceptance that far, is only tested.
-- The waiting line has every waiting child once, with their true turns and ticket, in the brief's order.
+- The waiting line has every waiting child once, with their true turns, ticket and days away, in the brief's order.
 - The two functions that can read a child's saved name refuse anyone but a leader or that child's parent.
-- A parent's call about another family's child always gets the same refusal. The counts that they're shown for a meeting, and their own child's chair there, don't depend on which other members are away (src/privacy.stet). That covers the eight calls listed there, and not whole replies to queries.
+- A parent's call about another family's child always gets the same refusal. The counts that they're shown for a meeting, and their own child's chair there, don't depend on which other members are away (src/privacy.stet). That covers the ten calls listed there, and not whole replies to queries.
 
-**Where the proofs stop.** They trust Stet's store and its sign-in. Several assume that the saved data was valid before the change. It's proved that a new server's is, and that each change and the passing of time keep it so. That doesn't cover data that an earlier release saved, which isn't examined at a start, or a clock that's set back to before a meeting that had begun. So the rules in the first list, apart from the one about names, are also checked on every save, and a change that breaks one is refused. After such a step of the clock, that can be every family's changes until it catches up. Three of those checks (a meeting's chairs and members, the making of offers, and their withdrawal) are written apart from what's proved, and it's only tested that they let every good change through.
+**Where the proofs stop.** They trust Stet's store and its sign-in. Several assume that the saved data was valid before the change. It's proved that a new server's is, and that each change and the passing of time keep it so. That doesn't cover data that an earlier release saved, or a clock that's set back to before a meeting that had begun. So the rules in the first list, apart from the one about names, are also checked on every save, and a change that breaks one is refused. After such a step of the clock, that can be every family's changes until it catches up. Three of those checks (a meeting's chairs and members, the making of offers, and their withdrawal) are written apart from what's proved, and it's only tested that they let every good change through.
 
-**Only tested:** when a meeting starts and an offer runs out, in each time zone, and that the job which ends offers runs; recognizing a child who comes back, or who would be listed twice; accounts and roles; the emails and their five minutes' wait, though every save checks that no wait is put off; that no whole reply tells a parent who is away, who declined, or another family's address; and everything that the screens show. The tests include races, lost replies and crashes. The server also has to agree with a plain model of NOTES.md, through random steps that report, answer, join, leave, change the members or the room, and plan or cancel meetings and topics. Other random steps check that a parent's newest email has an open offer's dates and deadline, that an email about an offer is never early and never repeats the last, and that a parent's or a leader's correction doesn't give that parent the same child twice.
+**Only tested:** when a meeting starts and an offer runs out, in each time zone, and that the job which ends offers runs; recognizing a child who comes back, or who would be listed twice; accounts and roles; the emails and their five minutes' wait, though every save checks that no wait is put off; when a reminder goes, to whom, and what it says; that every absence which an earlier release saved becomes a day away; that no whole reply tells a parent who is away or when, who declined, or another family's address; and everything that the screens show, including stretches of days, who is passed over and what a guest will miss. The tests include races, lost replies and crashes. The server also has to agree with a plain model of NOTES.md, through random steps that enter and take back days away, answer, join, leave, change the members or the room, and plan or cancel meetings and topics. Other random steps check that a parent's newest email has an open offer's dates and deadline, that an email about an offer is never early and never repeats the last, and that a parent's or a leader's correction doesn't give that parent the same child twice.
 
-If the server stops just as the mail relay takes an email, the app doesn't know that it went. It may then be sent twice, or if the offer changes before the next try, its follow-up may be missed.
+If the server stops just as the mail relay takes an email, the app doesn't know that it went. It may then be sent twice, or if the offer changes before the next try, its follow-up may be missed. That goes for a reminder too.
+
+Everyone sees how many chairs are spare or on offer. So in a small circle a parent may be able to guess that another child is away, as when a chair stays spare though one child is waiting.
 
 The app can't tell that two entries are the same child if their names or parents differ. So although a parent can't rename a child who has a turn, they can still add that child again with no turns, under another spelling or from another account, and a leader should look over the waiting list now and then. A child who leaves is hidden, but not erased.
 
 ## Finding your way
 - src/model/ has the rules as plain functions. Start at topic.stet.
 - src/state.stet has what's saved and the rules for every change, and src/access.stet says who may do what.
-- src/promises.stet, privacy.stet, fairness.stet, valid_state.stet, state_edits.stet and the two that end in _proofs.stet are only for proofs.
-- src/offering.stet seats the members who have no chair yet, and makes the offers. src/notices.stet decides who is emailed, and src/offer_mail.stet holds back the emails about offers. Most other files in src/ export what one screen calls.
+- src/promises.stet, privacy.stet, fairness.stet, valid_state.stet, state_edits.stet and the three that end in _proofs.stet are only for proofs.
+- src/days_away.stet changes a child's days away, and has the topics follow them. src/upgrading.stet makes days away of an earlier release's absences, at the first start.
+- src/offering.stet seats the members who have no chair yet, and makes the offers. src/notices.stet decides who is emailed, src/offer_mail.stet holds back the emails about offers, and src/reminders.stet times the reminders. Most other files in src/ export what one screen calls.
 - site/src/ is the page. It uses Stet's data table, dialogs, menus, tabs, toasts and combobox. It leaves out extra/sortable, since nobody may reorder the waiting list, and a parent's meetings are tiles and not a table, so that they're easy to press on a phone.
 
 After changing a saved type, run `stet accept`.
