@@ -30,9 +30,10 @@ The waiting list
     - It's answered or runs out, or its topic begins or is canceled.
     - The child stops waiting.
     - A meeting has no chair left for it, because a member has come back or joined, or a leader has
-      taken chairs away or added a meeting. The newest offer gives way first.
+      taken chairs away, or added or moved a meeting. The newest offer gives way first.
     - The child accepts another place, and someone who is left to ask is then ahead of them.
-    - The topic comes to meet on one of the child's days away, through new days or a new meeting.
+    - The topic comes to meet on one of the child's days away, through new days, or a new or moved
+      meeting.
 12. A child who declines, doesn't answer or gives a place back isn't offered that topic again, unless
     their parent asks.
 13. A confirmed guest keeps their place unless it's given back, they stop waiting or the topic is
@@ -49,9 +50,9 @@ Who may see and do what
     or anyone else's address.
 17. A parent enters and takes back their own children's days away, puts their own children on the
     waiting list or takes them off, and answers their offers.
-18. Only a leader sets up the room, lists the members and plans the topics. A leader sees every
-    child, and can enter or take back days away for a family, but can't answer another family's
-    offer.
+18. Only a leader sets up the room, lists the members, plans the topics and moves their meetings. A
+    leader sees every child, and can enter or take back days away for a family, but can't answer
+    another family's offer.
 19. An admin is a leader who also gives out roles.
 
 Days away
@@ -63,6 +64,12 @@ Days away
 22. No change to days away overfills a meeting, or costs a confirmed guest their place.
 23. A topic's reminders go once, even if its dates change or the server restarts, and never once it
     has begun or is canceled.
+
+Moving a meeting
+
+24. A move happens whole or not at all, and leaves the topic with as many meetings as before.
+25. A move never changes anyone's days away.
+26. A topic's meetings are in order of date, with no two on the same one.
 
 ## Other rules that a user would notice
 - A child belongs to whoever signs in with a parent's address. A leader can give a child two.
@@ -91,13 +98,15 @@ Days away
 - Days that touch or overlap show as one stretch, and past days aren't shown. They stay with a waiting
   child who becomes a member, and are dropped when a child otherwise leaves either list.
 - Pressing a meeting enters or takes back that one day, which stays if the meeting is canceled. An
-  absence that an earlier release saved, for a meeting still to come, becomes a day away.
+  absence that an earlier release saved, for a meeting still to come, becomes a day away. Only the
+  upgrade does that.
 - If a confirmed guest depends on any of the days being taken back, none is, and the refusal names
   each such date.
 - Being passed over isn't declining. Once the clash is gone the child can be offered the topic, but
   nobody's open offer gives way to them. Their family and the leader see each topic that they're
   passed over for, with the dates, whether or not it has a spare chair yet.
-- An offer that clashes with a new meeting gives way before any that the meeting has no chair for.
+- An offer that clashes with a new or moved meeting gives way before any that the meeting has no
+  chair for.
 - A confirmed guest keeps their place, their turn and their chair at every meeting, whatever their
   days away. Their family and the leader see which meetings they'll miss.
 - A turn is a confirmed guest place, past or future. If it's given back before the topic begins, or
@@ -116,7 +125,16 @@ Days away
   the leader is warned. That isn't an absence. A chair that comes free there, for any reason, goes to
   whichever of them became a member first. Reporting an absence for such a meeting makes it an
   ordinary absence, and one that an earlier release saved for a new member stays ordinary.
-- A leader can't take away chairs, or add a meeting, if a confirmed guest would be left without one.
+- A leader can't take away chairs, or add or move a meeting, if a confirmed guest would be left
+  without one.
+- A meeting that hasn't begun can be moved, earlier or later, to any day on which one could be
+  planned. It keeps the usual time, and its old date is free. Who is away follows the new date. A
+  member who had no chair yet at it still has none, unless one is free on the new date.
+- After a move, each address of a member's parent gets one email at once. It gives the topic, the old
+  date, the new date and time, and the topic's meetings to come. It says of each of that parent's
+  members whether they're away then, have a chair or have none yet, so a chair that's gained by the
+  move brings no other email. It isn't sent if the topic no longer has a meeting to come on the new
+  date. A family that also has a place or an offer gets the usual email about that too.
 - A leader can't choose a time or a zone that would move a meeting into the past.
 - A topic that has begun can't be canceled, but its remaining meetings can.
 - Parents get an email when a place is offered, withdrawn or canceled, and when its dates or times
