@@ -79,7 +79,8 @@ fn use_the_app(leader: TestClient, parent: TestClient, name: Str) {
   (knots, primes): (Text, Text) = ("Knots {day}", "Primes {day}")
   knots_id = plan(leader, knots, [day])
   _ = plan(leader, primes, [day + 1])
-  leader.send(Server.planning.add_meeting(knots_id, march(day + 2)))
+  leader.send(Server.planning.add_meeting(knots_id, march(day + 3)))
+  leader.send(Server.planning.move_meeting(knots_id, march(day + 3), march(day + 2)))
   described = Description { title: knots, about: "" }
   _ = leader.send(Server.planning.describe(knots_id, Edit.of(described, Description {
     ..described,

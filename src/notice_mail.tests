@@ -23,6 +23,7 @@ type OtherParent = nobody | wanda | walt
 
 type Step =
   | add_meeting(Day)
+  | move_first_meeting(Day)
   | cancel_first_meeting
   | set_hour(Hour)
   | set_zone(is_london: Bool)
@@ -61,6 +62,8 @@ fn Scene.apply(self, step: Step) {
   invitation = Invitation { topic_id: @knots, child_id: id, dates }
   match step {
     :add_meeting(day) => @leader.send(Server.planning.add_meeting(@knots, march(day)))
+    :move_first_meeting(day) =>
+      @leader.send(Server.planning.move_meeting(@knots, dates[0], march(day)))
     :cancel_first_meeting =>
       @leader.send(Server.planning.cancel_meeting(@knots, invitation.dates[0]))
     :set_hour(hour) => change_settings(@leader, it => it.time.hour = hour)

@@ -25,7 +25,8 @@ type Few = Int where 1 <= it <= 5
 const children: List<Child> = [0, 1, 2, 3, 4, 5, 6]
 const topics: List<Topic> = [0, 1, 2]
 
-// The days that each topic has when it's planned. A meeting can be added on any day.
+// The days that each topic has when it's planned. A meeting can be added on any day, or moved to
+// it.
 const usual_days: List<List<Day>> = [[6, 15], [10, 17], [22]]
 
 type Step =
@@ -48,6 +49,7 @@ type Step =
   | add_topic(Topic)
   | cancel_topic(Topic)
   | add_meeting(Topic, Day)
+  | move_meeting(Topic, day: Day, new_day: Day)
   | cancel_meeting(Topic, Day)
   | two_days_pass
 
@@ -191,6 +193,14 @@ fn Model.apply(edit self, step: Step) -> Bool {
     }
     :add_meeting(topic, day) =>
       return 0 < @days_left(topic).size and @days[topic].size < 16 and @add_day(topic, day)
+    :move_meeting(topic, day, new_day) => {
+      if not (@days_left(topic).has(day) and @add_day(topic, new_day)) { return false }
+      for child in @expected(topic, new_day) {
+        if @no_chair_yet.has((child, day)) { @no_chair_yet.add((child, new_day)) }
+      }
+
+      @cancel_day(topic, day)
+    }
     :cancel_meeting(topic, day) => {
       if not @days_left(topic).has(day) or @days[topic].size == 1 { return false }
       @cancel_day(topic, day)
@@ -368,6 +378,8 @@ fn Real.apply(edit self, step: Step, shown: Model) {
       @leader.send(Server.planning.cancel_topic(@topic_ids[topic], Seen.of(shown.guests(topic))))
     :add_meeting(topic, day) =>
       @leader.send(Server.planning.add_meeting(@topic_ids[topic], march(day)))
+    :move_meeting(topic, day, new_day) =>
+      @leader.send(Server.planning.move_meeting(@topic_ids[topic], march(day), march(new_day)))
     :cancel_meeting(topic, day) =>
       @leader.send(Server.planning.cancel_meeting(@topic_ids[topic], march(day)))
     :two_days_pass => {
@@ -485,6 +497,7 @@ fn steps_like(step: Step, model: Model) -> List<Step> {
     :ask_again(_, _) => pairs.map(it => Step.ask_again(it.0, it.1))
     :join(_) => children.map(it => Step.join(it))
     :add_member(_) => children.map(it => Step.add_member(it))
+    :move_meeting(_, _, new_day) => meetings.map(it => Step.move_meeting(it.0, it.1, new_day))
     :cancel_meeting(_, _) => meetings.map(it => Step.cancel_meeting(it.0, it.1))
     else => []
   }
@@ -548,8 +561,11 @@ const term: List<(Step, Bool)> = [
   (:accept(3, 0), true),  // and child 3's other offers pass on
   (:take_back(0, 6), false),
   (:add_meeting(0, 8), false),
+  (:move_meeting(0, 6, 8), false),
   (:enter_days(0, 9, 7), false),
   (:enter_days(0, 7, 9), true),
+  (:move_meeting(0, 6, 8), true),
+  (:move_meeting(0, 8, 6), true),
   (:take_back_days(0, 5, 9), false),
   (:take_back_days(0, 7, 9), true),
   (:decline(4, 1), true),
@@ -589,6 +605,9 @@ const term: List<(Step, Bool)> = [
   (:take_back(2, 20), true),  // which changes nothing, since they aren't away
   (:report(2, 20), true),
   (:take_back(2, 20), false),
+  (:move_meeting(0, 6, 25), false),
+  (:move_meeting(0, 20, 25), false),  // since that absence is an ordinary one
+  (:move_meeting(2, 22, 8), true),
 ]
 
 test "the server and the model go through a term that has every kind of step" with scenarios {

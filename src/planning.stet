@@ -66,6 +66,21 @@ export mutation add_meeting(_staff: Staff, edit db: State, edit tx: Tx, id: Text
   prove if (old db).respects_days_away(tx.now) { db.respects_days_away(tx.now) }
 }
 
+export mutation move_meeting(
+  _staff: Staff,
+  edit db: State,
+  edit tx: Tx,
+  id: Text,
+  date: Date,
+  new_date: Date,
+) {
+  var topic = db.topic(id)
+  meeting = new_meeting(db, new_date, tx.now)
+  away_ids = db.away_on(new_date)
+  topic.move_meeting(date, meeting, away_ids, tx.now)
+  db.topics.put(id, topic)
+}
+
 export mutation cancel_meeting(_staff: Staff, edit db: State, edit tx: Tx, id: Text, date: Date) {
   db.edit_topic(id, topic => topic.cancel_meeting(date, tx.now))
 }

@@ -18,7 +18,7 @@ fn until(day: Day, hour: Int) -> Duration {
 }
 
 // Stops ten seconds short of that hour.
-fn skip_to(day: Day, hour: Int) {
+pub fn skip_to(day: Day, hour: Int) {
   move_clock(until(day, hour) - 30s)
   wait(20s)
 }
@@ -36,7 +36,7 @@ fn last_body(name: Str, since: Checkpoint) -> Text {
 }
 
 // Expects Ann's reminder of this topic at 9 AM on that day, and none before.
-fn expect_reminder(title: Text, day: Day) {
+pub fn expect_reminder(title: Text, day: Day) {
   since = checkpoint()
   skip_to(day, 9)
   expect reminded("ann", since) == []

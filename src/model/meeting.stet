@@ -35,6 +35,12 @@ pub fn Meeting.set_away(edit self, child_id: Str, is_away: Bool) {
   }
 }
 
+// A guest who has since become a member still needs only one chair, and doesn't lend it.
+pub fn Meeting.leave_out(edit self, guests: Set<Text>) {
+  @coming.remove_all(guests)
+  @away.remove_all(guests)
+}
+
 // Seats the members who have no chair yet, while more than `taken` chairs are free.
 pub fn Meeting.seat_chairless(edit self, taken: Int) {
   claim @has_only_seated(old self)

@@ -1,4 +1,4 @@
-// Adding a meeting to a topic, or canceling one.
+// Adding a meeting to a topic, moving one, or canceling one.
 part of topic
 
 // A guest's place has to cover the new meeting too. An offer that can't is withdrawn, as is one
@@ -31,20 +31,57 @@ pub fn Topic.add_meeting(edit self, take meeting: Meeting, away_ids: Set<Text>, 
     fail calls.invalid("{@title} is over. Plan a new topic instead.")
   }
 
-  // A guest who has since become a member still needs only one chair, and doesn't lend it.
-  meeting.coming.remove_all(@guests)
-  meeting.away.remove_all(@guests)
+  meeting.leave_out(@guests)
   if meeting.free_chairs() < @guests.size {
     fail calls.invalid(
       "A confirmed guest would have no chair on {day_name(meeting.date)}. Plan that meeting as a topic of its own."
     )
   }
 
+  @fit_in(meeting, @meetings, away_ids, now)
+}
+
+// Puts `meeting` in place of the one on `date`. Guests and offers fare as they do when one is
+// added.
+pub fn Topic.move_meeting(
+  edit self,
+  date: Date,
+  take meeting: Meeting,
+  away_ids: Set<Text>,
+  now: Moment,
+) {
+  at = @open_meeting(date, now)
+
+  // A member who had no chair yet still waits for one, and so doesn't stand in the move's way.
+  meeting.chairless = @meetings[at].chairless.filter(id => meeting.coming.has(id))
+  meeting.coming.remove_all(Set.of(meeting.chairless))
+  meeting.leave_out(@guests)
+  if meeting.free_chairs() < @guests.size {
+    fail calls.invalid(
+      "A confirmed guest would have no chair on {day_name(meeting.date)}. Choose another date."
+    )
+  }
+
+  var others = copy @meetings
+  _ = others.remove(at)
+  @fit_in(meeting, others, away_ids, now)
+}
+
+// Gives the topic this meeting and the `others`, in order of date.
+fn Topic.fit_in(
+  edit self,
+  take meeting: Meeting,
+  take others: List<Meeting>,
+  away_ids: Set<Text>,
+  now: Moment,
+) {
+  require meeting.free_chairs() >= @guests.size
+    and others.all(it => it.free_chairs() >= @guests.size)
+
   // This comes first, so that an offer which clashes can't crowd out one that doesn't.
   @pass_over(away_ids, now)
-  var meetings = copy @meetings
-  meetings.insert(meetings.count(it => it.date < meeting.date), meeting)
-  @replace_meetings(meetings, now)
+  others.insert(others.count(it => it.date < meeting.date), meeting)
+  @replace_meetings(others, now)
 }
 
 pub fn Topic.cancel_meeting(edit self, date: Date, now: Moment) {

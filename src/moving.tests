@@ -1,0 +1,188 @@
+// Moving a meeting. The scenes begin at noon on March 1, with Knots planned for March 6 and 13.
+import calls { Seen }
+import tasks
+import time { Date, Day }
+import server/scenarios { checkpoint, wait }
+import ./main { play }
+import ./planning { march, plan }
+import ./reminders { expect_reminder, reminded, skip_to }
+import ./roster { add_member_for }
+import ./sample_circle { Family, Sample, circle_at_noon }
+import ./places
+import ./schedule
+
+with scenarios
+
+fn days_away_of(family: Family) -> List<Date> {
+  family.child().days_away.flat_map(it => it.first.through(it.last))
+}
+
+// The days of March on which Knots meets.
+fn days_of(circle: Sample) -> List<Day> { circle.summary().meetings.map(it => it.date.day) }
+
+test "a meeting moves past the others, its old date is free, and the reminder follows" {
+  play(() => {
+    (circle, _, _) = circle_at_noon()
+    circle.move(6, 20)
+    expect days_of(circle) == [13, 20]
+    expect_reminder("Knots", 3)
+    _ = plan(circle.leader, "Primes", [6])
+  })
+}
+
+test "a move onto a member's day away can open a place" {
+  play(() => {
+    (circle, wes, xia) = circle_at_noon()
+    for day in [6, 20] { circle.ada.enter_days(Day(day), Day(day)) }
+    expect wes.offers() == []
+    circle.move(13, 20)
+    expect circle.members_coming() == [1, 1] and wes.offers() == ["Knots"] and xia.offers() == []
+  })
+}
+
+test "a member who was away on the old date comes on the new one, and keeps their day away" {
+  play(() => {
+    (circle, _, _) = circle_at_noon()
+    circle.ben.report([13])
+    circle.move(13, 4)
+    expect days_of(circle) == [4, 6] and circle.members_coming() == [2, 2]
+    expect days_away_of(circle.ben) == [march(13)]
+  })
+}
+
+test "a move that's refused says why, changes nothing and sends nothing" {
+  play(() => {
+    (circle, _, _) = circle_at_noon()
+    _ = plan(circle.leader, "Primes", [27])
+    (planned, since) = (circle.leader.send(Server.schedule.all()), checkpoint())
+    refusals: List<(Date, Text)> = [
+      (march(13), "Knots already meets on March 13."),
+      (march(6), "Knots already meets on March 6."),
+      (march(27), "Primes already meets on March 27."),
+      (Date { year: 2027, month: 2, day: 27 }, "It's too late to meet on February 27, 2027."),
+      (march(1), "It's too late to meet on March 1, 2027."),
+      (Date { year: 2030, month: 3, day: 2 }, "Meetings can be planned up to two years ahead."),
+    ]
+
+    for (new_date, message) in refusals {
+      expect circle.leader.send(
+        Server.planning.move_meeting(circle.knots, march(13), new_date)
+      ) fails e and e.message == message
+    }
+
+    // Nothing meets on the 20th, and the meeting on the 27th is another topic's.
+    for day in [20, 27] {
+      expect circle.move(Day(day), 21) fails e
+        and e.message.starts_with("There's no meeting on March {day}.")
+    }
+
+    expect circle.ada.parent.send(
+      Server.planning.move_meeting(circle.knots, march(13), march(20))
+    ) fails e and e.kind is :forbidden
+    wait(1h)
+    expect circle.leader.send(Server.schedule.all()) == planned
+    expect since.outgoing_calls("MAIL").is_empty()
+  })
+}
+
+test "a meeting can't move to a day on which a confirmed guest would have no chair" {
+  play(() => {
+    (circle, wes, _) = circle_at_noon()
+    circle.ada.report([6, 13])
+    wes.accept("Knots")
+    (planned, since) = (circle.summary(), checkpoint())
+    expect circle.move(13, 20) fails e
+      and e.message == "A confirmed guest would have no chair on March 20. Choose another date."
+    wait(1h)
+    expect circle.summary() == planned and since.outgoing_calls("MAIL").is_empty()
+
+    // Their own day away doesn't cost a guest the place.
+    for family in [copy circle.ben, copy wes] { family.enter_days(20, 20) }
+    circle.move(13, 20)
+    expect wes.place("Knots").status is :confirmed and wes.place("Knots").missed == [march(20)]
+  })
+}
+
+test "an offer is withdrawn if the new date has no chair for it, or passes on if its child is away" {
+  play(() => {
+    (circle, wes, xia) = circle_at_noon()
+    circle.ada.report([6, 13])
+    is_clash = each(false, true)
+    if is_clash {
+      for family in [copy circle.ada, copy wes] { family.enter_days(20, 20) }
+    }
+
+    expect wes.offers() == ["Knots"]
+    circle.move(13, 20)
+    expect wes.offers() == [] and xia.offers().has("Knots") == is_clash
+  })
+}
+
+test "a member who has no chair yet doesn't stop a move, and gets one if the new date has one" {
+  play(() => {
+    (circle, wes, _) = circle_at_noon()
+    circle.leader.send(Server.roster.remove_member(circle.ada.child_id))
+    wes.accept("Knots")
+    _ = add_member_for(circle.leader, "Cy", "cat")
+    circle.ben.enter_days(27, 27)
+    for (day, new_day, no_chair) in [(13, 20, [6, 20][..]), (20, 27, [6][..])] {
+      circle.move(Day(day), Day(new_day))
+      expect circle.leader.send(Server.roster.members()).map(it => copy it.no_chair)
+        == [[], no_chair.map(it => march(Day(it)))]  // Ben and Cy
+    }
+  })
+}
+
+test "in a topic that's under way, a meeting moves until it begins, with no second reminder" {
+  play(() => {
+    ((circle, _, _), since) = (circle_at_noon(), checkpoint())
+    expect_reminder("Knots", 2)
+    skip_to(13, 7)
+    expect circle.move(6, 20) fails e and e.message.contains("March 6 has begun")
+    if each(false, true) {
+      skip_to(13, 10)
+      wait(10s)
+      expect circle.move(13, 20) fails e and e.message.contains("March 13 has begun")
+      return
+    }
+
+    circle.move(13, 20)
+    expect days_of(circle) == [6, 20] and circle.summary().stage is :under_way
+    skip_to(19, 12)
+    expect reminded("ann", since) == ["Knots"]
+  })
+}
+
+test "of two moves of one meeting at the same time, just one happens" {
+  play(() => {
+    (circle, _, _) = circle_at_noon()
+    simulate(only: [], () => {
+      _ = tasks.all(
+        () => circle.leader.post_call(
+          Server.planning.move_meeting(circle.knots, march(13), march(20))
+        ),
+        () => circle.leader.post_call(
+          Server.planning.move_meeting(circle.knots, march(13), march(27))
+        ),
+      )
+      expect days_of(circle) == [6, 20] or days_of(circle) == [6, 27]
+    })
+  })
+}
+
+test "when a meeting moves just as a guest accepts, they don't get a place that has no chair" {
+  play(() => {
+    (circle, wes, _) = circle_at_noon()
+    circle.ada.report([6, 13])
+    seen = Seen.of(wes.place("Knots").invitation)
+    simulate(only: [], () => {
+      _ = tasks.all(
+        () => circle.leader.post_call(
+          Server.planning.move_meeting(circle.knots, march(13), march(20))
+        ),
+        () => wes.parent.post_call(Server.places.accept(seen)),
+      )
+      expect days_of(circle) == if wes.in_line().turns == 1 { [6, 13] } else { [6, 20] }
+    })
+  })
+}
