@@ -1,5 +1,5 @@
-// The emails that tell a parent about their child's guest places or a new member's chair, or ask
-// for their days away.
+// The emails that tell a parent about their child's guest places, a new member's chair or a meeting
+// that has moved, or ask for their days away.
 import error
 import smtp
 import server/jobs { Queue }
@@ -8,9 +8,9 @@ import server/saved_state { Tx }
 import ./access
 import ./mail_settings { Mailer }
 import ./model/circle { Circle }
-import ./model/meeting { Meeting, day_names }
+import ./model/meeting { Meeting, day_name, day_names }
 import ./model/topic { Topic }
-import ./notices { ChairNotice, ChairNotices, Notice, Notices }
+import ./notices { ChairNotice, ChairNotices, MoveNotice, MoveNotices, Notice, Notices }
 import ./offer_mail { Terms }
 import ./reminders { ReminderNotice, ReminderNotices }
 import ./state { State, database }
@@ -39,6 +39,14 @@ pub fn send_chair_notices() {
     letter = write_of_chairs(database.state(), job.value, Clock.now()) else return
     send(mailer, site_url, job.value.address, letter)
   })
+}
+
+pub fn send_move_notices() {
+  (mailer, site_url) = (mail_settings.mailer(), mail_settings.site_url()) catch _ { return }
+  MoveNotices {}.run_calls(database, :one_peer, job => {
+    letter = write_of_move(database.state(), job.value, Clock.now()) else return
+    send(mailer, site_url, job.value.address, letter)
+  }, options: notice_options)
 }
 
 pub fn send_reminders() {
@@ -120,6 +128,35 @@ fn write_of_chairs(db: State, notice: ChairNotice, now: Moment) -> Letter? {
   Letter {
     subject: "{name} now has a chair",
     body: "{db.circle.name} now has a chair for {name} at:\n{timetable(db.circle, meetings)}\n\nIf {name} can't come, please report the absence.",
+  }
+}
+
+// None unless the meeting is still to come on its new date, and the address still has a member. It
+// lists every meeting to come, since the email about an earlier move may never have gone.
+fn write_of_move(db: State, notice: MoveNotice, now: Moment) -> Letter? {
+  MoveNotice { address, topic_id, old_date, new_date } = notice
+  topic = try db.topics.get(topic_id)
+  to_come = topic.meetings.filter(it => not it.has_begun(now))
+  meeting = try to_come.first_where(it => it.date == new_date)
+  (old_day, new_day) = (day_name(old_date), day_name(new_date))
+  members = db.member_ids().filter_map(id => {
+    name = one_line(try access.name_for_address(db, address, id))
+    if db.days_away(id).has(new_date) { return Text("{name} is away on {new_day}.") }
+    if meeting.chairless.has(id) { return Text("{name} has no chair yet on {new_day}.") }
+    Text("{name} has a chair on {new_day}.")
+  })
+
+  if members.is_empty() { return none }
+  Letter {
+    subject: "{one_line(topic.title)} has moved from {old_day} to {new_day}",
+    body: """
+      {topic.title} has moved from {old_day} to {written(db.circle, meeting.starts)}.
+
+      {members.join("\n")}
+
+      Its meetings to come are now:
+      {timetable(db.circle, to_come)}
+      """,
   }
 }
 

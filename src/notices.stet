@@ -37,6 +37,18 @@ pub ChairNotices is jobs.Queue {
   Value = ChairNotice
 }
 
+// A topic's meeting has moved, and this is the address of a member's parent.
+pub data MoveNotice { address: Text, topic_id: Text, old_date: Date, new_date: Date }
+
+pub MoveNotice is Json { is_saved = true }
+
+pub data MoveNotices {}
+
+pub MoveNotices is jobs.Queue {
+  name = "move_notices"
+  Value = MoveNotice
+}
+
 // This compares the State before and after, so it doesn't matter which mutation changed it.
 pub fn queue_for_change(before: State, edit after: State, edit tx: Tx) {
   claim identical(after, State { ..old after, offer_mail: after.offer_mail })
@@ -50,6 +62,12 @@ pub fn queue_for_change(before: State, edit after: State, edit tx: Tx) {
   for topic_id in Set.of(before.topics.all().keys() + after.topics.all().keys()) {
     (earlier, later) = (before.topics.get(topic_id), after.topics.get(topic_id))
     if earlier == later and later?.offers.is_empty() == true { continue }
+    if move_between(earlier, later) is some((old_date, new_date)) {
+      for address in after.member_addresses() {
+        MoveNotices {}.add(edit tx, address, MoveNotice { address, topic_id, old_date, new_date })
+      }
+    }
+
     title = later?.title else (earlier?.title else "")
     is_same_topic = earlier == later and before.circle == after.circle
     for child_id in Set.of(holders_of(earlier) + holders_of(later)) {
@@ -87,6 +105,16 @@ pub fn queue_for_change(before: State, edit after: State, edit tx: Tx) {
       }
     }
   }
+}
+
+// The date that a topic has lost and the one that it has gained, if it has done both.
+fn move_between(old_topic: Topic?, new_topic: Topic?) -> (Date, Date)? {
+  (some(earlier), some(later)) = (old_topic, new_topic) else return none
+  (try date_only_in(earlier, later), try date_only_in(later, earlier))
+}
+
+fn date_only_in(topic: Topic, other: Topic) -> Date? {
+  topic.meetings.first_where(meeting => other.meetings.all(it => it.date != meeting.date))?.date
 }
 
 // By child id, the dates on which they had no chair and are now coming.

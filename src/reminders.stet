@@ -58,8 +58,7 @@ pub fn watch_times() {
 
 // Whether the topic is still to come is tested as each email is written, which can be much later.
 fn queue_emails(edit db: State, edit tx: Tx, topic_id: Text) {
-  addresses = db.member_ids().flat_map(id => copy (db.children.get(id)?.parents else []))
-  for address in Set.of(addresses) {
+  for address in db.member_addresses() {
     ReminderNotices {}.add(edit tx, address, ReminderNotice { address, topic_id })
   }
 

@@ -332,6 +332,11 @@ pub fn State.member_ids(self) -> List<Text> {
   ids
 }
 
+// The addresses of the members' parents.
+pub fn State.member_addresses(self) -> Set<Text> {
+  Set.of(@member_ids().flat_map(id => copy (@children.get(id)?.parents else [])))
+}
+
 pub fn State.days_away(self, child_id: Str) -> Set<Date> {
   (@children.get(child_id) else panic("the child has been added")).days_away
 }
