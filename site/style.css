@@ -45,6 +45,8 @@ a.badge { text-decoration: none }
 .list small.missed, .passed-over small { white-space: normal }
 .places-cell { overflow-wrap: anywhere }
 @media (min-width: 52rem) { .places-cell { padding-block: .375rem } }
+.meeting-dates > li { flex-wrap: nowrap; column-gap: .25rem }
+.meeting-dates > li > div { min-width: 0 }
 .weeks { display: grid; grid-template-columns: repeat(auto-fill, minmax(5.5rem, 1fr)); gap: .5rem }
 
 /* A family's children */

@@ -1,6 +1,7 @@
 // Moving a meeting. The scenes begin at noon on March 1, with Knots planned for March 6 and 13.
 import calls { Seen }
 import tasks
+import test_tabs { BrowserTab, css }
 import time { Date, Day }
 import server/scenarios { checkpoint, wait }
 import ./main { play }
@@ -184,5 +185,57 @@ test "when a meeting moves just as a guest accepts, they don't get a place that 
       )
       expect days_of(circle) == if wes.in_line().turns == 1 { [6, 13] } else { [6, 20] }
     })
+  })
+}
+
+// ## The screens
+
+fn open_meeting_dates(circle: Sample, topic_id: Str) -> BrowserTab {
+  tab = circle.leader.open_tab("/topics/{topic_id}")
+  tab.click("Change")
+  tab.click("Meeting dates")
+  tab
+}
+
+test "a leader is asked for the new date, and told why if it's refused" with test_tabs {
+  play(() => {
+    (circle, _, _) = circle_at_noon()
+    tab = open_meeting_dates(circle, circle.knots)
+    tab.click("Move Mar 13")
+    tab.click("Cancel")
+    tab.click("Move Mar 6")
+    tab.type("New date", "2027-03-13")
+    tab.click("Move the meeting")
+    expect tab.is_visible("Knots already meets on March 13.")
+
+    tab.type("New date", "2027-03-20")
+    tab.set_network(each(:ok, :lost_reply(1)))
+    since = checkpoint()
+    tab.click("Move the meeting")
+    wait(1m)
+    expect tab.texts(css("dialog li > div")) == ["Sat, Mar 13", "Sat, Mar 20"]
+    expect not tab.is_visible("New date") and since.outgoing_calls("MAIL").size == 2
+  })
+}
+
+test "each meeting that hasn't begun has a Move button, even a topic's only one" with test_tabs {
+  play(() => {
+    (circle, _, _) = circle_at_noon()
+    graphs = plan(circle.leader, "Graphs", [27])
+    skip_to(13, 7)
+    tab = open_meeting_dates(circle, circle.knots)
+    expect not tab.is_visible("Move Mar 6") and tab.is_visible("Move Mar 13")
+    expect open_meeting_dates(circle, graphs).texts(css("dialog li button")) == ["Move"]
+  })
+}
+
+test "the members list has the meetings that a member will miss after a move" with test_tabs {
+  play(() => {
+    (circle, _, _) = circle_at_noon()
+    for day in [6, 20] { circle.ada.enter_days(Day(day), Day(day)) }
+    circle.move(13, 20)
+    tab = circle.leader.open_tab("/members")
+    expect tab.texts(css("th:nth-child(3)")) == ["Will miss"]
+    expect tab.texts(css("td:nth-child(3)")) == ["Mar 6 and Mar 20", ""]
   })
 }

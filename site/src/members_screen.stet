@@ -18,7 +18,7 @@ view MembersScreen() at "/members" in Shell {
   live columns = [
     data_table.column("listing.name", "Child", cell_class: "wrap"),
     data_table.column("listing.parent", "Parents", cell_class: "wrap"),
-    data_table.column("away", "Away on", cell_class: "wrap", has_data: false),
+    data_table.column("away", "Will miss", cell_class: "wrap", has_data: false),
     data_table.column("days_away", "Days away", cell_class: "wrap", has_data: false),
     data_table.actions_column("Actions"),
   ]

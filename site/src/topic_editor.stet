@@ -78,6 +78,8 @@ view DescriptionDialog(topic: TopicSummary, on.close) {
 }
 
 view MeetingsDialog(topic: TopicSummary, on.close) {
+  var date_to_move: Date? = none
+
   fn cancel_meeting(date: Date) {
     is_sure = await dialog.confirm(
       "Cancel the meeting on {dates.short(date)}?",
@@ -92,10 +94,19 @@ view MeetingsDialog(topic: TopicSummary, on.close) {
 
   <dialog.Dialog aria-label="Meetings of {topic.title}" on.close={on.close()}>
     <h2>"Meetings of {topic.title}"</h2>
-    <ul class="list">
+    <ul class="list meeting-dates">
       for meeting in topic.meetings {
         <li>
           <div>{dates.with_weekday(meeting.date)}</div>
+          if not meeting.has_begun {
+            <button
+              class="ghost small"
+              aria-label="Move {dates.short(meeting.date)}"
+              on.click={@date_to_move = meeting.date}
+            >
+              "Move"
+            </button>
+          }
           if not meeting.has_begun and topic.meetings.size > 1 {
             <button
               class="ghost small"
@@ -118,6 +129,32 @@ view MeetingsDialog(topic: TopicSummary, on.close) {
       <footer>
         <button type="button" on.click={on.close()}>"Done"</button>
         <button class="primary">"Add the meeting"</button>
+      </footer>
+    </form>
+  </dialog.Dialog>
+  if @date_to_move is some(date) {
+    <MoveDialog topic_id={topic.id} date={date} on.close={@date_to_move = none}/>
+  }
+}
+
+view MoveDialog(topic_id: Text, date: Date, on.close) {
+  title = "Move the meeting on {dates.short(date)}"
+  <dialog.Dialog aria-label={title} on.close={on.close()}>
+    <form
+      key={date}
+      on.submit={
+        await Server.planning.move_meeting(topic_id, date, form)
+        await on.close()
+      }
+    >
+      <h2>{title}</h2>
+      <Field label="New date" name="new_date" type="date" required autofocus/>
+      <p class="muted">
+        "It keeps the usual time. The members' parents get an email, and so do families with a place or an offer."
+      </p>
+      <footer>
+        <button type="button" on.click={on.close()}>"Cancel"</button>
+        <button class="primary">"Move the meeting"</button>
       </footer>
     </form>
   </dialog.Dialog>
