@@ -45,7 +45,12 @@ pub fn leavers_hold_nothing(before: State, after: State, now: Moment) -> Bool {
 pub fn only_own_waiting_children(before: State, after: State, user_id: Str) -> Bool {
   after.children.all_changes(before.children, (id, old_child, new_child) => {
     child = new_child else return false
-    if old_child is some(was) and has_only_adopted(before, id, was, child) { return true }
+    if is_upgrade(before, user_id)
+        and old_child is some(was)
+        and has_only_adopted(before, id, was, child) {
+      return true
+    }
+
     account = before.accounts.get(user_id) else return false
     earlier =
       old_child else return child.parents == [account.email] and child.standing is not :member
@@ -55,7 +60,13 @@ pub fn only_own_waiting_children(before: State, after: State, user_id: Str) -> B
   })
 }
 
-// The server itself makes days away of the absences that an earlier release saved.
+// A job has no caller either. But only an earlier release leaves a topic with no reminder, and any
+// change gives it one, so this is just the change that the server makes as it starts on that data.
+fn is_upgrade(before: State, user_id: Str) -> Bool {
+  user_id == "" and before.topics.all().keys().any(id => not before.reminders.has(id))
+}
+
+// The upgrade makes days away of the absences that an earlier release saved.
 fn has_only_adopted(db: State, id: Str, was: Child, child: Child) -> Bool {
   (child.parents, child.standing) == (was.parents, was.standing)
     and was.days_away.all(date => child.days_away.has(date))

@@ -446,6 +446,21 @@ test "only a child's parent or a leader changes their days away" {
   }
 }
 
+test "only the upgrade makes a day away of another family's saved absence" {
+  var before = sample()
+  edit_topic(edit before, "next", mark_ada_away)
+  (user_id, is_upgraded) = (each("will", ""), each(false, true))
+  if is_upgraded {
+    for id in ["past", "next"] { before.reminders.put(id, Reminder { due: none }) }
+  }
+
+  rule = "changes their days away"
+  broken = broken_by(user_id, before, note_adas_days)
+  expect if user_id == "" and not is_upgraded { broken == "" } else { broken.contains(rule) }
+  expect broken_by(user_id, before, db => set_days_away(edit db, "ada", [next_date, free_date]))
+    .contains(rule)
+}
+
 test "days away stay with a child who becomes a member, and are dropped when one leaves" {
   var before = sample()
   before.topics.remove("next")

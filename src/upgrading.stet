@@ -5,9 +5,11 @@ import ./state { State, database, is_away_on }
 
 // Call this before any other change.
 pub fn catch_up() {
-  if is_behind(database.state()) {
-    database.change(no_caller(), (db, tx) => adopt_absences(edit db, tx.now))
-  }
+  if not is_behind(database.state()) { return }
+  database.change(no_caller(), (db, tx) => {
+    // `State.rules` only lets the upgrade do this, and a proof needs that tested within the change.
+    if is_behind(db) { adopt_absences(edit db, tx.now) }
+  })
 }
 
 // Only such a release leaves a topic with no reminder. Any change gives it one, so this is true
