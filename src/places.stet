@@ -83,6 +83,7 @@ export mutation accept(user: User, edit db: State, edit tx: Tx, seen: Seen<Invit
 
   db.topics.put(topic_id, topic)
   spec accepted = db
+  prove if (old db).is_valid(tx.now) { db.is_valid(tx.now) }
   offering.pass_on_other_offers(edit db, child_id, tx.now)
   proof rule_proofs.accepting_keeps_offers(old db, accepted, db, topic_id, child_id, tx.now)
 }

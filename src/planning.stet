@@ -2,9 +2,9 @@
 import calls { Edit, Seen }
 import time { Date }
 import server/backend { Staff, Tx }
-import ./model/meeting { Meeting, day_name }
+import ./model/meeting { Meeting, are_in_order, day_name }
 import ./model/topic { About, Title, Topic }
-import ./state { State }
+import ./state { State, is_valid_topic }
 import ./topic_proofs
 
 const max_meetings = 16
@@ -25,8 +25,13 @@ export mutation add_topic(
   }
 
   meetings = in_order.map(date => new_meeting(db, date, tx.now))
+  prove in_order.all_distinct(date => date)
+  prove are_in_order(meetings)
   id = tx.new_id()
   db.topics.insert(id, Topic { title: title.trim(), about: about.trim(), meetings })
+  prove db.topics.row(id) is some(topic) and are_in_order(topic.meetings)
+  prove db.topics.row(id) is some(topic)
+    and is_valid_topic(topic, db.children, db.circle.chairs, tx.now)
   id
 }
 
@@ -77,8 +82,17 @@ export mutation move_meeting(
   var topic = db.topic(id)
   meeting = new_meeting(db, new_date, tx.now)
   away_ids = db.away_on(new_date)
+  spec was = topic
+  spec added = meeting
   topic.move_meeting(date, meeting, away_ids, tx.now)
+  proof topic_proofs.adding_keeps_validity(db, was, topic, added, away_ids, tx.now)
   db.topics.put(id, topic)
+
+  // Without these steps, the proofs in `State.rules` are too long a search.
+  prove db.has_backdated_nothing(old db, tx.now)
+  prove db.has_only_made_room(old db, tx.now)
+  prove if (old db).is_valid(tx.now) { db.is_valid(tx.now) }
+  prove if (old db).respects_days_away(tx.now) { db.respects_days_away(tx.now) }
 }
 
 export mutation cancel_meeting(_staff: Staff, edit db: State, edit tx: Tx, id: Text, date: Date) {
@@ -112,6 +126,13 @@ pub fn is_too_far_ahead(date: Date, now: Moment) -> Bool {
 // A meeting that every member is expected at, unless it's on one of their days away.
 fn new_meeting(db: State, date: Date, now: Moment) -> Meeting {
   claim if succeeds { result.date == date and db.is_new_meeting(result, now) }
+  claim if succeeds {
+    every id: Text {
+      if db.topics.row(id) is some(topic) {
+        every it in topic.meetings { it.date != date }
+      }
+    }
+  }
 
   if is_too_far_ahead(date, now) {
     fail calls.invalid("Meetings can be planned up to two years ahead.")

@@ -25,7 +25,6 @@ pub fn taking_back(
       and (old db).is_parent(user.id, child_id)
       and is_only_topic_on(old db, topic_id, date)
       and (old db).topics.row(topic_id) is some(topic)
-      and topic.meetings.all_distinct(it => it.date)
       and topic.meetings.first_where(it => it.date == date) is some(meeting)
       and meeting.away.has(child_id) {
     succeeds

@@ -28,16 +28,24 @@ pub ReminderNotices is jobs.Queue {
 // A reminder follows its topic's first meeting, and the circle's zone, until it's due.
 pub fn schedule(edit db: State, now: Moment) {
   claim identical(db, State { ..old db, reminders: db.reminders })
-  claim has_only_moved_early(db, old db, now)
+  claim has_only_moved_early(db, old db, now) and covers_every_topic(db)
 
-  for topic_id in db.topics.all().keys() {
+  topic_ids = db.topics.all().keys()
+  for at, topic_id in topic_ids {
     invariant has_only_moved_early(db, old db, now)
+    invariant every done in topic_ids[..at] { db.reminders.row(done) is not none }
 
     saved = db.reminders.get(topic_id)
     if saved is some(it) and not (it.due is some(due) and now < due) { continue }
     first = db.topics.read(topic_id, topic => topic.meetings[0].date) else continue
     reminder = Reminder { due: db.circle.time_to_remind(first, now) }
     if saved != reminder { db.reminders.put(topic_id, reminder) }
+  }
+}
+
+pub spec fn covers_every_topic(db: State) -> Bool {
+  every id: Text {
+    db.topics.row(id) is none or db.reminders.row(id) is not none
   }
 }
 

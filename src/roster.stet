@@ -126,6 +126,10 @@ export mutation add_member(staff: Staff, edit db: State, edit tx: Tx, listing: L
   // Without these steps, the proofs in `State.rules` are too long a search.
   prove db.has_released(id, old db, tx.now) and db.has_no_new_offers(old db)
   prove db.has_kept_record(old db, tx.now) and not is_waiting(db.children, id)
+  prove if (old db).is_valid(tx.now) and (old db).respects_days_away(tx.now) {
+    db.is_valid(tx.now) and db.respects_days_away(tx.now)
+  }
+
   member_row(db, tx.members, staff, id, meetings_to_come(db, tx.now), tx.now)
 }
 

@@ -3,6 +3,7 @@ import time { Date }
 import ./model/child { Child }
 import ./model/meeting { Meeting }
 import ./model/topic { Offer, Topic }
+import ./reminders
 import ./state { State }
 
 pub fn only_own_account(before: State, after: State, user_id: Str) -> Bool {
@@ -63,11 +64,23 @@ pub fn only_own_waiting_children(before: State, after: State, user_id: Str) -> B
 // A job has no caller either. But only an earlier release leaves a topic with no reminder, and any
 // change gives it one, so this is just the change that the server makes as it starts on that data.
 fn is_upgrade(before: State, user_id: Str) -> Bool {
+  claim result == (user_id == "" and not reminders.covers_every_topic(before))
+
   user_id == "" and before.topics.all().keys().any(id => not before.reminders.has(id))
 }
 
 // The upgrade makes days away of the absences that an earlier release saved.
 fn has_only_adopted(db: State, id: Str, was: Child, child: Child) -> Bool {
+  claim if (child.parents, child.standing) == (was.parents, was.standing) and every date: Date {
+    child.days_away.has(date) == was.days_away.has(date)
+      or (child.days_away.has(date) and any topic_id: Text {
+        db.topics.row(topic_id) is some(topic)
+          and any it in topic.meetings { it.date == date and it.away.has(id) }
+      })
+  } {
+    result
+  }
+
   (child.parents, child.standing) == (was.parents, was.standing)
     and was.days_away.all(date => child.days_away.has(date))
     and child.days_away.all(date => {

@@ -13,7 +13,7 @@ import ./chair_proofs
 import ./fairness
 import ./model/child { Child, Details, address_key }
 import ./model/circle { Circle }
-import ./model/meeting { Meeting }
+import ./model/meeting { Meeting, are_in_order }
 import ./model/topic { Topic }
 import ./notices
 import ./offer_mail { MailKey, OfferMail, OfferMailIndexes }
@@ -304,6 +304,9 @@ pub State is saved_state.Stored {
       }
 
       proved require if before.seats_every_member() { members_fit and after.seats_every_member() }
+
+      // So no later change passes for the upgrade.
+      proved require reminders.covers_every_topic(after)
 
       // This one has no guard, since only access.stet may read a name as the server runs.
       proved require is_leader or fairness.has_kept_names(after, before)

@@ -1,7 +1,8 @@
 // Lemmas about an edit to one topic, which keep the proofs of the loops over all of them short.
+import time { Date }
 import ./fairness
 import ./model/line { Candidate }
-import ./model/meeting { Meeting }
+import ./model/meeting { Meeting, are_in_order }
 import ./model/topic { Topic }
 import ./state { Children, State, is_away_on, is_valid_topic, respects_days_away }
 
@@ -52,6 +53,7 @@ pub proof fn offers_follow_the_line(
   fairness.line_knows_who_is_left(db, line, topic)
 }
 
+// A meeting that's moved is added too.
 pub proof fn adding_keeps_validity(
   db: State,
   was: Topic,
@@ -60,7 +62,10 @@ pub proof fn adding_keeps_validity(
   away_ids: Set<Text>,
   now: Moment,
 ) {
-  require db.is_new_meeting(meeting, now) and topic.has_only_added(meeting, was)
+  require db.is_new_meeting(meeting, now)
+  require topic.has_only_added(meeting, was)
+    or any date: Date { topic.has_only_moved(date, meeting, was, now) }
+  require if are_in_order(was.meetings) { are_in_order(topic.meetings) }
   require every id: Text {
     away_ids.has(id) == is_away_on(db.children, id, meeting.date)
   }

@@ -1,6 +1,7 @@
 // Bringing up to date what a release from before days away has saved.
 import time { Date }
 import server/rules { no_caller }
+import ./reminders { covers_every_topic }
 import ./state { State, database, is_away_on }
 
 // Call this before any other change.
@@ -14,7 +15,11 @@ pub fn catch_up() {
 
 // Only such a release leaves a topic with no reminder. Any change gives it one, so this is true
 // once.
-fn is_behind(db: State) -> Bool { db.topics.all().keys().any(id => not db.reminders.has(id)) }
+fn is_behind(db: State) -> Bool {
+  claim result != covers_every_topic(db)
+
+  db.topics.all().keys().any(id => not db.reminders.has(id))
+}
 
 // A member's absences from the meetings to come become days away.
 fn adopt_absences(edit db: State, now: Moment) {

@@ -45,11 +45,12 @@ pub spec fn has_distinct_tickets(children: Children, next_ticket: Int) -> Bool {
   }
 }
 
-// Each meeting to come has the room's chairs, and lists just the members, each in one way. While
-// one of them has no chair yet, nothing is on offer.
+// The meetings are in order, with one to a date. Each that's to come has the room's chairs, and
+// lists just the members, each in one way. While one of them has no chair yet, nothing is on offer.
 // Until the topic begins, its guests and its offers are all for children who are waiting.
 pub spec fn is_valid_topic(topic: Topic, children: Children, chairs: Int, now: Moment) -> Bool {
   topic.asks_once()
+    and are_in_order(topic.meetings)
     and (every meeting in topic.meetings {
       if now < meeting.starts {
         meeting.chairs == chairs

@@ -139,6 +139,7 @@ view MeetingsDialog(topic: TopicSummary, on.close) {
 
 view MoveDialog(topic_id: Text, date: Date, on.close) {
   title = "Move the meeting on {dates.short(date)}"
+
   <dialog.Dialog aria-label={title} on.close={on.close()}>
     <form
       key={date}

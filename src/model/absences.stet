@@ -73,6 +73,7 @@ pub fn Topic.follow_days_away(edit self, child_id: Str, days_away: Set<Date>, no
   }
 
   claim if (old self).asks_once() { @asks_once() }
+  claim if are_in_order(old @meetings) { are_in_order(@meetings) }
 
   if @meets_on(days_away) { @pass_over(Set.of<Text>([child_id]), now) }
   meetings = @meetings.map(meeting => {

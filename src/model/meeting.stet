@@ -37,6 +37,12 @@ pub fn Meeting.set_away(edit self, child_id: Str, is_away: Bool) {
 
 // A guest who has since become a member still needs only one chair, and doesn't lend it.
 pub fn Meeting.leave_out(edit self, guests: Set<Text>) {
+  claim identical(self, Meeting { ..old self, coming: @coming, away: @away })
+  claim every id: Text {
+    @coming.has(id) == ((old @coming).has(id) and not guests.has(id))
+      and @away.has(id) == ((old @away).has(id) and not guests.has(id))
+  }
+
   @coming.remove_all(guests)
   @away.remove_all(guests)
 }
@@ -88,6 +94,15 @@ pub spec fn Meeting.differs_only_for(self, was: Meeting, child_id: Str) -> Bool 
       or (@coming.has(id) == was.coming.has(id)
         and @away.has(id) == was.away.has(id)
         and @chairless.has(id) == was.chairless.has(id))
+  }
+}
+
+// Whether they're in order of date, with no two on the same one.
+pub spec fn are_in_order(meetings: [Meeting]) -> Bool {
+  opaque
+
+  every at in 0..meetings.size {
+    every earlier in 0..at { meetings[earlier].date < meetings[at].date }
   }
 }
 

@@ -26,6 +26,7 @@ pub fn Topic.add_meeting(edit self, take meeting: Meeting, away_ids: Set<Text>, 
   claim if (old self).asks_once() { @asks_once() }
 
   claim @has_only_added(old meeting, old self)
+  claim if can_add_date(old @meetings, (old meeting).date) { are_in_order(@meetings) }
 
   if @is_over(now) {
     fail calls.invalid("{@title} is over. Plan a new topic instead.")
@@ -50,12 +51,30 @@ pub fn Topic.move_meeting(
   away_ids: Set<Text>,
   now: Moment,
 ) {
+  claim identical(@guests, old @guests) and @meetings.size == (old @meetings).size
+  claim if fails { identical(self, old self) }
+  claim every offer in old @offers {
+    @offers.has(offer)
+      or @passes.has(offer.child_id)
+      or @has_crowded_out(offer, old self, now)
+      or away_ids.has(offer.child_id)
+  }
+
+  claim if now < (old meeting).starts { @has_kept_record(old self, now) }
+  claim every offer in @offers {
+    (old @offers).has(offer) and (fails or not away_ids.has(offer.child_id))
+  }
+
+  claim if (old self).asks_once() { @asks_once() }
+  claim if succeeds { @has_only_moved(date, old meeting, old self, now) }
+  claim if can_add_date(old @meetings, (old meeting).date) { are_in_order(@meetings) }
+
   at = @open_meeting(date, now)
+  meeting.leave_out(@guests)
 
   // A member who had no chair yet still waits for one, and so doesn't stand in the move's way.
   meeting.chairless = @meetings[at].chairless.filter(id => meeting.coming.has(id))
   meeting.coming.remove_all(Set.of(meeting.chairless))
-  meeting.leave_out(@guests)
   if meeting.free_chairs() < @guests.size {
     fail calls.invalid(
       "A confirmed guest would have no chair on {day_name(meeting.date)}. Choose another date."
@@ -64,6 +83,13 @@ pub fn Topic.move_meeting(
 
   var others = copy @meetings
   _ = others.remove(at)
+  prove if can_add_date(@meetings, meeting.date) { can_add_date(others, meeting.date) }
+  prove every id: Text {
+    (meeting.coming.has(id) or meeting.chairless.has(id))
+        == ((old meeting).coming.has(id) and not @guests.has(id))
+      and not (meeting.coming.has(id) and meeting.chairless.has(id))
+  }
+
   @fit_in(meeting, others, away_ids, now)
 }
 
@@ -80,8 +106,24 @@ fn Topic.fit_in(
 
   // This comes first, so that an offer which clashes can't crowd out one that doesn't.
   @pass_over(away_ids, now)
-  others.insert(others.count(it => it.date < meeting.date), meeting)
+  insert_in_order(edit others, meeting)
   @replace_meetings(others, now)
+}
+
+fn insert_in_order(edit meetings: List<Meeting>, take meeting: Meeting) {
+  claim if can_add_date(old meetings, (old meeting).date) { are_in_order(meetings) }
+  claim meetings.size == (old meetings).size + 1
+  claim every it in meetings {
+    identical(it, old meeting) or any kept in old meetings { identical(it, kept) }
+  }
+
+  claim every kept in old meetings {
+    any it in meetings { identical(it, kept) }
+  }
+
+  claim any it in meetings { identical(it, old meeting) }
+
+  meetings.insert(meetings.find_where(it => meeting.date < it.date) else meetings.size, meeting)
 }
 
 pub fn Topic.cancel_meeting(edit self, date: Date, now: Moment) {

@@ -85,6 +85,7 @@ pub fn Topic.unseat_member(edit self, child_id: Str, now: Moment) {
 pub fn Topic.follow_settings(edit self, circle: Circle, now: Moment) {
   claim identical(@guests, old @guests) and @has_kept_record(old self, now)
   claim @has_only_made_room(old self, now)
+  claim if are_in_order(old @meetings) { are_in_order(@meetings) }
 
   meetings = @meetings.map(meeting => {
     if meeting.has_begun(now) { return copy meeting }

@@ -11,7 +11,7 @@ import calls
 import time { Date }
 import ./circle { Circle }
 import ./line { Candidate }
-import ./meeting { Meeting, day_name }
+import ./meeting { Meeting, are_in_order, day_name }
 
 pub type Title = Text
   where not it.is_blank() and it.char_count() <= 60, "Enter a title of up to 60 characters."

@@ -10,6 +10,11 @@ pub spec fn Topic.asks_once(self) -> Bool {
     and every guest in @guests { not @passes.has(guest) }
 }
 
+// Whether the meetings are in order, and none is on that date.
+pub spec fn can_add_date(meetings: [Meeting], date: Date) -> Bool {
+  are_in_order(meetings) and every meeting in meetings { meeting.date != date }
+}
+
 // Whether some meeting has no spare chair.
 pub spec fn Topic.is_full(self) -> Bool {
   any meeting in @meetings {
@@ -107,6 +112,32 @@ pub spec fn Topic.has_only_added(self, meeting: Meeting, was: Topic) -> Bool {
         and it.chairless == meeting.chairless
         and every id: Text {
           it.coming.has(id) == (meeting.coming.has(id) and not @guests.has(id))
+            and it.away.has(id) == (meeting.away.has(id) and not @guests.has(id))
+        })
+  }
+}
+
+// Whether each meeting is one that `was` had, or else this one without the topic's guests, at which
+// a member only lacks a chair if they did on `date`.
+pub spec fn Topic.has_only_moved(
+  self,
+  date: Date,
+  meeting: Meeting,
+  was: Topic,
+  now: Moment,
+) -> Bool {
+  every it in @meetings {
+    (any kept in was.meetings { identical(it, kept) })
+      or ((it.date, it.starts, it.chairs) == (meeting.date, meeting.starts, meeting.chairs)
+        and (every id in it.chairless {
+          any left in was.meetings {
+            left.date == date and now < left.starts and left.chairless.has(id)
+          }
+        })
+        and every id: Text {
+          (it.coming.has(id) or it.chairless.has(id))
+              == (meeting.coming.has(id) and not @guests.has(id))
+            and not (it.coming.has(id) and it.chairless.has(id))
             and it.away.has(id) == (meeting.away.has(id) and not @guests.has(id))
         })
   }
