@@ -1,13 +1,14 @@
-// What the brief promises of the calls that a parent makes. Nothing runs these, but each calls the
-// real mutation, and `stet prove` proves its claims.
+// What's promised of the calls that a parent makes, and of moving a meeting. Nothing runs these,
+// but each calls the real mutation, and `stet prove` proves its claims.
 import calls { Seen }
 import time { Date }
-import server/backend { Tx, User }
+import server/backend { Staff, Tx, User }
 import ./attendance
 import ./chair_proofs { members_coming }
 import ./days_away
 import ./fairness
 import ./places { Invitation }
+import ./planning
 import ./state { State, is_away_on }
 
 // A parent is refused exactly when the meeting has begun, or the confirmed guests and the other
@@ -111,4 +112,26 @@ pub fn declining(user: User, edit db: State, edit tx: Tx, topic_id: Text, child_
   }
 
   places.decline(user, edit db, edit tx, topic_id, child_id)
+}
+
+// A move happens whole or not at all, and changes just one of the topic's dates. It changes no
+// child, and so nobody's days away, and costs no guest their place.
+pub fn moving(staff: Staff, edit db: State, edit tx: Tx, id: Text, date: Date, new_date: Date) {
+  claim if fails { identical(db, old db) }
+  claim identical(db, State { ..old db, topics: db.topics }) and db.has_guests_of(old db)
+  claim db.topics.differs_only_at((old db).topics, id)
+  claim if succeeds {
+    (old db).topics.row(id) is some(was)
+      and db.topics.row(id) is some(topic)
+      and topic.meetings.size == was.meetings.size
+      and (any it in topic.meetings { it.date == new_date })
+      and (every kept in was.meetings {
+        kept.date == date or any it in topic.meetings { identical(it, kept) }
+      })
+      and if (old db).is_valid(tx.now) {
+        every it in topic.meetings { it.date != date }
+      }
+  }
+
+  planning.move_meeting(staff, edit db, edit tx, id, date, new_date)
 }

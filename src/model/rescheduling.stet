@@ -52,7 +52,12 @@ pub fn Topic.move_meeting(
   now: Moment,
 ) {
   claim identical(@guests, old @guests) and @meetings.size == (old @meetings).size
-  claim if fails { identical(self, old self) }
+  claim if succeeds {
+    any it in @meetings { it.date == (old meeting).date }
+  } else {
+    identical(self, old self)
+  }
+
   claim every offer in old @offers {
     @offers.has(offer)
       or @passes.has(offer.child_id)
@@ -66,6 +71,14 @@ pub fn Topic.move_meeting(
   }
 
   claim if (old self).asks_once() { @asks_once() }
+  claim every kept in old @meetings {
+    kept.date == date or any it in @meetings { identical(it, kept) }
+  }
+
+  claim if succeeds and can_add_date(old @meetings, (old meeting).date) {
+    every it in @meetings { it.date != date }
+  }
+
   claim if succeeds { @has_only_moved(date, old meeting, old self, now) }
   claim if can_add_date(old @meetings, (old meeting).date) { are_in_order(@meetings) }
 
