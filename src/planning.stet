@@ -97,6 +97,9 @@ export mutation move_meeting(
 
 export mutation cancel_meeting(_staff: Staff, edit db: State, edit tx: Tx, id: Text, date: Date) {
   db.edit_topic(id, topic => topic.cancel_meeting(date, tx.now))
+
+  // Without this step, the proof in `State.rules` is too long a search.
+  prove if (old db).is_valid(tx.now) { db.is_valid(tx.now) }
 }
 
 // `guests` is how many the leader knew that this would turn away.

@@ -3,7 +3,7 @@
 import ./fairness
 import ./model/topic { Topic }
 import ./rules
-import ./state { State, is_waiting }
+import ./state { State, is_away_on, is_waiting }
 
 // Turns are counted from the whole State, so this says that noting the emails doesn't alter them.
 pub proof fn stays_fair(edited: State, settled: State, after: State, now: Moment) {
@@ -130,6 +130,18 @@ pub proof fn follow_from_days_away(before: State, after: State, now: Moment) {
       and after.respects_days_away(now)
       and rules.absences_follow_days_away(before, after, now) returns holds {
     holds
+  } by {
+    prove every topic_id: Text {
+      if after.topics.row(topic_id) is some(topic) {
+        every it in topic.meetings {
+          every id: Text {
+            if now < it.starts and it.lists(id) {
+              it.lists_once(id) and it.away.has(id) == is_away_on(after.children, id, it.date)
+            }
+          }
+        }
+      }
+    }
   }
 
   claim if after.respects_days_away(now) and rules.no_offer_clashes(after, now) returns holds {

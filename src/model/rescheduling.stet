@@ -141,6 +141,7 @@ fn insert_in_order(edit meetings: List<Meeting>, take meeting: Meeting) {
 
 pub fn Topic.cancel_meeting(edit self, date: Date, now: Moment) {
   claim identical(@guests, old @guests) and @offers == old @offers
+  claim if are_in_order(old @meetings) { are_in_order(@meetings) }
 
   at = @open_meeting(date, now)
   if @meetings.size == 1 {

@@ -23,6 +23,7 @@ pub fn Topic.seat_member(edit self, child_id: Str, days_away: Set<Date>, now: Mo
   claim if (old self).offers_no_members_chair(now) { @offers_no_members_chair(now) }
   claim every offer in @offers { (old @offers).has(offer) }
   claim if (old self).asks_once() { @asks_once() }
+  claim if are_in_order(old @meetings) { are_in_order(@meetings) }
 
   if @guests.has(child_id) { return }
   meetings = @meetings.map(meeting => {
@@ -68,6 +69,7 @@ pub fn Topic.unseat_member(edit self, child_id: Str, now: Moment) {
   claim if (old self).offers_no_members_chair(now) { @offers_no_members_chair(now) }
   claim every offer in @offers { (old @offers).has(offer) }
   claim if (old self).asks_once() { @asks_once() }
+  claim if are_in_order(old @meetings) { are_in_order(@meetings) }
 
   meetings = @meetings.map(meeting => {
     var unseated = copy meeting
