@@ -14,34 +14,55 @@ It's written in Stet, and its tests and `stet run` need Node 22.15 or later. Som
 Sign in with that address. The first screen takes you through setting up the room, listing the members and planning a topic. Parents create their own accounts, with a code that's mailed to them, and `stet run` prints that mail. An admin gives out roles under Settings, and can demote or disable any other admin.
 
 ## How sure each rule is
+A *turn* is a confirmed guest place. A waiting child is *left to ask* about a topic unless they have an offer or a place in it, have turned it down or let its offer run out, or are away on one of its dates.
+
 **Proved for every change that the server can make** (`State.rules` in src/state.stet):
-- At each meeting to come, the circle's members who are shown as coming, the guests and the children with open offers never outnumber the room's chairs (src/valid_state.stet and src/chair_proofs.stet). Nor do the members alone. A meeting that has begun never changes, and no change makes one begin.
-- A member who has reported no absence only lacks a chair at a meeting to come if other members and confirmed guests have every one. Nothing in that topic is then on offer.
-- A member is away at a meeting to come exactly when it's on one of their days away, unless they're that topic's guest. No child has an open offer for a topic that meets on one of theirs (src/valid_state.stet). Days away stay with a child who becomes a member, and are dropped when one leaves.
+- At each meeting to come, the members who are coming, the guests and the children with open offers never outnumber the chairs. The circle never has more members than chairs (src/valid_state.stet and src/chair_proofs.stet).
+- A meeting that has begun never changes, and only the passing of time makes one begin.
+- A member who isn't away only lacks a chair at a meeting to come if other members and confirmed guests have every one. Nothing in that topic is then on offer. Which member gets a chair when several lack one isn't proved.
+- A member is away at a meeting to come exactly when it's on one of their days away, unless they're that topic's guest. No child has an open offer for a topic that meets on one of their days away.
+- Days away stay with a child who becomes a member, and are dropped when a child leaves.
 - A topic's meetings are in order of date, with no two on the same one.
 - A child only becomes a guest when their own parent accepts an open offer, before the topic begins.
-- A confirmed guest only loses their place before it begins, and only if their parent gives it back, their parent or a leader takes them off the list, or a leader cancels the topic. So nobody's absence is taken back at a guest's expense.
-- A child joins the wait at the back, never ties with another, and never moves. A change that answers an offer doesn't change who is waiting.
-- Each new offer goes to a waiting child, in a topic that hasn't begun, and nobody left to ask has fewer turns, or as many and a longer wait. A child who is away on one of its dates isn't left to ask. No place is left spare while anyone is. Turns are counted in the topics themselves (src/fairness.stet).
-- An open offer keeps the evening on which it runs out, and only ends for a reason in rule 11 of NOTES.md. One of those is that its topic begins, which a leader can bring forward. If it gives way for want of a chair, every offer that's kept is older. A child who stops waiting keeps no offer, and no place that hasn't begun.
-- Only a child's parent turns a place down, unless the offer has run out. After that, only a change by that parent lets the child be offered the topic again.
-- Only a leader changes the settings, plans topics, or makes or removes a member. A parent can't change another family's child or absences, or take their member's chair. The one exception is the upgrade, which makes days away of absences that are already saved. The rule knows it as a change with no caller, made while some topic has no reminder, and no change leaves a topic without one.
+- Once a topic has begun, its guests can't lose their places. Before that, a guest only loses one if their parent gives it back, their parent or a leader takes them off the list, or a leader makes them a member or cancels the topic. So no absence is taken back at a guest's expense.
+- A child joins the wait at the back, and the order of who has waited longest never changes and has no ties. Answering an offer doesn't change who is waiting.
+- Each new offer goes to a waiting child, in a topic that hasn't begun. Nobody who is left to ask has fewer turns, or as many and a longer wait. Until a topic begins, no place in it stays spare while anyone is left to ask (src/fairness.stet).
+- An open offer keeps the time at which it runs out, and only ends sooner for a reason in rule 11 of NOTES.md. One of those is that its topic begins, which a leader can bring forward. When chairs run short, the newest offer gives way first.
+- A child who stops waiting keeps no offer, and no place in a topic that hasn't begun.
+- Only a child's parent can turn a place down, though an offer can run out. After either, only one of their parents can let the child be offered that topic again.
+- Only a leader changes the settings, plans topics, moves meetings, or makes or removes a member.
+- A parent can't change another family's child or absences, or take their member's chair. The server itself changes days away only once, when it upgrades data from before there were any, and then only to add absences that were already saved.
 - Only a leader changes the name of a child who has a turn.
-- Once a topic's reminder has fallen due, it's never put off, and once it's marked as queued, it's never due again. Its time and its emails are only tested.
+- Once a topic's reminder is due, it's never put off, and once it has been dealt with, it's never due again.
 
 **Proved of single calls and functions:**
-- A parent can take back an absence exactly when its meeting hasn't begun, and the room has a chair left after the members who are coming and the confirmed guests. Accepting makes the child a guest, and they keep no other open offer if someone who is left to ask is then ahead of them. Declining changes nobody's turns, and neither touches the waiting list (src/promises.stet).
-- Entering or taking back days away changes just those days of that child, or none if it's refused. Nobody gains or loses a place, a turn or their place in the wait, and nobody is taken to have declined. For a child on either list, entering is never refused for want of a chair, and taking back is refused exactly when a meeting to come on one of those days has no chair left for them after its members and confirmed guests (src/days_away.stet). Which days may be given, and which dates a refusal names, are only tested.
-- A move happens whole or not at all. The topic gains the new date, loses the old one, and keeps its other meetings and their number. No other topic changes, nor does any child's days away or any guest's place (src/promises.stet). The chairs that are then free are given out as after any change. That a good move is let through, that the meeting has the usual time, and what a refusal says are only tested.
-- A topic marks a new member as away just on their days away. Elsewhere they have no chair yet just where the other members and the confirmed guests have every one, or an earlier member is waiting for one. That the earliest member is seated first is only tested.
-- A topic never refuses the acceptance of an open offer. That the server lets every other good request through, or gets an acceptance that far, is only tested.
-- The waiting line has every waiting child once, with their true turns, ticket and days away, in the brief's order.
-- The two functions that can read a child's saved name refuse anyone but a leader or that child's parent.
-- A parent's call about another family's child always gets the same refusal. The counts that they're shown for a meeting, and their own child's chair there, don't depend on which other members are away (src/privacy.stet). That covers the ten calls listed there, and not whole replies to queries.
+- A parent can take back an absence exactly when its meeting hasn't begun, and a chair is left after the members who are coming and the confirmed guests (src/promises.stet).
+- Accepting an open offer is never refused for want of a chair, and makes the child a guest. They then keep no other offer for which someone who is left to ask is ahead of them. Declining changes nobody's turns. Neither changes anyone's wait.
+- Entering or taking back days away, by a first and a last day, changes just those days of that child, or none if it's refused. Nobody gains or loses a guest place, a turn or their place in the wait, and nobody is taken to have declined. That pressing a meeting changes just that day is only tested.
+- Entering days away is never refused for want of a chair. Taking them back is refused for that reason exactly when a meeting to come on one of those days has no chair left, after its members and confirmed guests (src/days_away.stet).
+- A move happens whole or not at all. The topic gains the new date, loses the old one, and keeps its other meetings. The move changes no other topic, nobody's days away and no guest's place (src/promises.stet). That the meeting keeps the usual time is only tested.
+- A new member gets a chair at each meeting to come, unless they're away, the other members and confirmed guests have every chair, or another member is already waiting for one.
+- The waiting line has every waiting child once, with the fewest turns first and then the longest wait.
+- A child's saved name is only read for a leader or for that child's parent. That the reply or the email then goes to nobody else is only tested.
+- A parent's call about another family's child always gets the same refusal, for each of the ten calls in src/privacy.stet. The counts that they're shown for a meeting, and their own child's chair there, don't depend on which other members are away.
 
-**Where the proofs stop.** They trust Stet's store and its sign-in. Several assume that the saved data was valid before the change. It's proved that a new server's is, and that each change and the passing of time keep it so. That doesn't cover data that an earlier release saved, or a clock that's set back to before a meeting that had begun. So the rules in the first list, apart from those about names, the order of dates and every topic's having a reminder, are also checked on every save, and a change that breaks one is refused. After such a step of the clock, that can be every family's changes until it catches up. Three of those checks (a meeting's chairs and members, the making of offers, and their withdrawal) are written apart from what's proved, and it's only tested that they let every good change through.
+**Where the proofs stop:**
+- They trust Stet's store and its sign-in, and take it that each account has its owner's address and the right role.
+- They mostly say what can't happen. That the server lets every good request through, and what a refusal says, are only tested.
+- Several assume that the saved data was valid before the change. That's proved of a new server, and stays so through every change and as time passes. It isn't proved of data that an earlier release saved, or after the clock is set back to before a meeting that had begun.
+- So the rules in the first list, apart from the two about names and the order of dates, are also checked on every save, and a change that breaks one is refused. After the clock is set back, that can be every family's changes until it catches up.
 
-**Only tested:** when a meeting starts and an offer runs out, in each time zone, and that the job which ends offers runs; recognizing a child who comes back, or who would be listed twice; accounts and roles; the emails and their five minutes' wait, though every save checks that no wait is put off; when a reminder or the email about a move goes, to whom, and what it says; that every absence which an earlier release saved becomes a day away; that no whole reply tells a parent who is away or when, who declined, or another family's address; and everything that the screens show, including stretches of days, who is passed over and what a guest will miss. The tests include races, lost replies and crashes. The server also has to agree with a plain model of NOTES.md, through random steps that enter and take back days away, answer, join, leave, change the members or the room, plan or cancel meetings and topics, and move meetings. Other random steps check that a parent's newest email has an open offer's dates and deadline, that an email about an offer is never early and never repeats the last, and that a parent's or a leader's correction doesn't give that parent the same child twice.
+**Only tested:**
+- When a meeting starts and an offer runs out, in each time zone, and that an offer passes on in time when nobody is using the app.
+- Which days can be entered as days away, and that every absence which an earlier release saved becomes one.
+- That a chair which comes free goes to the earliest of the members who lack one. A move can get this wrong, as REVIEWS.md shows.
+- Recognizing a child who comes back, or who would be listed twice.
+- Accounts and roles.
+- Every email: when it goes, to whom, and what it says. Every save does check that an offer's five minutes' wait isn't put off.
+- That nothing a parent is sent has another family's names or addresses, or says who is away or when, or who declined.
+- Everything that the screens show.
+
+The tests include races, lost replies and crashes. The server also has to agree with a plain model of NOTES.md, through random steps that enter and take back days away, answer, join, leave, change the members or the room, plan or cancel meetings and topics, and move meetings. Other random steps check that a parent's newest email has an open offer's dates and deadline, that an email about an offer is never early and never repeats the last, and that a parent's or a leader's correction doesn't give that parent the same child twice. [REVIEWS.md](REVIEWS.md) has what reviewers have found that the tests miss.
 
 If the server stops just as the mail relay takes an email, the app doesn't know that it went. It may then be sent twice, or if the offer changes before the next try, its follow-up may be missed. A reminder, or the email about a move, may go twice too.
 
