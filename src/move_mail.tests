@@ -14,19 +14,19 @@ import ./schedule
 with scenarios
 
 // The subjects of the emails that this person has been sent.
-fn subjects(name: Str, since: Checkpoint) -> List<Text> {
+pub fn subjects(name: Str, since: Checkpoint) -> List<Text> {
   since.outgoing_calls("MAIL {name}@example.com")
     .map(call => Text(last_as_reply([call]).header("subject")))
 }
 
 // The one email that this person has been sent.
-fn only_email(name: Str, since: Checkpoint) -> Text {
+pub fn only_email(name: Str, since: Checkpoint) -> Text {
   emails = since.outgoing_calls("MAIL {name}@example.com")
   expect emails.size == 1
   copy last_as_reply(emails).body
 }
 
-fn change_parents(circle: Sample, child_id: Text, parent: Str, other_parent: Str) {
+pub fn change_parents(circle: Sample, child_id: Text, parent: Str, other_parent: Str) {
   members = circle.leader.send(Server.roster.members())
   was = (members.first_where(it => it.id == child_id) else panic("no such member")).listing
   _ = circle.leader.send(Server.roster.update(child_id, Edit.of(was, Listing {

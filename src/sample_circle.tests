@@ -44,9 +44,17 @@ pub fn Family.take_back_days(self, first: time.Day, last: time.Day) {
   @parent.send(Server.days_away.take_back(@child_id, march(first), march(last)))
 }
 
-// Moves a meeting of Knots.
+// These three change the meetings of Knots.
 pub fn Sample.move(self, day: time.Day, new_day: time.Day) {
   @leader.send(Server.planning.move_meeting(@knots, march(day), march(new_day)))
+}
+
+pub fn Sample.cancel(self, day: time.Day) {
+  @leader.send(Server.planning.cancel_meeting(@knots, march(day)))
+}
+
+pub fn Sample.add(self, day: time.Day) {
+  @leader.send(Server.planning.add_meeting(@knots, march(day)))
 }
 
 pub fn Sample.summary(self) -> TopicSummary { @leader.send(Server.schedule.one(@knots)) }
