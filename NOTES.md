@@ -71,6 +71,11 @@ Moving a meeting
 25. A move never changes anyone's days away.
 26. A topic's meetings are in order of date, with no two on the same one.
 
+Telling the members
+
+27. While mail works, every member's family hears when a meeting to come is canceled or the usual
+    time changes.
+
 ## Other rules that a user would notice
 - A child belongs to whoever signs in with a parent's address. A leader can give a child two.
   Parents and leaders share the child's note.
@@ -135,6 +140,12 @@ Moving a meeting
   members whether they're away then, have a chair or have none yet, so a chair that's gained by the
   move brings no other email. It isn't sent if the topic no longer has a meeting to come on the new
   date. A family that also has a place or an offer gets the usual email about that too.
+- When a meeting or a topic is canceled, each address of a member's parent gets one email at once. It
+  gives the topic, the dates that are off, and the topic's meetings to come, if any. It leaves out a
+  date that has since been added back, and isn't sent if none is left. A date is back if that topic
+  meets on it again, or a canceled topic has been planned on it again under the same title.
+- When the usual time changes and a meeting is still to come, each such address gets one email at
+  once, with the new time and the next meeting. It isn't sent if the time has changed again by then.
 - A leader can't choose a time or a zone that would move a meeting into the past.
 - A topic that has begun can't be canceled, but its remaining meetings can.
 - Parents get an email when a place is offered, withdrawn or canceled, and when its dates or times

@@ -1,6 +1,6 @@
 # Lending a Child's Place
 
-A waiting list for a full math circle. Parents enter their children's days away, even before any meeting is planned, and the app pieces the members' absences together. When every meeting of a topic has a spare chair, it emails a guest place to the waiting child with the fewest turns who isn't away for it, whose parent accepts or declines. Members' parents get a reminder ten days before each topic, and an email when the leader moves a meeting.
+A waiting list for a full math circle. Parents enter their children's days away, even before any meeting is planned, and the app pieces the members' absences together. When every meeting of a topic has a spare chair, it emails a guest place to the waiting child with the fewest turns who isn't away for it, whose parent accepts or declines. Members' parents get a reminder ten days before each topic, and an email when the leader moves or cancels a meeting, cancels a topic or changes the usual time. They get none about a new place, a new time zone or an added meeting, so the leader has to tell them of those.
 
 [NOTES.md](NOTES.md) has the rules, which fill out [the brief](SPEC.md).
 
@@ -64,7 +64,7 @@ A *turn* is a confirmed guest place. A waiting child is *left to ask* about a to
 
 The tests include races, lost replies and crashes. The server also has to agree with a plain model of NOTES.md, through random steps that enter and take back days away, answer, join, leave, change the members or the room, plan or cancel meetings and topics, and move meetings. Other random steps check that a parent's newest email has an open offer's dates and deadline, that an email about an offer is never early and never repeats the last, and that a parent's or a leader's correction doesn't give that parent the same child twice. [REVIEWS.md](REVIEWS.md) has what reviewers have found that the tests miss.
 
-If the server stops just as the mail relay takes an email, the app doesn't know that it went. It may then be sent twice, or if the offer changes before the next try, its follow-up may be missed. A reminder, or the email about a move, may go twice too.
+If the server stops just as the mail relay takes an email, the app doesn't know that it went. It may then be sent twice, or if the offer changes before the next try, its follow-up may be missed. A reminder, or an email to the members about the meetings, may go twice too.
 
 Everyone sees how many chairs are spare or on offer. So in a small circle a parent may be able to guess that another child is away, as when a chair stays spare though one child is waiting.
 

@@ -166,7 +166,9 @@ test "no other change to the meetings is taken for a move" {
     circle.leader.send(Server.planning.cancel_meeting(circle.knots, march(13)))
     change_settings(circle.leader, it => it.time.hour = 11)
     wait(1h)
-    expect since.outgoing_calls("MAIL").is_empty()
+    expect subjects("ann", since)
+      == ["Knots is off on March 13", "Math Circle now meets at 11:00 AM"]
+    expect since.outgoing_calls("MAIL").size == 4
   })
 }
 
@@ -193,6 +195,7 @@ test "the email outlasts an outage and a restart, unless it's no longer true" {
     expect subjects("ann", since) == match fate {
       "stands" => ["Knots has moved from March 6 to March 4"]
       "moved again" => ["Knots has moved from March 4 to March 20"]
+      "canceled" => ["Knots is off on March 4 and March 13"]
       else => []
     }
   })

@@ -1,7 +1,9 @@
-// The emails that tell a parent about their child's guest places, a new member's chair or a meeting
-// that has moved, or ask for their days away.
+// The emails that tell a parent about their child's guest places, a new member's chair or a change
+// to the meetings, or ask for their days away.
 import error
 import smtp
+import time { TimeOfDay }
+import zone
 import server/jobs { Queue }
 import server/mail
 import server/saved_state { Tx }
@@ -10,7 +12,10 @@ import ./mail_settings { Mailer }
 import ./model/circle { Circle }
 import ./model/meeting { Meeting, day_name, day_names }
 import ./model/topic { Topic }
-import ./notices { ChairNotice, ChairNotices, MoveNotice, MoveNotices, Notice, Notices }
+import ./notices {
+  Cancellation, ChairNotice, ChairNotices, MoveNotice, MoveNotices, Notice, Notices, ScheduleNotice,
+  ScheduleNotices,
+}
 import ./offer_mail { Terms }
 import ./reminders { ReminderNotice, ReminderNotices }
 import ./state { State, database }
@@ -45,6 +50,14 @@ pub fn send_move_notices() {
   (mailer, site_url) = (mail_settings.mailer(), mail_settings.site_url()) catch _ { return }
   MoveNotices {}.run_calls(database, :one_peer, job => {
     letter = write_of_move(database.state(), job.value, Clock.now()) else return
+    send(mailer, site_url, job.value.address, letter)
+  }, options: notice_options)
+}
+
+pub fn send_schedule_notices() {
+  (mailer, site_url) = (mail_settings.mailer(), mail_settings.site_url()) catch _ { return }
+  ScheduleNotices {}.run_calls(database, :one_peer, job => {
+    letter = write_of_schedule(database.state(), job.value, Clock.now()) else return
     send(mailer, site_url, job.value.address, letter)
   }, options: notice_options)
 }
@@ -157,6 +170,50 @@ fn write_of_move(db: State, notice: MoveNotice, now: Moment) -> Letter? {
       Its meetings to come are now:
       {timetable(db.circle, to_come)}
       """,
+  }
+}
+
+// None if the address no longer has a member.
+fn write_of_schedule(db: State, notice: ScheduleNotice, now: Moment) -> Letter? {
+  if not db.member_addresses().has(notice.address) { return none }
+  match notice.news {
+    :off(cancellation) => write_of_cancellation(db, cancellation, now)
+    :new_time(usual_time) => write_of_time(db, usual_time, now)
+  }
+}
+
+// This leaves out the dates that have been added back, and is none if they all have.
+fn write_of_cancellation(db: State, cancellation: Cancellation, now: Moment) -> Letter? {
+  Cancellation { topic_id, title, dates } = cancellation
+
+  // A canceled topic only gets its dates back by being planned again, which gives it a new id.
+  topic = db.topics.get(topic_id) else copy db.topics.all()
+    .values()
+    .first_where(it => it.title == title and it.meets_on(Set.of(dates)))
+  meetings = topic?.meetings else []
+  off = dates.filter(date => meetings.all(it => it.date != date))
+  if off.is_empty() { return none }
+
+  news = "{topic?.title else title} is off on {day_names(off)}"
+  to_come = meetings.filter(it => not it.has_begun(now))
+  rest: Text = if to_come.is_empty() {
+    "It has no more meetings."
+  } else {
+    "Its meetings to come are now:\n{timetable(db.circle, to_come)}"
+  }
+
+  Letter { subject: one_line(news), body: "{news}.\n\n{rest}" }
+}
+
+// None if the time has changed again, which brings an email of its own, or no meeting is left.
+fn write_of_time(db: State, usual_time: TimeOfDay, now: Moment) -> Letter? {
+  if usual_time != db.circle.time { return none }
+  (title, next) = try db.next_meeting(now)
+  on_the_clock = next.date.start_of_day() + Duration.from_ms(usual_time.ms_since_midnight())
+  news = "{db.circle.name} now meets at {zone.format("%-I:%M %p", on_the_clock)}"
+  Letter {
+    subject: one_line(news),
+    body: "{news}.\n\nThe next meeting is {title}, on {written(db.circle, next.starts)}.",
   }
 }
 

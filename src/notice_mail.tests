@@ -120,11 +120,12 @@ fn Scene.expect_parents_to_know(self, since_start: Checkpoint, since_step: Check
       expect_to_give(last_as_reply(emails), place, deadline)
     }
   } else {
-    // Only a reminder to Ada's parent gives any dates, or the email that tells her of a move.
+    // Only a reminder to Ada's parent gives any dates, or an email that tells her of a move or of
+    // a meeting that's off.
     with_dates = since_step.outgoing_calls("MAIL").count(email => dates_in(email.body) != [])
-    moves =
-      since_step.outgoing_calls("MAIL ann@example.com").count(it => it.body.contains("has moved"))
-    expect with_dates == reminders.reminded("ann", since_step).size + moves
+    changes = since_step.outgoing_calls("MAIL ann@example.com")
+      .count(it => it.body.contains("Its meetings to come are now"))
+    expect with_dates == reminders.reminded("ann", since_step).size + changes
   }
 }
 

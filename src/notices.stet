@@ -1,6 +1,6 @@
 // Deciding which parents to email about a change. notice_mail.stet writes and sends the emails.
 import json { Json }
-import time { Date }
+import time { Date, TimeOfDay }
 import server/jobs
 import server/saved_state { Tx }
 import ./model/circle { Circle }
@@ -49,6 +49,24 @@ pub MoveNotices is jobs.Queue {
   Value = MoveNotice
 }
 
+// Meetings that are off, or the circle's new usual time. The title is kept here too.
+pub data Cancellation { topic_id: Text, title: Text, dates: List<Date> }
+pub type ScheduleNews = off(Cancellation) | new_time(TimeOfDay)
+
+// This is the address of a member's parent.
+pub data ScheduleNotice { address: Text, news: ScheduleNews }
+
+pub Cancellation is Json
+pub ScheduleNews is Json
+pub ScheduleNotice is Json { is_saved = true }
+
+pub data ScheduleNotices {}
+
+pub ScheduleNotices is jobs.Queue {
+  name = "schedule_notices"
+  Value = ScheduleNotice
+}
+
 // This compares the State before and after, so it doesn't matter which mutation changed it.
 pub fn queue_for_change(before: State, edit after: State, edit tx: Tx) {
   claim identical(after, State { ..old after, offer_mail: after.offer_mail })
@@ -59,16 +77,23 @@ pub fn queue_for_change(before: State, edit after: State, edit tx: Tx) {
     }
   }
 
+  if after.circle.time != before.circle.time and after.next_meeting(tx.now) is not none {
+    tell_members(after, edit tx, :new_time(after.circle.time))
+  }
+
   for topic_id in Set.of(before.topics.all().keys() + after.topics.all().keys()) {
     (earlier, later) = (before.topics.get(topic_id), after.topics.get(topic_id))
     if earlier == later and later?.offers.is_empty() == true { continue }
-    if move_between(earlier, later) is some((old_date, new_date)) {
+    title = later?.title else (earlier?.title else "")
+    (lost, gained) = (dates_only_in(earlier, later), dates_only_in(later, earlier))
+    if (lost.first(), gained.first()) is (some(old_date), some(new_date)) {
       for address in after.member_addresses() {
         MoveNotices {}.add(edit tx, address, MoveNotice { address, topic_id, old_date, new_date })
       }
+    } else if not lost.is_empty() {
+      tell_members(after, edit tx, :off(Cancellation { topic_id, title, dates: lost }))
     }
 
-    title = later?.title else (earlier?.title else "")
     is_same_topic = earlier == later and before.circle == after.circle
     for child_id in Set.of(holders_of(earlier) + holders_of(later)) {
       child = after.children.get(child_id) else continue
@@ -107,14 +132,17 @@ pub fn queue_for_change(before: State, edit after: State, edit tx: Tx) {
   }
 }
 
-// The date that a topic has lost and the one that it has gained, if it has done both.
-fn move_between(old_topic: Topic?, new_topic: Topic?) -> (Date, Date)? {
-  (some(earlier), some(later)) = (old_topic, new_topic) else return none
-  (try date_only_in(earlier, later), try date_only_in(later, earlier))
+fn tell_members(db: State, edit tx: Tx, news: ScheduleNews) {
+  for address in db.member_addresses() {
+    ScheduleNotices {}.add(edit tx, address, ScheduleNotice { address, news: copy news })
+  }
 }
 
-fn date_only_in(topic: Topic, other: Topic) -> Date? {
-  topic.meetings.first_where(meeting => other.meetings.all(it => it.date != meeting.date))?.date
+fn dates_only_in(maybe_topic: Topic?, other: Topic?) -> List<Date> {
+  topic = maybe_topic else return []
+  topic.meetings
+    .map(it => it.date)
+    .filter(date => other?.meetings.any(it => it.date == date) != true)
 }
 
 // By child id, the dates on which they had no chair and are now coming.

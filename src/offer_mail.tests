@@ -42,6 +42,9 @@ fn last_email_has(since: Checkpoint, text: Str) -> Bool {
   last_as_reply(since.outgoing_calls("MAIL wes-parent@example.com")).contains(text)
 }
 
+// Ada's parent and Ben's each get one.
+fn to_members(subject: Text) -> List<Text> { List.filled(2, subject) }
+
 const offered: Text = "A guest place for Wes in Knots"
 const withdrawn: Text = "The place in Knots is no longer on offer"
 
@@ -147,7 +150,8 @@ test "a new time that was waiting to be emailed goes at once when the place is a
     wait(5s)
     expect last_email_has(since, "- Saturday, March 6 at 11:00 AM")
     wait(1h)
-    expect subjects(since) == ["Knots has new dates or times"]
+    expect subjects(since).sorted()
+      == ["Knots has new dates or times"] + to_members("Math Circle now meets at 11:00 AM")
   })
 }
 
@@ -168,7 +172,7 @@ test "an emailed offer whose topic is canceled is withdrawn by name" {
     ((circle, _), since) = (emailed_offer(), checkpoint())
     circle.leader.send(Server.planning.cancel_topic(circle.knots, Seen.of(0)))
     wait(6m)
-    expect subjects(since) == [withdrawn]
+    expect subjects(since) == to_members("Knots is off on March 6 and March 13") + [withdrawn]
   })
 }
 
@@ -187,7 +191,8 @@ test "waits that end while mail is down send one email, even days later" {
     since = checkpoint()
     set_peer("smtp", :slow(5s))
     wait(1h)
-    expect subjects(since) == [offered] and last_email_has(since, "March 6 at 12:00 PM")
+    expect subjects(since).sorted() == [offered] + to_members("Math Circle now meets at 12:00 PM")
+    expect last_email_has(since, "March 6 at 12:00 PM")
   })
 }
 

@@ -171,7 +171,11 @@ test "no reminder goes for a topic that's canceled, or that begins while mail is
     since = checkpoint()
     set_peer("smtp", :ok)
     wait(1h)
-    expect since.outgoing_calls("MAIL").is_empty()
+
+    // Ann and Bob only hear that it's canceled, if they haven't yet.
+    emails = since.outgoing_calls("MAIL")
+    expect emails.size == if fate == "canceled meanwhile" { 2 } else { 0 }
+    expect emails.all(it => it.body.starts_with("Knots is off on"))
   })
 }
 

@@ -50,6 +50,7 @@ pub fn add(edit router: backend.Router) {
   router.background(() => notice_mail.send_notices())
   router.background(() => notice_mail.send_chair_notices())
   router.background(() => notice_mail.send_move_notices())
+  router.background(() => notice_mail.send_schedule_notices())
   router.background(() => notice_mail.send_reminders())
   router.background(() => account_mail.send_codes(database))
   router.background(() => account_mail.send_links(database))

@@ -11,7 +11,6 @@ import ./reminders { skip_to }
 import ./room { change_settings }
 import ./roster
 import ./sample_circle { circle_at_noon }
-import ./schedule
 
 with scenarios
 

@@ -360,6 +360,15 @@ pub fn State.meeting_on(self, date: Date) -> Meeting? {
   copy topic.meetings.first_where(meeting => meeting.date == date)
 }
 
+// The first meeting that's still to come, with its topic's title.
+pub fn State.next_meeting(self, now: Moment) -> (Text, Meeting)? {
+  to_come = @topics.all().values().flat_map(topic => {
+    topic.meetings.filter(it => not it.has_begun(now)).map(it => (Text(topic.title), copy it))
+  })
+
+  copy to_come.min_by(((_, meeting)) => meeting.starts)
+}
+
 // Every topic with its id, in order of their first meetings.
 pub fn State.topics_by_date(self) -> List<(Text, Topic)> {
   @topics.all().to_list().sorted_by(((_, topic)) => topic.meetings[0].date)

@@ -58,6 +58,9 @@ view SettingsScreen() at "/settings" in Shell {
       value={edit @draft.days_to_answer}
       required
     />
+    <p class="muted">
+      "The members' parents get an email about a new time, if a meeting is still to come. They get none about a new place or time zone."
+    </p>
     <footer><button class="primary">"Save"</button></footer>
   </form>
 }

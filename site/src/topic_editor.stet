@@ -23,7 +23,7 @@ pub view TopicMenu(topic: TopicSummary) {
     guests = topic.guests.with_noun("confirmed guest", "confirmed guests")
     is_sure = await dialog.confirm(
       "Cancel {topic.title}?",
-      detail: "Its meetings are removed, and families keep their days away. It has {guests}, and it won't count as anyone's turn.",
+      detail: "Its meetings are removed, and families keep their days away. It has {guests}, and it won't count as anyone's turn. The members' parents get an email, and so do families with a place or an offer.",
       accept: "Cancel the topic",
       decline: "Keep it",
       is_destructive: true,
@@ -83,7 +83,7 @@ view MeetingsDialog(topic: TopicSummary, on.close) {
   fn cancel_meeting(date: Date) {
     is_sure = await dialog.confirm(
       "Cancel the meeting on {dates.short(date)}?",
-      detail: "Families keep their days away. Guests' parents get an email, but you'll need to tell the members.",
+      detail: "Families keep their days away. The members' parents get an email, and so do families with a place or an offer.",
       accept: "Cancel the meeting",
       decline: "Keep it",
       is_destructive: true,
