@@ -39,7 +39,7 @@ The waiting list
 13. A confirmed guest keeps their place unless it's given back, they stop waiting or the topic is
     canceled. No other family can cost them it, and once the topic has begun, nobody can.
 14. While mail works, a family whose offer has stood unchanged for five minutes has been emailed its
-    dates and its deadline.
+    dates and its deadline, since they last answered one for that topic.
 
 Who may see and do what
 
@@ -160,8 +160,9 @@ Telling the members
 - Offers are made, shown and withdrawn at once, but an email about one waits five minutes from the
   first change, even across a restart. Each address then gets one email for that child and topic,
   which says how things stand. None is sent if the offer is open with the dates, times and deadline
-  that the address was last emailed, or if it's gone and the address was never emailed of it. Emails
-  about a confirmed place or an account go at once.
+  that the address was last emailed, or if it's gone and the address was never emailed of it. But once
+  the family knows that an offer has ended, as by answering it or entering days away, a later one is
+  emailed even if it's the same. Emails about a confirmed place or an account go at once.
 - No email says that an offer has gone if the family answered it, took the child off the list or
   ended it by entering days away, the child became a member, or it ran out at the deadline that was
   emailed. If it's accepted while new dates or times are waiting to be emailed, those go at once.

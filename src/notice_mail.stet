@@ -16,7 +16,7 @@ import ./notices {
   Cancellation, ChairNotice, ChairNotices, MoveNotice, MoveNotices, Notice, Notices, ScheduleNotice,
   ScheduleNotices,
 }
-import ./offer_mail { Terms }
+import ./offer_mail { Told }
 import ./reminders { ReminderNotice, ReminderNotices }
 import ./state { State, database }
 
@@ -35,7 +35,7 @@ pub fn send_notices() {
 const notice_options = jobs.Options { max_concurrent_per_owner: 1, give_up: :after(360h) }
 
 fn save_sent(edit db: State, edit _tx: Tx, notice: Notice, sent: Letter?) {
-  if sent is some(letter) { offer_mail.note_sent(edit db, notice, letter.terms) }
+  if sent is some(letter) { offer_mail.note_sent(edit db, notice, letter.told) }
 }
 
 pub fn send_chair_notices() {
@@ -84,8 +84,8 @@ fn send(mailer: Mailer, site_url: Href, to: Str, letter: Letter) {
   jobs.require_sent(mail.try_send_smtp(mailer.relay, "", message))
 }
 
-// `terms` is the offer that it gives, if any.
-data Letter { subject: Text, body: Text, terms: Terms? = none }
+// `told` is the offer that it gives, if any.
+data Letter { subject: Text, body: Text, told: Told? = none }
 
 // An email can be held up for hours, so this says how things are now. It's none if the news is no
 // longer true, or the address is no longer a parent's.
@@ -97,11 +97,9 @@ fn write(db: State, notice: Notice, now: Moment) -> Letter? {
   var topic = db.topics.get(topic_id)
   if edit topic is some(planned) { planned.end_late_offers(now) }
   terms = offer_mail.terms_of(db.circle, topic, child_id)
-  news = if notice.news is :offer_changed {
-    try db.offer_mail.get((topic_id, child_id, address))?.news(terms)
-  } else {
-    notice.news
-  }
+  row = db.offer_mail.get((topic_id, child_id, address))
+  told = terms.map(it => Told { terms: it, answers: row?.answers else 0 })
+  news = if notice.news is :offer_changed { try row?.news(terms) } else { notice.news }
 
   is_held = notices.holders_of(topic).has(child_id)
   if is_held != (news is :offered | :rescheduled) { return none }
@@ -111,13 +109,13 @@ fn write(db: State, notice: Notice, now: Moment) -> Letter? {
     :offered => Letter {
       subject: "A guest place for {name} in {one_line((try topic).title)}",
       body: try terms_of_offer(db.circle, try topic, child_id, name),
-      terms,
+      told,
     }
     :rescheduled => Letter {
       subject: "{one_line(title)} has new dates or times",
       body: terms_of_offer(db.circle, try topic, child_id, name)
         else "{name}'s guest place in {title} is now for these meetings:\n{timetable(db.circle, (try topic).meetings)}",
-      terms,
+      told,
     }
     :withdrawn => Letter {
       subject: "The place in {one_line(title)} is no longer on offer",

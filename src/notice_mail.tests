@@ -204,6 +204,13 @@ test "an email about an offer waits five minutes and no longer, and always says 
       (since_step, shown) = (checkpoint(), scene.shown())
       for edit inbox in inboxes { inbox.first_step = inbox.first_step else since_step.at }
       scene.apply(step) catch e { expect e.kind is :invalid }
+
+      // Once the family has ended an offer, the same terms are news again.
+      if shown.0.places.any(it => it.status is :offered(_))
+          and step is :accept_and_give_back | :decline | :away_for_last_meeting(false) {
+        for edit inbox in inboxes { inbox.terms.clear() }
+      }
+
       if restarts {
         wait(1s)
         kill()

@@ -128,6 +128,10 @@ pub fn queue_for_change(before: State, edit after: State, edit tx: Tx) {
           Notices {}.add(edit tx, address, notice)
         }
       }
+
+      if old_terms is not none and outcome.is_answer() {
+        offer_mail.note_answer(edit after, topic_id, child_id)
+      }
     }
   }
 }

@@ -31,6 +31,9 @@ pub fn Outcome.terms(self) -> Terms? {
   if self is :open(terms) { terms } else { none }
 }
 
+// Giving an offer up, as by entering days away, counts as answering it.
+pub fn Outcome.is_answer(self) -> Bool { self is :accepted | :given_up }
+
 // A topic's id, a child's id and a parent's address.
 pub type MailKey = (Text, Text, Text)
 
@@ -40,6 +43,7 @@ pub data OfferMail {
   due: Moment? = none,           // when the wait ends, if there is one
   emailed: Terms? = none,        // the offer in the newest email, if that had one
   knows_it_ended: Bool = false,  // as when the family has answered it
+  answers: Int = 0,              // how many offers the family has answered or given up
 }
 
 pub data OfferMailIndexes { due: store.Due }
@@ -50,31 +54,44 @@ pub OfferMailIndexes is store.Indexes<MailKey, OfferMail> {
 
 // Begins a wait, unless the offer that `was` open has ended in a way that the family knows of.
 pub fn OfferMail.note_change(edit self, was: Terms?, outcome: Outcome, now: Moment) {
-  if outcome is :accepted | :given_up or (outcome is :ran_out and was == @emailed) {
+  if outcome.is_answer() { return }
+  if outcome is :ran_out and was == @emailed {
     @knows_it_ended = true
     return
   }
-
-  if outcome is :open(terms) and @emailed == terms { @knows_it_ended = false }
 
   // A later change doesn't put the email off, or a run of changes could hold it up for ever.
   if @due is none { @due = now + email_wait }
 }
 
+// This includes an address that's no longer the child's, since a leader may put it back.
+pub fn note_answer(edit db: State, topic_id: Str, child_id: Str) {
+  claim identical(db, State { ..old db, offer_mail: db.offer_mail })
+
+  for key in db.offer_mail.all().under((topic_id, child_id)).keys() {
+    _ = db.offer_mail.update(key, mail => {
+      mail.knows_it_ended = true
+      mail.answers += 1
+    })
+  }
+}
+
+// The offer that the address takes to be open, if any.
+fn OfferMail.believed(self) -> Terms? {
+  if @knows_it_ended { none } else { @emailed }
+}
+
 // What the address has yet to be told, given the offer as it is now.
 pub fn OfferMail.news(self, terms: Terms?) -> News? {
   // If mail was held up until after another change, the end of that change's wait covers both.
-  if @due is not none or terms == @emailed { return none }
-  if terms is none {
-    return if @knows_it_ended { none } else { :withdrawn }
-  }
-
+  if @due is not none or terms == @believed() { return none }
+  if terms is none { return :withdrawn }
   if @has_other_meetings(terms) { :rescheduled } else { :offered }
 }
 
 // Whether the address takes the offer to be open, with other dates or times than these.
 pub fn OfferMail.has_other_meetings(self, terms: Terms?) -> Bool {
-  not @knows_it_ended and @emailed is some(told) and told.meetings != terms?.meetings
+  @believed() is some(told) and told.meetings != terms?.meetings
 }
 
 // Runs until the server stops.
@@ -90,9 +107,14 @@ fn end_wait(edit db: State, edit tx: Tx, key: MailKey) {
   db.offer_mail.put(key, OfferMail { ..mail, due: none })
 }
 
-// Call this once any email about the child and the topic has gone, with the offer that it gave.
-pub fn note_sent(edit db: State, notice: Notice, terms: Terms?) {
+// The offer that an email gives, and the row's count of answers when it was written.
+pub data Told { terms: Terms, answers: Int }
+
+// Call this once any email about the child and the topic has gone, with the offer that it gave. The
+// family may have answered that while the relay had the email.
+pub fn note_sent(edit db: State, notice: Notice, told: Told?) {
   _ = db.offer_mail.update((notice.topic_id, notice.child_id, notice.address), mail => {
-    (mail.emailed, mail.knows_it_ended) = (terms, false)
+    mail.emailed = told?.terms
+    mail.knows_it_ended = told is some(offer) and offer.answers != mail.answers
   })
 }

@@ -138,7 +138,7 @@ test "after declining, a family only hears of the end of a later offer that they
     if has_same_deadline { wait(6m) }
     circle.ada.take_back(13)
     wait(6m)
-    expect subjects(since) == if has_same_deadline { [withdrawn] } else { [] }
+    expect subjects(since) == if has_same_deadline { [offered, withdrawn] } else { [] }
   })
 }
 
