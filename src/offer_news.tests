@@ -2,7 +2,7 @@
 // follows what their parent believes. That comes only from their email and from what they did.
 import calls { Seen }
 import zone
-import server/scenarios { Checkpoint, TestClient, checkpoint, set_peer, wait }
+import server/scenarios { Checkpoint, TestClient, checkpoint, move_clock, set_peer, wait }
 import ./account { joined }
 import ./days_away
 import ./family
@@ -10,8 +10,9 @@ import ./main { play }
 import ./model/child { Profile }
 import ./places { GuestPlace, PlaceStatus }
 import ./planning { march, plan }
-import ./room { set_up_room }
+import ./room { change_settings, set_up_room }
 import ./roster { add_member_for }
+import ./schedule
 
 type Step =
   | accept
@@ -19,6 +20,8 @@ type Step =
   | enter_day_away(is_by_leader: Bool)
   | leave(is_by_leader: Bool)
   | lose_the_chair
+  | become_a_member(is_taken_off_first: Bool)
+  | move_last_meeting(is_nearly_out_of_time: Bool)
   | ask_for_the_place  // by undoing whatever is in its way
 
 // What follows a step. After `as_it_goes`, a slow relay has the step's email and hasn't yet
@@ -32,6 +35,7 @@ data Scene { leader: TestClient, will: TestClient, wes: Text, knots: Text }
 
 fn Scene.new() -> Scene {
   (leader, will) = (set_up_room(1), joined("will"))
+  change_settings(leader, it => it.days_to_answer = 1)
   wes = will.send(Server.family.join_waiting_list(Profile { name: "Wes" }))
   Scene { knots: plan(leader, "Knots", [27, 30]), leader, will, wes }
 }
@@ -46,6 +50,17 @@ fn Scene.deadline(self) -> Text? {
   zone.format("%A, %B %-d at %-I:%M %p", deadline.date.start_of_day() + 1h * deadline.time.hour)
 }
 
+fn Scene.is_member(self) -> Bool {
+  @leader.send(Server.roster.members()).any(it => it.id == @wes)
+}
+
+// Skips to three minutes before the open offer's deadline, until the clocks change on March 14.
+fn Scene.near_the_deadline(self) {
+  some(:offered(deadline)) = @place()?.status else return
+  time_left = (deadline.date.start_of_day() + 1h * (deadline.time.hour + 5)).ms() - checkpoint().at
+  if deadline.date < march(14) { move_clock(max(Duration.from_ms(time_left) - 3m, 0s)) }
+}
+
 fn Scene.apply(self, step: Step) {
   sender = if step is :enter_day_away(true) | :leave(true) { @leader } else { @will }
   match step {
@@ -54,6 +69,21 @@ fn Scene.apply(self, step: Step) {
     :enter_day_away(_) => sender.send(Server.days_away.enter(@wes, march(27), march(27)))
     :leave(_) => sender.send(Server.family.leave_waiting_list(@wes))
     :lose_the_chair => _ = add_member_for(@leader, "Ada", "ann")
+    :become_a_member(is_taken_off_first) => {
+      if is_taken_off_first { @leader.send(Server.family.leave_waiting_list(@wes)) }
+      if @leader.send(Server.roster.waiting()).is_empty() {
+        _ = add_member_for(@leader, "Wes", "will")
+      } else {
+        _ = @leader.send(Server.roster.make_member(@wes))
+      }
+    }
+    :move_last_meeting(is_nearly_out_of_time) => {
+      if is_nearly_out_of_time { @near_the_deadline() }
+      last = @leader.send(Server.schedule.one(@knots)).meetings[1].date
+      @leader.send(
+        Server.planning.move_meeting(@knots, last, march(if last.day == 30 { 31 } else { 30 }))
+      )
+    }
     :ask_for_the_place => {
       for member in @leader.send(Server.roster.members()) {
         @leader.send(Server.roster.remove_member(member.id))
@@ -73,10 +103,18 @@ fn Scene.apply(self, step: Step) {
 // `deadline` is that of the offer that Will takes to be open.
 data Belief { deadline: Text? = none }
 
-fn Belief.read_email(edit self, since: Checkpoint) {
+// `ran_out_at` is the deadline of an offer that has run out meanwhile.
+fn Belief.read_email(edit self, since: Checkpoint, ran_out_at: Text?, is_member: Bool) {
   for email in since.outgoing_calls("MAIL will@example.com") {
+    if email.body.starts_with("We're sorry") { expect not is_member }
+    if email.body.contains("can no longer offer") {
+      expect @deadline is not none and @deadline != ran_out_at
+    }
+
     @deadline = email.body.cut_text("decline by ").1.map(rest => Text(rest.cut('.').0))
   }
+
+  if is_member or @deadline == ran_out_at { @deadline = none }
 }
 
 fn play_step(scene: Scene, edit belief: Belief, step: Step, pause: Pause, is_slow: Bool) {
@@ -87,17 +125,20 @@ fn play_step(scene: Scene, edit belief: Belief, step: Step, pause: Pause, is_slo
     belief.deadline = none
   }
 
-  wait(if pause is :a_minute { 1m } else { 305s })
+  // Until its email is due, a child's parent may not know that they've become a member.
+  (deadline, is_member) = (scene.deadline(), scene.is_member())
+  wait(if pause is :a_minute and not is_member { 1m } else { 305s })
   if pause is :outage {
     set_peer("smtp", if is_slow { :slow(20s) } else { :ok }, optional: true)
   }
 
   if pause is :until_it_has_gone | :outage { wait(15m) }
-  belief.read_email(since)
+  ran_out_at = if scene.deadline() is none { deadline } else { none }
+  belief.read_email(since, ran_out_at, is_member)
   if pause is :until_it_has_gone | :outage { expect belief.deadline == scene.deadline() }
 }
 
-test "a parent who has had their email knows whether an offer is open" (steps: Steps, is_slow: Bool)
+test "a parent who has had their email knows how their offer stands" (steps: Steps, is_slow: Bool)
     with scenarios {
   set_time_limit(5m)
   play(() => {
