@@ -39,7 +39,8 @@ The waiting list
 13. A confirmed guest keeps their place unless it's given back, they stop waiting or the topic is
     canceled. No other family can cost them it, and once the topic has begun, nobody can.
 14. While mail works, a family whose offer has stood unchanged for five minutes has been emailed its
-    dates and its deadline, since they last answered one for that topic.
+    dates and its deadline, since they last answered one for that topic. No email says that an offer
+    has gone if they answered it, it ran out at the emailed deadline, or the child is now a member.
 
 Who may see and do what
 
@@ -163,9 +164,11 @@ Telling the members
   that the address was last emailed, or if it's gone and the address was never emailed of it. But once
   the family knows that an offer has ended, as by answering it or entering days away, a later one is
   emailed even if it's the same. Emails about a confirmed place or an account go at once.
-- No email says that an offer has gone if the family answered it, took the child off the list or
-  ended it by entering days away, the child became a member, or it ran out at the deadline that was
-  emailed. If it's accepted while new dates or times are waiting to be emailed, those go at once.
+- Taking the child off the list, or ending an offer by entering days away, counts as answering it if
+  their parent does it. If an offer is accepted while new dates or times are waiting to be emailed,
+  those go at once.
+- If the email about a canceled place is held up until the child is a member, it only goes if the
+  topic is canceled or has no chair yet for them.
 - Disabling a parent's account doesn't take their children off either list.
 - A clock that's set back past a meeting's start may hold up every family's changes until it catches
   up, if the members, their days away or the chairs changed in between.

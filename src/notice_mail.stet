@@ -34,8 +34,8 @@ pub fn send_notices() {
 // They outlast any outage that an offer can.
 const notice_options = jobs.Options { max_concurrent_per_owner: 1, give_up: :after(360h) }
 
-fn save_sent(edit db: State, edit _tx: Tx, notice: Notice, sent: Letter?) {
-  if sent is some(letter) { offer_mail.note_sent(edit db, notice, letter.told) }
+fn save_sent(edit db: State, edit tx: Tx, notice: Notice, sent: Letter?) {
+  if sent is some(letter) { offer_mail.note_sent(edit db, notice, letter.told, tx.now) }
 }
 
 pub fn send_chair_notices() {
@@ -93,16 +93,27 @@ fn write(db: State, notice: Notice, now: Moment) -> Letter? {
   Notice { address, child_id, topic_id, title, .. } = notice
   name = one_line(try access.name_for_address(db, address, child_id))
 
-  // After a restart, this can run before the job that ends offers.
+  // After a restart, this can run before the job that ends offers. That job starts a wait of its
+  // own, if the ending is news.
   var topic = db.topics.get(topic_id)
+  saved_terms = offer_mail.terms_of(db.circle, topic, child_id)
   if edit topic is some(planned) { planned.end_late_offers(now) }
   terms = offer_mail.terms_of(db.circle, topic, child_id)
+  if notice.news is :offer_changed and terms != saved_terms { return none }
+
   row = db.offer_mail.get((topic_id, child_id, address))
   told = terms.map(it => Told { terms: it, answers: row?.answers else 0 })
   news = if notice.news is :offer_changed { try row?.news(terms) } else { notice.news }
 
   is_held = notices.holders_of(topic).has(child_id)
   if is_held != (news is :offered | :rescheduled) { return none }
+
+  // Either would have a new member's family keep them home. The loss of a confirmed place is still
+  // news if its topic is canceled, or has no chair for them.
+  has_chair = topic?.meetings.all(it => not it.chairless.has(child_id)) == true
+  if db.is_member(child_id) and (news is :withdrawn or (news is :canceled and has_chair)) {
+    return none
+  }
 
   match news {
     :offer_changed => panic("an offer's news is one of the others")

@@ -55,7 +55,7 @@ pub OfferMailIndexes is store.Indexes<MailKey, OfferMail> {
 // Begins a wait, unless the offer that `was` open has ended in a way that the family knows of.
 pub fn OfferMail.note_change(edit self, was: Terms?, outcome: Outcome, now: Moment) {
   if outcome.is_answer() { return }
-  if outcome is :ran_out and was == @emailed {
+  if outcome is :ran_out and was?.deadline == @emailed?.deadline {
     @knows_it_ended = true
     return
   }
@@ -104,17 +104,22 @@ fn end_wait(edit db: State, edit tx: Tx, key: MailKey) {
   mail = db.offer_mail.get(key) else panic("a row that's due is there")
   notice = Notice { address, child_id, topic_id, title: mail.title, news: :offer_changed }
   Notices {}.add(edit tx, address, notice)
-  db.offer_mail.put(key, OfferMail { ..mail, due: none })
+
+  // A member's family is sent nothing, and has no more use for the offer that they were emailed.
+  knows_it_ended = mail.knows_it_ended or db.is_member(child_id)
+  db.offer_mail.put(key, OfferMail { ..mail, due: none, knows_it_ended })
 }
 
 // The offer that an email gives, and the row's count of answers when it was written.
 pub data Told { terms: Terms, answers: Int }
 
 // Call this once any email about the child and the topic has gone, with the offer that it gave. The
-// family may have answered that while the relay had the email.
-pub fn note_sent(edit db: State, notice: Notice, told: Told?) {
+// family may have answered that while the relay had the email, or its deadline may have come.
+pub fn note_sent(edit db: State, notice: Notice, told: Told?, now: Moment) {
+  clock = db.circle.local(now)
   _ = db.offer_mail.update((notice.topic_id, notice.child_id, notice.address), mail => {
     mail.emailed = told?.terms
-    mail.knows_it_ended = told is some(offer) and offer.answers != mail.answers
+    mail.knows_it_ended = told is some(Told { terms: Terms { deadline, .. }, answers })
+      and (answers != mail.answers or (deadline.date, deadline.time) <= (clock.date, clock.time))
   })
 }

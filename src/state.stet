@@ -326,6 +326,10 @@ pub fn State.is_parent(self, user_id: Str, child_id: Str) -> Bool {
     and child.parents.has(account.email)
 }
 
+pub fn State.is_member(self, child_id: Str) -> Bool {
+  @children.get(child_id)?.standing is some(:member)
+}
+
 pub fn State.member_ids(self) -> List<Text> {
   claim every id: Text { result.has(id) == is_member(@children, id) }
   claim result.size == all_members(@children).size
