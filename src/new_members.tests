@@ -7,7 +7,7 @@ import ./main { play }
 import ./planning { march, plan }
 import ./room { change_settings }
 import ./roster { add_member_for }
-import ./sample_circle { Family, Sample, full_circle, waiting_family }
+import ./sample_circle { Family, Sample, circle_at_noon, full_circle, waiting_family }
 import ./attendance
 import ./family
 import ./places
@@ -119,18 +119,49 @@ test "a new member is seated in a topic that's under way, but not at a meeting t
   })
 }
 
-test "a guest who is made a member doesn't keep their chair ahead of an earlier member" {
-  play(() => {
-    (circle, wes, xia) = (full_circle(), waiting_family("Wes"), waiting_family("Xia"))
-    change_settings(circle.leader, it => it.chairs = 3)
-    circle.leader.send(Server.roster.remove_member(circle.ada.child_id))
-    for guest in [copy wes, xia] { guest.accept("Knots") }
-    _ = new_member(circle, "Cy", "cat")
+// The room has three chairs. Wes and Xia have accepted Knots, and Cy has since taken Ada's place.
+fn Scene.with_two_guests() -> Scene {
+  (circle, wes, xia) = circle_at_noon()
+  change_settings(circle.leader, it => it.chairs = 3)
+  circle.ada.report([6, 13])
+  for guest in [copy wes, copy xia] { guest.accept("Knots") }
+  circle.leader.send(Server.roster.remove_member(circle.ada.child_id))
+  Scene { cy: new_member(circle, "Cy", "cat"), circle, wes, xia }
+}
 
-    both_dates = [march(6), march(13)]
-    expect circle.leader.send(Server.roster.make_member(wes.child_id)).no_chair == both_dates
+test "a guest who is made a member keeps their chair, except on their days away" with test_tabs {
+  play(() => {
+    (Scene { circle, wes, xia, cy }, since) = (Scene.with_two_guests(), checkpoint())
+    is_away = each(false, true)
+    if is_away { wes.enter_days(13, 13) }
+    expect circle.leader.send(Server.roster.make_member(wes.child_id)).no_chair == []
+    expect tiles_of(wes) == ["Coming", if is_away { "Lent to a guest" } else { "Coming" }]
+    expect tiles_of(cy) == ["No chair yet", if is_away { "Coming" } else { "No chair yet" }]
+    expect meetings_mailed("cat", since) == if is_away { [[march_13]] } else { [] }
+    expect meetings_mailed("wes-parent", since) == [] and xia.place("Knots").status is :confirmed
+  })
+}
+
+test "that gives them no chair ahead of an earlier member in a topic where they had no place" {
+  play(() => {
+    (circle, wes, xia) = circle_at_noon()
+    change_settings(circle.leader, it => it.chairs = 3)
+    _ = plan(circle.leader, "Primes", [20])
+    wes.accept("Knots")
+    xia.accept("Primes")
+    expect circle.leader.send(Server.roster.make_member(wes.child_id)).no_chair == [march(20)]
+  })
+}
+
+test "one who is made a member once the topic has begun finishes it as its guest, away or not" {
+  play(() => {
+    Scene { circle, wes, .. } = Scene.with_two_guests()
+    if each(false, true) { wes.enter_days(13, 13) }
+    move_clock(144h)
+    _ = circle.leader.send(Server.roster.make_member(wes.child_id))
+    expect circle.summary().guests == 2
     expect circle.leader.send(Server.roster.members()).map(it => copy it.no_chair)
-      == [[], both_dates, []]  // Ben, Wes and Cy
+      == [[], [], [march(13)]]  // Ben, Wes and Cy
   })
 }
 
