@@ -177,7 +177,11 @@ fn Model.apply(edit self, step: Step) -> Bool {
         }
       }
     }
-    :promote(child) => return @stop_waiting(child) and @apply(:add_member(child))
+    :promote(child) => {
+      kept = topics.filter(it => @answers[it][child] is :guest).flat_map(it => copy @days[it])
+      if not (@stop_waiting(child) and @apply(:add_member(child))) { return false }
+      for day in kept { @no_chair_yet.swap_remove((child, day)) }
+    }
     :remove_member(child) => {
       @away.retain(it => it.0 != child)
       @no_chair_yet.retain(it => it.0 != child)
@@ -409,6 +413,20 @@ fn expect_members_to_come_first(real: Real, model: Model) {
   }
 }
 
+// Whatever the step was, nobody who had a chair on some date, as a guest or as a member, is left
+// waiting for one. `earlier` is from before it.
+fn expect_nobody_to_lose_a_chair(real: Real, earlier: Model) {
+  for row in real.leader.send(Server.roster.members()) {
+    child = children[real.ids.find(row.id) else never]
+    for date in row.no_chair {
+      topic = earlier.topic_on(date.day) else continue
+      expect earlier.answers[topic][child] is not :guest
+      expect not earlier.expected(topic, date.day).has(child)
+        or earlier.no_chair_yet.has((child, date.day))
+    }
+  }
+}
+
 fn expect_to_agree(real: Real, model: Model) {
   planned = topics.filter(it => not model.days[it].is_empty()).sorted_by(it => model.days[it][0])
   rows = real.leader.send(Server.roster.waiting())
@@ -468,6 +486,7 @@ fn take_step(edit real: Real, edit model: Model, step: Step) -> Bool {
   next = model.after(step)
   if next is some(allowed) {
     real.apply(step, model)
+    expect_nobody_to_lose_a_chair(real, model)
     model = allowed
   } else {
     expect real.apply(step, model) fails e and e.kind is :invalid | :not_found
@@ -497,6 +516,7 @@ fn steps_like(step: Step, model: Model) -> List<Step> {
     :ask_again(_, _) => pairs.map(it => Step.ask_again(it.0, it.1))
     :join(_) => children.map(it => Step.join(it))
     :add_member(_) => children.map(it => Step.add_member(it))
+    :promote(_) => children.map(it => Step.promote(it))
     :move_meeting(_, _, new_day) => meetings.map(it => Step.move_meeting(it.0, it.1, new_day))
     :cancel_meeting(_, _) => meetings.map(it => Step.cancel_meeting(it.0, it.1))
     else => []
@@ -542,6 +562,43 @@ const crowding_steps: List<Step> = [
 test "they agree when two members begin without a chair" (steps: Steps) with scenarios {
   set_time_limit(5m)
   play_steps(crowding_steps + steps)
+}
+
+// Three guests have chairs in the first topic, and one is left for three members.
+const contesting_steps: List<Step> = [
+  :set_chairs(4), :remove_member(0), :remove_member(1), :remove_member(2), :cancel_topic(1),
+  :cancel_topic(2), :accept(3, 0), :accept(4, 0), :accept(5, 0), :add_member(2), :add_member(1),
+  :add_member(0),
+]
+
+// Just the steps that change who has a chair in that topic, on few enough days that they meet.
+type Slot = Int where 0 <= it <= 2
+const slot_days: List<Day> = [6, 15, 20]
+
+type ChairStep =
+  | away(Child, Slot)
+  | back(Child, Slot)
+  | move(from: Slot, to: Slot)
+  | promote(Child)
+  | add_member(Child)
+  | remove_member(Child)
+
+type ChairSteps = List<ChairStep> where 10 <= it.size <= 25
+
+fn ChairStep.step(self) -> Step {
+  match self {
+    :away(child, slot) => :enter_days(child, slot_days[slot], slot_days[slot])
+    :back(child, slot) => :take_back_days(child, slot_days[slot], slot_days[slot])
+    :move(from, to) => :move_meeting(0, slot_days[from], slot_days[to])
+    :promote(child) => :promote(child)
+    :add_member(child) => :add_member(child)
+    :remove_member(child) => :remove_member(child)
+  }
+}
+
+test "they agree on who has a chair while there aren't enough" (steps: ChairSteps) with scenarios {
+  set_time_limit(5m)
+  play_steps(contesting_steps + steps.map(it => it.step()))
 }
 
 // Every topic has two places, and three of the waiting children are away on days that a meeting
