@@ -1,7 +1,9 @@
 # Notes
 
 ## Open questions about the spec
-None.
+- Should a guest who is made a member during a topic lend their chair on their days away? The ticket
+  that let them keep their chair says so, without naming a topic that's under way. There it clashes
+  with rules 2, 13 and 20, so they still finish it as its guest, and the chair stays theirs.
 
 ## Rules that must always hold
 Chairs
@@ -119,6 +121,9 @@ Telling the members
   the topic is canceled, it no longer counts.
 - A child who leaves the waiting list, or becomes a member, gives up their offers and the places that
   haven't begun. They finish a topic that's under way as its guest.
+- A confirmed guest who is moved to the members keeps their chair at that topic's meetings, ahead of
+  any member who has none yet. If the topic hasn't begun, it's now a member's chair and no longer a
+  turn, so on their days away they're away like any member, and the chair comes free.
 - A child who comes back to the list, under the same name and parent, keeps their turns and starts a
   new wait. A parent can add up to eight children.
 - Only a leader may change the name of a child who has a turn, even by a capital letter. A parent who

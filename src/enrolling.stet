@@ -127,7 +127,8 @@ pub fn make_member(edit db: State, id: Str, now: Moment) {
 pub fn remove(edit db: State, id: Str, now: Moment) { set_standing(edit db, id, :former, now) }
 
 // The child gives up their offers, and their places in the topics that haven't begun. Then they're
-// given a member's chair, or lose the one that they had and their days away.
+// given a member's chair, which may be the one that they had as a guest, or they lose their member's
+// chair and their days away.
 fn set_standing(edit db: State, child_id: Str, standing: Standing, now: Moment) {
   require standing is not :waiting(_)
     and db.children.get(child_id) is some(listed)
@@ -168,10 +169,11 @@ fn set_standing(edit db: State, child_id: Str, standing: Standing, now: Moment) 
 
     db.edit_topic(topic_id, topic => {
       spec was = topic
+      had_place = topic.guests.has(child_id)
       topic.release(child_id, now)
       spec released = topic
       if standing is :member {
-        topic.seat_member(child_id, days_away, now)
+        topic.seat_member(child_id, days_away, had_place, now)
       } else {
         topic.unseat_member(child_id, now)
       }

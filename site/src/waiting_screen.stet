@@ -124,7 +124,7 @@ view WaitingMenu(child: Waiting, on.edit, on.days_away) {
 
     is_sure = await dialog.confirm(
       "Make {child.listing.name} a member?",
-      detail: "They leave the waiting list, and get a chair of their own. Where confirmed guests already have the last chairs, they wait for one to come free.",
+      detail: "They leave the waiting list, and get a chair of their own. They keep it in any topic where they have a confirmed place. Elsewhere, if guests already have the last chairs, they wait for one to come free.",
       accept: "Make a member",
     )
 

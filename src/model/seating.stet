@@ -2,8 +2,19 @@
 part of topic
 
 // A new member never displaces a confirmed guest, or goes ahead of a member who has no chair yet.
-// One who is finishing this topic as its guest already has a chair in it.
-pub fn Topic.seat_member(edit self, child_id: Str, days_away: Set<Date>, now: Moment) {
+// But one who `had_place` until now keeps that chair, and one who is finishing this topic as its
+// guest already has one.
+pub fn Topic.seat_member(
+  edit self,
+  child_id: Str,
+  days_away: Set<Date>,
+  had_place: Bool,
+  now: Moment,
+) {
+  proved require if had_place and not @guests.has(child_id) {
+    every meeting in @meetings { meeting.coming.size + @guests.size < meeting.chairs }
+  }
+
   claim identical(@guests, old @guests) and @has_kept_record(old self, now)
   claim @has_only_made_room(old self, now)
   claim @has_only_reseated(child_id, old self)
@@ -16,6 +27,7 @@ pub fn Topic.seat_member(edit self, child_id: Str, days_away: Set<Date>, now: Mo
         and meeting.away.has(child_id) == days_away.has(was.date)
         and meeting.chairless.has(child_id)
           != (days_away.has(was.date)
+            or had_place
             or (was.coming.size + @guests.size < was.chairs and was.chairless.is_empty()))
     }
   }
@@ -31,10 +43,10 @@ pub fn Topic.seat_member(edit self, child_id: Str, days_away: Set<Date>, now: Mo
     if meeting.has_begun(now) { return seated }
     if days_away.has(meeting.date) {
       seated.away.add(child_id)
-    } else if @depends_on_absences(meeting) or not meeting.chairless.is_empty() {
-      seated.chairless.push(child_id)
-    } else {
+    } else if had_place or (not @depends_on_absences(meeting) and meeting.chairless.is_empty()) {
       seated.coming.add(child_id)
+    } else {
+      seated.chairless.push(child_id)
     }
 
     seated

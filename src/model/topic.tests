@@ -155,11 +155,11 @@ test "a new member takes an offered chair, but has none yet where a guest has th
   topic.unseat_member("ben", now)
   topic = with_offers(topic)
   topic.accept("xia", now)
-  topic.seat_member("dot", Set(), now)
+  topic.seat_member("dot", Set(), false, now)
   expect offered(topic) == [] and topic.meetings.all(it => it.coming.has("dot"))
 
   set_days_away(edit topic, "cy", [13])
-  topic.seat_member("eve", Set(), now)
+  topic.seat_member("eve", Set(), false, now)
   expect topic.meetings[0].chairless == ["eve"] and topic.meetings[1].coming.has("eve")
   expect not topic.meetings[0].away.has("eve")
 }
