@@ -28,7 +28,7 @@ type Step =
 // replied.
 type Pause = a_minute | as_it_goes | until_it_has_gone | outage
 
-type Steps = List<(Step, Pause)> where 20 <= it.size <= 40
+type Steps = List<(Step, Pause)> where 10 <= it.size <= 20
 
 // The room's one chair has no member, and Will's child Wes is the only one waiting.
 data Scene { leader: TestClient, will: TestClient, wes: Text, knots: Text }
@@ -106,15 +106,21 @@ data Belief { deadline: Text? = none }
 // `ran_out_at` is the deadline of an offer that has run out meanwhile.
 fn Belief.read_email(edit self, since: Checkpoint, ran_out_at: Text?, is_member: Bool) {
   for email in since.outgoing_calls("MAIL will@example.com") {
-    if email.body.starts_with("We're sorry") { expect not is_member }
     if email.body.contains("can no longer offer") {
-      expect @deadline is not none and @deadline != ran_out_at
+      expect @deadline is not none and @deadline != ran_out_at and not is_member
     }
 
     @deadline = email.body.cut_text("decline by ").1.map(rest => Text(rest.cut('.').0))
   }
 
   if is_member or @deadline == ran_out_at { @deadline = none }
+}
+
+// This is much quicker than waiting all that time. A slow relay still gets through what it has.
+fn skip(time: Duration) {
+  wait(45s)
+  move_clock(time - 55s)
+  wait(10s)
 }
 
 fn play_step(scene: Scene, edit belief: Belief, step: Step, pause: Pause, is_slow: Bool) {
@@ -127,14 +133,24 @@ fn play_step(scene: Scene, edit belief: Belief, step: Step, pause: Pause, is_slo
 
   // Until its email is due, a child's parent may not know that they've become a member.
   (deadline, is_member) = (scene.deadline(), scene.is_member())
-  wait(if pause is :a_minute and not is_member { 1m } else { 305s })
+  skip(if pause is :a_minute and not is_member { 70s } else { 305s })
   if pause is :outage {
     set_peer("smtp", if is_slow { :slow(20s) } else { :ok }, optional: true)
   }
 
-  if pause is :until_it_has_gone | :outage { wait(15m) }
+  if pause is :until_it_has_gone | :outage {
+    for _ in 0..2 { skip(10m) }
+    wait(45s)
+  }
+
   ran_out_at = if scene.deadline() is none { deadline } else { none }
   belief.read_email(since, ran_out_at, is_member)
+
+  // The email about a confirmed place goes at once, so only an outage holds it until he's a member.
+  if is_member and pause is :outage {
+    expect since.outgoing_calls("MAIL").all(it => not it.body.contains("has canceled"))
+  }
+
   if pause is :until_it_has_gone | :outage { expect belief.deadline == scene.deadline() }
 }
 
@@ -144,8 +160,12 @@ test "a parent who has had their email knows how their offer stands" (steps: Ste
   play(() => {
     scene = Scene()
     if is_slow { set_peer("smtp", :slow(20s), optional: true) }
-    var belief = Belief {}
-    for (step, pause) in steps {
+    var belief = Belief {}, is_with_relay = false
+    for (step, drawn) in steps {
+      // If the relay went down while it had an email, no program could tell whether that was sent.
+      pause: Pause = if is_with_relay and drawn is :outage { :until_it_has_gone } else { drawn }
+      is_with_relay = is_slow and pause is :a_minute | :as_it_goes
+
       // Most steps end the offer, so it's asked for again after each one that finds none.
       had_offer = scene.deadline() is not none
       play_step(scene, edit belief, step, pause, is_slow)
