@@ -5,10 +5,14 @@ import test_tabs { BrowserTab, css }
 import time { Date, Day }
 import server/scenarios { checkpoint, wait }
 import ./main { play }
+import ./move_mail { only_email }
 import ./planning { march, plan }
 import ./reminders { expect_reminder, reminded, skip_to }
-import ./roster { add_member_for }
+import ./room { change_settings }
+import ./roster { Listing, add_member_for }
 import ./sample_circle { Family, Sample, circle_at_noon }
+import ./days_away
+import ./family
 import ./places
 import ./schedule
 
@@ -131,6 +135,62 @@ test "a member who has no chair yet doesn't stop a move, and gets one if the new
       expect circle.leader.send(Server.roster.members()).map(it => copy it.no_chair)
         == [[], no_chair.map(it => march(Day(it)))]  // Ben and Cy
     }
+  })
+}
+
+// The room has four chairs, and Wes and Xia have accepted Knots. Cy and then Dee have become
+// members, and have no chair yet. Returns their ids.
+fn with_cy_and_dee(is_dee_listed_first: Bool) -> (Sample, Text, Text) {
+  (circle, wes, xia) = circle_at_noon()
+  change_settings(circle.leader, it => it.chairs = 4)
+  for guest in [wes, xia] { guest.accept("Knots") }
+  listing = Listing { name: "Dee", parent: "dan@example.com" }
+  if is_dee_listed_first {
+    dee = circle.leader.send(Server.roster.add_waiting(listing))
+    circle.leader.send(Server.family.leave_waiting_list(dee))
+  }
+
+  cy = add_member_for(circle.leader, "Cy", "cat")
+  (circle, cy, circle.leader.send(Server.roster.add_member(listing)).id)
+}
+
+fn enter_day(circle: Sample, child_id: Text, day: Day) {
+  circle.leader.send(Server.days_away.enter(child_id, march(day), march(day)))
+}
+
+fn has_no_chair(circle: Sample, child_id: Text, day: Day) -> Bool {
+  circle.leader.send(Server.roster.members())
+    .any(it => it.id == child_id and it.no_chair.has(march(day)))
+}
+
+test "a newer member who was away on the old date waits behind one who had no chair there" {
+  play(() => {
+    (circle, cy, dee) = with_cy_and_dee(each(false, true))
+    enter_day(circle, dee, 13)
+    (is_ben_away, since) = (each(true, false), checkpoint())
+    if is_ben_away { circle.ben.enter_days(20, 20) }
+    circle.move(13, 20)
+    expect has_no_chair(circle, cy, 20) != is_ben_away and has_no_chair(circle, dee, 20)
+
+    wait(1h)
+    expect only_email("dan", since).contains("Dee has no chair yet on March 20.")
+    expect only_email("cat", since)
+      .contains(if is_ben_away { "Cy has a chair on March 20." } else { "Cy has no chair yet" })
+
+    // The next chair to come free goes to whoever is first.
+    circle.ada.enter_days(20, 20)
+    expect not has_no_chair(circle, cy, 20) and has_no_chair(circle, dee, 20) != is_ben_away
+  })
+}
+
+test "an earlier member who was away on the old date comes first on the new one" {
+  play(() => {
+    (circle, cy, dee) = with_cy_and_dee(each(false, true))
+    enter_day(circle, cy, 13)
+    expect circle.move(13, 20) fails e and e.message.contains("guest would have no chair")
+    circle.ben.enter_days(20, 20)
+    circle.move(13, 20)
+    expect not has_no_chair(circle, cy, 20) and has_no_chair(circle, dee, 20)
   })
 }
 
