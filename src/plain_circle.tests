@@ -103,6 +103,12 @@ fn Model.expected(self, topic: Topic, day: Day) -> List<Child> {
   @members.filter(child => @has_chair(child, topic) and not @away.has((child, day)))
 }
 
+fn Model.is_seated(self, child: Child, day: Day) -> Bool {
+  topic = @topic_on(day) else return false
+  @answers[topic][child] is :guest
+    or (@expected(topic, day).has(child) and not @no_chair_yet.has((child, day)))
+}
+
 fn Model.attendance(self, topic: Topic, day: Day) -> Attendance {
   members = @expected(topic, day).count(child => not @no_chair_yet.has((child, day)))
   @past.get(day) else Attendance { members, chairs: @chairs }
@@ -200,7 +206,9 @@ fn Model.apply(edit self, step: Step) -> Bool {
     :move_meeting(topic, day, new_day) => {
       if not (@days_left(topic).has(day) and @add_day(topic, new_day)) { return false }
       for child in @expected(topic, new_day) {
-        if @no_chair_yet.has((child, day)) { @no_chair_yet.add((child, new_day)) }
+        earlier = @members[..@members.find(child) else never]
+        is_behind = @away.has((child, day)) and earlier.any(it => @no_chair_yet.has((it, day)))
+        if @no_chair_yet.has((child, day)) or is_behind { @no_chair_yet.add((child, new_day)) }
       }
 
       @cancel_day(topic, day)
@@ -413,16 +421,20 @@ fn expect_members_to_come_first(real: Real, model: Model) {
   }
 }
 
-// Whatever the step was, nobody who had a chair on some date, as a guest or as a member, is left
-// waiting for one. `earlier` is from before it.
-fn expect_nobody_to_lose_a_chair(real: Real, earlier: Model) {
-  for row in real.leader.send(Server.roster.members()) {
-    child = children[real.ids.find(row.id) else never]
-    for date in row.no_chair {
-      topic = earlier.topic_on(date.day) else continue
-      expect earlier.answers[topic][child] is not :guest
-      expect not earlier.expected(topic, date.day).has(child)
-        or earlier.no_chair_yet.has((child, date.day))
+// Whatever the step was, nobody who had a chair at a meeting, as a guest or as a member, is left
+// waiting for one. And while a member is waiting, nobody who joined after them has gained one.
+fn expect_chairs_to_be_fair(real: Real, earlier: Model, step: Step, members: [Child]) {
+  rows = real.leader.send(Server.roster.members())
+  in_order =
+    members.map(child => copy (rows.first_where(it => it.id == real.ids[child]) else never))
+  for at, child in members {
+    for date in in_order[at].no_chair {
+      day = if step is :move_meeting(_, from, to) and to == date.day { from } else { date.day }
+      expect not earlier.is_seated(child, day)
+      for newer in at + 1..members.size {
+        expect (in_order[newer].away + in_order[newer].no_chair).has(date)
+          or earlier.is_seated(members[newer], day)
+      }
     }
   }
 }
@@ -486,7 +498,7 @@ fn take_step(edit real: Real, edit model: Model, step: Step) -> Bool {
   next = model.after(step)
   if next is some(allowed) {
     real.apply(step, model)
-    expect_nobody_to_lose_a_chair(real, model)
+    expect_chairs_to_be_fair(real, model, step, allowed.members)
     model = allowed
   } else {
     expect real.apply(step, model) fails e and e.kind is :invalid | :not_found
@@ -578,6 +590,7 @@ const slot_days: List<Day> = [6, 15, 20]
 type ChairStep =
   | away(Child, Slot)
   | back(Child, Slot)
+  | away_and_move(Child, from: Slot, to: Slot)
   | move(from: Slot, to: Slot)
   | promote(Child)
   | add_member(Child)
@@ -585,20 +598,22 @@ type ChairStep =
 
 type ChairSteps = List<ChairStep> where 10 <= it.size <= 25
 
-fn ChairStep.step(self) -> Step {
+fn ChairStep.steps(self) -> List<Step> {
   match self {
-    :away(child, slot) => :enter_days(child, slot_days[slot], slot_days[slot])
-    :back(child, slot) => :take_back_days(child, slot_days[slot], slot_days[slot])
-    :move(from, to) => :move_meeting(0, slot_days[from], slot_days[to])
-    :promote(child) => :promote(child)
-    :add_member(child) => :add_member(child)
-    :remove_member(child) => :remove_member(child)
+    :away(child, slot) => [:enter_days(child, slot_days[slot], slot_days[slot])]
+    :back(child, slot) => [:take_back_days(child, slot_days[slot], slot_days[slot])]
+    :away_and_move(child, from, to) =>
+      ChairStep.away(child, from).steps() + ChairStep.move(from, to).steps()
+    :move(from, to) => [:move_meeting(0, slot_days[from], slot_days[to])]
+    :promote(child) => [:promote(child)]
+    :add_member(child) => [:add_member(child)]
+    :remove_member(child) => [:remove_member(child)]
   }
 }
 
 test "they agree on who has a chair while there aren't enough" (steps: ChairSteps) with scenarios {
   set_time_limit(5m)
-  play_steps(contesting_steps + steps.map(it => it.step()))
+  play_steps(contesting_steps + steps.flat_map(it => it.steps()))
 }
 
 // Every topic has two places, and three of the waiting children are away on days that a meeting
