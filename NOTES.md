@@ -17,7 +17,8 @@ Chairs
 5. A meeting that has begun never changes, and only the passing of time makes one begin.
 6. No place in a topic is on offer while a member who has reported no absence lacks a chair at one of
    its meetings. They're seated as soon as a meeting that hasn't begun has a chair free, and that
-   never costs a confirmed guest their place.
+   never costs a confirmed guest their place. A chair that comes free goes to the earliest member who
+   lacks one.
 
 The waiting list
 
@@ -140,7 +141,11 @@ Telling the members
   without one.
 - A meeting that hasn't begun can be moved, earlier or later, to any day on which one could be
   planned. It keeps the usual time, and its old date is free. Who is away follows the new date. A
-  member who had no chair yet at it still has none, unless one is free on the new date.
+  member who had no chair yet at it still has none, unless one is free on the new date. A member who
+  was away on the old date, and joined after one who had no chair yet there, waits behind them on the
+  new date, and doesn't stop the move.
+- Members from a release that didn't save when they joined are put in order once, by who has no chair
+  yet behind whom, and otherwise by when each child was first listed.
 - After a move, each address of a member's parent gets one email at once. It gives the topic, the old
   date, the new date and time, and the topic's meetings to come. It says of each of that parent's
   members whether they're away then, have a chair or have none yet, so a chair that's gained by the

@@ -84,7 +84,7 @@ export mutation move_meeting(
   away_ids = db.away_on(new_date)
   spec was = topic
   spec added = meeting
-  topic.move_meeting(date, meeting, away_ids, tx.now)
+  topic.move_meeting(date, meeting, away_ids, db.member_order, tx.now)
   proof topic_proofs.adding_keeps_validity(db, was, topic, added, away_ids, tx.now)
   db.topics.put(id, topic)
 

@@ -9,6 +9,7 @@ import ./state { State, is_away_on, is_waiting }
 pub proof fn stays_fair(edited: State, settled: State, after: State, now: Moment) {
   require identical(after, State {
     ..settled,
+    member_order: after.member_order,
     offer_mail: after.offer_mail,
     reminders: after.reminders,
   })

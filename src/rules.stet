@@ -206,6 +206,10 @@ pub fn members_come_first(after: State, now: Moment) -> Bool {
   })
 }
 
+pub fn members_keep_order(before: State, after: State) -> Bool {
+  after.member_order.starts_with(before.member_order.filter(id => after.is_member(id)))
+}
+
 // A change can break this in a topic's row or in a child's, so this looks at those that changed.
 pub fn absences_follow_days_away(before: State, after: State, now: Moment) -> Bool {
   after.topics.all_changes(before.topics, (_, _, new_topic) => {

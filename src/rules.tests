@@ -106,6 +106,15 @@ test "only a leader changes someone else's account" {
   expect broken_by("leader", db => db.accounts.put("ann", account)) == ""
 }
 
+test "the members stay in the order that they joined" {
+  var before = State { member_order: ["ben", "ada"] }
+  for id in ["ada", "ben"] { put_child(edit before, id, "ann", :member) }
+  expect broken_by("leader", before: before, db => db.member_order.reverse())
+    .contains("they joined")
+  expect broken_by("leader", before: before, db => db.member_order.clear()).contains("they joined")
+  expect broken_by("leader", before: before, db => put_child(edit db, "ben", "ann", :former)) == ""
+}
+
 test "a child joins the wait at the back, and never moves" {
   ticket = each(0, 1, 2, 3)
   broken = broken_by("will", db => {

@@ -73,6 +73,9 @@ pub type State {
   // A child's id is both the key and the owner, and access.stet says who may read for them.
   pub details: store.Table<Text, Private<Details>> = store.Table(),
   pub next_ticket: Int = 1,
+
+  // The members' ids, in the order that they became members. There are at most as many as chairs.
+  pub member_order: List<Text> = [],
   pub topics: store.Table<Text, Topic, store.InMemory, TopicIndexes> = store.Table(),
   pub offer_mail: store.Table<MailKey, OfferMail, store.InMemory, OfferMailIndexes> = store.Table(),
 
@@ -105,6 +108,7 @@ pub State is saved_state.Stored {
     spec settled = after
     notices.queue_for_change(before, edit after, edit tx)
     reminders.schedule(edit after, tx.now)
+    after.member_order = after.members_in_order()
     proof {
       rule_proofs.stays_fair(edited, settled, after, tx.now)
       rule_proofs.keeps_refusals(before, edited, after, tx.user_id, tx.now)
@@ -128,6 +132,7 @@ pub State is saved_state.Stored {
       children: _,
       details: _,
       next_ticket: _,
+      member_order: _,
       topics: _,
       offer_mail: _,
       reminders: _,
@@ -204,6 +209,11 @@ pub State is saved_state.Stored {
     tx.guard_rule(
       "a member only lacks a chair where other members and confirmed guests have them all",
       members_come_first,
+    )
+
+    tx.guard_rule(
+      "the members stay in the order that they joined",
+      rules.members_keep_order(before, after),
     )
 
     members_fit = after.member_ids().size <= after.circle.chairs
@@ -337,6 +347,12 @@ pub fn State.member_ids(self) -> List<Text> {
   ids = @children.all().keys().filter(id => @children.get(id)?.standing is some(:member))
   proof chair_proofs.same_size(ids, all_members(@children))
   ids
+}
+
+// `member_order` without those who have left, and with any new member at the back.
+fn State.members_in_order(self) -> List<Text> {
+  ids = @member_ids()
+  @member_order.filter(id => ids.has(id)) + ids.filter(id => not @member_order.has(id))
 }
 
 // The addresses of the members' parents.

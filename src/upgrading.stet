@@ -1,20 +1,49 @@
-// Bringing up to date what a release from before days away has saved.
+// Bringing up to date what an earlier release has saved.
 import time { Date }
 import server/rules { no_caller }
+import ./model/meeting { Meeting }
 import ./reminders { covers_every_topic }
 import ./state { State, database, is_away_on }
 
 // Call this before any other change.
 pub fn catch_up() {
-  if not is_behind(database.state()) { return }
+  if not (is_behind(database.state()) or lacks_member_order(database.state())) { return }
   database.change(no_caller(), (db, tx) => {
     // `State.rules` only lets the upgrade do this, and a proof needs that tested within the change.
     if is_behind(db) { adopt_absences(edit db, tx.now) }
+    if lacks_member_order(db) { db.member_order = likely_member_order(db, tx.now) }
   })
 }
 
-// Only such a release leaves a topic with no reminder. Any change gives it one, so this is true
-// once.
+fn lacks_member_order(db: State) -> Bool {
+  db.member_order.is_empty() and not db.member_ids().is_empty()
+}
+
+// Earlier releases didn't save when each member joined. Where the meetings to come don't show it,
+// this goes by when the child was first listed, which is the order of their ids.
+fn likely_member_order(db: State, now: Moment) -> List<Text> {
+  crowded = db.topics.all()
+    .values()
+    .flat_map(
+      topic => topic.meetings.filter(it => not it.has_begun(now) and not it.chairless.is_empty())
+    )
+  var order = List<Text>(), left = db.member_ids()
+  while not left.is_empty() {
+    at = left.find_where(id => not crowded.any(it => waits_behind(it, id, left))) else 0
+    order.push(left.remove(at))
+  }
+
+  order
+}
+
+// Whether the child has no chair yet, and one of the `others` has one or is ahead of them for one.
+fn waits_behind(meeting: Meeting, child_id: Str, others: [Text]) -> Bool {
+  at = meeting.chairless.find(child_id) else return false
+  others.any(id => meeting.coming.has(id) or meeting.chairless[..at].has(id))
+}
+
+// Only a release from before days away leaves a topic with no reminder. Any change gives it one, so
+// this is true once.
 fn is_behind(db: State) -> Bool {
   claim result != covers_every_topic(db)
 

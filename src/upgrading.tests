@@ -37,3 +37,28 @@ test "saved absences from the meetings to come become days away, and their topic
   reminders.schedule(edit after, now)
   expect is_behind(before) and not is_behind(after)
 }
+
+test "the order in which members joined is read from who has no chair yet, or else from their ids" {
+  var db = State {}
+  for id in ["a", "b", "c", "d", "e"] {
+    db.children.put(id, Child { parents: [], standing: :member })
+  }
+
+  // They joined as b, e, d, a and c. Only the meeting that has begun says otherwise.
+  lists: List<(time.Day, List<Text>, List<Text>)> = [
+    (6, ["c"], ["b"]),
+    (13, ["e"], ["d"]),
+    (20, [], ["d", "a"]),
+    (27, [], ["a", "c"]),
+  ]
+
+  meetings = lists.map(((day, coming, chairless)) => {
+    date = march(day)
+    Meeting { date, starts: date.start_of_day(), chairs: 5, coming: Set.of(coming), chairless }
+  })
+
+  db.topics.put("knots", Topic { title: "Knots", about: "", meetings })
+  expect lacks_member_order(db) and not lacks_member_order(State {})
+  db.member_order = likely_member_order(db, march(7).start_of_day())
+  expect db.member_order == ["b", "e", "d", "a", "c"] and not lacks_member_order(db)
+}

@@ -49,6 +49,7 @@ pub fn Topic.move_meeting(
   date: Date,
   take meeting: Meeting,
   away_ids: Set<Text>,
+  member_order: [Text],
   now: Moment,
 ) {
   claim identical(@guests, old @guests) and @meetings.size == (old @meetings).size
@@ -86,7 +87,7 @@ pub fn Topic.move_meeting(
   meeting.leave_out(@guests)
 
   // A member who had no chair yet still waits for one, and so doesn't stand in the move's way.
-  meeting.chairless = @meetings[at].chairless.filter(id => meeting.coming.has(id))
+  meeting.chairless = @meetings[at].line_for_chairs(member_order).filter(id => meeting.coming.has(id))
   meeting.coming.remove_all(Set.of(meeting.chairless))
   if meeting.free_chairs() < @guests.size {
     fail calls.invalid(

@@ -118,7 +118,7 @@ pub spec fn Topic.has_only_added(self, meeting: Meeting, was: Topic) -> Bool {
 }
 
 // Whether each meeting is one that `was` had, or else this one without the topic's guests, at which
-// a member only lacks a chair if they did on `date`.
+// a member only lacks a chair if they did on `date`, or were away while another did.
 pub spec fn Topic.has_only_moved(
   self,
   date: Date,
@@ -131,7 +131,9 @@ pub spec fn Topic.has_only_moved(
       or ((it.date, it.starts, it.chairs) == (meeting.date, meeting.starts, meeting.chairs)
         and (every id in it.chairless {
           any left in was.meetings {
-            left.date == date and now < left.starts and left.chairless.has(id)
+            left.date == date
+              and now < left.starts
+              and (left.chairless.has(id) or (left.away.has(id) and not left.chairless.is_empty()))
           }
         })
         and every id: Text {
