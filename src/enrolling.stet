@@ -127,8 +127,8 @@ pub fn make_member(edit db: State, id: Str, now: Moment) {
 pub fn remove(edit db: State, id: Str, now: Moment) { set_standing(edit db, id, :former, now) }
 
 // The child gives up their offers, and their places in the topics that haven't begun. Then they're
-// given a member's chair, which may be the one that they had as a guest, or they lose their member's
-// chair and their days away.
+// given a member's chair, which may be the one that they had as a guest, or they lose their
+// member's chair and their days away.
 fn set_standing(edit db: State, child_id: Str, standing: Standing, now: Moment) {
   require standing is not :waiting(_)
     and db.children.get(child_id) is some(listed)
@@ -146,6 +146,7 @@ fn set_standing(edit db: State, child_id: Str, standing: Standing, now: Moment) 
 
   claim db.has_released(child_id, old db, now) and db.has_only_made_room(old db, now)
   claim db.has_only_reseated(child_id, old db)
+  claim if standing is :member { db.has_kept_chairs(child_id, old db) }
   claim if succeeds and (old db).is_valid(now) { db.is_valid(now) }
   claim if succeeds and (old db).is_valid(now) and (old db).respects_days_away(now) {
     db.respects_days_away(now)
@@ -162,6 +163,7 @@ fn set_standing(edit db: State, child_id: Str, standing: Standing, now: Moment) 
   for at, topic_id in topic_ids {
     invariant db.has_released(child_id, old db, now) and db.has_only_made_room(old db, now)
     invariant db.has_only_reseated(child_id, old db) and db.has_yet_to_edit(topic_ids[at..], old db)
+    invariant if standing is :member { db.has_kept_chairs(child_id, old db) }
     invariant if (old db).is_valid(now) { db.is_valid_except(topic_ids[at..], now) }
     invariant if (old db).is_valid(now) and (old db).respects_days_away(now) {
       db.respects_days_away_except(topic_ids[at..], now)

@@ -1,4 +1,4 @@
-// What's promised of the calls that a parent makes, and of moving a meeting. Nothing runs these,
+// What's promised of the calls that a parent makes, and of two of a leader's. Nothing runs these,
 // but each calls the real mutation, and `stet prove` proves its claims.
 import calls { Seen }
 import time { Date }
@@ -9,6 +9,7 @@ import ./days_away
 import ./fairness
 import ./places { Invitation }
 import ./planning
+import ./roster
 import ./state { State, is_away_on }
 
 // A parent is refused exactly when the meeting has begun, or the confirmed guests and the other
@@ -134,4 +135,12 @@ pub fn moving(staff: Staff, edit db: State, edit tx: Tx, id: Text, date: Date, n
   }
 
   planning.move_meeting(staff, edit db, edit tx, id, date, new_date)
+}
+
+// A confirmed guest who is made a member still has a chair at each of that topic's meetings to
+// come, unless it's on one of their days away.
+pub fn making_a_member(staff: Staff, edit db: State, edit tx: Tx, child_id: Text) {
+  claim if succeeds { db.has_kept_chairs(child_id, old db) }
+
+  _ = roster.make_member(staff, edit db, edit tx, child_id)
 }

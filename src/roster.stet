@@ -137,6 +137,10 @@ export mutation add_member(staff: Staff, edit db: State, edit tx: Tx, listing: L
 export mutation add_waiting(staff: Staff, edit db: State, edit tx: Tx, listing: Listing) -> Text {
   id = find_or_add(edit db, edit tx, staff, listing)
   enrolling.start_waiting(edit db, id, tx.now)
+
+  // Without these steps, the proofs in `State.rules` are too long a search.
+  prove if (old db).is_valid(tx.now) { db.is_valid(tx.now) }
+  prove if (old db).respects_days_away(tx.now) { db.respects_days_away(tx.now) }
   id
 }
 

@@ -106,9 +106,9 @@ pub State is saved_state.Stored {
     spec edited = after
     offering.settle(edit after, tx.now)
     spec settled = after
+    after.update_member_order()
     notices.queue_for_change(before, edit after, edit tx)
     reminders.schedule(edit after, tx.now)
-    after.member_order = after.members_in_order()
     proof {
       rule_proofs.stays_fair(edited, settled, after, tx.now)
       rule_proofs.keeps_refusals(before, edited, after, tx.user_id, tx.now)
@@ -349,10 +349,15 @@ pub fn State.member_ids(self) -> List<Text> {
   ids
 }
 
-// `member_order` without those who have left, and with any new member at the back.
-fn State.members_in_order(self) -> List<Text> {
+// Drops those who have left, and puts any new member at the back.
+fn State.update_member_order(edit self) {
+  claim identical(self, State { ..old self, member_order: @member_order })
+
   ids = @member_ids()
-  @member_order.filter(id => ids.has(id)) + ids.filter(id => not @member_order.has(id))
+  @member_order.retain(id => ids.has(id))
+  for id in ids {
+    if not @member_order.has(id) { @member_order.push(id) }
+  }
 }
 
 // The addresses of the members' parents.

@@ -28,6 +28,19 @@ pub spec fn State.has_released(self, child_id: Str, earlier: State, now: Moment)
   }
 }
 
+// Whether, in each topic where this child was a guest, they still are, or are coming to each
+// meeting that isn't on one of their days away.
+pub spec fn State.has_kept_chairs(self, child_id: Str, earlier: State) -> Bool {
+  every id: Text {
+    if earlier.topics.row(id) is some(was) and was.guests.has(child_id) {
+      @topics.row(id) is some(topic)
+        and (topic.guests.has(child_id) or every meeting in topic.meetings {
+          meeting.coming.has(child_id) or is_away_on(earlier.children, child_id, meeting.date)
+        })
+    }
+  }
+}
+
 // No meeting that has begun has changed, nobody has answered or been made an offer, and any offer
 // that has gone had a reason to.
 pub spec fn State.has_only_made_room(self, earlier: State, now: Moment) -> Bool {

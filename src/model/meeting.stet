@@ -65,7 +65,9 @@ pub fn Meeting.seat_chairless(edit self, taken: Int) {
 // The members who would wait for a chair if this meeting moved, earliest first: those who have none
 // yet, and those who are away and joined after one of them.
 pub fn Meeting.line_for_chairs(self, member_order: [Text]) -> List<Text> {
-  claim every id in result { @chairless.has(id) or (@away.has(id) and not @chairless.is_empty()) }
+  claim every id in result {
+    @chairless.has(id) or (@away.has(id) and not @chairless.is_empty())
+  }
 
   first = member_order.find_where(id => @chairless.has(id)) else return []
   member_order[first..].filter(id => @chairless.has(id) or @away.has(id))

@@ -87,7 +87,8 @@ pub fn Topic.move_meeting(
   meeting.leave_out(@guests)
 
   // A member who had no chair yet still waits for one, and so doesn't stand in the move's way.
-  meeting.chairless = @meetings[at].line_for_chairs(member_order).filter(id => meeting.coming.has(id))
+  meeting.chairless =
+    @meetings[at].line_for_chairs(member_order).filter(id => meeting.coming.has(id))
   meeting.coming.remove_all(Set.of(meeting.chairless))
   if meeting.free_chairs() < @guests.size {
     fail calls.invalid(

@@ -32,6 +32,10 @@ pub fn Topic.seat_member(
     }
   }
 
+  claim if had_place and not @guests.has(child_id) and not (old self).has_begun(now) {
+    every meeting in @meetings { meeting.coming.has(child_id) or days_away.has(meeting.date) }
+  }
+
   claim if (old self).offers_no_members_chair(now) { @offers_no_members_chair(now) }
   claim every offer in @offers { (old @offers).has(offer) }
   claim if (old self).asks_once() { @asks_once() }
