@@ -15,10 +15,10 @@ Chairs
 4. Each meeting that's still to come has the room's chairs, and counts every member. The circle
    never has more members than chairs.
 5. A meeting that has begun never changes, and only the passing of time makes one begin.
-6. No place in a topic is on offer while a member who has reported no absence lacks a chair at one of
-   its meetings. They're seated as soon as a meeting that hasn't begun has a chair free, and that
-   never costs a confirmed guest their place. A chair that comes free goes to the earliest member who
-   lacks one.
+6. No place in a topic is on offer while a member who has reported no absence lacks a chair at one
+   of its meetings. They're seated as soon as a meeting that hasn't begun has a chair free, and that
+   never costs a confirmed guest their place. A chair that comes free goes to the earliest member
+   who lacks one.
 
 The waiting list
 
@@ -142,19 +142,19 @@ Telling the members
 - A meeting that hasn't begun can be moved, earlier or later, to any day on which one could be
   planned. It keeps the usual time, and its old date is free. Who is away follows the new date. A
   member who had no chair yet at it still has none, unless one is free on the new date. A member who
-  was away on the old date, and joined after one who had no chair yet there, waits behind them on the
-  new date, and doesn't stop the move.
-- Members from a release that didn't save when they joined are put in order once, by who has no chair
-  yet behind whom, and otherwise by when each child was first listed.
+  was away on the old date, and joined after one who had no chair yet there, waits behind them on
+  the new date, and doesn't stop the move.
+- Members from a release that didn't save when they joined are put in order once, by who has no
+  chair yet behind whom, and otherwise by when each child was first listed.
 - After a move, each address of a member's parent gets one email at once. It gives the topic, the old
   date, the new date and time, and the topic's meetings to come. It says of each of that parent's
   members whether they're away then, have a chair or have none yet, so a chair that's gained by the
   move brings no other email. It isn't sent if the topic no longer has a meeting to come on the new
   date. A family that also has a place or an offer gets the usual email about that too.
-- When a meeting or a topic is canceled, each address of a member's parent gets one email at once. It
-  gives the topic, the dates that are off, and the topic's meetings to come, if any. It leaves out a
-  date that has since been added back, and isn't sent if none is left. A date is back if that topic
-  meets on it again, or a canceled topic has been planned on it again under the same title.
+- When a meeting or a topic is canceled, each address of a member's parent gets one email at once.
+  It gives the topic, the dates that are off, and the topic's meetings to come, if any. It leaves
+  out a date that has since been added back, and isn't sent if none is left. A date is back if that
+  topic meets on it again, or a canceled topic has been planned on it again under the same title.
 - When the usual time changes and a meeting is still to come, each such address gets one email at
   once, with the new time and the next meeting. It isn't sent if the time has changed again by then.
 - A leader can't choose a time or a zone that would move a meeting into the past.
@@ -171,9 +171,9 @@ Telling the members
 - Offers are made, shown and withdrawn at once, but an email about one waits five minutes from the
   first change, even across a restart. Each address then gets one email for that child and topic,
   which says how things stand. None is sent if the offer is open with the dates, times and deadline
-  that the address was last emailed, or if it's gone and the address was never emailed of it. But once
-  the family knows that an offer has ended, as by answering it or entering days away, a later one is
-  emailed even if it's the same. Emails about a confirmed place or an account go at once.
+  that the address was last emailed, or if it's gone and the address was never emailed of it. But
+  once the family knows that an offer has ended, as by answering it or entering days away, a later
+  one is emailed even if it's the same. Emails about a confirmed place or an account go at once.
 - Taking the child off the list, or ending an offer by entering days away, counts as answering it if
   their parent does it. If an offer is accepted while new dates or times are waiting to be emailed,
   those go at once.

@@ -42,6 +42,7 @@ A *turn* is a confirmed guest place. A waiting child is *left to ask* about a to
 - Entering days away is never refused for want of a chair. Taking them back is refused for that reason exactly when a meeting to come on one of those days has no chair left, after its members and confirmed guests (src/days_away.stet).
 - A move happens whole or not at all. The topic gains the new date, loses the old one, and keeps its other meetings. The move changes no other topic, nobody's days away and no guest's place (src/promises.stet). That the meeting keeps the usual time is only tested.
 - A new member gets a chair at each meeting to come, unless they're away, the other members and confirmed guests have every chair, or another member is already waiting for one.
+- A confirmed guest who is moved to the members still has a chair at each of that topic's meetings that isn't on one of their days away (src/promises.stet). That the chair comes free on those days follows from the first list, if the topic hasn't begun.
 - The waiting line has every waiting child once, with the fewest turns first and then the longest wait.
 - A child's saved name is only read for a leader or for that child's parent. That the reply or the email then goes to nobody else is only tested.
 - A parent's call about another family's child always gets the same refusal, for each of the ten calls in src/privacy.stet. The counts that they're shown for a meeting, and their own child's chair there, don't depend on which other members are away.
@@ -55,16 +56,16 @@ A *turn* is a confirmed guest place. A waiting child is *left to ask* about a to
 **Only tested:**
 - When a meeting starts and an offer runs out, in each time zone, and that an offer passes on in time when nobody is using the app.
 - Which days can be entered as days away, and that every absence which an earlier release saved becomes one.
-- That a chair which comes free goes to the earliest of the members who lack one. A move can get this wrong, as REVIEWS.md shows.
+- That a chair which comes free goes to the earliest of the members who lack one, after a move too. Every save does check that the members stay in the order that they joined. For those whom an earlier release saved, that order is a best guess.
 - Recognizing a child who comes back, or who would be listed twice.
 - Accounts and roles.
 - Every email: when it goes, to whom, and what it says. Every save does check that an offer's five minutes' wait isn't put off.
 - That nothing a parent is sent has another family's names or addresses, or says who is away or when, or who declined.
 - Everything that the screens show.
 
-The tests include races, lost replies and crashes. The server also has to agree with a plain model of NOTES.md, through random steps that enter and take back days away, answer, join, leave, change the members or the room, plan or cancel meetings and topics, and move meetings. Other random steps check that a parent's newest email has an open offer's dates and deadline, that an email about an offer is never early and never repeats the last, and that a parent's or a leader's correction doesn't give that parent the same child twice. [REVIEWS.md](REVIEWS.md) has what reviewers have found that the tests miss.
+The tests include races, lost replies and crashes. The server also has to agree with a plain model of NOTES.md, through random steps that enter and take back days away, answer, join, leave, change the members or the room, plan or cancel meetings and topics, and move meetings. Other random steps check that a parent's newest email has an open offer's dates and deadline, that an email about an offer is never early and only repeats the last if the family has answered since, that a parent is only told that an offer has gone if they took it to be open, that a member's family can keep its calendar right from its email, and that a parent's or a leader's correction doesn't give that parent the same child twice. [REVIEWS.md](REVIEWS.md) has what reviewers found in earlier releases, and what they left for the owner to decide.
 
-If the server stops just as the mail relay takes an email, the app doesn't know that it went. It may then be sent twice, or if the offer changes before the next try, its follow-up may be missed. A reminder, or an email to the members about the meetings, may go twice too.
+If the server stops, or the connection is lost, just as the mail relay takes an email, the app doesn't know that it went. It may then be sent twice, or if the offer changes before the next try, its follow-up may be missed. A reminder, or an email to the members about the meetings, may go twice too.
 
 Everyone sees how many chairs are spare or on offer. So in a small circle a parent may be able to guess that another child is away, as when a chair stays spare though one child is waiting.
 
@@ -74,7 +75,7 @@ The app can't tell that two entries are the same child if their names or parents
 - src/model/ has the rules as plain functions. Start at topic.stet.
 - src/state.stet has what's saved and the rules for every change, and src/access.stet says who may do what.
 - src/promises.stet, privacy.stet, fairness.stet, valid_state.stet, state_edits.stet and the three that end in _proofs.stet are only for proofs.
-- src/days_away.stet changes a child's days away, and has the topics follow them. src/upgrading.stet makes days away of an earlier release's absences, at the first start.
+- src/days_away.stet changes a child's days away, and has the topics follow them. src/upgrading.stet makes days away of an earlier release's absences, and puts its members in order, at the first start.
 - src/offering.stet seats the members who have no chair yet, and makes the offers. src/notices.stet decides who is emailed, src/offer_mail.stet holds back the emails about offers, and src/reminders.stet times the reminders. Most other files in src/ export what one screen calls.
 - site/src/ is the page. It uses Stet's data table, dialogs, menus, tabs, toasts and combobox. It leaves out extra/sortable, since nobody may reorder the waiting list, and a parent's meetings are tiles and not a table, so that they're easy to press on a phone.
 
