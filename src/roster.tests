@@ -161,6 +161,7 @@ test "a guest who becomes a member finishes their topic, and is never counted tw
     tab = circle.leader.open_tab("/waiting")
     tab.click("Actions for Wes")
     tab.click("Move to the members")
+    expect tab.screen().contains("They keep it in any topic where they have a confirmed place.")
     tab.click("Make a member")
     expect tab.count(css("td strong")) == 0
     expect circle.members_coming() == [1, 0] and circle.summary().guests == 1
