@@ -4,7 +4,7 @@ import time { TimeOfDay }
 import tzdata
 import server/backend { Staff, Tx, User }
 import ./model/circle { Chairs, Circle, CircleName, DaysToAnswer, Place }
-import ./state { State }
+import ./state { State, is_valid_topic }
 
 pub data Settings {
   name: CircleName,
@@ -60,7 +60,13 @@ export mutation save(
     invariant if (old db).is_valid(tx.now) { db.is_valid_except(topic_ids[at..], tx.now) }
     invariant if (old db).respects_days_away(tx.now) { db.respects_days_away(tx.now) }
 
-    db.edit_topic(id, topic => topic.follow_settings(updated, tx.now))
+    db.edit_topic(id, topic => {
+      spec was = topic
+      topic.follow_settings(updated, tx.now)
+      prove if is_valid_topic(was, (old db).children, (old db).circle.chairs, tx.now) {
+        is_valid_topic(topic, (old db).children, updated.chairs, tx.now)
+      }
+    })
   }
 
   Settings(updated)
