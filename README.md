@@ -27,7 +27,7 @@ A *turn* is a confirmed guest place. A waiting child is *left to ask* about a to
 - Once a topic has begun, its guests can't lose their places. Before that, a guest only loses one if their parent gives it back, their parent or a leader takes them off the list, or a leader makes them a member or cancels the topic. So no absence is taken back at a guest's expense.
 - A child joins the wait at the back, and the order of who has waited longest never changes and has no ties. Answering an offer doesn't change who is waiting.
 - Each new offer goes to a waiting child, in a topic that hasn't begun. Nobody who is left to ask has fewer turns, or as many and a longer wait. Until a topic begins, no place in it stays spare while anyone is left to ask (src/fairness.stet).
-- An open offer keeps the time at which it runs out, and only ends sooner for a reason in rule 11 of NOTES.md. One of those is that its topic begins, which a leader can bring forward. When chairs run short, the newest offer gives way first.
+- An open offer keeps the time at which it runs out, and only ends sooner for a reason in rule 14 of NOTES.md. One of those is that its topic begins, which a leader can bring forward. When chairs run short, the newest offer gives way first.
 - A child who stops waiting keeps no offer, and no place in a topic that hasn't begun.
 - Only a child's parent can turn a place down, though an offer can run out. After either, only one of their parents can let the child be offered that topic again.
 - Only a leader changes the settings, plans topics, moves meetings, or makes or removes a member.
