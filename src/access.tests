@@ -10,10 +10,11 @@ import ./family
 import ./main { play }
 import ./model/child { Profile }
 import ./people { id_of, invited }
-import ./planning { Description, march, plan }
-import ./room { set_up_room }
-import ./roster { Listing, add_member_for }
-import ./sample_circle { Family, full_circle, waiting_family }
+import ./planning { Description }
+import ./roster { Listing }
+import ./sample_circle {
+  Family, add_member_for, full_circle, march, plan, set_up_room, waiting_family,
+}
 import ./places
 
 // This fails if a parent can see or change what's another's, or use what's only for leaders. It

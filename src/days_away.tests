@@ -7,9 +7,9 @@ import ./main { play }
 import ./family
 import ./model/child { Profile }
 import ./places
-import ./planning { march, plan }
-import ./roster { add_member_for }
-import ./sample_circle { Family, Sample, circle_at_noon }
+import ./planning
+import ./roster
+import ./sample_circle { Family, Sample, add_member_for, circle_at_noon, march, plan }
 
 with scenarios
 

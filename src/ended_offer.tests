@@ -5,10 +5,8 @@ import server/scenarios { checkpoint, kill, move_clock, set_peer, start, wait }
 import ./main { play }
 import ./model/child { Profile }
 import ./move_mail { subjects }
-import ./reminders { skip_to }
-import ./room { change_settings }
-import ./roster { add_member_for }
-import ./sample_circle { Family, Sample, circle_at_noon }
+import ./roster
+import ./sample_circle { Family, Sample, add_member_for, change_settings, circle_at_noon, skip_to }
 import ./family
 import ./planning
 

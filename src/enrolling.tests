@@ -4,9 +4,8 @@ import server/scenarios { TestClient, move_clock }
 import ./family
 import ./main { play }
 import ./model/child { ChildName }
-import ./room { change_settings }
 import ./roster { Listing }
-import ./sample_circle { full_circle, waiting_family }
+import ./sample_circle { change_settings, full_circle, waiting_family }
 
 table Name | typed: ChildName {
   wes      | "Wes"

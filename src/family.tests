@@ -3,9 +3,8 @@ import server/scenarios { TestClient, anonymous, kill, move_clock, start }
 import ./account { join_by_form, joined, signed_in }
 import ./main { play }
 import ./model/child { ChildName }
-import ./planning { plan }
 import ./roster { Listing }
-import ./sample_circle { Family, full_circle, waiting_family }
+import ./sample_circle { full_circle, march, plan, waiting_family }
 
 with scenarios
 
@@ -78,7 +77,7 @@ test "leaving frees what hasn't begun, and coming back keeps the turns but not t
 
     expect wes.parent.send(Server.family.join_waiting_list(Profile { name: "WES" })) == wes.child_id
     expect wes.in_line()
-      == InLine { position: 2, line_size: 2, turns: 1, since: planning.march(8), passed_over: [] }
+      == InLine { position: 2, line_size: 2, turns: 1, since: march(8), passed_over: [] }
   })
 }
 

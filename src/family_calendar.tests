@@ -5,9 +5,9 @@ import calls { Seen }
 import time { Day }
 import server/scenarios { Checkpoint, checkpoint, kill, last_as_reply, move_clock, start, wait }
 import ./main { play }
-import ./planning { march, plan }
-import ./room { change_settings }
-import ./sample_circle { Sample, circle_at_noon }
+import ./planning
+import ./room
+import ./sample_circle { Sample, change_settings, circle_at_noon, march, plan }
 import ./schedule
 
 type Hour = Int where 1 <= it <= 11  // in the morning, and the steps are in the afternoon

@@ -1,14 +1,14 @@
 // The emails about a meeting that has moved. The scenes begin at noon on March 1, with Knots
 // planned for March 6 and 13.
-import calls { Edit, Seen }
+import calls { Seen }
 import time { Date }
 import server/scenarios { Checkpoint, checkpoint, kill, last_as_reply, set_peer, start, wait }
 import ./main { play }
-import ./planning { march }
-import ./reminders { skip_to }
-import ./room { change_settings }
-import ./roster { Listing, add_member_for }
-import ./sample_circle { Sample, circle_at_noon }
+import ./planning
+import ./roster
+import ./sample_circle {
+  add_member_for, change_parents, change_settings, circle_at_noon, march, skip_to,
+}
 import ./schedule
 
 with scenarios
@@ -24,16 +24,6 @@ pub fn only_email(name: Str, since: Checkpoint) -> Text {
   emails = since.outgoing_calls("MAIL {name}@example.com")
   expect emails.size == 1
   copy last_as_reply(emails).body
-}
-
-pub fn change_parents(circle: Sample, child_id: Text, parent: Str, other_parent: Str) {
-  members = circle.leader.send(Server.roster.members())
-  was = (members.first_where(it => it.id == child_id) else panic("no such member")).listing
-  _ = circle.leader.send(Server.roster.update(child_id, Edit.of(was, Listing {
-    ..was,
-    parent,
-    other_parent,
-  })))
 }
 
 test "each member's parent gets one email at once, and a waiting child's gets none" {

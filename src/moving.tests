@@ -6,11 +6,12 @@ import time { Date, Day }
 import server/scenarios { checkpoint, wait }
 import ./main { play }
 import ./move_mail { only_email }
-import ./planning { march, plan }
-import ./reminders { expect_reminder, reminded, skip_to }
-import ./room { change_settings }
-import ./roster { Listing, add_member_for }
-import ./sample_circle { Family, Sample, circle_at_noon }
+import ./planning
+import ./reminders { expect_reminder, reminded }
+import ./roster { Listing }
+import ./sample_circle {
+  Family, Sample, add_member_for, change_settings, circle_at_noon, march, plan, skip_to,
+}
 import ./days_away
 import ./family
 import ./places

@@ -4,10 +4,11 @@ import test_tabs { css }
 import server/scenarios { Checkpoint, checkpoint, last_as_reply, move_clock, set_peer, wait }
 import ./account { joined }
 import ./main { play }
-import ./planning { march, plan }
-import ./room { change_settings }
-import ./roster { add_member_for }
-import ./sample_circle { Family, Sample, circle_at_noon, full_circle, waiting_family }
+import ./roster
+import ./sample_circle {
+  Family, Sample, add_member_for, change_settings, circle_at_noon, full_circle, march, plan,
+  waiting_family,
+}
 import ./attendance
 import ./family
 import ./places

@@ -10,10 +10,11 @@ import ./days_away
 import ./main { play }
 import ./model/circle { DaysToAnswer }
 import ./places { Deadline, GuestPlace, Invitation }
-import ./planning { march, plan }
+import ./planning
 import ./reminders
-import ./room { Settings, change_settings, set_up_room }
-import ./roster { Listing, Waiting, add_member_for }
+import ./room { Settings }
+import ./roster { Listing, Waiting }
+import ./sample_circle { add_member_for, change_settings, march, plan, set_up_room }
 import ./schedule { TopicSummary }
 
 const email_wait = 5m

@@ -3,10 +3,9 @@ import server/scenarios {
   Checkpoint, checkpoint, kill, last_as_reply, move_clock, set_peer, start, wait,
 }
 import ./main { play }
-import ./planning { march, plan }
-import ./room { set_up_room }
+import ./planning
 import ./roster { Listing }
-import ./sample_circle { full_circle, waiting_family }
+import ./sample_circle { full_circle, march, plan, set_up_room, waiting_family }
 import ./family
 
 with scenarios

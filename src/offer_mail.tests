@@ -10,8 +10,7 @@ import ./model/meeting { Meeting }
 import ./model/topic { Offer }
 import ./places
 import ./planning
-import ./room { change_settings }
-import ./sample_circle { Family, Sample, full_circle, waiting_family }
+import ./sample_circle { Family, Sample, change_settings, full_circle, march, waiting_family }
 import ./model/child { Child, Profile, Wait }
 
 with scenarios
@@ -220,7 +219,7 @@ test "an offer is emailed even if the server crashes or its disk fails as the wa
 }
 
 test "an offer that an earlier release made counts as emailed, so its withdrawal is too" {
-  (date, now) = (planning.march(6), planning.march(1).start_of_day())
+  (date, now) = (march(6), march(1).start_of_day())
   meeting = Meeting { date, starts: date.start_of_day(), chairs: 1, coming: Set() }
   offer = Offer { child_id: "wes", expires: now + 24h }
   standing = child.Standing.waiting(Wait { ticket: 1, since: now })

@@ -8,10 +8,10 @@ import ./days_away
 import ./family
 import ./main { play }
 import ./model/child { Profile }
-import ./places { GuestPlace, PlaceStatus }
-import ./planning { march, plan }
-import ./room { change_settings, set_up_room }
-import ./roster { add_member_for }
+import ./places { GuestPlace }
+import ./planning
+import ./roster
+import ./sample_circle { add_member_for, change_settings, march, plan, set_up_room }
 import ./schedule
 
 type Step =

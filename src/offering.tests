@@ -2,9 +2,7 @@ import calls { Seen }
 import tasks
 import server/scenarios { becomes_true, kill, move_clock, start }
 import ./main { play }
-import ./planning { march, plan }
-import ./room { change_settings }
-import ./sample_circle { Family, full_circle, waiting_family }
+import ./sample_circle { change_settings, full_circle, march, plan, waiting_family }
 import ./places
 import ./attendance
 

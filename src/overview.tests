@@ -2,9 +2,7 @@ import test_tabs { css }
 import server/scenarios { move_clock, wait }
 import ./account { signed_in }
 import ./main { play }
-import ./planning { plan }
-import ./room { change_settings, set_up_room }
-import ./sample_circle { full_circle, waiting_family }
+import ./sample_circle { change_settings, full_circle, plan, set_up_room, waiting_family }
 
 with scenarios
 

@@ -2,9 +2,9 @@
 import test_tabs { css }
 import server/scenarios { Checkpoint, checkpoint, last_as_reply, wait }
 import ./main { play }
-import ./planning { march, plan }
+import ./planning
 import ./roster
-import ./sample_circle { Family, circle_at_noon, waiting_family }
+import ./sample_circle { Family, circle_at_noon, march, plan, waiting_family }
 import ./sheet
 
 with scenarios

@@ -1,8 +1,7 @@
 import test_tabs { css }
 import server/scenarios { becomes_true, move_clock }
 import ./main { play }
-import ./planning { plan }
-import ./sample_circle { full_circle, waiting_family }
+import ./sample_circle { full_circle, plan, waiting_family }
 import ./roster
 import ./family
 

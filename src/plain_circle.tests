@@ -11,9 +11,9 @@ import ./family
 import ./main { play }
 import ./model/child { Profile }
 import ./places { Invitation, PlaceStatus }
-import ./planning { march, plan }
-import ./room { change_settings, set_up_room }
-import ./roster { add_member_for }
+import ./planning
+import ./roster
+import ./sample_circle { add_member_for, change_settings, march, plan, set_up_room }
 import ./schedule
 
 // Children and topics are known by their numbers, and meetings by their day in March. The first

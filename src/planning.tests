@@ -1,20 +1,13 @@
 import test_tabs { css }
-import server/scenarios { TestClient, move_clock }
+import server/scenarios { move_clock }
 import ./account { joined }
 import ./main { play }
-import ./room { change_settings, set_up_room }
-import ./sample_circle { Sample, full_circle, waiting_family }
+import ./sample_circle {
+  Sample, change_settings, full_circle, march, plan, set_up_room, waiting_family,
+}
 import ./places
 
 with scenarios
-
-// Scenes begin on Monday, March 1, 2027.
-pub fn march(day: time.Day) -> Date { Date { year: 2027, month: 3, day } }
-
-// Plans a topic on these days of March, and returns its id.
-pub fn plan(leader: TestClient, title: Title, days: [time.Day]) -> Text {
-  leader.send(Server.planning.add_topic(days.map(march), title, ""))
-}
 
 test "a topic needs dates that are free, and neither past nor far ahead" {
   play(() => {

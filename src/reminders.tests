@@ -5,23 +5,13 @@ import server/scenarios {
   Checkpoint, checkpoint, kill, last_as_reply, move_clock, set_peer, start, wait,
 }
 import ./main { play }
-import ./planning { march, plan }
-import ./room { change_settings }
-import ./roster { Listing, add_member_for }
-import ./sample_circle { circle_at_noon }
+import ./planning
+import ./roster { Listing }
+import ./sample_circle {
+  add_member_for, change_settings, circle_at_noon, march, plan, skip_to, time_until,
+}
 
 with scenarios
-
-// The time until an hour of March in New York, before the clocks change on the 14th.
-fn until(day: Day, hour: Int) -> Duration {
-  Duration.from_ms((march(day).start_of_day() + 1h * (hour + 5)).ms() - checkpoint().at)
-}
-
-// Stops ten seconds short of that hour.
-pub fn skip_to(day: Day, hour: Int) {
-  move_clock(until(day, hour) - 30s)
-  wait(20s)
-}
 
 // The titles of the topics that this parent has been reminded of.
 pub fn reminded(name: Str, since: Checkpoint) -> List<Text> {
@@ -150,7 +140,7 @@ test "a reminder goes late if the server was down, but not once its topic has be
 
     kill()
     since = checkpoint()
-    move_clock(until(10, 11))
+    move_clock(time_until(10, 11))
     start([])
     wait(20s)
     for name in ["ann", "bob"] { expect reminded(name, since) == ["Primes"] }

@@ -1,30 +1,11 @@
 import test_tabs { css }
-import server/scenarios { TestClient, move_clock }
+import server/scenarios { move_clock }
 import ./account { joined, signed_in }
 import ./main { play }
 import ./places { Deadline }
-import ./planning { march }
-import ./sample_circle { full_circle, waiting_family }
+import ./sample_circle { change_settings, full_circle, march, set_up_room, waiting_family }
 
 with scenarios
-
-// Returns the leader of a circle that meets at 10:00 in New York.
-pub fn set_up_room(chairs: Chairs) -> TestClient {
-  leader = signed_in("admin")
-  change_settings(leader, settings => {
-    settings.chairs = chairs
-    settings.zone_name = "America/New_York"
-  })
-
-  leader
-}
-
-pub fn change_settings(leader: TestClient, change: fn(edit Settings)) {
-  saved = leader.send(Server.room.get())
-  var changed = copy saved
-  change(edit changed)
-  _ = leader.send(Server.room.save(Edit.of(saved, changed)))
-}
 
 test "a leader names the circle and counts its chairs" with test_tabs {
   play(() => {

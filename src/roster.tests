@@ -4,18 +4,13 @@ import ./account { joined, mailed_code, signed_in }
 import ./family
 import ./main { play }
 import ./people
-import ./planning { march, plan }
 import ./reset
-import ./room { change_settings, set_up_room }
-import ./sample_circle { full_circle, waiting_family }
+import ./sample_circle {
+  add_member_for, change_settings, full_circle, march, plan, set_up_room, waiting_family,
+}
 import ./schedule
 
 with scenarios
-
-// Returns the child's id.
-pub fn add_member_for(leader: TestClient, name: Str, parent: Str) -> Text {
-  copy leader.send(Server.roster.add_member(Listing { name, parent: "{parent}@example.com" })).id
-}
 
 fn own_names(parent: TestClient) -> List<Text> {
   parent.send(Server.family.children()).map(child => Text(child.profile.name))

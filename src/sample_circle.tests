@@ -1,17 +1,62 @@
-// The small circle that most scenes begin with.
-import calls { Seen }
-import time
-import server/scenarios { TestClient, move_clock }
-import ./account { joined }
+// What most scenes share: their dates, the calls that set a circle up, and a small circle to begin
+// with.
+import calls { Edit, Seen }
+import time { Date }
+import server/scenarios { TestClient, checkpoint, move_clock, wait }
+import ./account { joined, signed_in }
 import ./attendance
 import ./days_away
 import ./family { InLine, OwnChild }
 import ./model/child { ChildName, Profile }
+import ./model/circle { Chairs }
+import ./model/topic { Title }
 import ./places { GuestPlace }
-import ./planning { march, plan }
-import ./room { set_up_room }
-import ./roster { add_member_for }
+import ./planning
+import ./room { Settings }
+import ./roster { Listing }
 import ./schedule { TopicSummary }
+
+// Scenes begin on Monday, March 1, 2027.
+pub fn march(day: time.Day) -> Date { Date { year: 2027, month: 3, day } }
+
+// The time until an hour of March in New York, before the clocks change on the 14th.
+pub fn time_until(day: time.Day, hour: Int) -> Duration {
+  Duration.from_ms((march(day).start_of_day() + 1h * (hour + 5)).ms() - checkpoint().at)
+}
+
+// Stops ten seconds short of that hour.
+pub fn skip_to(day: time.Day, hour: Int) {
+  move_clock(time_until(day, hour) - 30s)
+  wait(20s)
+}
+
+// Returns the leader of a circle that meets at 10:00 in New York.
+pub fn set_up_room(chairs: Chairs) -> TestClient {
+  leader = signed_in("admin")
+  change_settings(leader, settings => {
+    settings.chairs = chairs
+    settings.zone_name = "America/New_York"
+  })
+
+  leader
+}
+
+pub fn change_settings(leader: TestClient, change: fn(edit Settings)) {
+  saved = leader.send(Server.room.get())
+  var changed = copy saved
+  change(edit changed)
+  _ = leader.send(Server.room.save(Edit.of(saved, changed)))
+}
+
+// Returns the child's id.
+pub fn add_member_for(leader: TestClient, name: Str, parent: Str) -> Text {
+  copy leader.send(Server.roster.add_member(Listing { name, parent: "{parent}@example.com" })).id
+}
+
+// Plans a topic on these days of March, and returns its id.
+pub fn plan(leader: TestClient, title: Title, days: [time.Day]) -> Text {
+  leader.send(Server.planning.add_topic(days.map(march), title, ""))
+}
 
 // A parent and their one child.
 pub data Family { parent: TestClient, child_id: Text }
@@ -60,7 +105,17 @@ pub fn Sample.add(self, day: time.Day) {
 pub fn Sample.summary(self) -> TopicSummary { @leader.send(Server.schedule.one(@knots)) }
 pub fn Sample.members_coming(self) -> List<Int> { @summary().meetings.map(it => it.members) }
 
-// The same at noon on March 1, with Wes waiting and then Xia.
+pub fn change_parents(circle: Sample, child_id: Text, parent: Str, other_parent: Str) {
+  members = circle.leader.send(Server.roster.members())
+  was = (members.first_where(it => it.id == child_id) else panic("no such member")).listing
+  _ = circle.leader.send(Server.roster.update(child_id, Edit.of(was, Listing {
+    ..was,
+    parent,
+    other_parent,
+  })))
+}
+
+// The full circle at noon on March 1, with Wes waiting and then Xia.
 pub fn circle_at_noon() -> (Sample, Family, Family) {
   move_clock(8h)
   (full_circle(), waiting_family("Wes"), waiting_family("Xia"))

@@ -2,10 +2,7 @@ import test_tabs { BrowserTab, css, role }
 import server/scenarios { move_clock }
 import ./account { joined }
 import ./main { play }
-import ./planning { plan }
-import ./room { change_settings, set_up_room }
-import ./roster { add_member_for }
-import ./sample_circle { full_circle }
+import ./sample_circle { add_member_for, change_settings, full_circle, plan, set_up_room }
 
 with scenarios
 

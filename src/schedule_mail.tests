@@ -5,12 +5,10 @@ import test_tabs
 import time { Date }
 import server/scenarios { checkpoint, kill, set_peer, start, wait }
 import ./main { play }
-import ./move_mail { change_parents, only_email, subjects }
-import ./planning { march, plan }
-import ./reminders { skip_to }
-import ./room { change_settings }
+import ./move_mail { only_email, subjects }
+import ./planning
 import ./roster
-import ./sample_circle { circle_at_noon }
+import ./sample_circle { change_parents, change_settings, circle_at_noon, march, plan, skip_to }
 
 with scenarios
 

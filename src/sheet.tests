@@ -1,8 +1,7 @@
 import test_tabs { css }
 import server/scenarios
 import ./main { play }
-import ./room { change_settings }
-import ./sample_circle { full_circle, waiting_family }
+import ./sample_circle { change_settings, full_circle, waiting_family }
 import ./schedule
 
 with scenarios

@@ -3,8 +3,8 @@ import server/saved_state
 import ./model/child { Child }
 import ./model/meeting { Meeting }
 import ./model/topic { Topic }
-import ./planning { march }
 import ./reminders
+import ./sample_circle { march }
 
 test "saved absences from the meetings to come become days away, and their topic gets a reminder" {
   now = march(7).start_of_day()
