@@ -2,18 +2,15 @@
 // Knots planned for March 6 and 13.
 import calls { Seen }
 import server/scenarios { checkpoint, kill, move_clock, set_peer, start, wait }
+import ./inbox { offered, subjects, withdrawn }
 import ./main { play }
 import ./model/child { Profile }
-import ./move_mail { subjects }
 import ./roster
 import ./sample_circle { Family, Sample, add_member_for, change_settings, circle_at_noon, skip_to }
 import ./family
 import ./planning
 
 with scenarios
-
-const offered: Text = "A guest place for Wes in Knots"
-const withdrawn: Text = "The place in Knots is no longer on offer"
 
 // It's 1 PM, and Wes's parent has been emailed the offer of a third chair.
 fn offer_of_a_third_chair() -> (Sample, Family, Family) {

@@ -3,7 +3,8 @@
 // then, or stay home from one that is.
 import calls { Seen }
 import time { Day }
-import server/scenarios { Checkpoint, checkpoint, kill, last_as_reply, move_clock, start, wait }
+import server/scenarios { Checkpoint, checkpoint, kill, move_clock, start, wait }
+import ./inbox { subjects }
 import ./main { play }
 import ./planning
 import ./room
@@ -69,11 +70,9 @@ fn days_in(text: Str) -> List<Day> {
 }
 
 // Returns how many emails had news of the schedule.
-fn Calendar.read(edit self, address: Str, since: Checkpoint) -> Int {
-  subjects = since.outgoing_calls("MAIL {address}")
-    .map(call => Text(last_as_reply([call]).header("subject")))
-    .filter(subject => not subject.starts_with("Any days away"))
-  for subject in subjects {
+fn Calendar.read(edit self, name: Str, since: Checkpoint) -> Int {
+  news = subjects(name, since).filter(subject => not subject.starts_with("Any days away"))
+  for subject in news {
     days = days_in(subject)
     if subject.cut_text(" now meets at ").1 is some(new_time) {
       @hour = new_time.cut(':').0.to_int() else panic("a time begins with its hour")
@@ -86,7 +85,7 @@ fn Calendar.read(edit self, address: Str, since: Checkpoint) -> Int {
     }
   }
 
-  subjects.size
+  news.size
 }
 
 test "a member's family that reads its email knows when each meeting to come is held" (steps: Steps)
@@ -108,11 +107,11 @@ test "a member's family that reads its email knows when each meeting to come is 
 
       days = meetings_of(circle).map(it => it.1)
       hour = circle.leader.send(Server.room.get()).time.hour
-      for at, address in ["ann@example.com", "bob@example.com"] {
+      for at, name in ["ann", "bob"] {
         edit calendar = calendars[at]
         calendar.days.retain(day => day > today)
         was = copy calendar
-        emails = calendar.read(address, since)
+        emails = calendar.read(name, since)
         expect emails == if calendar == was { 0 } else { 1 }
 
         if step is :add_topic(_, _) | :add_meeting(_, _) {

@@ -2,7 +2,8 @@
 // planned for March 6 and 13.
 import calls { Seen }
 import time { Date }
-import server/scenarios { Checkpoint, checkpoint, kill, last_as_reply, set_peer, start, wait }
+import server/scenarios { checkpoint, kill, set_peer, start, wait }
+import ./inbox { meetings_in, only_email, subjects }
 import ./main { play }
 import ./planning
 import ./roster
@@ -12,19 +13,6 @@ import ./sample_circle {
 import ./schedule
 
 with scenarios
-
-// The subjects of the emails that this person has been sent.
-pub fn subjects(name: Str, since: Checkpoint) -> List<Text> {
-  since.outgoing_calls("MAIL {name}@example.com")
-    .map(call => Text(last_as_reply([call]).header("subject")))
-}
-
-// The one email that this person has been sent.
-pub fn only_email(name: Str, since: Checkpoint) -> Text {
-  emails = since.outgoing_calls("MAIL {name}@example.com")
-  expect emails.size == 1
-  copy last_as_reply(emails).body
-}
 
 test "each member's parent gets one email at once, and a waiting child's gets none" {
   play(() => {
@@ -80,7 +68,7 @@ test "a guest's parent gets one email about the new dates, and so does one who h
 
     wait(1h)
     email = only_email("wes-parent", since)
-    expect email.lines().filter(it => it.starts_with("- "))
+    expect meetings_in(email)
       == ["- Saturday, March 6 at 10:00 AM", "- Saturday, March 20 at 10:00 AM"]
     expect email.contains("by Thursday, March 4 at 8:00 PM") != is_accepted
   })

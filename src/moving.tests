@@ -4,10 +4,9 @@ import tasks
 import test_tabs { BrowserTab, css }
 import time { Date, Day }
 import server/scenarios { checkpoint, wait }
+import ./inbox { expect_reminder, only_email, reminded }
 import ./main { play }
-import ./move_mail { only_email }
 import ./planning
-import ./reminders { expect_reminder, reminded }
 import ./roster { Listing }
 import ./sample_circle {
   Family, Sample, add_member_for, change_settings, circle_at_noon, march, plan, skip_to,

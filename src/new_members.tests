@@ -1,8 +1,9 @@
 // A member who joins while confirmed guests have the last chairs.
 import tasks
 import test_tabs { css }
-import server/scenarios { Checkpoint, checkpoint, last_as_reply, move_clock, set_peer, wait }
+import server/scenarios { Checkpoint, checkpoint, move_clock, set_peer, wait }
 import ./account { joined }
+import ./inbox { meetings_in }
 import ./main { play }
 import ./roster
 import ./sample_circle {
@@ -45,9 +46,7 @@ fn give_back_knots(guest: Family) {
 // The meetings that are named in each email to this person.
 fn meetings_mailed(name: Str, since: Checkpoint) -> List<List<Text>> {
   wait(20s)
-  since.outgoing_calls("MAIL {name}@example.com").map(call => {
-    last_as_reply([call]).body.lines().filter(it => it.starts_with("- ")).map(it => Text(it))
-  })
+  since.outgoing_calls("MAIL {name}@example.com").map(email => meetings_in(email.body))
 }
 
 const march_6: Text = "- Saturday, March 6 at 10:00 AM"

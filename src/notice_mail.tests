@@ -7,11 +7,11 @@ import server/scenarios {
 }
 import ./account { joined }
 import ./days_away
+import ./inbox { meetings_in, reminded }
 import ./main { play }
 import ./model/circle { DaysToAnswer }
 import ./places { Deadline, GuestPlace, Invitation }
 import ./planning
-import ./reminders
 import ./room { Settings }
 import ./roster { Listing, Waiting }
 import ./sample_circle { add_member_for, change_settings, march, plan, set_up_room }
@@ -109,7 +109,7 @@ fn expect_to_give(email: Reply, place: GuestPlace, deadline: Deadline) {
 }
 
 fn dates_in(body: Str) -> List<Text> {
-  body.lines().filter(line => line.starts_with("- ")).map(line => Text(line.cut_text(" at ").0))
+  meetings_in(body).map(line => Text(line.cut_text(" at ").0))
 }
 
 fn Scene.expect_parents_to_know(self, since_start: Checkpoint, since_step: Checkpoint) {
@@ -126,7 +126,7 @@ fn Scene.expect_parents_to_know(self, since_start: Checkpoint, since_step: Check
     with_dates = since_step.outgoing_calls("MAIL").count(email => dates_in(email.body) != [])
     changes = since_step.outgoing_calls("MAIL ann@example.com")
       .count(it => it.body.contains("Its meetings to come are now"))
-    expect with_dates == reminders.reminded("ann", since_step).size + changes
+    expect with_dates == reminded("ann", since_step).size + changes
   }
 }
 

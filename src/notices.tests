@@ -1,7 +1,6 @@
 import calls { Edit, Seen }
-import server/scenarios {
-  Checkpoint, checkpoint, kill, last_as_reply, move_clock, set_peer, start, wait,
-}
+import server/scenarios { checkpoint, kill, move_clock, set_peer, start, wait }
+import ./inbox { last_email, offered, subjects, withdrawn }
 import ./main { play }
 import ./planning
 import ./roster { Listing }
@@ -10,28 +9,16 @@ import ./family
 
 with scenarios
 
-// The subjects of the emails that this person has been sent.
-fn mail_to(name: Str, since: Checkpoint) -> List<Text> {
-  wait(20s)
-  since.outgoing_calls("MAIL {name}@example.com")
-    .map(call => Text(last_as_reply([call]).header("subject")))
-}
-
-// The same, once an offer's five minutes have passed.
-fn later_mail_to(name: Str, since: Checkpoint) -> List<Text> {
-  wait(5m)
-  mail_to(name, since)
-}
-
 test "an offer is emailed with its dates and its deadline, and only to that child's parent" {
   play(() => {
     (circle, _, _) = (full_circle(), waiting_family("Wes"), waiting_family("Xia"))
     since = checkpoint()
     circle.ada.report([6, 13])
-    expect later_mail_to("wes-parent", since) == ["A guest place for Wes in Knots"]
+    wait(320s)
+    expect subjects("wes-parent", since) == [offered]
     expect since.outgoing_calls("MAIL").size == 1
 
-    email = last_as_reply(since.outgoing_calls("MAIL"))
+    email = last_email("wes-parent", since)
     expect email.contains("- Saturday, March 6 at 10:00 AM")
       and email.contains("- Saturday, March 13 at 10:00 AM")
     expect email.contains("by Thursday, March 4 at 8:00 PM")
@@ -46,21 +33,25 @@ test "a parent hears of each change to a place that they didn't make themselves"
 
     var since = checkpoint()
     circle.ada.take_back(6)
-    expect later_mail_to("wes-parent", since) == ["The place in Knots is no longer on offer"]
+    wait(320s)
+    expect subjects("wes-parent", since) == [withdrawn]
 
     since = checkpoint()
     circle.ben.report([6])
-    expect later_mail_to("wes-parent", since) == ["A guest place for Wes in Knots"]
+    wait(320s)
+    expect subjects("wes-parent", since) == [offered]
 
     since = checkpoint()
     wes.accept("Knots")
     circle.ben.report([13])
     circle.leader.send(Server.planning.cancel_meeting(circle.knots, march(13)))
-    expect mail_to("wes-parent", since) == ["Knots has new dates or times"]
+    wait(20s)
+    expect subjects("wes-parent", since) == ["Knots has new dates or times"]
 
     since = checkpoint()
     circle.leader.send(Server.planning.cancel_topic(circle.knots, Seen.of(1)))
-    expect mail_to("wes-parent", since) == ["Wes's place in Knots is canceled"]
+    wait(20s)
+    expect subjects("wes-parent", since) == ["Wes's place in Knots is canceled"]
   })
 }
 
@@ -72,8 +63,9 @@ test "a parent who has yet to answer is told when an earlier meeting brings the 
 
     since = checkpoint()
     leader.send(Server.planning.add_meeting(knots, march(2)))
-    expect later_mail_to("wes-parent", since) == ["Knots has new dates or times"]
-    expect last_as_reply(since.outgoing_calls("MAIL"))
+    wait(320s)
+    expect subjects("wes-parent", since) == ["Knots has new dates or times"]
+    expect last_email("wes-parent", since)
       .contains("accept or decline by Tuesday, March 2 at 10:00 AM")
   })
 }
@@ -88,7 +80,8 @@ test "an open offer is emailed to an address that the leader corrects, and not a
 
     (since, corrected) = (checkpoint(), Listing { ..listing, other_parent: "xavi@example.com" })
     _ = circle.leader.send(Server.roster.update(xia, Edit.of(listing, corrected)))
-    expect later_mail_to("xavi", since) == ["A guest place for Xia in Knots"]
+    wait(320s)
+    expect subjects("xavi", since) == ["A guest place for Xia in Knots"]
     expect since.outgoing_calls("MAIL").size == 1
   })
 }
@@ -112,8 +105,8 @@ test "an email outlasts an outage and a restart, unless it's out of date or its 
     since = checkpoint()
     set_peer("smtp", :ok)
     start([])
-    wait(10m)
-    expect mail_to("xena", since) == ["A guest place for Xia in Knots"]
+    wait(10m + 20s)
+    expect subjects("xena", since) == ["A guest place for Xia in Knots"]
     expect since.outgoing_calls("MAIL").size == 1
   })
 }
@@ -131,8 +124,10 @@ test "an offer that ran out while the server was down isn't emailed" {
     since = checkpoint()
     set_peer("smtp", :ok)
     start([])
-    expect later_mail_to("wes-parent", since) == []
-    expect mail_to("xia-parent", since) == ["A guest place for Xia in Knots"]
+    wait(320s)
+    expect subjects("wes-parent", since) == []
+    wait(20s)
+    expect subjects("xia-parent", since) == ["A guest place for Xia in Knots"]
   })
 }
 
@@ -146,6 +141,7 @@ test "a guest who is taken off the list is emailed, unless their own parent did 
     (since, is_by_leader) = (checkpoint(), each(false, true))
     remover = if is_by_leader { circle.leader } else { wes.parent }
     remover.send(Server.family.leave_waiting_list(wes.child_id))
-    expect mail_to("wes-parent", since).size == if is_by_leader { 1 } else { 0 }
+    wait(20s)
+    expect subjects("wes-parent", since).size == if is_by_leader { 1 } else { 0 }
   })
 }

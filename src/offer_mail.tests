@@ -1,9 +1,8 @@
 // The five minutes that an email about an offer waits. The scenes begin at 9 AM on March 1.
 import calls { Seen }
-import server/scenarios {
-  Checkpoint, checkpoint, kill, last_as_reply, move_clock, set_peer, start, wait,
-}
 import server/saved_state
+import server/scenarios { checkpoint, kill, move_clock, set_peer, start, wait }
+import ./inbox { all_subjects, last_email, offered, withdrawn }
 import ./main { play }
 import ./family
 import ./model/meeting { Meeting }
@@ -33,26 +32,15 @@ fn slip_ten_times(ada: Family) {
   }
 }
 
-fn subjects(since: Checkpoint) -> List<Text> {
-  since.outgoing_calls("MAIL").map(call => Text(last_as_reply([call]).header("subject")))
-}
-
-fn last_email_has(since: Checkpoint, text: Str) -> Bool {
-  last_as_reply(since.outgoing_calls("MAIL wes-parent@example.com")).contains(text)
-}
-
 // Ada's parent and Ben's each get one.
 fn to_members(subject: Text) -> List<Text> { List.filled(2, subject) }
-
-const offered: Text = "A guest place for Wes in Knots"
-const withdrawn: Text = "The place in Knots is no longer on offer"
 
 test "an offer that comes and goes within five minutes is never emailed" {
   play(() => {
     ((circle, _), since) = (nearly_offered(), checkpoint())
     slip_ten_times(circle.ada)
     wait(1h)
-    expect subjects(since) == []
+    expect all_subjects(since) == []
   })
 }
 
@@ -70,11 +58,12 @@ test "an offer shows at once, and is emailed five minutes after the first change
     }
 
     wait(115s)
-    expect subjects(since) == []
+    expect all_subjects(since) == []
     wait(10s)
-    expect subjects(since) == [offered] and last_email_has(since, "by Thursday, March 4 at 8:00 PM")
+    expect all_subjects(since) == [offered]
+      and last_email("wes-parent", since).contains("by Thursday, March 4 at 8:00 PM")
     wait(1h)
-    expect subjects(since).size == 1
+    expect all_subjects(since).size == 1
   })
 }
 
@@ -90,15 +79,15 @@ test "an offer that comes back is only emailed again if its deadline is new" {
       wait(1m)
       circle.ada.report([13])
       wait(24h)
-      expect subjects(since) == expected
+      expect all_subjects(since) == expected
     }
 
-    expect last_email_has(since, "by Friday, March 5 at 8:00 PM")
+    expect last_email("wes-parent", since).contains("by Friday, March 5 at 8:00 PM")
     circle.ada.take_back(13)
     wait(295s)
-    expect subjects(since) == [offered]
+    expect all_subjects(since) == [offered]
     wait(10s)
-    expect subjects(since) == [offered, withdrawn]
+    expect all_subjects(since) == [offered, withdrawn]
   })
 }
 
@@ -123,7 +112,7 @@ test "a family isn't told of an ending that they know of, even after a slip" {
     }
 
     wait(1h)
-    expect subjects(since) == []
+    expect all_subjects(since) == []
   })
 }
 
@@ -137,7 +126,7 @@ test "after declining, a family only hears of the end of a later offer that they
     if has_same_deadline { wait(6m) }
     circle.ada.take_back(13)
     wait(6m)
-    expect subjects(since) == if has_same_deadline { [offered, withdrawn] } else { [] }
+    expect all_subjects(since) == if has_same_deadline { [offered, withdrawn] } else { [] }
   })
 }
 
@@ -147,9 +136,9 @@ test "a new time that was waiting to be emailed goes at once when the place is a
     change_settings(circle.leader, it => it.time.hour = 11)
     wes.accept("Knots")
     wait(5s)
-    expect last_email_has(since, "- Saturday, March 6 at 11:00 AM")
+    expect last_email("wes-parent", since).contains("- Saturday, March 6 at 11:00 AM")
     wait(1h)
-    expect subjects(since).sorted()
+    expect all_subjects(since).sorted()
       == ["Knots has new dates or times"] + to_members("Math Circle now meets at 11:00 AM")
   })
 }
@@ -162,7 +151,7 @@ test "an offer is emailed again if the last email canceled the place" {
     wait(5s)
     _ = wes.parent.send(Server.family.join_waiting_list(Profile { name: "Wes" }))
     wait(6m)
-    expect subjects(since) == ["Wes's place in Knots is canceled", offered]
+    expect all_subjects(since) == ["Wes's place in Knots is canceled", offered]
   })
 }
 
@@ -171,7 +160,7 @@ test "an emailed offer whose topic is canceled is withdrawn by name" {
     ((circle, _), since) = (emailed_offer(), checkpoint())
     circle.leader.send(Server.planning.cancel_topic(circle.knots, Seen.of(0)))
     wait(6m)
-    expect subjects(since) == to_members("Knots is off on March 6 and March 13") + [withdrawn]
+    expect all_subjects(since) == to_members("Knots is off on March 6 and March 13") + [withdrawn]
   })
 }
 
@@ -190,8 +179,9 @@ test "waits that end while mail is down send one email, even days later" {
     since = checkpoint()
     set_peer("smtp", :slow(5s))
     wait(1h)
-    expect subjects(since).sorted() == [offered] + to_members("Math Circle now meets at 12:00 PM")
-    expect last_email_has(since, "March 6 at 12:00 PM")
+    expect all_subjects(since).sorted()
+      == [offered] + to_members("Math Circle now meets at 12:00 PM")
+    expect last_email("wes-parent", since).contains("March 6 at 12:00 PM")
   })
 }
 
@@ -203,7 +193,7 @@ test "an offer that's withdrawn while its email is on the way is followed by ano
     wait(305s)
     circle.ada.take_back(13)
     wait(10m)
-    expect subjects(since) == [offered, withdrawn]
+    expect all_subjects(since) == [offered, withdrawn]
   })
 }
 
@@ -214,7 +204,7 @@ test "an offer is emailed even if the server crashes or its disk fails as the wa
     wait(298s)
     simulate(() => wait(5s))
     wait(15m)
-    expect last_email_has(since, "by Thursday, March 4 at 8:00 PM")
+    expect last_email("wes-parent", since).contains("by Thursday, March 4 at 8:00 PM")
   })
 }
 

@@ -1,6 +1,7 @@
 // A waiting child's days away. Each scene begins at noon on March 1.
 import test_tabs { css }
-import server/scenarios { Checkpoint, checkpoint, last_as_reply, wait }
+import server/scenarios { checkpoint, wait }
+import ./inbox { subjects, withdrawn }
 import ./main { play }
 import ./planning
 import ./roster
@@ -9,13 +10,6 @@ import ./sheet
 
 with scenarios
 
-fn mail_to_wes(since: Checkpoint) -> List<Text> {
-  since.outgoing_calls("MAIL wes-parent@example.com")
-    .map(call => Text(last_as_reply([call]).header("subject")))
-}
-
-const withdrawn: Text = "The place in Knots is no longer on offer"
-
 test "a child who is away is passed over, keeps their place in line, and is asked once they're free" {
   play(() => {
     ((circle, wes, xia), since) = (circle_at_noon(), checkpoint())
@@ -23,7 +17,7 @@ test "a child who is away is passed over, keeps their place in line, and is aske
     expect circle.leader.send(Server.sheet.of_topic(circle.knots))?.next_to_ask == "Xia"
     circle.ada.enter_days(6, 13)
     wait(10m)
-    expect xia.offers() == ["Knots"] and wes.offers() == [] and mail_to_wes(since) == []
+    expect xia.offers() == ["Knots"] and wes.offers() == [] and subjects("wes-parent", since) == []
     expect (wes.in_line().position, wes.in_line().turns) == (1, 0)
 
     wes.take_back_days(13, 14)
@@ -43,7 +37,7 @@ test "an offer passes on when new days clash with it, with an email unless the p
     Family { ..wes, parent: if is_by_leader { circle.leader } else { wes.parent } }.enter_days(6, 6)
     expect wes.offers() == [] and xia.offers() == ["Knots"]
     wait(1h)
-    expect mail_to_wes(since) == if is_by_leader { [withdrawn] } else { [] }
+    expect subjects("wes-parent", since) == if is_by_leader { [withdrawn] } else { [] }
   })
 }
 
@@ -59,9 +53,9 @@ test "an offer passes on when a new meeting clashes with it, and the email follo
     circle.leader.send(Server.planning.add_meeting(circle.knots, march(20)))
     expect wes.offers() == [] and xia.offers() == ["Knots"]
     wait(295s)
-    expect mail_to_wes(since) == []
+    expect subjects("wes-parent", since) == []
     wait(25s)
-    expect mail_to_wes(since) == [withdrawn]
+    expect subjects("wes-parent", since) == [withdrawn]
   })
 }
 

@@ -1,9 +1,8 @@
 // The scenes begin at noon on March 1, with Knots planned for March 6 and 13.
 import calls { Edit, Seen }
-import time { Day }
-import server/scenarios {
-  Checkpoint, checkpoint, kill, last_as_reply, move_clock, set_peer, start, wait,
-}
+import time
+import server/scenarios { checkpoint, kill, move_clock, set_peer, start, wait }
+import ./inbox { expect_reminder, last_email, reminded }
 import ./main { play }
 import ./planning
 import ./roster { Listing }
@@ -13,37 +12,16 @@ import ./sample_circle {
 
 with scenarios
 
-// The titles of the topics that this parent has been reminded of.
-pub fn reminded(name: Str, since: Checkpoint) -> List<Text> {
-  since.outgoing_calls("MAIL {name}@example.com").filter_map(call => {
-    Text(try last_as_reply([call]).header("subject").strip_prefix("Any days away during "))
-      .replace("?", "")
-  })
-}
-
-fn last_body(name: Str, since: Checkpoint) -> Text {
-  copy last_as_reply(since.outgoing_calls("MAIL {name}@example.com")).body
-}
-
-// Expects Ann's reminder of this topic at 9 AM on that day, and none before.
-pub fn expect_reminder(title: Text, day: Day) {
-  since = checkpoint()
-  skip_to(day, 9)
-  expect reminded("ann", since) == []
-  wait(30s)
-  expect reminded("ann", since) == [title]
-}
-
 test "each member's parent is reminded of a topic once, ten days ahead or at the next 9 AM" {
   play(() => {
     ((circle, _, _), since) = (circle_at_noon(), checkpoint())
     primes = plan(circle.leader, "Primes", [20, 27])
     circle.ada.enter_days(27, 27)
     expect_reminder("Knots", 2)
-    expect not last_body("bob", since).contains("Ada")
+    expect not last_email("bob", since).contains("Ada")
     expect_reminder("Primes", 10)
 
-    expect last_body("ann", since).lines()[..6] == [
+    expect last_email("ann", since).lines()[..6] == [
       "Primes meets on:",
       "- Saturday, March 20 at 10:00 AM",
       "- Saturday, March 27 at 10:00 AM",
@@ -52,9 +30,9 @@ test "each member's parent is reminded of a topic once, ten days ahead or at the
       "",
     ]
 
-    expect last_body("ann", since).contains("enter any other days away")
-    expect last_body("bob", since).contains("Ben isn't away on any of these dates.")
-      and not last_body("bob", since).contains("Ada")
+    expect last_email("ann", since).contains("enter any other days away")
+    expect last_email("bob", since).contains("Ben isn't away on any of these dates.")
+      and not last_email("bob", since).contains("Ada")
 
     skip_to(11, 12)
     april_3 = time.Date { year: 2027, month: 4, day: 3 }
@@ -88,7 +66,7 @@ test "an address gets one reminder, which has just its own members" {
     wait(6m)
 
     expect_reminder("Knots", 2)
-    (to_ann, to_al) = (last_body("ann", since), last_body("al", since))
+    (to_ann, to_al) = (last_email("ann", since), last_email("al", since))
     expect to_ann.contains("Ada is away on March 6 and March 13.")
       and to_ann.contains("Abe isn't away")
       and not to_ann.contains("Amy")

@@ -4,8 +4,8 @@ import calls { Seen }
 import test_tabs
 import time { Date }
 import server/scenarios { checkpoint, kill, set_peer, start, wait }
+import ./inbox { only_email, subjects }
 import ./main { play }
-import ./move_mail { only_email, subjects }
 import ./planning
 import ./roster
 import ./sample_circle { change_parents, change_settings, circle_at_noon, march, plan, skip_to }

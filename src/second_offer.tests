@@ -2,9 +2,9 @@
 // on March 1, with Knots planned for March 6 and 13.
 import calls { Edit }
 import server/scenarios { Checkpoint, checkpoint, set_peer, wait }
+import ./inbox { offered, only_email, subjects }
 import ./main { play }
 import ./model/child { Profile }
-import ./move_mail { only_email, subjects }
 import ./roster { Listing }
 import ./sample_circle { Family, Sample, circle_at_noon }
 import ./family
@@ -26,7 +26,7 @@ fn ask_again(circle: Sample, wes: Family) {
 
 // The dates and the deadline are those of the first offer.
 fn expect_the_same_offer(name: Str, since: Checkpoint) {
-  expect subjects(name, since) == ["A guest place for Wes in Knots"]
+  expect subjects(name, since) == [offered]
   expect only_email(name, since).lines()[1..5] == [
     "- Saturday, March 6 at 10:00 AM",
     "- Saturday, March 13 at 10:00 AM",
