@@ -49,3 +49,6 @@ pub fn expect_reminder(title: Text, day: Day) {
   wait(30s)
   expect reminded("ann", since) == [title]
 }
+
+// Ada's parent and Ben's each get one.
+pub fn to_members(subject: Text) -> List<Text> { List.filled(2, subject) }

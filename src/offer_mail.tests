@@ -1,39 +1,66 @@
-// The five minutes that an email about an offer waits. The scenes begin at 9 AM on March 1.
-import calls { Seen }
+// When an open offer is emailed, and what that says. offer_mail_endings.tests has the offers that
+// have gone, and offer_mail_repeats.tests has those that come again.
+import calls { Edit }
 import server/saved_state
 import server/scenarios { checkpoint, kill, move_clock, set_peer, start, wait }
-import ./inbox { all_subjects, last_email, offered, withdrawn }
+import ./inbox { all_subjects, last_email, offered, subjects, to_members }
 import ./main { play }
-import ./family
 import ./model/meeting { Meeting }
 import ./model/topic { Offer }
-import ./places
+import ./offer_scenes { nearly_offered, slip_ten_times }
 import ./planning
-import ./sample_circle { Family, Sample, change_settings, full_circle, march, waiting_family }
-import ./model/child { Child, Profile, Wait }
+import ./roster { Listing }
+import ./sample_circle { change_settings, full_circle, march, plan, set_up_room, waiting_family }
+import ./model/child { Child, Wait }
 
 with scenarios
 
-// Ada is away on March 6, so her absence on the 13th is all that Wes's offer needs.
-fn nearly_offered() -> (Sample, Family) {
-  (circle, wes) = (full_circle(), waiting_family("Wes"))
-  circle.ada.report([6])
-  move_clock(5h)
-  (circle, wes)
+test "an offer is emailed with its dates and its deadline, and only to that child's parent" {
+  play(() => {
+    (circle, _, _) = (full_circle(), waiting_family("Wes"), waiting_family("Xia"))
+    since = checkpoint()
+    circle.ada.report([6, 13])
+    wait(320s)
+    expect subjects("wes-parent", since) == [offered]
+    expect since.outgoing_calls("MAIL").size == 1
+
+    email = last_email("wes-parent", since)
+    expect email.contains("- Saturday, March 6 at 10:00 AM")
+      and email.contains("- Saturday, March 13 at 10:00 AM")
+    expect email.contains("by Thursday, March 4 at 8:00 PM")
+  })
 }
 
-// This takes two minutes.
-fn slip_ten_times(ada: Family) {
-  for _ in 0..10 {
-    ada.report([13])
-    wait(6s)
-    ada.take_back(13)
-    wait(6s)
-  }
+test "a parent who has yet to answer is told when an earlier meeting brings the deadline forward" {
+  play(() => {
+    (leader, _) = (set_up_room(2), waiting_family("Wes"))
+    knots = plan(leader, "Knots", [6, 13])
+    wait(6m)
+
+    since = checkpoint()
+    leader.send(Server.planning.add_meeting(knots, march(2)))
+    wait(320s)
+    expect subjects("wes-parent", since) == ["Knots has new dates or times"]
+    expect last_email("wes-parent", since)
+      .contains("accept or decline by Tuesday, March 2 at 10:00 AM")
+  })
 }
 
-// Ada's parent and Ben's each get one.
-fn to_members(subject: Text) -> List<Text> { List.filled(2, subject) }
+test "an open offer is emailed to an address that the leader corrects, and not again to the other" {
+  play(() => {
+    circle = full_circle()
+    listing = Listing { name: "Xia", parent: "xena@example.com", other_parent: "typo@example.com" }
+    xia = circle.leader.send(Server.roster.add_waiting(listing))
+    circle.ada.report([6, 13])
+    wait(6m)
+
+    (since, corrected) = (checkpoint(), Listing { ..listing, other_parent: "xavi@example.com" })
+    _ = circle.leader.send(Server.roster.update(xia, Edit.of(listing, corrected)))
+    wait(320s)
+    expect subjects("xavi", since) == ["A guest place for Xia in Knots"]
+    expect since.outgoing_calls("MAIL").size == 1
+  })
+}
 
 test "an offer that comes and goes within five minutes is never emailed" {
   play(() => {
@@ -67,100 +94,48 @@ test "an offer shows at once, and is emailed five minutes after the first change
   })
 }
 
-test "an offer that comes back is only emailed again if its deadline is new" {
+test "an email outlasts an outage and a restart, unless it's out of date or its reader has gone" {
   play(() => {
-    (circle, _) = nearly_offered()
-    circle.ada.report([13])
-    wait(3h)
+    (circle, wes) = (full_circle(), waiting_family("Wes"))
+    listing = Listing { name: "Xia", parent: "xena@example.com", other_parent: "typo@example.com" }
+    xia = circle.leader.send(Server.roster.add_waiting(listing))
+    set_peer("smtp", :down)
+    circle.ada.report([6, 13])
+    wait(301s)
+    wes.decline("Knots")
+    wait(301s)
+    _ = circle.leader.send(Server.roster.update(xia, Edit.of(listing, Listing {
+      ..listing,
+      other_parent: "",
+    })))
+
+    kill()
+    since = checkpoint()
+    set_peer("smtp", :ok)
+    start([])
+    wait(10m + 20s)
+    expect subjects("xena", since) == ["A guest place for Xia in Knots"]
+    expect since.outgoing_calls("MAIL").size == 1
+  })
+}
+
+test "an offer that ran out while the server was down isn't emailed" {
+  play(() => {
+    (circle, _, _) = (full_circle(), waiting_family("Wes"), waiting_family("Xia"))
+    is_still_waiting = each(true, false)
+    set_peer("smtp", :down, optional: is_still_waiting)
+    circle.ada.report([6, 13])
+    wait(if is_still_waiting { 5s } else { 305s })
+    kill()
+    move_clock(100h)  // to 08:00 on March 5, in New York
 
     since = checkpoint()
-    for expected in [List<Text>(), [offered]] {
-      circle.ada.take_back(13)
-      wait(1m)
-      circle.ada.report([13])
-      wait(24h)
-      expect all_subjects(since) == expected
-    }
-
-    expect last_email("wes-parent", since).contains("by Friday, March 5 at 8:00 PM")
-    circle.ada.take_back(13)
-    wait(295s)
-    expect all_subjects(since) == [offered]
-    wait(10s)
-    expect all_subjects(since) == [offered, withdrawn]
-  })
-}
-
-// Wes's parent has just had the email of his offer.
-fn emailed_offer() -> (Sample, Family) {
-  (circle, wes) = nearly_offered()
-  circle.ada.report([13])
-  wait(6m)
-  (circle, wes)
-}
-
-test "a family isn't told of an ending that they know of, even after a slip" {
-  play(() => {
-    ((circle, wes), since) = (emailed_offer(), checkpoint())
-    slip_ten_times(circle.ada)
-    circle.ada.report([13])
-    match each("accept", "decline", "leave", "run out") {
-      "accept" => wes.accept("Knots")
-      "decline" => wes.decline("Knots")
-      "leave" => wes.parent.send(Server.family.leave_waiting_list(wes.child_id))
-      else => move_clock(96h)
-    }
-
-    wait(1h)
-    expect all_subjects(since) == []
-  })
-}
-
-test "after declining, a family only hears of the end of a later offer that they were emailed" {
-  play(() => {
-    ((circle, wes), since) = (emailed_offer(), checkpoint())
-    wes.decline("Knots")
-    has_same_deadline = each(true, false)
-    if not has_same_deadline { move_clock(24h) }
-    wes.parent.send(Server.places.ask_again(circle.knots, wes.child_id))
-    if has_same_deadline { wait(6m) }
-    circle.ada.take_back(13)
-    wait(6m)
-    expect all_subjects(since) == if has_same_deadline { [offered, withdrawn] } else { [] }
-  })
-}
-
-test "a new time that was waiting to be emailed goes at once when the place is accepted" {
-  play(() => {
-    ((circle, wes), since) = (emailed_offer(), checkpoint())
-    change_settings(circle.leader, it => it.time.hour = 11)
-    wes.accept("Knots")
-    wait(5s)
-    expect last_email("wes-parent", since).contains("- Saturday, March 6 at 11:00 AM")
-    wait(1h)
-    expect all_subjects(since).sorted()
-      == ["Knots has new dates or times"] + to_members("Math Circle now meets at 11:00 AM")
-  })
-}
-
-test "an offer is emailed again if the last email canceled the place" {
-  play(() => {
-    ((circle, wes), since) = (emailed_offer(), checkpoint())
-    wes.accept("Knots")
-    circle.leader.send(Server.family.leave_waiting_list(wes.child_id))
-    wait(5s)
-    _ = wes.parent.send(Server.family.join_waiting_list(Profile { name: "Wes" }))
-    wait(6m)
-    expect all_subjects(since) == ["Wes's place in Knots is canceled", offered]
-  })
-}
-
-test "an emailed offer whose topic is canceled is withdrawn by name" {
-  play(() => {
-    ((circle, _), since) = (emailed_offer(), checkpoint())
-    circle.leader.send(Server.planning.cancel_topic(circle.knots, Seen.of(0)))
-    wait(6m)
-    expect all_subjects(since) == to_members("Knots is off on March 6 and March 13") + [withdrawn]
+    set_peer("smtp", :ok)
+    start([])
+    wait(320s)
+    expect subjects("wes-parent", since) == []
+    wait(20s)
+    expect subjects("xia-parent", since) == ["A guest place for Xia in Knots"]
   })
 }
 
@@ -182,18 +157,6 @@ test "waits that end while mail is down send one email, even days later" {
     expect all_subjects(since).sorted()
       == [offered] + to_members("Math Circle now meets at 12:00 PM")
     expect last_email("wes-parent", since).contains("March 6 at 12:00 PM")
-  })
-}
-
-test "an offer that's withdrawn while its email is on the way is followed by another" {
-  play(() => {
-    ((circle, _), since) = (nearly_offered(), checkpoint())
-    set_peer("smtp", :slow(20s))
-    circle.ada.report([13])
-    wait(305s)
-    circle.ada.take_back(13)
-    wait(10m)
-    expect all_subjects(since) == [offered, withdrawn]
   })
 }
 

@@ -1,30 +1,74 @@
-// When a family mustn't be told that an offer has gone. The scenes begin at noon on March 1, with
-// Knots planned for March 6 and 13.
+// When a family is told that an offer has gone, and when they mustn't be.
 import calls { Seen }
 import server/scenarios { checkpoint, kill, move_clock, set_peer, start, wait }
-import ./inbox { offered, subjects, withdrawn }
+import ./inbox { all_subjects, offered, subjects, to_members, withdrawn }
 import ./main { play }
-import ./model/child { Profile }
+import ./offer_scenes {
+  add_wes_as_a_member, email_the_offer, nearly_offered, offer_of_a_third_chair, slip_ten_times,
+  take_off_the_list,
+}
+import ./places
 import ./roster
-import ./sample_circle { Family, Sample, add_member_for, change_settings, circle_at_noon, skip_to }
+import ./sample_circle { add_member_for, change_settings, circle_at_noon, skip_to }
 import ./family
 import ./planning
 
 with scenarios
 
-// It's 1 PM, and Wes's parent has been emailed the offer of a third chair.
-fn offer_of_a_third_chair() -> (Sample, Family, Family) {
-  (circle, wes, xia) = circle_at_noon()
-  change_settings(circle.leader, it => it.chairs = 3)
-  wait(1h)
-  (circle, wes, xia)
+test "a family isn't told of an ending that they know of, even after a slip" {
+  play(() => {
+    (circle, wes) = nearly_offered()
+    since = email_the_offer(circle)
+    slip_ten_times(circle.ada)
+    circle.ada.report([13])
+    match each("accept", "decline", "leave", "run out") {
+      "accept" => wes.accept("Knots")
+      "decline" => wes.decline("Knots")
+      "leave" => wes.parent.send(Server.family.leave_waiting_list(wes.child_id))
+      else => move_clock(96h)
+    }
+
+    wait(1h)
+    expect all_subjects(since) == []
+  })
 }
 
-fn take_off_the_list(circle: Sample, child: Family) {
-  circle.leader.send(Server.family.leave_waiting_list(child.child_id))
+test "after declining, a family only hears of the end of a later offer that they were emailed" {
+  play(() => {
+    (circle, wes) = nearly_offered()
+    since = email_the_offer(circle)
+    wes.decline("Knots")
+    has_same_deadline = each(true, false)
+    if not has_same_deadline { move_clock(24h) }
+    wes.parent.send(Server.places.ask_again(circle.knots, wes.child_id))
+    if has_same_deadline { wait(6m) }
+    circle.ada.take_back(13)
+    wait(6m)
+    expect all_subjects(since) == if has_same_deadline { [offered, withdrawn] } else { [] }
+  })
 }
 
-fn add_wes_as_a_member(circle: Sample) { _ = add_member_for(circle.leader, "Wes", "wes-parent") }
+test "an emailed offer whose topic is canceled is withdrawn by name" {
+  play(() => {
+    (circle, _) = nearly_offered()
+    since = email_the_offer(circle)
+    circle.leader.send(Server.planning.cancel_topic(circle.knots, Seen.of(0)))
+    wait(6m)
+    expect all_subjects(since) == to_members("Knots is off on March 6 and March 13") + [withdrawn]
+  })
+}
+
+test "an offer that's withdrawn while its email is on the way is followed by another" {
+  play(() => {
+    ((circle, _), since) = (nearly_offered(), checkpoint())
+    set_peer("smtp", :slow(20s))
+    circle.ada.report([13])
+    wait(305s)
+    circle.ada.take_back(13)
+    wait(10m)
+    expect all_subjects(since) == [offered, withdrawn]
+  })
+}
 
 test "a child who is taken off the list is told so, unless they've become a member" {
   play(() => {
@@ -76,19 +120,6 @@ test "nor is one who becomes a member while mail is down, unless the topic is ca
     wait(1h)
     expect subjects("wes-parent", since)
       == if loss == "topic" { ["Wes's place in Knots is canceled"] } else { [] }
-  })
-}
-
-test "a child who has been a member since their last offer is emailed the next one" {
-  play(() => {
-    ((circle, wes, xia), since) = (offer_of_a_third_chair(), checkpoint())
-    for child in [copy xia, copy wes] { take_off_the_list(circle, child) }
-    add_wes_as_a_member(circle)
-    wait(1h)
-    circle.leader.send(Server.roster.remove_member(wes.child_id))
-    _ = wes.parent.send(Server.family.join_waiting_list(Profile { name: "Wes" }))
-    wait(1h)
-    expect subjects("wes-parent", since) == [offered]
   })
 }
 
