@@ -1,9 +1,17 @@
 // What the tests of an offer's emails share.
-import server/scenarios { Checkpoint, checkpoint, move_clock, wait }
+import time { Day }
+import server/scenarios { Checkpoint, TestClient, checkpoint, move_clock, wait }
+import ./account { joined }
 import ./family
+import ./model/child { Profile }
+import ./model/circle { DaysToAnswer }
+import ./places { GuestPlace }
+import ./roster { Waiting }
 import ./sample_circle {
-  Family, Sample, add_member_for, change_settings, circle_at_noon, full_circle, waiting_family,
+  Family, Sample, add_member_for, change_settings, circle_at_noon, full_circle, plan, set_up_room,
+  waiting_family,
 }
+import ./schedule { TopicSummary }
 
 // It's 9 AM on March 1, and only Wes is waiting. Ada is away on March 6, so her absence on the 13th
 // is all that his offer needs.
@@ -46,3 +54,20 @@ pub fn take_off_the_list(circle: Sample, child: Family) {
 pub fn add_wes_as_a_member(circle: Sample) {
   _ = add_member_for(circle.leader, "Wes", "wes-parent")
 }
+
+// The room's one chair has no member, and Will's child Wes is the only one waiting.
+pub data OneChair { leader: TestClient, will: TestClient, wes: Text, knots: Text }
+
+// Knots meets on these days of March.
+pub fn OneChair.new(days: [Day], days_to_answer: DaysToAnswer) -> OneChair {
+  (leader, will) = (set_up_room(1), joined("will"))
+  change_settings(leader, it => it.days_to_answer = days_to_answer)
+  wes = will.send(Server.family.join_waiting_list(Profile { name: "Wes" }))
+  OneChair { knots: plan(leader, "Knots", days), leader, will, wes }
+}
+
+// Wes's row in the waiting list, unless he has left it.
+pub fn OneChair.waiting(self) -> Waiting? { copy @leader.send(Server.roster.waiting()).first() }
+
+pub fn OneChair.place(self) -> GuestPlace? { copy @waiting()?.places.first() }
+pub fn OneChair.topic(self) -> TopicSummary { @leader.send(Server.schedule.one(@knots)) }

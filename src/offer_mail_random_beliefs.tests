@@ -2,17 +2,16 @@
 // follows what their parent believes. That comes only from their email and from what they did.
 import calls { Seen }
 import zone
-import server/scenarios { Checkpoint, TestClient, checkpoint, move_clock, set_peer, wait }
-import ./account { joined }
+import server/scenarios { Checkpoint, checkpoint, move_clock, set_peer, wait }
 import ./days_away
 import ./family
 import ./main { play }
 import ./model/child { Profile }
-import ./places { GuestPlace }
+import ./offer_scenes { OneChair }
+import ./places
 import ./planning
 import ./roster
-import ./sample_circle { add_member_for, change_settings, march, plan, set_up_room }
-import ./schedule
+import ./sample_circle { add_member_for, march }
 
 type Step =
   | accept
@@ -30,72 +29,64 @@ type Pause = a_minute | as_it_goes | until_it_has_gone | outage
 
 type Steps = List<(Step, Pause)> where 10 <= it.size <= 20
 
-// The room's one chair has no member, and Will's child Wes is the only one waiting.
-data Scene { leader: TestClient, will: TestClient, wes: Text, knots: Text }
-
-fn Scene.new() -> Scene {
-  (leader, will) = (set_up_room(1), joined("will"))
-  change_settings(leader, it => it.days_to_answer = 1)
-  wes = will.send(Server.family.join_waiting_list(Profile { name: "Wes" }))
-  Scene { knots: plan(leader, "Knots", [27, 30]), leader, will, wes }
-}
-
-fn Scene.place(self) -> GuestPlace? {
-  copy @leader.send(Server.roster.waiting()).first()?.places.first()
-}
-
 // The deadline of the open offer, as an email gives it.
-fn Scene.deadline(self) -> Text? {
-  :offered(deadline) = (try @place()).status else return none
+fn deadline_of(scene: OneChair) -> Text? {
+  :offered(deadline) = (try scene.place()).status else return none
   zone.format("%A, %B %-d at %-I:%M %p", deadline.date.start_of_day() + 1h * deadline.time.hour)
 }
 
-fn Scene.is_member(self) -> Bool {
-  @leader.send(Server.roster.members()).any(it => it.id == @wes)
+fn is_wes_a_member(scene: OneChair) -> Bool {
+  scene.leader.send(Server.roster.members()).any(it => it.id == scene.wes)
 }
 
 // Skips to three minutes before the open offer's deadline, until the clocks change on March 14.
-fn Scene.near_the_deadline(self) {
-  some(:offered(deadline)) = @place()?.status else return
+fn near_the_deadline(scene: OneChair) {
+  some(:offered(deadline)) = scene.place()?.status else return
   time_left = (deadline.date.start_of_day() + 1h * (deadline.time.hour + 5)).ms() - checkpoint().at
   if deadline.date < march(14) { move_clock(max(Duration.from_ms(time_left) - 3m, 0s)) }
 }
 
-fn Scene.apply(self, step: Step) {
-  sender = if step is :enter_day_away(true) | :leave(true) { @leader } else { @will }
+fn apply(scene: OneChair, step: Step) {
+  sender = if step is :enter_day_away(true) | :leave(true) { scene.leader } else { scene.will }
   match step {
-    :accept => sender.send(Server.places.accept(Seen.of((@place() else return).invitation)))
-    :decline => sender.send(Server.places.decline(@knots, @wes))
-    :enter_day_away(_) => sender.send(Server.days_away.enter(@wes, march(27), march(27)))
-    :leave(_) => sender.send(Server.family.leave_waiting_list(@wes))
-    :lose_the_chair => _ = add_member_for(@leader, "Ada", "ann")
+    :accept => sender.send(Server.places.accept(Seen.of((scene.place() else return).invitation)))
+    :decline => sender.send(Server.places.decline(scene.knots, scene.wes))
+    :enter_day_away(_) => sender.send(Server.days_away.enter(scene.wes, march(27), march(27)))
+    :leave(_) => sender.send(Server.family.leave_waiting_list(scene.wes))
+    :lose_the_chair => _ = add_member_for(scene.leader, "Ada", "ann")
     :become_a_member(is_taken_off_first) => {
-      if is_taken_off_first { @leader.send(Server.family.leave_waiting_list(@wes)) }
-      if @leader.send(Server.roster.waiting()).is_empty() {
-        _ = add_member_for(@leader, "Wes", "will")
+      if is_taken_off_first {
+        scene.leader.send(Server.family.leave_waiting_list(scene.wes))
+      }
+
+      if scene.waiting() is none {
+        _ = add_member_for(scene.leader, "Wes", "will")
       } else {
-        _ = @leader.send(Server.roster.make_member(@wes))
+        _ = scene.leader.send(Server.roster.make_member(scene.wes))
       }
     }
     :move_last_meeting(is_nearly_out_of_time) => {
-      if is_nearly_out_of_time { @near_the_deadline() }
-      last = @leader.send(Server.schedule.one(@knots)).meetings[1].date
-      @leader.send(
-        Server.planning.move_meeting(@knots, last, march(if last.day == 30 { 31 } else { 30 }))
+      if is_nearly_out_of_time { near_the_deadline(scene) }
+      last = scene.topic().meetings[1].date
+      scene.leader.send(
+        Server.planning.move_meeting(scene.knots, last, march(if last.day == 30 { 31 } else { 30 }))
       )
     }
     :ask_for_the_place => {
-      for member in @leader.send(Server.roster.members()) {
-        @leader.send(Server.roster.remove_member(member.id))
+      for member in scene.leader.send(Server.roster.members()) {
+        scene.leader.send(Server.roster.remove_member(member.id))
       }
 
-      if @leader.send(Server.roster.waiting()).is_empty() {
-        _ = @will.send(Server.family.join_waiting_list(Profile { name: "Wes" }))
+      if scene.waiting() is none {
+        _ = scene.will.send(Server.family.join_waiting_list(Profile { name: "Wes" }))
       }
 
-      if @place()?.status is some(:confirmed) { @will.send(Server.places.give_back(@knots, @wes)) }
-      @will.send(Server.days_away.take_back(@wes, march(27), march(27)))
-      @will.send(Server.places.ask_again(@knots, @wes))
+      if scene.place()?.status is some(:confirmed) {
+        scene.will.send(Server.places.give_back(scene.knots, scene.wes))
+      }
+
+      scene.will.send(Server.days_away.take_back(scene.wes, march(27), march(27)))
+      scene.will.send(Server.places.ask_again(scene.knots, scene.wes))
     }
   }
 }
@@ -123,16 +114,16 @@ fn skip(time: Duration) {
   wait(10s)
 }
 
-fn play_step(scene: Scene, edit belief: Belief, step: Step, pause: Pause, is_slow: Bool) {
-  (since, had_offer) = (checkpoint(), scene.deadline() is not none)
+fn play_step(scene: OneChair, edit belief: Belief, step: Step, pause: Pause, is_slow: Bool) {
+  (since, had_offer) = (checkpoint(), deadline_of(scene) is not none)
   if pause is :outage { set_peer("smtp", :down, optional: true) }
-  scene.apply(step) catch e { expect e.kind is :invalid }
+  apply(scene, step) catch e { expect e.kind is :invalid }
   if had_offer and step is :accept | :decline | :enter_day_away(false) | :leave(false) {
     belief.deadline = none
   }
 
   // Until its email is due, a child's parent may not know that they've become a member.
-  (deadline, is_member) = (scene.deadline(), scene.is_member())
+  (deadline, is_member) = (deadline_of(scene), is_wes_a_member(scene))
   skip(if pause is :a_minute and not is_member { 70s } else { 305s })
   if pause is :outage {
     set_peer("smtp", if is_slow { :slow(20s) } else { :ok }, optional: true)
@@ -143,7 +134,7 @@ fn play_step(scene: Scene, edit belief: Belief, step: Step, pause: Pause, is_slo
     wait(45s)
   }
 
-  ran_out_at = if scene.deadline() is none { deadline } else { none }
+  ran_out_at = if deadline_of(scene) is none { deadline } else { none }
   belief.read_email(since, ran_out_at, is_member)
 
   // The email about a confirmed place goes at once, so only an outage holds it until he's a member.
@@ -151,14 +142,14 @@ fn play_step(scene: Scene, edit belief: Belief, step: Step, pause: Pause, is_slo
     expect since.outgoing_calls("MAIL").all(it => not it.body.contains("has canceled"))
   }
 
-  if pause is :until_it_has_gone | :outage { expect belief.deadline == scene.deadline() }
+  if pause is :until_it_has_gone | :outage { expect belief.deadline == deadline_of(scene) }
 }
 
 test "a parent who has had their email knows how their offer stands" (steps: Steps, is_slow: Bool)
     with scenarios {
   set_time_limit(5m)
   play(() => {
-    scene = Scene()
+    scene = OneChair([27, 30], 1)
     if is_slow { set_peer("smtp", :slow(20s), optional: true) }
     var belief = Belief {}, is_with_relay = false
     for (step, drawn) in steps {
@@ -167,7 +158,7 @@ test "a parent who has had their email knows how their offer stands" (steps: Ste
       is_with_relay = is_slow and pause is :a_minute | :as_it_goes
 
       // Most steps end the offer, so it's asked for again after each one that finds none.
-      had_offer = scene.deadline() is not none
+      had_offer = deadline_of(scene) is not none
       play_step(scene, edit belief, step, pause, is_slow)
       if not had_offer {
         play_step(scene, edit belief, :ask_for_the_place, pause, is_slow)

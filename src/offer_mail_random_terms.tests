@@ -3,19 +3,18 @@ import calls { Edit, Seen }
 import time { Day }
 import zone
 import server/scenarios {
-  Checkpoint, Reply, TestClient, checkpoint, kill, last_as_reply, move_clock, set_peer, start, wait,
+  Checkpoint, Reply, checkpoint, kill, last_as_reply, move_clock, set_peer, start, wait,
 }
-import ./account { joined }
 import ./days_away
 import ./inbox { meetings_in, reminded }
 import ./main { play }
 import ./model/circle { DaysToAnswer }
+import ./offer_scenes { OneChair }
 import ./places { Deadline, GuestPlace, Invitation }
 import ./planning
 import ./room { Settings }
 import ./roster { Listing, Waiting }
-import ./sample_circle { add_member_for, change_settings, march, plan, set_up_room }
-import ./schedule { TopicSummary }
+import ./sample_circle { add_member_for, change_settings, march }
 
 const email_wait = 5m
 
@@ -44,59 +43,48 @@ type HoursDown = Int where 1 <= it <= 100
 // Each step may be followed by an outage, which begins before its emails have gone.
 type Steps = List<(Step, HoursDown?)> where 5 <= it.size <= 15
 
-// The room's one chair has no member, and Will's child Wes is the only one waiting.
-data Scene { leader: TestClient, will: TestClient, knots: Text }
+fn row_of_wes(scene: OneChair) -> Waiting { scene.waiting() else panic("no step takes him off") }
 
-fn Scene.new() -> Scene {
-  (leader, will) = (set_up_room(1), joined("will"))
-  _ = leader.send(Server.roster.add_waiting(Listing { name: "Wes", parent: "will@example.com" }))
-  Scene { knots: plan(leader, "Knots", [6, 13]), leader, will }
-}
-
-fn Scene.wes(self) -> Waiting { copy @leader.send(Server.roster.waiting())[0] }
-
-fn Scene.topic(self) -> TopicSummary { @leader.send(Server.schedule.one(@knots)) }
-
-fn Scene.apply(self, step: Step) {
-  Waiting { id, listing, .. } = @wes()
-  dates = @topic().meetings.map(meeting => meeting.date)
-  invitation = Invitation { topic_id: @knots, child_id: id, dates }
+fn apply(scene: OneChair, step: Step) {
+  Waiting { id, listing, .. } = row_of_wes(scene)
+  dates = scene.topic().meetings.map(meeting => meeting.date)
+  invitation = Invitation { topic_id: scene.knots, child_id: id, dates }
   match step {
-    :add_meeting(day) => @leader.send(Server.planning.add_meeting(@knots, march(day)))
+    :add_meeting(day) => scene.leader.send(Server.planning.add_meeting(scene.knots, march(day)))
     :move_first_meeting(day) =>
-      @leader.send(Server.planning.move_meeting(@knots, dates[0], march(day)))
+      scene.leader.send(Server.planning.move_meeting(scene.knots, dates[0], march(day)))
     :cancel_first_meeting =>
-      @leader.send(Server.planning.cancel_meeting(@knots, invitation.dates[0]))
-    :set_hour(hour) => change_settings(@leader, it => it.time.hour = hour)
-    :set_zone(is_london) => change_settings(@leader, it => {
+      scene.leader.send(Server.planning.cancel_meeting(scene.knots, invitation.dates[0]))
+    :set_hour(hour) => change_settings(scene.leader, it => it.time.hour = hour)
+    :set_zone(is_london) => change_settings(scene.leader, it => {
       it.zone_name = if is_london { "Europe/London" } else { "America/New_York" }
     })
-    :set_days_to_answer(days) => change_settings(@leader, it => it.days_to_answer = days)
+    :set_days_to_answer(days) => change_settings(scene.leader, it => it.days_to_answer = days)
     :set_other_parent(who) => {
       other_parent: Text = if who is :nobody { "" } else { "{who.name}@example.com" }
-      _ = @leader.send(Server.roster.update(id, Edit.of(listing, Listing {
+      _ = scene.leader.send(Server.roster.update(id, Edit.of(listing, Listing {
         ..listing,
         other_parent,
       })))
     }
     :lose_and_regain_the_chair =>
-      @leader.send(Server.roster.remove_member(add_member_for(@leader, "Ada", "ann")))
-    :lose_or_regain_the_chair => match @leader.send(Server.roster.members()).first() {
-      some(ada) => @leader.send(Server.roster.remove_member(ada.id))
-      none => _ = add_member_for(@leader, "Ada", "ann")
+      scene.leader.send(Server.roster.remove_member(add_member_for(scene.leader, "Ada", "ann")))
+    :lose_or_regain_the_chair => match scene.leader.send(Server.roster.members()).first() {
+      some(ada) => scene.leader.send(Server.roster.remove_member(ada.id))
+      none => _ = add_member_for(scene.leader, "Ada", "ann")
     }
     :away_for_last_meeting(is_by_leader) => {
-      sender = if is_by_leader { @leader } else { @will }
+      sender = if is_by_leader { scene.leader } else { scene.will }
       last = dates[dates.size - 1]
       sender.send(Server.days_away.enter(id, last, last))
     }
-    :take_back_days_away => @will.send(Server.days_away.take_back(id, dates[0], march(31)))
+    :take_back_days_away => scene.will.send(Server.days_away.take_back(id, dates[0], march(31)))
     :accept_and_give_back => {
-      @will.send(Server.places.accept(Seen.of(invitation)))
-      @will.send(Server.places.give_back(@knots, id))
+      scene.will.send(Server.places.accept(Seen.of(invitation)))
+      scene.will.send(Server.places.give_back(scene.knots, id))
     }
-    :decline => @will.send(Server.places.decline(@knots, id))
-    :ask_again => @will.send(Server.places.ask_again(@knots, id))
+    :decline => scene.will.send(Server.places.decline(scene.knots, id))
+    :ask_again => scene.will.send(Server.places.ask_again(scene.knots, id))
     :hours_pass(hours) => move_clock(1h * hours)
   }
 }
@@ -112,8 +100,8 @@ fn dates_in(body: Str) -> List<Text> {
   meetings_in(body).map(line => Text(line.cut_text(" at ").0))
 }
 
-fn Scene.expect_parents_to_know(self, since_start: Checkpoint, since_step: Checkpoint) {
-  Waiting { listing, places: held, .. } = @wes()
+fn expect_parents_to_know(scene: OneChair, since_start: Checkpoint, since_step: Checkpoint) {
+  Waiting { listing, places: held, .. } = row_of_wes(scene)
   if held.first() is some(place) and place.status is :offered(deadline) {
     for address in [listing.parent, listing.other_parent].filter(it => not it.is_empty()) {
       emails = since_start.outgoing_calls("MAIL {address}")
@@ -135,7 +123,7 @@ test "each parent's newest email has an open offer's terms, and none invites the
 ) with scenarios {
   set_time_limit(5m)
   play(() => {
-    (since_start, scene) = (checkpoint(), Scene())
+    (since_start, scene) = (checkpoint(), OneChair([6, 13], 3))
     wait(email_wait + 20s)
     for (step, hours_down) in steps {
       // Each step begins just after an hour, so that no offer runs out while its email waits.
@@ -144,7 +132,7 @@ test "each parent's newest email has an open offer's terms, and none invites the
 
       since_step = checkpoint()
       if hours_down is not none { set_peer("smtp", :down, optional: true) }
-      scene.apply(step) catch e { expect e.kind is :invalid }
+      apply(scene, step) catch e { expect e.kind is :invalid }
       if hours_down is some(hours) {
         kill()
         move_clock(1h * hours)
@@ -153,7 +141,7 @@ test "each parent's newest email has an open offer's terms, and none invites the
       }
 
       wait(email_wait + 20s)
-      scene.expect_parents_to_know(since_start, since_step)
+      expect_parents_to_know(scene, since_start, since_step)
     }
   })
 }
@@ -184,7 +172,9 @@ fn Inbox.receive(edit self, since: Checkpoint) {
   }
 }
 
-fn Scene.shown(self) -> (Waiting, Settings) { (@wes(), @leader.send(Server.room.get())) }
+fn screens_of(scene: OneChair) -> (Waiting, Settings) {
+  (row_of_wes(scene), scene.leader.send(Server.room.get()))
+}
 
 // Each step is followed by this many ticks of 70 s, and perhaps a restart.
 type Ticks = Int where 1 <= it <= 6
@@ -197,14 +187,14 @@ test "an email about an offer waits five minutes and no longer, and always says 
   play(() => {
     var inboxes = ["will", "wanda", "walt"].map(name => Inbox { address: "{name}@example.com" })
     inboxes[0].first_step = checkpoint().at
-    (since_start, scene) = (checkpoint(), Scene())
+    (since_start, scene) = (checkpoint(), OneChair([6, 13], 3))
 
     var quiet_time = 0s
     for (step, ticks, restarts) in steps {
       if scene.topic().stage is not :to_come { return }
-      (since_step, shown) = (checkpoint(), scene.shown())
+      (since_step, shown) = (checkpoint(), screens_of(scene))
       for edit inbox in inboxes { inbox.first_step = inbox.first_step else since_step.at }
-      scene.apply(step) catch e { expect e.kind is :invalid }
+      apply(scene, step) catch e { expect e.kind is :invalid }
 
       // Once the family has ended an offer, the same terms are news again.
       if shown.0.places.any(it => it.status is :offered(_))
@@ -221,9 +211,9 @@ test "an email about an offer waits five minutes and no longer, and always says 
       wait(70s * ticks)
       for edit inbox in inboxes { inbox.receive(since_step) }
 
-      is_quiet = scene.shown() == shown
+      is_quiet = screens_of(scene) == shown
       quiet_time = (if is_quiet { quiet_time } else { 0s }) + 70s * ticks
-      if quiet_time > email_wait { scene.expect_parents_to_know(since_start, checkpoint()) }
+      if quiet_time > email_wait { expect_parents_to_know(scene, since_start, checkpoint()) }
     }
   })
 }
