@@ -194,6 +194,29 @@ test "an earlier member who was away on the old date comes first on the new one"
   })
 }
 
+test "a move can be undone if the member who was away on the new date joined last" {
+  play(() => {
+    (circle, cy, dee) = with_cy_and_dee(false)
+    enter_day(circle, dee, 20)
+    circle.move(13, 20)
+    circle.move(20, 13)
+    expect days_of(circle) == [6, 13]
+    for id in [cy, dee] {
+      expect has_no_chair(circle, id, 6) and has_no_chair(circle, id, 13)
+    }
+  })
+}
+
+test "a topic with sixteen meetings takes no more, but can still move one" {
+  play(() => {
+    (circle, _, _) = circle_at_noon()
+    for day in 14..=27 { circle.add(Day(day)) }
+    expect circle.add(28) fails e and e.message == "A topic can have up to 16 meetings."
+    circle.move(27, 28)
+    expect days_of(circle).size == 16 and days_of(circle)[14..] == [26, 28]
+  })
+}
+
 test "in a topic that's under way, a meeting moves until it begins, with no second reminder" {
   play(() => {
     ((circle, _, _), since) = (circle_at_noon(), checkpoint())

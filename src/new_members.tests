@@ -3,9 +3,9 @@ import tasks
 import test_tabs { css }
 import server/scenarios { Checkpoint, checkpoint, move_clock, set_peer, wait }
 import ./account { joined }
-import ./inbox { meetings_in }
+import ./inbox { all_subjects, meetings_in, only_email, subjects }
 import ./main { play }
-import ./roster
+import ./roster { Listing }
 import ./sample_circle {
   Family, Sample, add_member_for, change_settings, circle_at_noon, full_circle, march, plan,
   waiting_family,
@@ -180,6 +180,54 @@ test "one email has the dates gained in every topic, apart from any that's repor
     set_peer("smtp", :ok)
     expect meetings_mailed("cat", since)
       == [[march_6, "- Wednesday, March 10 at 10:00 AM", march_13]]
+  })
+}
+
+test "a chair at an added meeting isn't emailed, but one that the member lacked is, to each address" {
+  play(() => {
+    (circle, wes, _) = circle_at_noon()
+    circle.leader.send(Server.roster.remove_member(circle.ada.child_id))
+    wes.accept("Knots")
+    cy = Listing { name: "Cy", parent: "cat@example.com", other_parent: "col@example.com" }
+    expect circle.leader.send(Server.roster.add_member(cy)).no_chair == [march(6), march(13)]
+    expect circle.add(20) fails e
+      and e.message
+        == "A confirmed guest would have no chair on March 20. Plan that meeting as a topic of its own."
+
+    var since = checkpoint()
+    circle.ben.enter_days(20, 20)
+    circle.add(20)
+    expect circle.leader.send(Server.roster.members()).map(it => copy it.no_chair)
+      == [[], [march(6), march(13)]]  // Ben and Cy
+    wait(1h)
+    expect subjects("wes-parent", since) == ["Knots has new dates or times"]
+    expect all_subjects(since).size == 1
+
+    since = checkpoint()
+    circle.ben.report([6])
+    for delay in [5s, 1h] {
+      wait(delay)
+      expect all_subjects(since) == ["Cy now has a chair", "Cy now has a chair"]
+    }
+
+    for name in ["cat", "col"] { expect meetings_in(only_email(name, since)) == [march_6] }
+  })
+}
+
+test "the email about a gained chair is given up after three days, though the others aren't" {
+  play(() => {
+    Scene { circle, .. } = Scene.with_two_guests()
+    set_peer("smtp", :down)
+    circle.ben.report([13])
+    circle.cancel(6)
+    hours_down = each(70, 74)
+    wait(1h * hours_down)
+
+    since = checkpoint()
+    set_peer("smtp", :ok)
+    wait(1h)
+    expect subjects("cat", since).has("Cy now has a chair") == (hours_down < 72)
+    expect subjects("cat", since).has("Knots is off on March 6")
   })
 }
 

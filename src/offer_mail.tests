@@ -3,14 +3,16 @@
 import calls { Edit }
 import server/saved_state
 import server/scenarios { checkpoint, kill, move_clock, set_peer, start, wait }
-import ./inbox { all_subjects, last_email, offered, subjects, to_members }
+import ./inbox { all_subjects, last_email, meetings_in, offered, only_email, subjects, to_members }
 import ./main { play }
 import ./model/meeting { Meeting }
 import ./model/topic { Offer }
-import ./offer_scenes { nearly_offered, slip_ten_times }
+import ./offer_scenes { email_the_offer, nearly_offered, slip_ten_times }
 import ./planning
 import ./roster { Listing }
-import ./sample_circle { change_settings, full_circle, march, plan, set_up_room, waiting_family }
+import ./sample_circle {
+  change_settings, circle_at_noon, full_circle, march, plan, set_up_room, waiting_family,
+}
 import ./model/child { Child, Wait }
 
 with scenarios
@@ -43,6 +45,30 @@ test "a parent who has yet to answer is told when an earlier meeting brings the 
     expect subjects("wes-parent", since) == ["Knots has new dates or times"]
     expect last_email("wes-parent", since)
       .contains("accept or decline by Tuesday, March 2 at 10:00 AM")
+  })
+}
+
+test "a new zone brings an offer's new deadline after five minutes, or a place's times at once" {
+  play(() => {
+    (circle, wes, _) = circle_at_noon()
+    (since, is_accepted) = (email_the_offer(circle), each(false, true))
+    if is_accepted { wes.accept("Knots") }
+    change_settings(circle.leader, it => it.zone_name = "America/Chicago")
+    expected: Text = if is_accepted { "Knots has new dates or times" } else { offered }
+    for delay in [5s, 290s] {
+      wait(delay)
+      expect all_subjects(since) == if is_accepted { [copy expected] } else { [] }
+    }
+
+    for delay in [10s, 1h] {
+      wait(delay)
+      expect all_subjects(since) == [copy expected]
+    }
+
+    email = only_email("wes-parent", since)
+    expect meetings_in(email)
+      == ["- Saturday, March 6 at 10:00 AM", "- Saturday, March 13 at 10:00 AM"]
+    expect email.contains("by Thursday, March 4 at 7:00 PM") != is_accepted
   })
 }
 

@@ -1,5 +1,5 @@
 // When a family is told that an offer has gone, and when they mustn't be.
-import calls { Seen }
+import calls { Edit, Seen }
 import server/scenarios { checkpoint, kill, move_clock, set_peer, start, wait }
 import ./inbox { all_subjects, offered, subjects, to_members, withdrawn }
 import ./main { play }
@@ -11,7 +11,7 @@ import ./places
 import ./roster
 import ./sample_circle { add_member_for, change_settings, circle_at_noon, skip_to }
 import ./family
-import ./planning
+import ./planning { Description }
 
 with scenarios
 
@@ -55,6 +55,25 @@ test "an emailed offer whose topic is canceled is withdrawn by name" {
     circle.leader.send(Server.planning.cancel_topic(circle.knots, Seen.of(0)))
     wait(6m)
     expect all_subjects(since) == to_members("Knots is off on March 6 and March 13") + [withdrawn]
+  })
+}
+
+test "a new title brings no email, and the offer is then withdrawn under it" {
+  play(() => {
+    (circle, _, _) = circle_at_noon()
+    since = email_the_offer(circle)
+    knots = Description { title: "Knots", about: "" }
+    renaming = Edit.of(knots, Description { ..knots, title: "Braids" })
+    _ = circle.leader.send(Server.planning.describe(circle.knots, renaming))
+    wait(1h)
+    circle.ada.take_back(13)
+    wait(295s)
+    expect all_subjects(since) == []
+    for delay in [10s, 1h] {
+      wait(delay)
+      expect subjects("wes-parent", since) == ["The place in Braids is no longer on offer"]
+      expect all_subjects(since).size == 1
+    }
   })
 }
 

@@ -3,9 +3,12 @@ import calls { Seen }
 import server/scenarios { checkpoint, wait }
 import ./inbox { all_subjects, last_email, offered, subjects, to_members, withdrawn }
 import ./main { play }
+import ./model/child { Profile }
 import ./offer_scenes { email_the_offer, nearly_offered }
 import ./planning
-import ./sample_circle { change_settings, full_circle, march, waiting_family }
+import ./sample_circle {
+  Family, change_settings, circle_at_noon, full_circle, march, waiting_family,
+}
 import ./family
 
 with scenarios
@@ -37,6 +40,32 @@ test "a parent hears of each change to a place that they didn't make themselves"
     circle.leader.send(Server.planning.cancel_topic(circle.knots, Seen.of(1)))
     wait(20s)
     expect subjects("wes-parent", since) == ["Wes's place in Knots is canceled"]
+  })
+}
+
+test "a parent of both a member and a guest gets an email about each when the topic is canceled" {
+  play(() => {
+    (circle, wes, xia) = circle_at_noon()
+    ann = circle.ada.parent
+    al = Family {
+      child_id: ann.send(Server.family.join_waiting_list(Profile { name: "Al" })),
+      parent: ann,
+    }
+
+    circle.ada.report([6, 13])
+    for family in [wes, xia] { family.decline("Knots") }
+    al.accept("Knots")
+    wait(1h)
+
+    (since, off) = (checkpoint(), Text("Knots is off on March 6 and March 13"))
+    circle.leader.send(Server.planning.cancel_topic(circle.knots, Seen.of(1)))
+    for delay in [5s, 1h] {
+      wait(delay)
+      expect subjects("ann", since).sorted() == ["Al's place in Knots is canceled", copy off]
+      expect subjects("bob", since) == [copy off] and all_subjects(since).size == 3
+    }
+
+    expect al.in_line().turns == 0
   })
 }
 

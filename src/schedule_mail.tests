@@ -4,11 +4,13 @@ import calls { Seen }
 import test_tabs
 import time { Date }
 import server/scenarios { checkpoint, kill, set_peer, start, wait }
-import ./inbox { only_email, subjects }
+import ./inbox { meetings_in, only_email, subjects }
 import ./main { play }
 import ./planning
 import ./roster
-import ./sample_circle { change_parents, change_settings, circle_at_noon, march, plan, skip_to }
+import ./sample_circle {
+  change_parents, change_settings, circle_at_noon, march, plan, skip_to, time_until,
+}
 
 with scenarios
 
@@ -102,6 +104,51 @@ test "the email that a meeting is off outlasts an outage and a restart, unless i
         "Its meetings to come are now:",
         "- Saturday, March 6 at 10:00 AM",
       ]
+    }
+  })
+}
+
+test "the email that a meeting is off still goes once its date has passed" {
+  play(() => {
+    (circle, _, _) = circle_at_noon()
+    skip_to(6, 7)
+    set_peer("smtp", :down)
+    circle.cancel(6)
+    wait(time_until(11, 12))
+    since = checkpoint()
+    set_peer("smtp", :ok)
+    wait(1h)
+    for name in ["ann", "bob"] {
+      expect subjects(name, since) == ["Knots is off on March 6"]
+      expect meetings_in(only_email(name, since)) == ["- Saturday, March 13 at 10:00 AM"]
+    }
+  })
+}
+
+test "a move, a canceled meeting and a new time that are held up each give the meetings as they are" {
+  play(() => {
+    (circle, _, _) = circle_at_noon()
+    set_peer("smtp", :down)
+    circle.move(13, 20)
+    circle.cancel(6)
+    change_settings(circle.leader, it => it.time.minute = 30)
+    kill()
+    start([])
+    wait(12m)
+    since = checkpoint()
+    set_peer("smtp", :ok)
+    wait(1h)
+    for name in ["ann", "bob"] {
+      expect subjects(name, since).sorted() == [
+        "Knots has moved from March 13 to March 20",
+        "Knots is off on March 6",
+        "Math Circle now meets at 10:30 AM",
+      ]
+
+      for email in since.outgoing_calls("MAIL {name}@example.com") {
+        expect meetings_in(email.body) == ["- Saturday, March 20 at 10:30 AM"]
+          or email.body.contains("The next meeting is Knots, on Saturday, March 20 at 10:30 AM.")
+      }
     }
   })
 }
