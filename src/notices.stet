@@ -5,7 +5,7 @@ import server/jobs
 import server/saved_state { Tx }
 import ./model/circle { Circle }
 import ./model/topic { Topic }
-import ./offer_mail { MailKey, OfferMail, Outcome, terms_of }
+import ./offer_mail { OfferChange, Outcome, terms_of }
 import ./state { State }
 
 // `offer_changed` stands for whichever of the others is news when the email is written, if any is.
@@ -71,82 +71,39 @@ pub ScheduleNotices is jobs.Queue {
 pub fn queue_for_change(before: State, edit after: State, edit tx: Tx) {
   claim identical(after, State { ..old after, offer_mail: after.offer_mail })
 
-  for child_id, dates in chairs_gained(before, after) {
-    for address in after.children.get(child_id)?.parents else [] {
-      ChairNotices {}.add(edit tx, address, ChairNotice { address, child_id, dates })
-    }
-  }
-
+  tell_of_gained_chairs(before, after, edit tx)
   if after.circle.time != before.circle.time and after.next_meeting(tx.now) is not none {
     tell_members(after, edit tx, :new_time(after.circle.time))
   }
 
   for topic_id in Set.of(before.topics.all().keys() + after.topics.all().keys()) {
     (earlier, later) = (before.topics.get(topic_id), after.topics.get(topic_id))
-    if earlier == later and later?.offers.is_empty() == true { continue }
+
+    // Members and guests only hear of changes to the topic itself. But an open offer can be news in
+    // one that hasn't changed, if the circle has a new zone or the child has a new address.
+    is_same = earlier == later
+    if is_same and later?.offers.is_empty() == true { continue }
+
     title = later?.title else (earlier?.title else "")
-    (lost, gained) = (dates_only_in(earlier, later), dates_only_in(later, earlier))
-    if (lost.first(), gained.first()) is (some(old_date), some(new_date)) {
-      for address in after.member_addresses() {
-        MoveNotices {}.add(edit tx, address, MoveNotice { address, topic_id, old_date, new_date })
-      }
-    } else if not lost.is_empty() {
-      tell_members(after, edit tx, :off(Cancellation { topic_id, title, dates: lost }))
-    }
-
-    is_same_topic = earlier == later and before.circle == after.circle
-    for child_id in Set.of(holders_of(earlier) + holders_of(later)) {
-      child = after.children.get(child_id) else continue
-      old_parents = before.children.get(child_id)?.parents else []
-      if is_same_topic and old_parents == child.parents { continue }
-
-      // A child who has become a member, or whose own parent has taken them off the list or entered
-      // days away, hasn't lost anything that they didn't expect to.
-      has_new_days = before.children.get(child_id)?.days_away != child.days_away
-      is_expected = child.standing is :member
-        or ((child.standing is :former or has_new_days) and after.is_parent(tx.user_id, child_id))
-      old_terms = terms_of(before.circle, earlier, child_id)
-      outcome = outcome_for(child_id, after.circle, later, is_expected)
-      for address in child.parents {
-        var news = news_of_place(child_id, earlier, later, is_expected)
-
-        // To an address that a leader has just given the child, an open offer is new.
-        was = if old_parents.has(address) { copy old_terms } else { none }
-        if was != outcome.terms() {
-          // An open offer only lacks a row if it's from a release that emailed it at once.
-          key: MailKey = (topic_id, child_id, address)
-          var mail = after.offer_mail.get(key) else OfferMail { title, emailed: was }
-
-          // Accepting doesn't tell the other parent of the dates that were waiting to be emailed.
-          if outcome is :accepted and mail.has_other_meetings(was) { news = :rescheduled }
-          mail.note_change(was, outcome, tx.now)
-          after.offer_mail.put(key, OfferMail { ..mail, title })
-        }
-
-        if news is some(at_once) {
-          notice = Notice { address, child_id, topic_id, title, news: at_once }
-          Notices {}.add(edit tx, address, notice)
-        }
-      }
-
-      if old_terms is not none and outcome.is_answer() {
-        offer_mail.note_answer(edit after, topic_id, child_id)
-      }
+    change = TopicChange { topic_id, title, earlier, later, is_same }
+    tell_of_lost_dates(after, edit tx, change)
+    for child_id in Set.of(holders_of(change.earlier) + holders_of(change.later)) {
+      tell_holder(before, edit after, edit tx, change, child_id)
     }
   }
 }
 
-fn tell_members(db: State, edit tx: Tx, news: ScheduleNews) {
-  for address in db.member_addresses() {
-    ScheduleNotices {}.add(edit tx, address, ScheduleNotice { address, news: copy news })
-  }
-}
+// `earlier` is none if the change planned the topic, and `later` is none if it canceled it.
+data TopicChange { topic_id: Text, title: Text, earlier: Topic?, later: Topic?, is_same: Bool }
 
-fn dates_only_in(maybe_topic: Topic?, other: Topic?) -> List<Date> {
-  topic = maybe_topic else return []
-  topic.meetings
-    .map(it => it.date)
-    .filter(date => other?.meetings.any(it => it.date == date) != true)
+// ## The members' parents
+
+fn tell_of_gained_chairs(before: State, after: State, edit tx: Tx) {
+  for child_id, dates in chairs_gained(before, after) {
+    for address in after.children.get(child_id)?.parents else [] {
+      ChairNotices {}.add(edit tx, address, ChairNotice { address, child_id, dates })
+    }
+  }
 }
 
 // By child id, the dates on which they had no chair and are now coming.
@@ -166,24 +123,76 @@ fn chairs_gained(before: State, after: State) -> Map<Text, List<Date>> {
   gained
 }
 
-// The children who have a guest place or an offer.
+// Every other change only adds dates to a topic, or only takes them away. So one that does both is
+// a move, which is of one meeting.
+fn tell_of_lost_dates(db: State, edit tx: Tx, change: TopicChange) {
+  TopicChange { topic_id, title, earlier, later, .. } = change
+  lost = dates_only_in(earlier, later)
+  old_date = lost.first() else return
+  if dates_only_in(later, earlier).first() is some(new_date) {
+    for address in db.member_addresses() {
+      MoveNotices {}.add(edit tx, address, MoveNotice { address, topic_id, old_date, new_date })
+    }
+  } else {
+    tell_members(db, edit tx, :off(Cancellation { topic_id, title, dates: lost }))
+  }
+}
+
+fn dates_only_in(maybe_topic: Topic?, other: Topic?) -> List<Date> {
+  topic = maybe_topic else return []
+  topic.meetings
+    .map(it => it.date)
+    .filter(date => other?.meetings.any(it => it.date == date) != true)
+}
+
+fn tell_members(db: State, edit tx: Tx, news: ScheduleNews) {
+  for address in db.member_addresses() {
+    ScheduleNotices {}.add(edit tx, address, ScheduleNotice { address, news: copy news })
+  }
+}
+
+// ## The parents of a child who has or had a guest place or an offer
+
 pub fn holders_of(maybe_topic: Topic?) -> List<Text> {
   topic = maybe_topic else return []
-  topic.guests.keys() + topic.offers.map(offer => copy offer.child_id)
+  topic.holders()
 }
 
-// None unless the child had a confirmed place.
-fn news_of_place(child_id: Str, old_topic: Topic?, new_topic: Topic?, is_expected: Bool) -> News? {
-  earlier = try old_topic
-  if not earlier.guests.has(child_id) { return none }
-  if new_topic is some(later) and later.has_asked(child_id) {
-    return if starts_of(earlier) == starts_of(later) { none } else { :rescheduled }
+// News of a confirmed place is queued at once. News of an offer waits, in offer_mail.stet.
+fn tell_holder(before: State, edit after: State, edit tx: Tx, change: TopicChange, child_id: Str) {
+  TopicChange { topic_id, title, earlier, later, is_same } = change
+  child = after.children.get(child_id) else return
+  old_parents = before.children.get(child_id)?.parents else []
+  if is_same and before.circle == after.circle and old_parents == child.parents { return }
+
+  // A child who has become a member, or whose own parent has taken them off the list or entered
+  // days away, hasn't lost anything that they didn't expect to.
+  has_new_days = before.children.get(child_id)?.days_away != child.days_away
+  is_expected = child.standing is :member
+    or ((child.standing is :former or has_new_days) and after.is_parent(tx.user_id, child_id))
+  offer = OfferChange {
+    topic_id,
+    child_id,
+    title,
+    old_parents,
+    old_terms: terms_of(before.circle, earlier, child_id),
+    outcome: outcome_for(after.circle, later, child_id, is_expected),
   }
 
-  if is_expected { none } else { :canceled }
+  for address in child.parents {
+    news: News = if offer.is_accepted_unseen_by(after, address) {
+      :rescheduled
+    } else {
+      news_of_place(earlier, later, child_id, is_expected) else continue
+    }
+
+    Notices {}.add(edit tx, address, Notice { address, child_id, topic_id, title, news })
+  }
+
+  offer_mail.note_change(edit after, offer, child.parents, tx.now)
 }
 
-fn outcome_for(child_id: Str, circle: Circle, topic: Topic?, is_expected: Bool) -> Outcome {
+fn outcome_for(circle: Circle, topic: Topic?, child_id: Str, is_expected: Bool) -> Outcome {
   if terms_of(circle, topic, child_id) is some(terms) { return :open(terms) }
   if topic?.guests.has(child_id) == true { return :accepted }
   match topic?.passes.get(child_id) {
@@ -191,6 +200,17 @@ fn outcome_for(child_id: Str, circle: Circle, topic: Topic?, is_expected: Bool) 
     none if not is_expected => :withdrawn
     else => :given_up
   }
+}
+
+// None unless the child had a confirmed place.
+fn news_of_place(old_topic: Topic?, new_topic: Topic?, child_id: Str, is_expected: Bool) -> News? {
+  earlier = try old_topic
+  if not earlier.guests.has(child_id) { return none }
+  if new_topic is some(later) and later.has_asked(child_id) {
+    return if starts_of(earlier) == starts_of(later) { none } else { :rescheduled }
+  }
+
+  if is_expected { none } else { :canceled }
 }
 
 fn starts_of(topic: Topic) -> List<Moment> { topic.meetings.map(meeting => meeting.starts) }

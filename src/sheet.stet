@@ -39,9 +39,8 @@ export query of_topic(user: User, db: State, now: Now, id: Text) -> Sheet? {
 }
 
 fn sheet_of(db: State, user: User, topic: Topic, now: Moment) -> Sheet {
-  holders = topic.guests.keys() + topic.offers.map(offer => copy offer.child_id)
   var guests = List<GuestRow>()
-  for nth, child_id in holders {
+  for nth, child_id in topic.holders() {
     missed = topic.dates_among(db.days_away(child_id), now)
     loans = topic.meetings.map(meeting => Loan {
       date: meeting.date,

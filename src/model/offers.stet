@@ -15,6 +15,11 @@ pub fn Topic.offer_to(self, child_id: Str) -> read Offer? {
   @offers.first_where(offer => offer.child_id == child_id)
 }
 
+// The children who hold a chair at every meeting: the guests, and then those with open offers.
+pub fn Topic.holders(self) -> List<Text> {
+  @guests.keys() + @offers.map(offer => copy offer.child_id)
+}
+
 pub fn Topic.has_asked(self, child_id: Str) -> Bool {
   @guests.has(child_id) or @passes.has(child_id) or @offers.any(it => it.child_id == child_id)
 }
