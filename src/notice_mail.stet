@@ -24,7 +24,7 @@ import ./state { State, database }
 pub fn send_notices() {
   (mailer, site_url) = (mail_settings.mailer(), mail_settings.site_url()) catch _ { return }
   Notices {}.run(database, :one_peer, job => {
-    letter = try write(database.state(), job.value, Clock.now())
+    letter = try write_of_place(database.state(), job.value, Clock.now())
     send(mailer, site_url, job.value.address, letter)
     some(letter)
   }, save_sent, options: notice_options)
@@ -87,45 +87,20 @@ fn send(mailer: Mailer, site_url: Href, to: Str, letter: Letter) {
 // `told` is the offer that it gives, if any.
 data Letter { subject: Text, body: Text, told: Told? = none }
 
-// An email can be held up for hours, so this says how things are now. It's none if the news is no
-// longer true, or the address is no longer a parent's.
-fn write(db: State, notice: Notice, now: Moment) -> Letter? {
-  Notice { address, child_id, topic_id, title, .. } = notice
-  name = one_line(try access.name_for_address(db, address, child_id))
-
-  // After a restart, this can run before the job that ends offers. That job starts a wait of its
-  // own, if the ending is news.
-  var topic = db.topics.get(topic_id)
-  saved_terms = offer_mail.terms_of(db.circle, topic, child_id)
-  if edit topic is some(planned) { planned.end_late_offers(now) }
-  terms = offer_mail.terms_of(db.circle, topic, child_id)
-  if notice.news is :offer_changed and terms != saved_terms { return none }
-
-  row = db.offer_mail.get((topic_id, child_id, address))
-  told = terms.map(it => Told { terms: it, answers: row?.answers else 0 })
-  news = if notice.news is :offer_changed { try row?.news(terms) } else { notice.news }
-
-  is_held = notices.holders_of(topic).has(child_id)
-  if is_held != (news is :offered | :rescheduled) { return none }
-
-  // Either would have a new member's family keep them home. The loss of a confirmed place is still
-  // news if its topic is canceled, or has no chair for them.
-  has_chair = topic?.meetings.all(it => not it.chairless.has(child_id)) == true
-  if db.is_member(child_id) and (news is :withdrawn or (news is :canceled and has_chair)) {
-    return none
-  }
-
+// None if there's no news left, or the address is no longer a parent's.
+fn write_of_place(db: State, notice: Notice, now: Moment) -> Letter? {
+  name = one_line(try access.name_for_address(db, notice.address, notice.child_id))
+  (news, told) = try offer_mail.news_in(db, notice, now)
+  title = notice.title
   match news {
-    :offer_changed => panic("an offer's news is one of the others")
-    :offered => Letter {
-      subject: "A guest place for {name} in {one_line((try topic).title)}",
-      body: try terms_of_offer(db.circle, try topic, child_id, name),
+    :offered(topic) => Letter {
+      subject: "A guest place for {name} in {one_line(topic.title)}",
+      body: describe_place(db.circle, topic, notice, name),
       told,
     }
-    :rescheduled => Letter {
+    :rescheduled(topic) => Letter {
       subject: "{one_line(title)} has new dates or times",
-      body: terms_of_offer(db.circle, try topic, child_id, name)
-        else "{name}'s guest place in {title} is now for these meetings:\n{timetable(db.circle, (try topic).meetings)}",
+      body: describe_place(db.circle, topic, notice, name),
       told,
     }
     :withdrawn => Letter {
@@ -139,7 +114,20 @@ fn write(db: State, notice: Notice, now: Moment) -> Letter? {
   }
 }
 
-// This too leaves out what's no longer true.
+// New dates can move an offer's deadline, so the two go together.
+fn describe_place(circle: Circle, topic: Topic, notice: Notice, name: Str) -> Text {
+  meetings = timetable(circle, topic.meetings)
+  offer = topic.offer_to(notice.child_id)
+    else return "{name}'s guest place in {notice.title} is now for these meetings:\n{meetings}"
+  """
+    {circle.name} has a chair for {name} at every meeting of {topic.title}:
+    {meetings}
+
+    Please accept or decline by {written(circle, topic.deadline(offer))}. Declining doesn't cost a turn.
+    """
+}
+
+// This leaves out the dates that the child has since lost, or that have passed.
 fn write_of_chairs(db: State, notice: ChairNotice, now: Moment) -> Letter? {
   ChairNotice { address, child_id, dates } = notice
   name = one_line(try access.name_for_address(db, address, child_id))
@@ -249,17 +237,6 @@ fn write_reminder(db: State, notice: ReminderNotice, now: Moment) -> Letter? {
       Please enter any other days away now, so that {db.circle.name} can offer the chair to a guest.
       """,
   }
-}
-
-// None unless the child has an offer. New dates can move its deadline, so the two go together.
-fn terms_of_offer(circle: Circle, topic: Topic, child_id: Str, name: Str) -> Text? {
-  deadline = topic.deadline(try topic.offer_to(child_id))
-  """
-    {circle.name} has a chair for {name} at every meeting of {topic.title}:
-    {timetable(circle, topic.meetings)}
-
-    Please accept or decline by {written(circle, deadline)}. Declining doesn't cost a turn.
-    """
 }
 
 fn timetable(circle: Circle, meetings: [Meeting]) -> Text {

@@ -8,15 +8,33 @@ import ./model/topic { Topic }
 import ./offer_mail { OfferChange, Outcome, terms_of }
 import ./state { State }
 
-// `offer_changed` stands for whichever of the others is news when the email is written, if any is.
-pub type News = offered | withdrawn | canceled | rescheduled | offer_changed
+// Why a Notice was queued. offer_mail.stet decides what's news by the time that it's sent.
+pub type Cause =
+  | wait_ended  // the five minutes that follow a change to an offer
+  | place_rescheduled
+  | place_canceled
 
-pub News is Json { is_saved = true }
+  // Only a release that emailed offers at once queued these two, but one may still be waiting.
+  | offer_made
+  | offer_withdrawn
 
-// The title is kept here, since the topic may be gone by the time that this is sent.
-pub data Notice { address: Text, child_id: Text, topic_id: Text, title: Text, news: News }
+pub Cause is Json {
+  is_saved = true
+  wait_ended as "offer_changed"
+  place_rescheduled as "rescheduled"
+  place_canceled as "canceled"
+  offer_made as "offered"
+  offer_withdrawn as "withdrawn"
+}
 
-pub Notice is Json { is_saved = true }
+// An email about a child's offer or guest place. The title is kept here, since the topic may be
+// gone by the time that it's sent.
+pub data Notice { address: Text, child_id: Text, topic_id: Text, title: Text, cause: Cause }
+
+pub Notice is Json {
+  is_saved = true
+  cause as "news"
+}
 
 pub data Notices {}
 
@@ -153,7 +171,7 @@ fn tell_members(db: State, edit tx: Tx, news: ScheduleNews) {
 
 // ## The parents of a child who has or had a guest place or an offer
 
-pub fn holders_of(maybe_topic: Topic?) -> List<Text> {
+fn holders_of(maybe_topic: Topic?) -> List<Text> {
   topic = maybe_topic else return []
   topic.holders()
 }
@@ -180,13 +198,13 @@ fn tell_holder(before: State, edit after: State, edit tx: Tx, change: TopicChang
   }
 
   for address in child.parents {
-    news: News = if offer.is_accepted_unseen_by(after, address) {
-      :rescheduled
+    cause: Cause = if offer.is_accepted_unseen_by(after, address) {
+      :place_rescheduled
     } else {
-      news_of_place(earlier, later, child_id, is_expected) else continue
+      change_to_place(earlier, later, child_id, is_expected) else continue
     }
 
-    Notices {}.add(edit tx, address, Notice { address, child_id, topic_id, title, news })
+    Notices {}.add(edit tx, address, Notice { address, child_id, topic_id, title, cause })
   }
 
   offer_mail.note_change(edit after, offer, child.parents, tx.now)
@@ -203,14 +221,19 @@ fn outcome_for(circle: Circle, topic: Topic?, child_id: Str, is_expected: Bool) 
 }
 
 // None unless the child had a confirmed place.
-fn news_of_place(old_topic: Topic?, new_topic: Topic?, child_id: Str, is_expected: Bool) -> News? {
+fn change_to_place(
+  old_topic: Topic?,
+  new_topic: Topic?,
+  child_id: Str,
+  is_expected: Bool,
+) -> Cause? {
   earlier = try old_topic
   if not earlier.guests.has(child_id) { return none }
   if new_topic is some(later) and later.has_asked(child_id) {
-    return if starts_of(earlier) == starts_of(later) { none } else { :rescheduled }
+    return if starts_of(earlier) == starts_of(later) { none } else { :place_rescheduled }
   }
 
-  if is_expected { none } else { :canceled }
+  if is_expected { none } else { :place_canceled }
 }
 
 fn starts_of(topic: Topic) -> List<Moment> { topic.meetings.map(meeting => meeting.starts) }

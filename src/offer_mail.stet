@@ -7,7 +7,7 @@ import server/saved_state { Tx }
 import server/store
 import ./model/circle { Circle }
 import ./model/topic { Topic }
-import ./notices { News, Notice, Notices }
+import ./notices { Notice, Notices }
 import ./state { State, database }
 
 const email_wait = 5m
@@ -163,18 +163,63 @@ pub fn watch_waits() {
 fn end_wait(edit db: State, edit tx: Tx, key: MailKey) {
   (topic_id, child_id, address) = key
   var mail = db.offer_mail.get(key) else panic("a row that's due is there")
-  notice = Notice { address, child_id, topic_id, title: mail.title, news: :offer_changed }
+  notice = Notice { address, child_id, topic_id, title: mail.title, cause: :wait_ended }
   Notices {}.add(edit tx, address, notice)
   if db.is_member(child_id) { mail.learn(:wait_ended_as_member) }
   db.offer_mail.put(key, OfferMail { ..mail, due: none })
 }
 
+// What an email says of one child and one topic, which is as it stands now.
+pub type News = offered(Topic) | rescheduled(Topic) | withdrawn | canceled
+
+// A notice can be held up for hours, so this goes by how things are now, and is none if nothing is
+// left to tell. With the news comes the offer that it gives, if any, for `note_sent`.
+pub fn news_in(db: State, notice: Notice, now: Moment) -> (News, Told?)? {
+  Notice { address, child_id, topic_id, cause, .. } = notice
+
+  // After a restart, this can run before the job that ends offers. That job starts a wait of its
+  // own, if the ending is news.
+  var topic = db.topics.get(topic_id)
+  saved_terms = terms_of(db.circle, topic, child_id)
+  if edit topic is some(planned) { planned.end_late_offers(now) }
+  terms = terms_of(db.circle, topic, child_id)
+  if cause is :wait_ended and terms != saved_terms { return none }
+
+  mail = db.offer_mail.get((topic_id, child_id, address))
+  news: News = match cause {
+    :wait_ended => try mail?.news(topic, terms)
+    :place_rescheduled => :rescheduled(try topic)
+    :place_canceled => :canceled
+    :offer_made => :offered(try topic)
+    :offer_withdrawn => :withdrawn
+  }
+
+  if not news.still_stands(topic, child_id, db.is_member(child_id)) { return none }
+  (news, terms.map(it => Told { terms: it, answers: mail?.answers else 0 }))
+}
+
 // What the address has yet to be told, given the offer as it is now.
-pub fn OfferMail.news(self, terms: Terms?) -> News? {
+fn OfferMail.news(self, topic: Topic?, terms: Terms?) -> News? {
   // If mail was held up until after another change, the end of that change's wait covers both.
   if @due is not none or terms == @believed() { return none }
   if terms is none { return :withdrawn }
-  if @has_other_meetings(terms) { :rescheduled } else { :offered }
+  if @has_other_meetings(terms) { :rescheduled(try topic) } else { :offered(try topic) }
+}
+
+fn News.still_stands(self, topic: Topic?, child_id: Str, is_member: Bool) -> Bool {
+  is_held = topic?.holders().has(child_id) == true
+  match self {
+    :offered(planned) => planned.offer_to(child_id) is not none
+    :rescheduled(_) => is_held
+
+    // Either of these would have a new member's family keep them home. The loss of a confirmed
+    // place is still news if its topic is canceled, or has no chair for them.
+    :withdrawn => not is_held and not is_member
+    :canceled => {
+      has_chair = topic?.meetings.all(it => not it.chairless.has(child_id)) == true
+      not is_held and not (is_member and has_chair)
+    }
+  }
 }
 
 // Call this once any email about the child and the topic has gone, with the offer that it gave.

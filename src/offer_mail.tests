@@ -1,12 +1,14 @@
 // When an open offer is emailed, and what that says. offer_mail_endings.tests has the offers that
 // have gone, and offer_mail_repeats.tests has those that come again.
 import calls { Edit }
+import json
 import server/saved_state
 import server/scenarios { checkpoint, kill, move_clock, set_peer, start, wait }
 import ./inbox { all_subjects, last_email, meetings_in, offered, only_email, subjects, to_members }
 import ./main { play }
 import ./model/meeting { Meeting }
 import ./model/topic { Offer }
+import ./notices { Cause }
 import ./offer_scenes { email_the_offer, nearly_offered, slip_ten_times }
 import ./planning
 import ./roster { Listing }
@@ -197,23 +199,59 @@ test "an offer is emailed even if the server crashes or its disk fails as the wa
   })
 }
 
-test "an offer that an earlier release made counts as emailed, so its withdrawal is too" {
+// Wes has an offer that runs out on March 2, from a release that kept no rows about its emails.
+fn with_earlier_offer() -> State {
   (date, now) = (march(6), march(1).start_of_day())
   meeting = Meeting { date, starts: date.start_of_day(), chairs: 1, coming: Set() }
   offer = Offer { child_id: "wes", expires: now + 24h }
   standing = child.Standing.waiting(Wait { ticket: 1, since: now })
-  var before = State {}
-  before.children.put("wes", Child { parents: ["will@example.com"], standing })
-  before.topics.put("knots", Topic {
-    title: "Knots",
-    about: "",
-    meetings: [meeting],
-    offers: [offer],
-  })
+  var db = State {}
+  db.children.put("wes", Child { parents: ["will@example.com"], standing })
+  db.topics.put("knots", Topic { title: "Knots", about: "", meetings: [meeting], offers: [offer] })
 
+  db
+}
+
+test "an offer that an earlier release made counts as emailed, so its withdrawal is too" {
+  (before, now) = (with_earlier_offer(), march(1).start_of_day())
   var after = copy before, tx = saved_state.fake_tx("leader", now)
   after.topics.remove("knots")
   notices.queue_for_change(before, edit after, edit tx)
   mail = after.offer_mail.get(("knots", "wes", "will@example.com")) else panic("it has a row")
-  expect mail.due == now + 5m and OfferMail { ..mail, due: none }.news(none) is some(:withdrawn)
+  expect mail.due == now + 5m
+    and OfferMail { ..mail, due: none }.news(none, none) is some(:withdrawn)
+}
+
+test "the notices that earlier releases saved are still read, and are saved as they were" {
+  causes: List<(Text, Cause)> = [
+    ("offer_changed", :wait_ended),
+    ("rescheduled", :place_rescheduled),
+    ("canceled", :place_canceled),
+    ("offered", :offer_made),
+    ("withdrawn", :offer_withdrawn),
+  ]
+
+  for (name, cause) in causes {
+    saved = json.fill(`{"address":"a","child_id":"b","topic_id":"c","title":"d","news":?}`, name)
+    notice = json.decode_saved<Notice>(saved)
+    expect notice == Notice { address: "a", child_id: "b", topic_id: "c", title: "d", cause }
+    expect json.encode(notice) == saved
+  }
+}
+
+test "an offer that was queued to go at once is only news while it's open, and its end once it's not" {
+  (db, now) = (with_earlier_offer(), march(1).start_of_day())
+  is_open = each(true, false)
+  sent_at = if is_open { now } else { now + 24h }
+  made = Notice {
+    address: "will@example.com",
+    child_id: "wes",
+    topic_id: "knots",
+    title: "Knots",
+    cause: :offer_made,
+  }
+
+  expect (news_in(db, made, sent_at) is some((:offered(_), some(_)))) == is_open
+  gone = Notice { ..made, cause: :offer_withdrawn }
+  expect (news_in(db, gone, sent_at) is some((:withdrawn, none))) != is_open
 }
