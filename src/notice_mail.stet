@@ -4,6 +4,7 @@ import error
 import smtp
 import time { TimeOfDay }
 import zone
+import server/backend
 import server/jobs { Queue }
 import server/mail
 import server/saved_state { Tx }
@@ -20,98 +21,101 @@ import ./offer_mail { Told }
 import ./reminders { ReminderNotice, ReminderNotices }
 import ./state { State, database }
 
-// Runs until the server stops. account_mail.stet logs what's wrong if mail isn't set up.
-pub fn send_notices() {
-  (mailer, site_url) = (mail_settings.mailer(), mail_settings.site_url()) catch _ { return }
+// ## Sending
+
+// Each of these jobs runs until the server stops.
+pub fn add_jobs(edit router: backend.Router) {
+  router.background(() => send_notices())
+  router.background(() => send_queue(ChairNotices {}, write_of_chairs, chair_options))
+  router.background(() => send_queue(MoveNotices {}, write_of_move, notice_options))
+  router.background(() => send_queue(ScheduleNotices {}, write_of_schedule, notice_options))
+  router.background(() => send_queue(ReminderNotices {}, write_reminder, notice_options))
+}
+
+// An address's emails from one queue go one at a time, so that each is written knowing what the
+// last one said. They're tried for 15 days, which outlasts any offer.
+const notice_options = jobs.Options { max_concurrent_per_owner: 1, give_up: :after(360h) }
+
+// The emails about a gained chair are the exception. Several may go to an address at once, and one
+// is given up after three days.
+const chair_options = jobs.Options { max_concurrent_per_owner: none, give_up: :after(72h) }
+
+// Each email is written afresh at every try, and `write` returns none if it's no longer to be sent.
+fn send_queue<Q: Queue>(
+  queue: Q,
+  write: concurrent fn(State, Q.Value, Moment) -> Letter?,
+  options: jobs.Options,
+) {
+  outbox = Outbox.from_settings() else return
+  queue.run_calls(database, :one_peer, job => {
+    outbox.send(write(database.state(), job.value, Clock.now()) else return)
+  }, options: options)
+}
+
+// This queue also saves what each address has been told.
+fn send_notices() {
+  outbox = Outbox.from_settings() else return
   Notices {}.run(database, :one_peer, job => {
     letter = try write_of_place(database.state(), job.value, Clock.now())
-    send(mailer, site_url, job.value.address, letter)
+    outbox.send(letter)
     some(letter)
   }, save_sent, options: notice_options)
 }
-
-// An address's emails go one at a time, so that each is written knowing what the last one said.
-// They outlast any outage that an offer can.
-const notice_options = jobs.Options { max_concurrent_per_owner: 1, give_up: :after(360h) }
 
 fn save_sent(edit db: State, edit tx: Tx, notice: Notice, sent: Letter?) {
   if sent is some(letter) { offer_mail.note_sent(edit db, notice, letter.told, tx.now) }
 }
 
-pub fn send_chair_notices() {
-  (mailer, site_url) = (mail_settings.mailer(), mail_settings.site_url()) catch _ { return }
-  ChairNotices {}.run_calls(database, :one_peer, job => {
-    letter = write_of_chairs(database.state(), job.value, Clock.now()) else return
-    send(mailer, site_url, job.value.address, letter)
-  })
+data Outbox { mailer: Mailer, site_url: Href }
+
+// None if mail isn't set up. account_mail.stet logs what's wrong.
+fn Outbox.from_settings() -> Outbox? {
+  (mailer, site_url) = (mail_settings.mailer(), mail_settings.site_url()) catch _ { return none }
+  Outbox { mailer, site_url }
 }
 
-pub fn send_move_notices() {
-  (mailer, site_url) = (mail_settings.mailer(), mail_settings.site_url()) catch _ { return }
-  MoveNotices {}.run_calls(database, :one_peer, job => {
-    letter = write_of_move(database.state(), job.value, Clock.now()) else return
-    send(mailer, site_url, job.value.address, letter)
-  }, options: notice_options)
-}
-
-pub fn send_schedule_notices() {
-  (mailer, site_url) = (mail_settings.mailer(), mail_settings.site_url()) catch _ { return }
-  ScheduleNotices {}.run_calls(database, :one_peer, job => {
-    letter = write_of_schedule(database.state(), job.value, Clock.now()) else return
-    send(mailer, site_url, job.value.address, letter)
-  }, options: notice_options)
-}
-
-pub fn send_reminders() {
-  (mailer, site_url) = (mail_settings.mailer(), mail_settings.site_url()) catch _ { return }
-  ReminderNotices {}.run_calls(database, :one_peer, job => {
-    letter = write_reminder(database.state(), job.value, Clock.now()) else return
-    send(mailer, site_url, job.value.address, letter)
-  }, options: notice_options)
-}
-
-fn send(mailer: Mailer, site_url: Href, to: Str, letter: Letter) {
-  Letter { subject, body, .. } = letter
+fn Outbox.send(self, letter: Letter) {
+  Letter { to, subject, body, .. } = letter
   address = smtp.Address.parse_international(to)
     else fail jobs.give_up(error.other("a parent's address can't be mailed"))
   message = smtp.Mail {
-    sender: smtp.Mailbox { name: "", address: mailer.sender },
+    sender: smtp.Mailbox { name: "", address: @mailer.sender },
     to: [smtp.Mailbox { name: "", address }],
     subject,
-    text: "{body}\n\nSign in with this address at {site_url}\n",
+    text: "{body}\n\nSign in with this address at {@site_url}\n",
   }
 
-  jobs.require_sent(mail.try_send_smtp(mailer.relay, "", message))
+  jobs.require_sent(mail.try_send_smtp(@mailer.relay, "", message))
 }
 
+// ## Writing
+
 // `told` is the offer that it gives, if any.
-data Letter { subject: Text, body: Text, told: Told? = none }
+data Letter { to: Text, subject: Text, body: Text, told: Told? = none }
 
 // None if there's no news left, or the address is no longer a parent's.
 fn write_of_place(db: State, notice: Notice, now: Moment) -> Letter? {
-  name = one_line(try access.name_for_address(db, notice.address, notice.child_id))
+  Notice { address, child_id, title, .. } = notice
+  name = one_line(try access.name_for_address(db, address, child_id))
   (news, told) = try offer_mail.news_in(db, notice, now)
-  title = notice.title
-  match news {
-    :offered(topic) => Letter {
-      subject: "A guest place for {name} in {one_line(topic.title)}",
-      body: describe_place(db.circle, topic, notice, name),
-      told,
-    }
-    :rescheduled(topic) => Letter {
-      subject: "{one_line(title)} has new dates or times",
-      body: describe_place(db.circle, topic, notice, name),
-      told,
-    }
-    :withdrawn => Letter {
-      subject: "The place in {one_line(title)} is no longer on offer",
-      body: "We're sorry that we can no longer offer {name} a place in {title}. It hasn't cost a turn.",
-    }
-    :canceled => Letter {
-      subject: "{name}'s place in {one_line(title)} is canceled",
-      body: "We're sorry that the leader has canceled {name}'s place in {title}. It hasn't cost a turn.",
-    }
+  (subject, body): (Text, Text) = match news {
+    :offered(topic) => (
+      "A guest place for {name} in {one_line(topic.title)}",
+      describe_place(db.circle, topic, notice, name),
+    )
+    :rescheduled(topic) =>
+      ("{one_line(title)} has new dates or times", describe_place(db.circle, topic, notice, name))
+    :withdrawn => (
+      "The place in {one_line(title)} is no longer on offer",
+      "We're sorry that we can no longer offer {name} a place in {title}. It hasn't cost a turn.",
+    )
+    :canceled => (
+      "{name}'s place in {one_line(title)} is canceled",
+      "We're sorry that the leader has canceled {name}'s place in {title}. It hasn't cost a turn.",
+    )
   }
+
+  Letter { to: address, subject, body, told }
 }
 
 // New dates can move an offer's deadline, so the two go together.
@@ -136,6 +140,7 @@ fn write_of_chairs(db: State, notice: ChairNotice, now: Moment) -> Letter? {
     .filter(meeting => meeting.coming.has(child_id) and not meeting.has_begun(now))
   if meetings.is_empty() { return none }
   Letter {
+    to: address,
     subject: "{name} now has a chair",
     body: "{db.circle.name} now has a chair for {name} at:\n{timetable(db.circle, meetings)}\n\nIf {name} can't come, please report the absence.",
   }
@@ -158,6 +163,7 @@ fn write_of_move(db: State, notice: MoveNotice, now: Moment) -> Letter? {
 
   if members.is_empty() { return none }
   Letter {
+    to: address,
     subject: "{one_line(topic.title)} has moved from {old_day} to {new_day}",
     body: """
       {topic.title} has moved from {old_day} to {written(db.circle, meeting.starts)}.
@@ -174,13 +180,13 @@ fn write_of_move(db: State, notice: MoveNotice, now: Moment) -> Letter? {
 fn write_of_schedule(db: State, notice: ScheduleNotice, now: Moment) -> Letter? {
   if not db.member_addresses().has(notice.address) { return none }
   match notice.news {
-    :off(cancellation) => write_of_cancellation(db, cancellation, now)
-    :new_time(usual_time) => write_of_time(db, usual_time, now)
+    :off(cancellation) => write_of_cancellation(db, notice.address, cancellation, now)
+    :new_time(usual_time) => write_of_time(db, notice.address, usual_time, now)
   }
 }
 
 // This leaves out the dates that have been added back, and is none if they all have.
-fn write_of_cancellation(db: State, cancellation: Cancellation, now: Moment) -> Letter? {
+fn write_of_cancellation(db: State, to: Str, cancellation: Cancellation, now: Moment) -> Letter? {
   Cancellation { topic_id, title, dates } = cancellation
 
   // A canceled topic only gets its dates back by being planned again, which gives it a new id.
@@ -199,16 +205,17 @@ fn write_of_cancellation(db: State, cancellation: Cancellation, now: Moment) -> 
     "Its meetings to come are now:\n{timetable(db.circle, to_come)}"
   }
 
-  Letter { subject: one_line(news), body: "{news}.\n\n{rest}" }
+  Letter { to, subject: one_line(news), body: "{news}.\n\n{rest}" }
 }
 
 // None if the time has changed again, which brings an email of its own, or no meeting is left.
-fn write_of_time(db: State, usual_time: TimeOfDay, now: Moment) -> Letter? {
+fn write_of_time(db: State, to: Str, usual_time: TimeOfDay, now: Moment) -> Letter? {
   if usual_time != db.circle.time { return none }
   (title, next) = try db.next_meeting(now)
   on_the_clock = next.date.start_of_day() + Duration.from_ms(usual_time.ms_since_midnight())
   news = "{db.circle.name} now meets at {zone.format("%-I:%M %p", on_the_clock)}"
   Letter {
+    to,
     subject: one_line(news),
     body: "{news}.\n\nThe next meeting is {title}, on {written(db.circle, next.starts)}.",
   }
@@ -227,6 +234,7 @@ fn write_reminder(db: State, notice: ReminderNotice, now: Moment) -> Letter? {
 
   if absences.is_empty() { return none }
   Letter {
+    to: notice.address,
     subject: "Any days away during {one_line(topic.title)}?",
     body: """
       {topic.title} meets on:

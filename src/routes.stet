@@ -47,11 +47,7 @@ pub fn add(edit router: backend.Router) {
   router.background(() => offering.watch_deadlines())
   router.background(() => offer_mail.watch_waits())
   router.background(() => reminders.watch_times())
-  router.background(() => notice_mail.send_notices())
-  router.background(() => notice_mail.send_chair_notices())
-  router.background(() => notice_mail.send_move_notices())
-  router.background(() => notice_mail.send_schedule_notices())
-  router.background(() => notice_mail.send_reminders())
+  notice_mail.add_jobs(edit router)
   router.background(() => account_mail.send_codes(database))
   router.background(() => account_mail.send_links(database))
 }
