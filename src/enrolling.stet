@@ -183,7 +183,7 @@ fn set_standing(edit db: State, child_id: Str, standing: Standing, now: Moment) 
       prove every offer in was.offers {
         offer.child_id == child_id
           or topic.offers.has(offer)
-          or topic.passes.has(offer.child_id)
+          or topic.refusals.has(offer.child_id)
           or topic.has_crowded_out(offer, was, now)
       }
 

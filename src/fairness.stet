@@ -47,7 +47,7 @@ pub spec fn is_left_to_ask(db: State, topic: Topic, id: Str) -> Bool {
   is_waiting(db.children, id)
     and not clashes(db.children, topic, id)
     and not topic.guests.has(id)
-    and not topic.passes.has(id)
+    and not topic.refusals.has(id)
     and every offer in topic.offers { offer.child_id != id }
 }
 
@@ -91,7 +91,7 @@ pub spec fn has_withdrawn_fairly(db: State, earlier: State, now: Moment) -> Bool
         id = offer.child_id
         topic.offers.has(offer)
           or topic.guests.has(id)
-          or topic.passes.has(id)
+          or topic.refusals.has(id)
           or not is_waiting(db.children, id)
           or clashes(db.children, topic, id)
           or topic.has_crowded_out(offer, was, now)

@@ -213,7 +213,7 @@ fn tell_holder(before: State, edit after: State, edit tx: Tx, change: TopicChang
 fn outcome_for(circle: Circle, topic: Topic?, child_id: Str, is_expected: Bool) -> Outcome {
   if terms_of(circle, topic, child_id) is some(terms) { return :open(terms) }
   if topic?.guests.has(child_id) == true { return :accepted }
-  match topic?.passes.get(child_id) {
+  match topic?.refusals.get(child_id) {
     some(:no_answer) => :ran_out
     none if not is_expected => :withdrawn
     else => :given_up

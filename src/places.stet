@@ -4,7 +4,7 @@ import time { Date }
 import zone { LocalTime }
 import server/backend { Tx, User }
 import ./access
-import ./model/topic { Pass, Topic }
+import ./model/topic { Refusal, Topic }
 import ./offering
 import ./rule_proofs
 import ./schedule { Stage, stage_of }
@@ -15,7 +15,7 @@ pub data Invitation { topic_id: Text, child_id: Text, dates: List<Date> }
 
 pub data Deadline { date: Date, time: time.TimeOfDay }
 
-pub type PlaceStatus = offered(Deadline) | confirmed | passed(Pass)
+pub type PlaceStatus = offered(Deadline) | confirmed | passed(Refusal)
 
 pub data GuestPlace {
   key topic_id: Text,
@@ -34,11 +34,12 @@ pub fn clashes_of(db: State, child_id: Str, now: Moment) -> List<Clash> {
   days_away = db.days_away(child_id)
   if days_away.is_empty() { return [] }
   db.topics_by_date().filter_map(((topic_id, topic)) => {
-    Clash { topic_id, title: topic.title, dates: try topic.passes_over(child_id, days_away, now) }
+    dates = try topic.clashing_dates(child_id, days_away, now)
+    Clash { topic_id, title: topic.title, dates }
   })
 }
 
-// A place that the child passed on is left out once its topic has begun.
+// A place that the child turned down, or didn't answer, is left out once its topic has begun.
 pub fn places_of(db: State, child_id: Str, now: Moment) -> List<GuestPlace> {
   db.topics_by_date().filter_map(((topic_id, topic)) => {
     status = try status_in(db, topic, child_id)
@@ -62,7 +63,7 @@ pub fn places_of(db: State, child_id: Str, now: Moment) -> List<GuestPlace> {
 // None if the child hasn't been asked.
 pub fn status_in(db: State, topic: Topic, child_id: Str) -> PlaceStatus? {
   if topic.guests.has(child_id) { return :confirmed }
-  offer = topic.offer_to(child_id) else return :passed(try topic.passes.get(child_id))
+  offer = topic.offer_to(child_id) else return :passed(try topic.refusals.get(child_id))
   LocalTime { date, time: of_day } = db.circle.local(topic.deadline(offer))
   :offered(Deadline { date, time: of_day })
 }

@@ -109,7 +109,7 @@ pub fn accepting(user: User, edit db: State, edit tx: Tx, seen: Seen<Invitation>
 pub fn declining(user: User, edit db: State, edit tx: Tx, topic_id: Text, child_id: Text) {
   claim identical(db.children, (old db).children) and db.has_guests_of(old db)
   claim if succeeds {
-    db.topics.row(topic_id) is some(topic) and topic.passes.get(child_id) == :declined
+    db.topics.row(topic_id) is some(topic) and topic.refusals.get(child_id) == :declined
   }
 
   places.decline(user, edit db, edit tx, topic_id, child_id)

@@ -25,7 +25,7 @@ pub proof fn keeps_refusals(before: State, edited: State, after: State, user_id:
   require after.has_guests_of(edited) and after.has_kept_record(edited, now)
 
   claim if edited.has_no_new_offers(before) and edited.has_kept_record(before, now) {
-    rules.only_parents_pass(before, after, user_id, now)
+    rules.only_parents_turn_down(before, after, user_id, now)
       and rules.only_parents_ask_again(before, after, user_id)
   }
 
@@ -44,7 +44,7 @@ pub proof fn keeps_answers(before: State, edited: State, after: State, user_id: 
     if edited.has_only_heard_from(id, before)
         and edited.has_no_new_offers(before)
         and before.is_parent(user_id, id) {
-      rules.only_parents_pass(before, after, user_id, now)
+      rules.only_parents_turn_down(before, after, user_id, now)
         and rules.only_parents_ask_again(before, after, user_id)
         and if edited.is_valid(now) { rules.places_end_for_a_reason(before, after) }
     }

@@ -28,7 +28,9 @@ pub fn answers_leave_wait_alone(before: State, after: State) -> Bool {
     or after.topics.all_changes(before.topics, (_, old_topic, new_topic) => {
       (some(earlier), some(topic)) = (old_topic, new_topic) else return true
       topic.guests.all(id => earlier.guests.has(id))
-        and topic.passes.all((id, pass) => pass is :no_answer or earlier.passes.get(id) == pass)
+        and topic.refusals.all(
+          (id, refusal) => refusal is :no_answer or earlier.refusals.get(id) == refusal
+        )
     })
 }
 
@@ -250,13 +252,13 @@ pub fn only_parents_accept(before: State, after: State, user_id: Str, now: Momen
 }
 
 // An offer that has run out is recorded as unanswered in the next change, whoever makes that.
-pub fn only_parents_pass(before: State, after: State, user_id: Str, now: Moment) -> Bool {
+pub fn only_parents_turn_down(before: State, after: State, user_id: Str, now: Moment) -> Bool {
   after.topics.all_changes(before.topics, (_, old_topic, new_topic) => {
     (some(earlier), some(topic)) = (old_topic, new_topic) else return true
-    topic.passes.all((id, pass) => {
-      earlier.passes.get(id) == pass
+    topic.refusals.all((id, refusal) => {
+      earlier.refusals.get(id) == refusal
         or before.is_parent(user_id, id)
-        or (pass is :no_answer
+        or (refusal is :no_answer
           and earlier.offers.any(it => it.child_id == id and has_run_out(it, topic, now)))
     })
   })
@@ -269,7 +271,7 @@ fn has_run_out(offer: Offer, topic: Topic, now: Moment) -> Bool {
 pub fn only_parents_ask_again(before: State, after: State, user_id: Str) -> Bool {
   after.topics.all_changes(before.topics, (_, old_topic, new_topic) => {
     (some(earlier), some(topic)) = (old_topic, new_topic) else return true
-    earlier.passes.all((id, _) => topic.passes.has(id) or before.is_parent(user_id, id))
+    earlier.refusals.all((id, _) => topic.refusals.has(id) or before.is_parent(user_id, id))
   })
 }
 
@@ -279,8 +281,8 @@ pub fn nobody_is_asked_twice(before: State, after: State) -> Bool {
     topic.offers.all(offer => {
       id = offer.child_id
       topic.offers.count(it => it.child_id == id) == 1
-        and not (topic.guests.has(id) or topic.passes.has(id))
-    }) and topic.guests.all(id => not topic.passes.has(id))
+        and not (topic.guests.has(id) or topic.refusals.has(id))
+    }) and topic.guests.all(id => not topic.refusals.has(id))
   })
 }
 
@@ -310,7 +312,7 @@ pub fn places_end_for_a_reason(before: State, after: State) -> Bool {
   after.topics.all_changes(before.topics, (_, old_topic, new_topic) => {
     (some(earlier), some(topic)) = (old_topic, new_topic) else return true
     earlier.guests.all(id => {
-      topic.guests.has(id) or topic.passes.get(id) == :gave_back or not is_waiting(after, id)
+      topic.guests.has(id) or topic.refusals.get(id) == :gave_back or not is_waiting(after, id)
     })
   })
 }
@@ -347,7 +349,7 @@ pub fn offers_end_for_a_reason(before: State, after: State, now: Moment) -> Bool
       id = offer.child_id
       topic.offers.has(offer)
         or topic.guests.has(id)
-        or topic.passes.has(id)
+        or topic.refusals.has(id)
         or not is_waiting(after, id)
         or not is_to_come(topic, now)
         or clashes(after, topic, id)
@@ -422,7 +424,7 @@ fn left_to_ask(db: State, topic: Topic) -> List<Text> {
   db.children.all().keys().filter(id => {
     is_waiting(db, id)
       and not topic.guests.has(id)
-      and not topic.passes.has(id)
+      and not topic.refusals.has(id)
       and topic.offers.all(offer => offer.child_id != id)
       and not clashes(db, topic, id)
   })

@@ -6,7 +6,7 @@ import server/saved_state
 import ./model/child { Child, Details, Standing, Wait }
 import ./model/circle { Chairs }
 import ./model/meeting { Meeting }
-import ./model/topic { Pass }
+import ./model/topic { Refusal }
 import ./offer_mail { MailKey, OfferMail }
 import ./reminders { Reminder }
 import ./roles { Role }
@@ -67,7 +67,7 @@ fn give_wes_adas_chair(edit topic: Topic) {
 fn decline_for_wes(edit topic: Topic) {
   mark_ada_away(edit topic)
   topic.offers.clear()
-  topic.passes["wes"] = :declined
+  topic.refusals["wes"] = :declined
 }
 
 fn take_wes_off(edit db: State) { put_child(edit db, "wes", "will", :former) }
@@ -277,24 +277,24 @@ test "only a child's parent accepts a place, and only while it's on offer" {
 
 test "only a child's parent turns a place down" {
   offered = sample_after("next", offer_adas_chair_to_wes)
-  (user_id, pass) = (each("will", "ann", "leader"), each(Pass.declined, Pass.no_answer))
+  (user_id, refusal) = (each("will", "ann", "leader"), each(Refusal.declined, Refusal.no_answer))
   broken = broken_in("next", user_id, offered, it => {
     it.offers.clear()
-    it.passes["wes"] = pass
+    it.refusals["wes"] = refusal
   })
 
   expect if user_id == "will" { broken == "" } else { broken.contains("turns a place down") }
 }
 
 test "nobody else turns a place down for a child, even if they haven't been offered it" {
-  broken = broken_in("next", each("ann", "leader"), sample(), it => it.passes["wes"] = :no_answer)
+  broken = broken_in("next", each("ann", "leader"), sample(), it => it.refusals["wes"] = :no_answer)
   expect broken.contains("turns a place down")
 }
 
 test "only a child's parent asks again for a place that they passed on" {
   user_id = each("will", "ann", "leader")
   broken =
-    broken_in("next", user_id, sample_after("next", decline_for_wes), it => it.passes.clear())
+    broken_in("next", user_id, sample_after("next", decline_for_wes), it => it.refusals.clear())
   expect if user_id == "will" { broken == "" } else { broken.contains("asks again") }
 }
 
@@ -310,7 +310,8 @@ test "a child has at most one offer, place or refusal in a topic" {
 
   expect broken_in("next", "ann", db, it => it.offers.push(offer_to("wes"))).contains("at most one")
   if held > 0 {
-    expect broken_in("next", "will", db, it => it.passes["wes"] = :declined).contains("at most one")
+    expect broken_in("next", "will", db, it => it.refusals["wes"] = :declined)
+      .contains("at most one")
   }
 }
 
@@ -321,7 +322,7 @@ test "a place only ends if it's given back, the child stops waiting or the topic
   expect broken_in("next", "will", confirmed, it => it.guests.clear()).contains("a place only ends")
   expect broken_in("next", "will", confirmed, it => {
     it.guests.clear()
-    it.passes["wes"] = :gave_back
+    it.refusals["wes"] = :gave_back
   }) == ""
 }
 

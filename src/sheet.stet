@@ -15,7 +15,7 @@ pub data MemberRow { key id: Text, name: Text, bookings: List<Booking> }
 // `lender` is none for a chair that isn't any member's. A guest keeps a chair that they'll miss.
 pub data Loan { date: Date, lender: Text?, is_missed: Bool }
 
-// `loans` is empty for a child who passed.
+// `loans` is empty for a child who was asked, and isn't coming.
 pub data GuestRow { key id: Text, name: Text, status: PlaceStatus, loans: List<Loan> }
 
 // A waiting child who is away on these of the topic's dates.
@@ -27,7 +27,7 @@ pub GuestRow is fields.Fields
 pub data Sheet {
   members: List<MemberRow>,
   guests: List<GuestRow>,  // confirmed, and then on offer
-  passed: List<GuestRow>,
+  passed: List<GuestRow>,  // the topic's refusals
   passed_over: List<PassedOver>,
   next_to_ask: Text?,
 }
@@ -53,14 +53,14 @@ fn sheet_of(db: State, user: User, topic: Topic, now: Moment) -> Sheet {
 
   line = if topic.has_begun(now) { [] } else { offering.waiting_line(db) }
   passed_over = line.filter_map(child => {
-    dates = try topic.passes_over(child.child_id, child.days_away, now)
+    dates = try topic.clashing_dates(child.child_id, child.days_away, now)
     PassedOver { id: child.child_id, name: name_of(db, user, child.child_id), dates }
   })
 
   Sheet {
     members: member_rows(db, user, topic, now),
     guests,
-    passed: topic.passes.keys().map(id => guest_row(db, user, topic, id, [])),
+    passed: topic.refusals.keys().map(id => guest_row(db, user, topic, id, [])),
     passed_over,
     next_to_ask: topic.next_to_ask(line).map(child => name_of(db, user, child.child_id)),
   }

@@ -225,11 +225,11 @@ pub State is saved_state.Stored {
     )
     proved require kept_acceptance
 
-    kept_passes = tx.keeps_rule(
+    kept_turning_down = tx.keeps_rule(
       "only a child's parent turns a place down",
-      rules.only_parents_pass(before, after, tx.user_id, tx.now),
+      rules.only_parents_turn_down(before, after, tx.user_id, tx.now),
     )
-    proved require kept_passes
+    proved require kept_turning_down
 
     kept_refusals = tx.keeps_rule(
       "only a child's parent asks again for a place that they passed on",

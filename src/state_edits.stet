@@ -75,7 +75,7 @@ pub spec fn State.has_kept_open_offers(self, earlier: State, now: Moment) -> Boo
       @topics.row(id) is some(topic)
         and topic.has_only_seated(was)
         and (every offer in was.offers {
-          topic.offers.has(offer) or topic.passes.has(offer.child_id)
+          topic.offers.has(offer) or topic.refusals.has(offer.child_id)
         })
         and if was.is_full()
             and not was.has_begun(now)
@@ -145,10 +145,10 @@ pub spec fn State.has_only_heard_from(self, child_id: Str, earlier: State) -> Bo
     if earlier.topics.row(id) is some(was) {
       @topics.row(id) is some(topic)
         and (every other: Text {
-          other == child_id or topic.passes.get(other) == was.passes.get(other)
+          other == child_id or topic.refusals.get(other) == was.refusals.get(other)
         })
         and every guest in was.guests {
-          topic.guests.has(guest) or topic.passes.get(guest) == :gave_back
+          topic.guests.has(guest) or topic.refusals.get(guest) == :gave_back
         }
     }
   }

@@ -14,7 +14,7 @@ pub proof fn seating_keeps_validity(
   chairs: Int,
   now: Moment,
 ) {
-  require identical(unseated, Topic { ..was, offers: unseated.offers, passes: unseated.passes })
+  require identical(unseated, Topic { ..was, offers: unseated.offers, refusals: unseated.refusals })
   require every offer in unseated.offers { was.offers.has(offer) }
   require identical(topic, Topic { ..unseated, meetings: topic.meetings })
   require topic.has_only_seated(unseated)

@@ -45,7 +45,7 @@ pub fn Topic.follow_days_away(edit self, child_id: Str, days_away: Set<Date>, no
   claim @has_kept_record(old self, now)
   claim every offer in old @offers {
     @offers.has(offer)
-      or @passes.has(offer.child_id)
+      or @refusals.has(offer.child_id)
       or @has_crowded_out(offer, old self, now)
       or (offer.child_id == child_id and @meets_on(days_away))
   }
@@ -75,7 +75,7 @@ pub fn Topic.follow_days_away(edit self, child_id: Str, days_away: Set<Date>, no
   claim if (old self).asks_once() { @asks_once() }
   claim if are_in_order(old @meetings) { are_in_order(@meetings) }
 
-  if @meets_on(days_away) { @pass_over(Set.of<Text>([child_id]), now) }
+  if @meets_on(days_away) { @withdraw_clashing_offers(Set.of<Text>([child_id]), now) }
   meetings = @meetings.map(meeting => {
     var marked = copy meeting
     if not meeting.has_begun(now) and meeting.lists(child_id) {

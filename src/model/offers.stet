@@ -21,7 +21,7 @@ pub fn Topic.holders(self) -> List<Text> {
 }
 
 pub fn Topic.has_asked(self, child_id: Str) -> Bool {
-  @guests.has(child_id) or @passes.has(child_id) or @offers.any(it => it.child_id == child_id)
+  @guests.has(child_id) or @refusals.has(child_id) or @offers.any(it => it.child_id == child_id)
 }
 
 // A child who is away on one of the topic's dates is passed over.
@@ -99,12 +99,15 @@ spec fn Topic.is_open_to(self, child_id: Str, now: Moment) -> Bool {
 
 pub fn Topic.decline(edit self, child_id: Str, now: Moment) {
   claim identical(@guests, old @guests) and identical(@meetings, old @meetings)
-  claim every id: Text { id == child_id or @passes.get(id) == (old @passes).get(id) }
+  claim every id: Text {
+    id == child_id or @refusals.get(id) == (old @refusals).get(id)
+  }
+
   claim @has_offers_in_order_of(old self)
   claim if (old self).asks_once() { @asks_once() }
 
   @close_offer(child_id, now)
-  @passes[child_id] = :declined
+  @refusals[child_id] = :declined
 }
 
 // The job that ends offers can run late, so this looks at the time itself.
@@ -119,7 +122,7 @@ pub fn Topic.why_not_open(self, child_id: Str) -> calls.CallError {
     return calls.invalid("That place has already been accepted.")
   }
 
-  calls.invalid(match @passes.get(child_id) {
+  calls.invalid(match @refusals.get(child_id) {
     some(:declined) | some(:gave_back) => "That place has already been turned down."
     none if @offer_to(child_id) is none =>
       "That place is no longer on offer. It hasn't cost a turn."
@@ -128,7 +131,7 @@ pub fn Topic.why_not_open(self, child_id: Str) -> calls.CallError {
 }
 
 pub fn Topic.end_late_offers(edit self, now: Moment) {
-  claim identical(self, Topic { ..old self, offers: @offers, passes: @passes })
+  claim identical(self, Topic { ..old self, offers: @offers, refusals: @refusals })
   claim every offer in @offers { (old @offers).has(offer) and now < @deadline(offer) }
   claim if @has_begun(now) { @offers.is_empty() }
   claim @has_offers_in_order_of(old self)
@@ -136,15 +139,15 @@ pub fn Topic.end_late_offers(edit self, now: Moment) {
   claim every offer in old @offers { @offers.has(offer) == (now < @deadline(offer)) }
   claim every id: Text {
     if any offer in old @offers { offer.child_id == id and @deadline(offer) <= now } {
-      @passes.get(id) == :no_answer
+      @refusals.get(id) == :no_answer
     } else {
-      @passes.get(id) == (old @passes).get(id)
+      @refusals.get(id) == (old @refusals).get(id)
     }
   }
 
   claim if (old self).asks_once() { @asks_once() }
 
-  for offer in @offers.filter(it => @deadline(it) <= now) { @passes[offer.child_id] = :no_answer }
+  for offer in @offers.filter(it => @deadline(it) <= now) { @refusals[offer.child_id] = :no_answer }
   @offers = @offers.filter(offer => now < @deadline(offer))
 }
 
@@ -161,14 +164,14 @@ pub fn Topic.withdraw_offer(edit self, child_id: Str) {
 
 // Withdraws the offers of children who are away on one of the topic's dates. One that has already
 // run out still counts as unanswered.
-fn Topic.pass_over(edit self, away_ids: Set<Text>, now: Moment) {
-  claim identical(self, Topic { ..old self, offers: @offers, passes: @passes })
+fn Topic.withdraw_clashing_offers(edit self, away_ids: Set<Text>, now: Moment) {
+  claim identical(self, Topic { ..old self, offers: @offers, refusals: @refusals })
   claim every offer in @offers {
     (old @offers).has(offer) and not away_ids.has(offer.child_id)
   }
 
   claim every offer in old @offers {
-    @offers.has(offer) or @passes.has(offer.child_id) or away_ids.has(offer.child_id)
+    @offers.has(offer) or @refusals.has(offer.child_id) or away_ids.has(offer.child_id)
   }
 
   claim @has_offers_in_order_of(old self) and @has_kept_record(old self, now)
@@ -191,7 +194,7 @@ pub fn Topic.give_back(edit self, child_id: Str, now: Moment) {
   }
 
   if not @guests.swap_remove(child_id) { fail calls.invalid("That place is no longer held.") }
-  @passes[child_id] = :gave_back
+  @refusals[child_id] = :gave_back
 }
 
 // For a child who is no longer waiting. They still finish a topic that has begun.
@@ -208,11 +211,11 @@ pub fn Topic.release(edit self, child_id: Str, now: Moment) {
   if not @has_begun(now) { @guests.swap_remove(child_id) }
 }
 
-// Lets a child who passed be offered the topic after all. Nobody else's offer is taken away.
+// Forgets a refusal, so the child can be offered the topic. Nobody else's offer is taken away.
 pub fn Topic.ask_again(edit self, child_id: Str, now: Moment) {
   if @has_begun(now) {
     fail calls.invalid("{@title} has begun, so it takes no more guests.")
   }
 
-  _ = @passes.swap_remove(child_id)
+  _ = @refusals.swap_remove(child_id)
 }

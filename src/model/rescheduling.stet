@@ -13,7 +13,7 @@ pub fn Topic.add_meeting(edit self, take meeting: Meeting, away_ids: Set<Text>, 
 
   claim every offer in old @offers {
     @offers.has(offer)
-      or @passes.has(offer.child_id)
+      or @refusals.has(offer.child_id)
       or @has_crowded_out(offer, old self, now)
       or away_ids.has(offer.child_id)
   }
@@ -61,7 +61,7 @@ pub fn Topic.move_meeting(
 
   claim every offer in old @offers {
     @offers.has(offer)
-      or @passes.has(offer.child_id)
+      or @refusals.has(offer.child_id)
       or @has_crowded_out(offer, old self, now)
       or away_ids.has(offer.child_id)
   }
@@ -120,7 +120,7 @@ fn Topic.fit_in(
     and others.all(it => it.free_chairs() >= @guests.size)
 
   // This comes first, so that an offer which clashes can't crowd out one that doesn't.
-  @pass_over(away_ids, now)
+  @withdraw_clashing_offers(away_ids, now)
   insert_in_order(edit others, meeting)
   @replace_meetings(others, now)
 }

@@ -9,6 +9,7 @@ part topic_facts
 
 import calls
 import time { Date }
+import server/store
 import ./circle { Circle }
 import ./line { Candidate }
 import ./meeting { Meeting, are_in_order, day_name }
@@ -20,8 +21,8 @@ pub type About = Text where it.char_count() <= 500, "Keep the description to 500
 
 pub data Offer { child_id: Text, expires: Moment }
 
-// Why a child who was asked isn't coming.
-pub type Pass = declined | no_answer | gave_back
+// Why a child who was asked isn't coming. One who is passed over for their days away has none.
+pub type Refusal = declined | no_answer | gave_back
 
 // Guests and offers belong to the whole topic, so there's no way to hold a chair at only some of
 // its meetings. An open offer holds its chairs too, so that it can always be accepted.
@@ -31,13 +32,15 @@ pub type Pass = declined | no_answer | gave_back
 pub data Topic {
   title: Title,
   about: About,
-  meetings: List<Meeting>,          // in order of date
-  guests: Set<Text> = Set(),        // by child id
-  offers: List<Offer> = [],         // oldest first
-  passes: Map<Text, Pass> = Map(),  // by child id
+  meetings: List<Meeting>,               // in order of date
+  guests: Set<Text> = Set(),             // by child id
+  offers: List<Offer> = [],              // oldest first
+  refusals: Map<Text, Refusal> = Map(),  // by child id
 }
   where meetings.size > 0
     and meetings.all(meeting => meeting.coming.size + guests.size + offers.size <= meeting.chairs)
+
+pub Topic is store.Row { refusals as "passes" }
 
 pub fn Topic.has_begun(self, now: Moment) -> Bool {
   // The claims and the code both call this, so only this claim would notice a mistake in it.
@@ -65,7 +68,7 @@ pub fn Topic.dates_among(self, days: Set<Date>, now: Moment) -> List<Date> {
 }
 
 // The dates for which a waiting child is passed over, if they'd otherwise be left to ask.
-pub fn Topic.passes_over(self, child_id: Str, days_away: Set<Date>, now: Moment) -> List<Date>? {
+pub fn Topic.clashing_dates(self, child_id: Str, days_away: Set<Date>, now: Moment) -> List<Date>? {
   if @has_begun(now) or @has_asked(child_id) or not @meets_on(days_away) { return none }
   @dates_among(days_away, now)
 }
@@ -93,7 +96,7 @@ fn Topic.replace_meetings(edit self, take meetings: List<Meeting>, now: Moment) 
     ..old self,
     meetings: old meetings,
     offers: @offers,
-    passes: @passes,
+    refusals: @refusals,
   })
 
   claim every offer in @offers { (old @offers).has(offer) }

@@ -85,7 +85,7 @@ test "an offer that has run out gives way before an open one, even if the job ha
   open = Offer { child_id: "xia", expires: now + 48h }
   topic.offers = [Offer { child_id: "wes", expires: now + 1h }, open]
   set_days_away(edit topic, "ada", [13], at: now + 1h)
-  expect topic.offers == [open] and topic.passes.get("wes") == :no_answer
+  expect topic.offers == [open] and topic.refusals.get("wes") == :no_answer
 }
 
 // ## Offers
@@ -136,7 +136,7 @@ test "an offer can't be answered after its time, or once the topic has begun" {
   topic.end_late_offers(deadline - 1ms)
   expect offered(topic) == ["xia"]
   topic.end_late_offers(deadline)
-  expect offered(topic) == [] and topic.passes.get("xia") == :no_answer
+  expect offered(topic) == [] and topic.refusals.get("xia") == :no_answer
 }
 
 test "a guest gives a place back before the topic begins, but not after" {

@@ -5,9 +5,9 @@ part of topic
 pub spec fn Topic.asks_once(self) -> Bool {
   @offers.all_distinct(offer => offer.child_id)
     and (every offer in @offers {
-      not @guests.has(offer.child_id) and not @passes.has(offer.child_id)
+      not @guests.has(offer.child_id) and not @refusals.has(offer.child_id)
     })
-    and every guest in @guests { not @passes.has(guest) }
+    and every guest in @guests { not @refusals.has(guest) }
 }
 
 // Whether the meetings are in order, and none is on that date.
@@ -52,7 +52,7 @@ pub spec fn Topic.has_crowded_out(self, offer: Offer, was: Topic, now: Moment) -
 // Whether each offer that `was` had is still open, or has been noted as unanswered or crowded out.
 pub spec fn Topic.has_only_made_room(self, was: Topic, now: Moment) -> Bool {
   every offer in was.offers {
-    @offers.has(offer) or @passes.has(offer.child_id) or @has_crowded_out(offer, was, now)
+    @offers.has(offer) or @refusals.has(offer.child_id) or @has_crowded_out(offer, was, now)
   }
 }
 
@@ -85,8 +85,8 @@ pub spec fn Topic.has_kept_record(self, was: Topic, now: Moment) -> Bool {
     })
     and @has_begun(now) == was.has_begun(now)
     and every id: Text {
-      @passes.get(id) == was.passes.get(id)
-        or (@passes.get(id) == :no_answer and any offer in was.offers {
+      @refusals.get(id) == was.refusals.get(id)
+        or (@refusals.get(id) == :no_answer and any offer in was.offers {
           offer.child_id == id and (offer.expires <= now or @has_begun(now))
         })
     }
