@@ -17,12 +17,12 @@ import ./state { State }
 const max_children = 8
 
 // A member's chair at each of a topic's meetings that's still to come.
-pub data Term { key topic_id: Text, title: Text, bookings: List<Booking> }
+pub data TopicBookings { key topic_id: Text, title: Text, bookings: List<Booking> }
 
 // `position` counts from 1, for the child who'll be asked first.
 pub data InLine { position: Int, line_size: Int, turns: Int, since: Date, passed_over: List<Clash> }
 
-pub type OwnStanding = member(List<Term>) | waiting(InLine) | former
+pub type OwnStanding = member(List<TopicBookings>) | waiting(InLine) | former
 
 pub data OwnChild {
   key id: Text,
@@ -35,7 +35,7 @@ pub data OwnChild {
 export query children(user: User, db: State, now: Now) -> List<OwnChild> {
   access.own_children(db, user).filter_map(id => {
     standing: OwnStanding = match access.child(db, user, id).standing {
-      :member => :member(terms_of(db, id, now))
+      :member => :member(bookings_by_topic(db, id, now))
       :waiting(wait) => :waiting(in_line(db, id, wait, now))
       :former => :former
     }
@@ -67,13 +67,11 @@ fn in_line(db: State, child_id: Str, wait: Wait, now: Moment) -> InLine {
   }
 }
 
-fn terms_of(db: State, child_id: Str, now: Moment) -> List<Term> {
+fn bookings_by_topic(db: State, child_id: Str, now: Moment) -> List<TopicBookings> {
   db.topics_by_date().filter_map(((topic_id, topic)) => {
-    bookings = topic.meetings
-      .filter_map(meeting => booking_at(topic, meeting, child_id, now))
-      .filter(booking => not booking.has_begun)
+    bookings = topic.meetings_to_come(now).filter_map(it => booking_at(topic, it, child_id, now))
     if bookings.is_empty() { return none }
-    Term { topic_id, title: topic.title, bookings }
+    TopicBookings { topic_id, title: topic.title, bookings }
   })
 }
 

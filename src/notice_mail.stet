@@ -11,7 +11,7 @@ import server/saved_state { Tx }
 import ./access
 import ./mail_settings { Mailer }
 import ./model/circle { Circle }
-import ./model/meeting { Meeting, day_name, day_names }
+import ./model/meeting { day_name, day_names }
 import ./model/topic { Topic }
 import ./notices {
   Cancellation, ChairNotice, ChairNotices, MoveNotice, MoveNotices, Notice, Notices, ScheduleNotice,
@@ -120,7 +120,7 @@ fn write_of_place(db: State, notice: Notice, now: Moment) -> Letter? {
 
 // New dates can move an offer's deadline, so the two go together.
 fn describe_place(circle: Circle, topic: Topic, notice: Notice, name: Str) -> Text {
-  meetings = timetable(circle, topic.meetings)
+  meetings = timetable(circle, topic.starts())
   offer = topic.offer_to(notice.child_id)
     else return "{name}'s guest place in {notice.title} is now for these meetings:\n{meetings}"
   """
@@ -135,14 +135,15 @@ fn describe_place(circle: Circle, topic: Topic, notice: Notice, name: Str) -> Te
 fn write_of_chairs(db: State, notice: ChairNotice, now: Moment) -> Letter? {
   ChairNotice { address, child_id, dates } = notice
   name = one_line(try access.name_for_address(db, address, child_id))
-  meetings = dates.sorted()
+  starts = dates.sorted()
     .filter_map(date => db.meeting_on(date))
     .filter(meeting => meeting.coming.has(child_id) and not meeting.has_begun(now))
-  if meetings.is_empty() { return none }
+    .map(meeting => meeting.starts)
+  if starts.is_empty() { return none }
   Letter {
     to: address,
     subject: "{name} now has a chair",
-    body: "{db.circle.name} now has a chair for {name} at:\n{timetable(db.circle, meetings)}\n\nIf {name} can't come, please report the absence.",
+    body: "{db.circle.name} now has a chair for {name} at:\n{timetable(db.circle, starts)}\n\nIf {name} can't come, please report the absence.",
   }
 }
 
@@ -151,7 +152,7 @@ fn write_of_chairs(db: State, notice: ChairNotice, now: Moment) -> Letter? {
 fn write_of_move(db: State, notice: MoveNotice, now: Moment) -> Letter? {
   MoveNotice { address, topic_id, old_date, new_date } = notice
   topic = try db.topics.get(topic_id)
-  to_come = topic.meetings.filter(it => not it.has_begun(now))
+  to_come = topic.meetings_to_come(now)
   meeting = try to_come.first_where(it => it.date == new_date)
   (old_day, new_day) = (day_name(old_date), day_name(new_date))
   members = db.member_ids().filter_map(id => {
@@ -171,7 +172,7 @@ fn write_of_move(db: State, notice: MoveNotice, now: Moment) -> Letter? {
       {members.join("\n")}
 
       Its meetings to come are now:
-      {timetable(db.circle, to_come)}
+      {timetable(db.circle, to_come.map(it => it.starts))}
       """,
   }
 }
@@ -193,16 +194,15 @@ fn write_of_cancellation(db: State, to: Str, cancellation: Cancellation, now: Mo
   topic = db.topics.get(topic_id) else copy db.topics.all()
     .values()
     .first_where(it => it.title == title and it.meets_on(Set.of(dates)))
-  meetings = topic?.meetings else []
-  off = dates.filter(date => meetings.all(it => it.date != date))
+  off = dates.filter(date => topic?.meetings.any(it => it.date == date) != true)
   if off.is_empty() { return none }
 
   news = "{topic?.title else title} is off on {day_names(off)}"
-  to_come = meetings.filter(it => not it.has_begun(now))
+  to_come = topic?.meetings_to_come(now) else []
   rest: Text = if to_come.is_empty() {
     "It has no more meetings."
   } else {
-    "Its meetings to come are now:\n{timetable(db.circle, to_come)}"
+    "Its meetings to come are now:\n{timetable(db.circle, to_come.map(it => it.starts))}"
   }
 
   Letter { to, subject: one_line(news), body: "{news}.\n\n{rest}" }
@@ -211,7 +211,7 @@ fn write_of_cancellation(db: State, to: Str, cancellation: Cancellation, now: Mo
 // None if the time has changed again, which brings an email of its own, or no meeting is left.
 fn write_of_time(db: State, to: Str, usual_time: TimeOfDay, now: Moment) -> Letter? {
   if usual_time != db.circle.time { return none }
-  (title, next) = try db.next_meeting(now)
+  (title, next) = try db.first_meeting_to_come(now)
   on_the_clock = next.date.start_of_day() + Duration.from_ms(usual_time.ms_since_midnight())
   news = "{db.circle.name} now meets at {zone.format("%-I:%M %p", on_the_clock)}"
   Letter {
@@ -238,7 +238,7 @@ fn write_reminder(db: State, notice: ReminderNotice, now: Moment) -> Letter? {
     subject: "Any days away during {one_line(topic.title)}?",
     body: """
       {topic.title} meets on:
-      {timetable(db.circle, topic.meetings)}
+      {timetable(db.circle, topic.starts())}
 
       {absences.join("\n")}
 
@@ -247,8 +247,8 @@ fn write_reminder(db: State, notice: ReminderNotice, now: Moment) -> Letter? {
   }
 }
 
-fn timetable(circle: Circle, meetings: [Meeting]) -> Text {
-  meetings.map(meeting => "- {written(circle, meeting.starts)}").join("\n")
+fn timetable(circle: Circle, starts: [Moment]) -> Text {
+  starts.map(moment => "- {written(circle, moment)}").join("\n")
 }
 
 fn written(circle: Circle, moment: Moment) -> Text {

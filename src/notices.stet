@@ -90,7 +90,7 @@ pub fn queue_for_change(before: State, edit after: State, edit tx: Tx) {
   claim identical(after, State { ..old after, offer_mail: after.offer_mail })
 
   tell_of_gained_chairs(before, after, edit tx)
-  if after.circle.time != before.circle.time and after.next_meeting(tx.now) is not none {
+  if after.circle.time != before.circle.time and after.first_meeting_to_come(tx.now) is not none {
     tell_members(after, edit tx, :new_time(after.circle.time))
   }
 
@@ -230,10 +230,8 @@ fn change_to_place(
   earlier = try old_topic
   if not earlier.guests.has(child_id) { return none }
   if new_topic is some(later) and later.has_asked(child_id) {
-    return if starts_of(earlier) == starts_of(later) { none } else { :place_rescheduled }
+    return if earlier.starts() == later.starts() { none } else { :place_rescheduled }
   }
 
   if is_expected { none } else { :place_canceled }
 }
-
-fn starts_of(topic: Topic) -> List<Moment> { topic.meetings.map(meeting => meeting.starts) }

@@ -37,12 +37,13 @@ export query get(user: User, db: State, now: Now) -> Overview? {
     waiting: line.size,
     waiting_with_no_turn: line.count(child => child.turns == 0),
     open_offers: db.topics.all().values().sum(topic => topic.offers.size),
-    next_meeting: next_meeting(db, user, now),
+    next_meeting: register_from_today(db, user, now),
   }
 }
 
-// Today's meeting is shown all day, since that's when the leader needs it.
-fn next_meeting(db: State, user: User, now: Moment) -> Register? {
+// The first meeting from today on. Today's is shown even once it has begun, since that's when the
+// leader needs it.
+fn register_from_today(db: State, user: User, now: Moment) -> Register? {
   today = db.circle.local(now).date
   (topic_id, topic) = try db.topics.all_by(it => it.date).from(today).limit(1).to_list().first()
   meeting = try topic.meetings.first_where(it => it.date >= today)

@@ -51,14 +51,13 @@ pub Listing is fields.Fields
 export query members(request: http.Request, staff: Staff, now: Now) -> List<Member> {
   users = database.members()
   database.read(request, db => {
-    meetings = meetings_to_come(db, now)
+    meetings = all_meetings_to_come(db, now)
     db.member_ids().map(id => member_row(db, users, staff, id, meetings, now))
   })
 }
 
-fn meetings_to_come(db: State, now: Moment) -> List<Meeting> {
-  db.current_topic_ids(now)
-    .flat_map(id => db.topic(id).meetings.filter(it => not it.has_begun(now)))
+fn all_meetings_to_come(db: State, now: Moment) -> List<Meeting> {
+  db.current_topic_ids(now).flat_map(id => db.topic(id).meetings_to_come(now).map(it => copy it))
 }
 
 fn member_row(
@@ -130,7 +129,7 @@ export mutation add_member(staff: Staff, edit db: State, edit tx: Tx, listing: L
     db.is_valid(tx.now) and db.respects_days_away(tx.now)
   }
 
-  member_row(db, tx.members, staff, id, meetings_to_come(db, tx.now), tx.now)
+  member_row(db, tx.members, staff, id, all_meetings_to_come(db, tx.now), tx.now)
 }
 
 // For a family who asked in person, or a list that was kept on paper.
@@ -150,7 +149,7 @@ export mutation make_member(staff: Staff, edit db: State, edit tx: Tx, id: Text)
   }
 
   enrolling.make_member(edit db, id, tx.now)
-  member_row(db, tx.members, staff, id, meetings_to_come(db, tx.now), tx.now)
+  member_row(db, tx.members, staff, id, all_meetings_to_come(db, tx.now), tx.now)
 }
 
 fn find_or_add(edit db: State, edit tx: Tx, staff: Staff, listing: Listing) -> Text {

@@ -385,10 +385,10 @@ pub fn State.meeting_on(self, date: Date) -> Meeting? {
   copy topic.meetings.first_where(meeting => meeting.date == date)
 }
 
-// The first meeting that's still to come, with its topic's title.
-pub fn State.next_meeting(self, now: Moment) -> (Text, Meeting)? {
+// The first meeting that hasn't begun, with its topic's title.
+pub fn State.first_meeting_to_come(self, now: Moment) -> (Text, Meeting)? {
   to_come = @topics.all().values().flat_map(topic => {
-    topic.meetings.filter(it => not it.has_begun(now)).map(it => (Text(topic.title), copy it))
+    topic.meetings_to_come(now).map(it => (Text(topic.title), copy it))
   })
 
   copy to_come.min_by(((_, meeting)) => meeting.starts)

@@ -24,9 +24,8 @@ fn lacks_member_order(db: State) -> Bool {
 fn likely_member_order(db: State, now: Moment) -> List<Text> {
   crowded = db.topics.all()
     .values()
-    .flat_map(
-      topic => topic.meetings.filter(it => not it.has_begun(now) and not it.chairless.is_empty())
-    )
+    .flat_map(topic => topic.meetings_to_come(now).map(it => copy it))
+    .filter(meeting => not meeting.chairless.is_empty())
   var order = List<Text>(), left = db.member_ids()
   while not left.is_empty() {
     at = left.find_where(id => not crowded.any(it => waits_behind(it, id, left))) else 0
@@ -74,7 +73,7 @@ fn absences_of(db: State, child_id: Str, now: Moment) -> List<Date> {
   claim every date in result { is_absent(db, child_id, date, now) }
 
   db.topics.all().values().flat_map(topic => {
-    topic.meetings.filter(it => not it.has_begun(now) and it.away.has(child_id)).map(it => it.date)
+    topic.meetings_to_come(now).filter(it => it.away.has(child_id)).map(it => it.date)
   })
 }
 

@@ -3,7 +3,7 @@ import avatar { Avatar }
 import icons { Icon }
 import widgets/dialog
 import widgets/menus
-import ../../src/family { OwnChild, Term }
+import ../../src/family { OwnChild, TopicBookings }
 import ./days_away { DaysAway }
 import ./guest_places { AnsweredPlaces, PlaceInLine }
 import ./profile_forms { EditProfileDialog }
@@ -22,7 +22,7 @@ pub view ChildCard(child: OwnChild) {
       }
       <ChildMenu child={child}/>
     </header>
-    if child.standing is :member(terms) { <Terms child={child} terms={terms}/> }
+    if child.standing is :member(topics) { <Bookings child={child} topics={topics}/> }
     if child.standing is :waiting(in_line) { <PlaceInLine in_line={in_line}/> }
     <AnsweredPlaces child={child}/>
     if child.standing is not :former {
@@ -59,33 +59,33 @@ view ChildMenu(child: OwnChild) {
   }
 }
 
-view Terms(child: OwnChild, terms: List<Term>) {
-  if terms.is_empty() {
+view Bookings(child: OwnChild, topics: List<TopicBookings>) {
+  if topics.is_empty() {
     <p class="empty">"No meetings are planned yet."</p>
   } else {
     <p class="muted">
       "Press each meeting that {child.profile.name} will miss. You can change your mind until a guest has accepted a place that needs the chair."
     </p>
   }
-  if terms.any(term => term.bookings.any(it => it.seat is :no_chair)) {
+  if topics.any(topic => topic.bookings.any(it => it.seat is :no_chair)) {
     <p class="muted">
       "Guests had the last chairs at some meetings when {child.profile.name} joined. We'll email you as soon as one is free. If you report an absence there, {child.profile.name} stops waiting for that chair."
     </p>
   }
-  for term in terms { <TermRow child={child} term={term}/> }
+  for topic in topics { <BookingsRow child={child} topic={topic}/> }
 }
 
-view TermRow(child: OwnChild, term: Term) {
+view BookingsRow(child: OwnChild, topic: TopicBookings) {
   live name = child.profile.name
-  live expected = term.bookings.filter(it => it.seat is :coming | :no_chair).map(it => it.date)
+  live expected = topic.bookings.filter(it => it.seat is :coming | :no_chair).map(it => it.date)
 
   <div class="term">
     <div class="row spread">
-      <h3><a href="/topics/{term.topic_id}">{term.title}</a></h3>
+      <h3><a href="/topics/{topic.topic_id}">{topic.title}</a></h3>
       if @expected.size > 1 {
         <button
           class="link small"
-          aria-label="{@name} is away for all of {term.title}"
+          aria-label="{@name} is away for all of {topic.title}"
           on.click={await Server.attendance.report(child.id, @expected)}
         >
           "Away for all of it"
@@ -93,7 +93,7 @@ view TermRow(child: OwnChild, term: Term) {
       }
     </div>
     <div class="tiles">
-      for booking in term.bookings {
+      for booking in topic.bookings {
         <SeatButton child_id={child.id} name={@name} booking={booking} is_tile={true}/>
       }
     </div>

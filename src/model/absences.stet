@@ -18,8 +18,8 @@ pub fn Topic.depends_on_absences(self, meeting: Meeting) -> Bool {
 pub fn Topic.lent_dates(self, child_id: Str, days_away: Set<Date>, now: Moment) -> List<Date> {
   claim result.is_empty() == @can_follow(child_id, days_away, now)
 
-  @meetings
-    .filter(it => not it.has_begun(now) and it.away.has(child_id) and not days_away.has(it.date))
+  @meetings_to_come(now)
+    .filter(it => it.away.has(child_id) and not days_away.has(it.date))
     .filter(it => @depends_on_absences(it))
     .map(it => it.date)
 }

@@ -56,6 +56,19 @@ pub fn Topic.is_over(self, now: Moment) -> Bool {
   @meetings.all(it => it.has_begun(now))
 }
 
+// The meetings that haven't begun, in order of date. They're borrowed, since each lists every
+// member.
+pub fn Topic.meetings_to_come(self, now: Moment) -> List<read Meeting> {
+  var to_come = List<read Meeting>()
+  for meeting in @meetings {
+    if not meeting.has_begun(now) { to_come.push(meeting) }
+  }
+
+  to_come
+}
+
+pub fn Topic.starts(self) -> List<Moment> { @meetings.map(meeting => meeting.starts) }
+
 pub fn Topic.meets_on(self, days: Set<Date>) -> Bool {
   claim result == any meeting in @meetings { days.has(meeting.date) }
 
@@ -64,7 +77,7 @@ pub fn Topic.meets_on(self, days: Set<Date>) -> Bool {
 
 // The dates of the meetings to come that are on those days.
 pub fn Topic.dates_among(self, days: Set<Date>, now: Moment) -> List<Date> {
-  @meetings.filter(it => not it.has_begun(now) and days.has(it.date)).map(it => it.date)
+  @meetings_to_come(now).map(it => it.date).filter(date => days.has(date))
 }
 
 // The dates for which a waiting child is passed over, if they'd otherwise be left to ask.
