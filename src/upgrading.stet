@@ -1,4 +1,5 @@
-// Bringing up to date what an earlier release has saved.
+// Bringing up to date what an earlier release has saved. There are two upgrades: absences become
+// days away, and the members are put in order.
 import time { Date }
 import server/rules { no_caller }
 import ./model/meeting { Meeting }
@@ -7,13 +8,16 @@ import ./state { State, database, is_away_on }
 
 // Call this before any other change.
 pub fn catch_up() {
-  if not (is_behind(database.state()) or lacks_member_order(database.state())) { return }
+  if not is_behind(database.state()) { return }
   database.change(no_caller(), (db, tx) => {
-    // `State.rules` only lets the upgrade do this, and a proof needs that tested within the change.
-    if is_behind(db) { adopt_absences(edit db, tx.now) }
+    // `State.rules` only lets the server change days away in this upgrade, and a proof needs that
+    // tested within the change.
+    if predates_days_away(db) { adopt_absences(edit db, tx.now) }
     if lacks_member_order(db) { db.member_order = likely_member_order(db, tx.now) }
   })
 }
+
+fn is_behind(db: State) -> Bool { predates_days_away(db) or lacks_member_order(db) }
 
 fn lacks_member_order(db: State) -> Bool {
   db.member_order.is_empty() and not db.member_ids().is_empty()
@@ -43,7 +47,7 @@ fn waits_behind(meeting: Meeting, child_id: Str, others: [Text]) -> Bool {
 
 // Only a release from before days away leaves a topic with no reminder. Any change gives it one, so
 // this is true once.
-fn is_behind(db: State) -> Bool {
+fn predates_days_away(db: State) -> Bool {
   claim result != covers_every_topic(db)
 
   db.topics.all().keys().any(id => not db.reminders.has(id))

@@ -35,7 +35,7 @@ test "saved absences from the meetings to come become days away, and their topic
     and after.days_away("ben").keys() == [march(20)]
 
   reminders.schedule(edit after, now)
-  expect is_behind(before) and not is_behind(after)
+  expect predates_days_away(before) and not predates_days_away(after)
 }
 
 test "the order in which members joined is read from who has no chair yet, or else from their ids" {

@@ -11,7 +11,9 @@ pub data Meeting {
   coming: Set<Text>,  // by child id
   away: Set<Text> = Set(),
 
-  // The members who joined while guests had the last chairs, in the order that they joined.
+  // The members who are waiting for a chair, in the order that they became members. Each either
+  // joined while guests had the last chairs, or was put in line when the meeting moved to this
+  // date.
   chairless: List<Text> = [],
 }
 
