@@ -35,20 +35,14 @@ export mutation report(user: User, edit db: State, edit tx: Tx, child_id: Text, 
   days = Set.of(dates)
   for date in days { check_booking(db, child_id, date, tx.now) }
   days_away.add(edit db, child_id, days, tx.now)
-
-  // Without these steps, the proofs in `State.rules` are too long a search.
-  prove db.has_guests_of(old db) and db.has_no_new_offers(old db)
-  prove db.has_kept_record(old db, tx.now) and db.has_released(child_id, old db, tx.now)
+  prove db.has_followed_days_away(child_id, old db, tx.now)
 }
 
 export mutation take_back(user: User, edit db: State, edit tx: Tx, child_id: Text, date: Date) {
   _ = access.child(db, user, child_id)
   check_booking(db, child_id, date, tx.now)
   days_away.remove(edit db, child_id, Set.of([date]), tx.now)
-
-  // Without these steps, the proofs in `State.rules` are too long a search.
-  prove db.has_guests_of(old db) and db.has_no_new_offers(old db)
-  prove db.has_kept_record(old db, tx.now) and db.has_released(child_id, old db, tx.now)
+  prove db.has_followed_days_away(child_id, old db, tx.now)
 }
 
 fn check_booking(db: State, child_id: Str, date: Date, now: Moment) {

@@ -19,10 +19,7 @@ export mutation enter(
 ) {
   _ = access.child(db, user, child_id)
   add(edit db, child_id, days_in(db, first, last, tx.now), tx.now)
-
-  // Without these steps, the proofs in `State.rules` are too long a search.
-  prove db.has_guests_of(old db) and db.has_no_new_offers(old db)
-  prove db.has_kept_record(old db, tx.now) and db.has_released(child_id, old db, tx.now)
+  prove db.has_followed_days_away(child_id, old db, tx.now)
 }
 
 export mutation take_back(
@@ -35,10 +32,7 @@ export mutation take_back(
 ) {
   _ = access.child(db, user, child_id)
   remove(edit db, child_id, days_in(db, first, last, tx.now), tx.now)
-
-  // Without these steps, the proofs in `State.rules` are too long a search.
-  prove db.has_guests_of(old db) and db.has_no_new_offers(old db)
-  prove db.has_kept_record(old db, tx.now) and db.has_released(child_id, old db, tx.now)
+  prove db.has_followed_days_away(child_id, old db, tx.now)
 }
 
 fn days_in(db: State, first: Date, last: Date, now: Moment) -> Set<Date> {

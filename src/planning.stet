@@ -63,12 +63,7 @@ export mutation add_meeting(_staff: Staff, edit db: State, edit tx: Tx, id: Text
   topic.add_meeting(meeting, away_ids, tx.now)
   proof topic_proofs.adding_keeps_validity(db, was, topic, added, away_ids, tx.now)
   db.topics.put(id, topic)
-
-  // Without these steps, the proofs in `State.rules` are too long a search.
-  prove db.has_backdated_nothing(old db, tx.now)
-  prove db.has_only_made_room(old db, tx.now)
-  prove if (old db).is_valid(tx.now) { db.is_valid(tx.now) }
-  prove if (old db).respects_days_away(tx.now) { db.respects_days_away(tx.now) }
+  prove db.has_fitted_in_a_meeting(old db, tx.now)
 }
 
 export mutation move_meeting(
@@ -87,12 +82,7 @@ export mutation move_meeting(
   topic.move_meeting(date, meeting, away_ids, db.member_order, tx.now)
   proof topic_proofs.adding_keeps_validity(db, was, topic, added, away_ids, tx.now)
   db.topics.put(id, topic)
-
-  // Without these steps, the proofs in `State.rules` are too long a search.
-  prove db.has_backdated_nothing(old db, tx.now)
-  prove db.has_only_made_room(old db, tx.now)
-  prove if (old db).is_valid(tx.now) { db.is_valid(tx.now) }
-  prove if (old db).respects_days_away(tx.now) { db.respects_days_away(tx.now) }
+  prove db.has_fitted_in_a_meeting(old db, tx.now)
 }
 
 export mutation cancel_meeting(_staff: Staff, edit db: State, edit tx: Tx, id: Text, date: Date) {

@@ -138,6 +138,24 @@ pub spec fn State.has_backdated_nothing(self, earlier: State, now: Moment) -> Bo
   }
 }
 
+// What holds once a meeting has been added or moved. Unless each of those mutations proves this as
+// a step, the proofs in `State.rules` are too long a search.
+pub spec fn State.has_fitted_in_a_meeting(self, earlier: State, now: Moment) -> Bool {
+  @has_backdated_nothing(earlier, now)
+    and @has_only_made_room(earlier, now)
+    and (if earlier.is_valid(now) { @is_valid(now) })
+    and if earlier.respects_days_away(now) { @respects_days_away(now) }
+}
+
+// What holds once a child's days away have changed. Each mutation that changes them proves this as
+// a step, for the same reason. Claiming it of `days_away.replace` instead leaves a rule unproved.
+pub spec fn State.has_followed_days_away(self, child_id: Str, earlier: State, now: Moment) -> Bool {
+  @has_guests_of(earlier)
+    and @has_no_new_offers(earlier)
+    and @has_kept_record(earlier, now)
+    and @has_released(child_id, earlier, now)
+}
+
 // Whether nobody but this child has a new refusal, and each guest who has gone gave their place
 // back.
 pub spec fn State.has_only_heard_from(self, child_id: Str, earlier: State) -> Bool {

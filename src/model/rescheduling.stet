@@ -4,29 +4,13 @@ part of topic
 // A guest's place has to cover the new meeting too. An offer that can't is withdrawn, as is one
 // to a child who is away that day.
 pub fn Topic.add_meeting(edit self, take meeting: Meeting, away_ids: Set<Text>, now: Moment) {
-  claim identical(@guests, old @guests)
   claim if succeeds {
-    any it in @meetings { it.date == (old meeting).date }
+    @has_fitted_in(old meeting, away_ids, old self, now)
   } else {
     identical(self, old self)
   }
 
-  claim every offer in old @offers {
-    @offers.has(offer)
-      or @refusals.has(offer.child_id)
-      or @has_crowded_out(offer, old self, now)
-      or away_ids.has(offer.child_id)
-  }
-
-  claim if now < (old meeting).starts { @has_kept_record(old self, now) }
-  claim every offer in @offers {
-    (old @offers).has(offer) and (fails or not away_ids.has(offer.child_id))
-  }
-
-  claim if (old self).asks_once() { @asks_once() }
-
   claim @has_only_added(old meeting, old self)
-  claim if can_add_date(old @meetings, (old meeting).date) { are_in_order(@meetings) }
 
   if @is_over(now) {
     fail calls.invalid("{@title} is over. Plan a new topic instead.")
@@ -52,26 +36,13 @@ pub fn Topic.move_meeting(
   member_order: [Text],
   now: Moment,
 ) {
-  claim identical(@guests, old @guests) and @meetings.size == (old @meetings).size
   claim if succeeds {
-    any it in @meetings { it.date == (old meeting).date }
+    @has_fitted_in(old meeting, away_ids, old self, now)
   } else {
     identical(self, old self)
   }
 
-  claim every offer in old @offers {
-    @offers.has(offer)
-      or @refusals.has(offer.child_id)
-      or @has_crowded_out(offer, old self, now)
-      or away_ids.has(offer.child_id)
-  }
-
-  claim if now < (old meeting).starts { @has_kept_record(old self, now) }
-  claim every offer in @offers {
-    (old @offers).has(offer) and (fails or not away_ids.has(offer.child_id))
-  }
-
-  claim if (old self).asks_once() { @asks_once() }
+  claim @meetings.size == (old @meetings).size
   claim every kept in old @meetings {
     kept.date == date or any it in @meetings { identical(it, kept) }
   }
@@ -81,7 +52,6 @@ pub fn Topic.move_meeting(
   }
 
   claim if succeeds { @has_only_moved(date, old meeting, old self, now) }
-  claim if can_add_date(old @meetings, (old meeting).date) { are_in_order(@meetings) }
 
   at = @open_meeting(date, now)
   meeting.leave_out(@guests)

@@ -59,6 +59,14 @@ pub fn Topic.is_over(self, now: Moment) -> Bool {
 // The meetings that haven't begun, in order of date. They're borrowed, since each lists every
 // member.
 pub fn Topic.meetings_to_come(self, now: Moment) -> List<read Meeting> {
+  claim every it in result {
+    now < it.starts and any meeting in @meetings { identical(it, meeting) }
+  }
+
+  claim every meeting in @meetings {
+    meeting.starts <= now or any it in result { identical(it, meeting) }
+  }
+
   var to_come = List<read Meeting>()
   for meeting in @meetings {
     if not meeting.has_begun(now) { to_come.push(meeting) }

@@ -104,6 +104,29 @@ pub spec fn Topic.has_only_seated(self, was: Topic) -> Bool {
     and every at, meeting in @meetings { meeting.has_only_seated(was.meetings[at]) }
 }
 
+// What adding a meeting and moving one have in common. The topic meets on its date and keeps its
+// guests, and an offer only goes if it has run out, has no chair left, or is for one of `away_ids`.
+pub spec fn Topic.has_fitted_in(
+  self,
+  meeting: Meeting,
+  away_ids: Set<Text>,
+  was: Topic,
+  now: Moment,
+) -> Bool {
+  identical(@guests, was.guests)
+    and (any it in @meetings { it.date == meeting.date })
+    and (every offer in was.offers {
+      @offers.has(offer)
+        or @refusals.has(offer.child_id)
+        or @has_crowded_out(offer, was, now)
+        or away_ids.has(offer.child_id)
+    })
+    and (every offer in @offers { was.offers.has(offer) and not away_ids.has(offer.child_id) })
+    and (if now < meeting.starts { @has_kept_record(was, now) })
+    and (if was.asks_once() { @asks_once() })
+    and if can_add_date(was.meetings, meeting.date) { are_in_order(@meetings) }
+}
+
 // Whether each meeting is one that `was` had, or else this one without the topic's guests.
 pub spec fn Topic.has_only_added(self, meeting: Meeting, was: Topic) -> Bool {
   every it in @meetings {
