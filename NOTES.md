@@ -106,11 +106,8 @@ Children
 
 - A child belongs to whoever signs in with a parent's address. A leader can give a child two, and
   the leader's lists show each in full. Parents and leaders share the child's note.
-- Leaders are trusted, so one may add their own address to a child, and is then that child's parent.
-  The family isn't told.
-- Disabling a parent's account doesn't take their children off either list.
 - A child who comes back to the list, under the same name and parent, keeps their turns and starts a
-  new wait. A parent can add up to eight children.
+  new wait.
 - Only a leader may change the name of a child who has a turn, even by a capital letter. A parent who
   tries is told to ask the leader, and can still change the note. If a parent puts such a child back
   on the list, the name keeps its saved spelling.
@@ -160,12 +157,9 @@ Days away
 
 Planning
 
-- Every meeting is at the circle's usual time, in its time zone. A topic has 1 to 16 meetings,
-  planned up to two years ahead.
+- Every meeting is at the circle's usual time, in its time zone.
 - A topic that has begun can't be canceled, but its remaining meetings can.
 - A meeting that hasn't begun can be moved, earlier or later, to any day on which one could be
   planned, and its old date is then free. A member who had no chair yet at it still has none, unless
   one is free on the new date. A member who was away on the old date, and joined after one who had
   no chair yet there, waits behind them on the new date. Neither stops the move.
-- A clock that's set back past a meeting's start may hold up every family's changes until it catches
-  up, if the members, their days away or the chairs changed in between.

@@ -1,85 +1,109 @@
 # Lending a Child's Place
 
-A waiting list for a full math circle. Parents enter their children's days away, even before any meeting is planned, and the app pieces the members' absences together. When every meeting of a topic has a spare chair, it emails a guest place to the waiting child with the fewest turns who isn't away for it, whose parent accepts or declines. Members' parents get a reminder ten days before each topic, and an email when the leader moves or cancels a meeting, cancels a topic or changes the usual time. They get none about a new place, a new time zone or an added meeting, so the leader has to tell them of those.
+This is a waiting list for a math circle that's full, though its chairs sit empty whenever families travel. The leader lists the members, and groups the weekly meetings into *topics* that have to be followed from the start. Parents enter their children's days away, or put a child on the waiting list.
 
-[NOTES.md](NOTES.md) has the rules, which fill out [the brief](SPEC.md).
+When every meeting of a topic has a spare chair, the app offers a guest place to a waiting child, whose parent accepts or declines. Each accepted place is a *turn*, and the child with the fewest turns is asked first. The app emails families about their offers and places. It also reminds the members' parents ten days before each topic, and tells them when a meeting is moved or canceled, or the usual time changes.
 
-## Starting it
-It's written in Stet, and its tests and `stet run` need Node 22.15 or later. Some tests need Chromium.
+[SPEC.md](SPEC.md) is the owner's brief, and [NOTES.md](NOTES.md) has the rules that fill it out.
 
-    ADMIN_EMAIL=you@example.com ADMIN_PASSWORD=… stet run --watch    # http://127.0.0.1:8081
-    stet test
-    stet prove
+## Trying it
+The app is written in Stet, and needs Node 22.15 or later to run this way. Start it from this folder:
 
-Sign in with that address. The first screen takes you through setting up the room, listing the members and planning a topic. Parents create their own accounts, with a code that's mailed to them, and `stet run` prints that mail. An admin gives out roles under Settings, and can demote or disable any other admin.
+    ADMIN_EMAIL=leader@example.com ADMIN_PASSWORD=knots-and-primes stet run --watch
 
-## How sure each rule is
-A *turn* is a confirmed guest place. A waiting child is *left to ask* about a topic unless they have an offer or a place in it, have turned it down or let its offer run out, or are away on one of its dates.
+It prints each email in the terminal instead of sending it. These steps go from an empty circle to a guest place.
 
-**Proved for every change that the server can make** (`State.rules` in src/state.stet):
-- At each meeting to come, the members who are coming, the guests and the children with open offers never outnumber the chairs. The circle never has more members than chairs (src/valid_state.stet and src/chair_proofs.stet).
-- A meeting that has begun never changes, and only the passing of time makes one begin.
-- A member who isn't away only lacks a chair at a meeting to come if other members and confirmed guests have every one. Nothing in that topic is then on offer. Which member gets a chair when several lack one isn't proved.
-- A member is away at a meeting to come exactly when it's on one of their days away, unless they're that topic's guest. No child has an open offer for a topic that meets on one of their days away.
-- Days away stay with a child who becomes a member, and are dropped when a child leaves.
-- A topic's meetings are in order of date, with no two on the same one.
-- A child only becomes a guest when their own parent accepts an open offer, before the topic begins.
-- Once a topic has begun, its guests can't lose their places. Before that, a guest only loses one if their parent gives it back, their parent or a leader takes them off the list, or a leader makes them a member or cancels the topic. So no absence is taken back at a guest's expense.
-- A child joins the wait at the back, and the order of who has waited longest never changes and has no ties. Answering an offer doesn't change who is waiting.
-- Each new offer goes to a waiting child, in a topic that hasn't begun. Nobody who is left to ask has fewer turns, or as many and a longer wait. Until a topic begins, no place in it stays spare while anyone is left to ask (src/fairness.stet).
-- An open offer keeps the time at which it runs out, and only ends sooner for a reason in rule 14 of NOTES.md. One of those is that its topic begins, which a leader can bring forward. When chairs run short, the newest offer gives way first.
-- A child who stops waiting keeps no offer, and no place in a topic that hasn't begun.
-- Only a child's parent can turn a place down, though an offer can run out. After either, only one of their parents can let the child be offered that topic again.
-- Only a leader changes the settings, plans topics, moves meetings, or makes or removes a member.
-- A parent can't change another family's child or absences, or take their member's chair. The server itself changes days away only once, when it upgrades data from before there were any, and then only to add absences that were already saved.
-- Only a leader changes the name of a child who has a turn.
-- Once a topic's reminder is due, it's never put off, and once it has been dealt with, it's never due again.
+1. Open http://127.0.0.1:8081, and sign in as `leader@example.com` with the password `knots-and-primes`.
+2. Press **Set up the room**. Change "Chairs in the room" to `1`, and press **Save**.
+3. Go to **Members**, and press **Add a member**. Enter `Ada` with the parent's email `ann@example.com`, and press **Add**. The circle is now full.
+4. Go to **Home**, and press **Plan a topic**. Enter the title `Knots`, leave its four weeks ticked, and press **Add the topic**.
+5. Press **Sign out**, and then **Create an account**. Enter `ann@example.com`, the name `Ann` and the password `ann-goes-sailing`, and press **Join**. Enter the code that's printed in the terminal, and press **Join** again.
+6. You're now Ada's parent. Beside Knots, press **Away for all of it**.
+7. Sign out, and create an account in the same way for `will@example.com`, with the name `Will` and the password `will-likes-knots`.
+8. Press **Add to the waiting list**, enter `Wes`, and press **Join the list**. "A guest place for Wes" appears at once, since Ada's chair is spare at every meeting.
+9. Press **Accept**. The page says "Wes has a place in Knots."
 
-**Proved of single calls and functions:**
-- A parent can take back an absence exactly when its meeting hasn't begun, and a chair is left after the members who are coming and the confirmed guests (src/promises.stet).
-- Accepting an open offer is never refused for want of a chair, and makes the child a guest. They then keep no other offer for which someone who is left to ask is ahead of them. Declining changes nobody's turns. Neither changes anyone's wait.
-- Entering or taking back days away, by a first and a last day, changes just those days of that child, or none if it's refused. Nobody gains or loses a guest place, a turn or their place in the wait, and nobody is taken to have declined. That pressing a meeting changes just that day is only tested.
-- Entering days away is never refused for want of a chair. Taking them back is refused for that reason exactly when a meeting to come on one of those days has no chair left, after its members and confirmed guests (src/days_away.stet).
-- A move happens whole or not at all. The topic gains the new date, loses the old one, and keeps its other meetings. The move changes no other topic, nobody's days away and no guest's place (src/promises.stet). That the meeting keeps the usual time is only tested.
-- A new member gets a chair at each meeting to come, unless they're away, the other members and confirmed guests have every chair, or another member is already waiting for one.
-- A confirmed guest who is moved to the members still has a chair at each of that topic's meetings that isn't on one of their days away (src/promises.stet). That the chair comes free on those days follows from the first list, if the topic hasn't begun.
-- The waiting line has every waiting child once, with the fewest turns first and then the longest wait.
-- A child's saved name is only read for a leader or for that child's parent. That the reply or the email then goes to nobody else is only tested.
-- A parent's call about another family's child always gets the same refusal, for each of the ten calls in src/privacy.stet. The counts that they're shown for a meeting, and their own child's chair there, don't depend on which other members are away.
+Press Ctrl-C to stop the server. It keeps the circle in data/, so remove that folder to begin again.
 
-**Where the proofs stop:**
-- They trust Stet's store and its sign-in, and take it that each account has its owner's address and the right role.
-- They mostly say what can't happen. That the server lets every good request through, and what a refusal says, are only tested.
-- Several assume that the saved data was valid before the change. That's proved of a new server, and stays so through every change and as time passes. It isn't proved of data that an earlier release saved, or after the clock is set back to before a meeting that had begun.
-- So the rules in the first list, apart from the two about names and the order of dates, are also checked on every save, and a change that breaks one is refused. After the clock is set back, that can be every family's changes until it catches up.
+In a real circle, an admin makes other people leaders under **Settings**, and can demote or disable any other admin.
 
-**Only tested:**
-- When a meeting starts and an offer runs out, in each time zone, and that an offer passes on in time when nobody is using the app.
-- Which days can be entered as days away, and that every absence which an earlier release saved becomes one.
-- That a chair which comes free goes to the earliest of the members who lack one, after a move too. Every save does check that the members stay in the order that they joined. For those whom an earlier release saved, that order is a best guess.
-- Recognizing a child who comes back, or who would be listed twice.
-- Accounts and roles.
-- Every email: when it goes, to whom, and what it says. Every save does check that an offer's five minutes' wait isn't put off.
-- That nothing a parent is sent has another family's names or addresses, or says who is away or when, or who declined.
-- Everything that the screens show.
+## What's proved and what's only tested
+`stet prove` checks the proofs, which cover every input. `stet test` runs the tests, some of which need Chromium.
 
-The tests include races, lost replies and crashes. The server also has to agree with a plain model of NOTES.md, through random steps that enter and take back days away, answer, join, leave, change the members or the room, plan or cancel meetings and topics, and move meetings. Other random steps check that a parent's newest email has an open offer's dates and deadline, that an email about an offer is never early and only repeats the last if the family has answered since, that a parent is only told that an offer has gone if they took it to be open, that a member's family can keep its calendar right from its email, and that a parent's or a leader's correction doesn't give that parent the same child twice. [REVIEWS.md](REVIEWS.md) has what reviewers found in earlier releases, and what they left for the owner to decide.
+**These are proved of every change that the server can make** (`State.rules` in src/state.stet):
+- **The room is never overfull.** At each meeting to come, the members who are coming, the guests and the children with open offers all have a chair. There are never more members than chairs.
+- **Members come first.** A member who isn't away only lacks a chair if other members and confirmed guests have every one, and nothing in that topic is then on offer.
+- **A guest's place is safe.** A child only becomes a guest when their own parent accepts an open offer, before the topic begins. No absence is taken back at a guest's expense. Until the topic begins, they only lose the place if it's given back, they leave the waiting list or the topic is canceled, and after that they can't lose it.
+- **Offers are fair.** A waiting child is *left to ask* about a topic unless they have an offer or a place in it, have turned it down or let its offer run out, or are away on one of its dates. Each offer goes to whichever of those children has the fewest turns, and then the longest wait. Until a topic begins, no place in it stays spare while anyone is left to ask.
+- **An offer only ends early for a reason** in rule 14 of NOTES.md. When chairs run short, the newest gives way first.
+- **Nobody jumps the line.** A child joins the wait at the back, and its order never changes and has no ties. Answering an offer doesn't change who is waiting.
+- **The meetings follow the days away.** A member is away at a meeting to come exactly when it's on one of their days away, unless they're that topic's guest. Nobody has an open offer for a topic that meets while they're away.
+- **The past is fixed.** A meeting that has begun never changes, and only the passing of time makes one begin.
+- **People only change what's theirs.** A parent can't change another family's child or absences, and only a child's own parent can turn a place down or ask for it again. Only a leader changes the settings, plans topics, moves meetings, makes or removes a member, or renames a child who has a turn.
+- **A topic's reminder is only due once,** and isn't put off when it is.
 
-If the server stops, or the connection is lost, just as the mail relay takes an email, the app doesn't know that it went. It may then be sent twice, or if the offer changes before the next try, its follow-up may be missed. A reminder, or an email to the members about the meetings, may go twice too.
+**These are proved of single calls** (mostly in src/promises.stet and src/privacy.stet):
+- A parent can take back an absence exactly when its meeting hasn't begun, and a chair is left after the members who are coming and the confirmed guests.
+- Accepting an open offer is never refused for want of a chair, and nor is entering days away. Neither changes anyone's wait, and declining changes nobody's turns.
+- Entering or taking back a stretch of days changes just those days of that child, or none if it's refused.
+- A move happens whole or not at all. It changes one of that topic's dates, and nobody's days away or guest place.
+- A confirmed guest who is moved to the members keeps a chair at that topic's meetings, except on their days away.
+- A child's saved name is only read for a leader or for that child's parent. Each of ten calls about another family's child always gives a parent the same refusal, and the counts that they see for a meeting don't depend on which other members are away.
 
-Everyone sees how many chairs are spare or on offer. So in a small circle a parent may be able to guess that another child is away, as when a chair stays spare though one child is waiting.
+The proofs trust Stet's store and its sign-in, and take it that each account has its owner's address and the right role. Several also assume that the saved data was valid before the change. That's proved of a new server and stays so, but it isn't proved of an earlier release's data, or after the clock is set back. So the server also checks the first list on every save, apart from the rule about renaming, and refuses a change that breaks it.
 
-The app can't tell that two entries are the same child if their names or parents differ. So although a parent can't rename a child who has a turn, they can still add that child again with no turns, under another spelling or from another account, and a leader should look over the waiting list now and then. A child who leaves is hidden, but not erased.
+**These are only tested:**
+- The tests alone check every email: when it goes, to whom, and what it says. The same goes for everything that the screens show, and for accounts and roles.
+- The proofs mostly say what can't happen. That every good request goes through, and what a refusal says, are tested.
+- It's tested that nothing a parent is sent has another family's names or addresses, or says who is away or who declined.
+- Times are tested: when a meeting starts and an offer runs out in each zone, that an offer passes on when nobody is using the app, and that a moved meeting keeps the usual time.
+- It's tested that a chair which comes free goes to the earliest member who lacks one, and that a child who comes back, or would be listed twice, is recognized.
+- So are which days can be entered as days away, that pressing a meeting changes just that day, and the upgrades of an earlier release's data.
+
+The tests include races, lost replies, mail outages and crashes. Through random steps, the server has to agree with a plain model of NOTES.md, and a family that only reads its email has to know how its offer stands and when the circle meets.
+
+## Limits
+**Sizes**
+- The room can have up to 60 chairs, and a parent can add up to eight children.
+- A topic has 1 to 16 meetings, which can be planned up to two years ahead.
+
+**Emails**
+- Members' parents aren't emailed about a new place, a new time zone or an added meeting, so the leader has to tell them.
+- Emails give no year, and nor does a topic's "Meeting dates", so a mistyped year is hard to see.
+- A reminder doesn't say that a member has no chair yet. A guest's email about a canceled meeting only lists the other dates.
+- An email that the relay refuses outright isn't tried again. One about a gained chair is given up after three days, and the others to families after 15.
+- An outage can lose the email about a canceled place, if a new offer comes and goes just as mail returns.
+- If the server stops or the connection is lost just as the relay takes an email, the app doesn't know that it went. It may then go twice, or if an offer changes before the next try, its follow-up may be missed.
+
+**Meetings**
+- A move needs a chair for every confirmed guest, so it can't always be undone.
+- A clock that's set back past a meeting's start may hold up every family's changes until it catches up, if the members, their days away or the chairs changed in between.
+
+**Children**
+- The app can't tell that two entries are the same child if their names or parents differ. So a parent can add a child again with no turns, under another spelling or from another account, and a leader should look over the waiting list now and then.
+- A parent can rename a child who has had no turn, and keep the wait.
+- A child whose parent puts them back on the list keeps both old addresses, and gets the new note, even if that's blank. A child who leaves is hidden, but not erased.
+- Disabling a parent's account doesn't take their children off either list.
+
+**Privacy**
+- Anyone can create an account, and then read where and when the circle meets.
+- Everyone sees how many chairs are spare or on offer, so in a small circle a parent may be able to guess that another child is away.
+- Leaders are trusted. One can add their own address to a child, and is then that child's parent, without the family being told.
+
+**Screens**
+- A topic's table cuts off long names.
+- "Will miss" on the members list leaves out a topic that a member is finishing as its guest.
 
 ## Finding your way
 - src/model/ has the rules as plain functions. Start at topic.stet.
 - src/state.stet has what's saved and the rules for every change, and src/access.stet says who may do what.
+- src/offering.stet seats the members who have no chair yet, and makes the offers. src/days_away.stet changes a child's days away, and has the topics follow them.
+- src/notices.stet finds the news in each change, and src/reminders.stet times the reminders. src/offer_mail.stet knows what each family has heard of an offer, and decides what's left to tell. src/notice_mail.stet words the emails and sends them.
+- src/upgrading.stet brings an earlier release's data up to date at the first start. Most other files in src/ export what one screen calls.
 - src/promises.stet, privacy.stet, fairness.stet, valid_state.stet, state_edits.stet and the three that end in _proofs.stet are only for proofs.
-- src/days_away.stet changes a child's days away, and has the topics follow them. src/upgrading.stet makes days away of an earlier release's absences, and puts its members in order, at the first start.
-- src/offering.stet seats the members who have no chair yet, and makes the offers. src/notices.stet decides who is emailed, src/offer_mail.stet holds back the emails about offers, and src/reminders.stet times the reminders. Most other files in src/ export what one screen calls.
 - site/src/ is the page. It uses Stet's data table, dialogs, menus, tabs, toasts and combobox. It leaves out extra/sortable, since nobody may reorder the waiting list, and a parent's meetings are tiles and not a table, so that they're easy to press on a phone.
 
-After changing a saved type, run `stet accept`.
+[AGENTS.md](AGENTS.md) says what to keep in mind when you change the code, and where the tests are.
 
 ## Putting it online
 Stet's pages are experimental.
