@@ -56,8 +56,8 @@ pub fn Topic.is_over(self, now: Moment) -> Bool {
   @meetings.all(it => it.has_begun(now))
 }
 
-// The meetings that haven't begun, in order of date. They're borrowed, since each lists every
-// member.
+// The meetings that haven't begun, in order of date. They're borrowed, since a copy of one would
+// copy its lists of members.
 pub fn Topic.meetings_to_come(self, now: Moment) -> List<read Meeting> {
   claim every it in result {
     now < it.starts and any meeting in @meetings { identical(it, meeting) }
